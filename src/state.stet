@@ -1,0 +1,28 @@
+// The stored data, and the rules that it follows. Rows are kept in memory, and each change is
+// synced to a log on disk before its response is sent.
+import server/saved_state { Tx }
+import server/store
+import ./access
+import ./terms { Artisan }
+
+pub type State {
+  pub artisans: store.Table<Text, Artisan> = store.Table(),  // by member id
+}
+
+pub State is store.Tables
+
+pub const database = saved_state.Database<State>.new()
+
+pub State is saved_state.Stored {
+  keeps_members = true
+
+  // This runs after every change, whichever route made it. If a rule is broken, nothing is saved.
+  fn rules(before: State, after: State, edit tx: Tx) {
+    // A new table won't compile until it's listed here.
+    State { artisans } = after
+    by_owner = tx.role >= access.owner_role
+
+    same_terms = artisans.all_changes(before.artisans, (_, _, _) => false)
+    tx.guard_rule("only the owner sets the terms", by_owner or same_terms)
+  }
+}
