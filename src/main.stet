@@ -13,10 +13,12 @@ import ./access
 import ./accounts
 import ./artisans
 import ./state { database }
+import ./tariff
 
 fn add_routes(edit router: http.Router<Text>) {
   accounts.add_routes(edit router)
   artisans.add_routes(edit router)
+  tariff.add_routes(edit router)
   router.health("/healthz", () => true)
 }
 

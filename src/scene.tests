@@ -21,3 +21,10 @@ pub fn artisan_json(name: Str, crafts: List<Text>, insured_cents: Int) -> Text {
 
 // Returns a refusal's status and code, as in "409 held".
 pub fn refusal(reply: Reply) -> Text { "{reply.status()} {reply.text_at("error")}" }
+
+pub fn rates_json(gold_cents_per_gram: Int) -> Text {
+  json.object()
+    .put("gold_cents_per_gram", gold_cents_per_gram)
+    .put("scale_tolerance_mg", 5)
+    .finish()
+}

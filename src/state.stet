@@ -3,10 +3,12 @@
 import server/saved_state { Tx }
 import server/store
 import ./access
-import ./terms { Artisan }
+import ./terms { Artisan, Operation, Rates }
 
 pub type State {
-  pub artisans: store.Table<Text, Artisan> = store.Table(),  // by member id
+  pub artisans: store.Table<Text, Artisan> = store.Table(),      // by member id
+  pub operations: store.Table<Text, Operation> = store.Table(),  // by name
+  pub rates: Rates? = none,
 }
 
 pub State is store.Tables
@@ -19,10 +21,12 @@ pub State is saved_state.Stored {
   // This runs after every change, whichever route made it. If a rule is broken, nothing is saved.
   fn rules(before: State, after: State, edit tx: Tx) {
     // A new table won't compile until it's listed here.
-    State { artisans } = after
+    State { artisans, operations, rates } = after
     by_owner = tx.role >= access.owner_role
 
     same_terms = artisans.all_changes(before.artisans, (_, _, _) => false)
+      and operations.all_changes(before.operations, (_, _, _) => false)
+      and rates == before.rates
     tx.guard_rule("only the owner sets the terms", by_owner or same_terms)
   }
 }

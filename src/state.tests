@@ -14,4 +14,10 @@ test "only the owner sets the terms" {
   ada = Artisan { name: "Ada", crafts: [:setter], insured_cents: 1 }
   expect broken_rule(State {}, access.owner_role, state => state.artisans.put("ada", ada)) == ""
   expect broken_rule(State {}, access.clerk_role, state => state.artisans.put("ada", ada)) == rule
+
+  rates = Rates { gold_cents_per_gram: 1, scale_tolerance_mg: 0 }
+  expect broken_rule(State {}, access.clerk_role, state => { state.rates = rates }) == rule
+
+  casting = Operation { name: "casting", craft: :caster, normal_loss_bp: 1, max_solder_mg: 0 }
+  expect broken_rule(State {}, 0, state => state.operations.put("casting", casting)) == rule
 }
