@@ -1,17 +1,26 @@
-// Joining and logging in. Anyone may join, but an account can do nothing until the owner enrolls
-// it. People choose their own passwords, so the workshop can't record a weight in their name.
+// Accounts, and the workshop's clerks. Anyone may join, but can do nothing until the owner makes
+// them an artisan or a clerk. People choose their own passwords, so the workshop can't record a
+// weight in their name.
+import json
+import server/account
 import server/http { Anyone, NoLimit, Request, Response, SignedIn }
 import server/members
 import server/verbs { Verbs }
+import ./access { Owner }
+import ./paging { Listing, Paging }
 import ./state { database }
 
 pub fn add_routes(edit router: http.Router<Text>) {
   router.write("POST /logout", log_out)
+  router.read("GET /members", list_members)
+  router.write("PUT /clerks/:id", appoint_clerk)
+  router.write("DELETE /clerks/:id", dismiss_clerk)
 
   // These hash a password, so they get a longer time limit.
   router.with(members.slow, group => {
     group.write("POST /join", join)
     group.write("POST /login", log_in)
+    group.write("POST /password", change_password)
   })
 }
 
@@ -26,4 +35,34 @@ fn log_in(_: Anyone<NoLimit>, request: Request) -> Response {
 
 fn log_out(caller: SignedIn<Text>, request: Request) -> Response {
   members.log_out(request, caller, database)
+}
+
+data NewPassword is json.Json { old_password: account.Password, password: account.Password }
+
+fn change_password(caller: SignedIn<Text>, request: Request, sent: NewPassword) -> Response {
+  members.new_password(request, caller, sent.old_password, sent.password, database, (_, member) => {
+    http.json_of(200, member)
+  })
+}
+
+fn list_members(_: Owner, wanted: Paging) -> Listing<members.Member> {
+  paging.listing(database.members().list(wanted.cursor, wanted.limit))
+}
+
+// These two take `Staff` because the library's permission does.
+fn appoint_clerk(caller: http.Staff<Text>, request: Request, id: Str) -> Response {
+  database.write(request, caller, (state, tx) => {
+    access.check_owner(tx)
+    if state.artisans.has(id) { fail access.on_both_sides() }
+    members.set_role(edit tx, id, access.clerk_role, members.as_staff(caller), database)
+    http.empty(204)
+  })
+}
+
+fn dismiss_clerk(caller: http.Staff<Text>, request: Request, id: Str) -> Response {
+  database.write(request, caller, (_, tx) => {
+    access.check_owner(tx)
+    members.set_role(edit tx, id, 0, members.as_staff(caller), database)
+    http.empty(204)
+  })
 }

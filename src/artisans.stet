@@ -14,9 +14,7 @@ pub fn add_routes(edit router: http.Router<Text>) {
 // Enrolls a member as an artisan, or changes their crafts and insurance.
 fn enroll(owner: Owner, request: Request, id: Str, artisan: Artisan) -> Response {
   database.write(request, owner.caller, (state, tx) => {
-    if error.found(tx.members.get(id)).role >= access.clerk_role {
-      fail error.conflict("Nobody may be on both sides of a handover.", code: "both_sides")
-    }
+    if error.found(tx.members.get(id)).role >= access.clerk_role { fail access.on_both_sides() }
 
     state.artisans.put(id, artisan)
     http.json_of(200, artisan)

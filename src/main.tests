@@ -1,5 +1,5 @@
 // These tests run the real server on a simulated network, disk and clock.
-import server/scenarios { anonymous }
+import server/scenarios { anonymous, as_user }
 import ./scene { artisan_json, join, log_in, rates_json, refusal }
 
 fn with_server(scenario: fn()) {
@@ -37,5 +37,35 @@ test "the owner sets the rates and the operations, and a stranger can't read the
     expect stranger.put("/rates", rates_json(1)).status() == 403
     expect stranger.put("/operations/casting", casting).status() == 403
     expect stranger.get("/rates").status() == 403 and stranger.get("/operations").status() == 403
+  })
+}
+
+test "the owner appoints and dismisses clerks, who can't be artisans too" with scenarios {
+  with_server(() => {
+    (owner, clerk, ada) = (log_in("owner"), join("clerk"), join("ada"))
+    terms = artisan_json("Ada", ["setter"], 1)
+    expect owner.client.put("/clerks/{clerk.id}", "").status() == 204
+    expect owner.client.get("/members").int_at("items.1.role") == 1
+    expect clerk.client.get("/operations").status() == 200
+    expect clerk.client.put("/clerks/{ada.id}", "").status() == 403
+    expect clerk.client.put("/artisans/{ada.id}", terms).status() == 403
+
+    expect refusal(owner.client.put("/artisans/{clerk.id}", terms)) == "409 both_sides"
+    expect owner.client.put("/artisans/{ada.id}", terms).status() == 200
+    expect refusal(owner.client.put("/clerks/{ada.id}", "")) == "409 both_sides"
+
+    expect owner.client.delete("/clerks/{owner.id}").status() == 403
+    expect owner.client.delete("/clerks/{clerk.id}").status() == 204
+    expect clerk.client.get("/operations").status() == 403
+  })
+}
+
+test "a new password ends the old session" with scenarios {
+  with_server(() => {
+    owner = log_in("owner").client
+    change = `{"old_password":"owner password","password":"a better password"}`
+    expect owner.post("/password", change.replace("owner", "wrong")).status() == 403
+    renewed = as_user("owner").with_login(owner.post("/password", change))
+    expect owner.get("/members").status() == 401 and renewed.get("/members").status() == 200
   })
 }
