@@ -12,6 +12,7 @@ import server/saved_state
 import ./access
 import ./accounts
 import ./artisans
+import ./packets
 import ./state { database }
 import ./tariff
 
@@ -19,6 +20,7 @@ fn add_routes(edit router: http.Router<Text>) {
   accounts.add_routes(edit router)
   artisans.add_routes(edit router)
   tariff.add_routes(edit router)
+  packets.add_routes(edit router)
   router.health("/healthz", () => true)
 }
 

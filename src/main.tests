@@ -1,6 +1,6 @@
 // These tests run the real server on a simulated network, disk and clock.
 import server/scenarios { anonymous, as_user }
-import ./scene { artisan_json, join, log_in, rates_json, refusal }
+import ./scene { artisan_json, join, log_in, open_workshop, rates_json, refusal, ring }
 
 fn with_server(scenario: fn()) {
   scenarios.run(main, settings: scene.owner_settings, scenario)
@@ -67,5 +67,37 @@ test "a new password ends the old session" with scenarios {
     expect owner.post("/password", change.replace("owner", "wrong")).status() == 403
     renewed = as_user("owner").with_login(owner.post("/password", change))
     expect owner.get("/members").status() == 401 and renewed.get("/members").status() == 200
+  })
+}
+
+test "a packet is posted with its metal, its stones and the day's terms" with scenarios {
+  with_server(() => {
+    shop = open_workshop()
+    packet = shop.post(ring)
+    _ = shop.post(ring.replace(`"setting","polishing"`, ""))
+    _ = shop.owner.put("/operations/setting", `{"craft":"setter","normal_loss_bp":1}`)
+
+    shown = shop.clerk.get(packet)
+    expect shown.text_at("stage") == "open" and shown.int_at("metal_mg") == 10_000
+    expect shown.int_at("to_do.0.normal_loss_bp") == 100
+    expect shop.clerk.get("/packets?stage=finished").int_at("items.size") == 1
+
+    first = shop.clerk.get("/packets?limit=1")
+    second = shop.clerk.get("/packets?limit=1&cursor={first.text_at("next")}")
+    expect first.text_at("items.0.stage") == "open"
+      and second.text_at("items.0.stage") == "finished"
+    expect second.json_at("next") == "null"
+  })
+}
+
+test "a packet that makes no sense is refused" with scenarios {
+  with_server(() => {
+    clerk = open_workshop().clerk
+    expect refusal(clerk.post("/packets", ring.replace("10300", "299")))
+      == "422 lighter_than_stones"
+    expect refusal(clerk.post("/packets", ring.replace("setting", "x"))) == "422 unknown_operation"
+    expect clerk.post("/packets", ring.replace("750", "1001")).status() == 400
+    expect join("stranger").client.post("/packets", ring).status() == 403
+    expect clerk.get("/packets").int_at("items.size") == 0
   })
 }

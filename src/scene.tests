@@ -28,3 +28,32 @@ pub fn rates_json(gold_cents_per_gram: Int) -> Text {
     .put("scale_tolerance_mg", 5)
     .finish()
 }
+
+// 10 g of 18-carat gold, which is worth 750 euros, with 250 euros of stones that weigh 300 mg.
+pub const ring = `{"description":"Ring","fineness":750,"gross_mg":10300,`
+  + `"route":["setting","polishing"],"stones":[`
+  + `{"kind":"diamond","count":10,"each_mg":10,"each_cents":1000},`
+  + `{"kind":"ruby","count":1,"each_mg":200,"each_cents":15000}]}`
+
+// Gold is 100 euros a gram, and scales may differ by 5 mg.
+pub data Workshop { owner: TestClient, clerk: TestClient }
+
+pub fn open_workshop() -> Workshop {
+  (owner, clerk) = (log_in("owner").client, join("clerk"))
+  expect owner.put("/clerks/{clerk.id}", "").status() == 204
+  expect owner.put("/rates", rates_json(10_000)).status() == 200
+  for (name, terms) in [
+    ("casting", `{"craft":"caster","normal_loss_bp":200}`),
+    ("setting", `{"craft":"setter","normal_loss_bp":100,"max_solder_mg":200}`),
+    ("polishing", `{"craft":"polisher","normal_loss_bp":300}`),
+  ] {
+    expect owner.put("/operations/{name}", terms).status() == 200
+  }
+
+  Workshop { owner, clerk: clerk.client }
+}
+
+// Returns the new packet's path.
+pub fn Workshop.post(self, packet: Str) -> Text {
+  "/packets/{@clerk.post("/packets", packet).text_at("id")}"
+}
