@@ -1,9 +1,12 @@
-// Who may see and do what. A handler's first parameter says which role it needs.
+// Who may see and do what. A handler's first parameter says which role it needs, and every other
+// test of the caller is here.
 import error
 import server/http { SignedIn }
 import server/saved_state { Tx }
 import server/verbs
+import ./packet { Packet }
 import ./state { State }
+import ./terms { Artisan }
 
 // Everyone else has role 0: the artisans, and those who have joined and aren't enrolled.
 pub const clerk_role = 1
@@ -11,18 +14,56 @@ pub const owner_role = 2
 
 pub type Owner = verbs.HasRole<Text, owner_role>
 
-fn is_staff(caller: SignedIn<Text>) -> Bool { caller.role >= clerk_role }
+// Who is asking.
+pub check Viewer { pub readonly id: Text, pub readonly is_staff: Bool }
 
-// Refuses someone who has an account, but is neither staff nor an artisan.
-pub fn check_insider(state: State, caller: SignedIn<Text>) {
-  if not is_staff(caller) and not state.artisans.has(caller.id) { fail error.forbidden() }
+pub fn reader(caller: SignedIn<Text>) -> Viewer {
+  Viewer { id: caller.id, is_staff: caller.role >= clerk_role }
 }
 
-// Inside a change, use this and not the handler's caller, so that a proof of the rules knows it.
+pub fn staff_reader(caller: http.Staff<Text>) -> Viewer { Viewer { id: caller.id, is_staff: true } }
+
+// Inside a change, go by `tx` and not the handler's caller, so that a proof of the rules knows it.
+pub fn writer(tx: Tx) -> Viewer { Viewer { id: tx.user_id, is_staff: tx.role >= clerk_role } }
+
+// Refuses someone who has an account, but is neither staff nor an artisan.
+pub fn check_insider(state: State, viewer: Viewer) {
+  if not viewer.is_staff and not state.artisans.has(viewer.id) { fail error.forbidden() }
+}
+
 pub fn check_owner(tx: Tx) {
   if tx.role < owner_role { fail error.forbidden() }
 }
 
 pub fn on_both_sides() -> error.Error {
   error.conflict("Nobody may be on both sides of a handover.", code: "both_sides")
+}
+
+// Returns the terms of the artisan who is making this change, and refuses anyone else.
+pub fn artisan_for(state: State, tx: Tx) -> Artisan {
+  state.artisans.get(tx.user_id) else fail error.forbidden()
+}
+
+// To an artisan, another artisan doesn't exist.
+pub fn artisan(state: State, viewer: Viewer, id: Str) -> Artisan {
+  if not viewer.is_staff and viewer.id != id { fail error.not_found() }
+  error.found(state.artisans.get(id))
+}
+
+// A packet is on the board of each artisan whose craft it needs next.
+pub fn is_on_board(state: State, viewer: Viewer, packet: Packet) -> Bool {
+  packet.stage is :open
+    and (viewer.is_staff or state.artisans.get(viewer.id) is some(me) and packet.suits(me.crafts))
+}
+
+// Staff see every packet. An artisan sees those that they hold, and those that they could claim.
+pub fn packet_for(state: State, viewer: Viewer, id: Str) -> Packet {
+  claim if succeeds and not viewer.is_staff {
+    result.stage is :open or result.stage.artisan() == viewer.id
+  }
+
+  packet = error.found(state.packets.get(id))
+  is_theirs = packet.stage.artisan() == viewer.id or is_on_board(state, viewer, packet)
+  if not viewer.is_staff and not is_theirs { fail error.not_found() }
+  packet
 }

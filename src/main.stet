@@ -12,6 +12,7 @@ import server/saved_state
 import ./access
 import ./accounts
 import ./artisans
+import ./handovers
 import ./packets
 import ./state { database }
 import ./tariff
@@ -21,6 +22,7 @@ fn add_routes(edit router: http.Router<Text>) {
   artisans.add_routes(edit router)
   tariff.add_routes(edit router)
   packets.add_routes(edit router)
+  handovers.add_routes(edit router)
   router.health("/healthz", () => true)
 }
 

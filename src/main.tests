@@ -1,4 +1,5 @@
 // These tests run the real server on a simulated network, disk and clock.
+import tasks
 import server/scenarios { anonymous, as_user }
 import ./scene { artisan_json, join, log_in, open_workshop, rates_json, refusal, ring }
 
@@ -99,5 +100,66 @@ test "a packet that makes no sense is refused" with scenarios {
     expect clerk.post("/packets", ring.replace("750", "1001")).status() == 400
     expect join("stranger").client.post("/packets", ring).status() == 403
     expect clerk.get("/packets").int_at("items.size") == 0
+  })
+}
+
+test "an artisan sees and claims only the packets that suit their craft" with scenarios {
+  with_server(() => {
+    shop = open_workshop()
+    (ada, bea) = (shop.enroll("ada", "setter"), shop.enroll("bea", "setter"))
+    (pia, stranger) = (shop.enroll("pia", "polisher"), join("stranger"))
+    packet = shop.post(ring)
+    expect ada.client.get("/board").int_at("items.0.value_cents") == 100_000
+    expect not ada.client.get(packet).contains("account")
+    expect pia.client.get("/board").int_at("items.size") == 0
+    expect pia.client.get(packet).status() == 404
+    expect refusal(pia.claims(packet)) == "403 wrong_craft"
+    expect stranger.claims(packet).status() == 403 and stranger.client.get("/board").status() == 403
+
+    expect ada.claims(packet).text_at("stage") == "claimed"
+    expect ada.client.get("/artisans/{ada.id}/packets").int_at("items.size") == 1
+    expect refusal(bea.claims(packet)) == "409 not_on_board"
+    expect bea.client.get("/board").int_at("items.size") == 0
+    for path in [packet, "/artisans/{ada.id}", "/artisans/{ada.id}/packets"] {
+      expect bea.client.get(path).status() == 404
+    }
+
+    expect bea.client.post("{packet}/release", "").status() == 404
+    expect ada.client.post("{packet}/release", "").text_at("stage") == "open"
+    expect bea.claims(packet).status() == 200
+    expect shop.clerk.post("{packet}/release", "").text_at("stage") == "open"
+  })
+}
+
+test "a claim may reach the insured value at today's price, and not pass it" with scenarios {
+  with_server(() => {
+    shop = open_workshop()
+    ada = shop.enroll("ada", "setter", 199_999)
+    (first, second) = (shop.post(ring), shop.post(ring))
+    expect ada.claims(first).status() == 200
+    expect refusal(ada.claims(second)) == "409 over_insured_value"
+    expect ada.held_cents() == 100_000 and shop.clerk.get(second).text_at("stage") == "open"
+
+    shop.insure(ada, "setter", 200_007)
+    _ = shop.owner.put("/rates", rates_json(10_001))
+    expect refusal(ada.claims(second)) == "409 over_insured_value"
+    shop.insure(ada, "setter", 200_015)
+    expect ada.claims(second).status() == 200
+    expect shop.clerk.get("/artisans").int_at("items.0.held_cents") == 200_015
+  })
+}
+
+// With `only: []` there are no faults, and just the order of the server's tasks changes.
+test "claims that race share out neither a packet nor an artisan's cover" with scenarios {
+  with_server(() => {
+    shop = open_workshop()
+    setters = [shop.enroll("ada", "setter", 150_000), shop.enroll("bea", "setter", 150_000)]
+    rings = [shop.post(ring), shop.post(ring)]
+    statuses = simulate(
+      only: [],
+      () => tasks.map_index(4, i => setters[i / 2].claims(rings[i % 2]).status()),
+    )
+    expect statuses.sorted() == [200, 200, 409, 409]
+    expect setters.all(setter => setter.held_cents() == 100_000)
   })
 }

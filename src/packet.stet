@@ -2,10 +2,11 @@
 // HTTP or of storage.
 import json
 import server/store
+import ./insurance { Holding }
 import ./metal { Balance, Fineness }
 import ./refusal { refuse }
 import ./stones { Lots }
-import ./terms { Milligrams, Operation }
+import ./terms { Craft, Milligrams, Operation }
 
 pub type Description = Text where 1 <= it.size <= 2_000
 
@@ -15,16 +16,26 @@ pub const max_operations = 50
 pub type Route = List<Operation> where it.size <= max_operations
 
 pub type Stage =
-  | open  // on the board, waiting for its next operation
+  | open           // on the board, waiting for its next operation
+  | claimed(Text)  // by this artisan, and still in the workshop
   | finished
 
-pub type StageName = open | finished
+pub type StageName = open | claimed | finished
 pub StageName is json.Json
 
 pub fn Stage.label(self) -> StageName {
   match self {
     :open => :open
+    :claimed(_) => :claimed
     :finished => :finished
+  }
+}
+
+// The artisan against whose insurance the packet counts.
+pub fn Stage.artisan(self) -> Text? {
+  match self {
+    :claimed(artisan) => artisan
+    :open | :finished => none
   }
 }
 
@@ -64,3 +75,22 @@ fn stage_before(to_do: Route) -> Stage {
 pub fn Packet.metal_mg(self) -> Milligrams { @account.returned_mg }
 
 pub fn Packet.gross_mg(self) -> Int { @metal_mg() + stones.weight_mg(@stones) }
+
+pub fn Packet.holding(self) -> Holding {
+  Holding { pure_gold_ug: @metal_mg() * @fineness, stones_cents: stones.value_cents(@stones) }
+}
+
+pub fn Packet.suits(self, crafts: [Craft]) -> Bool {
+  @to_do.first() is some(operation) and crafts.has(operation.craft)
+}
+
+pub fn Packet.claim_for(edit self, artisan: Str, crafts: [Craft]) {
+  if @stage is not :open { fail refuse(:not_on_board) }
+  if not @suits(crafts) { fail refuse(:wrong_craft) }
+  @stage = :claimed(artisan)
+}
+
+pub fn Packet.release(edit self) {
+  if @stage is not :claimed(_) { fail refuse(:wrong_stage) }
+  @stage = :open
+}

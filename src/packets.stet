@@ -1,11 +1,11 @@
 // The routes that post packets and show them.
-import error
 import json { Json }
-import server/http { Created, Reply, Request, Response, Staff }
+import server/http { Created, Reply, Request, Response, SignedIn, Staff }
 import server/verbs { Verbs }
+import ./access
 import ./metal { Fineness }
 import ./packet { Description, Packet, Route, StageName }
-import ./paging { Listing, PageSize }
+import ./paging { Listing, PageSize, Paging }
 import ./refusal { refuse }
 import ./state { database, State }
 import ./stones { Lots }
@@ -16,6 +16,7 @@ pub fn add_routes(edit router: http.Router<Text>) {
   router.write("POST /packets", post)
   router.read("GET /packets", list)
   router.read("GET /packets/:id", show)
+  router.read("GET /board", board)
 }
 
 type OperationNames = List<Name> where it.size <= packet.max_operations
@@ -38,26 +39,49 @@ fn post(caller: Staff<Text>, request: Request, sent: NewPacket) -> Response {
     posted = Packet(sent.description, sent.fineness, sent.gross_mg, sent.stones, route)
     id = tx.new_id()
     state.packets.insert(id, posted)
-    Created(packet_view(id, posted)).respond()
+    Created(packet_view(state, access.writer(tx), id, posted)).respond()
   })
 }
 
 data Wanted is http.Query { stage: StageName? = none, cursor: Text = "", limit: PageSize = 50 }
 
-fn list(_: Staff<Text>, request: Request, wanted: Wanted) -> Listing<PacketView> {
+fn list(caller: Staff<Text>, request: Request, wanted: Wanted) -> Listing<PacketView> {
   Wanted { stage, cursor, limit } = wanted
   database.read(request, state => {
+    viewer = access.staff_reader(caller)
     paging.listing(match stage {
       some(label) => state.packets.all_with_key(it => it.stage, label.name).page<PacketView>(
         cursor,
         limit,
-        (id, row) => packet_view(id, row),
+        (id, row) => packet_view(state, viewer, id, row),
       )
-      none => state.packets.all().page<PacketView>(cursor, limit, (id, row) => packet_view(id, row))
+      none => state.packets.all().page<PacketView>(
+        cursor,
+        limit,
+        (id, row) => packet_view(state, viewer, id, row),
+      )
     })
   })
 }
 
-fn show(_: Staff<Text>, request: Request, id: Str) -> PacketView {
-  database.read(request, state => packet_view(id, error.found(state.packets.get(id))))
+fn board(caller: SignedIn<Text>, request: Request, wanted: Paging) -> Listing<PacketView> {
+  database.read(request, state => {
+    viewer = access.reader(caller)
+    access.check_insider(state, viewer)
+    rows = state.packets.all_with_key(it => it.stage, StageName.open.name)
+    paging.listing(rows.page<PacketView>(wanted.cursor, wanted.limit, (id, row) => {
+      if access.is_on_board(state, viewer, row) {
+        packet_view(state, viewer, id, row)
+      } else {
+        none
+      }
+    }))
+  })
+}
+
+fn show(caller: SignedIn<Text>, request: Request, id: Str) -> PacketView {
+  database.read(request, state => {
+    viewer = access.reader(caller)
+    packet_view(state, viewer, id, access.packet_for(state, viewer, id))
+  })
 }

@@ -57,3 +57,18 @@ pub fn open_workshop() -> Workshop {
 pub fn Workshop.post(self, packet: Str) -> Text {
   "/packets/{@clerk.post("/packets", packet).text_at("id")}"
 }
+
+pub fn Workshop.insure(self, artisan: Person, craft: Str, insured_cents: Int) {
+  terms = artisan_json(artisan.client.name, [craft], insured_cents)
+  expect @owner.put("/artisans/{artisan.id}", terms).status() == 200
+}
+
+pub fn Workshop.enroll(self, name: Str, craft: Str, insured_cents: Int = 1_000_000) -> Person {
+  artisan = join(name)
+  @insure(artisan, craft, insured_cents)
+  artisan
+}
+
+pub fn Person.claims(self, packet: Str) -> Reply { @client.post("{packet}/claim", "") }
+
+pub fn Person.held_cents(self) -> Int { @client.get("/artisans/{@id}").int_at("held_cents") }

@@ -3,13 +3,27 @@
 import server/saved_state { Tx }
 import server/store
 import ./access
+import ./insurance { Holding }
 import ./packet { Packet }
 import ./terms { Artisan, Operation, Rates }
 
-pub data PacketIndexes { stage: store.Index<Text> }
+pub data PacketIndexes {
+  stage: store.Index<Text>,
+
+  // These are by the packet's artisan, and keep the totals of what each one holds.
+  artisan_gold: store.Index<Text>,
+  artisan_stones: store.Index<Text>,
+}
 
 pub PacketIndexes is store.Indexes<Text, Packet> {
-  fn add_keys(edit self, _id: Text, packet: Packet) { @stage.add(packet.stage.label().name) }
+  fn add_keys(edit self, _id: Text, packet: Packet) {
+    @stage.add(packet.stage.label().name)
+    if packet.stage.artisan() is some(artisan) {
+      holding = packet.holding()
+      @artisan_gold.add_amount(artisan, holding.pure_gold_ug)
+      @artisan_stones.add_amount(artisan, holding.stones_cents)
+    }
+  }
 }
 
 pub type State {
@@ -23,18 +37,39 @@ pub State is store.Tables
 
 pub const database = saved_state.Database<State>.new()
 
+pub fn State.holding(self, artisan: Str) -> Holding {
+  Holding {
+    pure_gold_ug: @packets.sum_by(it => it.artisan_gold, artisan),
+    stones_cents: @packets.sum_by(it => it.artisan_stones, artisan),
+  }
+}
+
+// Whether the artisan's insurance covers all that they hold, at today's price.
+pub fn State.is_insured(self, id: Str) -> Bool {
+  artisan = @artisans.get(id) else return false
+  rates = @rates else return false
+  @holding(id).is_covered(rates.gold_cents_per_gram, artisan.insured_cents)
+}
+
 pub State is saved_state.Stored {
   keeps_members = true
 
   // This runs after every change, whichever route made it. If a rule is broken, nothing is saved.
   fn rules(before: State, after: State, edit tx: Tx) {
     // A new table won't compile until it's listed here.
-    State { artisans, operations, rates, packets: _ } = after
+    State { artisans, operations, rates, packets } = after
     by_owner = tx.role >= access.owner_role
 
     same_terms = artisans.all_changes(before.artisans, (_, _, _) => false)
       and operations.all_changes(before.operations, (_, _, _) => false)
       and rates == before.rates
     tx.guard_rule("only the owner sets the terms", by_owner or same_terms)
+
+    insured = packets.all_changes(before.packets, (_, _, now) => match now?.stage {
+      some(:claimed(artisan)) => after.is_insured(artisan)
+      else => true
+    })
+
+    tx.guard_rule("nobody takes more than they're insured to hold", insured)
   }
 }

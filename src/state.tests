@@ -1,9 +1,11 @@
 // These tests break each rule in `State.rules` on purpose. The routes never do, so nothing else
 // would notice if a rule were weakened or removed.
 
+import error
+
 // Returns the name of the rule that this edit breaks, or "" if it's allowed.
-fn broken_rule(before: State, role: Int, make_edit: fn(edit State)) -> Text {
-  var after = copy before, tx = saved_state.fake_tx("someone", Moment.epoch(), role)
+fn broken_rule(before: State, role: Int, make_edit: fn(edit State) fails error.Error) -> Text {
+  var after = copy before, tx = saved_state.fake_tx("ada", Moment.epoch(), role)
   make_edit(edit after)
   saved_state.run_rules(before, after, edit tx)
   if tx.broken_rule is some(broken) { "{broken.text()}" } else { "" }
@@ -20,4 +22,34 @@ test "only the owner sets the terms" {
 
   casting = Operation { name: "casting", craft: :caster, normal_loss_bp: 1, max_solder_mg: 0 }
   expect broken_rule(State {}, 0, state => state.operations.put("casting", casting)) == rule
+}
+
+// Ada is insured for 1,000 euros, and packets "a" and "b" are each worth 750.
+fn workshop() -> State {
+  var state = State { rates: Rates { gold_cents_per_gram: 10_000, scale_tolerance_mg: 0 } }
+  state.artisans.put("ada", Artisan { name: "Ada", crafts: [:caster], insured_cents: 100_000 })
+  casting = Operation { name: "casting", craft: :caster, normal_loss_bp: 100, max_solder_mg: 0 }
+  for id in ["a", "b"] {
+    state.packets.put(id, Packet("Ring", 750, 10_000, [], [casting]))
+  }
+
+  state
+}
+
+fn change(edit state: State, id: Str, step: fn(edit Packet) fails error.Error) {
+  var packet = state.packets.get(id) else panic("there's no such packet")
+  step(edit packet)
+  state.packets.put(id, packet)
+}
+
+fn claim_as_ada(edit state: State, id: Str) {
+  change(edit state, id, packet => packet.claim_for("ada", [:caster]))
+}
+
+test "nobody takes more than they're insured to hold" {
+  var state = workshop()
+  expect broken_rule(state, 0, after => claim_as_ada(edit after, "a")) == ""
+  claim_as_ada(edit state, "a")
+  expect broken_rule(state, 0, after => claim_as_ada(edit after, "b"))
+    == "nobody takes more than they're insured to hold"
 }

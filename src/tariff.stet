@@ -19,7 +19,7 @@ pub fn add_routes(edit router: http.Router<Text>) {
 
 fn show_rates(caller: SignedIn<Text>, request: Request) -> Rates {
   database.read(request, state => {
-    access.check_insider(state, caller)
+    access.check_insider(state, access.reader(caller))
     error.found(state.rates)
   })
 }

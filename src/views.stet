@@ -1,7 +1,10 @@
 // What clients are shown of a packet.
 import json { Json }
+import ./access { Viewer }
+import ./insurance { Holding }
 import ./metal { Balance }
 import ./packet { Packet, StageName }
+import ./state { State }
 import ./stones { Lot }
 import ./terms { Operation }
 
@@ -9,24 +12,33 @@ pub data PacketView is Json {
   id: Text,
   description: Text,
   stage: StageName,
+  artisan: Text?,
   fineness: Int,
   gross_mg: Int,
   metal_mg: Int,
   stones: List<Lot>,
+  value_cents: Int?,
   to_do: List<Operation>,
-  account: Balance,
+  account: Balance?,  // only for staff, since it has other artisans' losses
 }
 
-pub fn packet_view(id: Str, packet: Packet) -> PacketView {
+pub fn packet_view(state: State, viewer: Viewer, id: Str, packet: Packet) -> PacketView {
   PacketView {
     id,
     description: packet.description,
     stage: packet.stage.label(),
+    artisan: packet.stage.artisan(),
     fineness: packet.fineness,
     gross_mg: packet.gross_mg(),
     metal_mg: packet.metal_mg(),
     stones: packet.stones,
+    value_cents: value_today(state, packet.holding()),
     to_do: packet.to_do,
-    account: packet.account,
+    account: if viewer.is_staff { packet.account } else { none },
   }
+}
+
+// Returns none until the owner has set the price of gold.
+pub fn value_today(state: State, holding: Holding) -> Int? {
+  Int(holding.value_cents((try state.rates).gold_cents_per_gram))
 }
