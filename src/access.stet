@@ -4,6 +4,7 @@ import error
 import server/http { SignedIn }
 import server/saved_state { Tx }
 import server/verbs
+import ./history { Event }
 import ./packet { Packet }
 import ./state { State }
 import ./terms { Artisan }
@@ -66,4 +67,18 @@ pub fn packet_for(state: State, viewer: Viewer, id: Str) -> Packet {
   is_theirs = packet.stage.artisan() == viewer.id or is_on_board(state, viewer, packet)
   if not viewer.is_staff and not is_theirs { fail error.not_found() }
   packet
+}
+
+// An artisan can always read back the part of a packet's history that was their own job.
+pub fn may_see_event(viewer: Viewer, event: Event) -> Bool {
+  viewer.is_staff or event.artisan == viewer.id
+}
+
+// Fails with 404 unless the viewer may see some of this packet's history.
+pub fn check_history(state: State, viewer: Viewer, id: Str) {
+  for row in state.history.all().under(id) {
+    if may_see_event(viewer, row.value()) { return }
+  }
+
+  fail error.not_found()
 }

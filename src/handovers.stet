@@ -5,6 +5,7 @@ import server/rate
 import server/saved_state { Tx }
 import server/verbs { Verbs }
 import ./access
+import ./history { Action }
 import ./packet { Packet }
 import ./refusal { refuse }
 import ./state { database, State }
@@ -25,7 +26,7 @@ fn claim_packet(caller: SignedIn<Text>, request: Request, id: Str) -> Response {
     artisan = access.artisan_for(state, tx)
     var packet = error.found(state.packets.get(id))
     packet.claim_for(tx.user_id, artisan.crafts)
-    response = save(edit state, edit tx, id, packet)
+    response = save(edit state, edit tx, id, packet, :claim_packet)
     check_insured(state, tx.user_id)
     response
   })
@@ -35,7 +36,7 @@ fn release(caller: SignedIn<Text>, request: Request, id: Str) -> Response {
   database.write(request, caller, (state, tx) => {
     var packet = access.packet_for(state, access.writer(tx), id)
     packet.release()
-    save(edit state, edit tx, id, packet)
+    save(edit state, edit tx, id, packet, :release)
   })
 }
 
@@ -45,7 +46,7 @@ fn check_insured(state: State, artisan: Str) {
   if not state.is_insured(artisan) { fail refuse(:over_insured_value) }
 }
 
-fn save(edit state: State, edit tx: Tx, id: Str, packet: Packet) -> Response {
-  state.packets.put(id, packet)
+fn save(edit state: State, edit tx: Tx, id: Str, packet: Packet, action: Action) -> Response {
+  state.record(edit tx, id, packet, action)
   http.json_of(200, views.packet_view(state, access.writer(tx), id, packet))
 }

@@ -163,3 +163,21 @@ test "claims that race share out neither a packet nor an artisan's cover" with s
     expect setters.all(setter => setter.held_cents() == 100_000)
   })
 }
+
+test "staff see a packet's whole history, and an artisan sees their own part" with scenarios {
+  with_server(() => {
+    shop = open_workshop()
+    (ada, bea) = (shop.enroll("ada", "setter"), shop.enroll("bea", "setter"))
+    packet = shop.post(ring)
+    _ = ada.claims(packet)
+    _ = shop.clerk.post("{packet}/release", "")
+    expect bea.client.get("{packet}/history").status() == 404
+    _ = bea.claims(packet)
+
+    expect shop.clerk.get("{packet}/history").int_at("items.size") == 4
+    own = ada.client.get("{packet}/history")
+    expect own.int_at("items.size") == 2 and not own.contains(bea.id)
+    expect own.text_at("items.0.action") == "claim" and own.text_at("items.0.by") == ada.id
+    expect own.text_at("items.1.action") == "release" and own.text_at("items.1.stage") == "open"
+  })
+}

@@ -3,6 +3,7 @@ import json { Json }
 import server/http { Created, Reply, Request, Response, SignedIn, Staff }
 import server/verbs { Verbs }
 import ./access
+import ./history { Event }
 import ./metal { Fineness }
 import ./packet { Description, Packet, Route, StageName }
 import ./paging { Listing, PageSize, Paging }
@@ -16,6 +17,7 @@ pub fn add_routes(edit router: http.Router<Text>) {
   router.write("POST /packets", post)
   router.read("GET /packets", list)
   router.read("GET /packets/:id", show)
+  router.read("GET /packets/:id/history", show_history)
   router.read("GET /board", board)
 }
 
@@ -38,7 +40,7 @@ fn post(caller: Staff<Text>, request: Request, sent: NewPacket) -> Response {
     route = route_of(state, sent.route)
     posted = Packet(sent.description, sent.fineness, sent.gross_mg, sent.stones, route)
     id = tx.new_id()
-    state.packets.insert(id, posted)
+    state.record(edit tx, id, posted, :post)
     Created(packet_view(state, access.writer(tx), id, posted)).respond()
   })
 }
@@ -83,5 +85,21 @@ fn show(caller: SignedIn<Text>, request: Request, id: Str) -> PacketView {
   database.read(request, state => {
     viewer = access.reader(caller)
     packet_view(state, viewer, id, access.packet_for(state, viewer, id))
+  })
+}
+
+fn show_history(
+  caller: SignedIn<Text>,
+  request: Request,
+  id: Str,
+  wanted: Paging,
+) -> Listing<Event> {
+  database.read(request, state => {
+    viewer = access.reader(caller)
+    access.check_history(state, viewer, id)
+    rows = state.history.all().under(id)
+    paging.listing(rows.page<Event>(wanted.cursor, wanted.limit, (_, event) => {
+      if access.may_see_event(viewer, event) { event } else { none }
+    }))
   })
 }

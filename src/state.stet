@@ -3,6 +3,7 @@
 import server/saved_state { Tx }
 import server/store
 import ./access
+import ./history { Action, Event }
 import ./insurance { Holding }
 import ./packet { Packet }
 import ./terms { Artisan, Operation, Rates }
@@ -31,11 +32,20 @@ pub type State {
   pub operations: store.Table<Text, Operation> = store.Table(),  // by name
   pub rates: Rates? = none,
   pub packets: store.Table<Text, Packet, store.InMemory, PacketIndexes> = store.Table(),
+  pub history: store.Table<(Text, Text), Event> = store.Table(),  // by packet, oldest first
 }
 
 pub State is store.Tables
 
 pub const database = saved_state.Database<State>.new()
+
+// Saves a packet, along with what was done to it.
+pub fn State.record(edit self, edit tx: Tx, id: Str, packet: Packet, action: Action) {
+  artisan = packet.stage.artisan() else @packets.get(id)?.stage.artisan()
+  event = Event { at: tx.now, by: tx.user_id, action, artisan, stage: packet.stage.label() }
+  @history.insert((id, tx.new_id()), event)
+  @packets.put(id, packet)
+}
 
 pub fn State.holding(self, artisan: Str) -> Holding {
   Holding {
@@ -57,7 +67,7 @@ pub State is saved_state.Stored {
   // This runs after every change, whichever route made it. If a rule is broken, nothing is saved.
   fn rules(before: State, after: State, edit tx: Tx) {
     // A new table won't compile until it's listed here.
-    State { artisans, operations, rates, packets } = after
+    State { artisans, operations, rates, packets, history } = after
     by_owner = tx.role >= access.owner_role
 
     same_terms = artisans.all_changes(before.artisans, (_, _, _) => false)
@@ -71,5 +81,14 @@ pub State is saved_state.Stored {
     })
 
     tx.guard_rule("nobody takes more than they're insured to hold", insured)
+
+    recorded = packets.all_changes(before.packets, (id, _, now) => {
+      now is not none and history.count_under(id) > before.history.count_under(id)
+    })
+
+    tx.guard_rule("a packet is never removed, and its history has every change", recorded)
+
+    unchanged = history.all_old_rows(before.history, _ => false)
+    tx.guard_rule("what has been recorded never changes", unchanged)
   }
 }

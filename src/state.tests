@@ -40,6 +40,8 @@ fn change(edit state: State, id: Str, step: fn(edit Packet) fails error.Error) {
   var packet = state.packets.get(id) else panic("there's no such packet")
   step(edit packet)
   state.packets.put(id, packet)
+  event = Event { at: Moment.epoch(), by: "", action: :post, artisan: none, stage: :open }
+  state.history.insert((id, "{state.history.size()}"), event)
 }
 
 fn claim_as_ada(edit state: State, id: Str) {
@@ -52,4 +54,22 @@ test "nobody takes more than they're insured to hold" {
   claim_as_ada(edit state, "a")
   expect broken_rule(state, 0, after => claim_as_ada(edit after, "b"))
     == "nobody takes more than they're insured to hold"
+}
+
+test "every change to a packet is recorded for good" {
+  rule = "a packet is never removed, and its history has every change"
+  var state = workshop()
+  expect broken_rule(state, access.owner_role, after => {
+    claim_as_ada(edit after, "a")
+    after.packets.remove("a")
+  }) == rule
+
+  expect broken_rule(state, access.owner_role, after => {
+    claim_as_ada(edit after, "a")
+    after.history.remove(("a", "0"))
+  }) == rule
+
+  claim_as_ada(edit state, "a")
+  expect broken_rule(state, access.owner_role, after => after.history.remove(("a", "0")))
+    == "what has been recorded never changes"
 }
