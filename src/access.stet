@@ -69,6 +69,13 @@ pub fn packet_for(state: State, viewer: Viewer, id: Str) -> Packet {
   packet
 }
 
+// Only the packet's own artisan may record their side of a handover. Not even the owner may.
+pub fn own_packet(state: State, tx: Tx, id: Str) -> Packet {
+  packet = packet_for(state, writer(tx), id)
+  if packet.stage.artisan() != tx.user_id { fail error.forbidden() }
+  packet
+}
+
 // An artisan can always read back the part of a packet's history that was their own job.
 pub fn may_see_event(viewer: Viewer, event: Event) -> Bool {
   viewer.is_staff or event.artisan == viewer.id

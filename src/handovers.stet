@@ -1,19 +1,26 @@
 // The routes that take a packet out to an artisan and back.
 import error
-import server/http { Request, Response, SignedIn }
+import json
+import server/http { Request, Response, SignedIn, Staff }
 import server/rate
 import server/saved_state { Tx }
 import server/verbs { Verbs }
 import ./access
-import ./history { Action }
+import ./history { Action, Note, Remark }
 import ./packet { Packet }
 import ./refusal { refuse }
 import ./state { database, State }
+import ./stones { Counts }
+import ./terms { Milligrams }
 import ./views
+import ./weighing { Weighing }
 
 pub fn add_routes(edit router: http.Router<Text>) {
   router.write("POST /packets/:id/claim", claim_packet)
   router.write("POST /packets/:id/release", release)
+  router.write("POST /packets/:id/issue", issue)
+  router.write("POST /packets/:id/receive", receive)
+  router.write("POST /packets/:id/hold", hold)
 }
 
 // Claiming and releasing are all that an artisan can repeat without the workshop.
@@ -38,6 +45,46 @@ fn release(caller: SignedIn<Text>, request: Request, id: Str) -> Response {
     packet.release()
     save(edit state, edit tx, id, packet, :release)
   })
+}
+
+// The clerk names the artisan at the counter, in case the claim has changed hands meanwhile.
+data Issue is json.Json { artisan: Text, gross_mg: Milligrams, stones: Counts = [] }
+
+// Gold may have risen since the claim, or the insurance been cut, so the cover is checked again.
+fn issue(caller: Staff<Text>, request: Request, id: Str, sent: Issue) -> Response {
+  found = Weighing { gross_mg: sent.gross_mg, stones: sent.stones }
+  database.write(request, caller, (state, tx) => {
+    var packet = error.found(state.packets.get(id))
+    packet.issue(sent.artisan, found, tolerance_mg(state))
+    response = save(edit state, edit tx, id, packet, :issue(found))
+    if packet.stage is :issued(artisan) { check_insured(state, artisan) }
+    response
+  })
+}
+
+data Receipt is json.Json { gross_mg: Milligrams, stones: Counts = [] }
+
+fn receive(caller: SignedIn<Text>, request: Request, id: Str, sent: Receipt) -> Response {
+  found = Weighing { gross_mg: sent.gross_mg, stones: sent.stones }
+  database.write(request, caller, (state, tx) => {
+    var packet = access.own_packet(state, tx, id)
+    packet.receive(found, tolerance_mg(state))
+    save(edit state, edit tx, id, packet, :receive(found))
+  })
+}
+
+data Doubt is json.Json { note: Note }
+
+fn hold(caller: Staff<Text>, request: Request, id: Str, sent: Doubt) -> Response {
+  database.write(request, caller, (state, tx) => {
+    var packet = error.found(state.packets.get(id))
+    packet.hold()
+    save(edit state, edit tx, id, packet, :hold(Remark { note: sent.note }))
+  })
+}
+
+fn tolerance_mg(state: State) -> Milligrams {
+  state.rates?.scale_tolerance_mg else fail refuse(:no_rates)
 }
 
 // Call this once the packet is saved. If it fails, the whole change is undone.

@@ -1,9 +1,17 @@
 // The record of who did what to each packet.
 import json { Json }
 import ./packet { StageName }
+import ./weighing { Concern, Weighing }
 
-pub type Action = post | claim_packet | release
-pub Action is Json { claim_packet as "claim" }
+pub type Note = Text where 1 <= it.size <= 2_000
+pub data Remark is Json { note: Note }
+
+pub type Action = post | claim_packet | release | issue(Weighing) | receive(Weighing) | hold(Remark)
+
+pub Action is Json {
+  tag = :member("type")
+  claim_packet as "claim"
+}
 
 pub data Event is Json {
   at: Moment,
@@ -11,4 +19,5 @@ pub data Event is Json {
   action: Action,
   artisan: Text?,    // whose job this was part of
   stage: StageName,  // where it left the packet
+  concerns: List<Concern>,
 }

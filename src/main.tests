@@ -1,7 +1,9 @@
 // These tests run the real server on a simulated network, disk and clock.
 import tasks
 import server/scenarios { anonymous, as_user }
-import ./scene { artisan_json, join, log_in, open_workshop, rates_json, refusal, ring }
+import ./scene {
+  artisan_json, join, log_in, open_workshop, rates_json, outcome, refusal, ring, weighed,
+}
 
 fn with_server(scenario: fn()) {
   scenarios.run(main, settings: scene.owner_settings, scenario)
@@ -177,7 +179,79 @@ test "staff see a packet's whole history, and an artisan sees their own part" wi
     expect shop.clerk.get("{packet}/history").int_at("items.size") == 4
     own = ada.client.get("{packet}/history")
     expect own.int_at("items.size") == 2 and not own.contains(bea.id)
-    expect own.text_at("items.0.action") == "claim" and own.text_at("items.0.by") == ada.id
-    expect own.text_at("items.1.action") == "release" and own.text_at("items.1.stage") == "open"
+    expect own.text_at("items.0.action.type") == "claim" and own.text_at("items.0.by") == ada.id
+    expect own.text_at("items.1.action.type") == "release"
+      and own.text_at("items.1.stage") == "open"
+  })
+}
+
+test "both sides weigh a packet on its way out, and neither for the other" with scenarios {
+  with_server(() => {
+    shop = open_workshop()
+    (ada, bea) = (shop.enroll("ada", "setter"), shop.enroll("bea", "setter"))
+    packet = shop.post(ring)
+    _ = ada.claims(packet)
+    expect refusal(ada.receives(packet, weighed(10_300))) == "409 wrong_stage"
+    expect ada.client.post("{packet}/issue", weighed(10_300).put("artisan", ada.id).finish())
+        .status()
+      == 403
+    expect refusal(shop.issues(packet, bea, weighed(10_300))) == "409 wrong_artisan"
+    expect refusal(shop.issues(packet, ada, weighed(10_300, [11]))) == "422 wrong_lots"
+
+    // The packet is 5 mg lighter than the books say, which is the workshop's loss.
+    issued = shop.issues(packet, ada, weighed(10_295))
+    expect outcome(issued) == "issued" and issued.int_at("metal_mg") == 9_995
+    expect issued.int_at("account.loss_mg") == 5
+    expect refusal(ada.client.post("{packet}/release", "")) == "409 wrong_stage"
+
+    expect shop.owner.post("{packet}/receive", weighed(10_295).finish()).status() == 403
+    expect bea.receives(packet, weighed(10_295)).status() == 404
+    expect outcome(ada.receives(packet, weighed(10_290))) == "at_bench"
+    history = shop.clerk.get("{packet}/history")
+    expect history.int_at("items.2.action.gross_mg") == 10_295
+    expect history.int_at("items.3.action.gross_mg") == 10_290
+  })
+}
+
+test "a packet isn't issued to an artisan whose cover has run out since the claim" with scenarios {
+  with_server(() => {
+    shop = open_workshop()
+    (ada, packet) = (shop.enroll("ada", "setter", 100_000), shop.post(ring))
+    _ = ada.claims(packet)
+    expect refusal(shop.issues(packet, ada, weighed(10_301))) == "409 over_insured_value"
+    _ = shop.owner.put("/rates", rates_json(10_001))
+    expect refusal(shop.issues(packet, ada, weighed(10_300))) == "409 over_insured_value"
+    expect outcome(shop.clerk.get(packet)) == "claimed"
+  })
+}
+
+test "a packet that isn't as the books say is held on its way out" with scenarios {
+  with_server(() => {
+    shop = open_workshop()
+    ada = shop.enroll("ada", "setter")
+    (in_safe, in_transit) = (shop.post(ring), shop.post(ring))
+    for packet in [in_safe, in_transit] { _ = ada.claims(packet) }
+    expect outcome(shop.issues(in_safe, ada, weighed(10_300, [9, 1]))) == `held ["missing_stone"]`
+    _ = shop.issues(in_transit, ada, weighed(10_300))
+    expect outcome(ada.receives(in_transit, weighed(10_294))) == `held ["weights_differ"]`
+
+    expect ada.held_cents() == 100_000  // The first never left the workshop.
+    expect refusal(ada.claims(in_safe)) == "409 not_on_board"
+    expect refusal(ada.receives(in_transit, weighed(10_300))) == "409 held"
+    expect refusal(shop.issues(in_safe, ada, weighed(10_300))) == "409 held"
+    expect shop.owner.get("/packets?stage=held").int_at("items.size") == 2
+  })
+}
+
+test "staff can hold a packet for the owner, which ends a claim on it" with scenarios {
+  with_server(() => {
+    shop = open_workshop()
+    (ada, packet) = (shop.enroll("ada", "setter"), shop.post(ring))
+    _ = ada.claims(packet)
+    doubt = `{"note":"The seal is broken."}`
+    expect ada.client.post("{packet}/hold", doubt).status() == 403
+    expect outcome(shop.clerk.post("{packet}/hold", doubt)) == `held ["held_by_staff"]`
+    expect refusal(shop.clerk.post("{packet}/hold", doubt)) == "409 held"
+    expect ada.held_cents() == 0
   })
 }

@@ -1,5 +1,6 @@
 // A packet of metal and stones, and the steps that take it along its route. Nothing here knows of
 // HTTP or of storage.
+import error
 import json
 import server/store
 import ./insurance { Holding }
@@ -7,6 +8,7 @@ import ./metal { Balance, Fineness }
 import ./refusal { refuse }
 import ./stones { Lots }
 import ./terms { Craft, Milligrams, Operation }
+import ./weighing { Concern, Weighing }
 
 pub type Description = Text where 1 <= it.size <= 2_000
 
@@ -15,18 +17,33 @@ pub const max_operations = 50
 // Each operation's terms are copied when the packet is posted, so they can't change under a job.
 pub type Route = List<Operation> where it.size <= max_operations
 
+// Why a packet waits for the owner, with the weighings that raised the doubt.
+pub data Hold is json.Json {
+  concerns: List<Concern>,
+  artisan: Text? = none,  // none if it hadn't left the workshop
+  by_workshop: Weighing? = none,
+  by_artisan: Weighing? = none,
+}
+
+// At each handover, the side that gives weighs first. A case's Text is the artisan's id.
 pub type Stage =
-  | open           // on the board, waiting for its next operation
-  | claimed(Text)  // by this artisan, and still in the workshop
+  | open            // on the board, waiting for its next operation
+  | claimed(Text)   // still in the workshop
+  | issued(Text)    // weighed out by the workshop
+  | at_bench(Text)  // weighed in by the artisan
+  | held(Hold)
   | finished
 
-pub type StageName = open | claimed | finished
+pub type StageName = open | claimed | issued | at_bench | held | finished
 pub StageName is json.Json
 
 pub fn Stage.label(self) -> StageName {
   match self {
     :open => :open
     :claimed(_) => :claimed
+    :issued(_) => :issued
+    :at_bench(_) => :at_bench
+    :held(_) => :held
     :finished => :finished
   }
 }
@@ -34,9 +51,24 @@ pub fn Stage.label(self) -> StageName {
 // The artisan against whose insurance the packet counts.
 pub fn Stage.artisan(self) -> Text? {
   match self {
-    :claimed(artisan) => artisan
+    :claimed(artisan) | :issued(artisan) | :at_bench(artisan) => artisan
+    :held(hold) => hold.artisan
     :open | :finished => none
   }
+}
+
+// The artisan who has been given the packet, and has yet to account for it.
+pub fn Stage.out_with(self) -> Text? {
+  if self is :claimed(_) { none } else { @artisan() }
+}
+
+pub fn Stage.hold(self) -> Hold? {
+  if self is :held(hold) { hold } else { none }
+}
+
+// The failure for a step that can't be taken from this stage.
+fn Stage.out_of_turn(self) -> error.Error {
+  refuse(if self is :held(_) { :held } else { :wrong_stage })
 }
 
 pub type Packet {
@@ -91,6 +123,45 @@ pub fn Packet.claim_for(edit self, artisan: Str, crafts: [Craft]) {
 }
 
 pub fn Packet.release(edit self) {
-  if @stage is not :claimed(_) { fail refuse(:wrong_stage) }
+  if @stage is not :claimed(_) { fail @stage.out_of_turn() }
   @stage = :open
+}
+
+// Returns the metal that a weighing found, and refuses one that can't be of this packet.
+fn Packet.metal_found(self, found: Weighing) -> Milligrams {
+  if found.stones.size != @stones.size { fail refuse(:wrong_lots) }
+  metal_in(found.gross_mg, stones.recounted(@stones, found.stones))
+}
+
+// The workshop weighs the packet out. The artisan answers for what the scale shows, so a small
+// difference from the books is the workshop's own loss.
+pub fn Packet.issue(edit self, to: Str, found: Weighing, tolerance_mg: Milligrams) {
+  :claimed(artisan) = @stage else fail @stage.out_of_turn()
+  if artisan != to { fail refuse(:wrong_artisan) }
+  metal_mg = @metal_found(found)
+  concerns = weighing.concerns_going_out(found, @gross_mg(), @stones, tolerance_mg)
+  if concerns.is_empty() {
+    @account = @account.followed_by(Balance(issued_mg: @metal_mg(), returned_mg: metal_mg))
+    @stage = :issued(to)
+  } else {
+    @stage = :held(Hold { concerns, by_workshop: found })
+  }
+}
+
+// The artisan weighs what they were given.
+pub fn Packet.receive(edit self, found: Weighing, tolerance_mg: Milligrams) {
+  :issued(artisan) = @stage else fail @stage.out_of_turn()
+  _ = @metal_found(found)
+  concerns = weighing.concerns_going_out(found, @gross_mg(), @stones, tolerance_mg)
+  @stage = if concerns.is_empty() {
+    :at_bench(artisan)
+  } else {
+    :held(Hold { concerns, artisan, by_artisan: found })
+  }
+}
+
+// Holds the packet for something that no weighing shows, such as poor work or an artisan's silence.
+pub fn Packet.hold(edit self) {
+  if @stage is :held(_) { fail @stage.out_of_turn() }
+  @stage = :held(Hold { concerns: [:held_by_staff], artisan: @stage.out_with() })
 }

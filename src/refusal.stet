@@ -9,6 +9,9 @@ pub table Refusal     | status: u16 | message: Literal {
   wrong_craft         | 403         | "The packet's next operation needs another craft."
   over_insured_value  | 409         | "The artisan would hold more than they're insured for."
   wrong_stage         | 409         | "That isn't the packet's next step."
+  wrong_artisan       | 409         | "Another artisan has claimed the packet."
+  wrong_lots          | 422         | "Give one count for each of the packet's lots of stones."
+  held                | 409         | "The packet is held until the owner rules."
 }
 
 pub fn refuse(refusal: Refusal) -> error.Error {

@@ -72,3 +72,21 @@ pub fn Workshop.enroll(self, name: Str, craft: Str, insured_cents: Int = 1_000_0
 pub fn Person.claims(self, packet: Str) -> Reply { @client.post("{packet}/claim", "") }
 
 pub fn Person.held_cents(self) -> Int { @client.get("/artisans/{@id}").int_at("held_cents") }
+
+pub fn weighed(gross_mg: Int, stones: List<Int> = [10, 1]) -> json.Writer {
+  json.object().put("gross_mg", gross_mg).put("stones", stones)
+}
+
+pub fn Workshop.issues(self, packet: Str, to: Person, take found: json.Writer) -> Reply {
+  @clerk.post("{packet}/issue", found.put("artisan", to.id).finish())
+}
+
+pub fn Person.receives(self, packet: Str, take found: json.Writer) -> Reply {
+  @client.post("{packet}/receive", found.finish())
+}
+
+// Returns where a step left the packet, as in `open` or `held ["missing_stone"]`.
+pub fn outcome(reply: Reply) -> Text {
+  stage = reply.text_at("stage")
+  if stage == "held" { "held {reply.json_at("hold.concerns")}" } else { stage }
+}

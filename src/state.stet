@@ -42,7 +42,8 @@ pub const database = saved_state.Database<State>.new()
 // Saves a packet, along with what was done to it.
 pub fn State.record(edit self, edit tx: Tx, id: Str, packet: Packet, action: Action) {
   artisan = packet.stage.artisan() else @packets.get(id)?.stage.artisan()
-  event = Event { at: tx.now, by: tx.user_id, action, artisan, stage: packet.stage.label() }
+  (stage, concerns) = (packet.stage.label(), packet.stage.hold()?.concerns else [])
+  event = Event { at: tx.now, by: tx.user_id, action, artisan, stage, concerns }
   @history.insert((id, tx.new_id()), event)
   @packets.put(id, packet)
 }
@@ -76,11 +77,17 @@ pub State is saved_state.Stored {
     tx.guard_rule("only the owner sets the terms", by_owner or same_terms)
 
     insured = packets.all_changes(before.packets, (_, _, now) => match now?.stage {
-      some(:claimed(artisan)) => after.is_insured(artisan)
+      some(:claimed(artisan)) | some(:issued(artisan)) => after.is_insured(artisan)
       else => true
     })
 
     tx.guard_rule("nobody takes more than they're insured to hold", insured)
+
+    released_by_owner = packets.all_changes(before.packets, (_, was, _) => {
+      by_owner or was?.stage is not some(:held(_))
+    })
+
+    tx.guard_rule("only the owner moves a packet that's held", released_by_owner)
 
     recorded = packets.all_changes(before.packets, (id, _, now) => {
       now is not none and history.count_under(id) > before.history.count_under(id)

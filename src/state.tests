@@ -40,7 +40,15 @@ fn change(edit state: State, id: Str, step: fn(edit Packet) fails error.Error) {
   var packet = state.packets.get(id) else panic("there's no such packet")
   step(edit packet)
   state.packets.put(id, packet)
-  event = Event { at: Moment.epoch(), by: "", action: :post, artisan: none, stage: :open }
+  event = Event {
+    at: Moment.epoch(),
+    by: "",
+    action: :post,
+    artisan: none,
+    stage: :open,
+    concerns: [],
+  }
+
   state.history.insert((id, "{state.history.size()}"), event)
 }
 
@@ -72,4 +80,18 @@ test "every change to a packet is recorded for good" {
   claim_as_ada(edit state, "a")
   expect broken_rule(state, access.owner_role, after => after.history.remove(("a", "0")))
     == "what has been recorded never changes"
+}
+
+// A fresh copy of the packet stands for any route that would put it back on the board.
+test "only the owner moves a packet that's held" {
+  var state = workshop()
+  change(edit state, "a", packet => packet.hold())
+  fresh = workshop().packets.get("a") else panic("it was posted")
+  expect broken_rule(state, access.owner_role, after => change(edit after, "a", packet => {
+    packet = fresh
+  })) == ""
+
+  expect broken_rule(state, access.clerk_role, after => change(edit after, "a", packet => {
+    packet = fresh
+  })) == "only the owner moves a packet that's held"
 }

@@ -14,3 +14,12 @@ pub type Lots = List<Lot> where it.size <= max_lots
 pub fn weight_mg(lots: Lots) -> Size { lots.sum(lot => lot.count * lot.each_mg) }
 
 pub fn value_cents(lots: Lots) -> Size { lots.sum(lot => lot.count * lot.each_cents) }
+
+// How many stones were found of each lot, in the lots' order.
+pub type Counts = List<Count> where it.size <= max_lots
+
+pub fn recounted(lots: Lots, counts: Counts) -> Lots {
+  require counts.size == lots.size
+
+  List.filled_by(lots.size, i => Lot { ..lots[i], count: counts[i] })
+}

@@ -3,7 +3,7 @@ import json { Json }
 import ./access { Viewer }
 import ./insurance { Holding }
 import ./metal { Balance }
-import ./packet { Packet, StageName }
+import ./packet { Hold, Packet, StageName }
 import ./state { State }
 import ./stones { Lot }
 import ./terms { Operation }
@@ -13,6 +13,7 @@ pub data PacketView is Json {
   description: Text,
   stage: StageName,
   artisan: Text?,
+  hold: Hold?,
   fineness: Int,
   gross_mg: Int,
   metal_mg: Int,
@@ -28,6 +29,7 @@ pub fn packet_view(state: State, viewer: Viewer, id: Str, packet: Packet) -> Pac
     description: packet.description,
     stage: packet.stage.label(),
     artisan: packet.stage.artisan(),
+    hold: packet.stage.hold(),
     fineness: packet.fineness,
     gross_mg: packet.gross_mg(),
     metal_mg: packet.metal_mg(),
