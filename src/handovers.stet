@@ -20,6 +20,8 @@ pub fn add_routes(edit router: http.Router<Text>) {
   router.write("POST /packets/:id/release", release)
   router.write("POST /packets/:id/issue", issue)
   router.write("POST /packets/:id/receive", receive)
+  router.write("POST /packets/:id/return", hand_back)
+  router.write("POST /packets/:id/check-in", check_in)
   router.write("POST /packets/:id/hold", hold)
 }
 
@@ -70,6 +72,34 @@ fn receive(caller: SignedIn<Text>, request: Request, id: Str, sent: Receipt) -> 
     var packet = access.own_packet(state, tx, id)
     packet.receive(found, tolerance_mg(state))
     save(edit state, edit tx, id, packet, :receive(found))
+  })
+}
+
+data Return is json.Json {
+  gross_mg: Milligrams,
+  stones: Counts = [],
+  scrap_mg: Milligrams = 0,
+  solder_mg: Milligrams = 0,
+}
+
+fn hand_back(caller: SignedIn<Text>, request: Request, id: Str, sent: Return) -> Response {
+  Return { gross_mg, stones, scrap_mg, solder_mg } = sent
+  found = Weighing { gross_mg, stones, scrap_mg, solder_mg }
+  database.write(request, caller, (state, tx) => {
+    var packet = access.own_packet(state, tx, id)
+    packet.hand_back(found)
+    save(edit state, edit tx, id, packet, :hand_back(found))
+  })
+}
+
+data CheckIn is json.Json { gross_mg: Milligrams, stones: Counts = [], scrap_mg: Milligrams = 0 }
+
+fn check_in(caller: Staff<Text>, request: Request, id: Str, sent: CheckIn) -> Response {
+  found = Weighing { gross_mg: sent.gross_mg, stones: sent.stones, scrap_mg: sent.scrap_mg }
+  database.write(request, caller, (state, tx) => {
+    var packet = error.found(state.packets.get(id))
+    packet.check_in(found, tolerance_mg(state))
+    save(edit state, edit tx, id, packet, :check_in(found))
   })
 }
 

@@ -255,3 +255,27 @@ test "staff can hold a packet for the owner, which ends a claim on it" with scen
     expect ada.held_cents() == 0
   })
 }
+
+test "a ring is set and polished, with solder, scrap and normal loss" with scenarios {
+  with_server(() => {
+    shop = open_workshop()
+    (ada, pia) = (shop.enroll("ada", "setter"), shop.enroll("pia", "polisher"))
+    packet = shop.post(ring)
+    shop.send_out(packet, ada)
+    expect refusal(shop.checks_in(packet, weighed(10_300))) == "409 wrong_stage"
+    expect shop.clerk.post("{packet}/return", weighed(10_300).finish()).status() == 403
+
+    _ = ada.returns(packet, weighed(10_103).put("scrap_mg", 248).put("solder_mg", 150))
+    expect refusal(ada.returns(packet, weighed(10_300))) == "409 wrong_stage"
+    expect ada.client.post("{packet}/check-in", weighed(10_103).finish()).status() == 403
+    expect ada.held_cents() == 100_000
+    expect outcome(shop.checks_in(packet, weighed(10_100).put("scrap_mg", 250))) == "open"
+    expect ada.held_cents() == 0 and ada.client.get("/board").int_at("items.size") == 0
+
+    shop.send_out(packet, pia)
+    polished = shop.take_back(packet, pia, weighed(9_900))
+    expect outcome(polished) == "finished"
+    expect polished.json_at("account")
+      == `{"issued_mg":10000,"added_mg":150,"returned_mg":9600,"scrap_mg":250,"loss_mg":300}`
+  })
+}

@@ -27,14 +27,15 @@ pub data Hold is json.Json {
 
 // At each handover, the side that gives weighs first. A case's Text is the artisan's id.
 pub type Stage =
-  | open            // on the board, waiting for its next operation
-  | claimed(Text)   // still in the workshop
-  | issued(Text)    // weighed out by the workshop
-  | at_bench(Text)  // weighed in by the artisan
+  | open                       // on the board, waiting for its next operation
+  | claimed(Text)              // still in the workshop
+  | issued(Text)               // weighed out by the workshop
+  | at_bench(Text)             // weighed in by the artisan
+  | returning(Text, Weighing)  // weighed out by the artisan
   | held(Hold)
   | finished
 
-pub type StageName = open | claimed | issued | at_bench | held | finished
+pub type StageName = open | claimed | issued | at_bench | returning | held | finished
 pub StageName is json.Json
 
 pub fn Stage.label(self) -> StageName {
@@ -43,6 +44,7 @@ pub fn Stage.label(self) -> StageName {
     :claimed(_) => :claimed
     :issued(_) => :issued
     :at_bench(_) => :at_bench
+    :returning(_, _) => :returning
     :held(_) => :held
     :finished => :finished
   }
@@ -51,7 +53,7 @@ pub fn Stage.label(self) -> StageName {
 // The artisan against whose insurance the packet counts.
 pub fn Stage.artisan(self) -> Text? {
   match self {
-    :claimed(artisan) | :issued(artisan) | :at_bench(artisan) => artisan
+    :claimed(artisan) | :issued(artisan) | :at_bench(artisan) | :returning(artisan, _) => artisan
     :held(hold) => hold.artisan
     :open | :finished => none
   }
@@ -160,8 +162,44 @@ pub fn Packet.receive(edit self, found: Weighing, tolerance_mg: Milligrams) {
   }
 }
 
+// The artisan weighs the finished work and its scrap, and declares any solder. That's final, and is
+// judged along with the workshop's weighing.
+pub fn Packet.hand_back(edit self, found: Weighing) {
+  :at_bench(artisan) = @stage else fail @stage.out_of_turn()
+  _ = @metal_found(found)
+  @stage = :returning(artisan, found)
+}
+
+// The workshop weighs the packet in, and its scale is the one that the books go by. A suspicious
+// return isn't booked at all until the owner rules.
+pub fn Packet.check_in(edit self, found: Weighing, tolerance_mg: Milligrams) {
+  :returning(artisan, by_artisan) = copy @stage else fail @stage.out_of_turn()
+  by_workshop = Weighing { ..found, solder_mg: by_artisan.solder_mg }
+  job = @balance_to(by_workshop)
+  concerns =
+    weighing.concerns_coming_back(by_artisan, by_workshop, @stones, job, @to_do[0], tolerance_mg)
+  if concerns.is_empty() {
+    @account = @account.followed_by(job)
+    @to_do.remove(0)
+    @stage = stage_before(@to_do)
+  } else {
+    @stage = :held(Hold { concerns, artisan, by_workshop, by_artisan })
+  }
+}
+
+// Accounts for the metal from what the books last said to this weighing.
+fn Packet.balance_to(self, found: Weighing) -> Balance {
+  Balance(
+    issued_mg: @metal_mg(),
+    returned_mg: @metal_found(found),
+    added_mg: found.solder_mg,
+    scrap_mg: found.scrap_mg,
+  )
+}
+
 // Holds the packet for something that no weighing shows, such as poor work or an artisan's silence.
 pub fn Packet.hold(edit self) {
   if @stage is :held(_) { fail @stage.out_of_turn() }
-  @stage = :held(Hold { concerns: [:held_by_staff], artisan: @stage.out_with() })
+  by_artisan: Weighing? = if @stage is :returning(_, found) { found } else { none }
+  @stage = :held(Hold { concerns: [:held_by_staff], artisan: @stage.out_with(), by_artisan })
 }

@@ -90,3 +90,32 @@ pub fn outcome(reply: Reply) -> Text {
   stage = reply.text_at("stage")
   if stage == "held" { "held {reply.json_at("hold.concerns")}" } else { stage }
 }
+
+// Takes a packet from the board to the artisan's bench, with both sides finding what the books say.
+pub fn Workshop.send_out(self, packet: Str, to: Person) {
+  claimed = to.claims(packet)
+  counts = List.filled_by(claimed.int_at("stones.size"), i => claimed.int_at("stones.{i}.count"))
+  found = weighed(claimed.int_at("gross_mg"), counts)
+  expect outcome(@issues(packet, to, found)) == "issued"
+  expect outcome(to.receives(packet, found)) == "at_bench"
+}
+
+pub fn Person.returns(self, packet: Str, take found: json.Writer) -> Reply {
+  @client.post("{packet}/return", found.finish())
+}
+
+pub fn Workshop.checks_in(self, packet: Str, take found: json.Writer) -> Reply {
+  @clerk.post("{packet}/check-in", found.finish())
+}
+
+// Brings a packet back, with both sides finding the same.
+pub fn Workshop.take_back(
+  self,
+  packet: Str,
+  from: Person,
+  found: json.Writer,
+  solder_mg: Int = 0,
+) -> Reply {
+  expect outcome(from.returns(packet, found.put("solder_mg", solder_mg))) == "returning"
+  @checks_in(packet, found)
+}

@@ -30,6 +30,11 @@ pub data Operation is Json {
   max_solder_mg: Milligrams,
 }
 
+// Rounds down, so any loss above this is above the exact rate.
+pub fn Operation.normal_loss_mg(self, issued_mg: Milligrams) -> Milligrams {
+  issued_mg * @normal_loss_bp / 10_000
+}
+
 pub data Rates is Json {
   gold_cents_per_gram: GoldPrice,
   scale_tolerance_mg: Milligrams,  // how far two weighings of the same thing may differ

@@ -1,15 +1,25 @@
 // What each side records at a handover, and what makes it suspicious.
 import json { Json }
+import ./metal { Balance }
 import ./stones { Counts, Lots }
-import ./terms { Milligrams }
+import ./terms { Milligrams, Operation }
 
 pub data Weighing is Json {
   gross_mg: Milligrams,  // the metal and the stones, without any scrap
   stones: Counts,
+  scrap_mg: Milligrams = 0,
+  solder_mg: Milligrams = 0,  // No scale can show this, so it's the artisan's word.
 }
 
 // A reason to hold a packet for the owner.
-pub type Concern = missing_stone | extra_stone | weights_differ | held_by_staff
+pub type Concern =
+  | missing_stone
+  | extra_stone
+  | weights_differ
+  | excessive_loss
+  | weight_gain
+  | excessive_solder
+  | held_by_staff
 
 pub Concern is Json
 
@@ -41,5 +51,35 @@ pub fn concerns_going_out(
   if found.lacks_a_stone(lots) { concerns.push(:missing_stone) }
   if found.has_an_extra_stone(lots) { concerns.push(:extra_stone) }
   if differ(found.gross_mg, gross_mg, tolerance_mg) { concerns.push(:weights_differ) }
+  concerns
+}
+
+// On the way back, the two sides should agree, and the job should be within its operation's terms.
+// The scales' tolerance excuses a small gain, but isn't added to the normal loss.
+pub fn concerns_coming_back(
+  by_artisan: Weighing,
+  by_workshop: Weighing,
+  lots: Lots,
+  job: Balance,
+  operation: Operation,
+  tolerance_mg: Milligrams,
+) -> List<Concern> {
+  var concerns = List<Concern>()
+  if by_artisan.lacks_a_stone(lots) or by_workshop.lacks_a_stone(lots) {
+    concerns.push(:missing_stone)
+  }
+
+  if by_artisan.has_an_extra_stone(lots) or by_workshop.has_an_extra_stone(lots) {
+    concerns.push(:extra_stone)
+  }
+
+  if differ(by_artisan.gross_mg, by_workshop.gross_mg, tolerance_mg)
+      or differ(by_artisan.scrap_mg, by_workshop.scrap_mg, tolerance_mg) {
+    concerns.push(:weights_differ)
+  }
+
+  if job.loss_mg > operation.normal_loss_mg(job.issued_mg) { concerns.push(:excessive_loss) }
+  if job.loss_mg < -tolerance_mg { concerns.push(:weight_gain) }
+  if job.added_mg > operation.max_solder_mg { concerns.push(:excessive_solder) }
   concerns
 }

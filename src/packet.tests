@@ -1,0 +1,72 @@
+// Setting may lose 1%, and add 200 mg of solder.
+const setting = Operation {
+  name: "setting",
+  craft: :setter,
+  normal_loss_bp: 100,
+  max_solder_mg: 200,
+}
+
+// 10,099 mg of metal, whose normal loss is 100.99 mg, and 300 mg of stones.
+fn ring_at_bench() -> Packet {
+  diamonds = stones.Lot { kind: "diamond", count: 10, each_mg: 10, each_cents: 1_000 }
+  ruby = stones.Lot { kind: "ruby", count: 1, each_mg: 200, each_cents: 15_000 }
+  var ring = Packet("Ring", 750, 10_399, [diamonds, ruby], [setting])
+  ring.claim_for("ada", [:setter])
+  ring.issue("ada", found(10_399), 5)
+  ring.receive(found(10_399), 5)
+  ring
+}
+
+fn found(
+  gross_mg: Milligrams,
+  counts: stones.Counts = [10, 1],
+  scrap_mg: Milligrams = 0,
+  solder_mg: Milligrams = 0,
+) -> Weighing {
+  Weighing { gross_mg, stones: counts, scrap_mg, solder_mg }
+}
+
+fn ring_returned(by_artisan: Weighing, by_workshop: Weighing? = none) -> Packet {
+  var ring = ring_at_bench()
+  ring.hand_back(by_artisan)
+  ring.check_in(by_workshop else by_artisan, 5)
+  ring
+}
+
+fn concerns(by_artisan: Weighing, by_workshop: Weighing? = none) -> List<Concern> {
+  ring_returned(by_artisan, by_workshop).stage.hold()?.concerns else []
+}
+
+test "one milligram over the normal loss is excessive, after scrap and solder" {
+  expect concerns(found(10_299)) == []
+  expect concerns(found(10_298)) == [:excessive_loss]
+  expect concerns(found(9_299, scrap_mg: 1_000)) == []
+  expect concerns(found(9_299, scrap_mg: 999)) == [:excessive_loss]
+  expect concerns(found(10_499, solder_mg: 200)) == []
+  expect concerns(found(10_498, solder_mg: 200)) == [:excessive_loss]
+}
+
+test "a gain, or more solder than the operation takes, is suspicious" {
+  expect concerns(found(10_404)) == []
+  expect concerns(found(10_405)) == [:weight_gain]
+  expect concerns(found(10_600, solder_mg: 201)) == [:excessive_solder]
+}
+
+test "a stone is missed by either side, whatever the packet weighs" {
+  expect concerns(found(10_389, [9, 1])) == [:missing_stone]
+  expect concerns(found(10_399, [9, 1]), found(10_399)) == [:missing_stone]
+  expect concerns(found(10_389), found(10_389, [9, 1])) == [:missing_stone]
+  expect concerns(found(10_209, [11, 0])) == [:missing_stone, :extra_stone]
+}
+
+test "the two sides have to agree within the scales' tolerance" {
+  expect concerns(found(10_395), found(10_390)) == []
+  expect concerns(found(10_396), found(10_390)) == [:weights_differ]
+  expect concerns(found(10_350, scrap_mg: 4), found(10_350, scrap_mg: 10)) == [:weights_differ]
+}
+
+test "a suspicious return leaves the books as they were" {
+  ring = ring_returned(found(5_000, [0, 0]))
+  expect ring.account == ring_at_bench().account and ring.stones == ring_at_bench().stones
+  expect ring.to_do == [setting] and ring.stage.artisan() == "ada"
+}
