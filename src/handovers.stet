@@ -5,9 +5,9 @@ import server/http { Request, Response, SignedIn, Staff }
 import server/rate
 import server/saved_state { Tx }
 import server/verbs { Verbs }
-import ./access
-import ./history { Action, Note, Remark }
-import ./packet { Packet }
+import ./access { Owner }
+import ./history { Action, Remark }
+import ./packet { Course, Note, Packet, Ruling }
 import ./refusal { refuse }
 import ./state { database, State }
 import ./stones { Counts }
@@ -23,6 +23,7 @@ pub fn add_routes(edit router: http.Router<Text>) {
   router.write("POST /packets/:id/return", hand_back)
   router.write("POST /packets/:id/check-in", check_in)
   router.write("POST /packets/:id/hold", hold)
+  router.write("POST /packets/:id/rule", rule)
 }
 
 // Claiming and releasing are all that an artisan can repeat without the workshop.
@@ -110,6 +111,27 @@ fn hold(caller: Staff<Text>, request: Request, id: Str, sent: Doubt) -> Response
     var packet = error.found(state.packets.get(id))
     packet.hold()
     save(edit state, edit tx, id, packet, :hold(Remark { note: sent.note }))
+  })
+}
+
+// No figure has a default, since scrap that was forgotten would be booked as a loss.
+data Decision is json.Json {
+  gross_mg: Milligrams,
+  stones: Counts,
+  scrap_mg: Milligrams,
+  solder_mg: Milligrams,
+  course: Course,
+  note: Note,
+}
+
+fn rule(owner: Owner, request: Request, id: Str, sent: Decision) -> Response {
+  Decision { gross_mg, stones, scrap_mg, solder_mg, course, note } = sent
+  ruling = Ruling { found: Weighing { gross_mg, stones, scrap_mg, solder_mg }, course, note }
+  database.write(request, owner.caller, (state, tx) => {
+    access.check_owner(tx)
+    var packet = error.found(state.packets.get(id))
+    packet.rule(ruling)
+    save(edit state, edit tx, id, packet, :rule(ruling))
   })
 }
 

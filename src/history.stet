@@ -1,9 +1,8 @@
 // The record of who did what to each packet.
 import json { Json }
-import ./packet { StageName }
+import ./packet { Note, Ruling, StageName }
 import ./weighing { Concern, Weighing }
 
-pub type Note = Text where 1 <= it.size <= 2_000
 pub data Remark is Json { note: Note }
 
 pub type Action =
@@ -15,6 +14,7 @@ pub type Action =
   | hand_back(Weighing)
   | check_in(Weighing)
   | hold(Remark)
+  | rule(Ruling)
 
 pub Action is Json {
   tag = :member("type")

@@ -2,7 +2,7 @@
 import tasks
 import server/scenarios { anonymous, as_user }
 import ./scene {
-  artisan_json, join, log_in, open_workshop, rates_json, outcome, refusal, ring, weighed,
+  artisan_json, join, log_in, open_workshop, rates_json, outcome, refusal, ring, ruling, weighed,
 }
 
 fn with_server(scenario: fn()) {
@@ -277,5 +277,58 @@ test "a ring is set and polished, with solder, scrap and normal loss" with scena
     expect outcome(polished) == "finished"
     expect polished.json_at("account")
       == `{"issued_mg":10000,"added_mg":150,"returned_mg":9600,"scrap_mg":250,"loss_mg":300}`
+  })
+}
+
+test "a packet with a missing stone goes no further until the owner rules" with scenarios {
+  with_server(() => {
+    shop = open_workshop()
+    (ada, pia) = (shop.enroll("ada", "setter"), shop.enroll("pia", "polisher"))
+    (packet, found) = (shop.post(ring), weighed(10_090, [10, 0]))
+    shop.send_out(packet, ada)
+    expect refusal(shop.rules(packet, ruling(found, "next_operation"))) == "409 wrong_stage"
+    expect outcome(shop.take_back(packet, ada, found)) == `held ["missing_stone"]`
+
+    expect refusal(pia.claims(packet)) == "409 not_on_board"
+    expect refusal(shop.checks_in(packet, weighed(10_300))) == "409 held"
+    expect refusal(shop.clerk.post("{packet}/release", "")) == "409 held"
+    for other in [shop.clerk, ada.client] {
+      expect other.post("{packet}/rule", ruling(found, "next_operation")).status() == 403
+    }
+
+    expect ada.held_cents() == 100_000
+    expect refusal(shop.rules(packet, ruling(weighed(10_100, [11, 0]), "withdraw")))
+      == "422 extra_stone"
+    ruled = shop.rules(packet, ruling(found, "next_operation"))
+    expect ruled.int_at("stones.1.count") == 0 and ruled.int_at("account.loss_mg") == 10
+    expect ada.held_cents() == 0 and outcome(pia.claims(packet)) == "claimed"
+  })
+}
+
+test "the owner can correct a figure, have the work redone, or write a packet off" with scenarios {
+  with_server(() => {
+    shop = open_workshop()
+    (ada, packet) = (shop.enroll("ada", "setter"), shop.post(ring))
+    shop.send_out(packet, ada)
+    expect outcome(shop.take_back(packet, ada, weighed(9_300))) == `held ["excessive_loss"]`
+    ruled = shop.rules(packet, ruling(weighed(9_300), "same_operation", scrap_mg: 990))
+    expect ruled.text_at("to_do.0.name") == "setting" and ruled.int_at("account.loss_mg") == 10
+
+    shop.send_out(packet, ada)
+    _ = shop.clerk.post("{packet}/hold", `{"note":"Stolen from the bench."}`)
+    lost = shop.rules(packet, ruling(weighed(0, [0, 0]), "withdraw"))
+    expect outcome(lost) == "withdrawn" and lost.int_at("account.loss_mg") == 9_010
+    expect refusal(ada.claims(packet)) == "409 not_on_board"
+  })
+}
+
+test "a ruling can't count an operation as done if the packet never left" with scenarios {
+  with_server(() => {
+    shop = open_workshop()
+    packet = shop.post(ring)
+    _ = shop.clerk.post("{packet}/hold", `{"note":"Its weight was mistyped."}`)
+    expect refusal(shop.rules(packet, ruling(weighed(10_030), "next_operation"))) == "409 no_job"
+    ruled = shop.rules(packet, ruling(weighed(10_030), "same_operation"))
+    expect outcome(ruled) == "open" and ruled.int_at("gross_mg") == 10_030
   })
 }

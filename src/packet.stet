@@ -12,6 +12,8 @@ import ./weighing { Concern, Weighing }
 
 pub type Description = Text where 1 <= it.size <= 2_000
 
+pub type Note = Text where 1 <= it.size <= 2_000
+
 pub const max_operations = 50
 
 // Each operation's terms are copied when the packet is posted, so they can't change under a job.
@@ -34,8 +36,9 @@ pub type Stage =
   | returning(Text, Weighing)  // weighed out by the artisan
   | held(Hold)
   | finished
+  | withdrawn  // taken off its route by the owner
 
-pub type StageName = open | claimed | issued | at_bench | returning | held | finished
+pub type StageName = open | claimed | issued | at_bench | returning | held | finished | withdrawn
 pub StageName is json.Json
 
 pub fn Stage.label(self) -> StageName {
@@ -47,6 +50,7 @@ pub fn Stage.label(self) -> StageName {
     :returning(_, _) => :returning
     :held(_) => :held
     :finished => :finished
+    :withdrawn => :withdrawn
   }
 }
 
@@ -55,7 +59,7 @@ pub fn Stage.artisan(self) -> Text? {
   match self {
     :claimed(artisan) | :issued(artisan) | :at_bench(artisan) | :returning(artisan, _) => artisan
     :held(hold) => hold.artisan
-    :open | :finished => none
+    :open | :finished | :withdrawn => none
   }
 }
 
@@ -202,4 +206,24 @@ pub fn Packet.hold(edit self) {
   if @stage is :held(_) { fail @stage.out_of_turn() }
   by_artisan: Weighing? = if @stage is :returning(_, found) { found } else { none }
   @stage = :held(Hold { concerns: [:held_by_staff], artisan: @stage.out_with(), by_artisan })
+}
+
+// Where a packet goes once the owner has ruled.
+pub type Course = next_operation | same_operation | withdraw
+pub Course is json.Json
+
+// `found` is what the owner decides is really there.
+pub data Ruling is json.Json { found: Weighing, course: Course, note: Note }
+
+// Books the owner's figures, and ends the job if the packet was out on one.
+pub fn Packet.rule(edit self, ruling: Ruling) {
+  :held(hold) = copy @stage else fail refuse(:wrong_stage)
+  job = @balance_to(ruling.found)
+  if ruling.found.has_an_extra_stone(@stones) { fail refuse(:extra_stone) }
+  if hold.artisan is none and ruling.course is :next_operation { fail refuse(:no_job) }
+
+  @account = @account.followed_by(job)
+  @stones = stones.recounted(@stones, ruling.found.stones)
+  if ruling.course is :next_operation { @to_do.remove(0) }
+  @stage = if ruling.course is :withdraw { :withdrawn } else { stage_before(@to_do) }
 }

@@ -12,6 +12,8 @@ pub table Refusal     | status: u16 | message: Literal {
   wrong_artisan       | 409         | "Another artisan has claimed the packet."
   wrong_lots          | 422         | "Give one count for each of the packet's lots of stones."
   held                | 409         | "The packet is held until the owner rules."
+  extra_stone         | 422         | "A ruling can't add a stone. Post it in a packet of its own."
+  no_job              | 409         | "No artisan had the packet when it was held."
 }
 
 pub fn refuse(refusal: Refusal) -> error.Error {

@@ -119,3 +119,16 @@ pub fn Workshop.take_back(
   expect outcome(from.returns(packet, found.put("solder_mg", solder_mg))) == "returning"
   @checks_in(packet, found)
 }
+
+pub fn ruling(take found: json.Writer, course: Str, scrap_mg: Int = 0) -> Text {
+  found
+    .put("scrap_mg", scrap_mg)
+    .put("solder_mg", 0)
+    .put("course", course)
+    .put("note", "Seen.")
+    .finish()
+}
+
+pub fn Workshop.rules(self, packet: Str, decision: Str) -> Reply {
+  @owner.post("{packet}/rule", decision)
+}
