@@ -7,6 +7,7 @@ import server/saved_state { Tx }
 import server/verbs { Verbs }
 import ./access { Owner }
 import ./history { Action, Remark }
+import ./ledger { Entry }
 import ./packet { Course, Note, Packet, Ruling }
 import ./refusal { refuse }
 import ./state { database, State }
@@ -58,8 +59,8 @@ fn issue(caller: Staff<Text>, request: Request, id: Str, sent: Issue) -> Respons
   found = Weighing { gross_mg: sent.gross_mg, stones: sent.stones }
   database.write(request, caller, (state, tx) => {
     var packet = error.found(state.packets.get(id))
-    packet.issue(sent.artisan, found, tolerance_mg(state))
-    response = save(edit state, edit tx, id, packet, :issue(found))
+    entry = packet.issue(sent.artisan, found, tolerance_mg(state))
+    response = save(edit state, edit tx, id, packet, :issue(found), entry)
     if packet.stage is :issued(artisan) { check_insured(state, artisan) }
     response
   })
@@ -99,8 +100,8 @@ fn check_in(caller: Staff<Text>, request: Request, id: Str, sent: CheckIn) -> Re
   found = Weighing { gross_mg: sent.gross_mg, stones: sent.stones, scrap_mg: sent.scrap_mg }
   database.write(request, caller, (state, tx) => {
     var packet = error.found(state.packets.get(id))
-    packet.check_in(found, tolerance_mg(state))
-    save(edit state, edit tx, id, packet, :check_in(found))
+    entry = packet.check_in(found, tolerance_mg(state))
+    save(edit state, edit tx, id, packet, :check_in(found), entry)
   })
 }
 
@@ -121,17 +122,19 @@ data Decision is json.Json {
   scrap_mg: Milligrams,
   solder_mg: Milligrams,
   course: Course,
+  charge_artisan: Bool,
   note: Note,
 }
 
 fn rule(owner: Owner, request: Request, id: Str, sent: Decision) -> Response {
-  Decision { gross_mg, stones, scrap_mg, solder_mg, course, note } = sent
-  ruling = Ruling { found: Weighing { gross_mg, stones, scrap_mg, solder_mg }, course, note }
+  Decision { gross_mg, stones, scrap_mg, solder_mg, course, charge_artisan, note } = sent
+  found = Weighing { gross_mg, stones, scrap_mg, solder_mg }
+  ruling = Ruling { found, course, charge_artisan, note }
   database.write(request, owner.caller, (state, tx) => {
     access.check_owner(tx)
     var packet = error.found(state.packets.get(id))
-    packet.rule(ruling)
-    save(edit state, edit tx, id, packet, :rule(ruling))
+    entry = packet.rule(ruling)
+    save(edit state, edit tx, id, packet, :rule(ruling), entry)
   })
 }
 
@@ -145,7 +148,14 @@ fn check_insured(state: State, artisan: Str) {
   if not state.is_insured(artisan) { fail refuse(:over_insured_value) }
 }
 
-fn save(edit state: State, edit tx: Tx, id: Str, packet: Packet, action: Action) -> Response {
-  state.record(edit tx, id, packet, action)
+fn save(
+  edit state: State,
+  edit tx: Tx,
+  id: Str,
+  packet: Packet,
+  action: Action,
+  entry: Entry? = none,
+) -> Response {
+  state.record(edit tx, id, packet, action, entry)
   http.json_of(200, views.packet_view(state, access.writer(tx), id, packet))
 }

@@ -1,5 +1,6 @@
-// The record of who did what to each packet.
+// The record of who did what to each packet. An artisan's account is the entries in it.
 import json { Json }
+import ./ledger { Entry }
 import ./packet { Note, Ruling, StageName }
 import ./weighing { Concern, Weighing }
 
@@ -30,4 +31,10 @@ pub data Event is Json {
   artisan: Text?,    // whose job this was part of
   stage: StageName,  // where it left the packet
   concerns: List<Concern>,
+  entry: Entry?,  // what it added to the artisan's account
+}
+
+// How much this adds to the pure gold that this artisan has yet to account for.
+pub fn Event.outstanding_ug(self, artisan: Str) -> Int {
+  if @artisan == artisan and @entry is some(entry) { entry.outstanding_ug() } else { 0 }
 }

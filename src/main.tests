@@ -322,12 +322,15 @@ test "the owner can correct a figure, have the work redone, or write a packet of
   })
 }
 
-test "a ruling can't count an operation as done if the packet never left" with scenarios {
+test "a ruling can't count an operation as done, or charge anyone, if the packet never left"
+    with scenarios {
   with_server(() => {
     shop = open_workshop()
     packet = shop.post(ring)
     _ = shop.clerk.post("{packet}/hold", `{"note":"Its weight was mistyped."}`)
     expect refusal(shop.rules(packet, ruling(weighed(10_030), "next_operation"))) == "409 no_job"
+    expect refusal(shop.rules(packet, ruling(weighed(10_030), "withdraw", charge: true)))
+      == "409 no_job"
     ruled = shop.rules(packet, ruling(weighed(10_030), "same_operation"))
     expect outcome(ruled) == "open" and ruled.int_at("gross_mg") == 10_030
   })

@@ -4,6 +4,7 @@ import error
 import json
 import server/store
 import ./insurance { Holding }
+import ./ledger { Entry, Issued, Movement, Settlement }
 import ./metal { Balance, Fineness }
 import ./refusal { refuse }
 import ./stones { Lots }
@@ -141,17 +142,19 @@ fn Packet.metal_found(self, found: Weighing) -> Milligrams {
 
 // The workshop weighs the packet out. The artisan answers for what the scale shows, so a small
 // difference from the books is the workshop's own loss.
-pub fn Packet.issue(edit self, to: Str, found: Weighing, tolerance_mg: Milligrams) {
+pub fn Packet.issue(edit self, to: Str, found: Weighing, tolerance_mg: Milligrams) -> Entry? {
   :claimed(artisan) = @stage else fail @stage.out_of_turn()
   if artisan != to { fail refuse(:wrong_artisan) }
   metal_mg = @metal_found(found)
   concerns = weighing.concerns_going_out(found, @gross_mg(), @stones, tolerance_mg)
-  if concerns.is_empty() {
-    @account = @account.followed_by(Balance(issued_mg: @metal_mg(), returned_mg: metal_mg))
-    @stage = :issued(to)
-  } else {
+  if not concerns.is_empty() {
     @stage = :held(Hold { concerns, by_workshop: found })
+    return none
   }
+
+  @account = @account.followed_by(Balance(issued_mg: @metal_mg(), returned_mg: metal_mg))
+  @stage = :issued(to)
+  @entry(:issued(Issued { metal_mg }))
 }
 
 // The artisan weighs what they were given.
@@ -176,19 +179,28 @@ pub fn Packet.hand_back(edit self, found: Weighing) {
 
 // The workshop weighs the packet in, and its scale is the one that the books go by. A suspicious
 // return isn't booked at all until the owner rules.
-pub fn Packet.check_in(edit self, found: Weighing, tolerance_mg: Milligrams) {
+pub fn Packet.check_in(edit self, found: Weighing, tolerance_mg: Milligrams) -> Entry? {
   :returning(artisan, by_artisan) = copy @stage else fail @stage.out_of_turn()
   by_workshop = Weighing { ..found, solder_mg: by_artisan.solder_mg }
   job = @balance_to(by_workshop)
   concerns =
     weighing.concerns_coming_back(by_artisan, by_workshop, @stones, job, @to_do[0], tolerance_mg)
-  if concerns.is_empty() {
-    @account = @account.followed_by(job)
-    @to_do.remove(0)
-    @stage = stage_before(@to_do)
-  } else {
+  if not concerns.is_empty() {
     @stage = :held(Hold { concerns, artisan, by_workshop, by_artisan })
+    return none
   }
+
+  normal_loss_mg = @to_do[0].normal_loss_mg(job.issued_mg)
+  entry = @entry(:settled(Settlement { metal: job, normal_loss_mg }))
+  @account = @account.followed_by(job)
+  @to_do.remove(0)
+  @stage = stage_before(@to_do)
+  entry
+}
+
+// An entry for the job at hand, in its artisan's account.
+fn Packet.entry(self, take movement: Movement) -> Entry {
+  Entry { operation: @to_do[0].name, fineness: @fineness, movement }
 }
 
 // Accounts for the metal from what the books last said to this weighing.
@@ -213,17 +225,47 @@ pub type Course = next_operation | same_operation | withdraw
 pub Course is json.Json
 
 // `found` is what the owner decides is really there.
-pub data Ruling is json.Json { found: Weighing, course: Course, note: Note }
+pub data Ruling is json.Json { found: Weighing, course: Course, charge_artisan: Bool, note: Note }
 
 // Books the owner's figures, and ends the job if the packet was out on one.
-pub fn Packet.rule(edit self, ruling: Ruling) {
-  :held(hold) = copy @stage else fail refuse(:wrong_stage)
+pub fn Packet.rule(edit self, ruling: Ruling) -> Entry? {
+  :held(hold) = @stage else fail refuse(:wrong_stage)
+  was_out = hold.artisan is not none
   job = @balance_to(ruling.found)
   if ruling.found.has_an_extra_stone(@stones) { fail refuse(:extra_stone) }
-  if hold.artisan is none and ruling.course is :next_operation { fail refuse(:no_job) }
+  if not was_out and (ruling.course is :next_operation or ruling.charge_artisan) {
+    fail refuse(:no_job)
+  }
+
+  left = stones.recounted(@stones, ruling.found.stones)
+  entry: Entry? = if was_out {
+    @entry(:settled(@settlement(job, left, ruling.charge_artisan)))
+  } else {
+    none
+  }
 
   @account = @account.followed_by(job)
-  @stones = stones.recounted(@stones, ruling.found.stones)
+  @stones = left
   if ruling.course is :next_operation { @to_do.remove(0) }
   @stage = if ruling.course is :withdraw { :withdrawn } else { stage_before(@to_do) }
+  entry
+}
+
+// An artisan who is charged pays for the missing stones, and for the loss above the normal one.
+fn Packet.settlement(self, job: Balance, left: Lots, is_charged: Bool) -> Settlement {
+  normal_loss_mg = @to_do[0].normal_loss_mg(job.issued_mg)
+  missing_stones = stones.count(@stones) - stones.count(left)
+  waived = Settlement { metal: job, normal_loss_mg, missing_stones }
+  if not is_charged { return waived }
+
+  Settlement {
+    ..waived,
+    charged_mg: max(job.loss_mg - normal_loss_mg, 0),
+    charged_stones_cents: stones.value_cents(@stones) - stones.value_cents(left),
+  }
+}
+
+// The pure gold that this artisan has been given in this packet, and has yet to account for.
+pub fn Packet.outstanding_ug(self, artisan: Str) -> Int {
+  if @stage.out_with() == artisan { @metal_mg() * @fineness } else { 0 }
 }

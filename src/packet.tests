@@ -12,7 +12,7 @@ fn ring_at_bench() -> Packet {
   ruby = stones.Lot { kind: "ruby", count: 1, each_mg: 200, each_cents: 15_000 }
   var ring = Packet("Ring", 750, 10_399, [diamonds, ruby], [setting])
   ring.claim_for("ada", [:setter])
-  ring.issue("ada", found(10_399), 5)
+  _ = ring.issue("ada", found(10_399), 5)
   ring.receive(found(10_399), 5)
   ring
 }
@@ -29,7 +29,7 @@ fn found(
 fn ring_returned(by_artisan: Weighing, by_workshop: Weighing? = none) -> Packet {
   var ring = ring_at_bench()
   ring.hand_back(by_artisan)
-  ring.check_in(by_workshop else by_artisan, 5)
+  _ = ring.check_in(by_workshop else by_artisan, 5)
   ring
 }
 
@@ -69,4 +69,20 @@ test "a suspicious return leaves the books as they were" {
   ring = ring_returned(found(5_000, [0, 0]))
   expect ring.account == ring_at_bench().account and ring.stones == ring_at_bench().stones
   expect ring.to_do == [setting] and ring.stage.artisan() == "ada"
+}
+
+fn settlement_of(ruled: Weighing, charge_artisan: Bool) -> Settlement {
+  var ring = ring_returned(found(5_000))
+  entry = ring.rule(Ruling { found: ruled, course: :next_operation, charge_artisan, note: "Seen." })
+  some(:settled(settlement)) = entry?.movement else panic("a ruling settles the job")
+  settlement
+}
+
+test "a ruling charges the missing stones and the loss above the normal one, or nothing" {
+  charged = settlement_of(found(10_000, [8, 0]), true)
+  expect charged.metal.loss_mg == 179 and charged.charged_mg == 79
+  expect charged.missing_stones == 3 and charged.charged_stones_cents == 17_000
+  expect settlement_of(found(10_000, [8, 0]), false)
+    == Settlement { ..charged, charged_mg: 0, charged_stones_cents: 0 }
+  expect settlement_of(found(10_500), true).charged_mg == 0
 }

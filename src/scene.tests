@@ -120,11 +120,17 @@ pub fn Workshop.take_back(
   @checks_in(packet, found)
 }
 
-pub fn ruling(take found: json.Writer, course: Str, scrap_mg: Int = 0) -> Text {
+pub fn ruling(
+  take found: json.Writer,
+  course: Str,
+  scrap_mg: Int = 0,
+  charge: Bool = false,
+) -> Text {
   found
     .put("scrap_mg", scrap_mg)
     .put("solder_mg", 0)
     .put("course", course)
+    .put("charge_artisan", charge)
     .put("note", "Seen.")
     .finish()
 }

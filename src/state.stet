@@ -5,6 +5,7 @@ import server/store
 import ./access
 import ./history { Action, Event }
 import ./insurance { Holding }
+import ./ledger { Entry }
 import ./packet { Packet }
 import ./terms { Artisan, Operation, Rates }
 
@@ -40,10 +41,17 @@ pub State is store.Tables
 pub const database = saved_state.Database<State>.new()
 
 // Saves a packet, along with what was done to it.
-pub fn State.record(edit self, edit tx: Tx, id: Str, packet: Packet, action: Action) {
+pub fn State.record(
+  edit self,
+  edit tx: Tx,
+  id: Str,
+  packet: Packet,
+  action: Action,
+  entry: Entry? = none,
+) {
   artisan = packet.stage.artisan() else @packets.get(id)?.stage.artisan()
   (stage, concerns) = (packet.stage.label(), packet.stage.hold()?.concerns else [])
-  event = Event { at: tx.now, by: tx.user_id, action, artisan, stage, concerns }
+  event = Event { at: tx.now, by: tx.user_id, action, artisan, stage, concerns, entry }
   @history.insert((id, tx.new_id()), event)
   @packets.put(id, packet)
 }
@@ -89,6 +97,23 @@ pub State is saved_state.Stored {
 
     tx.guard_rule("only the owner moves a packet that's held", released_by_owner)
 
+    // Whoever has a packet that changed, or had it, or is named in a new event.
+    accounted_for = packets.all_changes(before.packets, (_, was, now) => {
+      accounts_follow(before, after, was?.stage.out_with())
+        and accounts_follow(before, after, now?.stage.out_with())
+    })
+      and history.all_changes(
+        before.history,
+        (_, _, event) => accounts_follow(before, after, event?.artisan),
+      )
+    tx.guard_rule("an artisan's account follows the gold that they're given", accounted_for)
+
+    charged_by_owner = history.all_changes(before.history, (_, _, event) => {
+      by_owner or not (event?.entry is some(entry) and entry.charges_something())
+    })
+
+    tx.guard_rule("only the owner charges an artisan", charged_by_owner)
+
     recorded = packets.all_changes(before.packets, (id, _, now) => {
       now is not none and history.count_under(id) > before.history.count_under(id)
     })
@@ -98,4 +123,11 @@ pub State is saved_state.Stored {
     unchanged = history.all_old_rows(before.history, _ => false)
     tx.guard_rule("what has been recorded never changes", unchanged)
   }
+}
+
+// Whether this artisan's account has moved by just as much gold as their packets have.
+fn accounts_follow(before: State, after: State, who: Text?) -> Bool {
+  artisan = who else return true
+  after.packets.total_change(before.packets, packet => packet.outstanding_ug(artisan))
+    == after.history.total_change(before.history, event => event.outstanding_ug(artisan))
 }

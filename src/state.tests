@@ -1,5 +1,8 @@
 // These tests break each rule in `State.rules` on purpose. The routes never do, so nothing else
 // would notice if a rule were weakened or removed.
+import ./ledger
+import ./metal
+import ./weighing { Weighing }
 
 import error
 
@@ -36,20 +39,28 @@ fn workshop() -> State {
   state
 }
 
-fn change(edit state: State, id: Str, step: fn(edit Packet) fails error.Error) {
-  var packet = state.packets.get(id) else panic("there's no such packet")
-  step(edit packet)
+fn packet_in(state: State, id: Str) -> Packet { state.packets.get(id) else panic("it was posted") }
+
+// Saves a packet with an event of Ada's, as `State.record` would.
+fn save(edit state: State, id: Str, packet: Packet, entry: Entry? = none) {
   state.packets.put(id, packet)
   event = Event {
     at: Moment.epoch(),
     by: "",
     action: :post,
-    artisan: none,
+    artisan: "ada",
     stage: :open,
     concerns: [],
+    entry,
   }
 
   state.history.insert((id, "{state.history.size()}"), event)
+}
+
+fn change(edit state: State, id: Str, step: fn(edit Packet) fails error.Error) {
+  var packet = packet_in(state, id)
+  step(edit packet)
+  save(edit state, id, packet)
 }
 
 fn claim_as_ada(edit state: State, id: Str) {
@@ -86,12 +97,40 @@ test "every change to a packet is recorded for good" {
 test "only the owner moves a packet that's held" {
   var state = workshop()
   change(edit state, "a", packet => packet.hold())
-  fresh = workshop().packets.get("a") else panic("it was posted")
-  expect broken_rule(state, access.owner_role, after => change(edit after, "a", packet => {
-    packet = fresh
-  })) == ""
+  fresh = packet_in(workshop(), "a")
+  expect broken_rule(state, access.owner_role, after => save(edit after, "a", fresh)) == ""
+  expect broken_rule(state, access.clerk_role, after => save(edit after, "a", fresh))
+    == "only the owner moves a packet that's held"
+}
 
-  expect broken_rule(state, access.clerk_role, after => change(edit after, "a", packet => {
-    packet = fresh
-  })) == "only the owner moves a packet that's held"
+const as_booked = Weighing { gross_mg: 10_000, stones: [] }
+
+test "an artisan's account follows the gold that they're given" {
+  rule = "an artisan's account follows the gold that they're given"
+  var state = workshop()
+  claim_as_ada(edit state, "a")
+  var issued = packet_in(state, "a")
+  entry = issued.issue("ada", as_booked, 0)
+  expect broken_rule(state, access.clerk_role, after => save(edit after, "a", issued, entry)) == ""
+  expect broken_rule(state, access.clerk_role, after => save(edit after, "a", issued)) == rule
+  expect broken_rule(
+    state,
+    access.clerk_role,
+    after => save(edit after, "b", packet_in(state, "b"), entry),
+  ) == rule
+}
+
+test "only the owner charges an artisan" {
+  settlement = ledger.Settlement {
+    metal: metal.Balance(0, 0),
+    normal_loss_mg: 0,
+    charged_stones_cents: 1,
+  }
+
+  entry = Entry { operation: "casting", fineness: 750, movement: :settled(settlement) }
+  state = workshop()
+  packet = packet_in(state, "a")
+  expect broken_rule(state, access.owner_role, after => save(edit after, "a", packet, entry)) == ""
+  expect broken_rule(state, access.clerk_role, after => save(edit after, "a", packet, entry))
+    == "only the owner charges an artisan"
 }

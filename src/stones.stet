@@ -11,6 +11,8 @@ pub type StoneValue = Int where 0 <= it <= 10_000_000_000
 pub data Lot is Json { kind: Name, count: Count, each_mg: StoneWeight, each_cents: StoneValue }
 pub type Lots = List<Lot> where it.size <= max_lots
 
+pub fn count(lots: Lots) -> Size { lots.sum(lot => lot.count) }
+
 pub fn weight_mg(lots: Lots) -> Size { lots.sum(lot => lot.count * lot.each_mg) }
 
 pub fn value_cents(lots: Lots) -> Size { lots.sum(lot => lot.count * lot.each_cents) }

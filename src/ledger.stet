@@ -1,0 +1,33 @@
+// The entries in an artisan's account. Each job has one as it goes out, and one as it's settled.
+import json { Json }
+import ./metal { Balance, Fineness }
+import ./terms { Milligrams, Name }
+
+pub data Issued is Json { metal_mg: Milligrams }
+
+pub data Settlement is Json {
+  metal: Balance,
+  normal_loss_mg: Milligrams,
+  missing_stones: Size = 0,
+
+  // Only a ruling charges anything.
+  charged_mg: Size = 0,
+  charged_stones_cents: Size = 0,
+}
+
+pub type Movement = issued(Issued) | settled(Settlement)
+pub Movement is Json { tag = :member("type") }
+
+pub data Entry is Json { operation: Name, fineness: Fineness, movement: Movement }
+
+// How much this adds to the pure gold that the artisan has yet to account for.
+pub fn Entry.outstanding_ug(self) -> Int {
+  match @movement {
+    :issued(issued) => issued.metal_mg * @fineness
+    :settled(settled) => -settled.metal.issued_mg * @fineness
+  }
+}
+
+pub fn Entry.charges_something(self) -> Bool {
+  @movement is :settled(settled) and (settled.charged_mg > 0 or settled.charged_stones_cents > 0)
+}
