@@ -15,6 +15,7 @@ import ./artisans
 import ./handovers
 import ./packets
 import ./state { database }
+import ./statements
 import ./tariff
 
 fn add_routes(edit router: http.Router<Text>) {
@@ -23,6 +24,7 @@ fn add_routes(edit router: http.Router<Text>) {
   tariff.add_routes(edit router)
   packets.add_routes(edit router)
   handovers.add_routes(edit router)
+  statements.add_routes(edit router)
   router.health("/healthz", () => true)
 }
 

@@ -138,3 +138,7 @@ pub fn ruling(
 pub fn Workshop.rules(self, packet: Str, decision: Str) -> Reply {
   @owner.post("{packet}/rule", decision)
 }
+
+pub fn Person.statement(self, query: Str = "") -> Reply {
+  @client.get("/artisans/{@id}/statement?{query}")
+}

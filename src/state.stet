@@ -28,12 +28,25 @@ pub PacketIndexes is store.Indexes<Text, Packet> {
   }
 }
 
+// The events that have an entry, by artisan and time.
+pub data EventIndexes { account: store.Index<(Text, Moment)> }
+
+pub EventIndexes is store.Indexes<(Text, Text), Event> {
+  fn add_keys(edit self, _id: (Text, Text), event: Event) {
+    if event.entry is not none and event.artisan is some(artisan) {
+      @account.add((artisan, event.at))
+    }
+  }
+}
+
 pub type State {
   pub artisans: store.Table<Text, Artisan> = store.Table(),      // by member id
   pub operations: store.Table<Text, Operation> = store.Table(),  // by name
   pub rates: Rates? = none,
   pub packets: store.Table<Text, Packet, store.InMemory, PacketIndexes> = store.Table(),
-  pub history: store.Table<(Text, Text), Event> = store.Table(),  // by packet, oldest first
+
+  // By packet, oldest first.
+  pub history: store.Table<(Text, Text), Event, store.InMemory, EventIndexes> = store.Table(),
 }
 
 pub State is store.Tables
