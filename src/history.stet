@@ -16,6 +16,7 @@ pub type Action =
   | check_in(Weighing)
   | hold(Remark)
   | rule(Ruling)
+  | join
 
 pub Action is Json {
   tag = :member("type")

@@ -394,3 +394,43 @@ test "a statement's days are Valenza's, and it opens where the last one closed" 
     expect ada.statement("from=2027-03-02&to=2027-03-01").status() == 400
   })
 }
+
+const shank = `{"description":"Shank","fineness":750,"gross_mg":8000,"route":["casting"]}`
+
+test "components are joined into a piece, which goes on along a route of its own" with scenarios {
+  with_server(() => {
+    shop = open_workshop()
+    (carlo, ada) = (shop.enroll("carlo", "caster"), shop.enroll("ada", "setter"))
+    parts = [shop.post(shank), shop.post(ring.replace(`"setting","polishing"`, ""))]
+    expect refusal(shop.joins(parts)) == "409 wrong_stage"
+    shop.send_out(parts[0], carlo)
+    _ = shop.take_back(parts[0], carlo, weighed(3_000, []).put("scrap_mg", 4_900))
+
+    joined = shop.joins(parts, ["setting"])
+    expect joined.int_at("gross_mg") == 13_300 and joined.int_at("components.size") == 2
+    expect shop.clerk.get(parts[0]).text_at("joined_into") == joined.text_at("id")
+    expect refusal(shop.joins(parts)) == "409 wrong_stage"
+    expect refusal(shop.clerk.post("{parts[0]}/hold", `{"note":"Too late."}`)) == "409 wrong_stage"
+
+    piece = "/packets/{joined.text_at("id")}"
+    shop.send_out(piece, ada)
+    expect outcome(shop.take_back(piece, ada, weighed(13_350), solder_mg: 80)) == "finished"
+  })
+}
+
+test "a join that's refused leaves its components as they were" with scenarios {
+  with_server(() => {
+    shop = open_workshop()
+    ready = shank.replace(`"casting"`, "")
+    (part, held) = (shop.post(ready), shop.post(ready))
+    _ = shop.clerk.post("{held}/hold", `{"note":"Porous."}`)
+    expect refusal(shop.joins([part, held])) == "409 held"
+    expect refusal(shop.joins([part, part])) == "409 wrong_stage"
+    expect refusal(shop.joins([part, shop.post(ready.replace("750", "585"))]))
+      == "409 mixed_fineness"
+    expect refusal(shop.joins([part, shop.post(ready.replace("8000", "99992001"))]))
+      == "409 piece_too_large"
+    expect shop.joins([part, "nothing"]).status() == 404 and shop.joins([part]).status() == 400
+    expect outcome(shop.joins([part, shop.post(ready)])) == "finished"
+  })
+}

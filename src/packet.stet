@@ -37,9 +37,20 @@ pub type Stage =
   | returning(Text, Weighing)  // weighed out by the artisan
   | held(Hold)
   | finished
-  | withdrawn  // taken off its route by the owner
+  | withdrawn     // taken off its route by the owner
+  | joined(Text)  // into the piece with this id, which now has its metal and stones
 
-pub type StageName = open | claimed | issued | at_bench | returning | held | finished | withdrawn
+pub type StageName =
+  | open
+  | claimed
+  | issued
+  | at_bench
+  | returning
+  | held
+  | finished
+  | withdrawn
+  | joined
+
 pub StageName is json.Json
 
 pub fn Stage.label(self) -> StageName {
@@ -52,6 +63,7 @@ pub fn Stage.label(self) -> StageName {
     :held(_) => :held
     :finished => :finished
     :withdrawn => :withdrawn
+    :joined(_) => :joined
   }
 }
 
@@ -60,7 +72,7 @@ pub fn Stage.artisan(self) -> Text? {
   match self {
     :claimed(artisan) | :issued(artisan) | :at_bench(artisan) | :returning(artisan, _) => artisan
     :held(hold) => hold.artisan
-    :open | :finished | :withdrawn => none
+    :open | :finished | :withdrawn | :joined(_) => none
   }
 }
 
@@ -85,6 +97,7 @@ pub type Packet {
   pub readonly stones: Lots,
   pub readonly to_do: Route,
   pub readonly stage: Stage,
+  pub readonly components: List<Text> = [],  // the ids of the packets that it was joined from
 }
 
 pub Packet is store.Row
@@ -215,7 +228,7 @@ fn Packet.balance_to(self, found: Weighing) -> Balance {
 
 // Holds the packet for something that no weighing shows, such as poor work or an artisan's silence.
 pub fn Packet.hold(edit self) {
-  if @stage is :held(_) { fail @stage.out_of_turn() }
+  if @stage is :held(_) | :joined(_) { fail @stage.out_of_turn() }
   by_artisan: Weighing? = if @stage is :returning(_, found) { found } else { none }
   @stage = :held(Hold { concerns: [:held_by_staff], artisan: @stage.out_with(), by_artisan })
 }
@@ -268,4 +281,34 @@ fn Packet.settlement(self, job: Balance, left: Lots, is_charged: Bool) -> Settle
 // The pure gold that this artisan has been given in this packet, and has yet to account for.
 pub fn Packet.outstanding_ug(self, artisan: Str) -> Int {
   if @stage.out_with() == artisan { @metal_mg() * @fineness } else { 0 }
+}
+
+// Starts a piece that has nothing in it, for its components to be added to.
+pub fn Packet.piece(
+  take description: Description,
+  fineness: Fineness,
+  take route: Route,
+) -> Packet {
+  Packet(description, fineness, 0, [], route)
+}
+
+// Moves a component's metal and stones into this piece. Any soldering is an operation on the
+// piece's own route, and is weighed like any other.
+pub fn Packet.absorb(edit self, own_id: Str, edit component: Packet, component_id: Str) {
+  if component.stage is not :finished | :withdrawn { fail component.stage.out_of_turn() }
+  if component.fineness != @fineness { fail refuse(:mixed_fineness) }
+  lots = Lots.of(@stones + component.stones) else fail refuse(:piece_too_large)
+  if Milligrams.of(@gross_mg() + component.gross_mg()) is none { fail refuse(:piece_too_large) }
+
+  metal_mg = @metal_mg() + component.metal_mg()
+  @account = Balance(issued_mg: metal_mg, returned_mg: metal_mg)
+  @stones = lots
+  @components.push(component_id)
+  component.stage = :joined(own_id)
+}
+
+// The metal that this packet took over from its components, less what it passed on to a piece.
+pub fn Packet.joined_mg(self) -> Int {
+  taken_mg = if @components.is_empty() { 0 } else { @account.issued_mg }
+  if @stage is :joined(_) { taken_mg - @metal_mg() } else { taken_mg }
 }

@@ -1,4 +1,5 @@
-// The routes that post packets and show them.
+// The routes that post packets, join them into pieces and show them.
+import error
 import json { Json }
 import server/http { Created, Reply, Request, Response, SignedIn, Staff }
 import server/verbs { Verbs }
@@ -15,6 +16,7 @@ import ./views { PacketView, packet_view }
 
 pub fn add_routes(edit router: http.Router<Text>) {
   router.write("POST /packets", post)
+  router.write("POST /pieces", join)
   router.read("GET /packets", list)
   router.read("GET /packets/:id", show)
   router.read("GET /packets/:id/history", show_history)
@@ -42,6 +44,29 @@ fn post(caller: Staff<Text>, request: Request, sent: NewPacket) -> Response {
     id = tx.new_id()
     state.record(edit tx, id, posted, :post)
     Created(packet_view(state, access.writer(tx), id, posted)).respond()
+  })
+}
+
+type ComponentIds = List<Text> where 2 <= it.size <= 100
+
+// With an empty route, the piece is finished.
+data NewPiece is Json { description: Description, components: ComponentIds, route: OperationNames }
+
+fn join(caller: Staff<Text>, request: Request, sent: NewPiece) -> Response {
+  database.write(request, caller, (state, tx) => {
+    id = tx.new_id()
+    fineness = error.found(state.packets.get(sent.components[0])).fineness
+    var piece = Packet.piece(sent.description, fineness, route_of(state, sent.route))
+
+    // Each is saved before the next is read, so one that's listed twice is refused as joined.
+    for component_id in sent.components {
+      var component = error.found(state.packets.get(component_id))
+      piece.absorb(id, edit component, component_id)
+      state.record(edit tx, component_id, component, :join)
+    }
+
+    state.record(edit tx, id, piece, :join)
+    Created(packet_view(state, access.writer(tx), id, piece)).respond()
   })
 }
 

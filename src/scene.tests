@@ -142,3 +142,11 @@ pub fn Workshop.rules(self, packet: Str, decision: Str) -> Reply {
 pub fn Person.statement(self, query: Str = "") -> Reply {
   @client.get("/artisans/{@id}/statement?{query}")
 }
+
+pub fn Workshop.joins(self, packets: [Text], route: List<Text> = []) -> Reply {
+  ids = packets.map(path => "{path.trim_prefix("/packets/")}")
+  @clerk.post(
+    "/pieces",
+    json.object().put("description", "Piece").put("components", ids).put("route", route).finish(),
+  )
+}

@@ -121,6 +121,9 @@ pub State is saved_state.Stored {
       )
     tx.guard_rule("an artisan's account follows the gold that they're given", accounted_for)
 
+    joins_add_up = packets.total_change(before.packets, packet => packet.joined_mg()) == 0
+    tx.guard_rule("a piece starts with just the metal of its components", joins_add_up)
+
     charged_by_owner = history.all_changes(before.history, (_, _, event) => {
       by_owner or not (event?.entry is some(entry) and entry.charges_something())
     })

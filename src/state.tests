@@ -134,3 +134,18 @@ test "only the owner charges an artisan" {
   expect broken_rule(state, access.clerk_role, after => save(edit after, "a", packet, entry))
     == "only the owner charges an artisan"
 }
+
+test "a piece starts with just the metal of its components" {
+  rule = "a piece starts with just the metal of its components"
+  var state = State {}
+  var shank = Packet("Shank", 750, 3_000, [], [])
+  var piece = Packet.piece("Ring", 750, [])
+  save(edit state, "shank", shank)
+  piece.absorb("ring", edit shank, "shank")
+  expect broken_rule(state, access.clerk_role, after => save(edit after, "ring", piece)) == rule
+  expect broken_rule(state, access.clerk_role, after => save(edit after, "shank", shank)) == rule
+  expect broken_rule(state, access.clerk_role, after => {
+    save(edit after, "ring", piece)
+    save(edit after, "shank", shank)
+  }) == ""
+}

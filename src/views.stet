@@ -20,6 +20,8 @@ pub data PacketView is Json {
   stones: List<Lot>,
   value_cents: Int?,
   to_do: List<Operation>,
+  components: List<Text>,
+  joined_into: Text?,
   account: Balance?,  // only for staff, since it has other artisans' losses
 }
 
@@ -36,6 +38,8 @@ pub fn packet_view(state: State, viewer: Viewer, id: Str, packet: Packet) -> Pac
     stones: packet.stones,
     value_cents: value_today(state, packet.holding()),
     to_do: packet.to_do,
+    components: packet.components,
+    joined_into: if packet.stage is :joined(piece) { piece } else { none },
     account: if viewer.is_staff { packet.account } else { none },
   }
 }
