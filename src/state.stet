@@ -6,7 +6,7 @@ import ./access
 import ./history { Action, Event }
 import ./insurance { Holding }
 import ./ledger { Entry }
-import ./packet { Packet }
+import ./packet { Packet, Stage }
 import ./terms { Artisan, Operation, Rates }
 
 pub data PacketIndexes {
@@ -110,6 +110,12 @@ pub State is saved_state.Stored {
 
     tx.guard_rule("only the owner moves a packet that's held", released_by_owner)
 
+    in_turn = packets.all_changes(before.packets, (_, was, now) => {
+      if now is some(packet) { is_in_turn(after, tx, was?.stage, packet) } else { true }
+    })
+
+    tx.guard_rule("each side takes its own steps of a handover, in turn", in_turn)
+
     // Whoever has a packet that changed, or had it, or is named in a new event.
     accounted_for = packets.all_changes(before.packets, (_, was, now) => {
       accounts_follow(before, after, was?.stage.out_with())
@@ -138,6 +144,25 @@ pub State is saved_state.Stored {
 
     unchanged = history.all_old_rows(before.history, _ => false)
     tx.guard_rule("what has been recorded never changes", unchanged)
+  }
+}
+
+// Whether the person who makes this change may bring a packet to its stage from the one before.
+fn is_in_turn(state: State, tx: Tx, was: Stage?, packet: Packet) -> Bool {
+  by_staff = tx.role >= access.clerk_role
+  match packet.stage {
+    :claimed(id) => id == tx.user_id
+      and was is some(:open)
+      and state.artisans.get(id) is some(artisan)
+      and packet.suits(artisan.crafts)
+    :issued(id) => by_staff and was == some(:claimed(id))
+    :at_bench(id) => id == tx.user_id and was == some(:issued(id))
+    :returning(id, _) => id == tx.user_id and was == some(:at_bench(id))
+    :held(hold) => hold.artisan == was?.out_with()
+
+    // A job ends only when the workshop weighs the packet in, or by a ruling.
+    :open | :finished | :withdrawn | :joined(_) =>
+      was?.out_with() is none or (by_staff and was is some(:returning(_, _) | :held(_)))
   }
 }
 

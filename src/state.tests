@@ -7,8 +7,13 @@ import ./weighing { Weighing }
 import error
 
 // Returns the name of the rule that this edit breaks, or "" if it's allowed.
-fn broken_rule(before: State, role: Int, make_edit: fn(edit State) fails error.Error) -> Text {
-  var after = copy before, tx = saved_state.fake_tx("ada", Moment.epoch(), role)
+fn broken_rule(
+  before: State,
+  role: Int,
+  make_edit: fn(edit State) fails error.Error,
+  user: Str = "ada",
+) -> Text {
+  var after = copy before, tx = saved_state.fake_tx(user, Moment.epoch(), role)
   make_edit(edit after)
   saved_state.run_rules(before, after, edit tx)
   if tx.broken_rule is some(broken) { "{broken.text()}" } else { "" }
@@ -148,4 +153,37 @@ test "a piece starts with just the metal of its components" {
     save(edit after, "ring", piece)
     save(edit after, "shank", shank)
   }) == ""
+}
+
+test "each side takes its own steps of a handover, in turn" {
+  rule = "each side takes its own steps of a handover, in turn"
+  var state = workshop()
+  expect broken_rule(state, 0, after => claim_as_ada(edit after, "a"), user: "bea") == rule
+
+  claim_as_ada(edit state, "a")
+  var packet = packet_in(state, "a")
+  entry = packet.issue("ada", as_booked, 0)
+  expect broken_rule(state, 0, after => save(edit after, "a", packet, entry)) == rule
+
+  save(edit state, "a", packet, entry)
+  packet.receive(as_booked, 0)
+  expect broken_rule(state, 0, after => save(edit after, "a", packet)) == ""
+  expect broken_rule(
+    state,
+    access.owner_role,
+    after => save(edit after, "a", packet),
+    user: "owner",
+  ) == rule
+
+  packet.hand_back(as_booked)
+  expect broken_rule(state, 0, after => save(edit after, "a", packet)) == rule
+  expect broken_rule(
+    state,
+    access.owner_role,
+    after => save(edit after, "a", packet_in(workshop(), "a")),
+  ) == rule
+
+  var retrained = workshop()
+  _ = retrained.artisans.update("ada", ada => { ada.crafts = [:setter] })
+  expect broken_rule(retrained, 0, after => claim_as_ada(edit after, "a")) == rule
 }
