@@ -1,5 +1,8 @@
 // These tests run the real server on a simulated network, disk and clock.
+import json
 import tasks
+import server/access_test { Customer }
+import server/request_search
 import server/scenarios { anonymous, as_user, wait }
 import ./scene {
   artisan_json, join, log_in, open_workshop, rates_json, outcome, refusal, ring, ruling, weighed,
@@ -433,4 +436,100 @@ test "a join that's refused leaves its components as they were" with scenarios {
     expect shop.joins([part, "nothing"]).status() == 404 and shop.joins([part]).status() == 400
     expect outcome(shop.joins([part, shop.post(ready)])) == "finished"
   })
+}
+
+// This runs many times, each with a different fault inside `simulate`: a crash, a power loss, a
+// full disk or a failed sync, at each write and sync in turn.
+test "whatever fails, a check-in that's retried is booked exactly once" with scenarios {
+  with_server(() => {
+    shop = open_workshop()
+    (ada, packet) = (shop.enroll("ada", "setter"), shop.post(ring))
+    shop.send_out(packet, ada)
+    _ = ada.returns(packet, weighed(10_250))
+    counter = scene.Workshop { ..shop, clerk: shop.clerk.with_header("idempotency-key", "k") }
+    reply = simulate(() => counter.checks_in(packet, weighed(10_250)))
+
+    is_back = outcome(shop.clerk.get(packet)) == "open"
+    if reply.end is :status(200) { expect is_back }
+    expect ada.statement().int_at("pure_gold.closing_ug") == if is_back { 0 } else { 7_500_000 }
+
+    expect outcome(counter.checks_in(packet, weighed(10_250))) == "open"
+    expect ada.statement().int_at("pure_gold.loss_ug") == 50 * 750
+    expect shop.clerk.get(packet).int_at("to_do.size") == 1
+  })
+}
+
+test "two joins that race can't both use one component" with scenarios {
+  with_server(() => {
+    shop = open_workshop()
+    parts = List.filled_by(3, _ => shop.post(shank.replace(`"casting"`, "")))
+    statuses =
+      simulate(only: [], () => tasks.map_index(2, i => shop.joins(parts[i..i + 2]).status()))
+    expect statuses.sorted() == [201, 409]
+    expect shop.clerk.get("/packets?stage=joined").int_at("items.size") == 2
+  })
+}
+
+fn with_workshop(scenario: fn()) {
+  with_server(() => {
+    _ = open_workshop()
+    scenario()
+  })
+}
+
+// One artisan, who has been through a whole job, and has a packet at each stage of another.
+fn set_up_artisan(name: Str) -> Customer {
+  shop = scene.Workshop { owner: log_in("owner").client, clerk: log_in("clerk").client }
+  _ = shop.owner.put("/clerks/{join("clerk-{name}").id}", "")
+  same_password =
+    json.object().put("old_password", "{name} password").put("password", "{name} password")
+  _ = join(name).client.post("/password", same_password.finish())
+  artisan = log_in(name)
+  shop.insure(artisan, "setter", 500_000)
+  packets = List.filled_by(4, _ => shop.post(ring.replace("Ring", "Ring for {name}")))
+  shop.send_out(packets[0], artisan)
+  _ = shop.take_back(packets[0], artisan, weighed(10_000, [9, 1]))
+  _ = shop.rules(packets[0], ruling(weighed(10_000, [9, 1]), "withdraw", charge: true))
+  _ = shop.joins([packets[0], shop.post(shank.replace(`"casting"`, ""))], ["setting", "polishing"])
+
+  shop.send_out(packets[1], artisan)
+  _ = artisan.claims(packets[3])
+  _ = artisan.client.post("{packets[3]}/release", "")
+  for packet in packets[2..] { _ = artisan.claims(packet) }
+  _ = shop.issues(packets[2], artisan, weighed(10_300))
+  Customer {
+    people: [artisan.client],
+    staff: [shop.owner, shop.clerk],
+    staff_only: [
+      "/members",
+      "/clerks/*",
+      "/operations/*",
+      "/pieces",
+      "PUT /rates",
+      "GET /artisans",
+      "PUT /artisans/:id",
+      "GET POST /packets",
+      "/packets/:id/issue",
+      "/packets/:id/check-in",
+      "/packets/:id/hold",
+      "/packets/:id/rule",
+    ],
+  }
+}
+
+// This fails if one artisan can see or change another's work, or use a route that's for staff. The
+// board is the exception, since any artisan of the craft may see and claim what's on it.
+test "each route keeps artisans apart" with scenarios {
+  set_time_limit(5m)
+  access_test.run(with_workshop, set_up_artisan, [
+    :shared_input("POST /packets/:id/claim", "id"),
+    :shared_reply("GET /board"),
+  ])
+}
+
+// This sends thousands of generated requests, and fails if one breaks a rule in state.stet, causes
+// a panic or gets a 500.
+test "no sequence of requests breaks a rule" (seed: request_search.Seed) with scenarios {
+  set_time_limit(5m)
+  request_search.run(with_workshop, seed, set_up_artisan)
 }
