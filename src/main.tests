@@ -4,6 +4,7 @@ import tasks
 import server/access_test { Customer }
 import server/request_search
 import server/scenarios { anonymous, as_user, wait }
+import ./model { Model, Step }
 import ./scene {
   artisan_json, join, log_in, open_workshop, rates_json, outcome, refusal, ring, ruling, weighed,
 }
@@ -532,4 +533,24 @@ test "each route keeps artisans apart" with scenarios {
 test "no sequence of requests breaks a rule" (seed: request_search.Seed) with scenarios {
   set_time_limit(5m)
   request_search.run(with_workshop, seed, set_up_artisan)
+}
+
+type Steps = List<Step> where it.size <= 20
+
+test "the server agrees with a plain model of the workshop" (steps: Steps) with scenarios {
+  set_time_limit(120s)
+  with_server(() => {
+    var plain = Model()
+    for step in steps { plain.take_step(step) }
+  })
+}
+
+test "the model's every kind of work is tried on every scale" with scenarios {
+  (work, scale, is_charged) = (each(model.Work.all), each(model.Scale.all), each(false, true))
+  with_server(() => {
+    var plain = Model()
+    turn = model.Turn { packet: 2, artisan: 0, work, scale: :exact, is_charged }
+    plain.take_step(:two_turns(turn))
+    plain.take_step(:whole_job(model.Turn { ..turn, scale }))
+  })
 }

@@ -125,10 +125,11 @@ pub fn ruling(
   course: Str,
   scrap_mg: Int = 0,
   charge: Bool = false,
+  solder_mg: Int = 0,
 ) -> Text {
   found
     .put("scrap_mg", scrap_mg)
-    .put("solder_mg", 0)
+    .put("solder_mg", solder_mg)
     .put("course", course)
     .put("charge_artisan", charge)
     .put("note", "Seen.")

@@ -1,0 +1,235 @@
+// A plain model of the workshop, written from SPEC.md and NOTES.md. It calls none of the server's
+// code. Each step is taken in both, and main.tests generates the steps.
+import json
+import server/scenarios { kill, start }
+import ./scene { Person, Workshop, outcome, refusal, ruling, weighed }
+
+pub type PacketNumber = Int where 0 <= it <= 2
+pub type ArtisanNumber = Int where 0 <= it <= 1
+
+// What an artisan does with a packet.
+pub table Work | solder_mg: Int | scrap_mg: Int | over_normal_mg: Int | lost_stones: Int {
+  careful      | 0              | 0             | -30                 | 0
+  at_the_limit | 200            | 700           | 0                   | 0
+  wasteful     | 50             | 10            | 1                   | 0
+  loses_stone  | 0              | 0             | -10                 | 1
+  pads         | 0              | 40            | -300                | 0
+  oversolders  | 201            | 0             | -1                  | 0
+}
+
+// How the workshop's scale reads, beside the books or the artisan's scale.
+pub table Scale | off_mg: Int {
+  exact         | 0
+  a_bit_light   | -5
+  a_bit_heavy   | 5
+  too_light     | -6
+}
+
+pub table Price | cents_per_gram: Int {
+  low           | 5_000
+  odd           | 10_007
+  high          | 14_000
+}
+
+// A packet takes its next step, which may not need all of this.
+pub data Turn {
+  packet: PacketNumber,
+  artisan: ArtisanNumber,
+  work: Work,
+  scale: Scale,
+  is_charged: Bool,
+}
+
+pub type Step = turn(Turn) | two_turns(Turn) | whole_job(Turn) | reprice(Price) | crash
+
+const insured_cents = 190_000
+const stone_mg = 50
+const stone_cents = 2_000
+
+data Found { gross_mg: Int, stones: Int, scrap_mg: Int = 0, solder_mg: Int = 0 }
+
+data Piece {
+  path: Text,
+  fineness: Int,
+  gross_mg: Int = 10_500,
+  stones: Int = 10,
+  jobs_left: Int = 6,
+  artisan: Int? = none,
+  stage: Text = "open",
+  disputed: Found? = none,
+}
+
+fn Piece.metal_mg(self) -> Int { @gross_mg - @stones * stone_mg }
+
+pub type Model {
+  shop: Workshop,
+  artisans: List<Person>,
+  pieces: List<Piece>,
+  price: Int = 10_000,
+  totals: Map<(Int, Text), Int> = Map(),  // by artisan, and by the statement's field
+}
+
+pub fn Model.new() -> Model {
+  shop = scene.open_workshop()
+  artisans = ["ada", "bea"].map(name => shop.enroll(name, "setter", insured_cents))
+  pieces = [750, 585, 916].map(fineness => {
+    lot = json.object()
+      .put("kind", "diamond")
+      .put("count", 10)
+      .put("each_mg", stone_mg)
+      .put("each_cents", stone_cents)
+    route: List<Text> = List.filled(6, "setting")
+    posted = json.object()
+      .put("description", "Ring")
+      .put("fineness", fineness)
+      .put("gross_mg", 10_500)
+      .put("route", route)
+      .put("stones", [json.parse(lot.finish()).tree()])
+    Piece { path: shop.post(posted.finish()), fineness }
+  })
+
+  Model { shop, artisans, pieces }
+}
+
+pub fn Model.take_step(edit self, step: Step) {
+  match step {
+    :turn(turn) => @advance(turn)
+    :two_turns(turn) => for _ in 0..2 { @advance(turn) }
+    :whole_job(turn) => for _ in 0..4 { @advance(turn) }
+    :reprice(price) => {
+      @price = price.cents_per_gram
+      expect @shop.owner.put("/rates", scene.rates_json(@price)).status() == 200
+    }
+    :crash => {
+      kill()
+      start([])
+    }
+  }
+}
+
+fn Model.advance(edit self, turn: Turn) {
+  var piece = copy @pieces[turn.packet]
+  match piece.stage {
+    "open" => @try_claim(edit piece, turn.artisan)
+    "claimed" => @try_issue(edit piece, turn.scale)
+    "at_bench" => @bring_back(edit piece, turn)
+    "held" => @rule(edit piece, turn.is_charged)
+    else => expect refusal(@artisans[turn.artisan].claims(piece.path)) == "409 not_on_board"
+  }
+
+  @pieces[turn.packet] = piece
+  @compare()
+}
+
+// Whether this artisan could hold this piece along with their others.
+fn Model.is_covered(self, artisan: Int, piece: Piece) -> Bool {
+  held = @pieces.filter(other => other.artisan == artisan and other.path != piece.path) + [piece]
+  millionths =
+    held.sum(it => it.metal_mg() * it.fineness * @price + it.stones * stone_cents * 1_000_000)
+  millionths <= insured_cents * 1_000_000
+}
+
+fn Model.try_claim(self, edit piece: Piece, artisan: Int) {
+  reply = @artisans[artisan].claims(piece.path)
+  if @is_covered(artisan, piece) {
+    piece = Piece { ..piece, stage: "claimed", artisan }
+  } else {
+    expect refusal(reply) == "409 over_insured_value"
+  }
+}
+
+fn Model.try_issue(edit self, edit piece: Piece, scale: Scale) {
+  artisan = piece.artisan else panic("it's claimed")
+  out = Piece { ..piece, stage: "at_bench", gross_mg: piece.gross_mg + scale.off_mg }
+  found = weighed(out.gross_mg, [out.stones])
+  reply = @shop.issues(piece.path, @artisans[artisan], found)
+  if scale.off_mg.abs() > 5 {
+    disputed = Found { gross_mg: out.gross_mg, stones: out.stones }
+    piece = Piece { ..piece, stage: "held", artisan: none, disputed }
+  } else if @is_covered(artisan, out) {
+    _ = @artisans[artisan].receives(piece.path, found)
+    @count(artisan, "issued_ug", out.metal_mg() * out.fineness)
+    piece = out
+  } else {
+    expect refusal(reply) == "409 over_insured_value"
+  }
+}
+
+fn Model.bring_back(edit self, edit piece: Piece, turn: Turn) {
+  (work, artisan) = (turn.work, piece.artisan else panic("it's out"))
+  stones = piece.stones - work.lost_stones
+  loss_mg = piece.metal_mg() / 100 + work.over_normal_mg
+  gross_mg = piece.metal_mg() + work.solder_mg - work.scrap_mg - loss_mg + stones * stone_mg
+  by_artisan = weighed(gross_mg - turn.scale.off_mg, [stones]).put("scrap_mg", work.scrap_mg)
+  _ = @artisans[artisan].returns(piece.path, by_artisan.put("solder_mg", work.solder_mg))
+  _ = @shop.checks_in(piece.path, weighed(gross_mg, [stones]).put("scrap_mg", work.scrap_mg))
+
+  found = Found { gross_mg, stones, scrap_mg: work.scrap_mg, solder_mg: work.solder_mg }
+  if work is :careful | :at_the_limit and turn.scale is not :too_light {
+    @book(edit piece, found, false)
+  } else {
+    piece = Piece { ..piece, stage: "held", disputed: found }
+  }
+}
+
+fn Model.rule(edit self, edit piece: Piece, is_charged: Bool) {
+  found = copy piece.disputed else panic("it's held")
+  was_out = piece.artisan is not none
+  course = if was_out { "next_operation" } else { "same_operation" }
+  decision = ruling(
+    weighed(found.gross_mg, [found.stones]),
+    course,
+    found.scrap_mg,
+    was_out and is_charged,
+    found.solder_mg,
+  )
+  _ = @shop.rules(piece.path, decision)
+  @book(edit piece, found, is_charged)
+}
+
+fn Model.book(edit self, edit piece: Piece, found: Found, is_charged: Bool) {
+  before = copy piece
+  piece = Piece { ..piece, gross_mg: found.gross_mg, stones: found.stones, artisan: none }
+  if before.artisan is some(artisan) {
+    piece.jobs_left -= 1
+    loss_mg = before.metal_mg() + found.solder_mg - piece.metal_mg() - found.scrap_mg
+    @count(artisan, "added_ug", found.solder_mg * piece.fineness)
+    @count(artisan, "returned_ug", piece.metal_mg() * piece.fineness)
+    @count(artisan, "scrap_ug", found.scrap_mg * piece.fineness)
+    @count(artisan, "loss_ug", loss_mg * piece.fineness)
+    @count(artisan, "missing_stones", before.stones - piece.stones)
+    if is_charged {
+      @count(artisan, "charged_ug", max(loss_mg - before.metal_mg() / 100, 0) * piece.fineness)
+      @count(artisan, "charged_stones_cents", (before.stones - piece.stones) * stone_cents)
+    }
+  }
+
+  piece.stage = if piece.jobs_left == 0 { "finished" } else { "open" }
+}
+
+fn Model.count(edit self, artisan: Int, field: Str, amount: Int) {
+  @totals.get_or_insert((artisan, field), 0) += amount
+}
+
+const summed_fields: List<Text> = [
+  "issued_ug", "added_ug", "returned_ug", "scrap_ug", "loss_ug", "charged_ug", "missing_stones",
+  "charged_stones_cents",
+]
+
+fn Model.compare(self) {
+  for piece in @pieces {
+    shown = @shop.clerk.get(piece.path)
+    expect shown.text_at("stage") == piece.stage and shown.int_at("gross_mg") == piece.gross_mg
+    expect shown.int_at("stones.0.count") == piece.stones
+  }
+
+  for number, artisan in @artisans {
+    statement = artisan.statement()
+    for field in summed_fields {
+      expect statement.int_at("pure_gold.{field}") == (@totals.get((number, field)) else 0)
+    }
+
+    out = @pieces.filter(piece => piece.artisan == number and piece.stage != "claimed")
+    expect statement.int_at("pure_gold.closing_ug") == out.sum(it => it.metal_mg() * it.fineness)
+  }
+}
