@@ -34,6 +34,7 @@ fn artisan_view(state: State, id: Str, artisan: Artisan) -> ArtisanView {
 // Enrolls a member as an artisan, or changes their crafts and insurance.
 fn enroll(owner: Owner, request: Request, id: Str, artisan: Artisan) -> Response {
   database.write(request, owner.caller, (state, tx) => {
+    access.check_owner(tx)
     if error.found(tx.members.get(id)).role >= access.clerk_role { fail access.on_both_sides() }
 
     state.artisans.put(id, artisan)

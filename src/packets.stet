@@ -2,6 +2,7 @@
 import error
 import json { Json }
 import server/http { Created, Reply, Request, Response, SignedIn, Staff }
+import server/saved_state { Tx }
 import server/verbs { Verbs }
 import ./access
 import ./history { Event }
@@ -42,7 +43,7 @@ fn post(caller: Staff<Text>, request: Request, sent: NewPacket) -> Response {
     route = route_of(state, sent.route)
     posted = Packet(sent.description, sent.fineness, sent.gross_mg, sent.stones, route)
     id = tx.new_id()
-    state.record(edit tx, id, posted, :post)
+    state.record_new(edit tx, id, posted, :post)
     Created(packet_view(state, access.writer(tx), id, posted)).respond()
   })
 }
@@ -55,19 +56,56 @@ data NewPiece is Json { description: Description, components: ComponentIds, rout
 fn join(caller: Staff<Text>, request: Request, sent: NewPiece) -> Response {
   database.write(request, caller, (state, tx) => {
     id = tx.new_id()
-    fineness = error.found(state.packets.get(sent.components[0])).fineness
-    var piece = Packet.piece(sent.description, fineness, route_of(state, sent.route))
-
-    // Each is saved before the next is read, so one that's listed twice is refused as joined.
-    for component_id in sent.components {
-      var component = error.found(state.packets.get(component_id))
-      piece.absorb(id, edit component, component_id)
-      state.record(edit tx, component_id, component, :join)
-    }
-
-    state.record(edit tx, id, piece, :join)
+    piece = gather(edit state, edit tx, id, sent)
+    state.record_new(edit tx, id, piece, :join)
     Created(packet_view(state, access.writer(tx), id, piece)).respond()
   })
+}
+
+// Moves the components into a new piece, and returns it. Each is saved before the next is read, so
+// one that's listed twice is refused as already joined.
+fn gather(edit state: State, edit tx: Tx, id: Str, sent: NewPiece) -> Packet {
+  claim if succeeds {
+    result.stage is :open | :finished and only_joins(old state, state)
+  }
+
+  claim if succeeds {
+    state.packets.sum_change(old state.packets, it => it.joined_mg()) == -result.joined_mg()
+  }
+
+  fineness = error.found(state.packets.get(sent.components[0])).fineness
+  var piece = Packet.piece(sent.description, fineness, route_of(state, sent.route))
+  for done, component_id in sent.components {
+    invariant piece.stage is :open | :finished and piece.components.size == done
+    invariant piece.account.issued_mg == piece.metal_mg()
+    invariant state.packets.sum_change(old state.packets, it => it.joined_mg()) == -piece.metal_mg()
+    invariant only_joins(old state, state)
+
+    var component = error.found(state.packets.get(component_id))
+    piece.absorb(id, edit component, component_id)
+    state.record(edit tx, component_id, component, :join)
+  }
+
+  piece
+}
+
+// The only packets that changed were in the safe, and are now recorded as joined. No artisan's
+// account has moved.
+spec fn only_joins(before: State, after: State) -> Bool {
+  (every id: Text {
+    if after.packets.row(id) != before.packets.row(id) {
+      before.packets.row(id)?.stage is some(:finished | :withdrawn)
+        and after.packets.row(id)?.stage is some(:joined(_))
+        and after.history.count_in(:under(id)) > before.history.count_in(:under(id))
+    }
+  })
+    and (every id: Text {
+      after.history.count_in(:under(id)) >= before.history.count_in(:under(id))
+    })
+    and (every artisan: Text {
+      after.packets.sum_change(before.packets, it => it.outstanding_ug(artisan)) == 0
+        and after.history.sum_change(before.history, it => it.outstanding_ug(artisan)) == 0
+    })
 }
 
 data Wanted is http.Query { stage: StageName? = none, cursor: Text = "", limit: PageSize = 50 }

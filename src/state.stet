@@ -69,6 +69,11 @@ pub fn State.record(
   @packets.put(id, packet)
 }
 
+pub fn State.record_new(edit self, edit tx: Tx, id: Str, packet: Packet, action: Action) {
+  if @packets.has(id) { panic("a new packet's id is in use") }
+  @record(edit tx, id, packet, action)
+}
+
 pub fn State.holding(self, artisan: Str) -> Holding {
   Holding {
     pure_gold_ug: @packets.sum_by(it => it.artisan_gold, artisan),
@@ -95,26 +100,31 @@ pub State is saved_state.Stored {
     same_terms = artisans.all_changes(before.artisans, (_, _, _) => false)
       and operations.all_changes(before.operations, (_, _, _) => false)
       and rates == before.rates
-    tx.guard_rule("only the owner sets the terms", by_owner or same_terms)
+    kept = tx.keeps_rule("only the owner sets the terms", by_owner or same_terms)
+    proved require kept
 
     insured = packets.all_changes(before.packets, (_, _, now) => match now?.stage {
       some(:claimed(artisan)) | some(:issued(artisan)) => after.is_insured(artisan)
       else => true
     })
 
-    tx.guard_rule("nobody takes more than they're insured to hold", insured)
+    kept_insured = tx.keeps_rule("nobody takes more than they're insured to hold", insured)
+    proved require kept_insured
 
     released_by_owner = packets.all_changes(before.packets, (_, was, _) => {
       by_owner or was?.stage is not some(:held(_))
     })
 
-    tx.guard_rule("only the owner moves a packet that's held", released_by_owner)
+    kept_released_by_owner =
+      tx.keeps_rule("only the owner moves a packet that's held", released_by_owner)
+    proved require kept_released_by_owner
 
     in_turn = packets.all_changes(before.packets, (_, was, now) => {
       if now is some(packet) { is_in_turn(after, tx, was?.stage, packet) } else { true }
     })
 
-    tx.guard_rule("each side takes its own steps of a handover, in turn", in_turn)
+    kept_in_turn = tx.keeps_rule("each side takes its own steps of a handover, in turn", in_turn)
+    proved require kept_in_turn
 
     // Whoever has a packet that changed, or had it, or is named in a new event.
     accounted_for = packets.all_changes(before.packets, (_, was, now) => {
@@ -125,25 +135,33 @@ pub State is saved_state.Stored {
         before.history,
         (_, _, event) => accounts_follow(before, after, event?.artisan),
       )
-    tx.guard_rule("an artisan's account follows the gold that they're given", accounted_for)
+    kept_accounted_for =
+      tx.keeps_rule("an artisan's account follows the gold that they're given", accounted_for)
+    proved require kept_accounted_for
 
     joins_add_up = packets.total_change(before.packets, packet => packet.joined_mg()) == 0
-    tx.guard_rule("a piece starts with just the metal of its components", joins_add_up)
+    kept_joins_add_up =
+      tx.keeps_rule("a piece starts with just the metal of its components", joins_add_up)
+    proved require kept_joins_add_up
 
     charged_by_owner = history.all_changes(before.history, (_, _, event) => {
       by_owner or not (event?.entry is some(entry) and entry.charges_something())
     })
 
-    tx.guard_rule("only the owner charges an artisan", charged_by_owner)
+    kept_charged_by_owner = tx.keeps_rule("only the owner charges an artisan", charged_by_owner)
+    proved require kept_charged_by_owner
 
     recorded = packets.all_changes(before.packets, (id, _, now) => {
       now is not none and history.count_under(id) > before.history.count_under(id)
     })
 
-    tx.guard_rule("a packet is never removed, and its history has every change", recorded)
+    kept_recorded =
+      tx.keeps_rule("a packet is never removed, and its history has every change", recorded)
+    proved require kept_recorded
 
     unchanged = history.all_old_rows(before.history, _ => false)
-    tx.guard_rule("what has been recorded never changes", unchanged)
+    kept_unchanged = tx.keeps_rule("what has been recorded never changes", unchanged)
+    proved require kept_unchanged
   }
 }
 

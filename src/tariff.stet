@@ -25,7 +25,8 @@ fn show_rates(caller: SignedIn<Text>, request: Request) -> Rates {
 }
 
 fn set_rates(owner: Owner, request: Request, rates: Rates) -> Response {
-  database.write(request, owner.caller, (state, _) => {
+  database.write(request, owner.caller, (state, tx) => {
+    access.check_owner(tx)
     state.rates = rates
     http.json_of(200, rates)
   })
@@ -47,7 +48,8 @@ data OperationTerms is json.Json {
 fn set_operation(owner: Owner, request: Request, name: Name, sent: OperationTerms) -> Response {
   OperationTerms { craft, normal_loss_bp, max_solder_mg } = sent
   operation = Operation { name, craft, normal_loss_bp, max_solder_mg }
-  database.write(request, owner.caller, (state, _) => {
+  database.write(request, owner.caller, (state, tx) => {
+    access.check_owner(tx)
     state.operations.put(name, operation)
     http.json_of(200, operation)
   })
