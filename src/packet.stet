@@ -109,6 +109,10 @@ pub fn Packet.new(
   take lots: Lots,
   take route: Route,
 ) -> Packet {
+  claim if succeeds {
+    result.gross_mg() == gross_mg and result.account.issued_mg == result.metal_mg()
+  }
+
   metal_mg = metal_in(gross_mg, lots)
   stage = stage_before(route)
   account = Balance(issued_mg: metal_mg, returned_mg: metal_mg)
@@ -156,6 +160,12 @@ fn Packet.metal_found(self, found: Weighing) -> Milligrams {
 // The workshop weighs the packet out. The artisan answers for what the scale shows, so a small
 // difference from the books is the workshop's own loss.
 pub fn Packet.issue(edit self, to: Str, found: Weighing, tolerance_mg: Milligrams) -> Entry? {
+  claim if succeeds {
+    (@stage is not :held(_)) == is_as_booked(old self, found, tolerance_mg)
+  }
+
+  claim if succeeds and @stage is not :held(_) { @gross_mg() == found.gross_mg }
+
   :claimed(artisan) = @stage else fail @stage.out_of_turn()
   if artisan != to { fail refuse(:wrong_artisan) }
   metal_mg = @metal_found(found)
@@ -172,6 +182,10 @@ pub fn Packet.issue(edit self, to: Str, found: Weighing, tolerance_mg: Milligram
 
 // The artisan weighs what they were given.
 pub fn Packet.receive(edit self, found: Weighing, tolerance_mg: Milligrams) {
+  claim if succeeds {
+    (@stage is not :held(_)) == is_as_booked(old self, found, tolerance_mg)
+  }
+
   :issued(artisan) = @stage else fail @stage.out_of_turn()
   _ = @metal_found(found)
   concerns = weighing.concerns_going_out(found, @gross_mg(), @stones, tolerance_mg)
@@ -185,6 +199,8 @@ pub fn Packet.receive(edit self, found: Weighing, tolerance_mg: Milligrams) {
 // The artisan weighs the finished work and its scrap, and declares any solder. That's final, and is
 // judged along with the workshop's weighing.
 pub fn Packet.hand_back(edit self, found: Weighing) {
+  claim if succeeds { @stage is :returning(_, recorded) and recorded == found }
+
   :at_bench(artisan) = @stage else fail @stage.out_of_turn()
   _ = @metal_found(found)
   @stage = :returning(artisan, found)
@@ -193,11 +209,42 @@ pub fn Packet.hand_back(edit self, found: Weighing) {
 // The workshop weighs the packet in, and its scale is the one that the books go by. A suspicious
 // return isn't booked at all until the owner rules.
 pub fn Packet.check_in(edit self, found: Weighing, tolerance_mg: Milligrams) -> Entry? {
+  claim if succeeds {
+    old @stage is :returning(_, declared)
+      and (@stage is not :held(_)) == is_sound_return(old self, declared, found, tolerance_mg)
+  }
+
+  // However the terms are applied, what goes on has all its stones, and is short of no more metal
+  // than the operation's share.
+  claim if succeeds and @stage is not :held(_) {
+    found.stones == (old @stones).map(lot => lot.count)
+      and (@metal_mg() + found.scrap_mg) * 10_000
+        >= (old self).metal_mg() * (10_000 - (old @to_do)[0].normal_loss_bp)
+  }
+
+  claim if succeeds and old @stage is :returning(_, declared) {
+    if @stage is :held(_) {
+      result is none and self == Packet { ..old self, stage: @stage }
+    } else {
+      result?.movement is some(:settled(settled))
+        and is_booked(
+          old self,
+          self,
+          settled.metal,
+          found.gross_mg,
+          found.scrap_mg,
+          declared.solder_mg,
+        )
+    }
+  }
+
   :returning(artisan, by_artisan) = copy @stage else fail @stage.out_of_turn()
   by_workshop = Weighing { ..found, solder_mg: by_artisan.solder_mg }
   job = @balance_to(by_workshop)
   concerns =
     weighing.concerns_coming_back(by_artisan, by_workshop, @stones, job, @to_do[0], tolerance_mg)
+  prove if concerns.is_empty() { has_the_stones(self, by_artisan) }
+  prove if concerns.is_empty() { has_the_stones(self, by_workshop) }
   if not concerns.is_empty() {
     @stage = :held(Hold { concerns, artisan, by_workshop, by_artisan })
     return none
@@ -242,6 +289,20 @@ pub data Ruling is json.Json { found: Weighing, course: Course, charge_artisan: 
 
 // Books the owner's figures, and ends the job if the packet was out on one.
 pub fn Packet.rule(edit self, ruling: Ruling) -> Entry? {
+  claim if succeeds and result is some(entry) {
+    Weighing { gross_mg, scrap_mg, solder_mg, .. } = ruling.found
+    entry.movement is :settled(settled)
+      and is_booked(old self, self, settled.metal, gross_mg, scrap_mg, solder_mg)
+  }
+
+  // Nobody is charged unless the ruling says so, or for more than is really gone.
+  claim if succeeds and result?.movement is some(:settled(settled)) {
+    settled.charged_mg <= max(settled.metal.loss_mg, 0)
+      and settled.charged_stones_cents
+        <= stones.value_cents(old @stones) - stones.value_cents(@stones)
+      and (ruling.charge_artisan or settled.charged_mg + settled.charged_stones_cents == 0)
+  }
+
   :held(hold) = @stage else fail refuse(:wrong_stage)
   was_out = hold.artisan is not none
   job = @balance_to(ruling.found)
@@ -295,6 +356,12 @@ pub fn Packet.piece(
 // Moves a component's metal and stones into this piece. Any soldering is an operation on the
 // piece's own route, and is weighed like any other.
 pub fn Packet.absorb(edit self, own_id: Str, edit component: Packet, component_id: Str) {
+  claim if succeeds {
+    component.fineness == @fineness
+      and @metal_mg() == (old self).metal_mg() + component.metal_mg()
+      and @stones == old @stones + component.stones
+  }
+
   if component.stage is not :finished | :withdrawn { fail component.stage.out_of_turn() }
   if component.fineness != @fineness { fail refuse(:mixed_fineness) }
   lots = Lots.of(@stones + component.stones) else fail refuse(:piece_too_large)
@@ -311,4 +378,58 @@ pub fn Packet.absorb(edit self, own_id: Str, edit component: Packet, component_i
 pub fn Packet.joined_mg(self) -> Int {
   taken_mg = if @components.is_empty() { 0 } else { @account.issued_mg }
   if @stage is :joined(_) { taken_mg - @metal_mg() } else { taken_mg }
+}
+
+// What the claims above mean, in terms of what the scale and the eye can see.
+
+spec fn has_the_stones(packet: Packet, found: Weighing) -> Bool {
+  found.stones.size == packet.stones.size
+    and every i in 0..packet.stones.size { found.stones[i] == packet.stones[i].count }
+}
+
+spec fn booked_gross_mg(packet: Packet) -> Int {
+  packet.account.returned_mg + packet.stones.sum(lot => lot.count * lot.each_mg)
+}
+
+spec fn is_as_booked(packet: Packet, found: Weighing, tolerance_mg: Int) -> Bool {
+  has_the_stones(packet, found)
+    and -tolerance_mg <= found.gross_mg - booked_gross_mg(packet) <= tolerance_mg
+}
+
+spec fn is_sound_return(
+  packet: Packet,
+  by_artisan: Weighing,
+  by_workshop: Weighing,
+  tolerance_mg: Int,
+) -> Bool {
+  operation = packet.to_do.first() else return false
+  loss_mg =
+    booked_gross_mg(packet) + by_artisan.solder_mg - by_workshop.gross_mg - by_workshop.scrap_mg
+  has_the_stones(packet, by_artisan)
+    and has_the_stones(packet, by_workshop)
+    and -tolerance_mg <= by_artisan.gross_mg - by_workshop.gross_mg <= tolerance_mg
+    and -tolerance_mg <= by_artisan.scrap_mg - by_workshop.scrap_mg <= tolerance_mg
+    and loss_mg * 10_000 <= packet.account.returned_mg * operation.normal_loss_bp
+    and loss_mg >= -tolerance_mg
+    and by_artisan.solder_mg <= operation.max_solder_mg
+}
+
+// The job starts from the metal that went out and ends with these figures, and the packet's own
+// account has moved by the same.
+spec fn is_booked(
+  before: Packet,
+  after: Packet,
+  job: Balance,
+  gross_mg: Int,
+  scrap_mg: Int,
+  solder_mg: Int,
+) -> Bool {
+  job.issued_mg == before.account.returned_mg
+    and job.returned_mg == after.account.returned_mg
+    and booked_gross_mg(after) == gross_mg
+    and job.scrap_mg == scrap_mg
+    and job.added_mg == solder_mg
+    and after.account.added_mg == before.account.added_mg + solder_mg
+    and after.account.scrap_mg == before.account.scrap_mg + scrap_mg
+    and after.account.loss_mg == before.account.loss_mg + job.loss_mg
 }

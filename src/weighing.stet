@@ -64,6 +64,12 @@ pub fn concerns_coming_back(
   operation: Operation,
   tolerance_mg: Milligrams,
 ) -> List<Concern> {
+  claim if result.is_empty() {
+    every i in 0..lots.size {
+      by_artisan.stones[i] == lots[i].count and by_workshop.stones[i] == lots[i].count
+    }
+  }
+
   var concerns = List<Concern>()
   if by_artisan.lacks_a_stone(lots) or by_workshop.lacks_a_stone(lots) {
     concerns.push(:missing_stone)
