@@ -20,3 +20,28 @@
 5. A statement accounts for all the gold that its artisan was given, and nobody is charged for a
    loss unless the owner has ruled so.
 6. What has been recorded is never changed or erased, and no artisan sees another's records.
+
+## Other rules
+- The side that gives a packet weighs first, and a weighing can't be changed. A mistyped one that's
+  too far off gets the packet held, and the owner's ruling gives the right figures.
+- The books go by the workshop's scale. A difference found at issue, within the tolerance, is the
+  workshop's loss or gain. A packet's metal is its gross weight less its stones' declared weights.
+- Normal loss is a share of the metal issued, rounded down. The scales' tolerance isn't added to it.
+- A return is also held for an extra stone, a gain above the tolerance, or more solder than its
+  operation allows. A gain that's accepted is a negative loss, and earns no credit.
+- An operation's terms are fixed for a packet when it's posted. The price and the tolerance are
+  always the current ones.
+- A packet counts against its artisan's insurance from the claim until it's checked in or ruled on.
+  A hold before it has left the workshop ends the claim. Values are rounded up to a cent.
+- A ruling ends the job, so a packet that's to be redone goes back on the board. If it charges the
+  artisan, that's the loss above the normal one, in gold, and the missing stones, in euros.
+- A ruling is final, and can't add a stone. A replacement, or one that turns up, is posted in a
+  packet with an empty route, and joined to the packet once that's finished or withdrawn.
+- A withdrawn packet can be joined, or put back on its route by a hold and a ruling.
+- A statement's days are those of Italy. `owed_ug` is the gold charged less the solder added, and a
+  job stays in `closing_ug` while it's held.
+- An artisan can read the history of their own jobs, including the notes on holds and rulings.
+- Nobody is both staff and an artisan. An artisan is never removed: giving them no crafts stops new
+  claims. Accounts can't be deleted, and a forgotten password can't be reset.
+- A packet or a piece has at most 100 kg, 100 lots of stones and 50 operations, and a piece has 2 to
+  100 components. An artisan may try 2,000 claims an hour, and there may be 100,000 accounts.
