@@ -340,6 +340,28 @@ test "a ruling can't count an operation as done, or charge anyone, if the packet
   })
 }
 
+test "a withdrawn packet can be put back on its route, or joined to a new stone" with scenarios {
+  with_server(() => {
+    shop = open_workshop()
+    (packet, without_ruby) = (shop.post(ring), weighed(10_100, [10, 0]))
+    for (course, stage) in [
+      ("withdraw", "withdrawn"),
+      ("same_operation", "open"),
+      ("withdraw", "withdrawn"),
+    ] {
+      _ = shop.clerk.post("{packet}/hold", `{"note":"The ruby is gone."}`)
+      expect outcome(shop.rules(packet, ruling(without_ruby, course))) == stage
+    }
+
+    ruby = shop.post(
+      `{"description":"Ruby","fineness":750,"gross_mg":200,"route":[],`
+        + `"stones":[{"kind":"ruby","count":1,"each_mg":200,"each_cents":15000}]}`
+    )
+    mended = shop.joins([packet, ruby], ["setting"])
+    expect outcome(mended) == "open" and mended.int_at("value_cents") == 100_000
+  })
+}
+
 test "a statement adds up jobs of different fineness in pure gold" with scenarios {
   with_server(() => {
     shop = open_workshop()

@@ -172,7 +172,8 @@ fn is_in_turn(state: State, tx: Tx, was: Stage?, packet: Packet) -> Bool {
     :claimed(id) => id == tx.user_id
       and was is some(:open)
       and state.artisans.get(id) is some(artisan)
-      and packet.suits(artisan.crafts)
+      and packet.to_do.first() is some(operation)
+      and artisan.crafts.has(operation.craft)
     :issued(id) => by_staff and was == some(:claimed(id))
     :at_bench(id) => id == tx.user_id and was == some(:issued(id))
     :returning(id, _) => id == tx.user_id and was == some(:at_bench(id))
