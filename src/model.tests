@@ -124,9 +124,11 @@ fn Model.advance(edit self, turn: Turn) {
 // Whether this artisan could hold this piece along with their others.
 fn Model.is_covered(self, artisan: Int, piece: Piece) -> Bool {
   held = @pieces.filter(other => other.artisan == artisan and other.path != piece.path) + [piece]
-  millionths =
-    held.sum(it => it.metal_mg() * it.fineness * @price + it.stones * stone_cents * 1_000_000)
-  millionths <= insured_cents * 1_000_000
+  @worth_in_millionths(held) <= insured_cents * 1_000_000
+}
+
+fn Model.worth_in_millionths(self, pieces: [Piece]) -> Int {
+  pieces.sum(it => it.metal_mg() * it.fineness * @price + it.stones * stone_cents * 1_000_000)
 }
 
 fn Model.try_claim(self, edit piece: Piece, artisan: Int) {
@@ -228,6 +230,9 @@ fn Model.compare(self) {
     for field in summed_fields {
       expect statement.int_at("pure_gold.{field}") == (@totals.get((number, field)) else 0)
     }
+
+    held = @pieces.filter(piece => piece.artisan == number)
+    expect artisan.held_cents() == @worth_in_millionths(held).ceil_div(1_000_000)
 
     out = @pieces.filter(piece => piece.artisan == number and piece.stage != "claimed")
     expect statement.int_at("pure_gold.closing_ug") == out.sum(it => it.metal_mg() * it.fineness)

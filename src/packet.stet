@@ -69,6 +69,10 @@ pub fn Stage.label(self) -> StageName {
 
 // The artisan against whose insurance the packet counts.
 pub fn Stage.artisan(self) -> Text? {
+  claim every id: Text {
+    (result == id) == (self == :claimed(id) or is_out_with(self, id))
+  }
+
   match self {
     :claimed(artisan) | :issued(artisan) | :at_bench(artisan) | :returning(artisan, _) => artisan
     :held(hold) => hold.artisan
@@ -78,6 +82,8 @@ pub fn Stage.artisan(self) -> Text? {
 
 // The artisan who has been given the packet, and has yet to account for it.
 pub fn Stage.out_with(self) -> Text? {
+  claim every id: Text { (result == id) == is_out_with(self, id) }
+
   if self is :claimed(_) { none } else { @artisan() }
 }
 
@@ -133,6 +139,9 @@ pub fn Packet.metal_mg(self) -> Milligrams { @account.returned_mg }
 pub fn Packet.gross_mg(self) -> Int { @metal_mg() + stones.weight_mg(@stones) }
 
 pub fn Packet.holding(self) -> Holding {
+  claim result.pure_gold_ug == @account.returned_mg * @fineness
+  claim result.stones_cents == @stones.sum(lot => lot.count * lot.each_cents)
+
   Holding { pure_gold_ug: @metal_mg() * @fineness, stones_cents: stones.value_cents(@stones) }
 }
 
@@ -381,6 +390,14 @@ pub fn Packet.joined_mg(self) -> Int {
 }
 
 // What the claims above mean, in terms of what the scale and the eye can see.
+
+// A packet is an artisan's from when it's weighed out to them until it's weighed in or ruled on.
+spec fn is_out_with(stage: Stage, id: Text) -> Bool {
+  stage == :issued(id)
+    or stage == :at_bench(id)
+    or (stage is :returning(artisan, _) and artisan == id)
+    or (stage is :held(hold) and hold.artisan == id)
+}
 
 spec fn has_the_stones(packet: Packet, found: Weighing) -> Bool {
   found.stones.size == packet.stones.size

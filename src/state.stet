@@ -6,7 +6,8 @@ import ./access
 import ./history { Action, Event }
 import ./insurance { Holding }
 import ./ledger { Entry }
-import ./packet { Packet, Stage }
+import ./packet { Packet }
+import ./rules
 import ./terms { Artisan, Operation, Rates }
 
 pub data PacketIndexes {
@@ -19,6 +20,16 @@ pub data PacketIndexes {
 
 pub PacketIndexes is store.Indexes<Text, Packet> {
   fn add_keys(edit self, _id: Text, packet: Packet) {
+    // The rule on insurance reads these two totals, so each has to get the packet's whole value.
+    claim if packet.stage.artisan() is some(artisan) {
+      Holding { pure_gold_ug, stones_cents } = packet.holding()
+      identical(@artisan_gold, with_amount(old @artisan_gold, artisan, pure_gold_ug))
+        and identical(@artisan_stones, with_amount(old @artisan_stones, artisan, stones_cents))
+    } else {
+      identical(@artisan_gold, old @artisan_gold)
+        and identical(@artisan_stones, old @artisan_stones)
+    }
+
     @stage.add(packet.stage.label().name)
     if packet.stage.artisan() is some(artisan) {
       holding = packet.holding()
@@ -26,6 +37,12 @@ pub PacketIndexes is store.Indexes<Text, Packet> {
       @artisan_stones.add_amount(artisan, holding.stones_cents)
     }
   }
+}
+
+// This is `add_amount` for a claim, which can't call a function that edits.
+fn with_amount(take index: store.Index<Text>, key: Str, amount: Size) -> store.Index<Text> {
+  index.add_amount(key, amount)
+  index
 }
 
 // The events that have an entry, by artisan and time.
@@ -104,7 +121,7 @@ pub State is saved_state.Stored {
     proved require kept
 
     insured = packets.all_changes(before.packets, (_, _, now) => match now?.stage {
-      some(:claimed(artisan)) | some(:issued(artisan)) => after.is_insured(artisan)
+      some(:claimed(artisan)) | some(:issued(artisan)) => rules.is_within_cover(after, artisan)
       else => true
     })
 
@@ -120,7 +137,7 @@ pub State is saved_state.Stored {
     proved require kept_released_by_owner
 
     in_turn = packets.all_changes(before.packets, (_, was, now) => {
-      if now is some(packet) { is_in_turn(after, tx, was?.stage, packet) } else { true }
+      if now is some(packet) { rules.is_in_turn(after, tx, was?.stage, packet) } else { true }
     })
 
     kept_in_turn = tx.keeps_rule("each side takes its own steps of a handover, in turn", in_turn)
@@ -128,12 +145,12 @@ pub State is saved_state.Stored {
 
     // Whoever has a packet that changed, or had it, or is named in a new event.
     accounted_for = packets.all_changes(before.packets, (_, was, now) => {
-      accounts_follow(before, after, was?.stage.out_with())
-        and accounts_follow(before, after, now?.stage.out_with())
+      rules.accounts_follow(before, after, was?.stage.out_with())
+        and rules.accounts_follow(before, after, now?.stage.out_with())
     })
       and history.all_changes(
         before.history,
-        (_, _, event) => accounts_follow(before, after, event?.artisan),
+        (_, _, event) => rules.accounts_follow(before, after, event?.artisan),
       )
     kept_accounted_for =
       tx.keeps_rule("an artisan's account follows the gold that they're given", accounted_for)
@@ -163,31 +180,4 @@ pub State is saved_state.Stored {
     kept_unchanged = tx.keeps_rule("what has been recorded never changes", unchanged)
     proved require kept_unchanged
   }
-}
-
-// Whether the person who makes this change may bring a packet to its stage from the one before.
-fn is_in_turn(state: State, tx: Tx, was: Stage?, packet: Packet) -> Bool {
-  by_staff = tx.role >= access.clerk_role
-  match packet.stage {
-    :claimed(id) => id == tx.user_id
-      and was is some(:open)
-      and state.artisans.get(id) is some(artisan)
-      and packet.to_do.first() is some(operation)
-      and artisan.crafts.has(operation.craft)
-    :issued(id) => by_staff and was == some(:claimed(id))
-    :at_bench(id) => id == tx.user_id and was == some(:issued(id))
-    :returning(id, _) => id == tx.user_id and was == some(:at_bench(id))
-    :held(hold) => hold.artisan == was?.out_with()
-
-    // A job ends only when the workshop weighs the packet in, or by a ruling.
-    :open | :finished | :withdrawn | :joined(_) =>
-      was?.out_with() is none or (by_staff and was is some(:returning(_, _) | :held(_)))
-  }
-}
-
-// Whether this artisan's account has moved by just as much gold as their packets have.
-fn accounts_follow(before: State, after: State, who: Text?) -> Bool {
-  artisan = who else return true
-  after.packets.total_change(before.packets, packet => packet.outstanding_ug(artisan))
-    == after.history.total_change(before.history, event => event.outstanding_ug(artisan))
 }

@@ -2,6 +2,7 @@
 // would notice if a rule were weakened or removed.
 import ./ledger
 import ./metal
+import ./stones
 import ./weighing { Weighing }
 
 import error
@@ -78,6 +79,18 @@ test "nobody takes more than they're insured to hold" {
   claim_as_ada(edit state, "a")
   expect broken_rule(state, 0, after => claim_as_ada(edit after, "b"))
     == "nobody takes more than they're insured to hold"
+}
+
+test "the rule on insurance counts stones as well as gold, to a fraction of a cent" {
+  (cover_cents, price, is_covered) =
+    each((76_000, 10_000, true), (75_999, 10_000, false), (76_007, 10_001, false))
+  var state = workshop()
+  state.rates = Rates { gold_cents_per_gram: price, scale_tolerance_mg: 0 }
+  _ = state.artisans.update("ada", ada => { ada.insured_cents = cover_cents })
+  ruby = stones.Lot { kind: "ruby", count: 2, each_mg: 0, each_cents: 500 }
+  state.packets.put("a", Packet("Ring", 750, 10_000, [ruby], packet_in(state, "a").to_do))
+  expect broken_rule(state, 0, after => claim_as_ada(edit after, "a"))
+    == if is_covered { "" } else { "nobody takes more than they're insured to hold" }
 }
 
 test "every change to a packet is recorded for good" {

@@ -1,0 +1,43 @@
+// The tests that `State.rules` makes of every change. They work from the stored fields, and not by
+// the functions that the routes decide with, so that one slip can't change both a route and its
+// rule.
+import server/saved_state { Tx }
+import ./access
+import ./packet { Packet, Stage }
+import ./state { State }
+
+// Whether all that the artisan holds is within their insured value, in millionths of a cent.
+pub fn is_within_cover(state: State, id: Str) -> Bool {
+  insured_cents = state.artisans.get(id)?.insured_cents else return false
+  cents_per_gram = state.rates?.gold_cents_per_gram else return false
+  gold_ug = i128(state.packets.sum_by(it => it.artisan_gold, id))
+  stones_cents = i128(state.packets.sum_by(it => it.artisan_stones, id))
+  gold_ug * cents_per_gram + stones_cents * 1_000_000 <= i128(insured_cents) * 1_000_000
+}
+
+// Whether the person who makes this change may bring a packet to its stage from the one before.
+pub fn is_in_turn(state: State, tx: Tx, was: Stage?, packet: Packet) -> Bool {
+  by_staff = tx.role >= access.clerk_role
+  match packet.stage {
+    :claimed(id) => id == tx.user_id
+      and was is some(:open)
+      and state.artisans.get(id) is some(artisan)
+      and packet.to_do.first() is some(operation)
+      and artisan.crafts.has(operation.craft)
+    :issued(id) => by_staff and was == some(:claimed(id))
+    :at_bench(id) => id == tx.user_id and was == some(:issued(id))
+    :returning(id, _) => id == tx.user_id and was == some(:at_bench(id))
+    :held(hold) => hold.artisan == was?.out_with()
+
+    // A job ends only when the workshop weighs the packet in, or by a ruling.
+    :open | :finished | :withdrawn | :joined(_) =>
+      was?.out_with() is none or (by_staff and was is some(:returning(_, _) | :held(_)))
+  }
+}
+
+// Whether this artisan's account has moved by just as much gold as their packets have.
+pub fn accounts_follow(before: State, after: State, who: Text?) -> Bool {
+  artisan = who else return true
+  after.packets.total_change(before.packets, packet => packet.outstanding_ug(artisan))
+    == after.history.total_change(before.history, event => event.outstanding_ug(artisan))
+}
