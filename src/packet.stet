@@ -298,10 +298,24 @@ pub data Ruling is json.Json { found: Weighing, course: Course, charge_artisan: 
 
 // Books the owner's figures, and ends the job if the packet was out on one.
 pub fn Packet.rule(edit self, ruling: Ruling) -> Entry? {
+  claim succeeds == can_be_ruled(old self, ruling)
+
+  // The packet's books take the owner's figures, whether or not it had left the workshop.
+  claim if succeeds { is_as_ruled(old self, self, ruling.found) }
+
+  // Only a packet that was out is entered in an artisan's account.
+  claim if succeeds {
+    (result is not none) == ((old @stage).out_with() is not none)
+  }
+
   claim if succeeds and result is some(entry) {
     Weighing { gross_mg, scrap_mg, solder_mg, .. } = ruling.found
     entry.movement is :settled(settled)
       and is_booked(old self, self, settled.metal, gross_mg, scrap_mg, solder_mg)
+  }
+
+  claim if succeeds and result?.movement is some(:settled(settled)) {
+    is_charged_as_ruled(old self, self, settled, ruling.charge_artisan)
   }
 
   // Nobody is charged unless the ruling says so, or for more than is really gone.
@@ -449,4 +463,49 @@ spec fn is_booked(
     and after.account.added_mg == before.account.added_mg + solder_mg
     and after.account.scrap_mg == before.account.scrap_mg + scrap_mg
     and after.account.loss_mg == before.account.loss_mg + job.loss_mg
+}
+
+// The owner can rule on any held packet, with any figures that could be of it. A job can be counted
+// as done, or charged for, only if there was one.
+spec fn can_be_ruled(packet: Packet, ruling: Ruling) -> Bool {
+  :held(hold) = packet.stage else return false
+  (lots, counts) = (packet.stones, ruling.found.stones)
+  counts.size == lots.size
+    and (every i in 0..lots.size { counts[i] <= lots[i].count })
+    and ruling.found.gross_mg >= stones.recounted(lots, counts).sum(lot => lot.count * lot.each_mg)
+    and (hold.artisan is not none
+      or not (ruling.charge_artisan or ruling.course is :next_operation))
+}
+
+// The packet has the stones and the weight that the owner found, and its account has their scrap
+// and solder. What's left over is the loss, since an account always balances.
+spec fn is_as_ruled(before: Packet, after: Packet, found: Weighing) -> Bool {
+  has_the_stones(after, found)
+    and booked_gross_mg(after) == found.gross_mg
+    and after.account.issued_mg == before.account.issued_mg
+    and after.account.added_mg == before.account.added_mg + found.solder_mg
+    and after.account.scrap_mg == before.account.scrap_mg + found.scrap_mg
+}
+
+// A charge is for every missing stone at its declared value, and for just the loss that's above the
+// operation's share, rounded down. Missing stones are counted whether they're charged for or not.
+spec fn is_charged_as_ruled(
+  before: Packet,
+  after: Packet,
+  settled: Settlement,
+  is_charged: Bool,
+) -> Bool {
+  operation = before.to_do.first() else return false
+  normal_loss_mg = before.account.returned_mg * operation.normal_loss_bp / 10_000
+  missing_cents = before.stones.sum(lot => lot.count * lot.each_cents)
+    - after.stones.sum(lot => lot.count * lot.each_cents)
+  settled.normal_loss_mg == normal_loss_mg
+    and settled.missing_stones
+      == before.stones.sum(lot => lot.count) - after.stones.sum(lot => lot.count)
+    and if is_charged {
+      settled.charged_mg == max(settled.metal.loss_mg - normal_loss_mg, 0)
+        and settled.charged_stones_cents == missing_cents
+    } else {
+      settled.charged_mg == 0 and settled.charged_stones_cents == 0
+    }
 }

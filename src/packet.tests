@@ -86,3 +86,13 @@ test "a ruling charges the missing stones and the loss above the normal one, or 
     == Settlement { ..charged, charged_mg: 0, charged_stones_cents: 0 }
   expect settlement_of(found(10_500), true).charged_mg == 0
 }
+
+test "a ruling on a packet that never left books the owner's figures, and no artisan's" {
+  var ring = ring_returned(found(10_399))
+  ring.hold()
+  ruled = found(10_100, [9, 1], scrap_mg: 250, solder_mg: 20)
+  ruling = Ruling { found: ruled, course: :same_operation, charge_artisan: false, note: "Seen." }
+  expect ring.rule(ruling) is none
+  expect ring.account == Balance(10_099, returned_mg: 9_810, added_mg: 20, scrap_mg: 250)
+  expect ring.stones.map(lot => lot.count) == [9, 1] and ring.stage is :finished
+}

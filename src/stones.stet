@@ -22,6 +22,8 @@ pub type Counts = List<Count> where it.size <= max_lots
 
 pub fn recounted(lots: Lots, counts: Counts) -> Lots {
   require counts.size == lots.size
+  claim result.size == lots.size
+  claim every i in 0..lots.size { result[i] == Lot { ..lots[i], count: counts[i] } }
 
   List.filled_by(lots.size, i => Lot { ..lots[i], count: counts[i] })
 }
