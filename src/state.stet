@@ -45,13 +45,20 @@ fn with_amount(take index: store.Index<Text>, key: Str, amount: Size) -> store.I
   index
 }
 
-// The events that have an entry, by artisan and time.
-pub data EventIndexes { account: store.Index<(Text, Moment)> }
+// These have just the events that have an entry.
+pub data EventIndexes {
+  account: store.Index<(Text, Moment)>,  // by artisan and time
+
+  // A statement is added up from this one, since only a walk of one key is proved to miss no row
+  // and repeat none.
+  artisan: store.Index<Text>,
+}
 
 pub EventIndexes is store.Indexes<(Text, Text), Event> {
   fn add_keys(edit self, _id: (Text, Text), event: Event) {
     if event.entry is not none and event.artisan is some(artisan) {
       @account.add((artisan, event.at))
+      @artisan.add(artisan)
     }
   }
 }

@@ -1,15 +1,18 @@
 // The route for an artisan's statement in pure gold.
+part proofs/statements
+
 import error
 import json { Json }
 import time { Date }
 import tzdata
 import server/http { Request, SignedIn }
 import server/verbs { Verbs }
-import ./access
+import ./access { Viewer }
+import ./history { Event }
 import ./ledger { Entry }
 import ./paging { Listing, PageSize }
 import ./state { database, State }
-import ./totals { Totals }
+import ./totals { Column, Totals }
 
 pub fn add_routes(edit router: http.Router<Text>) {
   router.read("GET /artisans/:id/statement", show)
@@ -34,24 +37,41 @@ data Statement is Json {
   lines: Listing<Line>,
 }
 
+// Whose statement it is, and for when. `end` is the first moment after the period.
+data Scope { artisan: Text, start: Moment, end: Moment }
+
 fn show(caller: SignedIn<Text>, request: Request, id: Str, period: Period) -> Statement {
   (start, end) = period.moments()
+  scope = Scope { artisan: id, start, end }
   database.read(request, state => {
-    artisan = access.artisan(state, access.reader(caller), id)
-    pure_gold = totals_between(state, id, start, end)
-    rows = state.history.all_by(it => it.account).under(id).from((id, start)).before((id, end))
-    lines = rows.page<Line>(period.cursor, period.limit, ((packet, _), event) => {
-      Line { at: event.at, packet, entry: try event.entry }
-    })
-
-    Statement {
-      artisan: id,
-      name: artisan.name,
-      pure_gold,
-      owed_ug: pure_gold.owed_ug(),
-      lines: paging.listing(lines),
-    }
+    statement_for(state, access.reader(caller), scope, period.cursor, period.limit)
   })
+}
+
+fn statement_for(state: State, viewer: Viewer, scope: Scope, cursor: Str, limit: Int) -> Statement {
+  claim if succeeds {
+    every column: Column {
+      result.pure_gold.figure(column) == in_history(state, scope, column)
+    }
+  }
+
+  claim if succeeds { result.owed_ug == in_history(state, scope, :owed) }
+
+  Scope { artisan: id, start, end } = scope
+  artisan = access.artisan(state, viewer, id)
+  pure_gold = totals_in(state, scope)
+  rows = state.history.all_by(it => it.account).under(id).from((id, start)).before((id, end))
+  lines = rows.page<Line>(cursor, limit, ((packet, _), event) => {
+    Line { at: event.at, packet, entry: try event.entry }
+  })
+
+  Statement {
+    artisan: id,
+    name: artisan.name,
+    pure_gold,
+    owed_ug: pure_gold.owed_ug(),
+    lines: paging.listing(lines),
+  }
 }
 
 // These are before and after every date.
@@ -70,20 +90,51 @@ fn Period.moments(self) -> (Moment, Moment) {
   (start, end)
 }
 
-fn totals_between(state: State, artisan: Str, start: Moment, end: Moment) -> Totals {
-  var opening_ug = 0
-  for row in state.history.all_by(it => it.account).under(artisan).before((artisan, start)) {
-    opening_ug += row.value().outstanding_ug(artisan)
-  }
+fn totals_in(state: State, scope: Scope) -> Totals {
+  claim every column: Column { result.figure(column) == in_history(state, scope, column) }
 
-  var totals = Totals(opening_ug)
-  for row in state.history
-      .all_by(it => it.account)
-      .under(artisan)
-      .from((artisan, start))
-      .before((artisan, end)) {
-    if row.value().entry is some(entry) { totals.add(entry) }
+  var totals = Totals()
+  rows = state.history.all_with_key(it => it.artisan, scope.artisan)
+  spec var left = rows.rows_left()
+  proof others_add_nothing(state, left, scope)
+  for row in rows {
+    invariant left == _rest.rows_left()
+    invariant every column: Column {
+      totals.figure(column) + in_rows(state, left, scope, column)
+        == in_history(state, scope, column)
+    }
+
+    count_in(edit totals, row.value(), scope)
+    proof one_row_less(state, left, _rest.rows_left(), row.key(), row.value(), scope)
+    spec left = _rest.rows_left()
   }
 
   totals
+}
+
+fn count_in(edit totals: Totals, event: Event, scope: Scope) {
+  proved require event.artisan == scope.artisan
+  claim every column: Column {
+    totals.figure(column) == (old totals).figure(column) + share(event, scope, column)
+  }
+
+  entry = event.entry else return
+  if event.at < scope.start {
+    totals.bring_forward(entry)
+  } else if event.at < scope.end {
+    totals.add(entry)
+  }
+}
+
+// What a figure should be, from a reading of the workshop's whole history.
+spec fn in_history(state: State, scope: Scope, column: Column) -> Int {
+  state.history.entries().sum(((_, event)) => share(event, scope, column))
+}
+
+spec fn share(event: Event, scope: Scope, column: Column) -> Int {
+  opaque
+  entry = event.entry else return 0
+  if event.artisan != scope.artisan { return 0 }
+  if scope.start <= event.at < scope.end { return totals.share_within(entry, column) }
+  if event.at < scope.start { totals.share_before(entry, column) } else { 0 }
 }
