@@ -5,6 +5,8 @@ import server/saved_state { Tx }
 import ./access
 import ./packet { Packet, Stage }
 import ./state { State }
+import ./terms { Rates }
+import ./weighing { Weighing }
 
 // Whether all that the artisan holds is within their insured value, in millionths of a cent.
 pub fn is_within_cover(state: State, id: Str) -> Bool {
@@ -33,6 +35,35 @@ pub fn is_in_turn(state: State, tx: Tx, was: Stage?, packet: Packet) -> Bool {
     :open | :finished | :withdrawn | :joined(_) =>
       was?.out_with() is none or (by_staff and was is some(:returning(_, _) | :held(_)))
   }
+}
+
+// Whether a packet that was coming back is now held, or else has all its stones, is booked much as
+// its artisan weighed it, and is within its operation's terms.
+pub fn is_sound_or_held(was: Packet, now: Packet, rates: Rates?) -> Bool {
+  :returning(_, declared) = was.stage else return true
+  if now.stage is :held(_) { return true }
+
+  operation = was.to_do.first() else return false
+  tolerance_mg = rates?.scale_tolerance_mg else return false
+  scrap_mg = now.account.scrap_mg - was.account.scrap_mg
+  loss_mg = was.account.returned_mg + declared.solder_mg - now.account.returned_mg - scrap_mg
+  has_the_stones(was, declared)
+    and now.stones == was.stones
+    and (gross_mg(now) - declared.gross_mg).abs() <= tolerance_mg
+    and (scrap_mg - declared.scrap_mg).abs() <= tolerance_mg
+    and now.account.added_mg - was.account.added_mg == declared.solder_mg
+    and declared.solder_mg <= operation.max_solder_mg
+    and loss_mg >= -tolerance_mg
+    and loss_mg * 10_000 <= was.account.returned_mg * operation.normal_loss_bp
+}
+
+fn has_the_stones(packet: Packet, found: Weighing) -> Bool {
+  found.stones.size == packet.stones.size
+    and every i in 0..packet.stones.size { found.stones[i] == packet.stones[i].count }
+}
+
+fn gross_mg(packet: Packet) -> Int {
+  packet.account.returned_mg + packet.stones.sum(lot => lot.count * lot.each_mg)
 }
 
 // Whether this artisan's account has moved by just as much gold as their packets have.

@@ -150,6 +150,13 @@ pub State is saved_state.Stored {
     kept_in_turn = tx.keeps_rule("each side takes its own steps of a handover, in turn", in_turn)
     proved require kept_in_turn
 
+    sound = packets.all_changes(before.packets, (_, was, now) => {
+      rules.is_sound_or_held(was else return true, now else return true, before.rates)
+    })
+
+    kept_sound = tx.keeps_rule("a suspicious return goes nowhere but to the owner", sound)
+    proved require kept_sound
+
     // Whoever has a packet that changed, or had it, or is named in a new event.
     accounted_for = packets.all_changes(before.packets, (_, was, now) => {
       rules.accounts_follow(before, after, was?.stage.out_with())

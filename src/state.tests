@@ -2,7 +2,9 @@
 // would notice if a rule were weakened or removed.
 import ./ledger
 import ./metal
+import ./packet { Stage, forged }
 import ./stones
+import ./terms { Milligrams }
 import ./weighing { Weighing }
 
 import error
@@ -199,4 +201,80 @@ test "each side takes its own steps of a handover, in turn" {
   var retrained = workshop()
   _ = retrained.artisans.update("ada", ada => { ada.crafts = [:setter] })
   expect broken_rule(retrained, 0, after => claim_as_ada(edit after, "a")) == rule
+}
+
+// Setting may lose 1%, and add 200 mg of solder.
+const setting = Operation {
+  name: "setting",
+  craft: :setter,
+  normal_loss_bp: 100,
+  max_solder_mg: 200,
+}
+
+const diamonds = stones.Lot { kind: "diamond", count: 10, each_mg: 10, each_cents: 1_000 }
+
+// 10 g of metal and 100 mg of stones, which are to be set three times over.
+fn ring(stage: Stage) -> Packet {
+  forged(Packet("Ring", 750, 10_100, [diamonds], [setting, setting, setting]), stage)
+}
+
+fn found(
+  gross_mg: Milligrams,
+  count: stones.Count = 10,
+  scrap_mg: Milligrams = 0,
+  solder_mg: Milligrams = 0,
+) -> Weighing {
+  Weighing { gross_mg, stones: [count], scrap_mg, solder_mg }
+}
+
+// The scales may differ by 5 mg.
+fn workshop_with(packet: Packet) -> State {
+  var state = State { rates: Rates { gold_cents_per_gram: 1, scale_tolerance_mg: 5 } }
+  state.artisans.put("ada", Artisan { name: "Ada", crafts: [:setter], insured_cents: 100_000 })
+  state.packets.put("ring", packet)
+  state
+}
+
+// Returns the rule that's broken if a clerk takes the ring onward from what Ada declared, and books
+// these figures.
+fn broken_by_passing(declared: Weighing, booked: Weighing? = none) -> Text {
+  weighed = booked else declared
+  was = ring(:returning("ada", declared))
+  lots = stones.recounted(was.stones, weighed.stones)
+  job = metal.Balance(
+    10_000,
+    weighed.gross_mg - stones.weight_mg(lots),
+    weighed.solder_mg,
+    weighed.scrap_mg,
+  )
+  now = forged(was, :open, job, lots, [setting, setting])
+  entry = settled(ledger.Settlement { metal: job, normal_loss_mg: 100 })
+  broken_rule(workshop_with(was), access.clerk_role, after => save(edit after, "ring", now, entry))
+}
+
+fn settled(settlement: ledger.Settlement) -> Entry {
+  Entry { operation: "setting", fineness: 750, movement: :settled(settlement) }
+}
+
+test "a suspicious return goes nowhere but to the owner" {
+  rule = "a suspicious return goes nowhere but to the owner"
+  for (sound, suspicious) in [
+    (found(10_000), found(9_999)),
+    (found(10_090), found(10_090, count: 9)),
+    (found(10_105), found(10_106)),
+    (found(9_000, scrap_mg: 1_000), found(9_000, scrap_mg: 999)),
+    (found(10_300, solder_mg: 200), found(10_300, solder_mg: 201)),
+  ] {
+    expect broken_by_passing(sound) == "" and broken_by_passing(suspicious) == rule
+  }
+}
+
+test "a return can't be made to look sound by booking other figures than its artisan's" {
+  rule = "a suspicious return goes nowhere but to the owner"
+  expect broken_by_passing(found(9_995), booked: found(10_000)) == ""
+  expect broken_by_passing(found(9_994), booked: found(10_000)) == rule
+  expect broken_by_passing(found(9_994), booked: found(9_994, scrap_mg: 6)) == rule
+  expect broken_by_passing(found(10_090, count: 9), booked: found(10_090)) == rule
+  expect broken_by_passing(found(10_090), booked: found(10_090, count: 9)) == rule
+  expect broken_by_passing(found(10_090, solder_mg: 50), booked: found(10_090)) == rule
 }
