@@ -5,6 +5,7 @@ import server/saved_state { Tx }
 import ./access
 import ./packet { Packet, Stage }
 import ./state { State }
+import ./stones { Lot }
 import ./terms { Rates }
 import ./weighing { Weighing }
 
@@ -55,6 +56,43 @@ pub fn is_sound_or_held(was: Packet, now: Packet, rates: Rates?) -> Bool {
     and declared.solder_mg <= operation.max_solder_mg
     and loss_mg >= -tolerance_mg
     and loss_mg * 10_000 <= was.account.returned_mg * operation.normal_loss_bp
+}
+
+// Whether the packet still has the same stones and the same metal, but for what this step may
+// change.
+pub fn keeps_contents(was: Packet, now: Packet, rates: Rates?) -> Bool {
+  if now.fineness != was.fineness or now.account.issued_mg != was.account.issued_mg { return false }
+  if now.stage is :held(_) {
+    return now.stones == was.stones and now.account == was.account
+  }
+
+  match was.stage {
+    :held(_) => now.stones.size == was.stones.size and every i in 0..was.stones.size {
+      (lot, left) = (was.stones[i], now.stones[i])
+      left.count <= lot.count and left == Lot { ..lot, count: left.count }
+    }
+
+    // `is_sound_or_held` limits the metal.
+    :returning(_, _) => now.stones == was.stones
+    :claimed(_) if now.stage is :issued(_) => now.stones == was.stones
+      and now.account.added_mg == was.account.added_mg
+      and now.account.scrap_mg == was.account.scrap_mg
+      and rates?.scale_tolerance_mg is some(tolerance_mg)
+      and (now.account.returned_mg - was.account.returned_mg).abs() <= tolerance_mg
+    else => now.stones == was.stones and now.account == was.account
+  }
+}
+
+// Whether the packet has skipped no operation, and will repeat none unless the owner has ruled so.
+pub fn follows_route(was: Packet?, now: Packet) -> Bool {
+  if now.stage is :finished and not now.to_do.is_empty() { return false }
+  before = was else return true
+
+  is_same = now.to_do == before.to_do
+  is_one_on = not before.to_do.is_empty() and now.to_do == before.to_do[1..]
+  job_ends = before.stage.out_with() is not none and now.stage.out_with() is none
+  if not job_ends { return is_same }
+  is_one_on or (is_same and before.stage is :held(_))
 }
 
 fn has_the_stones(packet: Packet, found: Weighing) -> Bool {

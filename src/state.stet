@@ -157,6 +157,22 @@ pub State is saved_state.Stored {
     kept_sound = tx.keeps_rule("a suspicious return goes nowhere but to the owner", sound)
     proved require kept_sound
 
+    intact = packets.all_changes(before.packets, (_, was, now) => {
+      rules.keeps_contents(was else return true, now else return true, before.rates)
+    })
+
+    kept_intact =
+      tx.keeps_rule("only a ruling takes a stone, and only a weighing changes the metal", intact)
+    proved require kept_intact
+
+    on_route = packets.all_changes(before.packets, (_, was, now) => {
+      rules.follows_route(was, now else return true)
+    })
+
+    kept_on_route =
+      tx.keeps_rule("an operation is struck off when its job ends, one at a time", on_route)
+    proved require kept_on_route
+
     // Whoever has a packet that changed, or had it, or is named in a new event.
     accounted_for = packets.all_changes(before.packets, (_, was, now) => {
       rules.accounts_follow(before, after, was?.stage.out_with())

@@ -2,7 +2,7 @@
 // would notice if a rule were weakened or removed.
 import ./ledger
 import ./metal
-import ./packet { Stage, forged }
+import ./packet { Hold, Stage, forged }
 import ./stones
 import ./terms { Milligrams }
 import ./weighing { Weighing }
@@ -277,4 +277,75 @@ test "a return can't be made to look sound by booking other figures than its art
   expect broken_by_passing(found(10_090, count: 9), booked: found(10_090)) == rule
   expect broken_by_passing(found(10_090), booked: found(10_090, count: 9)) == rule
   expect broken_by_passing(found(10_090, solder_mg: 50), booked: found(10_090)) == rule
+}
+
+// Returns the rule that's broken if the owner makes this change to the ring.
+fn broken_by_owner(was: Packet, now: Packet, entry: Entry? = none) -> Text {
+  broken_rule(workshop_with(was), access.owner_role, after => save(edit after, "ring", now, entry))
+}
+
+const in_doubt = Hold { concerns: [:held_by_staff] }
+
+test "only a ruling takes a stone, and only a weighing changes the metal" {
+  rule = "only a ruling takes a stone, and only a weighing changes the metal"
+  (open, held) = (ring(:open), ring(:held(in_doubt)))
+  one_less: stones.Lots = [stones.Lot { ..diamonds, count: 9 }]
+  lighter = metal.Balance(10_000, 9_999)
+  expect broken_by_owner(open, held) == ""
+  expect broken_by_owner(open, forged(held, lots: one_less)) == rule
+  expect broken_by_owner(open, forged(held, account: lighter)) == rule
+  expect broken_by_owner(ring(:claimed("ada")), forged(open, lots: one_less)) == rule
+  expect broken_by_owner(ring(:claimed("ada")), forged(open, account: lighter)) == rule
+
+  expect broken_by_owner(held, forged(open, account: lighter, lots: one_less)) == ""
+  for other in [
+    forged(open, lots: [stones.Lot { ..diamonds, count: 11 }]),
+    forged(open, lots: [stones.Lot { ..diamonds, each_cents: 1 }]),
+    forged(open, lots: List<stones.Lot>()),
+    forged(open, fineness: 585),
+    forged(open, account: metal.Balance(9_999, 9_999)),
+  ] {
+    expect broken_by_owner(held, other) == rule
+  }
+}
+
+test "weighing a packet out changes its metal by no more than the scales' tolerance" {
+  (metal_mg, is_allowed) = each((9_995, true), (9_994, false), (10_005, true), (10_006, false))
+  issued = forged(ring(:issued("ada")), account: metal.Balance(10_000, metal_mg))
+  entry = Entry {
+    operation: "setting",
+    fineness: 750,
+    movement: :issued(ledger.Issued { metal_mg }),
+  }
+
+  expect broken_by_owner(ring(:claimed("ada")), issued, entry)
+    == if is_allowed {
+      ""
+    } else {
+      "only a ruling takes a stone, and only a weighing changes the metal"
+    }
+}
+
+test "an operation is struck off when its job ends, one at a time" {
+  rule = "an operation is struck off when its job ends, one at a time"
+  (same, one_on) = (ring(:open), forged(ring(:open), to_do: [setting, setting]))
+  two_on = forged(same, to_do: [setting])
+  entry = settled(ledger.Settlement { metal: same.account, normal_loss_mg: 100 })
+
+  returning = ring(:returning("ada", found(10_100)))
+  expect broken_by_owner(returning, one_on, entry) == ""
+  for now in [same, two_on, forged(one_on, :finished)] {
+    expect broken_by_owner(returning, now, entry) == rule
+  }
+
+  disputed = ring(:held(Hold { ..in_doubt, artisan: "ada" }))
+  for now in [same, one_on] { expect broken_by_owner(disputed, now, entry) == "" }
+  expect broken_by_owner(disputed, two_on, entry) == rule
+
+  for never_left in [ring(:held(in_doubt)), ring(:claimed("ada"))] {
+    expect broken_by_owner(never_left, same) == "" and broken_by_owner(never_left, one_on) == rule
+  }
+
+  lenient = Operation { ..setting, normal_loss_bp: 10_000 }
+  expect broken_by_owner(returning, forged(same, to_do: [lenient, setting]), entry) == rule
 }
