@@ -31,10 +31,17 @@ pub fn is_in_turn(state: State, tx: Tx, was: Stage?, packet: Packet) -> Bool {
     :at_bench(id) => id == tx.user_id and was == some(:issued(id))
     :returning(id, _) => id == tx.user_id and was == some(:at_bench(id))
     :held(hold) => hold.artisan == was?.out_with()
+      and was is not some(:joined(_))
+      and (by_staff or was == some(:issued(tx.user_id)))
 
     // A job ends only when the workshop weighs the packet in, or by a ruling.
-    :open | :finished | :withdrawn | :joined(_) =>
-      was?.out_with() is none or (by_staff and was is some(:returning(_, _) | :held(_)))
+    :open | :finished => match was {
+      none | some(:open | :finished | :returning(_, _) | :held(_)) => by_staff
+      some(:claimed(id)) => by_staff or id == tx.user_id
+      some(:issued(_) | :at_bench(_) | :withdrawn | :joined(_)) => false
+    }
+    :withdrawn => was is some(:held(_))
+    :joined(_) => by_staff and was is some(:finished | :withdrawn)
   }
 }
 

@@ -171,7 +171,7 @@ test "a piece starts with just the metal of its components" {
 }
 
 test "each side takes its own steps of a handover, in turn" {
-  rule = "each side takes its own steps of a handover, in turn"
+  rule = out_of_turn
   var state = workshop()
   expect broken_rule(state, 0, after => claim_as_ada(edit after, "a"), user: "bea") == rule
 
@@ -348,4 +348,33 @@ test "an operation is struck off when its job ends, one at a time" {
 
   lenient = Operation { ..setting, normal_loss_bp: 10_000 }
   expect broken_by_owner(returning, forged(same, to_do: [lenient, setting]), entry) == rule
+}
+
+const out_of_turn = "each side takes its own steps of a handover, in turn"
+
+fn broken_by_moving(from: Stage, to: Stage, user: Str, role: Int = 0) -> Text {
+  broken_rule(workshop_with(ring(from)), role, after => save(edit after, "ring", ring(to)), user)
+}
+
+test "an artisan can't release, hold or post a packet that isn't theirs" {
+  expect broken_by_moving(:claimed("ada"), :open, "ada") == ""
+  expect broken_by_moving(:claimed("ada"), :open, "bea") == out_of_turn
+
+  disputed: Stage = :held(Hold { concerns: [:weights_differ], artisan: "ada" })
+  expect broken_by_moving(:issued("ada"), disputed, "ada") == ""
+  expect broken_by_moving(:issued("ada"), disputed, "bea") == out_of_turn
+  expect broken_by_moving(:open, :held(in_doubt), "ada") == out_of_turn
+  expect broken_rule(State {}, 0, after => save(edit after, "ring", ring(:open))) == out_of_turn
+}
+
+test "only a ruling withdraws a packet or brings it back, and a join is final" {
+  (from, to): (Stage, Stage) = each(
+    (:open, :withdrawn),
+    (:withdrawn, :open),
+    (:open, :joined("piece")),
+    (:joined("piece"), :open),
+    (:joined("piece"), :joined("another")),
+    (:joined("piece"), :held(in_doubt)),
+  )
+  expect broken_by_moving(from, to, "owner", access.owner_role) == out_of_turn
 }
