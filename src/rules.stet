@@ -102,6 +102,34 @@ pub fn follows_route(was: Packet?, now: Packet) -> Bool {
   is_one_on or (is_same and before.stage is :held(_))
 }
 
+// Whether a change that joins packets leaves the workshop with as many stones, of the same value,
+// and puts each component in a piece that's as fine.
+pub fn joins_keep_stones(before: State, after: State) -> Bool {
+  joins_nothing = after.packets.all_changes(before.packets, (_, was, now) => {
+    packet = now else return true
+    packet.stage is not :joined(_) and (was is not none or packet.components.is_empty())
+  })
+
+  if joins_nothing { return true }
+
+  after.packets.total_change(before.packets, packet => own_stones(packet)) == 0
+    and after.packets.total_change(before.packets, packet => own_stones_cents(packet)) == 0
+    and after.packets.all_changes(before.packets, (_, _, now) => {
+      packet = now else return true
+      :joined(id) = packet.stage else return true
+      after.packets.get(id)?.fineness == packet.fineness
+    })
+}
+
+// A joined packet still lists its stones, but they're the piece's.
+pub fn own_stones(packet: Packet) -> Int {
+  if packet.stage is :joined(_) { 0 } else { packet.stones.sum(lot => lot.count) }
+}
+
+pub fn own_stones_cents(packet: Packet) -> Int {
+  if packet.stage is :joined(_) { 0 } else { packet.stones.sum(lot => lot.count * lot.each_cents) }
+}
+
 fn has_the_stones(packet: Packet, found: Weighing) -> Bool {
   found.stones.size == packet.stones.size
     and every i in 0..packet.stones.size { found.stones[i] == packet.stones[i].count }

@@ -191,6 +191,11 @@ pub State is saved_state.Stored {
       tx.keeps_rule("a piece starts with just the metal of its components", joins_add_up)
     proved require kept_joins_add_up
 
+    joins_keep_stones = rules.joins_keep_stones(before, after)
+    kept_joins_keep_stones =
+      tx.keeps_rule("a piece has the stones and the fineness of its components", joins_keep_stones)
+    proved require kept_joins_keep_stones
+
     charged_by_owner = history.all_changes(before.history, (_, _, event) => {
       by_owner or not (event?.entry is some(entry) and entry.charges_something())
     })

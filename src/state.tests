@@ -378,3 +378,24 @@ test "only a ruling withdraws a packet or brings it back, and a join is final" {
   )
   expect broken_by_moving(from, to, "owner", access.owner_role) == out_of_turn
 }
+
+test "a piece has the stones and the fineness of its components" {
+  rule = "a piece has the stones and the fineness of its components"
+  var head = Packet("Head", 750, 3_000, [diamonds], []), piece = Packet.piece("Ring", 750, [])
+  var state = State {}
+  state.packets.put("head", head)
+  piece.absorb("piece", edit head, "head")
+  for (made, broken) in [
+    (piece, ""),
+    (forged(piece, lots: [stones.Lot { ..diamonds, count: 9 }]), rule),
+    (forged(piece, lots: [stones.Lot { ..diamonds, count: 5, each_cents: 2_000 }]), rule),
+    (forged(piece, lots: [stones.Lot { ..diamonds, each_cents: 999 }]), rule),
+    (forged(piece, lots: [diamonds, diamonds]), rule),
+    (forged(piece, fineness: 585), rule),
+  ] {
+    expect broken_rule(state, access.clerk_role, after => {
+      save(edit after, "head", head)
+      save(edit after, "piece", made)
+    }) == broken
+  }
+}
