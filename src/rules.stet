@@ -3,6 +3,7 @@
 // rule.
 import server/saved_state { Tx }
 import ./access
+import ./history { Action, Event }
 import ./packet { Packet, Stage }
 import ./state { State }
 import ./stones { Lot }
@@ -128,6 +129,51 @@ pub fn own_stones(packet: Packet) -> Int {
 
 pub fn own_stones_cents(packet: Packet) -> Int {
   if packet.stage is :joined(_) { 0 } else { packet.stones.sum(lot => lot.count * lot.each_cents) }
+}
+
+// An event's artisan is the one who may read it, and whose statement has its entry.
+pub fn is_signed(event: Event, tx: Tx, was: Packet?, now: Packet) -> Bool {
+  event.by == tx.user_id
+    and event.at == tx.now
+    and event.artisan == (was?.stage.artisan() else now.stage.artisan())
+}
+
+// Whether the packet has moved as this action says. Every change to a packet has an event, so
+// there's no way on but by one of these.
+pub fn is_as_recorded(action: Action, was: Packet?, now: Packet, rates: Rates?) -> Bool {
+  before = was else return action is :post | :join
+  is_held = now.stage is :held(_)
+  match action {
+    :post => false
+    :claim_packet => now.stage is :claimed(_)
+    :release => before.stage is :claimed(_) and now.stage is :open
+    :issue(found) => before.stage is :claimed(_)
+      and (is_held or (now.stage is :issued(_) and is_booked(found, before, now)))
+    :receive(found) => before.stage is :issued(_)
+      and (is_held or (now.stage is :at_bench(_) and agrees_with(found, now, rates)))
+    :hand_back(found) => now.stage is :returning(_, declared) and declared == found
+    :check_in(found) =>
+      before.stage is :returning(_, _) and (is_held or is_booked(found, before, now))
+    :hold(_) => is_held and before.stage is not :held(_)
+    :rule(ruling) => before.stage is :held(_)
+      and not is_held
+      and is_booked(ruling.found, before, now)
+      and now.account.added_mg == before.account.added_mg + ruling.found.solder_mg
+      and (now.stage is :withdrawn) == (ruling.course is :withdraw)
+      and (now.to_do.size < before.to_do.size) == (ruling.course is :next_operation)
+    :join => now.stage is :joined(_)
+  }
+}
+
+fn is_booked(found: Weighing, was: Packet, now: Packet) -> Bool {
+  has_the_stones(now, found)
+    and gross_mg(now) == found.gross_mg
+    and now.account.scrap_mg == was.account.scrap_mg + found.scrap_mg
+}
+
+fn agrees_with(found: Weighing, packet: Packet, rates: Rates?) -> Bool {
+  tolerance_mg = rates?.scale_tolerance_mg else return false
+  has_the_stones(packet, found) and (found.gross_mg - gross_mg(packet)).abs() <= tolerance_mg
 }
 
 fn has_the_stones(packet: Packet, found: Weighing) -> Bool {

@@ -214,5 +214,30 @@ pub State is saved_state.Stored {
     unchanged = history.all_old_rows(before.history, _ => false)
     kept_unchanged = tx.keeps_rule("what has been recorded never changes", unchanged)
     proved require kept_unchanged
+
+    signed = history.all_changes(before.history, ((id, _), _, event) => {
+      rules.is_signed(
+        event else return true,
+        tx,
+        before.packets.get(id),
+        packets.get(id) else return false,
+      )
+    })
+
+    kept_signed = tx.keeps_rule("an event says who acted, when, and on whose job", signed)
+    proved require kept_signed
+
+    as_recorded = history.all_changes(before.history, ((id, _), _, event) => {
+      rules.is_as_recorded(
+        event?.action else return true,
+        before.packets.get(id),
+        packets.get(id) else return false,
+        before.rates,
+      )
+    })
+
+    kept_as_recorded =
+      tx.keeps_rule("a packet moves by the step and the weighing in its history", as_recorded)
+    proved require kept_as_recorded
   }
 }

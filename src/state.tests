@@ -1,8 +1,9 @@
 // These tests break each rule in `State.rules` on purpose. The routes never do, so nothing else
 // would notice if a rule were weakened or removed.
+import ./history { Remark }
 import ./ledger
 import ./metal
-import ./packet { Hold, Stage, forged }
+import ./packet { Hold, Ruling, Stage, forged }
 import ./stones
 import ./terms { Milligrams }
 import ./weighing { Weighing }
@@ -49,20 +50,52 @@ fn workshop() -> State {
 
 fn packet_in(state: State, id: Str) -> Packet { state.packets.get(id) else panic("it was posted") }
 
-// Saves a packet with an event of Ada's, as `State.record` would.
+// Saves a packet with an event of Ada's that fits the change, so that just the packet is at fault.
 fn save(edit state: State, id: Str, packet: Packet, entry: Entry? = none) {
+  save_with(edit state, id, packet, event_for(state.packets.get(id), packet, entry))
+}
+
+fn save_with(edit state: State, id: Str, packet: Packet, event: Event) {
   state.packets.put(id, packet)
-  event = Event {
+  state.history.insert((id, "{state.history.size()}"), event)
+}
+
+fn event_for(was: Packet?, now: Packet, entry: Entry? = none) -> Event {
+  Event {
     at: Moment.epoch(),
-    by: "",
-    action: :post,
-    artisan: "ada",
-    stage: :open,
+    by: "ada",
+    action: if was is some(before) { action_for(before, now, entry) } else { :post },
+    artisan: now.stage.artisan() else was?.stage.artisan(),
+    stage: now.stage.label(),
     concerns: [],
     entry,
   }
+}
 
-  state.history.insert((id, "{state.history.size()}"), event)
+fn action_for(was: Packet, now: Packet, entry: Entry?) -> Action {
+  weighed = Weighing {
+    gross_mg: now.gross_mg(),
+    stones: now.stones.map(lot => lot.count),
+    scrap_mg: now.account.scrap_mg - was.account.scrap_mg,
+    solder_mg: now.account.added_mg - was.account.added_mg,
+  }
+
+  match (was.stage, now.stage) {
+    (_, :held(_)) => :hold(Remark { note: "Seen." })
+    (:held(_), _) => :rule(Ruling {
+      found: weighed,
+      course: if now.to_do == was.to_do { :same_operation } else { :next_operation },
+      charge_artisan: entry?.charges_something() else false,
+      note: "Seen.",
+    })
+    (:returning(_, _), _) => :check_in(weighed)
+    (_, :claimed(_)) => :claim_packet
+    (_, :issued(_)) => :issue(weighed)
+    (_, :at_bench(_)) => :receive(weighed)
+    (_, :returning(_, declared)) => :hand_back(declared)
+    (_, :joined(_)) => :join
+    (_, :open | :finished | :withdrawn) => :release
+  }
 }
 
 fn change(edit state: State, id: Str, step: fn(edit Packet) fails error.Error) {
@@ -133,25 +166,35 @@ test "an artisan's account follows the gold that they're given" {
   entry = issued.issue("ada", as_booked, 0)
   expect broken_rule(state, access.clerk_role, after => save(edit after, "a", issued, entry)) == ""
   expect broken_rule(state, access.clerk_role, after => save(edit after, "a", issued)) == rule
-  expect broken_rule(
-    state,
-    access.clerk_role,
-    after => save(edit after, "b", packet_in(state, "b"), entry),
-  ) == rule
+
+  other = packet_in(state, "b")
+  stray = Event { ..event_for(other, other, entry), artisan: "ada" }
+  expect broken_rule(state, access.clerk_role, after => save_with(edit after, "b", other, stray))
+    == rule
 }
 
 test "only the owner charges an artisan" {
+  disputed = ring(:held(Hold { concerns: [:missing_stone], artisan: "ada" }))
+  var ruled = copy disputed
+  entry = ruled.rule(Ruling {
+    found: found(10_090, count: 9),
+    course: :same_operation,
+    charge_artisan: true,
+    note: "Seen.",
+  })
+
+  expect broken_by_owner(disputed, ruled, entry) == ""
+
   settlement = ledger.Settlement {
     metal: metal.Balance(0, 0),
     normal_loss_mg: 0,
     charged_stones_cents: 1,
   }
 
-  entry = Entry { operation: "casting", fineness: 750, movement: :settled(settlement) }
   state = workshop()
   packet = packet_in(state, "a")
-  expect broken_rule(state, access.owner_role, after => save(edit after, "a", packet, entry)) == ""
-  expect broken_rule(state, access.clerk_role, after => save(edit after, "a", packet, entry))
+  event = Event { ..event_for(packet, packet, settled(settlement)), artisan: "ada" }
+  expect broken_rule(state, access.clerk_role, after => save_with(edit after, "a", packet, event))
     == "only the owner charges an artisan"
 }
 
@@ -397,5 +440,87 @@ test "a piece has the stones and the fineness of its components" {
       save(edit after, "head", head)
       save(edit after, "piece", made)
     }) == broken
+  }
+}
+
+fn broken_by_event(was: Packet, now: Packet, event: Event) -> Text {
+  broken_rule(
+    workshop_with(was),
+    access.owner_role,
+    after => save_with(edit after, "ring", now, event),
+  )
+}
+
+test "an event says who acted, when, and on whose job" {
+  (was, now) = (ring(:claimed("ada")), ring(:open))
+  event = event_for(was, now)
+  expect broken_by_event(was, now, event) == ""
+  for wrong in [
+    Event { ..event, by: "bea" },
+    Event { ..event, at: event.at - 1ms },
+    Event { ..event, artisan: "bea" },
+    Event { ..event, artisan: none },
+  ] {
+    expect broken_by_event(was, now, wrong) == "an event says who acted, when, and on whose job"
+  }
+}
+
+const not_as_recorded = "a packet moves by the step and the weighing in its history"
+
+// Returns the rule that's broken if the ring takes this step, and its history has that action.
+fn broken_by_recording(
+  from: Stage,
+  step: fn(edit Packet) -> Entry? fails error.Error,
+  action: Action,
+) -> Text {
+  var now = ring(from)
+  entry = step(edit now)
+  broken_by_event(ring(from), now, Event { ..event_for(ring(from), now, entry), action })
+}
+
+test "a packet goes on only if the weighing that was recorded allows it" {
+  (exact, recorded) = (found(10_100), each(found(10_100), found(10_094), found(10_100, count: 9)))
+  broken = if recorded == exact { "" } else { not_as_recorded }
+  expect broken_by_recording(:claimed("ada"), it => it.issue("ada", exact, 5), :issue(recorded))
+    == broken
+  expect broken_by_recording(:issued("ada"), it => {
+    it.receive(exact, 5)
+    none
+  }, :receive(recorded)) == broken
+
+  expect broken_by_recording(:at_bench("ada"), it => {
+    it.hand_back(exact)
+    none
+  }, :hand_back(recorded)) == broken
+
+  expect broken_by_recording(
+    :returning("ada", exact),
+    it => it.check_in(exact, 5),
+    :check_in(recorded),
+  ) == broken
+}
+
+test "a held packet goes on only by a ruling, and just as that says" {
+  held: Stage = :held(Hold { ..in_doubt, artisan: "ada" })
+  ruling = Ruling {
+    found: found(9_000),
+    course: :same_operation,
+    charge_artisan: false,
+    note: "Seen.",
+  }
+
+  expect broken_by_recording(held, it => it.rule(ruling), :rule(ruling)) == ""
+  wrong: List<Action> = [
+    :post,
+    :release,
+    :check_in(ruling.found),
+    :rule(Ruling { ..ruling, found: found(9_001) }),
+    :rule(Ruling { ..ruling, found: found(9_000, scrap_mg: 1) }),
+    :rule(Ruling { ..ruling, found: found(9_000, solder_mg: 1) }),
+    :rule(Ruling { ..ruling, course: :next_operation }),
+    :rule(Ruling { ..ruling, course: :withdraw }),
+  ]
+  for action in wrong {
+    expect broken_by_recording(held, it => it.rule(ruling), action) == not_as_recorded
   }
 }
