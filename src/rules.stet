@@ -4,10 +4,11 @@
 import server/saved_state { Tx }
 import ./access
 import ./history { Action, Event }
+import ./ledger { Settlement }
 import ./packet { Packet, Stage }
 import ./state { State }
 import ./stones { Lot }
-import ./terms { Rates }
+import ./terms { Operation, Rates }
 import ./weighing { Weighing }
 
 // Whether all that the artisan holds is within their insured value, in millionths of a cent.
@@ -124,11 +125,11 @@ pub fn joins_keep_stones(before: State, after: State) -> Bool {
 
 // A joined packet still lists its stones, but they're the piece's.
 pub fn own_stones(packet: Packet) -> Int {
-  if packet.stage is :joined(_) { 0 } else { packet.stones.sum(lot => lot.count) }
+  if packet.stage is :joined(_) { 0 } else { stone_count(packet) }
 }
 
 pub fn own_stones_cents(packet: Packet) -> Int {
-  if packet.stage is :joined(_) { 0 } else { packet.stones.sum(lot => lot.count * lot.each_cents) }
+  if packet.stage is :joined(_) { 0 } else { stones_cents(packet) }
 }
 
 // An event's artisan is the one who may read it, and whose statement has its entry.
@@ -175,6 +176,47 @@ fn agrees_with(found: Weighing, packet: Packet, rates: Rates?) -> Bool {
   tolerance_mg = rates?.scale_tolerance_mg else return false
   has_the_stones(packet, found) and (found.gross_mg - gross_mg(packet)).abs() <= tolerance_mg
 }
+
+// Whether a job that began or ended has an entry, which agrees with the packet's own books.
+pub fn is_entered(event: Event, was: Packet?, now: Packet) -> Bool {
+  before = was else return event.entry is none
+  (was_out, is_out) = (before.stage.out_with() is not none, now.stage.out_with() is not none)
+  entry = event.entry else return was_out == is_out
+  operation = before.to_do.first() else return false
+  if entry.operation != operation.name or entry.fineness != before.fineness { return false }
+
+  match entry.movement {
+    :issued(issued) => not was_out and is_out and issued.metal_mg == now.account.returned_mg
+    :settled(settled) => {
+      is_charged = event.action is :rule(ruling) and ruling.charge_artisan
+      was_out and not is_out and is_settled(settled, before, now, operation, is_charged)
+    }
+  }
+}
+
+fn is_settled(
+  settled: Settlement,
+  was: Packet,
+  now: Packet,
+  operation: Operation,
+  is_charged: Bool,
+) -> Bool {
+  job = settled.metal
+  excess_mg = max(job.loss_mg - settled.normal_loss_mg, 0)
+  missing_cents = stones_cents(was) - stones_cents(now)
+  job.issued_mg == was.account.returned_mg
+    and job.returned_mg == now.account.returned_mg
+    and job.added_mg == now.account.added_mg - was.account.added_mg
+    and job.scrap_mg == now.account.scrap_mg - was.account.scrap_mg
+    and settled.normal_loss_mg == job.issued_mg * operation.normal_loss_bp / 10_000
+    and settled.missing_stones == stone_count(was) - stone_count(now)
+    and settled.charged_mg == (if is_charged { excess_mg } else { 0 })
+    and settled.charged_stones_cents == (if is_charged { missing_cents } else { 0 })
+}
+
+fn stone_count(packet: Packet) -> Int { packet.stones.sum(lot => lot.count) }
+
+fn stones_cents(packet: Packet) -> Int { packet.stones.sum(lot => lot.count * lot.each_cents) }
 
 fn has_the_stones(packet: Packet, found: Weighing) -> Bool {
   found.stones.size == packet.stones.size

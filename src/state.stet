@@ -239,5 +239,17 @@ pub State is saved_state.Stored {
     kept_as_recorded =
       tx.keeps_rule("a packet moves by the step and the weighing in its history", as_recorded)
     proved require kept_as_recorded
+
+    entered = history.all_changes(before.history, ((id, _), _, event) => {
+      rules.is_entered(
+        event else return true,
+        before.packets.get(id),
+        packets.get(id) else return false,
+      )
+    })
+
+    kept_entered =
+      tx.keeps_rule("an entry has its job's figures, and charges what was ruled", entered)
+    proved require kept_entered
   }
 }

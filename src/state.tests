@@ -524,3 +524,45 @@ test "a held packet goes on only by a ruling, and just as that says" {
     expect broken_by_recording(held, it => it.rule(ruling), action) == not_as_recorded
   }
 }
+
+const wrongly_entered = "an entry has its job's figures, and charges what was ruled"
+
+test "an entry has its job's figures, and charges what was ruled" {
+  charge_artisan = each(true, false)
+  was = ring(:held(Hold { ..in_doubt, artisan: "ada" }))
+  ruling = Ruling {
+    found: found(9_790, 9, 50, 10),
+    course: :withdraw,
+    charge_artisan,
+    note: "Seen.",
+  }
+
+  var now = copy was
+  entry = now.rule(ruling) else panic("it was out")
+  :settled(right) = entry.movement else panic("a ruling settles the job")
+  event = Event { ..event_for(was, now, entry), action: :rule(ruling) }
+  expect broken_by_event(was, now, event) == ""
+  expect (right.metal.loss_mg, right.charged_mg) == (260, if charge_artisan { 160 } else { 0 })
+
+  for wrong in [
+    ledger.Settlement { ..right, charged_mg: 260 },
+    ledger.Settlement { ..right, charged_mg: 160 - right.charged_mg },
+    ledger.Settlement { ..right, charged_stones_cents: 1_000 - right.charged_stones_cents },
+    ledger.Settlement { ..right, missing_stones: 0 },
+    ledger.Settlement { ..right, normal_loss_mg: 101 },
+    ledger.Settlement { ..right, metal: metal.Balance(10_000, 9_700, added_mg: 10, scrap_mg: 260) },
+    ledger.Settlement { ..right, metal: metal.Balance(10_000, 9_690, added_mg: 0, scrap_mg: 50) },
+  ] {
+    expect broken_by_event(was, now, Event { ..event, entry: settled(wrong) }) == wrongly_entered
+  }
+
+  misnamed = Event { ..event, entry: Entry { ..entry, operation: "casting" } }
+  expect broken_by_event(was, now, misnamed) == wrongly_entered
+}
+
+// The rule that follows an artisan's gold can't see this one.
+test "a job needs its entry even if the packet is only stones" {
+  loose = Packet("Stones", 750, 100, [diamonds], [setting])
+  expect broken_by_owner(forged(loose, :claimed("ada")), forged(loose, :issued("ada")))
+    == wrongly_entered
+}
