@@ -10,6 +10,7 @@ import ./metal { Fineness }
 import ./packet { Description, Packet, Route, StageName }
 import ./paging { Listing, PageSize, Paging }
 import ./refusal { refuse }
+import ./rules
 import ./state { database, State }
 import ./stones { Lots }
 import ./terms { Milligrams, Name }
@@ -65,21 +66,18 @@ fn join(caller: Staff<Text>, request: Request, sent: NewPiece) -> Response {
 // Moves the components into a new piece, and returns it. Each is saved before the next is read, so
 // one that's listed twice is refused as already joined.
 fn gather(edit state: State, edit tx: Tx, id: Str, sent: NewPiece) -> Packet {
-  claim if succeeds {
-    result.stage is :open | :finished and only_joins(old state, state)
-  }
-
-  claim if succeeds {
-    state.packets.sum_change(old state.packets, it => it.joined_mg()) == -result.joined_mg()
-  }
+  claim if succeeds { is_unclaimed(result) and not result.components.is_empty() }
+  claim if succeeds { only_joins(old state, state, id, result.fineness) }
+  claim if succeeds { only_records_joins(old state, state, tx.user_id, tx.now) }
+  claim if succeeds { moves_into(old state, state, result) }
 
   fineness = error.found(state.packets.get(sent.components[0])).fineness
   var piece = Packet.piece(sent.description, fineness, route_of(state, sent.route))
   for done, component_id in sent.components {
-    invariant piece.stage is :open | :finished and piece.components.size == done
-    invariant piece.account.issued_mg == piece.metal_mg()
-    invariant state.packets.sum_change(old state.packets, it => it.joined_mg()) == -piece.metal_mg()
-    invariant only_joins(old state, state)
+    invariant is_unclaimed(piece) and piece.components.size == done and piece.fineness == fineness
+    invariant only_joins(old state, state, id, fineness)
+    invariant only_records_joins(old state, state, tx.user_id, tx.now)
+    invariant moves_into(old state, state, piece)
 
     var component = error.found(state.packets.get(component_id))
     piece.absorb(id, edit component, component_id)
@@ -89,23 +87,56 @@ fn gather(edit state: State, edit tx: Tx, id: Str, sent: NewPiece) -> Packet {
   piece
 }
 
-// The only packets that changed were in the safe, and are now recorded as joined. No artisan's
-// account has moved.
-spec fn only_joins(before: State, after: State) -> Bool {
-  (every id: Text {
+spec fn is_unclaimed(piece: Packet) -> Bool {
+  piece.stage is :open or (piece.stage is :finished and piece.to_do.is_empty())
+}
+
+// The only packets that changed were in the safe, and are now recorded as joined.
+spec fn only_joins(before: State, after: State, piece_id: Str, fineness: Int) -> Bool {
+  every id: Text {
     if after.packets.row(id) != before.packets.row(id) {
-      before.packets.row(id)?.stage is some(:finished | :withdrawn)
-        and after.packets.row(id)?.stage is some(:joined(_))
+      before.packets.row(id) is some(was)
+        and after.packets.row(id) is some(now)
+        and was.stage is :finished | :withdrawn
+        and now.stage is :joined(into)
+        and into == piece_id
+        and was.fineness == fineness
+        and now.fineness == fineness
+        and now.account == was.account
+        and now.stones == was.stones
+        and now.to_do == was.to_do
         and after.history.count_in(:under(id)) > before.history.count_in(:under(id))
+    }
+  }
+}
+
+// The only events that changed are new ones for those packets, which are in no artisan's account.
+spec fn only_records_joins(before: State, after: State, user_id: Str, now: Moment) -> Bool {
+  (every key: (Text, Text) {
+    if after.history.row(key) != before.history.row(key) {
+      before.history.row(key) is none
+        and after.history.row(key) is some(event)
+        and event.action is :join
+        and event.by == user_id
+        and event.at == now
+        and event.artisan is none
+        and event.entry is none
+        and after.packets.row(key.0) != before.packets.row(key.0)
     }
   })
     and (every id: Text {
       after.history.count_in(:under(id)) >= before.history.count_in(:under(id))
     })
-    and (every artisan: Text {
-      after.packets.sum_change(before.packets, it => it.outstanding_ug(artisan)) == 0
-        and after.history.sum_change(before.history, it => it.outstanding_ug(artisan)) == 0
-    })
+}
+
+// The piece has gained just the metal and the stones that the stored packets have lost.
+spec fn moves_into(before: State, after: State, piece: Packet) -> Bool {
+  piece.account.issued_mg == piece.metal_mg()
+    and after.packets.sum_change(before.packets, it => it.joined_mg()) == -piece.metal_mg()
+    and after.packets.sum_change(before.packets, it => rules.own_stones(it))
+      == -rules.own_stones(piece)
+    and after.packets.sum_change(before.packets, it => rules.own_stones_cents(it))
+      == -rules.own_stones_cents(piece)
 }
 
 data Wanted is http.Query { stage: StageName? = none, cursor: Text = "", limit: PageSize = 50 }
