@@ -150,12 +150,17 @@ pub fn Packet.suits(self, crafts: [Craft]) -> Bool {
 }
 
 pub fn Packet.claim_for(edit self, artisan: Str, crafts: [Craft]) {
+  claim succeeds
+    == (old @stage is :open and (old @to_do).first() is some(next) and crafts.has(next.craft))
+
   if @stage is not :open { fail refuse(:not_on_board) }
   if not @suits(crafts) { fail refuse(:wrong_craft) }
   @stage = :claimed(artisan)
 }
 
 pub fn Packet.release(edit self) {
+  claim succeeds == (old @stage is :claimed(_))
+
   if @stage is not :claimed(_) { fail @stage.out_of_turn() }
   @stage = :open
 }
@@ -169,6 +174,8 @@ fn Packet.metal_found(self, found: Weighing) -> Milligrams {
 // The workshop weighs the packet out. The artisan answers for what the scale shows, so a small
 // difference from the books is the workshop's own loss.
 pub fn Packet.issue(edit self, to: Str, found: Weighing, tolerance_mg: Milligrams) -> Entry? {
+  claim succeeds
+    == (old @stage is :claimed(artisan) and artisan == to and could_be_of(old self, found))
   claim if succeeds {
     (@stage is not :held(_)) == is_as_booked(old self, found, tolerance_mg)
   }
@@ -191,6 +198,7 @@ pub fn Packet.issue(edit self, to: Str, found: Weighing, tolerance_mg: Milligram
 
 // The artisan weighs what they were given.
 pub fn Packet.receive(edit self, found: Weighing, tolerance_mg: Milligrams) {
+  claim succeeds == (old @stage is :issued(_) and could_be_of(old self, found))
   claim if succeeds {
     (@stage is not :held(_)) == is_as_booked(old self, found, tolerance_mg)
   }
@@ -208,6 +216,7 @@ pub fn Packet.receive(edit self, found: Weighing, tolerance_mg: Milligrams) {
 // The artisan weighs the finished work and its scrap, and declares any solder. That's final, and is
 // judged along with the workshop's weighing.
 pub fn Packet.hand_back(edit self, found: Weighing) {
+  claim succeeds == (old @stage is :at_bench(_) and could_be_of(old self, found))
   claim if succeeds { @stage is :returning(_, recorded) and recorded == found }
 
   :at_bench(artisan) = @stage else fail @stage.out_of_turn()
@@ -218,6 +227,7 @@ pub fn Packet.hand_back(edit self, found: Weighing) {
 // The workshop weighs the packet in, and its scale is the one that the books go by. A suspicious
 // return isn't booked at all until the owner rules.
 pub fn Packet.check_in(edit self, found: Weighing, tolerance_mg: Milligrams) -> Entry? {
+  claim succeeds == (old @stage is :returning(_, _) and could_be_of(old self, found))
   claim if succeeds {
     old @stage is :returning(_, declared)
       and (@stage is not :held(_)) == is_sound_return(old self, declared, found, tolerance_mg)
@@ -284,6 +294,8 @@ fn Packet.balance_to(self, found: Weighing) -> Balance {
 
 // Holds the packet for something that no weighing shows, such as poor work or an artisan's silence.
 pub fn Packet.hold(edit self) {
+  claim succeeds == (old @stage is not :held(_) | :joined(_))
+
   if @stage is :held(_) | :joined(_) { fail @stage.out_of_turn() }
   by_artisan: Weighing? = if @stage is :returning(_, found) { found } else { none }
   @stage = :held(Hold { concerns: [:held_by_staff], artisan: @stage.out_with(), by_artisan })
@@ -379,6 +391,7 @@ pub fn Packet.piece(
 // Moves a component's metal and stones into this piece. Any soldering is an operation on the
 // piece's own route, and is weighed like any other.
 pub fn Packet.absorb(edit self, own_id: Str, edit component: Packet, component_id: Str) {
+  claim succeeds == can_be_joined(old self, old component)
   claim if succeeds {
     component.fineness == @fineness
       and @metal_mg() == (old self).metal_mg() + component.metal_mg()
@@ -420,6 +433,20 @@ spec fn has_the_stones(packet: Packet, found: Weighing) -> Bool {
 
 spec fn booked_gross_mg(packet: Packet) -> Int {
   packet.account.returned_mg + packet.stones.sum(lot => lot.count * lot.each_mg)
+}
+
+// A weighing has a count for each lot, and is no lighter than the stones that it counts.
+spec fn could_be_of(packet: Packet, found: Weighing) -> Bool {
+  found.stones.size == packet.stones.size
+    and found.gross_mg
+      >= stones.recounted(packet.stones, found.stones).sum(lot => lot.count * lot.each_mg)
+}
+
+spec fn can_be_joined(piece: Packet, component: Packet) -> Bool {
+  component.stage is :finished | :withdrawn
+    and component.fineness == piece.fineness
+    and piece.stones.size + component.stones.size <= 100
+    and booked_gross_mg(piece) + booked_gross_mg(component) <= 100_000_000
 }
 
 spec fn is_as_booked(packet: Packet, found: Weighing, tolerance_mg: Int) -> Bool {
@@ -469,10 +496,8 @@ spec fn is_booked(
 // as done, or charged for, only if there was one.
 spec fn can_be_ruled(packet: Packet, ruling: Ruling) -> Bool {
   :held(hold) = packet.stage else return false
-  (lots, counts) = (packet.stones, ruling.found.stones)
-  counts.size == lots.size
-    and (every i in 0..lots.size { counts[i] <= lots[i].count })
-    and ruling.found.gross_mg >= stones.recounted(lots, counts).sum(lot => lot.count * lot.each_mg)
+  could_be_of(packet, ruling.found)
+    and (every i in 0..packet.stones.size { ruling.found.stones[i] <= packet.stones[i].count })
     and (hold.artisan is not none
       or not (ruling.charge_artisan or ruling.course is :next_operation))
 }

@@ -107,6 +107,9 @@ pub fn State.holding(self, artisan: Str) -> Holding {
 
 // Whether the artisan's insurance covers all that they hold, at today's price.
 pub fn State.is_insured(self, id: Str) -> Bool {
+  // So the routes refuse nothing that the rule would allow.
+  claim if rules.is_within_cover(self, id) returns is_allowed { result == is_allowed }
+
   artisan = @artisans.get(id) else return false
   rates = @rates else return false
   @holding(id).is_covered(rates.gold_cents_per_gram, artisan.insured_cents)
