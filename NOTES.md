@@ -40,6 +40,8 @@
 - A withdrawn packet can be joined, or put back on its route by a hold and a ruling.
 - A statement's days are those of Italy. `owed_ug` is the gold charged less the solder added, and a
   job stays in `closing_ug` while it's held.
+- A claim on any packet that isn't on the artisan's own board gets the same `not_on_board`, whether
+  it's taken, held or for another craft.
 - An artisan can read the history of their own jobs, including the notes on holds and rulings.
 - Nobody is both staff and an artisan. An artisan is never removed: giving them no crafts stops new
   claims. Accounts can't be deleted, and a forgotten password can't be reset.

@@ -4,6 +4,7 @@ import tasks
 import server/access_test { Customer }
 import server/request_search
 import server/scenarios { anonymous, as_user, wait }
+import server/two_worlds
 import ./model { Model, Step }
 import ./scene {
   artisan_json, join, log_in, open_workshop, rates_json, outcome, refusal, ring, ruling, weighed,
@@ -119,7 +120,7 @@ test "an artisan sees and claims only the packets that suit their craft" with sc
     expect not ada.client.get(packet).contains("account")
     expect pia.client.get("/board").int_at("items.size") == 0
     expect pia.client.get(packet).status() == 404
-    expect refusal(pia.claims(packet)) == "403 wrong_craft"
+    expect refusal(pia.claims(packet)) == "409 not_on_board"
     expect stranger.claims(packet).status() == 403 and stranger.client.get("/board").status() == 403
 
     expect ada.claims(packet).text_at("stage") == "claimed"
@@ -548,6 +549,79 @@ test "each route keeps artisans apart" with scenarios {
     :shared_input("POST /packets/:id/claim", "id"),
     :shared_reply("GET /board"),
   ])
+}
+
+// The next tests play a scene twice, and fail if an outsider is sent anything different by any
+// route.
+
+// Another setter would see the packet leave the board, but a polisher has no way to know.
+test "an artisan of another craft can't tell that a packet has been claimed" with scenarios {
+  set_time_limit(5m)
+  two_worlds.run(with_server, worlds => {
+    shop = open_workshop()
+    (ada, pia) = (shop.enroll("ada", "setter"), shop.enroll("pia", "polisher"))
+    packet = shop.post(ring)
+    _ = worlds.secretly(ada.client, [pia.client, join("stranger").client], () => ada.claims(packet))
+    pia.tries_every_step(packet)
+  })
+}
+
+// Bea has had the packet before Ada, and has more work of her own, so all her lists have cursors.
+fn play_after_beas_job(scene_for_ada: fn(edit two_worlds.Worlds, Rivals)) {
+  two_worlds.run(with_server, worlds => {
+    shop = open_workshop()
+    (ada, bea) = (shop.enroll("ada", "setter"), shop.enroll("bea", "setter"))
+    packet = shop.post(ring.replace("polishing", "setting"))
+    shop.send_out(packet, bea)
+    _ = shop.take_back(packet, bea, weighed(10_300))
+    shop.send_out(packet, ada)
+    scene_for_ada(edit worlds, Rivals { shop, ada, bea, packet })
+
+    bea.tries_every_step(packet)
+    for _ in 0..2 {
+      shop.send_out(shop.post(ring), bea)
+      _ = shop.post(ring)
+    }
+
+    for list in [
+      "/board",
+      "{packet}/history",
+      "/artisans/{bea.id}/packets",
+      "/artisans/{bea.id}/statement",
+    ] {
+      next = if list.ends_with("statement") { "lines.next" } else { "next" }
+      cursor = bea.client.get("{list}?limit=1").text_at(next)
+      worlds.also_get(["{list}?limit=1&cursor={cursor}"])
+    }
+  })
+}
+
+data Rivals { shop: scene.Workshop, ada: scene.Person, bea: scene.Person, packet: Text }
+
+test "an artisan can't tell whether another's return was held and charged for" with scenarios {
+  set_time_limit(5m)
+  play_after_beas_job((edit worlds, Rivals { shop, ada, bea, packet }) => {
+    short = weighed(9_000, [9, 1])
+    _ = worlds.secretly_either(
+      ada.client,
+      [bea.client],
+      () => shop.take_back(packet, ada, weighed(10_300)),
+      () => {
+        _ = shop.take_back(packet, ada, short)
+        shop.rules(packet, ruling(short, "withdraw", charge: true))
+      },
+    )
+  })
+}
+
+test "an artisan can't tell what another holds, or is insured for" with scenarios {
+  set_time_limit(5m)
+  play_after_beas_job((edit worlds, Rivals { shop, ada, bea, packet }) => {
+    _ = worlds.secretly(ada.client, [bea.client], () => {
+      shop.insure(ada, "caster", 1)
+      shop.take_back(packet, ada, weighed(10_300))
+    })
+  })
 }
 
 // This sends thousands of generated requests, and fails if one breaks a rule in state.stet, causes

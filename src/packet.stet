@@ -153,8 +153,8 @@ pub fn Packet.claim_for(edit self, artisan: Str, crafts: [Craft]) {
   claim succeeds
     == (old @stage is :open and (old @to_do).first() is some(next) and crafts.has(next.craft))
 
-  if @stage is not :open { fail refuse(:not_on_board) }
-  if not @suits(crafts) { fail refuse(:wrong_craft) }
+  // With a refusal for each reason, someone of another craft could tell when it's claimed.
+  if @stage is not :open or not @suits(crafts) { fail refuse(:not_on_board) }
   @stage = :claimed(artisan)
 }
 

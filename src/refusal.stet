@@ -5,8 +5,7 @@ pub table Refusal     | status: u16 | message: Literal {
   lighter_than_stones | 422         | "The gross weight is less than the weight of the stones."
   unknown_operation   | 422         | "The route names an operation that the owner hasn't set."
   no_rates            | 409         | "The owner hasn't set the price of gold."
-  not_on_board        | 409         | "The packet isn't on the board."
-  wrong_craft         | 403         | "The packet's next operation needs another craft."
+  not_on_board        | 409         | "The packet isn't on your board."
   over_insured_value  | 409         | "The artisan would hold more than they're insured for."
   wrong_stage         | 409         | "That isn't the packet's next step."
   wrong_artisan       | 409         | "Another artisan has claimed the packet."

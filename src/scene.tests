@@ -104,6 +104,12 @@ pub fn Person.returns(self, packet: Str, take found: json.Writer) -> Reply {
   @client.post("{packet}/return", found.finish())
 }
 
+// For the tests that compare an outsider's replies in two worlds.
+pub fn Person.tries_every_step(self, packet: Str) {
+  _ = (@claims(packet), @client.post("{packet}/release", ""))
+  _ = (@receives(packet, weighed(10_300)), @returns(packet, weighed(10_300)))
+}
+
 pub fn Workshop.checks_in(self, packet: Str, take found: json.Writer) -> Reply {
   @clerk.post("{packet}/check-in", found.finish())
 }
