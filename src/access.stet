@@ -19,13 +19,19 @@ pub type Owner = verbs.HasRole<Text, owner_role>
 pub check Viewer { pub readonly id: Text, pub readonly is_staff: Bool }
 
 pub fn reader(caller: SignedIn<Text>) -> Viewer {
+  claim result.id == caller.id and result.is_staff == (caller.role > 0)
+
   Viewer { id: caller.id, is_staff: caller.role >= clerk_role }
 }
 
 pub fn staff_reader(caller: http.Staff<Text>) -> Viewer { Viewer { id: caller.id, is_staff: true } }
 
 // Inside a change, go by `tx` and not the handler's caller, so that a proof of the rules knows it.
-pub fn writer(tx: Tx) -> Viewer { Viewer { id: tx.user_id, is_staff: tx.role >= clerk_role } }
+pub fn writer(tx: Tx) -> Viewer {
+  claim result.id == tx.user_id and result.is_staff == (tx.role > 0)
+
+  Viewer { id: tx.user_id, is_staff: tx.role >= clerk_role }
+}
 
 // Refuses someone who has an account, but is neither staff nor an artisan.
 pub fn check_insider(state: State, viewer: Viewer) {
@@ -47,25 +53,29 @@ pub fn artisan_for(state: State, tx: Tx) -> Artisan {
 
 // To an artisan, another artisan doesn't exist.
 pub fn artisan(state: State, viewer: Viewer, id: Str) -> Artisan {
+  claim if not viewer.is_staff and viewer.id != id { fails }
+
   if not viewer.is_staff and viewer.id != id { fail error.not_found() }
   error.found(state.artisans.get(id))
 }
 
 // A packet is on the board of each artisan whose craft it needs next.
-pub fn is_on_board(state: State, viewer: Viewer, packet: Packet) -> Bool {
-  packet.stage is :open
-    and (viewer.is_staff or state.artisans.get(viewer.id) is some(me) and packet.suits(me.crafts))
+fn is_on_board(state: State, viewer: Viewer, packet: Packet) -> Bool {
+  packet.stage is :open and state.artisans.get(viewer.id) is some(me) and packet.suits(me.crafts)
 }
 
 // Staff see every packet. An artisan sees those that they hold, and those that they could claim.
+pub fn may_see_packet(state: State, viewer: Viewer, packet: Packet) -> Bool {
+  viewer.is_staff or packet.stage.artisan() == viewer.id or is_on_board(state, viewer, packet)
+}
+
 pub fn packet_for(state: State, viewer: Viewer, id: Str) -> Packet {
   claim if succeeds and not viewer.is_staff {
     result.stage is :open or result.stage.artisan() == viewer.id
   }
 
   packet = error.found(state.packets.get(id))
-  is_theirs = packet.stage.artisan() == viewer.id or is_on_board(state, viewer, packet)
-  if not viewer.is_staff and not is_theirs { fail error.not_found() }
+  if not may_see_packet(state, viewer, packet) { fail error.not_found() }
   packet
 }
 
@@ -83,6 +93,12 @@ pub fn may_see_event(viewer: Viewer, event: Event) -> Bool {
 
 // Fails with 404 unless the viewer may see some of this packet's history.
 pub fn check_history(state: State, viewer: Viewer, id: Str) {
+  // So another artisan's events make no difference to the refusal.
+  claim if not viewer.is_staff {
+    succeeds
+      == any key: (Text, Text) { key.0 == id and state.history.row(key)?.artisan == viewer.id }
+  }
+
   for row in state.history.all().under(id) {
     if may_see_event(viewer, row.value()) { return }
   }

@@ -3,7 +3,7 @@ import error
 import json { Json }
 import server/http { Request, Response, SignedIn, Staff }
 import server/verbs { Verbs }
-import ./access { Owner }
+import ./access { Owner, Viewer }
 import ./paging { Listing, Paging }
 import ./state { database, State }
 import ./terms { Artisan, Craft }
@@ -17,7 +17,7 @@ pub fn add_routes(edit router: http.Router<Text>) {
   router.read("GET /artisans/:id/packets", list_packets)
 }
 
-data ArtisanView is Json {
+pub data ArtisanView is Json {
   id: Text,
   name: Text,
   crafts: List<Craft>,
@@ -53,9 +53,11 @@ fn list(_: Staff<Text>, request: Request, wanted: Paging) -> Listing<ArtisanView
 }
 
 fn show(caller: SignedIn<Text>, request: Request, id: Str) -> ArtisanView {
-  database.read(request, state => {
-    artisan_view(state, id, access.artisan(state, access.reader(caller), id))
-  })
+  database.read(request, state => view_for(state, access.reader(caller), id))
+}
+
+pub fn view_for(state: State, viewer: Viewer, id: Str) -> ArtisanView {
+  artisan_view(state, id, access.artisan(state, viewer, id))
 }
 
 fn list_packets(
@@ -64,12 +66,17 @@ fn list_packets(
   id: Str,
   wanted: Paging,
 ) -> Listing<PacketView> {
-  database.read(request, state => {
-    viewer = access.reader(caller)
-    _ = access.artisan(state, viewer, id)
-    rows = state.packets.all_with_key(it => it.artisan_gold, id)
-    paging.listing(rows.page<PacketView>(wanted.cursor, wanted.limit, (key, packet) => {
-      views.packet_view(state, viewer, key, packet)
-    }))
-  })
+  database.read(request, state => packets_for(state, access.reader(caller), id, wanted))
+}
+
+pub fn packets_for(state: State, viewer: Viewer, id: Str, wanted: Paging) -> Listing<PacketView> {
+  claim if succeeds {
+    every view in result.items { views.is_fit_for(view, viewer) }
+  }
+
+  _ = access.artisan(state, viewer, id)
+  rows = state.packets.all_with_key(it => it.artisan_gold, id)
+  paging.listing(rows.page<PacketView>(wanted.cursor, wanted.limit, (key, packet) => {
+    views.listed_view(state, viewer, key, packet)
+  }))
 }

@@ -34,13 +34,18 @@ const claim_rate = rate.Rate { name: "claims", n: 2_000, per: 1h }
 fn claim_packet(caller: SignedIn<Text>, request: Request, id: Str) -> Response {
   rate.enforce(claim_rate, caller.id)
   database.write(request, caller, (state, tx) => {
-    artisan = access.artisan_for(state, tx)
-    var packet = error.found(state.packets.get(id))
-    packet.claim_for(tx.user_id, artisan.crafts)
-    response = save(edit state, edit tx, id, packet, :claim_packet)
+    response = save(edit state, edit tx, id, claimed(state, tx, id), :claim_packet)
     check_insured(state, tx.user_id)
     response
   })
+}
+
+// Returns the packet as it will be once this change's artisan has claimed it.
+pub fn claimed(state: State, tx: Tx, id: Str) -> Packet {
+  artisan = access.artisan_for(state, tx)
+  var packet = error.found(state.packets.get(id))
+  packet.claim_for(tx.user_id, artisan.crafts)
+  packet
 }
 
 fn release(caller: SignedIn<Text>, request: Request, id: Str) -> Response {

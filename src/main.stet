@@ -14,6 +14,7 @@ import ./accounts
 import ./artisans
 import ./handovers
 import ./packets
+import ./privacy
 import ./state { database }
 import ./statements
 import ./tariff

@@ -560,9 +560,9 @@ test "an artisan of another craft can't tell that a packet has been claimed" wit
   two_worlds.run(with_server, worlds => {
     shop = open_workshop()
     (ada, pia) = (shop.enroll("ada", "setter"), shop.enroll("pia", "polisher"))
-    packet = shop.post(ring)
-    _ = worlds.secretly(ada.client, [pia.client, join("stranger").client], () => ada.claims(packet))
-    pia.tries_every_step(packet)
+    (stranger, packet) = (join("stranger"), shop.post(ring))
+    _ = worlds.secretly(ada.client, [pia.client, stranger.client], () => ada.claims(packet))
+    for outsider in [pia, stranger] { outsider.tries_every_step(packet) }
   })
 }
 

@@ -4,7 +4,7 @@ import json { Json }
 import server/http { Created, Reply, Request, Response, SignedIn, Staff }
 import server/saved_state { Tx }
 import server/verbs { Verbs }
-import ./access
+import ./access { Viewer }
 import ./history { Event }
 import ./metal { Fineness }
 import ./packet { Description, Packet, Route, StageName }
@@ -161,25 +161,29 @@ fn list(caller: Staff<Text>, request: Request, wanted: Wanted) -> Listing<Packet
 }
 
 fn board(caller: SignedIn<Text>, request: Request, wanted: Paging) -> Listing<PacketView> {
-  database.read(request, state => {
-    viewer = access.reader(caller)
-    access.check_insider(state, viewer)
-    rows = state.packets.all_with_key(it => it.stage, StageName.open.name)
-    paging.listing(rows.page<PacketView>(wanted.cursor, wanted.limit, (id, row) => {
-      if access.is_on_board(state, viewer, row) {
-        packet_view(state, viewer, id, row)
-      } else {
-        none
-      }
-    }))
-  })
+  database.read(request, state => board_for(state, access.reader(caller), wanted))
+}
+
+pub fn board_for(state: State, viewer: Viewer, wanted: Paging) -> Listing<PacketView> {
+  claim if succeeds {
+    every view in result.items { views.is_fit_for(view, viewer) }
+  }
+
+  access.check_insider(state, viewer)
+  rows = state.packets.all_with_key(it => it.stage, StageName.open.name)
+  paging.listing(rows.page<PacketView>(wanted.cursor, wanted.limit, (id, row) => {
+    views.listed_view(state, viewer, id, row)
+  }))
 }
 
 fn show(caller: SignedIn<Text>, request: Request, id: Str) -> PacketView {
-  database.read(request, state => {
-    viewer = access.reader(caller)
-    packet_view(state, viewer, id, access.packet_for(state, viewer, id))
-  })
+  database.read(request, state => view_for(state, access.reader(caller), id))
+}
+
+pub fn view_for(state: State, viewer: Viewer, id: Str) -> PacketView {
+  claim if succeeds { views.is_fit_for(result, viewer) }
+
+  packet_view(state, viewer, id, access.packet_for(state, viewer, id))
 }
 
 fn show_history(
@@ -188,12 +192,17 @@ fn show_history(
   id: Str,
   wanted: Paging,
 ) -> Listing<Event> {
-  database.read(request, state => {
-    viewer = access.reader(caller)
-    access.check_history(state, viewer, id)
-    rows = state.history.all().under(id)
-    paging.listing(rows.page<Event>(wanted.cursor, wanted.limit, (_, event) => {
-      if access.may_see_event(viewer, event) { event } else { none }
-    }))
-  })
+  database.read(request, state => history_for(state, access.reader(caller), id, wanted))
+}
+
+pub fn history_for(state: State, viewer: Viewer, id: Str, wanted: Paging) -> Listing<Event> {
+  claim if succeeds and not viewer.is_staff {
+    every event in result.items { event.artisan == viewer.id }
+  }
+
+  access.check_history(state, viewer, id)
+  rows = state.history.all().under(id)
+  paging.listing(rows.page<Event>(wanted.cursor, wanted.limit, (_, event) => {
+    if access.may_see_event(viewer, event) { event } else { none }
+  }))
 }

@@ -63,14 +63,15 @@ pub EventIndexes is store.Indexes<(Text, Text), Event> {
   }
 }
 
+// By packet, oldest first.
+pub type History = store.Table<(Text, Text), Event, store.InMemory, EventIndexes>
+
 pub type State {
   pub artisans: store.Table<Text, Artisan> = store.Table(),      // by member id
   pub operations: store.Table<Text, Operation> = store.Table(),  // by name
   pub rates: Rates? = none,
   pub packets: store.Table<Text, Packet, store.InMemory, PacketIndexes> = store.Table(),
-
-  // By packet, oldest first.
-  pub history: store.Table<(Text, Text), Event, store.InMemory, EventIndexes> = store.Table(),
+  pub history: History = store.Table(),
 }
 
 pub State is store.Tables

@@ -11,7 +11,7 @@ import ./access { Viewer }
 import ./history { Event }
 import ./ledger { Entry }
 import ./paging { Listing, PageSize }
-import ./state { database, State }
+import ./state { database, History, State }
 import ./totals { Column, Totals }
 
 pub fn add_routes(edit router: http.Router<Text>) {
@@ -27,9 +27,9 @@ data Period is http.Query {
   limit: PageSize = 50,
 }
 
-data Line is Json { at: Moment, packet: Text, entry: Entry }
+pub data Line is Json { at: Moment, packet: Text, entry: Entry }
 
-data Statement is Json {
+pub data Statement is Json {
   artisan: Text,
   name: Text,
   pure_gold: Totals,
@@ -38,7 +38,7 @@ data Statement is Json {
 }
 
 // Whose statement it is, and for when. `end` is the first moment after the period.
-data Scope { artisan: Text, start: Moment, end: Moment }
+pub data Scope { artisan: Text, start: Moment, end: Moment }
 
 fn show(caller: SignedIn<Text>, request: Request, id: Str, period: Period) -> Statement {
   (start, end) = period.moments()
@@ -48,30 +48,45 @@ fn show(caller: SignedIn<Text>, request: Request, id: Str, period: Period) -> St
   })
 }
 
-fn statement_for(state: State, viewer: Viewer, scope: Scope, cursor: Str, limit: Int) -> Statement {
+pub fn statement_for(
+  state: State,
+  viewer: Viewer,
+  scope: Scope,
+  cursor: Str,
+  limit: Int,
+) -> Statement {
   claim if succeeds {
     every column: Column {
-      result.pure_gold.figure(column) == in_history(state, scope, column)
+      result.pure_gold.figure(column) == in_history(state.history, scope, column)
     }
   }
 
-  claim if succeeds { result.owed_ug == in_history(state, scope, :owed) }
+  claim if succeeds { result.owed_ug == in_history(state.history, scope, :owed) }
+  claim if succeeds { viewer.is_staff or viewer.id == scope.artisan }
+  claim if succeeds {
+    every line in result.lines.items { is_line_of(state.history, scope.artisan, line) }
+  }
 
-  Scope { artisan: id, start, end } = scope
-  artisan = access.artisan(state, viewer, id)
-  pure_gold = totals_in(state, scope)
-  rows = state.history.all_by(it => it.account).under(id).from((id, start)).before((id, end))
-  lines = rows.page<Line>(cursor, limit, ((packet, _), event) => {
-    Line { at: event.at, packet, entry: try event.entry }
-  })
-
+  artisan = access.artisan(state, viewer, scope.artisan)
+  pure_gold = totals_in(state.history, scope)
   Statement {
-    artisan: id,
+    artisan: scope.artisan,
     name: artisan.name,
     pure_gold,
     owed_ug: pure_gold.owed_ug(),
-    lines: paging.listing(lines),
+    lines: lines_in(state.history, scope, cursor, limit),
   }
+}
+
+fn lines_in(history: History, scope: Scope, cursor: Str, limit: Int) -> Listing<Line> {
+  Scope { artisan: id, start, end } = scope
+  rows = history.all_by(it => it.account).under(id).from((id, start)).before((id, end))
+  paging.listing(rows.page<Line>(cursor, limit, (key, event) => line_for(id, key.0, event)))
+}
+
+fn line_for(artisan: Str, packet: Str, event: Event) -> Line? {
+  if event.artisan != artisan { return none }
+  Line { at: event.at, packet, entry: try event.entry }
 }
 
 // These are before and after every date.
@@ -90,22 +105,22 @@ fn Period.moments(self) -> (Moment, Moment) {
   (start, end)
 }
 
-fn totals_in(state: State, scope: Scope) -> Totals {
-  claim every column: Column { result.figure(column) == in_history(state, scope, column) }
+fn totals_in(history: History, scope: Scope) -> Totals {
+  claim every column: Column { result.figure(column) == in_history(history, scope, column) }
 
   var totals = Totals()
-  rows = state.history.all_with_key(it => it.artisan, scope.artisan)
+  rows = history.all_with_key(it => it.artisan, scope.artisan)
   spec var left = rows.rows_left()
-  proof others_add_nothing(state, left, scope)
+  proof others_add_nothing(history, left, scope)
   for row in rows {
     invariant left == _rest.rows_left()
     invariant every column: Column {
-      totals.figure(column) + in_rows(state, left, scope, column)
-        == in_history(state, scope, column)
+      totals.figure(column) + in_rows(history, left, scope, column)
+        == in_history(history, scope, column)
     }
 
     count_in(edit totals, row.value(), scope)
-    proof one_row_less(state, left, _rest.rows_left(), row.key(), row.value(), scope)
+    proof one_row_less(history, left, _rest.rows_left(), row.key(), row.value(), scope)
     spec left = _rest.rows_left()
   }
 
@@ -126,9 +141,19 @@ fn count_in(edit totals: Totals, event: Event, scope: Scope) {
   }
 }
 
+spec fn is_line_of(history: History, artisan: Str, line: Line) -> Bool {
+  any key: (Text, Text) {
+    history.row(key) is some(event)
+      and event.artisan == artisan
+      and event.entry == line.entry
+      and event.at == line.at
+      and key.0 == line.packet
+  }
+}
+
 // What a figure should be, from a reading of the workshop's whole history.
-spec fn in_history(state: State, scope: Scope, column: Column) -> Int {
-  state.history.entries().sum(((_, event)) => share(event, scope, column))
+spec fn in_history(history: History, scope: Scope, column: Column) -> Int {
+  history.entries().sum(((_, event)) => share(event, scope, column))
 }
 
 spec fn share(event: Event, scope: Scope, column: Column) -> Int {

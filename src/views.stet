@@ -44,6 +44,20 @@ pub fn packet_view(state: State, viewer: Viewer, id: Str, packet: Packet) -> Pac
   }
 }
 
+// For a list that an artisan can ask for. Returns none if the viewer may not see the packet.
+pub fn listed_view(state: State, viewer: Viewer, id: Str, packet: Packet) -> PacketView? {
+  claim if result is some(view) { is_fit_for(view, viewer) }
+
+  if not access.may_see_packet(state, viewer, packet) { return none }
+  packet_view(state, viewer, id, packet)
+}
+
+// An artisan is shown only a packet that's theirs or that nobody has, and never its account.
+pub spec fn is_fit_for(view: PacketView, viewer: Viewer) -> Bool {
+  is_free = view.stage is :open and view.artisan is none and view.hold is none
+  viewer.is_staff or (view.account is none and (is_free or view.artisan == viewer.id))
+}
+
 // Returns none until the owner has set the price of gold.
 pub fn value_today(state: State, holding: Holding) -> Int? {
   Int(holding.value_cents((try state.rates).gold_cents_per_gram))

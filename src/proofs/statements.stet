@@ -4,37 +4,36 @@ part of statements
 
 // What these rows of the history add to a figure.
 spec fn in_rows(
-  state: State,
+  history: History,
   rows: SpecMap<(Text, Text), Event>,
   scope: Scope,
   column: Column,
 ) -> Int {
-  state.history.entries()
-    .sum(((id, event)) => if rows.has(id) { share(event, scope, column) } else { 0 })
+  history.entries().sum(((id, event)) => if rows.has(id) { share(event, scope, column) } else { 0 })
 }
 
-proof fn others_add_nothing(state: State, rows: SpecMap<(Text, Text), Event>, scope: Scope) {
-  require every (id, event) in state.history.entries() {
+proof fn others_add_nothing(history: History, rows: SpecMap<(Text, Text), Event>, scope: Scope) {
+  require every (id, event) in history.entries() {
     if event.artisan == scope.artisan and event.entry is not none { rows.has(id) }
   }
 
   claim every column: Column {
-    in_rows(state, rows, scope, column) == in_history(state, scope, column)
+    in_rows(history, rows, scope, column) == in_history(history, scope, column)
   }
 }
 
 proof fn one_row_less(
-  state: State,
+  history: History,
   rows: SpecMap<(Text, Text), Event>,
   rest: SpecMap<(Text, Text), Event>,
   id: (Text, Text),
   event: Event,
   scope: Scope,
 ) {
-  require state.history.row(id) == event, rows.has(id)
+  require history.row(id) == event, rows.has(id)
   require every other: (Text, Text) { rest.has(other) == (rows.has(other) and other != id) }
   claim every column: Column {
-    in_rows(state, rows, scope, column)
-      == in_rows(state, rest, scope, column) + share(event, scope, column)
+    in_rows(history, rows, scope, column)
+      == in_rows(history, rest, scope, column) + share(event, scope, column)
   }
 }
