@@ -624,6 +624,24 @@ test "an artisan can't tell what another holds, or is insured for" with scenario
   })
 }
 
+test "an artisan can't tell that another's packet is waiting for the owner" with scenarios {
+  set_time_limit(5m)
+  play_after_beas_job((edit worlds, Rivals { shop, ada, bea, packet }) => {
+    _ = worlds.secretly(ada.client, [bea.client], () => shop.take_back(packet, ada, weighed(9_000)))
+  })
+}
+
+test "an artisan who repeats another's idempotency key isn't sent their reply" with scenarios {
+  with_server(() => {
+    shop = open_workshop()
+    (ada, bea, packet) =
+      (shop.enroll("ada", "setter"), shop.enroll("bea", "setter"), shop.post(ring))
+    expect ada.client.with_header("idempotency-key", "k").post("{packet}/claim", "").status() == 200
+    repeated = bea.client.with_header("idempotency-key", "k").post("{packet}/claim", "")
+    expect refusal(repeated) == "409 not_on_board"
+  })
+}
+
 // This sends thousands of generated requests, and fails if one breaks a rule in state.stet, causes
 // a panic or gets a 500.
 test "no sequence of requests breaks a rule" (seed: request_search.Seed) with scenarios {
