@@ -494,6 +494,63 @@ test "two joins that race can't both use one component" with scenarios {
   })
 }
 
+test "two rulings that race charge the artisan once" with scenarios {
+  with_server(() => {
+    shop = open_workshop()
+    (ada, packet, short) = (shop.enroll("ada", "setter"), shop.post(ring), weighed(9_790, [9, 1]))
+    shop.send_out(packet, ada)
+    _ = shop.take_back(packet, ada, short)
+    decision = ruling(short, "next_operation", charge: true)
+    statuses =
+      simulate(only: [], () => tasks.map_index(2, _ => shop.rules(packet, decision).status()))
+    expect statuses.sorted() == [200, 409]
+    expect ada.statement().int_at("owed_ug") == 400 * 750
+    expect shop.clerk.get(packet).int_at("to_do.size") == 1
+  })
+}
+
+test "a hold that races a check-in leaves the job either booked or open, and never half of each"
+    with scenarios {
+  with_server(() => {
+    shop = open_workshop()
+    (ada, packet) = (shop.enroll("ada", "setter"), shop.post(ring))
+    shop.send_out(packet, ada)
+    _ = ada.returns(packet, weighed(10_250))
+    statuses = simulate(only: [], () => tasks.map_index(2, i => {
+      if i == 0 {
+        return shop.clerk.post("{packet}/hold", `{"note":"Scratched."}`).status()
+      }
+
+      shop.checks_in(packet, weighed(10_250)).status()
+    }))
+
+    shown = shop.clerk.get(packet)
+    expect statuses[0] == 200 and outcome(shown) == `held ["held_by_staff"]`
+    closing_ug = ada.statement().int_at("pure_gold.closing_ug")
+    expect (statuses[1], shown.int_at("to_do.size"), shown.int_at("gross_mg"), closing_ug) is (
+      200,
+      1,
+      10_250,
+      0,
+    ) | (409, 2, 10_300, 7_500_000)
+  })
+}
+
+// Nothing but the routes' own checks keeps one person from recording both sides.
+test "someone who's made a clerk and an artisan at once becomes only one" with scenarios {
+  with_server(() => {
+    (owner, ada) = (log_in("owner").client, join("ada"))
+    statuses = simulate(only: [], () => tasks.map_index(2, i => {
+      if i == 0 { return owner.put("/clerks/{ada.id}", "").status() }
+      owner.put("/artisans/{ada.id}", artisan_json("Ada", ["setter"], 1)).status()
+    }))
+
+    is_clerk = ada.client.get("/operations").status() == 200
+    expect statuses == if is_clerk { [204, 409] } else { [409, 200] }
+    expect owner.get("/artisans/{ada.id}").status() == if is_clerk { 404 } else { 200 }
+  })
+}
+
 fn with_workshop(scenario: fn()) {
   with_server(() => {
     _ = open_workshop()
