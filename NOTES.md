@@ -8,6 +8,9 @@
   plus its stones at the value declared when it was posted. Labor and alloy count for nothing.
 - **May a claim stand if gold rises, or the insurance is cut, afterward?** It stands, but the packet
   isn't handed over while the artisan is above their limit. What they already have isn't recalled.
+- **May the board show what a packet weighs after another artisan's job?** It does, since whoever
+  claims it has to know. So an artisan who saw it earlier can work out how its weight and stones
+  changed, though not who had it, their scrap and solder, or whether they were charged.
 - **How are statements settled?** The spec has no payments, so none are recorded. A statement says
   what its period adds to the artisan's debt or credit.
 
@@ -20,6 +23,8 @@
 5. A statement accounts for all the gold that its artisan was given, and nobody is charged for a
    loss unless the owner has ruled so.
 6. What has been recorded is never changed or erased, and no artisan sees another's records.
+7. A packet's stones change only by a ruling or a join, and an operation is struck off its route
+   only when its job ends, one at a time.
 
 ## Other rules
 - The side that gives a packet weighs first, and a weighing can't be changed. A mistyped one that's

@@ -1,6 +1,6 @@
 // The tests that `State.rules` makes of every change. They work from the stored fields, and not by
 // the functions that the routes decide with, so that one slip can't change both a route and its
-// rule.
+// rule. They do ask a stage for its artisan, so those two methods have claims of their own.
 import server/saved_state { Tx }
 import ./access
 import ./history { Action, Event }
