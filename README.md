@@ -83,43 +83,47 @@ code and a `message`. A write that's repeated with the same `idempotency-key` he
 - No claim or issue takes an artisan above their insured value. Each packet that's theirs counts at
   its pure gold and its declared stones. That the store adds those amounts up is taken on trust, and
   tested.
-- A packet goes on from a handover only if the weighing in its history has all its stones and agrees
-  with the books. A return goes on only if both sides agree, and its loss, gain and solder are within
-  its operation's terms. A held packet moves only by the owner's ruling, and just as that says.
-- A packet's stones change only by a ruling, which can't add one. Its metal changes only at an issue,
-  a check-in or a ruling. A piece starts with as much metal as its components, of their fineness,
-  and with as many stones, of the same value.
+- A packet is issued or received only if the weighing in its history has all its stones and agrees
+  with the books. A return goes on only if both sides find every stone and agree on the weights, and
+  its loss, gain and solder are within the limits. A held packet moves only by the owner's ruling,
+  and just as that says.
+- A packet's stones change only by a ruling, which can't add one. Its metal changes only at an
+  issue, a check-in or a ruling. A piece starts with as much metal as its components, of their
+  fineness, and with as many stones, of the same value.
 - An operation is struck off only when its job ends, one at a time, and a packet is finished only
   when none is left.
 - An artisan claims only within their craft and changes only their own packets. Only they record
   their side of a handover, and only staff record the workshop's. Only the owner sets the terms.
 - Every job is entered in its artisan's account as it goes out and as it's settled, with the figures
-  in the packet's books. Only a ruling charges, and then exactly the loss above the normal one and
-  the missing stones' value.
+  in the packet's books. They're charged only if a ruling says so, and then for exactly the loss
+  above the normal one and the missing stones' value.
 - Every change to a packet adds to its history, which says who made it, and is never edited.
 
 **Proved of the functions that the routes call:**
 - In each job, and in each packet's own account, metal issued and added equals metal returned, scrap
   and loss.
-- Each step of a handover, and each ruling, is accepted exactly when it's in turn and its figures
-  could be of that packet. A weighing holds the packet exactly when it's suspicious, and a ruling
-  books the owner's figures even if the packet never left. The check on insurance refuses nothing
-  that's covered.
+- Each step is accepted if it's in turn and its figures could be of that packet, but for a ruling
+  that adds a stone, or counts or charges a job that never began. The check on insurance refuses
+  nothing that's covered.
+- An issue or a receipt is held exactly when it differs from the books by a stone, or by more than
+  the tolerance, and a check-in exactly when the rule above stops it. A ruling books the owner's
+  figures even if the packet never left.
 - Each total of a statement, and `owed_ug`, is the sum over just that artisan's entries in the
   period, or before it for the gold still out. Each line is one of their entries.
 - For an artisan, a packet's page, its history, their statement, and whether a step is refused as
-  not theirs don't depend on a packet that's hidden from them, or on another artisan's terms
-  (src/privacy.stet). A history shows only their own events, and is a 404 exactly when there are
-  none. The board and their list of packets show only packets that are free or their own.
+  not theirs don't depend on the state of a packet that's hidden from them, or on another artisan's
+  terms (src/privacy.stet). A claim does show whether an id exists.
+- A history shows an artisan only their own events, and is refused exactly when there are none. The
+  board and their list of packets show only packets that are free or their own.
 
 The proofs take the store's word for how its tables work, and say nothing of a call that panics.
 
 **Only tested:**
 - That each handler passes on the real caller and the figures it was sent, and that a valid request
   gets through the whole server. Generated steps are compared with a plain model of the workshop.
-- That a cursor, a page's length, the value held and the rest of a write's reply give away nothing of
-  another artisan's. These scenes are played twice, with the secret and without it. Nothing checks
-  how long a reply takes.
+- That a cursor, a page's length, the value held and the rest of a write's reply give away nothing
+  of another artisan's. These scenes are played twice, with the secret and without it. Nothing
+  checks how long a reply takes.
 - That nobody is both staff and an artisan, which the two routes that appoint them check.
 - Turning a statement's days into moments, and that its lines are all those of the period.
 - Races, crashes and disk faults. test/run.stet takes the largest packet through the built server.

@@ -93,15 +93,15 @@ pub fn may_see_event(viewer: Viewer, event: Event) -> Bool {
 
 // Fails with 404 unless the viewer may see some of this packet's history.
 pub fn check_history(state: State, viewer: Viewer, id: Str) {
-  // So another artisan's events make no difference to the refusal.
-  claim if not viewer.is_staff {
-    succeeds
-      == any key: (Text, Text) { key.0 == id and state.history.row(key)?.artisan == viewer.id }
-  }
+  claim if not viewer.is_staff { succeeds == has_own_event(state, viewer, id) }
 
   for row in state.history.all().under(id) {
     if may_see_event(viewer, row.value()) { return }
   }
 
   fail error.not_found()
+}
+
+pub spec fn has_own_event(state: State, viewer: Viewer, id: Str) -> Bool {
+  any key: (Text, Text) { key.0 == id and state.history.row(key)?.artisan == viewer.id }
 }

@@ -196,6 +196,8 @@ fn show_history(
 }
 
 pub fn history_for(state: State, viewer: Viewer, id: Str, wanted: Paging) -> Listing<Event> {
+  // Another artisan's events are neither shown, nor make a difference to whether it's refused.
+  claim if not viewer.is_staff { succeeds == access.has_own_event(state, viewer, id) }
   claim if succeeds and not viewer.is_staff {
     every event in result.items { event.artisan == viewer.id }
   }
