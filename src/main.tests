@@ -230,6 +230,22 @@ test "a packet isn't issued to an artisan whose cover has run out since the clai
   })
 }
 
+test "a packet isn't issued to an artisan who has lost its craft since the claim" with scenarios {
+  crafts: List<Text> = each([], ["caster", "polisher"])
+  with_server(() => {
+    shop = open_workshop()
+    (ada, packet) = (shop.enroll("ada", "setter"), shop.post(ring))
+    _ = ada.claims(packet)
+    _ = shop.owner.put("/artisans/{ada.id}", artisan_json("Ada", crafts, 1_000_000))
+    refused = shop.issues(packet, ada, weighed(10_300))
+    expect refused.status() == 409 and refused.text_at("error") == "wrong_craft"
+    expect outcome(shop.clerk.get(packet)) == "claimed"
+
+    shop.insure(ada, "setter", 1_000_000)
+    expect outcome(shop.issues(packet, ada, weighed(10_300))) == "issued"
+  })
+}
+
 test "a packet that isn't as the books say is held on its way out" with scenarios {
   with_server(() => {
     shop = open_workshop()
