@@ -24,12 +24,8 @@ pub fn is_within_cover(state: State, id: Str) -> Bool {
 pub fn is_in_turn(state: State, tx: Tx, was: Stage?, packet: Packet) -> Bool {
   by_staff = tx.role >= access.clerk_role
   match packet.stage {
-    :claimed(id) => id == tx.user_id
-      and was is some(:open)
-      and state.artisans.get(id) is some(artisan)
-      and packet.to_do.first() is some(operation)
-      and artisan.crafts.has(operation.craft)
-    :issued(id) => by_staff and was == some(:claimed(id))
+    :claimed(id) => id == tx.user_id and was is some(:open) and has_its_craft(state, id, packet)
+    :issued(id) => by_staff and was == some(:claimed(id)) and has_its_craft(state, id, packet)
     :at_bench(id) => id == tx.user_id and was == some(:issued(id))
     :returning(id, _) => id == tx.user_id and was == some(:at_bench(id))
     :held(hold) => hold.artisan == was?.out_with()
@@ -45,6 +41,12 @@ pub fn is_in_turn(state: State, tx: Tx, was: Stage?, packet: Packet) -> Bool {
     :withdrawn => was is some(:held(_))
     :joined(_) => by_staff and was is some(:finished | :withdrawn)
   }
+}
+
+fn has_its_craft(state: State, id: Str, packet: Packet) -> Bool {
+  state.artisans.get(id) is some(artisan)
+    and packet.to_do.first() is some(operation)
+    and artisan.crafts.has(operation.craft)
 }
 
 // Whether a packet that was coming back is now held, or else has all its stones, is booked much as

@@ -240,10 +240,18 @@ test "each side takes its own steps of a handover, in turn" {
     access.owner_role,
     after => save(edit after, "a", packet_in(workshop(), "a")),
   ) == rule
+}
 
-  var retrained = workshop()
-  _ = retrained.artisans.update("ada", ada => { ada.crafts = [:setter] })
-  expect broken_rule(retrained, 0, after => claim_as_ada(edit after, "a")) == rule
+test "a packet is claimed by, and issued to, only someone who has its craft at the time" {
+  var state = workshop()
+  _ = state.artisans.update("ada", ada => { ada.crafts = [:setter] })
+  expect broken_rule(state, 0, after => claim_as_ada(edit after, "a")) == out_of_turn
+
+  claim_as_ada(edit state, "a")
+  var packet = packet_in(state, "a")
+  entry = packet.issue("ada", as_booked, 0)
+  expect broken_rule(state, access.clerk_role, after => save(edit after, "a", packet, entry))
+    == out_of_turn
 }
 
 // Setting may lose 1%, and add 200 mg of solder.
