@@ -18,8 +18,8 @@
 1. No claim takes an artisan above the value they are insured to hold.
 2. Metal issued and added equals metal returned, scrap and recorded loss, to the milligram.
 3. A packet with a missing stone or excessive loss goes no further until the owner rules.
-4. A packet is with one artisan at a time, whose craft suits it, and both sides weigh it at every
-   handover. Nobody records for the other side.
+4. A packet is with one artisan at a time, whose craft suited it when it was issued, and both sides
+   weigh it at every handover. Nobody records for the other side.
 5. A statement accounts for all the gold that its artisan was given, and nobody is charged for a
    loss unless the owner has ruled so.
 6. What has been recorded is never changed or erased, and no artisan sees another's records.
@@ -49,6 +49,7 @@
   it's taken, held or for another craft.
 - An artisan can read the history of their own jobs, including the notes on holds and rulings.
 - Nobody is both staff and an artisan. An artisan is never removed: giving them no crafts stops new
-  claims. Accounts can't be deleted, and a forgotten password can't be reset.
+  claims, and the issue of what they've claimed. They can still return what they have.
+- Accounts can't be deleted, and a forgotten password can't be reset.
 - A packet or a piece has at most 100 kg, 100 lots of stones and 50 operations, and a piece has 2 to
   100 components. An artisan may try 2,000 claims an hour, and there may be 100,000 accounts.

@@ -92,8 +92,9 @@ code and a `message`. A write that's repeated with the same `idempotency-key` he
   fineness, and with as many stones, of the same value.
 - An operation is struck off only when its job ends, one at a time, and a packet is finished only
   when none is left.
-- An artisan claims only within their craft and changes only their own packets. Only they record
-  their side of a handover, and only staff record the workshop's. Only the owner sets the terms.
+- A packet is claimed by, and issued to, only an artisan who has its craft at that moment. They
+  change only their own packets. Only they record their side of a handover, and only staff record
+  the workshop's. Only the owner sets the terms.
 - Every job is entered in its artisan's account as it goes out and as it's settled, with the figures
   in the packet's books. They're charged only if a ruling says so, and then for exactly the loss
   above the normal one and the missing stones' value.

@@ -59,14 +59,19 @@ fn release(caller: SignedIn<Text>, request: Request, id: Str) -> Response {
 // The clerk names the artisan at the counter, in case the claim has changed hands meanwhile.
 data Issue is json.Json { artisan: Text, gross_mg: Milligrams, stones: Counts = [] }
 
-// Gold may have risen since the claim, or the insurance been cut, so the cover is checked again.
+// Gold may have risen since the claim, or the artisan's terms changed, so what allowed the claim is
+// checked again.
 fn issue(caller: Staff<Text>, request: Request, id: Str, sent: Issue) -> Response {
   found = Weighing { gross_mg: sent.gross_mg, stones: sent.stones }
   database.write(request, caller, (state, tx) => {
     var packet = error.found(state.packets.get(id))
     entry = packet.issue(sent.artisan, found, tolerance_mg(state))
     response = save(edit state, edit tx, id, packet, :issue(found), entry)
-    if packet.stage is :issued(artisan) { check_insured(state, artisan) }
+    if packet.stage is :issued(artisan) {
+      check_craft(state, artisan, packet)
+      check_insured(state, artisan)
+    }
+
     response
   })
 }
@@ -145,6 +150,11 @@ fn rule(owner: Owner, request: Request, id: Str, sent: Decision) -> Response {
 
 fn tolerance_mg(state: State) -> Milligrams {
   state.rates?.scale_tolerance_mg else fail refuse(:no_rates)
+}
+
+fn check_craft(state: State, artisan: Str, packet: Packet) {
+  crafts = state.artisans.get(artisan)?.crafts else panic("an artisan is never removed")
+  if not packet.suits(crafts) { fail refuse(:wrong_craft) }
 }
 
 // Call this once the packet is saved. If it fails, the whole change is undone.

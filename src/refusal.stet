@@ -9,6 +9,7 @@ pub table Refusal     | status: u16 | message: Literal {
   over_insured_value  | 409         | "The artisan would hold more than they're insured for."
   wrong_stage         | 409         | "That isn't the packet's next step."
   wrong_artisan       | 409         | "Another artisan has claimed the packet."
+  wrong_craft         | 409         | "The artisan no longer has the craft that the packet needs."
   wrong_lots          | 422         | "Give one count for each of the packet's lots of stones."
   held                | 409         | "The packet is held until the owner rules."
   extra_stone         | 422         | "A ruling can't add a stone. Post it in a packet of its own."
