@@ -326,6 +326,46 @@ test "a packet with a missing stone goes no further until the owner rules" with 
   })
 }
 
+// 2 g of gold, with two sapphires that weigh 10 g. With glass in their place it weighs 8,250 mg.
+const pendant = `{"description":"Pendant","fineness":750,"gross_mg":12000,"route":["setting"],`
+  + `"stones":[{"kind":"sapphire","count":2,"each_mg":5000,"each_cents":100000}]}`
+
+test "a return that's lighter than its own stones is recorded and held" with scenarios {
+  declared_mg = each(12_000, 8_250)
+  with_server(() => {
+    shop = open_workshop()
+    (ada, packet) = (shop.enroll("ada", "setter"), shop.post(pendant))
+    shop.send_out(packet, ada)
+    expect ada.returns(packet, weighed(declared_mg, [2])).status() == 200
+    held = shop.checks_in(packet, weighed(8_250, [2]))
+    expect held.status() == 200 and held.json_at("hold.concerns").contains("excessive_loss")
+    expect held.int_at("hold.by_workshop.gross_mg") == 8_250
+    expect refusal(shop.checks_in(packet, weighed(12_000, [2]))) == "409 held"
+
+    // The books can't take less than no metal, so the owner has to say which stones are gone.
+    expect refusal(shop.rules(packet, ruling(weighed(8_250, [2]), "withdraw")))
+      == "422 lighter_than_stones"
+    _ = shop.rules(packet, ruling(weighed(2_000, [0]), "withdraw", charge: true))
+    expect ada.statement().int_at("pure_gold.charged_stones_cents") == 200_000
+  })
+}
+
+test "a packet that's lighter than its own stones is held on its way out" with scenarios {
+  with_server(() => {
+    shop = open_workshop()
+    ada = shop.enroll("ada", "setter")
+    (in_safe, in_transit) = (shop.post(pendant), shop.post(pendant))
+    for packet in [in_safe, in_transit] { _ = ada.claims(packet) }
+    _ = shop.issues(in_transit, ada, weighed(12_000, [2]))
+    for reply in [
+      shop.issues(in_safe, ada, weighed(8_250, [2])),
+      ada.receives(in_transit, weighed(8_250, [2])),
+    ] {
+      expect reply.status() == 200 and outcome(reply) == `held ["weights_differ"]`
+    }
+  })
+}
+
 test "the owner can correct a figure, have the work redone, or write a packet off" with scenarios {
   with_server(() => {
     shop = open_workshop()
