@@ -174,8 +174,12 @@ fn Packet.metal_found(self, found: Weighing) -> Milligrams {
 // The workshop weighs the packet out. The artisan answers for what the scale shows, so a small
 // difference from the books is the workshop's own loss.
 pub fn Packet.issue(edit self, to: Str, found: Weighing, tolerance_mg: Milligrams) -> Entry? {
+  // Only a weighing that's to be booked has to leave room for the stones.
   claim succeeds
-    == (old @stage is :claimed(artisan) and artisan == to and could_be_of(old self, found))
+    == (old @stage is :claimed(artisan)
+      and artisan == to
+      and counts_each_lot(old self, found)
+      and (could_be_of(old self, found) or not is_as_booked(old self, found, tolerance_mg)))
   claim if succeeds {
     (@stage is not :held(_)) == is_as_booked(old self, found, tolerance_mg)
   }
@@ -198,7 +202,7 @@ pub fn Packet.issue(edit self, to: Str, found: Weighing, tolerance_mg: Milligram
 
 // The artisan weighs what they were given.
 pub fn Packet.receive(edit self, found: Weighing, tolerance_mg: Milligrams) {
-  claim succeeds == (old @stage is :issued(_) and could_be_of(old self, found))
+  claim succeeds == (old @stage is :issued(_) and counts_each_lot(old self, found))
   claim if succeeds {
     (@stage is not :held(_)) == is_as_booked(old self, found, tolerance_mg)
   }
@@ -216,7 +220,7 @@ pub fn Packet.receive(edit self, found: Weighing, tolerance_mg: Milligrams) {
 // The artisan weighs the finished work and its scrap, and declares any solder. That's final, and is
 // judged along with the workshop's weighing.
 pub fn Packet.hand_back(edit self, found: Weighing) {
-  claim succeeds == (old @stage is :at_bench(_) and could_be_of(old self, found))
+  claim succeeds == (old @stage is :at_bench(_) and counts_each_lot(old self, found))
   claim if succeeds { @stage is :returning(_, recorded) and recorded == found }
 
   :at_bench(artisan) = @stage else fail @stage.out_of_turn()
@@ -227,7 +231,7 @@ pub fn Packet.hand_back(edit self, found: Weighing) {
 // The workshop weighs the packet in, and its scale is the one that the books go by. A suspicious
 // return isn't booked at all until the owner rules.
 pub fn Packet.check_in(edit self, found: Weighing, tolerance_mg: Milligrams) -> Entry? {
-  claim succeeds == (old @stage is :returning(_, _) and could_be_of(old self, found))
+  claim succeeds == (old @stage is :returning(_, _) and counts_each_lot(old self, found))
   claim if succeeds {
     old @stage is :returning(_, declared)
       and (@stage is not :held(_)) == is_sound_return(old self, declared, found, tolerance_mg)
@@ -435,9 +439,15 @@ spec fn booked_gross_mg(packet: Packet) -> Int {
   packet.account.returned_mg + packet.stones.sum(lot => lot.count * lot.each_mg)
 }
 
-// A weighing has a count for each lot, and is no lighter than the stones that it counts.
-spec fn could_be_of(packet: Packet, found: Weighing) -> Bool {
+// This is all that's asked of a weighing before it's recorded, since the worst are the ones that
+// the owner most needs to see.
+spec fn counts_each_lot(packet: Packet, found: Weighing) -> Bool {
   found.stones.size == packet.stones.size
+}
+
+// A weighing can be booked only if it's no lighter than the stones that it counts.
+spec fn could_be_of(packet: Packet, found: Weighing) -> Bool {
+  counts_each_lot(packet, found)
     and found.gross_mg
       >= stones.recounted(packet.stones, found.stones).sum(lot => lot.count * lot.each_mg)
 }
@@ -465,6 +475,7 @@ spec fn is_sound_return(
     booked_gross_mg(packet) + by_artisan.solder_mg - by_workshop.gross_mg - by_workshop.scrap_mg
   has_the_stones(packet, by_artisan)
     and has_the_stones(packet, by_workshop)
+    and could_be_of(packet, by_workshop)
     and -tolerance_mg <= by_artisan.gross_mg - by_workshop.gross_mg <= tolerance_mg
     and -tolerance_mg <= by_artisan.scrap_mg - by_workshop.scrap_mg <= tolerance_mg
     and loss_mg * 10_000 <= packet.account.returned_mg * operation.normal_loss_bp
