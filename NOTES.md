@@ -32,8 +32,9 @@
 - The books go by the workshop's scale. A difference found at issue, within the tolerance, is the
   workshop's loss or gain. A packet's metal is its gross weight less its stones' declared weights.
 - Normal loss is a share of the metal issued, rounded down. The scales' tolerance isn't added to it.
-- A return is also held for an extra stone, a gain above the tolerance, or more solder than its
-  operation allows. A gain that's accepted is a negative loss, and earns no credit.
+- A return is also held for an extra stone, a gain above the tolerance, more solder than its
+  operation allows, or weighing less than its stones, which counts as an excessive loss. A gain
+  that's accepted is a negative loss, and earns no credit.
 - An operation's terms are fixed for a packet when it's posted. The price and the tolerance are
   always the current ones.
 - A packet counts against its artisan's insurance from the claim until it's checked in or ruled on.

@@ -103,12 +103,13 @@ code and a `message`. A write that's repeated with the same `idempotency-key` he
 **Proved of the functions that the routes call:**
 - In each job, and in each packet's own account, metal issued and added equals metal returned, scrap
   and loss.
-- Each step is accepted if it's in turn and its figures could be of that packet, but for a ruling
-  that adds a stone, or counts or charges a job that never began. The check on insurance refuses
-  nothing that's covered.
+- Each step is accepted if it's in turn and has a count for each lot, however far off its weights
+  are. The exceptions are an issue or a ruling that would book less than no metal, and a ruling that
+  adds a stone, or counts or charges a job that never began. The check on insurance refuses nothing
+  that's covered.
 - An issue or a receipt is held exactly when it differs from the books by a stone, or by more than
-  the tolerance, and a check-in exactly when the rule above stops it. A ruling books the owner's
-  figures even if the packet never left.
+  the tolerance, and a check-in exactly when the rule above stops it or it's lighter than its
+  stones. A ruling books the owner's figures even if the packet never left.
 - Each total of a statement, and `owed_ug`, is the sum over just that artisan's entries in the
   period, or before it for the gold still out. Each line is one of their entries.
 - For an artisan, a packet's page, its history, their statement, and whether a step is refused as

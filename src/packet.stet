@@ -165,9 +165,13 @@ pub fn Packet.release(edit self) {
   @stage = :open
 }
 
-// Returns the metal that a weighing found, and refuses one that can't be of this packet.
-fn Packet.metal_found(self, found: Weighing) -> Milligrams {
+fn Packet.check_lots(self, found: Weighing) {
   if found.stones.size != @stones.size { fail refuse(:wrong_lots) }
+}
+
+// Returns the metal to book for a weighing, and refuses one that's lighter than its stones. So call
+// it only once the weighing is known not to hold the packet.
+fn Packet.metal_found(self, found: Weighing) -> Milligrams {
   metal_in(found.gross_mg, stones.recounted(@stones, found.stones))
 }
 
@@ -188,13 +192,14 @@ pub fn Packet.issue(edit self, to: Str, found: Weighing, tolerance_mg: Milligram
 
   :claimed(artisan) = @stage else fail @stage.out_of_turn()
   if artisan != to { fail refuse(:wrong_artisan) }
-  metal_mg = @metal_found(found)
+  @check_lots(found)
   concerns = weighing.concerns_going_out(found, @gross_mg(), @stones, tolerance_mg)
   if not concerns.is_empty() {
     @stage = :held(Hold { concerns, by_workshop: found })
     return none
   }
 
+  metal_mg = @metal_found(found)
   @account = @account.followed_by(Balance(issued_mg: @metal_mg(), returned_mg: metal_mg))
   @stage = :issued(to)
   @entry(:issued(Issued { metal_mg }))
@@ -208,7 +213,7 @@ pub fn Packet.receive(edit self, found: Weighing, tolerance_mg: Milligrams) {
   }
 
   :issued(artisan) = @stage else fail @stage.out_of_turn()
-  _ = @metal_found(found)
+  @check_lots(found)
   concerns = weighing.concerns_going_out(found, @gross_mg(), @stones, tolerance_mg)
   @stage = if concerns.is_empty() {
     :at_bench(artisan)
@@ -224,7 +229,7 @@ pub fn Packet.hand_back(edit self, found: Weighing) {
   claim if succeeds { @stage is :returning(_, recorded) and recorded == found }
 
   :at_bench(artisan) = @stage else fail @stage.out_of_turn()
-  _ = @metal_found(found)
+  @check_lots(found)
   @stage = :returning(artisan, found)
 }
 
@@ -262,10 +267,16 @@ pub fn Packet.check_in(edit self, found: Weighing, tolerance_mg: Milligrams) -> 
   }
 
   :returning(artisan, by_artisan) = copy @stage else fail @stage.out_of_turn()
+  @check_lots(found)
   by_workshop = Weighing { ..found, solder_mg: by_artisan.solder_mg }
-  job = @balance_to(by_workshop)
-  concerns =
-    weighing.concerns_coming_back(by_artisan, by_workshop, @stones, job, @to_do[0], tolerance_mg)
+  concerns = weighing.concerns_coming_back(
+    by_artisan,
+    by_workshop,
+    @stones,
+    @metal_mg(),
+    @to_do[0],
+    tolerance_mg,
+  )
   prove if concerns.is_empty() { has_the_stones(self, by_artisan) }
   prove if concerns.is_empty() { has_the_stones(self, by_workshop) }
   if not concerns.is_empty() {
@@ -273,6 +284,7 @@ pub fn Packet.check_in(edit self, found: Weighing, tolerance_mg: Milligrams) -> 
     return none
   }
 
+  job = @balance_to(by_workshop)
   normal_loss_mg = @to_do[0].normal_loss_mg(job.issued_mg)
   entry = @entry(:settled(Settlement { metal: job, normal_loss_mg }))
   @account = @account.followed_by(job)
@@ -344,6 +356,7 @@ pub fn Packet.rule(edit self, ruling: Ruling) -> Entry? {
 
   :held(hold) = @stage else fail refuse(:wrong_stage)
   was_out = hold.artisan is not none
+  @check_lots(ruling.found)
   job = @balance_to(ruling.found)
   if ruling.found.has_an_extra_stone(@stones) { fail refuse(:extra_stone) }
   if not was_out and (ruling.course is :next_operation or ruling.charge_artisan) {

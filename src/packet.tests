@@ -46,6 +46,11 @@ test "one milligram over the normal loss is excessive, after scrap and solder" {
   expect concerns(found(10_498, solder_mg: 200)) == [:excessive_loss]
 }
 
+test "scrap can't make up for stones that have lost weight" {
+  expect concerns(found(300, scrap_mg: 10_099)) == []
+  expect concerns(found(299, scrap_mg: 10_100)) == [:excessive_loss]
+}
+
 test "a gain, or more solder than the operation takes, is suspicious" {
   expect concerns(found(10_404)) == []
   expect concerns(found(10_405)) == [:weight_gain]

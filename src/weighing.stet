@@ -1,6 +1,5 @@
 // What each side records at a handover, and what makes it suspicious.
 import json { Json }
-import ./metal { Balance }
 import ./stones { Counts, Lots }
 import ./terms { Milligrams, Operation }
 
@@ -60,7 +59,7 @@ pub fn concerns_coming_back(
   by_artisan: Weighing,
   by_workshop: Weighing,
   lots: Lots,
-  job: Balance,
+  issued_mg: Milligrams,
   operation: Operation,
   tolerance_mg: Milligrams,
 ) -> List<Concern> {
@@ -84,8 +83,14 @@ pub fn concerns_coming_back(
     concerns.push(:weights_differ)
   }
 
-  if job.loss_mg > operation.normal_loss_mg(job.issued_mg) { concerns.push(:excessive_loss) }
-  if job.loss_mg < -tolerance_mg { concerns.push(:weight_gain) }
-  if job.added_mg > operation.max_solder_mg { concerns.push(:excessive_solder) }
+  // Less than no metal means that the stones have lost weight, which no scrap can make up for.
+  returned_mg = by_workshop.gross_mg - stones.weight_mg(stones.recounted(lots, by_workshop.stones))
+  loss_mg = issued_mg + by_artisan.solder_mg - returned_mg - by_workshop.scrap_mg
+  if returned_mg < 0 or loss_mg > operation.normal_loss_mg(issued_mg) {
+    concerns.push(:excessive_loss)
+  }
+
+  if loss_mg < -tolerance_mg { concerns.push(:weight_gain) }
+  if by_artisan.solder_mg > operation.max_solder_mg { concerns.push(:excessive_solder) }
   concerns
 }
