@@ -277,6 +277,32 @@ test "staff can hold a packet for the owner, which ends a claim on it" with scen
   })
 }
 
+test "an artisan can weigh a packet back after staff have held it, and it stays held"
+    with scenarios {
+  was_received = each(true, false)
+  with_server(() => {
+    shop = open_workshop()
+    (ada, bea) = (shop.enroll("ada", "setter"), shop.enroll("bea", "setter"))
+    packet = shop.post(ring)
+    _ = (ada.claims(packet), shop.issues(packet, ada, weighed(10_300)))
+    if was_received { _ = ada.receives(packet, weighed(10_300)) }
+    _ = shop.clerk.post("{packet}/hold", `{"note":"It's overdue."}`)
+    expect shop.owner.post("{packet}/return", weighed(1).finish()).status() == 403
+    expect bea.returns(packet, weighed(1)).status() == 404
+
+    returned = ada.returns(packet, weighed(10_250).put("solder_mg", 40))
+    expect returned.status() == 200 and outcome(returned) == `held ["held_by_staff"]`
+    expect refusal(ada.returns(packet, weighed(10_300))) == "409 held"
+    expect refusal(shop.checks_in(packet, weighed(10_250))) == "409 held"
+
+    queue = shop.owner.get("/packets?stage=held")
+    expect queue.json_at("items.0.hold.by_artisan")
+      == `{"gross_mg":10250,"stones":[10,1],"scrap_mg":0,"solder_mg":40}`
+    expect queue.int_at("items.0.gross_mg") == 10_300 and ada.held_cents() == 100_000
+    expect outcome(shop.rules(packet, ruling(weighed(10_250), "next_operation"))) == "open"
+  })
+}
+
 test "a ring is set and polished, with solder, scrap and normal loss" with scenarios {
   with_server(() => {
     shop = open_workshop()
