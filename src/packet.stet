@@ -225,8 +225,10 @@ pub fn Packet.receive(edit self, found: Weighing, tolerance_mg: Milligrams) {
 // The artisan weighs the finished work and its scrap, and declares any solder. That's final, and is
 // judged along with the workshop's weighing.
 pub fn Packet.hand_back(edit self, found: Weighing) {
-  claim succeeds == (old @stage is :at_bench(_) and counts_each_lot(old self, found))
-  claim if succeeds { @stage is :returning(_, recorded) and recorded == found }
+  // Whoever has a packet gets their say, once, and that never lifts a hold.
+  claim succeeds == (awaits_its_artisan(old @stage) and counts_each_lot(old self, found))
+  claim if succeeds { artisans_word(@stage) == found }
+  claim (@stage is :held(_)) == (old @stage is :held(_))
 
   :at_bench(artisan) = @stage else fail @stage.out_of_turn()
   @check_lots(found)
@@ -441,6 +443,16 @@ spec fn is_out_with(stage: Stage, id: Text) -> Bool {
     or stage == :at_bench(id)
     or (stage is :returning(artisan, _) and artisan == id)
     or (stage is :held(hold) and hold.artisan == id)
+}
+
+// The artisan's weighing that the workshop or the owner will judge the job by.
+spec fn artisans_word(stage: Stage) -> Weighing? {
+  if stage is :returning(_, found) { found } else { stage.hold()?.by_artisan }
+}
+
+// An artisan has the packet, has yet to give their word on it, and has no receipt to record first.
+spec fn awaits_its_artisan(stage: Stage) -> Bool {
+  stage.out_with() is not none and artisans_word(stage) is none and stage is not :issued(_)
 }
 
 spec fn has_the_stones(packet: Packet, found: Weighing) -> Bool {
