@@ -39,6 +39,8 @@
   always the current ones.
 - A packet counts against its artisan's insurance from the claim until it's checked in or ruled on.
   A hold before it has left the workshop ends the claim. Values are rounded up to a cent.
+- An artisan whose packet staff have held can still record its return, once, for the owner to see.
+  The ruling is then the workshop's weighing, and needn't wait for the artisan's.
 - A ruling ends the job, so a packet that's to be redone goes back on the board. If it charges the
   artisan, that's the loss above the normal one, in gold, and the missing stones, in euros.
 - A ruling is final, and can't add a stone. A replacement, or one that turns up, is posted in a

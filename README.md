@@ -70,6 +70,7 @@ Each step is a `POST /packets/:id/STEP`, and returns the packet:
 | `issue` | staff | `claimed` | `issued` or `held` |
 | `receive` | its artisan | `issued` | `at_bench` or `held` |
 | `return` | its artisan | `at_bench` | `returning` |
+| `return` | its artisan | `held`, if the hold has no weighing of theirs | still `held`, with that weighing |
 | `check-in` | staff | `returning` | `open` for the next operation, `finished` or `held` |
 | `hold`, with a `note` | staff | any but `held` and `joined` | `held` |
 | `rule`, with a `course` of `next_operation`, `same_operation` or `withdraw` | owner | `held` | `open`, `finished` or `withdrawn` |
@@ -86,7 +87,7 @@ code and a `message`. A write that's repeated with the same `idempotency-key` he
 - A packet is issued or received only if the weighing in its history has all its stones and agrees
   with the books. A return goes on only if both sides find every stone and agree on the weights, and
   its loss, gain and solder are within the limits. A held packet moves only by the owner's ruling,
-  and just as that says.
+  and just as that says. Until then, its hold can gain nothing but one weighing by its artisan.
 - A packet's stones change only by a ruling, which can't add one. Its metal changes only at an
   issue, a check-in or a ruling. A piece starts with as much metal as its components, of their
   fineness, and with as many stones, of the same value.

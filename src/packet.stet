@@ -223,16 +223,23 @@ pub fn Packet.receive(edit self, found: Weighing, tolerance_mg: Milligrams) {
 }
 
 // The artisan weighs the finished work and its scrap, and declares any solder. That's final, and is
-// judged along with the workshop's weighing.
+// judged along with the workshop's weighing. If the packet was held before they had weighed it, the
+// hold takes their weighing to the owner.
 pub fn Packet.hand_back(edit self, found: Weighing) {
   // Whoever has a packet gets their say, once, and that never lifts a hold.
   claim succeeds == (awaits_its_artisan(old @stage) and counts_each_lot(old self, found))
   claim if succeeds { artisans_word(@stage) == found }
   claim (@stage is :held(_)) == (old @stage is :held(_))
 
-  :at_bench(artisan) = @stage else fail @stage.out_of_turn()
+  weighed: Stage = match @stage {
+    :at_bench(artisan) => :returning(artisan, found)
+    :held(hold) if hold.artisan is not none and hold.by_artisan is none =>
+      :held(Hold { ..hold, by_artisan: found })
+    else => fail @stage.out_of_turn()
+  }
+
   @check_lots(found)
-  @stage = :returning(artisan, found)
+  @stage = weighed
 }
 
 // The workshop weighs the packet in, and its scale is the one that the books go by. A suspicious

@@ -5,7 +5,7 @@ import server/saved_state { Tx }
 import ./access
 import ./history { Action, Event }
 import ./ledger { Settlement }
-import ./packet { Packet, Stage }
+import ./packet { Hold, Packet, Stage }
 import ./state { State }
 import ./stones { Lot }
 import ./terms { Operation, Rates }
@@ -28,6 +28,10 @@ pub fn is_in_turn(state: State, tx: Tx, was: Stage?, packet: Packet) -> Bool {
     :issued(id) => by_staff and was == some(:claimed(id)) and has_its_craft(state, id, packet)
     :at_bench(id) => id == tx.user_id and was == some(:issued(id))
     :returning(id, _) => id == tx.user_id and was == some(:at_bench(id))
+
+    // All that a hold can gain is its artisan's first weighing.
+    :held(hold) if was is some(:held(earlier)) =>
+      earlier.artisan == tx.user_id and Hold { ..hold, by_artisan: none } == earlier
     :held(hold) => hold.artisan == was?.out_with()
       and was is not some(:joined(_))
       and (by_staff or was == some(:issued(tx.user_id)))
@@ -154,7 +158,11 @@ pub fn is_as_recorded(action: Action, was: Packet?, now: Packet, rates: Rates?) 
       and (is_held or (now.stage is :issued(_) and is_booked(found, before, now)))
     :receive(found) => before.stage is :issued(_)
       and (is_held or (now.stage is :at_bench(_) and agrees_with(found, now, rates)))
-    :hand_back(found) => now.stage is :returning(_, declared) and declared == found
+    :hand_back(found) => match now.stage {
+      :returning(_, declared) => declared == found
+      :held(hold) => before.stage is :held(_) and hold.by_artisan == found
+      else => false
+    }
     :check_in(found) =>
       before.stage is :returning(_, _) and (is_held or is_booked(found, before, now))
     :hold(_) => is_held and before.stage is not :held(_)

@@ -139,8 +139,8 @@ pub State is saved_state.Stored {
     kept_insured = tx.keeps_rule("nobody takes more than they're insured to hold", insured)
     proved require kept_insured
 
-    released_by_owner = packets.all_changes(before.packets, (_, was, _) => {
-      by_owner or was?.stage is not some(:held(_))
+    released_by_owner = packets.all_changes(before.packets, (_, was, now) => {
+      by_owner or was?.stage is not some(:held(_)) or now?.stage is some(:held(_))
     })
 
     kept_released_by_owner =

@@ -533,6 +533,29 @@ test "a held packet goes on only by a ruling, and just as that says" {
   }
 }
 
+test "a hold gains nothing but one weighing, which its own artisan records" {
+  waiting = Hold { ..in_doubt, artisan: "ada" }
+  weighed = Hold { ..waiting, by_artisan: found(10_100) }
+  for (from, to, user, role, broken) in [
+    (waiting, weighed, "ada", 0, ""),
+    (waiting, weighed, "bea", 0, out_of_turn),
+    (waiting, weighed, "owner", access.owner_role, out_of_turn),
+    (waiting, Hold { ..weighed, concerns: [] }, "ada", 0, out_of_turn),
+    (waiting, Hold { ..weighed, by_workshop: found(10_100) }, "ada", 0, out_of_turn),
+    (Hold { ..waiting, by_artisan: found(9_000) }, weighed, "ada", 0, out_of_turn),
+    (waiting, Hold { ..waiting, by_artisan: found(9_000) }, "ada", 0, not_as_recorded),
+  ] {
+    (was, now) = (ring(:held(from)), ring(:held(to)))
+    event = Event { ..event_for(was, now), by: user, action: :hand_back(found(10_100)) }
+    expect broken_rule(
+      workshop_with(was),
+      role,
+      after => save_with(edit after, "ring", now, event),
+      user,
+    ) == broken
+  }
+}
+
 const wrongly_entered = "an entry has its job's figures, and charges what was ruled"
 
 test "an entry has its job's figures, and charges what was ruled" {
