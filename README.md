@@ -87,7 +87,8 @@ code and a `message`. A write that's repeated with the same `idempotency-key` he
 - A packet is issued or received only if the weighing in its history has all its stones and agrees
   with the books. A return goes on only if both sides find every stone and agree on the weights, and
   its loss, gain and solder are within the limits. A held packet moves only by the owner's ruling,
-  and just as that says. Until then, its hold can gain nothing but one weighing by its artisan.
+  and just as that says. Until then, its hold has each side's weighing as they recorded it, and can
+  gain nothing but one by its artisan.
 - A packet's stones change only by a ruling, which can't add one. Its metal changes only at an
   issue, a check-in or a ruling. A piece starts with as much metal as its components, of their
   fineness, and with as many stones, of the same value.

@@ -149,30 +149,39 @@ pub fn is_signed(event: Event, tx: Tx, was: Packet?, now: Packet) -> Bool {
 // there's no way on but by one of these.
 pub fn is_as_recorded(action: Action, was: Packet?, now: Packet, rates: Rates?) -> Bool {
   before = was else return action is :post | :join
-  is_held = now.stage is :held(_)
+  if now.stage is :held(hold) { return is_held_as_recorded(action, before.stage, hold) }
+
   match action {
-    :post => false
+    :post | :hold(_) => false
     :claim_packet => now.stage is :claimed(_)
     :release => before.stage is :claimed(_) and now.stage is :open
-    :issue(found) => before.stage is :claimed(_)
-      and (is_held or (now.stage is :issued(_) and is_booked(found, before, now)))
-    :receive(found) => before.stage is :issued(_)
-      and (is_held or (now.stage is :at_bench(_) and agrees_with(found, now, rates)))
-    :hand_back(found) => match now.stage {
-      :returning(_, declared) => declared == found
-      :held(hold) => before.stage is :held(_) and hold.by_artisan == found
-      else => false
-    }
-    :check_in(found) =>
-      before.stage is :returning(_, _) and (is_held or is_booked(found, before, now))
-    :hold(_) => is_held and before.stage is not :held(_)
+    :issue(found) =>
+      before.stage is :claimed(_) and now.stage is :issued(_) and is_booked(found, before, now)
+    :receive(found) =>
+      before.stage is :issued(_) and now.stage is :at_bench(_) and agrees_with(found, now, rates)
+    :hand_back(found) => now.stage is :returning(_, declared) and declared == found
+    :check_in(found) => before.stage is :returning(_, _) and is_booked(found, before, now)
     :rule(ruling) => before.stage is :held(_)
-      and not is_held
       and is_booked(ruling.found, before, now)
       and now.account.added_mg == before.account.added_mg + ruling.found.solder_mg
       and (now.stage is :withdrawn) == (ruling.course is :withdraw)
       and (now.to_do.size < before.to_do.size) == (ruling.course is :next_operation)
     :join => now.stage is :joined(_)
+  }
+}
+
+// The owner rules from the hold's two weighings, so each has to be what that side recorded.
+fn is_held_as_recorded(action: Action, was: Stage, hold: Hold) -> Bool {
+  Hold { by_artisan, by_workshop, .. } = hold
+  declared: Weighing? = if was is :returning(_, found) { found } else { none }
+  match action {
+    :issue(found) => was is :claimed(_) and by_workshop == found and by_artisan is none
+    :receive(found) => was is :issued(_) and by_artisan == found and by_workshop is none
+    :hand_back(found) => was is :held(_) and by_artisan == found
+    :check_in(found) => by_artisan == declared
+      and by_workshop == Weighing { ..found, solder_mg: declared?.solder_mg else return false }
+    :hold(_) => was is not :held(_) and by_artisan == declared and by_workshop is none
+    :post | :claim_packet | :release | :rule(_) | :join => false
   }
 }
 

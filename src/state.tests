@@ -556,6 +556,30 @@ test "a hold gains nothing but one weighing, which its own artisan records" {
   }
 }
 
+test "a hold shows the owner each side's own weighing" {
+  (declared, counted) = (found(10_100, solder_mg: 50), found(9_000))
+  with_solder = Weighing { ..counted, solder_mg: 50 }
+  (from, action, by_artisan, by_workshop): (Stage, Action, Weighing?, Weighing?) = each(
+    (:claimed("ada"), :issue(counted), none, counted),
+    (:issued("ada"), :receive(counted), counted, none),
+    (:returning("ada", declared), :check_in(counted), declared, with_solder),
+    (:returning("ada", declared), :hold(Remark { note: "Seen." }), declared, none),
+    (:at_bench("ada"), :hold(Remark { note: "Seen." }), none, none),
+  )
+  right = Hold { ..in_doubt, artisan: from.out_with(), by_artisan, by_workshop }
+  for hold in [
+    right,
+    Hold { ..right, by_artisan: by_workshop, by_workshop: by_artisan },
+    Hold { ..right, by_artisan: none },
+    Hold { ..right, by_artisan: found(1) },
+    Hold { ..right, by_workshop: found(1) },
+  ] {
+    (was, now) = (ring(from), ring(:held(hold)))
+    expect broken_by_event(was, now, Event { ..event_for(was, now), action })
+      == if hold == right { "" } else { not_as_recorded }
+  }
+}
+
 const wrongly_entered = "an entry has its job's figures, and charges what was ruled"
 
 test "an entry has its job's figures, and charges what was ruled" {
