@@ -100,7 +100,8 @@ code and a `message`. A write that's repeated with the same `idempotency-key` he
 - Every job is entered in its artisan's account as it goes out and as it's settled, with the figures
   in the packet's books. They're charged only if a ruling says so, and then for exactly the loss
   above the normal one and the missing stones' value.
-- Every change to a packet adds to its history, which says who made it, and is never edited.
+- Every change to a packet adds one event to its history, which says who made it, and is never
+  edited. Nothing else adds one.
 
 **Proved of the functions that the routes call:**
 - In each job, and in each packet's own account, metal issued and added equals metal returned, scrap

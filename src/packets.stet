@@ -105,12 +105,11 @@ spec fn only_joins(before: State, after: State, piece_id: Str, fineness: Int) ->
         and now.account == was.account
         and now.stones == was.stones
         and now.to_do == was.to_do
-        and after.history.count_in(:under(id)) > before.history.count_in(:under(id))
     }
   }
 }
 
-// The only events that changed are new ones for those packets, which are in no artisan's account.
+// The only events that changed are a new one for each of those packets, in no artisan's account.
 spec fn only_records_joins(before: State, after: State, user_id: Str, now: Moment) -> Bool {
   (every key: (Text, Text) {
     if after.history.row(key) != before.history.row(key) {
@@ -125,7 +124,8 @@ spec fn only_records_joins(before: State, after: State, user_id: Str, now: Momen
     }
   })
     and (every id: Text {
-      after.history.count_in(:under(id)) >= before.history.count_in(:under(id))
+      added = if after.packets.row(id) != before.packets.row(id) { 1 } else { 0 }
+      after.history.count_in(:under(id)) == before.history.count_in(:under(id)) + added
     })
 }
 

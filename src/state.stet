@@ -255,5 +255,13 @@ pub State is saved_state.Stored {
     kept_entered =
       tx.keeps_rule("an entry has its job's figures, and charges what was ruled", entered)
     proved require kept_entered
+
+    once = history.all_changes(before.history, ((id, _), _, _) => {
+      packets.get(id) != before.packets.get(id)
+        and history.count_under(id) == before.history.count_under(id) + 1
+    })
+
+    kept_once = tx.keeps_rule("each event is the one record of a change to its packet", once)
+    proved require kept_once
   }
 }

@@ -621,3 +621,27 @@ test "a job needs its entry even if the packet is only stones" {
   expect broken_by_owner(forged(loose, :claimed("ada")), forged(loose, :issued("ada")))
     == wrongly_entered
 }
+
+// Nor can it see a job on such a packet that's settled twice.
+test "a change is recorded once, and nothing else is recorded" {
+  rule = "each event is the one record of a change to its packet"
+  loose = Packet("Stones", 750, 100, [diamonds], [setting])
+  was = forged(loose, :held(Hold { ..in_doubt, artisan: "ada" }))
+  var now = copy was
+  entry = now.rule(Ruling {
+    found: found(90, count: 9),
+    course: :same_operation,
+    charge_artisan: true,
+    note: "Seen.",
+  })
+
+  event = event_for(was, now, entry)
+  expect broken_by_event(was, now, event) == ""
+  expect broken_rule(workshop_with(was), access.owner_role, after => {
+    for _ in 0..2 { save_with(edit after, "ring", now, event) }
+  }) == rule
+
+  returning = ring(:returning("ada", found(10_100)))
+  repeated = Event { ..event_for(returning, returning), action: :hand_back(found(10_100)) }
+  expect broken_by_event(returning, returning, repeated) == rule
+}
