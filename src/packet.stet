@@ -183,7 +183,7 @@ pub fn Packet.issue(edit self, to: Str, found: Weighing, tolerance_mg: Milligram
     == (old @stage is :claimed(artisan)
       and artisan == to
       and counts_each_lot(old self, found)
-      and (could_be_of(old self, found) or not is_as_booked(old self, found, tolerance_mg)))
+      and (can_be_booked(old self, found) or not is_as_booked(old self, found, tolerance_mg)))
   claim if succeeds {
     (@stage is not :held(_)) == is_as_booked(old self, found, tolerance_mg)
   }
@@ -478,7 +478,7 @@ spec fn counts_each_lot(packet: Packet, found: Weighing) -> Bool {
 }
 
 // A weighing can be booked only if it's no lighter than the stones that it counts.
-spec fn could_be_of(packet: Packet, found: Weighing) -> Bool {
+spec fn can_be_booked(packet: Packet, found: Weighing) -> Bool {
   counts_each_lot(packet, found)
     and found.gross_mg
       >= stones.recounted(packet.stones, found.stones).sum(lot => lot.count * lot.each_mg)
@@ -507,7 +507,7 @@ spec fn is_sound_return(
     booked_gross_mg(packet) + by_artisan.solder_mg - by_workshop.gross_mg - by_workshop.scrap_mg
   has_the_stones(packet, by_artisan)
     and has_the_stones(packet, by_workshop)
-    and could_be_of(packet, by_workshop)
+    and can_be_booked(packet, by_workshop)
     and -tolerance_mg <= by_artisan.gross_mg - by_workshop.gross_mg <= tolerance_mg
     and -tolerance_mg <= by_artisan.scrap_mg - by_workshop.scrap_mg <= tolerance_mg
     and loss_mg * 10_000 <= packet.account.returned_mg * operation.normal_loss_bp
@@ -535,11 +535,11 @@ spec fn is_booked(
     and after.account.loss_mg == before.account.loss_mg + job.loss_mg
 }
 
-// The owner can rule on any held packet, with any figures that could be of it. A job can be counted
+// The owner can rule on any held packet, with any figures that can be booked. A job can be counted
 // as done, or charged for, only if there was one.
 spec fn can_be_ruled(packet: Packet, ruling: Ruling) -> Bool {
   :held(hold) = packet.stage else return false
-  could_be_of(packet, ruling.found)
+  can_be_booked(packet, ruling.found)
     and (every i in 0..packet.stones.size { ruling.found.stones[i] <= packet.stones[i].count })
     and (hold.artisan is not none
       or not (ruling.charge_artisan or ruling.course is :next_operation))

@@ -622,7 +622,7 @@ test "a job needs its entry even if the packet is only stones" {
     == wrongly_entered
 }
 
-// Nor can it see a job on such a packet that's settled twice.
+// A packet of only stones has no gold, so no other rule would see its job settled twice.
 test "a change is recorded once, and nothing else is recorded" {
   rule = "each event is the one record of a change to its packet"
   loose = Packet("Stones", 750, 100, [diamonds], [setting])
