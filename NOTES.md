@@ -1,6 +1,26 @@
 # Notes
 
 ## Open questions for the owner
+- **Who may open an account, and how is one closed?** Anyone may, and none can be closed. One
+  address can open 600 an hour, so in a week a stranger could use up all 100,000, and no new artisan
+  or clerk could ever join. Nor can an account with a stolen password be shut. The alternative is
+  joining by the owner's invitation, with a way to shut an account.
+- **Should scrap have a limit?** It has none, so a ring that comes back wholly as scrap isn't held,
+  and goes on to its next operation with no metal. Each operation could have a largest share.
+- **Should solder be credited on the artisan's word?** It is, up to the operation's limit. So one
+  who loses less than the normal loss can declare the difference as solder, and be owed gold for it.
+  The alternative is for the workshop to issue the solder.
+- **May the owner rule while a packet is still at the artisan's bench?** They may, as after a
+  mistyped receipt, and it then goes on the board and stops counting against the insurance. So the
+  owner has to have it back first. The alternative is a ruling that lets the job carry on.
+- **May a clerk use a packet that the owner has withdrawn?** They may join it into a piece, even a
+  finished one, with its own operations undone. That could be kept for the owner.
+- **Do loose stones go out with no metal?** If so, a scale that reads even 1 mg under their declared
+  weight has the issue refused, or the return held, since the books can't have less than no metal.
+  The alternative is to book such a packet by its count alone.
+- **How often may an artisan claim and release?** 2,000 times an hour. With idempotency keys, that
+  takes 6 MB of memory an hour, or 140 MB with the largest packet. The stored replies go after a
+  day, but the history stays. A lower limit could refuse an honest artisan's batch.
 - **Whose is the solder, and how fine is it?** It's taken to be the artisan's own, so it's credited
   on their statement, and to be as fine as the piece, as a hallmark needs. For the same reason,
   only components of one fineness can be joined.

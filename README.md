@@ -76,7 +76,8 @@ Each step is a `POST /packets/:id/STEP`, and returns the packet:
 | `rule`, with a `course` of `next_operation`, `same_operation` or `withdraw` | owner | `held` | `open`, `finished` or `withdrawn` |
 
 A list takes `limit` and `cursor`, and returns `items` and the `next` cursor. A refusal has an `error`
-code and a `message`. A write that's repeated with the same `idempotency-key` header is done once.
+code and a `message`. A write that's repeated within a day with the same `idempotency-key` header is
+done once.
 
 ## What's proved, and what's tested
 
@@ -130,6 +131,7 @@ The proofs take the store's word for how its tables work, and say nothing of a c
   of another artisan's. These scenes are played twice, with the secret and without it. Nothing
   checks how long a reply takes.
 - That nobody is both staff and an artisan, which the two routes that appoint them check.
+- The reasons that a hold gives, and the stage that an event shows.
 - Turning a statement's days into moments, and that its lines are all those of the period.
 - Races, crashes and disk faults. test/run.stet takes the largest packet through the built server.
 
