@@ -7,32 +7,11 @@
   joining by the owner's invitation, with a way to shut an account.
 - **Should scrap have a limit?** It has none, so a ring that comes back wholly as scrap isn't held,
   and goes on to its next operation with no metal. Each operation could have a largest share.
-- **Should solder be credited on the artisan's word?** It is, up to the operation's limit. So one
-  who loses less than the normal loss can declare the difference as solder, and be owed gold for it.
-  The alternative is for the workshop to issue the solder.
 - **May the owner rule while a packet is still at the artisan's bench?** They may, as after a
   mistyped receipt, and it then goes on the board and stops counting against the insurance. So the
   owner has to have it back first. The alternative is a ruling that lets the job carry on.
 - **May a clerk use a packet that the owner has withdrawn?** They may join it into a piece, even a
   finished one, with its own operations undone. That could be kept for the owner.
-- **Do loose stones go out with no metal?** If so, a scale that reads even 1 mg under their declared
-  weight has the issue refused, or the return held, since the books can't have less than no metal.
-  The alternative is to book such a packet by its count alone.
-- **How often may an artisan claim and release?** 2,000 times an hour. With idempotency keys, that
-  takes 6 MB of memory an hour, or 140 MB with the largest packet. The stored replies go after a
-  day, but the history stays. A lower limit could refuse an honest artisan's batch.
-- **Whose is the solder, and how fine is it?** It's taken to be the artisan's own, so it's credited
-  on their statement, and to be as fine as the piece, as a hallmark needs. For the same reason,
-  only components of one fineness can be joined.
-- **What is a packet worth to the insurer?** Its pure gold at the price that the owner last set,
-  plus its stones at the value declared when it was posted. Labor and alloy count for nothing.
-- **May a claim stand if gold rises, or the insurance is cut, afterward?** It stands, but the packet
-  isn't handed over while the artisan is above their limit. What they already have isn't recalled.
-- **May the board show what a packet weighs after another artisan's job?** It does, since whoever
-  claims it has to know. So an artisan who saw it earlier can work out how its weight and stones
-  changed, though not who had it, their scrap and solder, or whether they were charged.
-- **How are statements settled?** The spec has no payments, so none are recorded. A statement says
-  what its period adds to the artisan's debt or credit.
 
 ## What must always hold
 1. No claim takes an artisan above the value they are insured to hold.
@@ -55,8 +34,14 @@
 - A return is also held for an extra stone, a gain above the tolerance, more solder than its
   operation allows, or weighing less than its stones, which counts as an excessive loss. A gain
   that's accepted is a negative loss, and earns no credit.
+- Solder is the artisan's own, and is credited on their word, up to the operation's limit. It's as
+  fine as the piece, as a hallmark needs, and only components of one fineness can be joined.
 - An operation's terms are fixed for a packet when it's posted. The price and the tolerance are
   always the current ones.
+- A packet's value to the insurer is its pure gold at the current price, plus its stones at the
+  value declared when it was posted. Labor and alloy count for nothing.
+- A claim stands if gold rises or the insurance is cut, but the packet isn't issued while the
+  artisan is above their limit. What they already have isn't recalled.
 - A packet counts against its artisan's insurance from the claim until it's checked in or ruled on.
   A hold before it has left the workshop ends the claim. Values are rounded up to a cent.
 - An artisan whose packet staff have held can still record its return, once, for the owner to see.
@@ -68,6 +53,9 @@
 - A withdrawn packet can be joined, or put back on its route by a hold and a ruling.
 - A statement's days are those of Italy. `owed_ug` is the gold charged less the solder added, and a
   job stays in `closing_ug` while it's held.
+- No payments are recorded. A statement says what its period adds to the artisan's debt or credit.
+- The board may show what a packet weighs after another artisan's job, and a claim may show that an
+  id exists. How long a reply takes needn't be checked for what it gives away.
 - A claim on any packet that isn't on the artisan's own board gets the same `not_on_board`, whether
   it's taken, held or for another craft.
 - An artisan can read the history of their own jobs, including the notes on holds and rulings.

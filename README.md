@@ -75,6 +75,9 @@ Each step is a `POST /packets/:id/STEP`, and returns the packet:
 | `hold`, with a `note` | staff | any but `held` and `joined` | `held` |
 | `rule`, with a `course` of `next_operation`, `same_operation` or `withdraw` | owner | `held` | `open`, `finished` or `withdrawn` |
 
+Loose stones have to go out with their mount. The books can't have less than no metal, so if a packet
+is only stones, a scale that reads even 1 mg light has its issue refused, or its return held.
+
 A list takes `limit` and `cursor`, and returns `items` and the `next` cursor. A refusal has an `error`
 code and a `message`. A write that's repeated within a day with the same `idempotency-key` header is
 done once.
