@@ -423,6 +423,79 @@ test "a ruling can't count an operation as done, or charge anyone, if the packet
   })
 }
 
+// 10 g of 18-carat gold with no stones, which is worth 750 euros.
+const band = `{"description":"Ring","fineness":750,"gross_mg":10000,"route":["polish"]}`
+
+// Returns a workshop where polishing a band may lose 1%, and a polisher who's insured for just one.
+fn open_for_bands() -> (scene.Workshop, scene.Person) {
+  shop = open_workshop()
+  terms = `{"craft":"polisher","normal_loss_bp":100}`
+  expect shop.owner.put("/operations/polish", terms).status() == 200
+  (shop, shop.enroll("ada", "polisher", 80_000))
+}
+
+test "a job that's resumed after a mistyped receipt stays on its artisan's insurance"
+    with scenarios {
+  with_server(() => {
+    (shop, ada) = open_for_bands()
+    (bruno, packet) = (shop.enroll("bruno", "polisher"), shop.post(band))
+    _ = (ada.claims(packet), shop.issues(packet, ada, weighed(10_000, [])))
+    expect outcome(ada.receives(packet, weighed(1_000, []))) == `held ["weights_differ"]`
+    for other in [shop.clerk, ada.client] {
+      expect other.post("{packet}/resume", `{"note":"A typo."}`).status() == 403
+    }
+
+    expect outcome(shop.resumes(packet)) == "issued" and ada.held_cents() == 75_000
+    expect refusal(ada.claims(shop.post(band))) == "409 over_insured_value"
+    expect refusal(bruno.claims(packet)) == "409 not_on_board"
+
+    expect outcome(ada.receives(packet, weighed(10_000, []))) == "at_bench"
+    expect outcome(shop.take_back(packet, ada, weighed(9_950, []))) == "finished"
+    statement = ada.statement()
+    expect statement.int_at("lines.items.size") == 2
+    expect statement.int_at("pure_gold.issued_ug") == 7_500_000
+    expect statement.int_at("pure_gold.returned_ug") == 7_462_500
+    expect statement.int_at("pure_gold.loss_ug") == 37_500
+
+    history = shop.clerk.get("{packet}/history")
+    expect history.int_at("items.3.action.gross_mg") == 1_000
+    expect history.json_at("items.4.action") == `{"type":"resume","note":"Carry on."}`
+    expect history.int_at("items.5.action.gross_mg") == 10_000
+  })
+}
+
+test "a job is resumed whatever its artisan's terms now are, until they've recorded its return"
+    with scenarios {
+  (was_received, stage) = each((true, "at_bench"), (false, "issued"))
+  with_server(() => {
+    (shop, ada) = open_for_bands()
+    (packet, late) = (shop.post(band), `{"note":"It's late."}`)
+    _ = (ada.claims(packet), shop.issues(packet, ada, weighed(10_000, [])))
+    if was_received { _ = ada.receives(packet, weighed(10_000, [])) }
+    _ = shop.clerk.post("{packet}/hold", late)
+    expect shop.owner.put("/artisans/{ada.id}", artisan_json("Ada", [], 0)).status() == 200
+    expect outcome(shop.resumes(packet)) == stage and ada.held_cents() == 75_000
+    expect refusal(shop.resumes(packet)) == "409 wrong_stage"
+
+    _ = shop.clerk.post("{packet}/hold", late)
+    expect ada.returns(packet, weighed(9_950, [])).status() == 200
+    expect refusal(shop.resumes(packet)) == "409 wrong_stage"
+    expect outcome(shop.clerk.get(packet)) == `held ["held_by_staff"]`
+  })
+}
+
+test "a packet that never left the workshop has no job to resume" with scenarios {
+  with_server(() => {
+    (shop, ada) = open_for_bands()
+    packet = shop.post(band)
+    _ = ada.claims(packet)
+    expect refusal(shop.resumes(packet)) == "409 wrong_stage"
+    expect outcome(shop.issues(packet, ada, weighed(9_000, []))) == `held ["weights_differ"]`
+    expect refusal(shop.resumes(packet)) == "409 no_job"
+    expect shop.resumes("/packets/nothing").status() == 404
+  })
+}
+
 test "a withdrawn packet can be put back on its route, or joined to a new stone" with scenarios {
   with_server(() => {
     shop = open_workshop()

@@ -146,6 +146,10 @@ pub fn Workshop.rules(self, packet: Str, decision: Str) -> Reply {
   @owner.post("{packet}/rule", decision)
 }
 
+pub fn Workshop.resumes(self, packet: Str) -> Reply {
+  @owner.post("{packet}/resume", `{"note":"Carry on."}`)
+}
+
 pub fn Person.statement(self, query: Str = "") -> Reply {
   @client.get("/artisans/{@id}/statement?{query}")
 }
