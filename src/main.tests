@@ -880,3 +880,23 @@ test "the model's every kind of work is tried on every scale" with scenarios {
     plain.take_step(:whole_job(model.Turn { ..turn, scale }))
   })
 }
+
+// An earlier job on the same packet has a receipt and a return, which mustn't count for this one.
+test "the model's job is held and resumed at every point" with scenarios {
+  (turns, receipt, when) = (each(0..=3), each(model.Receipt.all), each(model.Return.all))
+  with_server(() => {
+    var plain = Model()
+    turn = model.Turn { packet: 0, artisan: 0, work: :careful, scale: :exact, is_charged: false }
+    for _ in 0..3 { plain.take_step(:turn(turn)) }
+    for _ in 0..turns {
+      plain.take_step(:turn(model.Turn { ..turn, receipt, work: :wasteful }))
+    }
+
+    for _ in 0..2 {
+      plain.take_step(:hold(0, when))
+      plain.take_step(:resume(0))
+    }
+
+    plain.take_step(:whole_job(turn))
+  })
+}

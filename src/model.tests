@@ -31,6 +31,9 @@ pub table Price | cents_per_gram: Int {
   high          | 14_000
 }
 
+// What an artisan does on being issued a packet.
+pub type Receipt = good | mistyped | put_off
+
 // A packet takes its next step, which may not need all of this.
 pub data Turn {
   packet: PacketNumber,
@@ -38,9 +41,20 @@ pub data Turn {
   work: Work,
   scale: Scale,
   is_charged: Bool,
+  receipt: Receipt = :good,
 }
 
-pub type Step = turn(Turn) | two_turns(Turn) | whole_job(Turn) | reprice(Price) | crash
+// When the artisan records the return of a packet that staff hold, if they can.
+pub type Return = not_yet | before_the_hold | after_the_hold
+
+pub type Step =
+  | turn(Turn)
+  | two_turns(Turn)
+  | whole_job(Turn)
+  | hold(PacketNumber, Return)
+  | resume(PacketNumber)
+  | reprice(Price)
+  | crash
 
 const insured_cents = 190_000
 const stone_mg = 50
@@ -57,9 +71,12 @@ data Piece {
   artisan: Int? = none,
   stage: Text = "open",
   disputed: Found? = none,
+  resumes_at: Text? = none,  // while it's held, and its artisan has yet to return it
 }
 
 fn Piece.metal_mg(self) -> Int { @gross_mg - @stones * stone_mg }
+
+fn Piece.as_booked(self) -> Found { Found { gross_mg: @gross_mg, stones: @stones } }
 
 pub type Model {
   shop: Workshop,
@@ -96,6 +113,8 @@ pub fn Model.take_step(edit self, step: Step) {
     :turn(turn) => @advance(turn)
     :two_turns(turn) => for _ in 0..2 { @advance(turn) }
     :whole_job(turn) => for _ in 0..4 { @advance(turn) }
+    :hold(number, when) => @hold(number, when)
+    :resume(number) => @resume(number)
     :reprice(price) => {
       @price = price.cents_per_gram
       expect @shop.owner.put("/rates", scene.rates_json(@price)).status() == 200
@@ -111,7 +130,8 @@ fn Model.advance(edit self, turn: Turn) {
   var piece = copy @pieces[turn.packet]
   match piece.stage {
     "open" => @try_claim(edit piece, turn.artisan)
-    "claimed" => @try_issue(edit piece, turn.scale)
+    "claimed" => @try_issue(edit piece, turn)
+    "issued" => @receive(edit piece, turn.receipt)
     "at_bench" => @bring_back(edit piece, turn)
     "held" => @rule(edit piece, turn.is_charged)
     else => expect refusal(@artisans[turn.artisan].claims(piece.path)) == "409 not_on_board"
@@ -140,21 +160,73 @@ fn Model.try_claim(self, edit piece: Piece, artisan: Int) {
   }
 }
 
-fn Model.try_issue(edit self, edit piece: Piece, scale: Scale) {
-  artisan = piece.artisan else panic("it's claimed")
-  out = Piece { ..piece, stage: "at_bench", gross_mg: piece.gross_mg + scale.off_mg }
+fn Model.try_issue(edit self, edit piece: Piece, turn: Turn) {
+  (scale, artisan) = (turn.scale, piece.artisan else panic("it's claimed"))
+  out = Piece { ..piece, stage: "issued", gross_mg: piece.gross_mg + scale.off_mg }
   found = weighed(out.gross_mg, [out.stones])
   reply = @shop.issues(piece.path, @artisans[artisan], found)
   if scale.off_mg.abs() > 5 {
     disputed = Found { gross_mg: out.gross_mg, stones: out.stones }
     piece = Piece { ..piece, stage: "held", artisan: none, disputed }
   } else if @is_covered(artisan, out) {
-    _ = @artisans[artisan].receives(piece.path, found)
     @count(artisan, "issued_ug", out.metal_mg() * out.fineness)
     piece = out
+    @receive(edit piece, turn.receipt)
   } else {
     expect refusal(reply) == "409 over_insured_value"
   }
+}
+
+fn Model.receive(self, edit piece: Piece, receipt: Receipt) {
+  artisan = @artisans[piece.artisan else panic("it's out")]
+  match receipt {
+    :good => {
+      _ = artisan.receives(piece.path, weighed(piece.gross_mg, [piece.stones]))
+      piece.stage = "at_bench"
+    }
+    :mistyped => {
+      _ = artisan.receives(piece.path, weighed(piece.gross_mg / 10, [piece.stones]))
+      piece = Piece { ..piece, stage: "held", disputed: piece.as_booked(), resumes_at: "issued" }
+    }
+    :put_off => {}
+  }
+}
+
+fn Model.hold(edit self, number: PacketNumber, when: Return) {
+  var piece = copy @pieces[number]
+  if piece.stage == "held" { return }
+
+  is_out = piece.stage == "issued" or piece.stage == "at_bench"
+  returns_before = when is :before_the_hold and piece.stage == "at_bench"
+  returns_after = when is :after_the_hold and is_out
+  if returns_before { @record_return(piece) }
+  _ = @shop.clerk.post("{piece.path}/hold", `{"note":"Where is it?"}`)
+  if returns_after { @record_return(piece) }
+
+  if not is_out { piece.artisan = none }
+  if is_out and not returns_before and not returns_after { piece.resumes_at = piece.stage }
+  @pieces[number] = Piece { ..piece, stage: "held", disputed: piece.as_booked() }
+  @compare()
+}
+
+fn Model.record_return(self, piece: Piece) {
+  artisan = @artisans[piece.artisan else panic("it's out")]
+  expect artisan.returns(piece.path, weighed(piece.gross_mg, [piece.stones])).status() == 200
+}
+
+// Only the stage changes, so the artisan's insurance and statement have to be as they were.
+fn Model.resume(edit self, number: PacketNumber) {
+  piece = copy @pieces[number]
+  reply = @shop.resumes(piece.path)
+  if piece.resumes_at is some(stage) {
+    @pieces[number] = Piece { ..piece, stage, resumes_at: none }
+  } else if piece.stage == "held" and piece.artisan is none {
+    expect refusal(reply) == "409 no_job"
+  } else {
+    expect refusal(reply) == "409 wrong_stage"
+  }
+
+  @compare()
 }
 
 fn Model.bring_back(edit self, edit piece: Piece, turn: Turn) {
@@ -186,6 +258,7 @@ fn Model.rule(edit self, edit piece: Piece, is_charged: Bool) {
     found.solder_mg,
   )
   _ = @shop.rules(piece.path, decision)
+  piece.resumes_at = none
   @book(edit piece, found, is_charged)
 }
 
