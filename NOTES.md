@@ -7,9 +7,6 @@
   joining by the owner's invitation, with a way to shut an account.
 - **Should scrap have a limit?** It has none, so a ring that comes back wholly as scrap isn't held,
   and goes on to its next operation with no metal. Each operation could have a largest share.
-- **May the owner rule while a packet is still at the artisan's bench?** They may, as after a
-  mistyped receipt, and it then goes on the board and stops counting against the insurance. So the
-  owner has to have it back first. The alternative is a ruling that lets the job carry on.
 - **May a clerk use a packet that the owner has withdrawn?** They may join it into a piece, even a
   finished one, with its own operations undone. That could be kept for the owner.
 
@@ -24,10 +21,13 @@
 6. What has been recorded is never changed or erased, and no artisan sees another's records.
 7. A packet's stones change only by a ruling or a join, and an operation is struck off its route
    only when its job ends, one at a time.
+8. A job that's resumed counts against its artisan's insurance throughout, and their statement is
+   as if it had never been held.
 
 ## Other rules
 - The side that gives a packet weighs first, and a weighing can't be changed. A mistyped one that's
-  too far off gets the packet held, and the owner's ruling gives the right figures.
+  too far off gets the packet held. The owner's ruling then gives the right figures, or for a
+  receipt, resumes the job.
 - The books go by the workshop's scale. A difference found at issue, within the tolerance, is the
   workshop's loss or gain. A packet's metal is its gross weight less its stones' declared weights.
 - Normal loss is a share of the metal issued, rounded down. The scales' tolerance isn't added to it.
@@ -42,12 +42,14 @@
   value declared when it was posted. Labor and alloy count for nothing.
 - A claim stands if gold rises or the insurance is cut, but the packet isn't issued while the
   artisan is above their limit. What they already have isn't recalled.
-- A packet counts against its artisan's insurance from the claim until it's checked in or ruled on.
-  A hold before it has left the workshop ends the claim. Values are rounded up to a cent.
+- A packet counts against its artisan's insurance from the claim until it's checked in, or a
+  ruling ends the job. A hold before it has left the workshop ends the claim. Values are rounded up
+  to a cent.
 - An artisan whose packet staff have held can still record its return, once, for the owner to see.
   The ruling is then the workshop's weighing, and needn't wait for the artisan's.
-- A ruling ends the job, so a packet that's to be redone goes back on the board. If it charges the
-  artisan, that's the loss above the normal one, in gold, and the missing stones, in euros.
+- Every ruling but `resume` ends the job, so a packet that's to be redone goes back on the board. If
+  it charges the artisan, that's the loss above the normal one, in gold, and the missing stones, in
+  euros.
 - A ruling is final, and can't add a stone. A replacement, or one that turns up, is posted in a
   packet with an empty route, and joined to the packet once that's finished or withdrawn.
 - A withdrawn packet can be joined, or put back on its route by a hold and a ruling.

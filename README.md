@@ -74,6 +74,12 @@ Each step is a `POST /packets/:id/STEP`, and returns the packet:
 | `check-in` | staff | `returning` | `open` for the next operation, `finished` or `held` |
 | `hold`, with a `note` | staff | any but `held` and `joined` | `held` |
 | `rule`, with a `course` of `next_operation`, `same_operation` or `withdraw` | owner | `held` | `open`, `finished` or `withdrawn` |
+| `resume`, with a `note` | owner | `held`, if it's out and its artisan hasn't recorded its return | `at_bench` after a good receipt, or else `issued` |
+
+`rule` ends the job and takes the packet off its artisan's insurance, so it's for a packet that's
+back, or lost. For one that's still with its artisan, as after a mistyped receipt, `resume` is the
+ruling that lets the job carry on. It books nothing, and works even if their cover or crafts have
+been cut. A packet that was held in the workshop gets `no_job`.
 
 Loose stones have to go out with their mount. The books can't have less than no metal, so if a packet
 is only stones, a scale that reads even 1 mg light has its issue refused, or its return held.
@@ -93,6 +99,9 @@ done once.
   its loss, gain and solder are within the limits. A held packet moves only by the owner's ruling,
   and just as that says. Until then, its hold has each side's weighing as they recorded it, and can
   gain nothing but one by its artisan.
+- A job that's resumed stays with its artisan, with the same books, stones and route, and no entry
+  in their account. It goes back to where its history says that it had got to, and never after a
+  return. Which events count as an issue, a good receipt or a return is only tested.
 - A packet's stones change only by a ruling, which can't add one. Its metal changes only at an
   issue, a check-in or a ruling. A piece starts with as much metal as its components, of their
   fineness, and with as many stones, of the same value.
@@ -104,16 +113,16 @@ done once.
 - Every job is entered in its artisan's account as it goes out and as it's settled, with the figures
   in the packet's books. They're charged only if a ruling says so, and then for exactly the loss
   above the normal one and the missing stones' value.
-- Every change to a packet adds one event to its history, which says who made it, and is never
-  edited. Nothing else adds one.
+- Every change to a packet adds one event to its history, which says who made it and the stage that
+  it left, and is never edited. Nothing else adds one.
 
 **Proved of the functions that the routes call:**
 - In each job, and in each packet's own account, metal issued and added equals metal returned, scrap
   and loss.
 - Each step is accepted if it's in turn and has a count for each lot, however far off its weights
   are. The exceptions are an issue or a ruling that would book less than no metal, and a ruling that
-  adds a stone, or counts or charges a job that never began. The check on insurance refuses nothing
-  that's covered.
+  adds a stone, or counts, charges or resumes a job that never began. The check on insurance refuses
+  nothing that's covered.
 - An issue or a receipt is held exactly when it differs from the books by a stone, or by more than
   the tolerance, and a check-in exactly when the rule above stops it or it's lighter than its
   stones. A ruling books the owner's figures even if the packet never left.
@@ -134,7 +143,7 @@ The proofs take the store's word for how its tables work, and say nothing of a c
   of another artisan's. These scenes are played twice, with the secret and without it. Nothing
   checks how long a reply takes.
 - That nobody is both staff and an artisan, which the two routes that appoint them check.
-- The reasons that a hold gives, and the stage that an event shows.
+- The reasons that a hold gives.
 - Turning a statement's days into moments, and that its lines are all those of the period.
 - Races, crashes and disk faults. test/run.stet takes the largest packet through the built server.
 

@@ -25,6 +25,7 @@ pub fn add_routes(edit router: http.Router<Text>) {
   router.write("POST /packets/:id/check-in", check_in)
   router.write("POST /packets/:id/hold", hold)
   router.write("POST /packets/:id/rule", rule)
+  router.write("POST /packets/:id/resume", resume)
 }
 
 // Claiming and releasing are all that an artisan can repeat without the workshop.
@@ -115,13 +116,11 @@ fn check_in(caller: Staff<Text>, request: Request, id: Str, sent: CheckIn) -> Re
   })
 }
 
-data Doubt is json.Json { note: Note }
-
-fn hold(caller: Staff<Text>, request: Request, id: Str, sent: Doubt) -> Response {
+fn hold(caller: Staff<Text>, request: Request, id: Str, sent: Remark) -> Response {
   database.write(request, caller, (state, tx) => {
     var packet = error.found(state.packets.get(id))
     packet.hold()
-    save(edit state, edit tx, id, packet, :hold(Remark { note: sent.note }))
+    save(edit state, edit tx, id, packet, :hold(sent))
   })
 }
 
@@ -145,6 +144,16 @@ fn rule(owner: Owner, request: Request, id: Str, sent: Decision) -> Response {
     var packet = error.found(state.packets.get(id))
     entry = packet.rule(ruling)
     save(edit state, edit tx, id, packet, :rule(ruling), entry)
+  })
+}
+
+// The artisan already has the packet, so their cover and crafts aren't checked again.
+fn resume(owner: Owner, request: Request, id: Str, sent: Remark) -> Response {
+  database.write(request, owner.caller, (state, tx) => {
+    access.check_owner(tx)
+    var packet = error.found(state.packets.get(id))
+    packet.resume(state.progress(id))
+    save(edit state, edit tx, id, packet, :resume(sent))
   })
 }
 

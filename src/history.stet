@@ -1,7 +1,7 @@
 // The record of who did what to each packet. An artisan's account is the entries in it.
 import json { Json }
 import ./ledger { Entry }
-import ./packet { Note, Ruling, StageName }
+import ./packet { Note, Progress, Ruling, StageName }
 import ./weighing { Concern, Weighing }
 
 pub data Remark is Json { note: Note }
@@ -17,6 +17,7 @@ pub type Action =
   | hold(Remark)
   | rule(Ruling)
   | join
+  | resume(Remark)
 
 pub Action is Json {
   tag = :member("type")
@@ -33,6 +34,16 @@ pub data Event is Json {
   stage: StageName,  // where it left the packet
   concerns: List<Concern>,
   entry: Entry?,  // what it added to the artisan's account
+}
+
+// How far this event took its job, or none if it was no step of a handover.
+pub fn Event.progress(self) -> Progress? {
+  match @action {
+    :issue(_) => :issued
+    :receive(_) => if @stage is :at_bench { :received } else { :issued }
+    :hand_back(_) | :check_in(_) => :returned
+    :post | :claim_packet | :release | :hold(_) | :rule(_) | :join | :resume(_) => none
+  }
 }
 
 // How much this adds to the pure gold that this artisan has yet to account for.

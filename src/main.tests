@@ -691,6 +691,23 @@ test "a hold that races a check-in leaves the job either booked or open, and nev
   })
 }
 
+test "a job that's resumed as its artisan returns it never loses that return" with scenarios {
+  with_server(() => {
+    (shop, ada) = open_for_bands()
+    packet = shop.post(band)
+    shop.send_out(packet, ada)
+    _ = shop.clerk.post("{packet}/hold", `{"note":"It's late."}`)
+    statuses = simulate(only: [], () => tasks.map_index(2, i => {
+      if i == 0 { return shop.resumes(packet).status() }
+      ada.returns(packet, weighed(9_950, [])).status()
+    }))
+
+    stage = shop.clerk.get(packet).text_at("stage")
+    expect (statuses[0], statuses[1], stage) is (200, 200, "returning") | (409, 200, "held")
+    expect ada.held_cents() == 75_000
+  })
+}
+
 // Nothing but the routes' own checks keeps one person from recording both sides.
 test "someone who's made a clerk and an artisan at once becomes only one" with scenarios {
   with_server(() => {
@@ -728,6 +745,12 @@ fn set_up_artisan(name: Str) -> Customer {
   _ = shop.rules(packets[0], ruling(weighed(10_000, [9, 1]), "withdraw", charge: true))
   _ = shop.joins([packets[0], shop.post(shank.replace(`"casting"`, ""))], ["setting", "polishing"])
 
+  late = shop.post(ring.replace("Ring", "Ring for {name}"))
+  shop.send_out(late, artisan)
+  _ = shop.clerk.post("{late}/hold", `{"note":"It's late."}`)
+  _ = shop.resumes(late)
+  _ = shop.clerk.post("{late}/hold", `{"note":"It's later still."}`)
+
   shop.send_out(packets[1], artisan)
   _ = artisan.claims(packets[3])
   _ = artisan.client.post("{packets[3]}/release", "")
@@ -749,6 +772,7 @@ fn set_up_artisan(name: Str) -> Customer {
       "/packets/:id/check-in",
       "/packets/:id/hold",
       "/packets/:id/rule",
+      "/packets/:id/resume",
     ],
   }
 }

@@ -326,6 +326,29 @@ pub fn Packet.hold(edit self) {
   @stage = :held(Hold { concerns: [:held_by_staff], artisan: @stage.out_with(), by_artisan })
 }
 
+// How far a job has got. A receipt that held the packet doesn't count.
+pub type Progress = issued | received | returned
+
+// Lifts a hold, and lets the job carry on from where it had got to.
+pub fn Packet.resume(edit self, progress: Progress?) {
+  claim succeeds
+    == (old @stage is :held(hold)
+      and hold.artisan is not none
+      and progress is some(:issued | :received))
+
+  // The packet stays with its artisan, and nothing is booked or struck off.
+  claim @stage.out_with() == (old @stage).out_with()
+  claim self == Packet { ..old self, stage: @stage }
+
+  :held(hold) = @stage else fail refuse(:wrong_stage)
+  artisan = hold.artisan else fail refuse(:no_job)
+  @stage = match progress else panic("a packet that's out has been issued") {
+    :issued => :issued(artisan)
+    :received => :at_bench(artisan)
+    :returned => fail refuse(:wrong_stage)
+  }
+}
+
 // Where a packet goes once the owner has ruled.
 pub type Course = next_operation | same_operation | withdraw
 pub Course is json.Json

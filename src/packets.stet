@@ -116,6 +116,7 @@ spec fn only_records_joins(before: State, after: State, user_id: Str, now: Momen
       before.history.row(key) is none
         and after.history.row(key) is some(event)
         and event.action is :join
+        and event.stage is :joined
         and event.by == user_id
         and event.at == now
         and event.artisan is none

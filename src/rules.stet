@@ -1,6 +1,7 @@
 // The tests that `State.rules` makes of every change. They work from the stored fields, and not by
 // the functions that the routes decide with, so that one slip can't change both a route and its
-// rule. They do ask a stage for its artisan, so those two methods have claims of their own.
+// rule. They do ask a stage for its artisan, and the state how far a job has got, so those methods
+// have claims of their own.
 import server/saved_state { Tx }
 import ./access
 import ./history { Action, Event }
@@ -25,6 +26,7 @@ pub fn is_in_turn(state: State, tx: Tx, was: Stage?, packet: Packet) -> Bool {
   by_staff = tx.role >= access.clerk_role
   match packet.stage {
     :claimed(id) => id == tx.user_id and was is some(:open) and has_its_craft(state, id, packet)
+    :issued(id) | :at_bench(id) if was is some(:held(hold)) => by_staff and hold.artisan == id
     :issued(id) => by_staff and was == some(:claimed(id)) and has_its_craft(state, id, packet)
     :at_bench(id) => id == tx.user_id and was == some(:issued(id))
     :returning(id, _) => id == tx.user_id and was == some(:at_bench(id))
@@ -51,6 +53,16 @@ fn has_its_craft(state: State, id: Str, packet: Packet) -> Bool {
   state.artisans.get(id) is some(artisan)
     and packet.to_do.first() is some(operation)
     and artisan.crafts.has(operation.craft)
+}
+
+// Whether a job that carries on after a hold has skipped no weighing and undone no return, and its
+// packet is otherwise as it was.
+pub fn resumes_in_place(before: State, id: Str, was: Packet, now: Packet) -> Bool {
+  if was.stage is not :held(_) or now.stage is not :issued(_) | :at_bench(_) { return true }
+
+  (before.progress(id), now.stage) is (some(:issued), :issued(_)) | (some(:received), :at_bench(_))
+    and now.stones == was.stones
+    and now.account == was.account
 }
 
 // Whether a packet that was coming back is now held, or else has all its stones, is booked much as
@@ -145,9 +157,11 @@ pub fn is_signed(event: Event, tx: Tx, was: Packet?, now: Packet) -> Bool {
     and event.artisan == (was?.stage.artisan() else now.stage.artisan())
 }
 
-// Whether the packet has moved as this action says. Every change to a packet has an event, so
-// there's no way on but by one of these.
-pub fn is_as_recorded(action: Action, was: Packet?, now: Packet, rates: Rates?) -> Bool {
+// Whether the packet has moved as this event says. Every change to a packet has an event, so
+// there's no way on but by one of these actions.
+pub fn is_as_recorded(event: Event, was: Packet?, now: Packet, rates: Rates?) -> Bool {
+  Event { action, stage, .. } = event
+  if stage != now.stage.label() { return false }
   before = was else return action is :post | :join
   if now.stage is :held(hold) { return is_held_as_recorded(action, before.stage, hold) }
 
@@ -162,11 +176,13 @@ pub fn is_as_recorded(action: Action, was: Packet?, now: Packet, rates: Rates?) 
     :hand_back(found) => now.stage is :returning(_, declared) and declared == found
     :check_in(found) => before.stage is :returning(_, _) and is_booked(found, before, now)
     :rule(ruling) => before.stage is :held(_)
+      and now.stage.out_with() is none
       and is_booked(ruling.found, before, now)
       and now.account.added_mg == before.account.added_mg + ruling.found.solder_mg
       and (now.stage is :withdrawn) == (ruling.course is :withdraw)
       and (now.to_do.size < before.to_do.size) == (ruling.course is :next_operation)
     :join => now.stage is :joined(_)
+    :resume(_) => before.stage is :held(_) and now.stage is :issued(_) | :at_bench(_)
   }
 }
 
@@ -181,7 +197,7 @@ fn is_held_as_recorded(action: Action, was: Stage, hold: Hold) -> Bool {
     :check_in(found) => by_artisan == declared
       and by_workshop == Weighing { ..found, solder_mg: declared?.solder_mg else return false }
     :hold(_) => was is not :held(_) and by_artisan == declared and by_workshop is none
-    :post | :claim_packet | :release | :rule(_) | :join => false
+    :post | :claim_packet | :release | :rule(_) | :join | :resume(_) => false
   }
 }
 

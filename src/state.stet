@@ -6,7 +6,7 @@ import ./access
 import ./history { Action, Event }
 import ./insurance { Holding }
 import ./ledger { Entry }
-import ./packet { Packet }
+import ./packet { Packet, Progress }
 import ./rules
 import ./terms { Artisan, Operation, Rates }
 
@@ -99,6 +99,29 @@ pub fn State.record_new(edit self, edit tx: Tx, id: Str, packet: Packet, action:
   @record(edit tx, id, packet, action)
 }
 
+// How far the packet's latest job has got. A hold doesn't say, so this reads the history.
+pub fn State.progress(self, id: Str) -> Progress? {
+  claim if result is some(progress) {
+    any key: (Text, Text) {
+      key.0 == id and is_last_handover(@history, key) and @history.row(key)?.progress() == progress
+    }
+  } else {
+    every key: (Text, Text) { key.0 != id or @history.row(key)?.progress() is none }
+  }
+
+  for row in @history.all().under(id).reversed() {
+    if row.value().progress() is some(progress) { return progress }
+  }
+
+  none
+}
+
+spec fn is_last_handover(history: History, key: (Text, Text)) -> Bool {
+  every later: (Text, Text) {
+    if later.0 == key.0 and later.1 > key.1 { history.row(later)?.progress() is none }
+  }
+}
+
 pub fn State.holding(self, artisan: Str) -> Holding {
   Holding {
     pure_gold_ug: @packets.sum_by(it => it.artisan_gold, artisan),
@@ -131,8 +154,10 @@ pub State is saved_state.Stored {
     kept = tx.keeps_rule("only the owner sets the terms", by_owner or same_terms)
     proved require kept
 
-    insured = packets.all_changes(before.packets, (_, _, now) => match now?.stage {
-      some(:claimed(artisan)) | some(:issued(artisan)) => rules.is_within_cover(after, artisan)
+    insured = packets.all_changes(before.packets, (_, was, now) => match now?.stage {
+      // A job that's resumed gives its artisan nothing that they didn't have.
+      some(:claimed(artisan)) | some(:issued(artisan)) =>
+        was?.stage.out_with() == artisan or rules.is_within_cover(after, artisan)
       else => true
     })
 
@@ -153,6 +178,13 @@ pub State is saved_state.Stored {
 
     kept_in_turn = tx.keeps_rule("each side takes its own steps of a handover, in turn", in_turn)
     proved require kept_in_turn
+
+    resumed = packets.all_changes(before.packets, (id, was, now) => {
+      rules.resumes_in_place(before, id, was else return true, now else return true)
+    })
+
+    kept_resumed = tx.keeps_rule("a job is resumed just where it had got to", resumed)
+    proved require kept_resumed
 
     sound = packets.all_changes(before.packets, (_, was, now) => {
       rules.is_sound_or_held(was else return true, now else return true, before.rates)
@@ -233,7 +265,7 @@ pub State is saved_state.Stored {
 
     as_recorded = history.all_changes(before.history, ((id, _), _, event) => {
       rules.is_as_recorded(
-        event?.action else return true,
+        event else return true,
         before.packets.get(id),
         packets.get(id) else return false,
         before.rates,

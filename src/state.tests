@@ -82,6 +82,7 @@ fn action_for(was: Packet, now: Packet, entry: Entry?) -> Action {
 
   match (was.stage, now.stage) {
     (_, :held(_)) => :hold(Remark { note: "Seen." })
+    (:held(_), :issued(_) | :at_bench(_)) => :resume(Remark { note: "Seen." })
     (:held(_), _) => :rule(Ruling {
       found: weighed,
       course: if now.to_do == was.to_do { :same_operation } else { :next_operation },
@@ -531,6 +532,47 @@ test "a held packet goes on only by a ruling, and just as that says" {
   for action in wrong {
     expect broken_by_recording(held, it => it.rule(ruling), action) == not_as_recorded
   }
+}
+
+const out_of_place = "a job is resumed just where it had got to"
+
+// Returns the rule that's broken if Ada's ring goes through these stages, is held, and then becomes
+// `now`. By then she has lost her cover and her craft.
+fn broken_by_resuming(stages: List<Stage>, now: Packet, role: Int = access.owner_role) -> Text {
+  var state = workshop_with(ring(:claimed("ada")))
+  for stage in stages { save(edit state, "ring", ring(stage)) }
+  save(edit state, "ring", ring(:held(Hold { ..in_doubt, artisan: "ada" })))
+  state.artisans.put("ada", Artisan { name: "Ada", crafts: [], insured_cents: 0 })
+  broken_rule(state, role, after => save(edit after, "ring", now))
+}
+
+test "a job is resumed just where it had got to" {
+  (issued, at_bench): (Stage, Stage) = (:issued("ada"), :at_bench("ada"))
+  (stages, right): (List<Stage>, Stage?) = each(
+    ([issued], issued),
+    ([issued, at_bench], at_bench),
+    ([issued, at_bench, :returning("ada", found(10_100))], none),
+  )
+  for stage in [issued, at_bench] {
+    expect broken_by_resuming(stages, ring(stage)) == if stage == right { "" } else { out_of_place }
+  }
+}
+
+test "only the owner resumes a job, for the same artisan and with nothing booked" {
+  (stages, issued): (List<Stage>, Packet) = ([:issued("ada")], ring(:issued("ada")))
+  expect broken_by_resuming(stages, issued, access.clerk_role)
+    == "only the owner moves a packet that's held"
+  expect broken_by_resuming(stages, ring(:at_bench("bea"))) == out_of_turn
+  expect broken_by_resuming(stages, forged(issued, account: metal.Balance(10_000, 9_999)))
+    == out_of_place
+  expect broken_by_resuming(stages, forged(issued, lots: [stones.Lot { ..diamonds, count: 9 }]))
+    == out_of_place
+}
+
+test "an event shows the stage that it left its packet at" {
+  (was, now) = (ring(:issued("ada")), ring(:held(Hold { ..in_doubt, artisan: "ada" })))
+  expect broken_by_event(was, now, Event { ..event_for(was, now), stage: :at_bench })
+    == not_as_recorded
 }
 
 test "a hold gains nothing but one weighing, which its own artisan records" {
