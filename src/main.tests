@@ -496,6 +496,42 @@ test "a packet that never left the workshop has no job to resume" with scenarios
   })
 }
 
+test "a return that's more than half scrap is held, and a ruling may book it" with scenarios {
+  (gross_mg, scrap_mg, is_held) =
+    each((4_900, 5_000, false), (4_900, 5_001, true), (0, 9_900, true))
+  with_server(() => {
+    (shop, ada) = open_for_bands()
+    packet = shop.post(band)
+    shop.send_out(packet, ada)
+    back = shop.take_back(packet, ada, weighed(gross_mg, []).put("scrap_mg", scrap_mg))
+    expect outcome(back) == if is_held { `held ["excessive_scrap"]` } else { "finished" }
+    if not is_held { return }
+
+    expect refusal(shop.resumes(packet)) == "409 wrong_stage"
+    ruled = shop.rules(packet, ruling(weighed(gross_mg, []), "withdraw", scrap_mg))
+    expect ruled.int_at("account.scrap_mg") == scrap_mg
+  })
+}
+
+test "an operation's limit on scrap is fixed for a packet when it's posted" with scenarios {
+  with_server(() => {
+    (shop, ada) = open_for_bands()
+    first = shop.post(band)
+    terms = `{"craft":"polisher","normal_loss_bp":100,"max_scrap_bp":200}`
+    expect shop.owner.put("/operations/polish", terms.replace("200", "10001")).status() == 400
+    expect shop.owner.put("/operations/polish", terms).int_at("max_scrap_bp") == 200
+    for (packet, max_scrap_bp, expected) in [
+      (first, 5_000, "finished"),
+      (shop.post(band), 200, `held ["excessive_scrap"]`),
+    ] {
+      expect shop.clerk.get(packet).int_at("to_do.0.max_scrap_bp") == max_scrap_bp
+      shop.send_out(packet, ada)
+      expect outcome(shop.take_back(packet, ada, weighed(9_750, []).put("scrap_mg", 201)))
+        == expected
+    }
+  })
+}
+
 test "a withdrawn packet can be put back on its route, or joined to a new stone" with scenarios {
   with_server(() => {
     shop = open_workshop()
