@@ -40,7 +40,8 @@ test "the owner sets the rates and the operations, and a stranger can't read the
     expect owner.put("/operations/casting", casting.replace("200", "10001")).status() == 400
     expect owner.put("/operations/casting", casting).status() == 200
     expect owner.get("/operations").json_at("items")
-      == `[{"name":"casting","craft":"caster","normal_loss_bp":200,"max_solder_mg":0}]`
+      == `[{"name":"casting","craft":"caster","normal_loss_bp":200,"max_solder_mg":0,`
+        + `"max_scrap_bp":5000}]`
 
     expect stranger.put("/rates", rates_json(1)).status() == 403
     expect stranger.put("/operations/casting", casting).status() == 403

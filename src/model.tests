@@ -15,6 +15,8 @@ pub table Work | solder_mg: Int | scrap_mg: Int | over_normal_mg: Int | lost_sto
   loses_stone  | 0              | 0             | -10                 | 1
   pads         | 0              | 40            | -300                | 0
   oversolders  | 201            | 0             | -1                  | 0
+  files_deep   | 0              | 1_350         | -30                 | 0
+  melts        | 0              | 1_501         | -30                 | 0
 }
 
 // How the workshop's scale reads, beside the books or the artisan's scale.
@@ -57,6 +59,7 @@ pub type Step =
   | crash
 
 const insured_cents = 190_000
+const max_scrap_percent = 15
 const stone_mg = 50
 const stone_cents = 2_000
 
@@ -239,7 +242,10 @@ fn Model.bring_back(edit self, edit piece: Piece, turn: Turn) {
   _ = @shop.checks_in(piece.path, weighed(gross_mg, [stones]).put("scrap_mg", work.scrap_mg))
 
   found = Found { gross_mg, stones, scrap_mg: work.scrap_mg, solder_mg: work.solder_mg }
-  if work is :careful | :at_the_limit and turn.scale is not :too_light {
+  is_within_terms = work is :careful | :at_the_limit | :files_deep | :melts
+    and work.scrap_mg <= piece.metal_mg() * max_scrap_percent / 100
+    and loss_mg >= -5
+  if is_within_terms and turn.scale is not :too_light {
     @book(edit piece, found, false)
   } else {
     piece = Piece { ..piece, stage: "held", disputed: found }

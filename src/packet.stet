@@ -259,6 +259,12 @@ pub fn Packet.check_in(edit self, found: Weighing, tolerance_mg: Milligrams) -> 
         >= (old self).metal_mg() * (10_000 - (old @to_do)[0].normal_loss_bp)
   }
 
+  // Nor has it been melted or filed away: the piece itself keeps all but the operation's shares.
+  claim if succeeds and @stage is not :held(_) {
+    Operation { normal_loss_bp, max_scrap_bp, .. } = (old @to_do)[0]
+    @metal_mg() * 10_000 >= (old self).metal_mg() * (10_000 - normal_loss_bp - max_scrap_bp)
+  }
+
   claim if succeeds and old @stage is :returning(_, declared) {
     if @stage is :held(_) {
       result is none and self == Packet { ..old self, stage: @stage }
@@ -536,6 +542,7 @@ spec fn is_sound_return(
     and loss_mg * 10_000 <= packet.account.returned_mg * operation.normal_loss_bp
     and loss_mg >= -tolerance_mg
     and by_artisan.solder_mg <= operation.max_solder_mg
+    and by_workshop.scrap_mg * 10_000 <= packet.account.returned_mg * operation.max_scrap_bp
 }
 
 // The job starts from the metal that went out and ends with these figures, and the packet's own

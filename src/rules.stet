@@ -83,6 +83,7 @@ pub fn is_sound_or_held(was: Packet, now: Packet, rates: Rates?) -> Bool {
     and declared.solder_mg <= operation.max_solder_mg
     and loss_mg >= -tolerance_mg
     and loss_mg * 10_000 <= was.account.returned_mg * operation.normal_loss_bp
+    and scrap_mg * 10_000 <= was.account.returned_mg * operation.max_scrap_bp
 }
 
 // Whether the packet still has the same stones and the same metal, but for what this step may

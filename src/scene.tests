@@ -43,8 +43,8 @@ pub fn open_workshop() -> Workshop {
   expect owner.put("/clerks/{clerk.id}", "").status() == 204
   expect owner.put("/rates", rates_json(10_000)).status() == 200
   for (name, terms) in [
-    ("casting", `{"craft":"caster","normal_loss_bp":200}`),
-    ("setting", `{"craft":"setter","normal_loss_bp":100,"max_solder_mg":200}`),
+    ("casting", `{"craft":"caster","normal_loss_bp":200,"max_scrap_bp":7000}`),
+    ("setting", `{"craft":"setter","normal_loss_bp":100,"max_solder_mg":200,"max_scrap_bp":1500}`),
     ("polishing", `{"craft":"polisher","normal_loss_bp":300}`),
   ] {
     expect owner.put("/operations/{name}", terms).status() == 200

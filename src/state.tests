@@ -315,6 +315,7 @@ test "a suspicious return goes nowhere but to the owner" {
     (found(10_090), found(10_090, count: 9)),
     (found(10_105), found(10_106)),
     (found(9_000, scrap_mg: 1_000), found(9_000, scrap_mg: 999)),
+    (found(5_100, scrap_mg: 5_000), found(5_099, scrap_mg: 5_001)),
     (found(10_300, solder_mg: 200), found(10_300, solder_mg: 201)),
   ] {
     expect broken_by_passing(sound) == "" and broken_by_passing(suspicious) == rule

@@ -43,11 +43,12 @@ data OperationTerms is json.Json {
   craft: Craft,
   normal_loss_bp: BasisPoints,
   max_solder_mg: Milligrams = 0,
+  max_scrap_bp: BasisPoints = terms.default_max_scrap_bp,
 }
 
 fn set_operation(owner: Owner, request: Request, name: Name, sent: OperationTerms) -> Response {
-  OperationTerms { craft, normal_loss_bp, max_solder_mg } = sent
-  operation = Operation { name, craft, normal_loss_bp, max_solder_mg }
+  OperationTerms { craft, normal_loss_bp, max_solder_mg, max_scrap_bp } = sent
+  operation = Operation { name, craft, normal_loss_bp, max_solder_mg, max_scrap_bp }
   database.write(request, owner.caller, (state, tx) => {
     access.check_owner(tx)
     state.operations.put(name, operation)

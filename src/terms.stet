@@ -23,11 +23,14 @@ pub type Crafts = List<Craft> where it.size <= 3
 
 pub data Artisan is Json { name: Name, crafts: Crafts, insured_cents: Cents }
 
+pub const default_max_scrap_bp = 5_000
+
 pub data Operation is Json {
   name: Name,
   craft: Craft,
   normal_loss_bp: BasisPoints,  // of the metal that's issued
   max_solder_mg: Milligrams,
+  max_scrap_bp: BasisPoints = default_max_scrap_bp,  // also of the metal that's issued
 }
 
 // Rounds down, so any loss above this is above the exact rate.
