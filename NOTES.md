@@ -5,15 +5,14 @@
   address can open 600 an hour, so in a week a stranger could use up all 100,000, and no new artisan
   or clerk could ever join. Nor can an account with a stolen password be shut. The alternative is
   joining by the owner's invitation, with a way to shut an account.
-- **Should scrap have a limit?** It has none, so a ring that comes back wholly as scrap isn't held,
-  and goes on to its next operation with no metal. Each operation could have a largest share.
 - **May a clerk use a packet that the owner has withdrawn?** They may join it into a piece, even a
   finished one, with its own operations undone. That could be kept for the owner.
 
 ## What must always hold
 1. No claim takes an artisan above the value they are insured to hold.
 2. Metal issued and added equals metal returned, scrap and recorded loss, to the milligram.
-3. A packet with a missing stone or excessive loss goes no further until the owner rules.
+3. A packet with a missing stone, excessive loss or too much scrap goes no further until the owner
+   rules.
 4. A packet is with one artisan at a time, whose craft suited it when it was issued, and both sides
    weigh it at every handover. Nobody records for the other side.
 5. A statement accounts for all the gold that its artisan was given, and nobody is charged for a

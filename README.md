@@ -42,9 +42,9 @@ call $ada GET /artisans/$ada_id/statement
 ## Routes
 
 Weights are in milligrams (`_mg`), pure gold in micrograms (`_ug`), money in euro cents, fineness in
-thousandths, and normal loss in hundredths of a percent (`_bp`). `gross_mg` is metal and stones
-together, without scrap, and a weighing's `stones` has one count for each of the packet's lots.
-Staff are the owner and the clerks.
+thousandths, and shares of the metal issued in hundredths of a percent (`_bp`). `gross_mg` is metal
+and stones together, without scrap, and a weighing's `stones` has one count for each of the packet's
+lots. Staff are the owner and the clerks.
 
 | Route | Who | What it does |
 |-|-|-|
@@ -81,6 +81,9 @@ back, or lost. For one that's still with its artisan, as after a mistyped receip
 ruling that lets the job carry on. It books nothing, and works even if their cover or crafts have
 been cut. A packet that was held in the workshop gets `no_job`.
 
+An operation's `max_scrap_bp` is 5,000 unless it's given. A check-in is held for `excessive_scrap` if
+the workshop's scrap is above that share of the metal issued, rounded down. A ruling may book any.
+
 Loose stones have to go out with their mount. The books can't have less than no metal, so if a packet
 is only stones, a scale that reads even 1 mg light has its issue refused, or its return held.
 
@@ -96,9 +99,9 @@ done once.
   tested.
 - A packet is issued or received only if the weighing in its history has all its stones and agrees
   with the books. A return goes on only if both sides find every stone and agree on the weights, and
-  its loss, gain and solder are within the limits. A held packet moves only by the owner's ruling,
-  and just as that says. Until then, its hold has each side's weighing as they recorded it, and can
-  gain nothing but one by its artisan.
+  its loss, gain, solder and scrap are within the limits. A held packet moves only by the owner's
+  ruling, and just as that says. Until then, its hold has each side's weighing as they recorded it,
+  and can gain nothing but one by its artisan.
 - A job that's resumed stays with its artisan, with the same books, stones and route, and no entry
   in their account. It goes back to where its history says that it had got to, and never after a
   return. Which events count as an issue, a good receipt or a return is only tested.

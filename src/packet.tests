@@ -47,8 +47,15 @@ test "one milligram over the normal loss is excessive, after scrap and solder" {
 }
 
 test "scrap can't make up for stones that have lost weight" {
-  expect concerns(found(300, scrap_mg: 10_099)) == []
-  expect concerns(found(299, scrap_mg: 10_100)) == [:excessive_loss]
+  expect concerns(found(300, scrap_mg: 10_099)) == [:excessive_scrap]
+  expect concerns(found(299, scrap_mg: 10_100)) == [:excessive_loss, :excessive_scrap]
+}
+
+test "the limit on scrap is a share of just the metal, rounded down, on the workshop's scale" {
+  (most, too_much) = (found(5_350, scrap_mg: 5_049), found(5_349, scrap_mg: 5_050))
+  expect concerns(most) == [] and concerns(too_much) == [:excessive_scrap]
+  expect concerns(too_much, most) == [] and concerns(most, too_much) == [:excessive_scrap]
+  expect concerns(found(5_549, scrap_mg: 5_050, solder_mg: 200)) == [:excessive_scrap]
 }
 
 test "a gain, or more solder than the operation takes, is suspicious" {

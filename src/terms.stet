@@ -38,6 +38,11 @@ pub fn Operation.normal_loss_mg(self, issued_mg: Milligrams) -> Milligrams {
   issued_mg * @normal_loss_bp / 10_000
 }
 
+// This rounds down too.
+pub fn Operation.max_scrap_mg(self, issued_mg: Milligrams) -> Milligrams {
+  issued_mg * @max_scrap_bp / 10_000
+}
+
 pub data Rates is Json {
   gold_cents_per_gram: GoldPrice,
   scale_tolerance_mg: Milligrams,  // how far two weighings of the same thing may differ

@@ -18,6 +18,7 @@ pub type Concern =
   | excessive_loss
   | weight_gain
   | excessive_solder
+  | excessive_scrap
   | held_by_staff
 
 pub Concern is Json
@@ -92,5 +93,6 @@ pub fn concerns_coming_back(
 
   if loss_mg < -tolerance_mg { concerns.push(:weight_gain) }
   if by_artisan.solder_mg > operation.max_solder_mg { concerns.push(:excessive_solder) }
+  if by_workshop.scrap_mg > operation.max_scrap_mg(issued_mg) { concerns.push(:excessive_scrap) }
   concerns
 }
