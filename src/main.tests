@@ -3,11 +3,12 @@ import json
 import tasks
 import server/access_test { Customer }
 import server/request_search
-import server/scenarios { anonymous, as_user, wait }
+import server/scenarios { anonymous, as_user, kill, start, wait }
 import server/two_worlds
 import ./model { Model, Step }
 import ./scene {
-  artisan_json, join, log_in, open_workshop, rates_json, outcome, refusal, ring, ruling, weighed,
+  artisan_json, invite, join, log_in, open_workshop, rates_json, outcome, refusal, ring, ruling,
+  try_join, weighed,
 }
 
 fn with_server(scenario: fn()) {
@@ -66,6 +67,49 @@ test "the owner appoints and dismisses clerks, who can't be artisans too" with s
     expect owner.client.delete("/clerks/{owner.id}").status() == 403
     expect owner.client.delete("/clerks/{clerk.id}").status() == 204
     expect clerk.client.get("/operations").status() == 403
+  })
+}
+
+test "a code from the owner makes one account, and nothing else makes any" with scenarios {
+  with_server(() => {
+    for uninvited in ["", `,"invitation":null`, `,"invitation":""`, `,"invitation":"a guess"`] {
+      for name in ["ada", "owner"] {
+        body = `{"name":"` + name + `","password":"a long password"` + uninvited + "}"
+        reply = anonymous().post("/join", body)
+        expect reply.status() == 403 and reply.text_at("error") == "not_invited"
+      }
+    }
+
+    invited = log_in("owner").client.post("/invitations", "")
+    expect invited.status() == 201
+    code = invited.text_at("code")
+    kill()
+    start([])
+    expect refusal(try_join("owner", code)) == "409 taken"
+    expect try_join("ada", code).status() == 200
+    expect refusal(try_join("bruno", code)) == "403 not_invited"
+    expect log_in("owner").client.get("/members").int_at("items.size") == 2
+  })
+}
+
+test "only the owner invites" with scenarios {
+  with_server(() => {
+    shop = open_workshop()
+    expect anonymous().post("/invitations", "").status() == 401
+    for other in [shop.clerk, shop.enroll("ada", "setter").client] {
+      expect other.post("/invitations", "").status() == 403
+    }
+  })
+}
+
+test "an invitation lasts seven days" with scenarios {
+  with_server(() => {
+    owner = log_in("owner").client
+    (first, second) = (invite(owner), invite(owner))
+    wait(168h - 5s)
+    expect try_join("ada", first).status() == 200
+    wait(5s)
+    expect refusal(try_join("bruno", second)) == "403 not_invited"
   })
 }
 

@@ -11,6 +11,13 @@ fn enter(path: Str, name: Str) -> Person {
   Person { id: reply.text_at("id"), client: as_user(name).with_login(reply) }
 }
 
+pub fn invite(owner: TestClient) -> Text { owner.post("/invitations", "").text_at("code") }
+
+pub fn try_join(name: Str, code: Str) -> Reply {
+  form = json.object().put("name", name).put("password", "{name} password").put("invitation", code)
+  anonymous().post("/join", form.finish())
+}
+
 pub fn join(name: Str) -> Person { enter("/join", name) }
 
 pub fn log_in(name: Str) -> Person { enter("/login", name) }
