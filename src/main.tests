@@ -3,7 +3,7 @@ import json
 import tasks
 import server/access_test { Customer }
 import server/request_search
-import server/scenarios { anonymous, as_user, kill, start, wait }
+import server/scenarios { anonymous, as_user, kill, power_loss, start, wait }
 import server/two_worlds
 import ./model { Model, Step }
 import ./scene {
@@ -110,6 +110,55 @@ test "an invitation lasts seven days" with scenarios {
     expect try_join("ada", first).status() == 200
     wait(5s)
     expect refusal(try_join("bruno", second)) == "403 not_invited"
+  })
+}
+
+type CodeNumber = Int where 0 <= it <= 2
+
+type Arrival =
+  | invite(CodeNumber)
+  | join(CodeNumber)
+  | join_by_taken_name(CodeNumber)
+  | join_by_short_password(CodeNumber)
+  | four_days
+  | power_loss
+
+type Arrivals = List<Arrival> where it.size <= 20
+
+test "there's an account for each invitation that's used in time, and no other" (steps: Arrivals)
+    with scenarios {
+  with_server(() => {
+    var codes: List<Text> = List.filled(3, "a guess"), days_left = [0; 3], accounts = 1
+    for number, step in steps {
+      match step {
+        :invite(at) => {
+          codes[at] = invite(log_in("owner").client)
+          days_left[at] = 7
+        }
+        :join(at) if days_left[at] > 0 => {
+          expect try_join("member{number}", codes[at]).status() == 200
+          days_left[at] = 0
+          accounts += 1
+        }
+        :join(at) => expect try_join("member{number}", codes[at]).status() == 403
+        :join_by_taken_name(at) => expect try_join("owner", codes[at]).status()
+          == if days_left[at] > 0 { 409 } else { 403 }
+        :join_by_short_password(at) => {
+          reply = anonymous().post("/join", "name=bob&password=x&invitation={codes[at]}", :form)
+          expect reply.status() == if days_left[at] > 0 { 400 } else { 403 }
+        }
+        :four_days => {
+          wait(96h)
+          for edit left in days_left { left -= 4 }
+        }
+        :power_loss => {
+          power_loss()
+          start([])
+        }
+      }
+    }
+
+    expect log_in("owner").client.get("/members").int_at("items.size") == accounts
   })
 }
 
