@@ -1,10 +1,7 @@
 # Notes
 
 ## Open questions for the owner
-- **Who may open an account, and how is one closed?** Anyone may, and none can be closed. One
-  address can open 600 an hour, so in a week a stranger could use up all 100,000, and no new artisan
-  or clerk could ever join. Nor can an account with a stolen password be shut. The alternative is
-  joining by the owner's invitation, with a way to shut an account.
+- **How is an account closed?** None can be, even if its password is stolen.
 - **May a clerk use a packet that the owner has withdrawn?** They may join it into a piece, even a
   finished one, with its own operations undone. That could be kept for the owner.
 
@@ -22,6 +19,7 @@
    only when its job ends, one at a time.
 8. A job that's resumed counts against its artisan's insurance throughout, and their statement is
    as if it had never been held.
+9. Nobody joins without an unused invitation.
 
 ## Other rules
 - The side that gives a packet weighs first, and a weighing can't be changed. A mistyped one that's
@@ -62,6 +60,8 @@
 - An artisan can read the history of their own jobs, including the notes on holds and rulings.
 - Nobody is both staff and an artisan. An artisan is never removed: giving them no crafts stops new
   claims, and the issue of what they've claimed. They can still return what they have.
+- An invitation works for whoever has its code, and can't be revoked. It's checked before the name
+  and the password, so a stranger can't learn from a join which names are taken.
 - Accounts can't be deleted, and a forgotten password can't be reset.
 - A packet or a piece has at most 100 kg, 100 lots of stones and 50 operations, and a piece has 2 to
   100 components. An artisan may try 2,000 claims an hour, and there may be 100,000 accounts.

@@ -18,7 +18,8 @@ call() { curl -s -X "$2" "127.0.0.1:8080$3" ${1:+-H "Authorization: Bearer $1"} 
 field() { python3 -c "import json, sys; print(json.load(sys.stdin)['$1'])"; }
 
 owner=$(call '' POST /login '{"name": "owner", "password": "a long password"}' | field token)
-joined=$(call '' POST /join '{"name": "ada", "password": "another long one"}')
+code=$(call $owner POST /invitations | field code)
+joined=$(call '' POST /join '{"name": "ada", "password": "another long one", "invitation": "'$code'"}')
 ada=$(echo "$joined" | field token) ada_id=$(echo "$joined" | field id)
 
 call $owner PUT /rates '{"gold_cents_per_gram": 10000, "scale_tolerance_mg": 5}'
@@ -48,7 +49,8 @@ lots. Staff are the owner and the clerks.
 
 | Route | Who | What it does |
 |-|-|-|
-| `POST /join`, `/login` | anyone | Takes `name` and `password`, and returns an `id` and a bearer `token` |
+| `POST /invitations` | owner | Returns a `code`, which is shown just once, and makes one account within seven days |
+| `POST /join`, `/login` | anyone | Takes `name` and `password`, and returns an `id` and a bearer `token`. To join, send a code as `invitation` too |
 | `POST /logout`, `/password` | a member | Ends the session, or replaces `old_password` with `password` |
 | `GET /members` | owner | Lists the accounts |
 | `PUT`, `DELETE /clerks/:id` | owner | Appoints or dismisses a clerk |
@@ -113,6 +115,7 @@ done once.
 - A packet is claimed by, and issued to, only an artisan who has its craft at that moment. They
   change only their own packets. Only they record their side of a handover, and only staff record
   the workshop's. Only the owner sets the terms.
+- Only the owner makes an invitation. It lasts seven days at most, and is never extended.
 - Every job is entered in its artisan's account as it goes out and as it's settled, with the figures
   in the packet's books. They're charged only if a ruling says so, and then for exactly the loss
   above the normal one and the missing stones' value.
@@ -131,6 +134,7 @@ done once.
   stones. A ruling books the owner's figures even if the packet never left.
 - Each total of a statement, and `owed_ug`, is the sum over just that artisan's entries in the
   period, or before it for the gold still out. Each line is one of their entries.
+- An invitation is accepted exactly when it's unused and in time, and is then gone.
 - For an artisan, a packet's page, its history, their statement, and whether a step is refused as
   not theirs don't depend on the state of a packet that's hidden from them, or on another artisan's
   terms (src/privacy.stet). A claim does show whether an id exists.
@@ -145,6 +149,8 @@ The proofs take the store's word for how its tables work, and say nothing of a c
 - That a cursor, a page's length, the value held and the rest of a write's reply give away nothing
   of another artisan's. These scenes are played twice, with the secret and without it. Nothing
   checks how long a reply takes.
+- That each join goes through that check of its invitation, and that a refused one leaves it unused.
+  package.stet lets only src/invitations.stet sign anyone up.
 - That nobody is both staff and an artisan, which the two routes that appoint them check.
 - The reasons that a hold gives.
 - Turning a statement's days into moments, and that its lines are all those of the period.

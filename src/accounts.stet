@@ -1,4 +1,4 @@
-// Accounts, and the workshop's clerks. Anyone may join, but can do nothing until the owner makes
+// Accounts, and the workshop's clerks. Someone who has joined can do nothing until the owner makes
 // them an artisan or a clerk. People choose their own passwords, so the workshop can't record a
 // weight in their name.
 import json
@@ -18,17 +18,12 @@ pub fn add_routes(edit router: http.Router<Text>) {
 
   // These hash a password, so they get a longer time limit.
   router.with(members.slow, group => {
-    group.write("POST /join", join)
     group.write("POST /login", log_in)
     group.write("POST /password", change_password)
   })
 }
 
-// server/members limits the rate of these two itself.
-fn join(_: Anyone<NoLimit>, request: Request) -> Response {
-  members.sign_up_by_name(request, database)
-}
-
+// server/members limits the rate of logins itself.
 fn log_in(_: Anyone<NoLimit>, request: Request) -> Response {
   members.log_in_by_name(request, database)
 }

@@ -13,6 +13,7 @@ import ./access
 import ./accounts
 import ./artisans
 import ./handovers
+import ./invitations
 import ./packets
 import ./privacy
 import ./state { database }
@@ -21,6 +22,7 @@ import ./tariff
 
 fn add_routes(edit router: http.Router<Text>) {
   accounts.add_routes(edit router)
+  invitations.add_routes(edit router)
   artisans.add_routes(edit router)
   tariff.add_routes(edit router)
   packets.add_routes(edit router)

@@ -113,6 +113,35 @@ test "an invitation lasts seven days" with scenarios {
   })
 }
 
+test "two joins that race can't both use one invitation" with scenarios {
+  with_server(() => {
+    owner = log_in("owner").client
+    code = invite(owner)
+    statuses = simulate(only: [], () => tasks.map_index(2, i => try_join("ada{i}", code).status()))
+    expect statuses.sorted() == [200, 403] and owner.get("/members").int_at("items.size") == 2
+  })
+}
+
+test "whatever fails, a join uses up its invitation only if it makes an account" with scenarios {
+  with_server(() => {
+    owner = log_in("owner").client
+    code = invite(owner)
+    reply = simulate(() => try_join("ada", code))
+    has_joined = owner.get("/members").int_at("items.size") == 2
+    if reply.end is :status(200) { expect has_joined }
+    expect try_join("bruno", code).status() == if has_joined { 403 } else { 200 }
+  })
+}
+
+test "an invitation that's asked for twice under one key is made and shown once" with scenarios {
+  with_server(() => {
+    owner = log_in("owner").client.with_header("idempotency-key", "k")
+    code = invite(owner)
+    expect refusal(owner.post("/invitations", "")) == "409 already_done"
+    expect try_join("ada", code).status() == 200
+  })
+}
+
 type CodeNumber = Int where 0 <= it <= 2
 
 type Arrival =
@@ -891,6 +920,7 @@ fn set_up_artisan(name: Str) -> Customer {
     staff: [shop.owner, shop.clerk],
     staff_only: [
       "/members",
+      "/invitations",
       "/clerks/*",
       "/operations/*",
       "/pieces",
@@ -908,11 +938,13 @@ fn set_up_artisan(name: Str) -> Customer {
 }
 
 // This fails if one artisan can see or change another's work, or use a route that's for staff. The
-// board is the exception, since any artisan of the craft may see and claim what's on it.
+// board is the exception, since any artisan of the craft may see and claim what's on it. An
+// invitation works for whoever has it.
 test "each route keeps artisans apart" with scenarios {
   set_time_limit(5m)
   access_test.run(with_workshop, set_up_artisan, [
     :shared_input("POST /packets/:id/claim", "id"),
+    :shared_input("POST /join", "invitation"),
     :shared_reply("GET /board"),
   ])
 }

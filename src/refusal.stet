@@ -16,6 +16,7 @@ pub table Refusal     | status: u16 | message: Literal {
   no_job              | 409         | "No artisan had the packet when it was held."
   mixed_fineness      | 409         | "A piece's components must all have the same fineness."
   piece_too_large     | 409         | "A piece may weigh 100 kg, and have 100 lots of stones."
+  not_invited         | 403         | "Joining takes an unused invitation from the last seven days."
 }
 
 pub fn refuse(refusal: Refusal) -> error.Error {

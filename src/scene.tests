@@ -6,8 +6,7 @@ pub const owner_settings: List<Text> = ["OWNER_NAME=owner", "OWNER_PASSWORD=owne
 
 pub data Person { id: Text, client: TestClient }
 
-fn enter(path: Str, name: Str) -> Person {
-  reply = anonymous().post(path, "name={name}&password={name}+password", :form)
+fn signed_in(name: Str, reply: Reply) -> Person {
   Person { id: reply.text_at("id"), client: as_user(name).with_login(reply) }
 }
 
@@ -18,9 +17,15 @@ pub fn try_join(name: Str, code: Str) -> Reply {
   anonymous().post("/join", form.finish())
 }
 
-pub fn join(name: Str) -> Person { enter("/join", name) }
+pub fn join(name: Str) -> Person {
+  signed_in(name, try_join(name, invite(log_in("owner").client)))
+}
 
-pub fn log_in(name: Str) -> Person { enter("/login", name) }
+pub fn try_log_in(name: Str) -> Reply {
+  anonymous().post("/login", "name={name}&password={name}+password", :form)
+}
+
+pub fn log_in(name: Str) -> Person { signed_in(name, try_log_in(name)) }
 
 pub fn artisan_json(name: Str, crafts: List<Text>, insured_cents: Int) -> Text {
   json.object().put("name", name).put("crafts", crafts).put("insured_cents", insured_cents).finish()

@@ -66,12 +66,16 @@ pub EventIndexes is store.Indexes<(Text, Text), Event> {
 // By packet, oldest first.
 pub type History = store.Table<(Text, Text), Event, store.InMemory, EventIndexes>
 
+// The SHA-256 of an invitation's code, so that a copy of the data lets nobody join.
+pub type CodeHash = [u8; 32]
+
 pub type State {
   pub artisans: store.Table<Text, Artisan> = store.Table(),      // by member id
   pub operations: store.Table<Text, Operation> = store.Table(),  // by name
   pub rates: Rates? = none,
   pub packets: store.Table<Text, Packet, store.InMemory, PacketIndexes> = store.Table(),
   pub history: History = store.Table(),
+  pub invitations: store.Table<CodeHash, Moment> = store.Table(),  // when each unused one expires
 }
 
 pub State is store.Tables
@@ -145,7 +149,7 @@ pub State is saved_state.Stored {
   // This runs after every change, whichever route made it. If a rule is broken, nothing is saved.
   fn rules(before: State, after: State, edit tx: Tx) {
     // A new table won't compile until it's listed here.
-    State { artisans, operations, rates, packets, history } = after
+    State { artisans, operations, rates, packets, history, invitations } = after
     by_owner = tx.role >= access.owner_role
 
     same_terms = artisans.all_changes(before.artisans, (_, _, _) => false)
@@ -153,6 +157,14 @@ pub State is saved_state.Stored {
       and rates == before.rates
     kept = tx.keeps_rule("only the owner sets the terms", by_owner or same_terms)
     proved require kept
+
+    invited = invitations.all_changes(before.invitations, (_, was, now) => match (was, now) {
+      (none, some(expires_at)) => by_owner and expires_at <= tx.now + 168h
+      _ => now is none
+    })
+
+    kept_invited = tx.keeps_rule("only the owner invites, and for seven days at most", invited)
+    proved require kept_invited
 
     insured = packets.all_changes(before.packets, (_, was, now) => match now?.stage {
       // A job that's resumed gives its artisan nothing that they didn't have.

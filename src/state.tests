@@ -36,6 +36,23 @@ test "only the owner sets the terms" {
   expect broken_rule(State {}, 0, state => state.operations.put("casting", casting)) == rule
 }
 
+test "only the owner invites, and for seven days at most" {
+  rule = "only the owner invites, and for seven days at most"
+  (hash, in_a_week): (CodeHash, Moment) = ([0; 32], Moment.epoch() + 168h)
+  var state = State {}
+  for (role, expires_at, broken) in [
+    (access.owner_role, in_a_week, ""),
+    (access.owner_role, in_a_week + 1ms, rule),
+    (access.clerk_role, in_a_week, rule),
+  ] {
+    expect broken_rule(state, role, after => after.invitations.put(hash, expires_at)) == broken
+  }
+
+  state.invitations.put(hash, Moment.epoch())
+  expect broken_rule(state, access.owner_role, after => after.invitations.put(hash, in_a_week))
+    == rule
+}
+
 // Ada is insured for 1,000 euros, and packets "a" and "b" are each worth 750.
 fn workshop() -> State {
   var state = State { rates: Rates { gold_cents_per_gram: 10_000, scale_tolerance_mg: 0 } }

@@ -9,6 +9,7 @@ import settings
 import web
 
 data Member is Json { id: Text, token: Text }
+data Invitation is Json { code: Text }
 data Lot is Json { kind: Text, count: Int, each_mg: Int, each_cents: Int }
 data Packet is Json { id: Text, stage: Text, gross_mg: Int }
 data Totals is Json { loss_ug: Int, closing_ug: Int, missing_stones: Int }
@@ -35,10 +36,10 @@ fn start() -> exec.Child {
 }
 
 // Joins or logs in, and returns the member's id and a client that acts as them.
-fn enter(action: Str, name: Str) -> (Text, web.Client) {
+fn enter(action: Str, name: Str, take form: json.Writer) -> (Text, web.Client) {
   url = settings.url("URL") else panic("URL isn't set")
   var api = web.Client { site: web.site(url) }
-  login = json.object().put("name", name).put("password", "a long password").finish()
+  login = form.put("name", name).put("password", "a long password").finish()
   member = api.post_json<Member>("/{action}", login)
   api.auth = web.bearer_from_secret(copy member.token, url)
   (member.id, api)
@@ -69,8 +70,9 @@ fn take_step(who: web.Client, id: Str, step: Str, take body: json.Writer, expect
 
 fn main() {
   var server = start()
-  (_, owner) = enter("login", "owner")
-  (ada_id, ada) = enter("join", "ada")
+  (_, owner) = enter("login", "owner", json.object())
+  code = owner.post_json<Invitation>("/invitations", "\{}").code
+  (ada_id, ada) = enter("join", "ada", json.object().put("invitation", code))
   put(
     owner,
     "/rates",
