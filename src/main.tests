@@ -8,7 +8,7 @@ import server/two_worlds
 import ./model { Model, Step }
 import ./scene {
   artisan_json, invite, join, log_in, open_workshop, rates_json, outcome, refusal, ring, ruling,
-  try_join, weighed,
+  try_join, try_log_in, weighed,
 }
 
 fn with_server(scenario: fn()) {
@@ -652,6 +652,66 @@ test "an operation's limit on scrap is fixed for a packet when it's posted" with
       expect outcome(shop.take_back(packet, ada, weighed(9_750, []).put("scrap_mg", 201)))
         == expected
     }
+  })
+}
+
+test "a shut account is signed out and can't log in, and its work waits until it's reopened"
+    with scenarios {
+  with_server(() => {
+    (shop, ada) = open_for_bands()
+    (packet, shut) = (shop.post(band), "/members/{ada.id}/shut")
+    shop.send_out(packet, ada)
+    statement = ada.statement().body
+    for _ in 0..2 { expect shop.owner.put(shut, "").status() == 204 }
+    kill()
+    start([])
+    expect ada.client.get(packet).status() == 401
+    expect refusal(try_log_in("ada")) == "403 shut_out"
+    expect shop.owner.get("/artisans/{ada.id}").int_at("held_cents") == 75_000
+    expect shop.owner.get("/artisans/{ada.id}/statement").body == statement
+
+    for _ in 0..2 { expect shop.owner.delete(shut).status() == 204 }
+    expect ada.client.get(packet).status() == 401
+    expect outcome(log_in("ada").returns(packet, weighed(9_950, []))) == "returning"
+  })
+}
+
+test "only the owner shuts or reopens an account, and never their own" with scenarios {
+  with_server(() => {
+    (shop, ada) = open_for_bands()
+    owner_id = log_in("owner").id
+    for (client, id, status) in [
+      (anonymous(), ada.id, 401),
+      (ada.client, ada.id, 403),
+      (shop.clerk, ada.id, 403),
+      (shop.owner, "nobody", 404),
+      (shop.owner, owner_id, 409),
+    ] {
+      expect client.put("/members/{id}/shut", "").status() == status
+      expect client.delete("/members/{id}/shut").status() == status
+    }
+
+    // Reopening an account that isn't shut leaves its sessions alone.
+    expect shop.owner.delete("/members/{ada.id}/shut").status() == 204
+    expect ada.client.get("/board").status() == 200
+  })
+}
+
+test "staff can release, hold and check in a shut artisan's packets, but not issue one"
+    with scenarios {
+  with_server(() => {
+    shop = open_workshop()
+    ada = shop.enroll("ada", "setter")
+    (claimed, out, back) = (shop.post(ring), shop.post(ring), shop.post(ring))
+    _ = ada.claims(claimed)
+    for packet in [out, back] { shop.send_out(packet, ada) }
+    _ = ada.returns(back, weighed(10_300))
+    expect shop.owner.put("/members/{ada.id}/shut", "").status() == 204
+
+    expect refusal(shop.issues(claimed, ada, weighed(10_300))) == "409 artisan_shut"
+    expect outcome(shop.clerk.post("{claimed}/release", "")) == "open"
+    expect outcome(shop.clerk.post("{out}/hold", `{"note":"Shut."}`)) == `held ["held_by_staff"]`
+    expect outcome(shop.checks_in(back, weighed(10_300))) == "open"
   })
 }
 
