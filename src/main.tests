@@ -927,6 +927,22 @@ test "a job that's resumed as its artisan returns it never loses that return" wi
   })
 }
 
+test "a login that races the shutting of its account leaves no session" with scenarios {
+  with_server(() => {
+    (owner, ada) = (log_in("owner").client, join("ada"))
+    replies = simulate(only: [], () => tasks.map_index(2, i => {
+      if i == 0 { owner.put("/members/{ada.id}/shut", "") } else { try_log_in("ada") }
+    }))
+
+    expect replies[0].status() == 204 and owner.delete("/members/{ada.id}/shut").status() == 204
+    if replies[1].status() == 200 {
+      expect as_user("ada").with_login(replies[1]).post("/logout", "").status() == 401
+    } else {
+      expect refusal(replies[1]) == "403 shut_out"
+    }
+  })
+}
+
 // Nothing but the routes' own checks keeps one person from recording both sides.
 test "someone who's made a clerk and an artisan at once becomes only one" with scenarios {
   with_server(() => {
@@ -952,7 +968,9 @@ fn with_workshop(scenario: fn()) {
 // One artisan, who has been through a whole job, and has a packet at each stage of another.
 fn set_up_artisan(name: Str) -> Customer {
   shop = scene.Workshop { owner: log_in("owner").client, clerk: log_in("clerk").client }
-  _ = shop.owner.put("/clerks/{join("clerk-{name}").id}", "")
+  spare_clerk = join("clerk-{name}")
+  _ = shop.owner.put("/clerks/{spare_clerk.id}", "")
+  _ = shop.owner.delete("/members/{spare_clerk.id}/shut")
   same_password =
     json.object().put("old_password", "{name} password").put("password", "{name} password")
   _ = join(name).client.post("/password", same_password.finish())
@@ -978,8 +996,11 @@ fn set_up_artisan(name: Str) -> Customer {
   Customer {
     people: [artisan.client],
     staff: [shop.owner, shop.clerk],
+    leavers: [artisan, spare_clerk].map(person => {
+      (person.client, shop.owner.new_request("PUT", "/members/{person.id}/shut", ""))
+    }),
     staff_only: [
-      "/members",
+      "/members/*",
       "/invitations",
       "/clerks/*",
       "/operations/*",
@@ -999,7 +1020,7 @@ fn set_up_artisan(name: Str) -> Customer {
 
 // This fails if one artisan can see or change another's work, or use a route that's for staff. The
 // board is the exception, since any artisan of the craft may see and claim what's on it. An
-// invitation works for whoever has it.
+// invitation works for whoever has it. It also fails if a shut account can still use any route.
 test "each route keeps artisans apart" with scenarios {
   set_time_limit(5m)
   access_test.run(with_workshop, set_up_artisan, [
