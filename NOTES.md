@@ -1,7 +1,12 @@
 # Notes
 
 ## Open questions for the owner
-- **How is an account closed?** None can be, even if its password is stolen.
+- **How does someone get a stolen account back?** Reopening it lets in whoever knows its password,
+  and the thief may have changed that. No password can be reset, so for now they join under a new
+  name, and the old account stays shut. The owner's own account can't be shut or reset at all.
+- **May a packet be issued to a shut artisan who had claimed it?** It's refused, with 409
+  `artisan_shut`, since they couldn't record its receipt and the claim may be a thief's. Staff can
+  still check in what they had returned, and the owner can still rule on or resume their jobs.
 - **May a clerk use a packet that the owner has withdrawn?** They may join it into a piece, even a
   finished one, with its own operations undone. That could be kept for the owner.
 
@@ -19,7 +24,7 @@
    only when its job ends, one at a time.
 8. A job that's resumed counts against its artisan's insurance throughout, and their statement is
    as if it had never been held.
-9. Nobody joins without an unused invitation.
+9. Nobody joins without an unused invitation, and a shut account can do nothing.
 
 ## Other rules
 - The side that gives a packet weighs first, and a weighing can't be changed. A mistyped one that's
@@ -62,6 +67,7 @@
   claims, and the issue of what they've claimed. They can still return what they have.
 - An invitation works for whoever has its code, and can't be revoked. It's checked before the name
   and the password, so a stranger can't learn from a join which names are taken.
-- Accounts can't be deleted, and a forgotten password can't be reset.
+- Accounts can't be deleted, and a forgotten password can't be reset. A shut one keeps its name, its
+  role and its packets, and a login to it gets 403 `shut_out`.
 - A packet or a piece has at most 100 kg, 100 lots of stones and 50 operations, and a piece has 2 to
   100 components. An artisan may try 2,000 claims an hour, and there may be 100,000 accounts.

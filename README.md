@@ -53,6 +53,7 @@ lots. Staff are the owner and the clerks.
 | `POST /join`, `/login` | anyone | Takes `name` and `password`, and returns an `id` and a bearer `token`. To join, send a code as `invitation` too |
 | `POST /logout`, `/password` | a member | Ends the session, or replaces `old_password` with `password` |
 | `GET /members` | owner | Lists the accounts |
+| `PUT`, `DELETE /members/:id/shut` | owner | Ends a member's sessions and refuses their logins, or lets them log in again |
 | `PUT`, `DELETE /clerks/:id` | owner | Appoints or dismisses a clerk |
 | `PUT /artisans/:id` | owner | Enrolls a member, or changes their crafts and insured value |
 | `PUT /rates`, `/operations/:name` | owner | Sets the price of gold and the scales' tolerance, or an operation's terms |
@@ -151,6 +152,7 @@ The proofs take the store's word for how its tables work, and say nothing of a c
   checks how long a reply takes.
 - That each join goes through that check of its invitation, and that a refused one leaves it unused.
   package.stet lets only src/invitations.stet sign anyone up.
+- That a shut account can use no route, and is issued no packet.
 - That nobody is both staff and an artisan, which the two routes that appoint them check.
 - The reasons that a hold gives.
 - Turning a statement's days into moments, and that its lines are all those of the period.

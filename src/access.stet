@@ -6,6 +6,7 @@ import server/saved_state { Tx }
 import server/verbs
 import ./history { Event }
 import ./packet { Packet }
+import ./refusal { refuse }
 import ./state { State }
 import ./terms { Artisan }
 
@@ -40,6 +41,12 @@ pub fn check_insider(state: State, viewer: Viewer) {
 
 pub fn check_owner(tx: Tx) {
   if tx.role < owner_role { fail error.forbidden() }
+}
+
+// The owner may shut or reopen any account but their own, which nobody could reopen.
+pub fn check_may_shut(tx: Tx, id: Str) {
+  check_owner(tx)
+  if error.found(tx.members.get(id)).role >= owner_role { fail refuse(:own_account) }
 }
 
 pub fn on_both_sides() -> error.Error {

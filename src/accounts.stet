@@ -13,6 +13,8 @@ import ./state { database }
 pub fn add_routes(edit router: http.Router<Text>) {
   router.write("POST /logout", log_out)
   router.read("GET /members", list_members)
+  router.write("PUT /members/:id/shut", shut)
+  router.write("DELETE /members/:id/shut", reopen)
   router.write("PUT /clerks/:id", appoint_clerk)
   router.write("DELETE /clerks/:id", dismiss_clerk)
 
@@ -44,7 +46,23 @@ fn list_members(_: Owner, wanted: Paging) -> Listing<members.Member> {
   paging.listing(database.members().list(wanted.cursor, wanted.limit))
 }
 
-// These two take `Staff` because the library's permission does.
+// The rest take `Staff` because the library's permission does.
+fn shut(caller: http.Staff<Text>, request: Request, id: Str) -> Response {
+  database.write(request, caller, (_, tx) => {
+    access.check_may_shut(tx, id)
+    members.disable(edit tx, id, members.as_staff(caller), database)
+    http.empty(204)
+  })
+}
+
+fn reopen(caller: http.Staff<Text>, request: Request, id: Str) -> Response {
+  database.write(request, caller, (_, tx) => {
+    access.check_may_shut(tx, id)
+    members.enable(edit tx, id, members.as_staff(caller), database)
+    http.empty(204)
+  })
+}
+
 fn appoint_clerk(caller: http.Staff<Text>, request: Request, id: Str) -> Response {
   database.write(request, caller, (state, tx) => {
     access.check_owner(tx)

@@ -69,6 +69,7 @@ fn issue(caller: Staff<Text>, request: Request, id: Str, sent: Issue) -> Respons
     entry = packet.issue(sent.artisan, found, tolerance_mg(state))
     response = save(edit state, edit tx, id, packet, :issue(found), entry)
     if packet.stage is :issued(artisan) {
+      check_not_shut(tx, artisan)
       check_craft(state, artisan, packet)
       check_insured(state, artisan)
     }
@@ -159,6 +160,12 @@ fn resume(owner: Owner, request: Request, id: Str, sent: Remark) -> Response {
 
 fn tolerance_mg(state: State) -> Milligrams {
   state.rates?.scale_tolerance_mg else fail refuse(:no_rates)
+}
+
+// A shut artisan couldn't record the receipt, and the claim may be a thief's.
+fn check_not_shut(tx: Tx, artisan: Str) {
+  member = tx.members.get(artisan) else panic("an account is never removed")
+  if member.disabled { fail refuse(:artisan_shut) }
 }
 
 fn check_craft(state: State, artisan: Str, packet: Packet) {

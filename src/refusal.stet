@@ -10,6 +10,7 @@ pub table Refusal     | status: u16 | message: Literal {
   wrong_stage         | 409         | "That isn't the packet's next step."
   wrong_artisan       | 409         | "Another artisan has claimed the packet."
   wrong_craft         | 409         | "The artisan no longer has the craft that the packet needs."
+  artisan_shut        | 409         | "The artisan's account is shut."
   wrong_lots          | 422         | "Give one count for each of the packet's lots of stones."
   held                | 409         | "The packet is held until the owner rules."
   extra_stone         | 422         | "A ruling can't add a stone. Post it in a packet of its own."
@@ -17,6 +18,7 @@ pub table Refusal     | status: u16 | message: Literal {
   mixed_fineness      | 409         | "A piece's components must all have the same fineness."
   piece_too_large     | 409         | "A piece may weigh 100 kg, and have 100 lots of stones."
   not_invited         | 403         | "Joining takes an unused invitation from the last seven days."
+  own_account         | 409         | "The owner's account can't be shut."
 }
 
 pub fn refuse(refusal: Refusal) -> error.Error {
