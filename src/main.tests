@@ -819,6 +819,22 @@ test "components are joined into a piece, which goes on along a route of its own
   })
 }
 
+test "only the owner joins a packet that's withdrawn" with scenarios {
+  with_server(() => {
+    (shop, _) = open_for_bands()
+    cracked = shop.post(band)
+    part = shop.post(`{"description":"Head","fineness":750,"gross_mg":3000,"route":[]}`)
+    _ = shop.clerk.post("{cracked}/hold", `{"note":"It's cracked."}`)
+    expect outcome(shop.rules(cracked, ruling(weighed(10_000, []), "withdraw"))) == "withdrawn"
+
+    before = shop.owner.get("/packets").body
+    expect shop.joins([cracked, part]).status() == 403
+    expect shop.joins([part, cracked]).status() == 403
+    expect shop.owner.get("/packets").body == before
+    expect shop.owner_joins([cracked, part]).int_at("gross_mg") == 13_000
+  })
+}
+
 test "a join that's refused leaves its components as they were" with scenarios {
   with_server(() => {
     shop = open_workshop()

@@ -167,8 +167,16 @@ pub fn Person.statement(self, query: Str = "") -> Reply {
 }
 
 pub fn Workshop.joins(self, packets: [Text], route: List<Text> = []) -> Reply {
+  join_as(@clerk, packets, route)
+}
+
+pub fn Workshop.owner_joins(self, packets: [Text], route: List<Text> = []) -> Reply {
+  join_as(@owner, packets, route)
+}
+
+fn join_as(staff: TestClient, packets: [Text], route: List<Text>) -> Reply {
   ids = packets.map(path => "{path.trim_prefix("/packets/")}")
-  @clerk.post(
+  staff.post(
     "/pieces",
     json.object().put("description", "Piece").put("components", ids).put("route", route).finish(),
   )
