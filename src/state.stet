@@ -176,12 +176,13 @@ pub State is saved_state.Stored {
     kept_insured = tx.keeps_rule("nobody takes more than they're insured to hold", insured)
     proved require kept_insured
 
+    // Staff may hold a withdrawn packet, since that only puts it before the owner again.
     released_by_owner = packets.all_changes(before.packets, (_, was, now) => {
-      by_owner or was?.stage is not some(:held(_)) or now?.stage is some(:held(_))
+      by_owner or was?.stage is not some(:held(_) | :withdrawn) or now?.stage is some(:held(_))
     })
 
     kept_released_by_owner =
-      tx.keeps_rule("only the owner moves a packet that's held", released_by_owner)
+      tx.keeps_rule("only the owner moves a packet that's held or withdrawn", released_by_owner)
     proved require kept_released_by_owner
 
     in_turn = packets.all_changes(before.packets, (_, was, now) => {

@@ -165,13 +165,20 @@ test "every change to a packet is recorded for good" {
 }
 
 // A fresh copy of the packet stands for any route that would put it back on the board.
-test "only the owner moves a packet that's held" {
+test "only the owner moves a packet that's held or withdrawn" {
   var state = workshop()
   change(edit state, "a", packet => packet.hold())
   fresh = packet_in(workshop(), "a")
   expect broken_rule(state, access.owner_role, after => save(edit after, "a", fresh)) == ""
   expect broken_rule(state, access.clerk_role, after => save(edit after, "a", fresh))
-    == "only the owner moves a packet that's held"
+    == "only the owner moves a packet that's held or withdrawn"
+}
+
+test "a clerk can hold a withdrawn packet, but can't join it" {
+  (withdrawn, clerk) = (Stage.withdrawn, access.clerk_role)
+  expect broken_by_moving(withdrawn, :held(in_doubt), "ada", clerk) == ""
+  expect broken_by_moving(withdrawn, :joined("piece"), "ada", clerk)
+    == "only the owner moves a packet that's held or withdrawn"
 }
 
 const as_booked = Weighing { gross_mg: 10_000, stones: [] }
@@ -579,7 +586,7 @@ test "a job is resumed just where it had got to" {
 test "only the owner resumes a job, for the same artisan and with nothing booked" {
   (stages, issued): (List<Stage>, Packet) = ([:issued("ada")], ring(:issued("ada")))
   expect broken_by_resuming(stages, issued, access.clerk_role)
-    == "only the owner moves a packet that's held"
+    == "only the owner moves a packet that's held or withdrawn"
   expect broken_by_resuming(stages, ring(:at_bench("bea"))) == out_of_turn
   expect broken_by_resuming(stages, forged(issued, account: metal.Balance(10_000, 9_999)))
     == out_of_place
