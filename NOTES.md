@@ -7,8 +7,6 @@
 - **May a packet be issued to a shut artisan who had claimed it?** It's refused, with 409
   `artisan_shut`, since they couldn't record its receipt and the claim may be a thief's. Staff can
   still check in what they had returned, and the owner can still rule on or resume their jobs.
-- **May a clerk use a packet that the owner has withdrawn?** They may join it into a piece, even a
-  finished one, with its own operations undone. That could be kept for the owner.
 
 ## What must always hold
 1. No claim takes an artisan above the value they are insured to hold.
@@ -25,6 +23,7 @@
 8. A job that's resumed counts against its artisan's insurance throughout, and their statement is
    as if it had never been held.
 9. Nobody joins without an unused invitation, and a shut account can do nothing.
+10. Only the owner can undo a withdrawal.
 
 ## Other rules
 - The side that gives a packet weighs first, and a weighing can't be changed. A mistyped one that's
@@ -54,7 +53,7 @@
   euros.
 - A ruling is final, and can't add a stone. A replacement, or one that turns up, is posted in a
   packet with an empty route, and joined to the packet once that's finished or withdrawn.
-- A withdrawn packet can be joined, or put back on its route by a hold and a ruling.
+- A withdrawn packet can be joined by the owner, or put back on its route by a hold and a ruling.
 - A statement's days are those of Italy. `owed_ug` is the gold charged less the solder added, and a
   job stays in `closing_ug` while it's held.
 - No payments are recorded. A statement says what its period adds to the artisan's debt or credit.

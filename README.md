@@ -61,7 +61,7 @@ lots. Staff are the owner and the clerks.
 | `GET /artisans`, `/operations`, `/packets?stage=` | staff | Lists them. `stage=held` is the owner's queue |
 | `GET /artisans/:id`, and its `/packets` and `/statement?from=&to=` | staff, that artisan | Shows the value held, the packets held, or the statement between two dates |
 | `POST /packets` | staff | Posts a packet with its route of operations |
-| `POST /pieces` | staff | Joins `components` (packet ids) into a packet with a new `description` and `route`. With an empty route it's finished |
+| `POST /pieces` | staff | Joins `components` (packet ids) into a packet with a new `description` and `route`. With an empty route it's finished. Only the owner may join a withdrawn packet |
 | `GET /packets/:id`, and its `/history` | staff, its artisan | Shows the packet, or every step and weighing |
 
 Each step is a `POST /packets/:id/STEP`, and returns the packet:
@@ -105,6 +105,7 @@ done once.
   its loss, gain, solder and scrap are within the limits. A held packet moves only by the owner's
   ruling, and just as that says. Until then, its hold has each side's weighing as they recorded it,
   and can gain nothing but one by its artisan.
+- Only the owner joins a withdrawn packet. All that a clerk can do with one is hold it.
 - A job that's resumed stays with its artisan, with the same books, stones and route, and no entry
   in their account. It goes back to where its history says that it had got to, and never after a
   return. Which events count as an issue, a good receipt or a return is only tested.

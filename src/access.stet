@@ -93,6 +93,13 @@ pub fn own_packet(state: State, tx: Tx, id: Str) -> Packet {
   packet
 }
 
+// Joining a withdrawn packet would undo the owner's ruling, so only the owner may.
+pub fn component_for(state: State, tx: Tx, id: Str) -> Packet {
+  packet = error.found(state.packets.get(id))
+  if packet.stage is :withdrawn { check_owner(tx) }
+  packet
+}
+
 // An artisan can always read back the part of a packet's history that was their own job.
 pub fn may_see_event(viewer: Viewer, event: Event) -> Bool {
   viewer.is_staff or event.artisan == viewer.id

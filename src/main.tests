@@ -732,7 +732,7 @@ test "a withdrawn packet can be put back on its route, or joined to a new stone"
       `{"description":"Ruby","fineness":750,"gross_mg":200,"route":[],`
         + `"stones":[{"kind":"ruby","count":1,"each_mg":200,"each_cents":15000}]}`
     )
-    mended = shop.joins([packet, ruby], ["setting"])
+    mended = shop.owner_joins([packet, ruby], ["setting"])
     expect outcome(mended) == "open" and mended.int_at("value_cents") == 100_000
   })
 }
@@ -996,7 +996,10 @@ fn set_up_artisan(name: Str) -> Customer {
   shop.send_out(packets[0], artisan)
   _ = shop.take_back(packets[0], artisan, weighed(10_000, [9, 1]))
   _ = shop.rules(packets[0], ruling(weighed(10_000, [9, 1]), "withdraw", charge: true))
-  _ = shop.joins([packets[0], shop.post(shank.replace(`"casting"`, ""))], ["setting", "polishing"])
+  _ = shop.owner_joins(
+    [packets[0], shop.post(shank.replace(`"casting"`, ""))],
+    ["setting", "polishing"],
+  )
 
   late = shop.post(ring.replace("Ring", "Ring for {name}"))
   shop.send_out(late, artisan)

@@ -67,7 +67,7 @@ fn join(caller: Staff<Text>, request: Request, sent: NewPiece) -> Response {
 // one that's listed twice is refused as already joined.
 fn gather(edit state: State, edit tx: Tx, id: Str, sent: NewPiece) -> Packet {
   claim if succeeds { is_unclaimed(result) and not result.components.is_empty() }
-  claim if succeeds { only_joins(old state, state, id, result.fineness) }
+  claim if succeeds { only_joins(old state, state, id, result.fineness, tx.role) }
   claim if succeeds { only_records_joins(old state, state, tx.user_id, tx.now) }
   claim if succeeds { moves_into(old state, state, result) }
 
@@ -75,11 +75,11 @@ fn gather(edit state: State, edit tx: Tx, id: Str, sent: NewPiece) -> Packet {
   var piece = Packet.piece(sent.description, fineness, route_of(state, sent.route))
   for done, component_id in sent.components {
     invariant is_unclaimed(piece) and piece.components.size == done and piece.fineness == fineness
-    invariant only_joins(old state, state, id, fineness)
+    invariant only_joins(old state, state, id, fineness, tx.role)
     invariant only_records_joins(old state, state, tx.user_id, tx.now)
     invariant moves_into(old state, state, piece)
 
-    var component = error.found(state.packets.get(component_id))
+    var component = access.component_for(state, tx, component_id)
     piece.absorb(id, edit component, component_id)
     state.record(edit tx, component_id, component, :join)
   }
@@ -92,12 +92,12 @@ spec fn is_unclaimed(piece: Packet) -> Bool {
 }
 
 // The only packets that changed were in the safe, and are now recorded as joined.
-spec fn only_joins(before: State, after: State, piece_id: Str, fineness: Int) -> Bool {
+spec fn only_joins(before: State, after: State, piece_id: Str, fineness: Int, role: Int) -> Bool {
   every id: Text {
     if after.packets.row(id) != before.packets.row(id) {
       before.packets.row(id) is some(was)
         and after.packets.row(id) is some(now)
-        and was.stage is :finished | :withdrawn
+        and (was.stage is :finished or (was.stage is :withdrawn and role >= access.owner_role))
         and now.stage is :joined(into)
         and into == piece_id
         and was.fineness == fineness
