@@ -100,6 +100,9 @@ fn main() {
   take_step(ada, id, "claim", json.object(), "claimed")
   take_step(owner, id, "issue", weighed(max_mg, 10_000).put("artisan", ada_id), "issued")
   take_step(ada, id, "receive", weighed(max_mg, 10_000), "at_bench")
+  note = json.object().put("note", "n".repeat(2_000))
+  take_step(owner, id, "hold", copy note, "held")
+  take_step(owner, id, "resume", note, "at_bench")
   take_step(ada, id, "return", weighed(0, 0), "returning")
   take_step(owner, id, "check-in", weighed(0, 0), "held")
 
