@@ -84,15 +84,16 @@ back, or lost. For one that's still with its artisan, as after a mistyped receip
 ruling that lets the job carry on. It books nothing, and works even if their cover or crafts have
 been cut. A packet that was held in the workshop gets `no_job`.
 
-An operation's `max_scrap_bp` is 5,000 unless it's given. A check-in is held for `excessive_scrap` if
-the workshop's scrap is above that share of the metal issued, rounded down. A ruling may book any.
+An operation's `max_scrap_bp` is 5,000 unless it's given. A check-in is held for `excessive_scrap`
+if the workshop's scrap is above that share of the metal issued, rounded down. A ruling may book
+any.
 
-Loose stones have to go out with their mount. The books can't have less than no metal, so if a packet
-is only stones, a scale that reads even 1 mg light has its issue refused, or its return held.
+Loose stones have to go out with their mount. The books can't have less than no metal, so if a
+packet is only stones, a scale that reads even 1 mg light has its issue refused, or its return held.
 
 A list takes `limit` and `cursor`, and returns `items` and the `next` cursor. A refusal has an `error`
 code and a `message`. A write that's repeated within a day with the same `idempotency-key` header is
-done once.
+done once. A repeated invitation gets 409 `already_done`, since its code isn't kept.
 
 ## What's proved, and what's tested
 
