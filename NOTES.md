@@ -1,12 +1,10 @@
 # Notes
 
 ## Open questions for the owner
-- **How does someone get a stolen account back?** Reopening it lets in whoever knows its password,
-  and the thief may have changed that. No password can be reset, so for now they join under a new
-  name, and the old account stays shut. The owner's own account can't be shut or reset at all.
-- **May a packet be issued to a shut artisan who had claimed it?** It's refused, with 409
-  `artisan_shut`, since they couldn't record its receipt and the claim may be a thief's. Staff can
-  still check in what they had returned, and the owner can still rule on or resume their jobs.
+- **Should the limits on a split add up over several splits?** As the ticket has it, each split is
+  judged by itself. So a clerk can scrap half a packet, then half of a part, and so on, and can lose
+  the tolerance once for every part each time, with no hold. All of it is in the books, under their
+  name.
 
 ## What must always hold
 1. No claim takes an artisan above the value they are insured to hold.
@@ -18,12 +16,15 @@
 5. A statement accounts for all the gold that its artisan was given, and nobody is charged for a
    loss unless the owner has ruled so.
 6. What has been recorded is never changed or erased, and no artisan sees another's records.
-7. A packet's stones change only by a ruling or a join, and an operation is struck off its route
-   only when its job ends, one at a time.
+7. A packet's stones change only by a ruling, a join or a split, and an operation is struck off its
+   route only when its job ends, one at a time.
 8. A job that's resumed counts against its artisan's insurance throughout, and their statement is
    as if it had never been held.
 9. Nobody joins without an unused invitation, and a shut account can do nothing.
 10. Only the owner can undo a withdrawal.
+11. A packet's metal before a split equals its parts' metal, the scrap and the recorded loss, to the
+    milligram. Each of its stones is in exactly one part.
+12. Splitting never skips an operation, or gets a packet past a hold or a withdrawal.
 
 ## Other rules
 - The side that gives a packet weighs first, and a weighing can't be changed. A mistyped one that's
@@ -37,8 +38,8 @@
   that's accepted is a negative loss, and earns no credit.
 - Solder is the artisan's own, and is credited on their word, up to the operation's limit. It's as
   fine as the piece, as a hallmark needs, and only components of one fineness can be joined.
-- An operation's terms are fixed for a packet when it's posted. The price and the tolerance are
-  always the current ones.
+- An operation's terms are fixed for a packet when it's posted, and for a part's own route when it's
+  split off. The price and the tolerance are always the current ones.
 - A packet's value to the insurer is its pure gold at the current price, plus its stones at the
   value declared when it was posted. Labor and alloy count for nothing.
 - A claim stands if gold rises or the insurance is cut, but the packet isn't issued while the
@@ -53,7 +54,13 @@
   euros.
 - A ruling is final, and can't add a stone. A replacement, or one that turns up, is posted in a
   packet with an empty route, and joined to the packet once that's finished or withdrawn.
-- A withdrawn packet can be joined by the owner, or put back on its route by a hold and a ruling.
+- A withdrawn packet can be joined or split by the owner, or put back on its route by a hold and a
+  ruling. Its parts are withdrawn too.
+- A split is a weighing by the workshop. It's held if a lot's counts don't add up, if the parts and
+  the scrap are off by more than the tolerance for each part, or if the scrap is above half the
+  metal. A smaller difference is the workshop's loss or gain, and no statement changes.
+- A split is final. The packet still shows the stones and the operations that its parts took over,
+  as a joined one does. An artisan who can see a part sees the id that it was split from.
 - A statement's days are those of Italy. `owed_ug` is the gold charged less the solder added, and a
   job stays in `closing_ug` while it's held.
 - No payments are recorded. A statement says what its period adds to the artisan's debt or credit.
@@ -68,5 +75,10 @@
   and the password, so a stranger can't learn from a join which names are taken.
 - Accounts can't be deleted, and a forgotten password can't be reset. A shut one keeps its name, its
   role and its packets, and a login to it gets 403 `shut_out`.
+- Someone whose account was stolen joins under a new name, and the old account stays shut, since
+  reopening it lets in whoever knows its password. The owner's own account can't be shut.
+- Nothing is issued to a shut artisan, even if they had claimed it: that gets 409 `artisan_shut`.
+  Staff can still check in what they had returned, and the owner can rule on or resume their jobs.
 - A packet or a piece has at most 100 kg, 100 lots of stones and 50 operations, and a piece has 2 to
-  100 components. An artisan may try 2,000 claims an hour, and there may be 100,000 accounts.
+  100 components. A split has 2 to 100 parts, which may total 100 kg, and 10,000 stones a lot.
+- An artisan may try 2,000 claims an hour, and there may be 100,000 accounts.
