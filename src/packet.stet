@@ -9,7 +9,7 @@ import ./metal { Balance, Fineness }
 import ./refusal { refuse }
 import ./stones { Lots }
 import ./terms { Craft, Milligrams, Operation }
-import ./weighing { Concern, Weighing }
+import ./weighing { Concern, Split, Weighing }
 
 pub type Description = Text where 1 <= it.size <= 2_000
 
@@ -37,8 +37,9 @@ pub type Stage =
   | returning(Text, Weighing)  // weighed out by the artisan
   | held(Hold)
   | finished
-  | withdrawn     // taken off its route by the owner
-  | joined(Text)  // into the piece with this id, which now has its metal and stones
+  | withdrawn          // taken off its route by the owner
+  | joined(Text)       // into the piece with this id, which now has its metal and stones
+  | split(List<Text>)  // into the parts with these ids, which now have its metal and stones
 
 pub type StageName =
   | open
@@ -50,6 +51,7 @@ pub type StageName =
   | finished
   | withdrawn
   | joined
+  | split
 
 pub StageName is json.Json
 
@@ -64,6 +66,7 @@ pub fn Stage.label(self) -> StageName {
     :finished => :finished
     :withdrawn => :withdrawn
     :joined(_) => :joined
+    :split(_) => :split
   }
 }
 
@@ -76,7 +79,7 @@ pub fn Stage.artisan(self) -> Text? {
   match self {
     :claimed(artisan) | :issued(artisan) | :at_bench(artisan) | :returning(artisan, _) => artisan
     :held(hold) => hold.artisan
-    :open | :finished | :withdrawn | :joined(_) => none
+    :open | :finished | :withdrawn | :joined(_) | :split(_) => none
   }
 }
 
@@ -104,6 +107,7 @@ pub type Packet {
   pub readonly to_do: Route,
   pub readonly stage: Stage,
   pub readonly components: List<Text> = [],  // the ids of the packets that it was joined from
+  pub readonly split_from: Text? = none,     // the id of the packet that it was a part of
 }
 
 pub Packet is store.Row
@@ -325,9 +329,9 @@ fn Packet.balance_to(self, found: Weighing) -> Balance {
 
 // Holds the packet for something that no weighing shows, such as poor work or an artisan's silence.
 pub fn Packet.hold(edit self) {
-  claim succeeds == (old @stage is not :held(_) | :joined(_))
+  claim succeeds == (old @stage is not :held(_) | :joined(_) | :split(_))
 
-  if @stage is :held(_) | :joined(_) { fail @stage.out_of_turn() }
+  if @stage is :held(_) | :joined(_) | :split(_) { fail @stage.out_of_turn() }
   by_artisan: Weighing? = if @stage is :returning(_, found) { found } else { none }
   @stage = :held(Hold { concerns: [:held_by_staff], artisan: @stage.out_with(), by_artisan })
 }
@@ -469,6 +473,51 @@ pub fn Packet.absorb(edit self, own_id: Str, edit component: Packet, component_i
 pub fn Packet.joined_mg(self) -> Int {
   taken_mg = if @components.is_empty() { 0 } else { @account.issued_mg }
   if @stage is :joined(_) { taken_mg - @metal_mg() } else { taken_mg }
+}
+
+// One of the packets that a split is to make. Its `route` comes before what's left of the whole's.
+pub data Part { id: Text, description: Description, found: Weighing, route: Route }
+pub type Parts = List<Part> where 2 <= it.size <= weighing.max_parts
+
+pub fn weighings_of(parts: Parts, scrap_mg: Milligrams) -> Split {
+  Split { parts: parts.map(part => part.found), scrap_mg }
+}
+
+// Moves this packet's metal and stones into new packets, and returns those in the parts' order. If
+// the parts don't add up, it's held instead, and none is made.
+pub fn Packet.split(
+  edit self,
+  own_id: Str,
+  parts: Parts,
+  scrap_mg: Milligrams,
+  tolerance_mg: Milligrams,
+) -> List<Packet> {
+  if @stage is not :open | :finished | :withdrawn { fail @stage.out_of_turn() }
+  for part in parts { @check_lots(part.found) }
+  if parts.any(part => part.route.size + @to_do.size > max_operations) {
+    fail refuse(:split_too_large)
+  }
+
+  total = weighings_of(parts, scrap_mg).total(@stones) else fail refuse(:split_too_large)
+  concerns = weighing.concerns_splitting(total, parts.size, @metal_mg(), @stones, tolerance_mg)
+  if not concerns.is_empty() {
+    @stage = :held(Hold { concerns, by_workshop: total })
+    return []
+  }
+
+  made = parts.map(part => @split_off(own_id, part))
+  returned_mg = made.sum(packet => packet.metal_mg())
+  @account = @account.followed_by(Balance(issued_mg: @metal_mg(), returned_mg, scrap_mg: scrap_mg))
+  @stage = :split(parts.map(part => part.id))
+  made
+}
+
+fn Packet.split_off(self, own_id: Str, part: Part) -> Packet {
+  lots = stones.recounted(@stones, part.found.stones).filter(lot => lot.count > 0)
+  var made = Packet(part.description, @fineness, part.found.gross_mg, lots, part.route + @to_do)
+  made.split_from = own_id
+  if @stage is :withdrawn { made.stage = :withdrawn }
+  made
 }
 
 // What the claims above mean, in terms of what the scale and the eye can see.

@@ -108,3 +108,64 @@ test "a ruling on a packet that never left books the owner's figures, and no art
   expect ring.account == Balance(10_099, returned_mg: 9_810, added_mg: 20, scrap_mg: 250)
   expect ring.stones.map(lot => lot.count) == [9, 1] and ring.stage is :finished
 }
+
+// 10,099 mg of metal and 300 mg of stones, which are still to be set.
+fn open_ring() -> Packet {
+  Packet("Ring", 750, 10_399, ring_at_bench().stones, [setting])
+}
+
+fn parts_weighing(weighings: [Weighing], route: Route = []) -> Parts {
+  List.filled_by(weighings.size, i => Part {
+    id: "part {i}",
+    description: "Part",
+    found: weighings[i],
+    route,
+  })
+}
+
+fn split_concerns(weighings: [Weighing], scrap_mg: Milligrams = 0) -> List<Concern> {
+  var ring = open_ring()
+  made = ring.split("ring", parts_weighing(weighings), scrap_mg, 5)
+  hold = ring.stage.hold() else return []
+  expect made.is_empty() and ring == Packet { ..open_ring(), stage: ring.stage }
+  hold.concerns
+}
+
+test "a part has its own stones and metal, and its own route before the packet's" {
+  var ring = open_ring()
+  filing = Operation { ..setting, name: "filing" }
+  parts = parts_weighing([found(6_040, [4, 0]), found(3_350, [6, 1])], [filing])
+  made = ring.split("ring", parts, 1_000, 5)
+  expect made.map(part => part.stones.map(lot => lot.count)) == [[4], [6, 1]]
+  expect made.map(part => part.account) == [Balance(6_000, 6_000), Balance(3_090, 3_090)]
+  expect made.all(part => part.to_do == [filing, setting] and part.split_from == "ring")
+  expect ring.stage == :split(["part 0", "part 1"])
+  expect ring.account == Balance(10_099, 9_090, scrap_mg: 1_000) and ring.account.loss_mg == 9
+}
+
+test "a split may be off by the tolerance once for each part" {
+  others = [found(1_000, [0, 1]), found(1_000, [0, 0])]
+  for off_mg in [-15, 15] {
+    expect split_concerns(others + [found(8_399 + off_mg, [10, 0])]) == []
+  }
+
+  for off_mg in [-16, 16] {
+    expect split_concerns(others + [found(8_399 + off_mg, [10, 0])]) == [:weights_differ]
+  }
+}
+
+test "a split's scrap may be half of just the metal, rounded down" {
+  expect split_concerns([found(5_000), found(350, [0, 0])], 5_049) == []
+  expect split_concerns([found(5_000), found(349, [0, 0])], 5_050) == [:excessive_scrap]
+}
+
+test "a split is held for each thing that's wrong, even if a part is lighter than its stones" {
+  expect split_concerns([found(1, [6, 0]), found(1, [5, 0])], 6_000)
+    == [:missing_stone, :extra_stone, :weights_differ, :excessive_scrap]
+}
+
+test "the widest tolerance can be multiplied by the most parts" {
+  var bar = Packet("Bar", 750, 100_000_000, [], [])
+  parts = parts_weighing(List.filled(100, found(1, [])))
+  expect bar.split("bar", parts, 0, 100_000_000).size == 100
+}

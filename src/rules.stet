@@ -35,17 +35,18 @@ pub fn is_in_turn(state: State, tx: Tx, was: Stage?, packet: Packet) -> Bool {
     :held(hold) if was is some(:held(earlier)) =>
       earlier.artisan == tx.user_id and Hold { ..hold, by_artisan: none } == earlier
     :held(hold) => hold.artisan == was?.out_with()
-      and was is not some(:joined(_))
+      and was is not some(:joined(_) | :split(_))
       and (by_staff or was == some(:issued(tx.user_id)))
 
     // A job ends only when the workshop weighs the packet in, or by a ruling.
     :open | :finished => match was {
       none | some(:open | :finished | :returning(_, _) | :held(_)) => by_staff
       some(:claimed(id)) => by_staff or id == tx.user_id
-      some(:issued(_) | :at_bench(_) | :withdrawn | :joined(_)) => false
+      some(:issued(_) | :at_bench(_) | :withdrawn | :joined(_) | :split(_)) => false
     }
     :withdrawn => was is some(:held(_))
     :joined(_) => by_staff and was is some(:finished | :withdrawn)
+    :split(_) => false
   }
 }
 

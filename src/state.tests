@@ -112,7 +112,7 @@ fn action_for(was: Packet, now: Packet, entry: Entry?) -> Action {
     (_, :at_bench(_)) => :receive(weighed)
     (_, :returning(_, declared)) => :hand_back(declared)
     (_, :joined(_)) => :join
-    (_, :open | :finished | :withdrawn) => :release
+    (_, :open | :finished | :withdrawn | :split(_)) => :release
   }
 }
 

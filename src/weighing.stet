@@ -1,6 +1,6 @@
 // What each side records at a handover, and what makes it suspicious.
 import json { Json }
-import ./stones { Counts, Lots }
+import ./stones { Count, Counts, Lots }
 import ./terms { Milligrams, Operation }
 
 pub data Weighing is Json {
@@ -8,6 +8,26 @@ pub data Weighing is Json {
   stones: Counts,
   scrap_mg: Milligrams = 0,
   solder_mg: Milligrams = 0,  // No scale can show this, so it's the artisan's word.
+}
+
+pub const max_parts = 100
+
+pub type PartWeighings = List<Weighing> where it.size <= max_parts
+
+// What the workshop found when it split a packet. The scrap belongs to no one part.
+pub data Split is Json { parts: PartWeighings, scrap_mg: Milligrams }
+
+// Adds the parts up, or returns none if that's more than one weighing can say.
+pub fn Split.total(self, lots: Lots) -> Weighing? {
+  require every part in @parts { part.stones.size == lots.size }
+
+  gross_mg = try Milligrams.of(@parts.sum(part => part.gross_mg))
+  var counts: Counts = []
+  for lot in 0..lots.size {
+    counts.push(try Count.of(@parts.sum(part => part.stones[lot])))
+  }
+
+  Weighing { gross_mg, stones: counts, scrap_mg: @scrap_mg }
 }
 
 // A reason to hold a packet for the owner.
@@ -36,9 +56,7 @@ pub fn Weighing.has_an_extra_stone(self, lots: Lots) -> Bool {
   any i in 0..lots.size { @stones[i] > lots[i].count }
 }
 
-fn differ(a_mg: Int, b_mg: Int, tolerance_mg: Milligrams) -> Bool {
-  (a_mg - b_mg).abs() > tolerance_mg
-}
+fn differ(a_mg: Int, b_mg: Int, tolerance_mg: Size) -> Bool { (a_mg - b_mg).abs() > tolerance_mg }
 
 // On the way out, each side should find what the books say.
 pub fn concerns_going_out(
@@ -51,6 +69,28 @@ pub fn concerns_going_out(
   if found.lacks_a_stone(lots) { concerns.push(:missing_stone) }
   if found.has_an_extra_stone(lots) { concerns.push(:extra_stone) }
   if differ(found.gross_mg, gross_mg, tolerance_mg) { concerns.push(:weights_differ) }
+  concerns
+}
+
+// A split should find what the books say too. Each part is weighed by itself, so each may be off by
+// the tolerance.
+pub fn concerns_splitting(
+  total: Weighing,
+  part_count: Size,
+  metal_mg: Milligrams,
+  lots: Lots,
+  tolerance_mg: Milligrams,
+) -> List<Concern> {
+  var concerns = List<Concern>()
+  if total.lacks_a_stone(lots) { concerns.push(:missing_stone) }
+  if total.has_an_extra_stone(lots) { concerns.push(:extra_stone) }
+
+  gross_mg = metal_mg + stones.weight_mg(lots)
+  if differ(total.gross_mg + total.scrap_mg, gross_mg, tolerance_mg * part_count) {
+    concerns.push(:weights_differ)
+  }
+
+  if total.scrap_mg > metal_mg / 2 { concerns.push(:excessive_scrap) }
   concerns
 }
 
