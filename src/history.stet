@@ -2,7 +2,7 @@
 import json { Json }
 import ./ledger { Entry }
 import ./packet { Note, Progress, Ruling, StageName }
-import ./weighing { Concern, Weighing }
+import ./weighing { Concern, Split, Weighing }
 
 pub data Remark is Json { note: Note }
 
@@ -18,6 +18,7 @@ pub type Action =
   | rule(Ruling)
   | join
   | resume(Remark)
+  | split(Split)  // A part's first event has just its own weighing.
 
 pub Action is Json {
   tag = :member("type")
@@ -42,7 +43,7 @@ pub fn Event.progress(self) -> Progress? {
     :issue(_) => :issued
     :receive(_) => if @stage is :at_bench { :received } else { :issued }
     :hand_back(_) | :check_in(_) => :returned
-    :post | :claim_packet | :release | :hold(_) | :rule(_) | :join | :resume(_) => none
+    :post | :claim_packet | :release | :hold(_) | :rule(_) | :join | :resume(_) | :split(_) => none
   }
 }
 

@@ -7,6 +7,7 @@ pub fn forged(
   lots: Lots? = none,
   to_do: Route? = none,
   fineness: Fineness? = none,
+  split_from: Text? = none,
 ) -> Packet {
   Packet {
     ..packet,
@@ -15,5 +16,6 @@ pub fn forged(
     stones: lots else packet.stones,
     to_do: to_do else packet.to_do,
     fineness: fineness else packet.fineness,
+    split_from: split_from else packet.split_from,
   }
 }

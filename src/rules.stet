@@ -8,9 +8,9 @@ import ./history { Action, Event }
 import ./ledger { Settlement }
 import ./packet { Hold, Packet, Stage }
 import ./state { State }
-import ./stones { Lot }
+import ./stones { Count, Lot }
 import ./terms { Operation, Rates }
-import ./weighing { Weighing }
+import ./weighing { Split, Weighing }
 
 // Whether all that the artisan holds is within their insured value, in millionths of a cent.
 pub fn is_within_cover(state: State, id: Str) -> Bool {
@@ -44,9 +44,9 @@ pub fn is_in_turn(state: State, tx: Tx, was: Stage?, packet: Packet) -> Bool {
       some(:claimed(id)) => by_staff or id == tx.user_id
       some(:issued(_) | :at_bench(_) | :withdrawn | :joined(_) | :split(_)) => false
     }
-    :withdrawn => was is some(:held(_))
+    :withdrawn => was is some(:held(_)) or (was is none and packet.split_from is not none)
     :joined(_) => by_staff and was is some(:finished | :withdrawn)
-    :split(_) => false
+    :split(_) => by_staff and was is some(:open | :finished | :withdrawn)
   }
 }
 
@@ -103,6 +103,9 @@ pub fn keeps_contents(was: Packet, now: Packet, rates: Rates?) -> Bool {
 
     // `is_sound_or_held` limits the metal.
     :returning(_, _) => now.stones == was.stones
+
+    // So do `adds_up` and `passes_all_to_parts`.
+    _ if now.stage is :split(_) => now.stones == was.stones
     :claimed(_) if now.stage is :issued(_) => now.stones == was.stones
       and now.account.added_mg == was.account.added_mg
       and now.account.scrap_mg == was.account.scrap_mg
@@ -143,13 +146,61 @@ pub fn joins_keep_stones(before: State, after: State) -> Bool {
     })
 }
 
-// A joined packet still lists its stones, but they're the piece's.
+// A packet that's joined or split still lists its stones, but they're the piece's or the parts'.
 pub fn own_stones(packet: Packet) -> Int {
-  if packet.stage is :joined(_) { 0 } else { stone_count(packet) }
+  if packet.stage is :joined(_) | :split(_) { 0 } else { stone_count(packet) }
 }
 
 pub fn own_stones_cents(packet: Packet) -> Int {
-  if packet.stage is :joined(_) { 0 } else { stones_cents(packet) }
+  if packet.stage is :joined(_) | :split(_) { 0 } else { stones_cents(packet) }
+}
+
+// Whether a packet that this event split has a new part for each weighing, and has booked just
+// their metal as returned.
+pub fn passes_all_to_parts(before: State, after: State, id: Str, event: Event) -> Bool {
+  now = after.packets.get(id) else return true
+  :split(ids) = now.stage else return true
+  was = before.packets.get(id) else return false
+  :split(split) = event.action else return false
+  ids.size == split.parts.size
+    and (every i in 0..ids.size {
+      every earlier in 0..i { ids[earlier] != ids[i] }
+    })
+    and (every i in 0..ids.size {
+      before.packets.get(ids[i]) is none
+        and after.packets.get(ids[i]) is some(part)
+        and is_part_of(part, id, was, split.parts[i])
+    })
+    and now.account.returned_mg == ids.sum(part => metal_of(after, part))
+}
+
+fn metal_of(state: State, id: Str) -> Int { state.packets.get(id)?.account.returned_mg else 0 }
+
+// Whether a part has the stones and the weight that were found, and has no easier way ahead of it
+// than the whole had.
+fn is_part_of(part: Packet, whole_id: Str, whole: Packet, found: Weighing) -> Bool {
+  if found.stones.size != whole.stones.size or part.to_do.size < whole.to_do.size { return false }
+
+  lots = List.filled_by(whole.stones.size, i => Lot { ..whole.stones[i], count: found.stones[i] })
+  part.split_from == whole_id
+    and part.fineness == whole.fineness
+    and part.stones == lots.filter(lot => lot.count > 0)
+    and gross_mg(part) == found.gross_mg
+    and part.account.issued_mg == part.account.returned_mg
+    and part.account.added_mg == 0
+    and part.account.scrap_mg == 0
+    and part.to_do[part.to_do.size - whole.to_do.size..] == whole.to_do
+    and (part.stage is :withdrawn) == (whole.stage is :withdrawn)
+    and part.stage is :open | :finished | :withdrawn
+}
+
+// Whether a packet names another as its whole just if that one's split made it.
+pub fn keeps_origin(before: State, after: State, id: Str, was: Packet?, now: Packet) -> Bool {
+  if was is some(earlier) { return now.split_from == earlier.split_from }
+  whole_id = now.split_from else return true
+  before.packets.get(whole_id)?.stage is not some(:split(_))
+    and after.packets.get(whole_id)?.stage is some(:split(ids))
+    and ids.any(part => part == id)
 }
 
 // An event's artisan is the one who may read it, and whose statement has its entry.
@@ -164,7 +215,7 @@ pub fn is_signed(event: Event, tx: Tx, was: Packet?, now: Packet) -> Bool {
 pub fn is_as_recorded(event: Event, was: Packet?, now: Packet, rates: Rates?) -> Bool {
   Event { action, stage, .. } = event
   if stage != now.stage.label() { return false }
-  before = was else return action is :post | :join
+  before = was else return starts_as_recorded(action, now)
   if now.stage is :held(hold) { return is_held_as_recorded(action, before.stage, hold) }
 
   match action {
@@ -185,7 +236,35 @@ pub fn is_as_recorded(event: Event, was: Packet?, now: Packet, rates: Rates?) ->
       and (now.to_do.size < before.to_do.size) == (ruling.course is :next_operation)
     :join => now.stage is :joined(_)
     :resume(_) => before.stage is :held(_) and now.stage is :issued(_) | :at_bench(_)
+    :split(split) => now.stage is :split(_)
+      and adds_up(split, before, rates)
+      and now.account.added_mg == before.account.added_mg
+      and now.account.scrap_mg == before.account.scrap_mg + split.scrap_mg
   }
+}
+
+fn starts_as_recorded(action: Action, packet: Packet) -> Bool {
+  if packet.split_from is none { return action is :post | :join }
+
+  action is :split(split)
+    and split.parts is [found]
+    and has_the_stones(packet, found)
+    and gross_mg(packet) == found.gross_mg
+}
+
+// Whether the parts have each of the packet's stones once, and weigh what it did, with no more than
+// half of its metal as scrap.
+fn adds_up(split: Split, packet: Packet, rates: Rates?) -> Bool {
+  tolerance_mg = rates?.scale_tolerance_mg else return false
+  found_mg = split.parts.sum(part => part.gross_mg) + split.scrap_mg
+  counts_add_up_to(split, packet.stones.map(lot => lot.count))
+    and (found_mg - gross_mg(packet)).abs() <= tolerance_mg * split.parts.size
+    and split.scrap_mg * 2 <= packet.account.returned_mg
+}
+
+fn counts_add_up_to(split: Split, counts: [Count]) -> Bool {
+  (split.parts.all(part => part.stones.size == counts.size))
+    and every lot in 0..counts.size { split.parts.sum(part => part.stones[lot]) == counts[lot] }
 }
 
 // The owner rules from the hold's two weighings, so each has to be what that side recorded.
@@ -199,6 +278,13 @@ fn is_held_as_recorded(action: Action, was: Stage, hold: Hold) -> Bool {
     :check_in(found) => by_artisan == declared
       and by_workshop == Weighing { ..found, solder_mg: declared?.solder_mg else return false }
     :hold(_) => was is not :held(_) and by_artisan == declared and by_workshop is none
+    :split(split) => was is :open | :finished | :withdrawn
+      and by_artisan is none
+      and by_workshop is some(total)
+      and counts_add_up_to(split, total.stones)
+      and total.gross_mg == split.parts.sum(part => part.gross_mg)
+      and total.scrap_mg == split.scrap_mg
+      and total.solder_mg == 0
     :post | :claim_packet | :release | :rule(_) | :join | :resume(_) => false
   }
 }

@@ -245,6 +245,21 @@ pub State is saved_state.Stored {
       tx.keeps_rule("a piece has the stones and the fineness of its components", joins_keep_stones)
     proved require kept_joins_keep_stones
 
+    passed_on = history.all_changes(before.history, ((id, _), _, event) => {
+      rules.passes_all_to_parts(before, after, id, event else return true)
+    })
+
+    kept_passed_on =
+      tx.keeps_rule("a packet's parts have its metal, its stones and its operations", passed_on)
+    proved require kept_passed_on
+
+    traced = packets.all_changes(before.packets, (id, was, now) => {
+      rules.keeps_origin(before, after, id, was, now else return true)
+    })
+
+    kept_traced = tx.keeps_rule("a part comes from the split that lists it", traced)
+    proved require kept_traced
+
     charged_by_owner = history.all_changes(before.history, (_, _, event) => {
       by_owner or not (event?.entry is some(entry) and entry.charges_something())
     })

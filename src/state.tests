@@ -3,10 +3,10 @@
 import ./history { Remark }
 import ./ledger
 import ./metal
-import ./packet { Hold, Ruling, Stage, forged }
+import ./packet { Hold, Part, Parts, Ruling, Stage, forged, weighings_of }
 import ./stones
 import ./terms { Milligrams }
-import ./weighing { Weighing }
+import ./weighing { Split, Weighing }
 
 import error
 
@@ -444,7 +444,7 @@ test "an artisan can't release, hold or post a packet that isn't theirs" {
   expect broken_rule(State {}, 0, after => save(edit after, "ring", ring(:open))) == out_of_turn
 }
 
-test "only a ruling withdraws a packet or brings it back, and a join is final" {
+test "only a ruling withdraws a packet or brings it back, and a join or a split is final" {
   (from, to): (Stage, Stage) = each(
     (:open, :withdrawn),
     (:withdrawn, :open),
@@ -452,6 +452,10 @@ test "only a ruling withdraws a packet or brings it back, and a join is final" {
     (:joined("piece"), :open),
     (:joined("piece"), :joined("another")),
     (:joined("piece"), :held(in_doubt)),
+    (:split(["a", "b"]), :open),
+    (:split(["a", "b"]), :joined("piece")),
+    (:split(["a", "b"]), :split(["c", "d"])),
+    (:split(["a", "b"]), :held(in_doubt)),
   )
   expect broken_by_moving(from, to, "owner", access.owner_role) == out_of_turn
 }
@@ -711,4 +715,169 @@ test "a change is recorded once, and nothing else is recorded" {
   returning = ring(:returning("ada", found(10_100)))
   repeated = Event { ..event_for(returning, returning), action: :hand_back(found(10_100)) }
   expect broken_by_event(returning, returning, repeated) == rule
+}
+
+// All that a split of the ring saves.
+data Cut { was: Packet, now: Packet, split: Split, parts: List<(Text, Packet)> }
+
+// Splits the ring into "a", with six stones, and "b". It goes by a scale that's never too far off.
+fn cut(stage: Stage = :open, b: Weighing = found(4_040, 4), scrap_mg: Milligrams = 0) -> Cut {
+  parts: Parts = [
+    Part { id: "a", description: "Shank", found: found(6_060, 6), route: [] },
+    Part { id: "b", description: "Head", found: b, route: [] },
+  ]
+  var now = ring(stage)
+  made = now.split("ring", parts, scrap_mg, 10_000)
+  Cut {
+    was: ring(stage),
+    now,
+    split: weighings_of(parts, scrap_mg),
+    parts: List.filled_by(made.size, i => (parts[i].id, made[i])),
+  }
+}
+
+fn save_part(edit state: State, id: Str, part: Packet) {
+  own = Weighing { gross_mg: part.gross_mg(), stones: part.stones.map(lot => lot.count) }
+  action: Action = :split(Split { parts: [own], scrap_mg: 0 })
+  save_with(edit state, id, part, Event { ..event_for(none, part), action })
+}
+
+fn broken_by_cut(made: Cut, role: Int = access.clerk_role) -> Text {
+  Cut { was, now, split, parts } = made
+  broken_rule(workshop_with(was), role, after => {
+    save_with(edit after, "ring", now, Event { ..event_for(was, now), action: :split(split) })
+    for (id, part) in parts { save_part(edit after, id, part) }
+  })
+}
+
+const not_passed_on = "a packet's parts have its metal, its stones and its operations"
+
+test "a packet's parts have its metal, its stones and its operations" {
+  right = cut()
+  (a, b) = (right.parts[0], right.parts[1].1)
+  expect broken_by_cut(right) == ""
+  for wrong in [
+    forged(b, account: metal.Balance(4_001, 4_001)),
+    forged(b, account: metal.Balance(4_001, 4_000)),
+    forged(b, account: metal.Balance(4_000, 4_000, added_mg: 1, scrap_mg: 1)),
+    forged(b, lots: [stones.Lot { ..diamonds, count: 2, each_mg: 20 }]),
+    forged(b, lots: [stones.Lot { ..diamonds, count: 4, each_cents: 999 }]),
+    forged(b, lots: b.stones + [stones.Lot { ..diamonds, count: 0 }]),
+    forged(b, fineness: 585),
+    forged(b, to_do: [setting, setting]),
+    forged(b, to_do: [setting, setting, Operation { ..setting, normal_loss_bp: 101 }]),
+    forged(b, to_do: b.to_do + [Operation { ..setting, name: "filing" }]),
+    forged(b, :withdrawn),
+    forged(b, :held(in_doubt)),
+    forged(b, split_from: "another"),
+  ] {
+    expect broken_by_cut(Cut { ..right, parts: [a, ("b", wrong)] }) == not_passed_on
+  }
+
+  for wrong in [
+    Cut { ..right, parts: [a] },
+    Cut { ..right, now: forged(right.now, account: metal.Balance(10_000, 9_999)) },
+    Cut { ..right, now: forged(right.now, :split(["a"])), parts: [a] },
+    Cut { ..right, now: forged(right.now, :split(["b", "a"])) },
+  ] {
+    expect broken_by_cut(wrong) == not_passed_on
+  }
+}
+
+test "one packet can't stand for two parts that are alike" {
+  half = Packet("Half", 750, 5_050, [stones.Lot { ..diamonds, count: 5 }], ring(:open).to_do)
+  part = forged(half, split_from: "ring")
+  split = Split { parts: [found(5_050, 5), found(5_050, 5)], scrap_mg: 0 }
+  two = Cut {
+    was: ring(:open),
+    now: ring(:split(["a", "b"])),
+    split,
+    parts: [("a", part), ("b", part)],
+  }
+
+  expect broken_by_cut(two) == ""
+  expect broken_by_cut(Cut { ..two, now: ring(:split(["a", "a"])), parts: [("a", part)] })
+    == not_passed_on
+}
+
+test "a part comes from the split that lists it" {
+  rule = "a part comes from the split that lists it"
+  right = cut()
+  part = right.parts[0].1
+  expect broken_by_cut(Cut { ..right, parts: right.parts + [("c", part)] }) == rule
+  for whole in [right.was, right.now] {
+    expect broken_rule(
+      workshop_with(whole),
+      access.owner_role,
+      after => save_part(edit after, "a", part),
+    ) == rule
+  }
+
+  expect broken_by_owner(ring(:open), forged(ring(:held(in_doubt)), split_from: "a")) == rule
+}
+
+test "a packet is split only if the weighings in its history add up" {
+  for (sound, suspicious) in [
+    (cut(b: found(4_030, 4)), cut(b: found(4_029, 4))),
+    (cut(b: found(4_050, 4)), cut(b: found(4_051, 4))),
+    (cut(scrap_mg: 10), cut(scrap_mg: 11)),
+  ] {
+    expect broken_by_cut(sound) == "" and broken_by_cut(suspicious) == not_as_recorded
+  }
+
+  // The stones of "b" are miscounted, and it's made just as they were counted.
+  right = cut()
+  for count in [3, 5] {
+    b = Packet("Head", 750, 4_040, [stones.Lot { ..diamonds, count }], right.was.to_do)
+    expect broken_by_cut(Cut {
+      ..right,
+      now: forged(right.now, account: metal.Balance(10_000, 6_000 + b.metal_mg())),
+      split: Split { ..right.split, parts: [found(6_060, 6), found(4_040, count)] },
+      parts: [right.parts[0], ("b", forged(b, split_from: "ring"))],
+    }) == not_as_recorded
+  }
+
+  for account in [metal.Balance(10_000, 10_000, scrap_mg: 1), metal.Balance(10_000, 10_000, 1)] {
+    expect broken_by_cut(Cut { ..right, now: forged(right.now, account: account) })
+      == not_as_recorded
+  }
+}
+
+test "a split books no more than half of the metal as scrap" {
+  (scrap_mg, broken) = each((5_000, ""), (5_001, not_as_recorded))
+  parts = ["a", "b"].map(id => {
+    half = Packet("Half", 750, 2_550, [stones.Lot { ..diamonds, count: 5 }], ring(:open).to_do)
+    ("{id}", forged(half, split_from: "ring"))
+  })
+
+  now = forged(ring(:split(["a", "b"])), account: metal.Balance(10_000, 5_000, scrap_mg: scrap_mg))
+  split = Split { parts: [found(2_550, 5), found(2_550, 5)], scrap_mg }
+  expect broken_by_cut(Cut { was: ring(:open), now, split, parts }) == broken
+}
+
+test "a split gets no packet past a claim, a hold or a withdrawal" {
+  expect broken_by_cut(cut(), role: 0) == out_of_turn
+  expect broken_by_cut(Cut { ..cut(), was: ring(:claimed("ada")) }) == out_of_turn
+  expect broken_by_cut(Cut { ..cut(), was: ring(:held(in_doubt)) }, access.owner_role)
+    == out_of_turn
+
+  withdrawn = cut(:withdrawn)
+  expect broken_by_cut(withdrawn, access.owner_role) == ""
+  expect broken_by_cut(withdrawn) == "only the owner moves a packet that's held or withdrawn"
+  expect broken_by_cut(Cut { ..withdrawn, parts: cut().parts }, access.owner_role) == not_passed_on
+}
+
+test "a split that's held shows the owner its totals" {
+  held = cut(b: found(4_030, 3), scrap_mg: 7)
+  hold = held.now.stage.hold() else panic("a stone is missing")
+  expect hold.by_workshop == found(10_090, 9, 7) and broken_by_cut(held) == ""
+  for total in [
+    found(10_091, 9, 7),
+    found(10_090, 10, 7),
+    found(10_090, 9),
+    found(10_090, 9, 7, 1),
+  ] {
+    now = ring(:held(Hold { ..hold, by_workshop: total }))
+    expect broken_by_cut(Cut { ..held, now }) == not_as_recorded
+  }
 }
