@@ -93,8 +93,8 @@ pub fn own_packet(state: State, tx: Tx, id: Str) -> Packet {
   packet
 }
 
-// Joining a withdrawn packet would undo the owner's ruling, so only the owner may.
-pub fn component_for(state: State, tx: Tx, id: Str) -> Packet {
+// A withdrawn packet is as the owner's ruling left it, so only the owner may join or split it.
+pub fn packet_to_use_up(state: State, tx: Tx, id: Str) -> Packet {
   packet = error.found(state.packets.get(id))
   if packet.stage is :withdrawn { check_owner(tx) }
   packet

@@ -66,7 +66,7 @@ fn issue(caller: Staff<Text>, request: Request, id: Str, sent: Issue) -> Respons
   found = Weighing { gross_mg: sent.gross_mg, stones: sent.stones }
   database.write(request, caller, (state, tx) => {
     var packet = error.found(state.packets.get(id))
-    entry = packet.issue(sent.artisan, found, tolerance_mg(state))
+    entry = packet.issue(sent.artisan, found, state.tolerance_mg())
     response = save(edit state, edit tx, id, packet, :issue(found), entry)
     if packet.stage is :issued(artisan) {
       check_not_shut(tx, artisan)
@@ -84,7 +84,7 @@ fn receive(caller: SignedIn<Text>, request: Request, id: Str, sent: Receipt) -> 
   found = Weighing { gross_mg: sent.gross_mg, stones: sent.stones }
   database.write(request, caller, (state, tx) => {
     var packet = access.own_packet(state, tx, id)
-    packet.receive(found, tolerance_mg(state))
+    packet.receive(found, state.tolerance_mg())
     save(edit state, edit tx, id, packet, :receive(found))
   })
 }
@@ -112,7 +112,7 @@ fn check_in(caller: Staff<Text>, request: Request, id: Str, sent: CheckIn) -> Re
   found = Weighing { gross_mg: sent.gross_mg, stones: sent.stones, scrap_mg: sent.scrap_mg }
   database.write(request, caller, (state, tx) => {
     var packet = error.found(state.packets.get(id))
-    entry = packet.check_in(found, tolerance_mg(state))
+    entry = packet.check_in(found, state.tolerance_mg())
     save(edit state, edit tx, id, packet, :check_in(found), entry)
   })
 }
@@ -156,10 +156,6 @@ fn resume(owner: Owner, request: Request, id: Str, sent: Remark) -> Response {
     packet.resume(state.progress(id))
     save(edit state, edit tx, id, packet, :resume(sent))
   })
-}
-
-fn tolerance_mg(state: State) -> Milligrams {
-  state.rates?.scale_tolerance_mg else fail refuse(:no_rates)
 }
 
 // A shut artisan couldn't record the receipt, and the claim may be a thief's.

@@ -16,6 +16,7 @@ import ./handovers
 import ./invitations
 import ./packets
 import ./privacy
+import ./splits
 import ./state { database }
 import ./statements
 import ./tariff
@@ -27,6 +28,7 @@ fn add_routes(edit router: http.Router<Text>) {
   tariff.add_routes(edit router)
   packets.add_routes(edit router)
   handovers.add_routes(edit router)
+  splits.add_routes(edit router)
   statements.add_routes(edit router)
   router.health("/healthz", () => true)
 }

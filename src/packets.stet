@@ -25,9 +25,9 @@ pub fn add_routes(edit router: http.Router<Text>) {
   router.read("GET /board", board)
 }
 
-type OperationNames = List<Name> where it.size <= packet.max_operations
+pub type OperationNames = List<Name> where it.size <= packet.max_operations
 
-fn route_of(state: State, names: OperationNames) -> Route {
+pub fn route_of(state: State, names: OperationNames) -> Route {
   names.map(name => state.operations.get(name) else fail refuse(:unknown_operation))
 }
 
@@ -79,7 +79,7 @@ fn gather(edit state: State, edit tx: Tx, id: Str, sent: NewPiece) -> Packet {
     invariant only_records_joins(old state, state, tx.user_id, tx.now)
     invariant moves_into(old state, state, piece)
 
-    var component = access.component_for(state, tx, component_id)
+    var component = access.packet_to_use_up(state, tx, component_id)
     piece.absorb(id, edit component, component_id)
     state.record(edit tx, component_id, component, :join)
   }

@@ -181,3 +181,23 @@ fn join_as(staff: TestClient, packets: [Text], route: List<Text>) -> Reply {
     json.object().put("description", "Piece").put("components", ids).put("route", route).finish(),
   )
 }
+
+pub data Part { description: Text = "Part", gross_mg: Int, stones: List<Int>, route: List<Text> }
+pub Part is json.Json
+
+pub fn part(gross_mg: Int, stones: List<Int> = [], route: List<Text> = []) -> Part {
+  Part { gross_mg, stones, route }
+}
+
+pub fn split_json(parts: List<Part>, scrap_mg: Int = 0) -> Text {
+  json.object().put("parts", parts).put("scrap_mg", scrap_mg).finish()
+}
+
+pub fn Workshop.splits(self, packet: Str, parts: List<Part>, scrap_mg: Int = 0) -> Reply {
+  @clerk.post("{packet}/split", split_json(parts, scrap_mg))
+}
+
+// Returns the paths of a split packet's parts.
+pub fn parts_of(whole: Reply) -> List<Text> {
+  List.filled_by(whole.int_at("parts.size"), i => "/packets/{whole.text_at("parts.{i}")}")
+}

@@ -7,8 +7,9 @@ import ./history { Action, Event }
 import ./insurance { Holding }
 import ./ledger { Entry }
 import ./packet { Packet, Progress }
+import ./refusal { refuse }
 import ./rules
-import ./terms { Artisan, Operation, Rates }
+import ./terms { Artisan, Milligrams, Operation, Rates }
 
 pub data PacketIndexes {
   stage: store.Index<Text>,
@@ -124,6 +125,10 @@ spec fn is_last_handover(history: History, key: (Text, Text)) -> Bool {
   every later: (Text, Text) {
     if later.0 == key.0 and later.1 > key.1 { history.row(later)?.progress() is none }
   }
+}
+
+pub fn State.tolerance_mg(self) -> Milligrams {
+  @rates?.scale_tolerance_mg else fail refuse(:no_rates)
 }
 
 pub fn State.holding(self, artisan: Str) -> Holding {

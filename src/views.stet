@@ -22,6 +22,8 @@ pub data PacketView is Json {
   to_do: List<Operation>,
   components: List<Text>,
   joined_into: Text?,
+  parts: List<Text>,
+  split_from: Text?,
   account: Balance?,  // only for staff, since it has other artisans' losses
 }
 
@@ -40,6 +42,8 @@ pub fn packet_view(state: State, viewer: Viewer, id: Str, packet: Packet) -> Pac
     to_do: packet.to_do,
     components: packet.components,
     joined_into: if packet.stage is :joined(piece) { piece } else { none },
+    parts: if packet.stage is :split(parts) { parts } else { [] },
+    split_from: packet.split_from,
     account: if viewer.is_staff { packet.account } else { none },
   }
 }
