@@ -1105,6 +1105,36 @@ test "two joins that race can't both use one component" with scenarios {
   })
 }
 
+test "of two splits and a claim that race, just one has the packet" with scenarios {
+  with_server(() => {
+    (shop, _) = open_for_bands()
+    (sara, packet) = (shop.enroll("sara", "setter"), shop.post(batch))
+    statuses = simulate(only: [], () => tasks.map_index(3, i => {
+      if i == 0 { sara.claims(packet).status() } else { shop.splits(packet, batch_in_two).status() }
+    }))
+
+    expect statuses.sorted() == [200, 409, 409]
+    expect (outcome(shop.clerk.get(packet)), shop.clerk.get("/packets").int_at("items.size"))
+      == if statuses[0] == 200 { ("claimed", 1) } else { ("split", 3) }
+  })
+}
+
+test "whatever fails, a split that's retried makes all of its parts, once" with scenarios {
+  with_server(() => {
+    (shop, _) = open_for_bands()
+    packet = shop.post(batch)
+    counter = scene.Workshop { ..shop, clerk: shop.clerk.with_header("idempotency-key", "k") }
+    reply = simulate(() => counter.splits(packet, batch_in_two))
+
+    is_split = outcome(shop.clerk.get(packet)) == "split"
+    if reply.end is :status(200) { expect is_split }
+    expect shop.clerk.get("/packets").int_at("items.size") == if is_split { 3 } else { 1 }
+
+    expect parts_of(counter.splits(packet, batch_in_two)) == parts_of(shop.clerk.get(packet))
+    expect shop.clerk.get("/packets?stage=open").int_at("items.size") == 2
+  })
+}
+
 test "two rulings that race charge the artisan once" with scenarios {
   with_server(() => {
     shop = open_workshop()
@@ -1407,6 +1437,18 @@ test "the model's job is held and resumed at every point" with scenarios {
       plain.take_step(:resume(0))
     }
 
+    plain.take_step(:whole_job(turn))
+  })
+}
+
+// After 18 turns, the packet has been through all six of its jobs.
+test "the model's packet is split in every way, at every stage" with scenarios {
+  (turns, cut) = (each(0, 1, 2, 3, 18), each(model.Cut.all))
+  with_server(() => {
+    var plain = Model()
+    turn = model.Turn { packet: 0, artisan: 0, work: :careful, scale: :exact, is_charged: false }
+    for _ in 0..turns { plain.take_step(:turn(turn)) }
+    for _ in 0..2 { plain.take_step(:split(0, cut)) }
     plain.take_step(:whole_job(turn))
   })
 }

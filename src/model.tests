@@ -2,7 +2,7 @@
 // code. Each step is taken in both, and main.tests generates the steps.
 import json
 import server/scenarios { kill, start }
-import ./scene { Person, Workshop, outcome, refusal, ruling, weighed }
+import ./scene { Person, Workshop, outcome, part, parts_of, refusal, ruling, weighed }
 
 pub type PacketNumber = Int where 0 <= it <= 2
 pub type ArtisanNumber = Int where 0 <= it <= 1
@@ -49,12 +49,27 @@ pub data Turn {
 // When the artisan records the return of a packet that staff hold, if they can.
 pub type Return = not_yet | before_the_hold | after_the_hold
 
+// How a split in two goes. The scrap is a share of the metal plus a little, and the larger part may
+// have jobs of its own.
+pub table Cut  | off_mg: Int | off_stones: Int | scrap_percent: Int | plus_mg: Int | jobs: Int {
+  clean        | 0           | 0               | 0                  | 0            | 0
+  a_bit_light  | -10         | 0               | 5                  | 0            | 1
+  a_bit_heavy  | 10          | 0               | 0                  | 7            | 0
+  too_light    | -11         | 0               | 5                  | 0            | 0
+  too_heavy    | 11          | 0               | 0                  | 0            | 1
+  drops_stone  | 0           | -1              | 0                  | 0            | 0
+  finds_stone  | 0           | 1               | 0                  | 0            | 0
+  half_scrap   | 0           | 0               | 50                 | 0            | 2
+  mostly_scrap | 0           | 0               | 50                 | 1            | 0
+}
+
 pub type Step =
   | turn(Turn)
   | two_turns(Turn)
   | whole_job(Turn)
   | hold(PacketNumber, Return)
   | resume(PacketNumber)
+  | split(PacketNumber, Cut)
   | reprice(Price)
   | crash
 
@@ -118,6 +133,7 @@ pub fn Model.take_step(edit self, step: Step) {
     :whole_job(turn) => for _ in 0..4 { @advance(turn) }
     :hold(number, when) => @hold(number, when)
     :resume(number) => @resume(number)
+    :split(number, cut) => @split(number, cut)
     :reprice(price) => {
       @price = price.cents_per_gram
       expect @shop.owner.put("/rates", scene.rates_json(@price)).status() == 200
@@ -232,11 +248,46 @@ fn Model.resume(edit self, number: PacketNumber) {
   @compare()
 }
 
+// Cuts off 500 mg of metal with one stone. The rest takes the packet's place in later steps.
+fn Model.split(edit self, number: PacketNumber, cut: Cut) {
+  whole = copy @pieces[number]
+  if whole.stones < 2 or whole.metal_mg() < 3_000 { return }  // There's too little to cut.
+
+  scrap_mg = whole.metal_mg() * cut.scrap_percent / 100 + cut.plus_mg
+  (gross_mg, stones) = (whole.gross_mg - scrap_mg + cut.off_mg, whole.stones + cut.off_stones)
+  offcut = Piece { ..whole, gross_mg: 500 + stone_mg, stones: 1 }
+  jobs_left = whole.jobs_left + cut.jobs
+  rest = Piece { ..whole, gross_mg: gross_mg - offcut.gross_mg, stones: stones - 1, jobs_left }
+  route: List<Text> = List.filled(cut.jobs, "setting")
+  parts: List<scene.Part> = [part(rest.gross_mg, [rest.stones], route), part(offcut.gross_mg, [1])]
+  reply = @shop.splits(whole.path, parts, scrap_mg)
+
+  if whole.stage != "open" and whole.stage != "finished" {
+    expect refusal(reply) == if whole.stage == "held" { "409 held" } else { "409 wrong_stage" }
+  } else if cut is :clean | :a_bit_light | :a_bit_heavy | :half_scrap {
+    paths = parts_of(reply)
+    stage = if jobs_left == 0 { "finished" } else { "open" }
+    @pieces[number] = Piece { ..rest, path: paths[0], stage }
+    @pieces.push(Piece { ..offcut, path: paths[1] })
+    @pieces.push(Piece { ..whole, gross_mg, stage: "split" })
+  } else {
+    // A ruling can't add a stone.
+    disputed = Found { gross_mg, stones: min(stones, whole.stones), scrap_mg }
+    @pieces[number] = Piece { ..whole, stage: "held", disputed }
+  }
+
+  @compare()
+}
+
 fn Model.bring_back(edit self, edit piece: Piece, turn: Turn) {
   (work, artisan) = (turn.work, piece.artisan else panic("it's out"))
   stones = piece.stones - work.lost_stones
   loss_mg = piece.metal_mg() / 100 + work.over_normal_mg
   gross_mg = piece.metal_mg() + work.solder_mg - work.scrap_mg - loss_mg + stones * stone_mg
+
+  // A part may be too small for this kind of work.
+  if stones < 0 or gross_mg - stones * stone_mg < 500 { return }
+
   by_artisan = weighed(gross_mg - turn.scale.off_mg, [stones]).put("scrap_mg", work.scrap_mg)
   _ = @artisans[artisan].returns(piece.path, by_artisan.put("solder_mg", work.solder_mg))
   _ = @shop.checks_in(piece.path, weighed(gross_mg, [stones]).put("scrap_mg", work.scrap_mg))
@@ -302,6 +353,7 @@ fn Model.compare(self) {
     shown = @shop.clerk.get(piece.path)
     expect shown.text_at("stage") == piece.stage and shown.int_at("gross_mg") == piece.gross_mg
     expect shown.int_at("stones.0.count") == piece.stones
+    expect shown.int_at("to_do.size") == piece.jobs_left
   }
 
   for number, artisan in @artisans {
