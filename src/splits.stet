@@ -13,7 +13,13 @@ import ./terms { Milligrams, Name }
 import ./views
 import ./weighing { Split, Weighing }
 
-pub fn add_routes(edit router: http.Router<Text>) { router.write("POST /packets/:id/split", split) }
+// The most parts, with the longest descriptions and routes, take 1.3 MB, or up to six times that
+// with JSON's escapes.
+const max_body = 8_000_000
+
+pub fn add_routes(edit router: http.Router<Text>) {
+  router.with(http.Options { max_body }, group => group.write("POST /packets/:id/split", split))
+}
 
 type PartWeight = Milligrams where it >= 1
 
