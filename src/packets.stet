@@ -67,6 +67,7 @@ fn join(caller: Staff<Text>, request: Request, sent: NewPiece) -> Response {
 // one that's listed twice is refused as already joined.
 fn gather(edit state: State, edit tx: Tx, id: Str, sent: NewPiece) -> Packet {
   claim if succeeds { is_unclaimed(result) and not result.components.is_empty() }
+  claim if succeeds { result.split_from is none }
   claim if succeeds { only_joins(old state, state, id, result.fineness, tx.role) }
   claim if succeeds { only_records_joins(old state, state, tx.user_id, tx.now) }
   claim if succeeds { moves_into(old state, state, result) }
@@ -75,6 +76,7 @@ fn gather(edit state: State, edit tx: Tx, id: Str, sent: NewPiece) -> Packet {
   var piece = Packet.piece(sent.description, fineness, route_of(state, sent.route))
   for done, component_id in sent.components {
     invariant is_unclaimed(piece) and piece.components.size == done and piece.fineness == fineness
+    invariant piece.split_from is none
     invariant only_joins(old state, state, id, fineness, tx.role)
     invariant only_records_joins(old state, state, tx.user_id, tx.now)
     invariant moves_into(old state, state, piece)
@@ -105,6 +107,7 @@ spec fn only_joins(before: State, after: State, piece_id: Str, fineness: Int, ro
         and now.account == was.account
         and now.stones == was.stones
         and now.to_do == was.to_do
+        and now.split_from == was.split_from
     }
   }
 }

@@ -174,17 +174,16 @@ pub fn passes_all_to_parts(before: State, after: State, id: Str, event: Event) -
     and now.account.returned_mg == ids.sum(part => metal_of(after, part))
 }
 
-fn metal_of(state: State, id: Str) -> Int { state.packets.get(id)?.account.returned_mg else 0 }
+pub fn metal_of(state: State, id: Str) -> Int { state.packets.get(id)?.account.returned_mg else 0 }
 
 // Whether a part has the stones and the weight that were found, and has no easier way ahead of it
 // than the whole had.
-fn is_part_of(part: Packet, whole_id: Str, whole: Packet, found: Weighing) -> Bool {
+pub fn is_part_of(part: Packet, whole_id: Str, whole: Packet, found: Weighing) -> Bool {
   if found.stones.size != whole.stones.size or part.to_do.size < whole.to_do.size { return false }
 
-  lots = List.filled_by(whole.stones.size, i => Lot { ..whole.stones[i], count: found.stones[i] })
   part.split_from == whole_id
     and part.fineness == whole.fineness
-    and part.stones == lots.filter(lot => lot.count > 0)
+    and part.stones == as_counted(whole, found).filter(lot => lot.count > 0)
     and gross_mg(part) == found.gross_mg
     and part.account.issued_mg == part.account.returned_mg
     and part.account.added_mg == 0
@@ -192,6 +191,12 @@ fn is_part_of(part: Packet, whole_id: Str, whole: Packet, found: Weighing) -> Bo
     and part.to_do[part.to_do.size - whole.to_do.size..] == whole.to_do
     and (part.stage is :withdrawn) == (whole.stage is :withdrawn)
     and part.stage is :open | :finished | :withdrawn
+}
+
+pub fn as_counted(packet: Packet, found: Weighing) -> List<Lot> {
+  require found.stones.size == packet.stones.size
+
+  List.filled_by(packet.stones.size, i => Lot { ..packet.stones[i], count: found.stones[i] })
 }
 
 // Whether a packet names another as its whole just if that one's split made it.
@@ -254,7 +259,7 @@ fn starts_as_recorded(action: Action, packet: Packet) -> Bool {
 
 // Whether the parts have each of the packet's stones once, and weigh what it did, with no more than
 // half of its metal as scrap.
-fn adds_up(split: Split, packet: Packet, rates: Rates?) -> Bool {
+pub fn adds_up(split: Split, packet: Packet, rates: Rates?) -> Bool {
   tolerance_mg = rates?.scale_tolerance_mg else return false
   found_mg = split.parts.sum(part => part.gross_mg) + split.scrap_mg
   counts_add_up_to(split, packet.stones.map(lot => lot.count))

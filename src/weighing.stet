@@ -20,14 +20,38 @@ pub data Split is Json { parts: PartWeighings, scrap_mg: Milligrams }
 // Adds the parts up, or returns none if that's more than one weighing can say.
 pub fn Split.total(self, lots: Lots) -> Weighing? {
   require every part in @parts { part.stones.size == lots.size }
+  claim (result is not none) == fits_a_weighing(self, lots.size)
+  claim if result is some(total) { is_total_of(total, self, lots.size) }
 
   gross_mg = try Milligrams.of(@parts.sum(part => part.gross_mg))
   var counts: Counts = []
   for lot in 0..lots.size {
+    invariant counts.size == lot and every i in 0..lot { counts[i] == stones_found(self, i) }
+
     counts.push(try Count.of(@parts.sum(part => part.stones[lot])))
   }
 
   Weighing { gross_mg, stones: counts, scrap_mg: @scrap_mg }
+}
+
+pub spec fn gross_found_mg(split: Split) -> Int { split.parts.sum(part => part.gross_mg) }
+
+// How many stones of this lot there are in all the parts.
+pub spec fn stones_found(split: Split, lot: Int) -> Int {
+  split.parts.sum(part => part.stones.get(lot) else 0)
+}
+
+pub spec fn fits_a_weighing(split: Split, lot_count: Int) -> Bool {
+  gross_found_mg(split) <= 100_000_000
+    and every lot in 0..lot_count { stones_found(split, lot) <= 10_000 }
+}
+
+pub spec fn is_total_of(total: Weighing, split: Split, lot_count: Int) -> Bool {
+  total.gross_mg == gross_found_mg(split)
+    and total.stones.size == lot_count
+    and (every lot in 0..lot_count { total.stones[lot] == stones_found(split, lot) })
+    and total.scrap_mg == split.scrap_mg
+    and total.solder_mg == 0
 }
 
 // A reason to hold a packet for the owner.
