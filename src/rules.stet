@@ -273,7 +273,7 @@ fn counts_add_up_to(split: Split, counts: [Count]) -> Bool {
 }
 
 // The owner rules from the hold's two weighings, so each has to be what that side recorded.
-fn is_held_as_recorded(action: Action, was: Stage, hold: Hold) -> Bool {
+pub fn is_held_as_recorded(action: Action, was: Stage, hold: Hold) -> Bool {
   Hold { by_artisan, by_workshop, .. } = hold
   declared: Weighing? = if was is :returning(_, found) { found } else { none }
   match action {

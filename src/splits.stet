@@ -102,6 +102,9 @@ fn divide(
   }
 
   prove if whole.stage is :split(_) { rules.adds_up(found, was, state.rates) }
+
+  // Without this step, the proof takes a long search.
+  prove if whole.stage is :held(hold) { rules.is_held_as_recorded(:split(found), was.stage, hold) }
   record_parts(edit state, edit tx, parts, made)
   prove state.packets.row(id) == was
   prove state.packets.sum_change(old state.packets, it => it.joined_mg()) == 0

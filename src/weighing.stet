@@ -26,8 +26,6 @@ pub fn Split.total(self, lots: Lots) -> Weighing? {
   gross_mg = try Milligrams.of(@parts.sum(part => part.gross_mg))
   var counts: Counts = []
   for lot in 0..lots.size {
-    invariant counts.size == lot and every i in 0..lot { counts[i] == stones_found(self, i) }
-
     counts.push(try Count.of(@parts.sum(part => part.stones[lot])))
   }
 

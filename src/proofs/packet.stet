@@ -33,8 +33,6 @@ proof fn part_has_its_shares(made: Packet, whole: Packet, id: Str, part: Part, m
     == range_list(0, whole.stones.size).sum(at => share(whole.stones, part.found, at, measure))
 
   counted = stones.recounted(whole.stones, part.found.stones)
-  filter_sum(counted, lot => lot.count > 0, lot => lot.count * per_stone(lot, measure))
-  prove measured(made.stones, measure) == measured(counted, measure)
   sum_by_index(
     counted,
     lot => lot.count * per_stone(lot, measure),
@@ -78,12 +76,6 @@ proof fn shares_make_the_whole(lots: Lots, found: Split, measure: Measure) {
   } by {
     shares_make_the_lot(lots, found, at, measure)
   }
-
-  sum_by_index(
-    lots,
-    lot => lot.count * per_stone(lot, measure),
-    at => found.parts.sum(part => share(lots, part, at, measure)),
-  )
 }
 
 proof fn stones_are_shared_out(
@@ -112,12 +104,6 @@ proof fn stones_are_shared_out(
     part_has_its_shares(made[i], whole, id, parts[i], measure)
   }
 
-  sum_pairwise(
-    made,
-    found.parts,
-    part => measured(part.stones, measure),
-    part => range_list(0, whole.stones.size).sum(at => share(whole.stones, part, at, measure)),
-  )
   shares_make_the_whole(whole.stones, found, measure)
 }
 
