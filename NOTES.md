@@ -56,9 +56,8 @@
   packet with an empty route, and joined to the packet once that's finished or withdrawn.
 - A withdrawn packet can be joined or split by the owner, or put back on its route by a hold and a
   ruling. Its parts are withdrawn too.
-- A split is a weighing by the workshop. It's held if a lot's counts don't add up, if the parts and
-  the scrap are off by more than the tolerance for each part, or if the scrap is above half the
-  metal. A smaller difference is the workshop's loss or gain, and no statement changes.
+- A split packet's event has every part's weighing. A part's first event has just its own, with a
+  count for each of the lots that it kept. No split changes an artisan's statement.
 - A split is final. The packet still shows the stones and the operations that its parts took over,
   as a joined one does. An artisan who can see a part sees the id that it was split from.
 - A statement's days are those of Italy. `owed_ug` is the gold charged less the solder added, and a

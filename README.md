@@ -75,7 +75,8 @@ Each step is a `POST /packets/:id/STEP`, and returns the packet:
 | `return` | its artisan | `at_bench` | `returning` |
 | `return` | its artisan | `held`, if the hold has no weighing of theirs | still `held`, with that weighing |
 | `check-in` | staff | `returning` | `open` for the next operation, `finished` or `held` |
-| `hold`, with a `note` | staff | any but `held` and `joined` | `held` |
+| `hold`, with a `note` | staff | any but `held`, `joined` and `split` | `held` |
+| `split` | staff, but only the owner if it's withdrawn | `open`, `finished` or `withdrawn` | `split` or `held` |
 | `rule`, with a `course` of `next_operation`, `same_operation` or `withdraw` | owner | `held` | `open`, `finished` or `withdrawn` |
 | `resume`, with a `note` | owner | `held`, if it's out and its artisan hasn't recorded its return | `at_bench` after a good receipt, or else `issued` |
 
@@ -87,6 +88,21 @@ been cut. A packet that was held in the workshop gets `no_job`.
 An operation's `max_scrap_bp` is 5,000 unless it's given. A check-in is held for `excessive_scrap`
 if the workshop's scrap is above that share of the metal issued, rounded down. A ruling may book
 any.
+
+A split takes 2 to 100 `parts`, and any `scrap_mg`. Each part has a `description`, a `gross_mg`, its
+`stones` by the packet's lots, and may have a `route`, which comes before all that the packet had
+left to do. It becomes a packet of its own, with just the lots of which it has a stone. The packet
+then shows their ids as `parts`, and each shows `split_from`.
+
+    {"scrap_mg": 500, "parts": [{"description": "Shank", "gross_mg": 6000, "stones": [0]},
+      {"description": "Head", "gross_mg": 3600, "stones": [10], "route": ["setting"]}]}
+
+The packet is held instead, and no part is made, if a lot's counts don't add up, if the parts and
+the scrap differ from the books by more than the tolerance times the number of parts, or if the
+scrap is above half the metal, rounded down. A smaller difference is the workshop's loss or gain. A
+part of over 50 operations, or totals too large for one weighing, get 422 `split_too_large` before
+any hold. A part that's lighter than its stones is refused only if nothing holds the packet. A
+split's body may be 8 MB, and any other 64 KiB.
 
 Loose stones have to go out with their mount. The books can't have less than no metal, so if a
 packet is only stones, a scale that reads even 1 mg light has its issue refused, or its return held.
@@ -106,13 +122,20 @@ done once. A repeated invitation gets 409 `already_done`, since its code isn't k
   its loss, gain, solder and scrap are within the limits. A held packet moves only by the owner's
   ruling, and just as that says. Until then, its hold has each side's weighing as they recorded it,
   and can gain nothing but one by its artisan.
-- Only the owner joins a withdrawn packet. All that a clerk can do with one is hold it.
+- Only the owner joins or splits a withdrawn packet. All that a clerk can do with one is hold it.
+- A packet is split only by staff, from `open`, `finished` or `withdrawn`, and then never changes
+  again. The weighings in its history have each of its stones once, agree with the books within the
+  tolerance for each part, and scrap at most half its metal. A split's hold has their totals.
+- Each of those weighings makes one new part, with just that weight and those stones, and the same
+  fineness. The packet books their metal as returned, and the scrap. A part's route ends with all
+  that the packet had left, on the same terms, and it's withdrawn exactly if the packet was. No
+  other packet says that it was split from that one.
 - A job that's resumed stays with its artisan, with the same books, stones and route, and no entry
   in their account. It goes back to where its history says that it had got to, and never after a
   return. Which events count as an issue, a good receipt or a return is only tested.
 - A packet's stones change only by a ruling, which can't add one. Its metal changes only at an
-  issue, a check-in or a ruling. A piece starts with as much metal as its components, of their
-  fineness, and with as many stones, of the same value.
+  issue, a check-in, a ruling or a split. A piece starts with as much metal as its components, of
+  their fineness, and with as many stones, of the same value.
 - An operation is struck off only when its job ends, one at a time, and a packet is finished only
   when none is left.
 - A packet is claimed by, and issued to, only an artisan who has its craft at that moment. They
@@ -129,12 +152,16 @@ done once. A repeated invitation gets 409 `already_done`, since its code isn't k
 - In each job, and in each packet's own account, metal issued and added equals metal returned, scrap
   and loss.
 - Each step is accepted if it's in turn and has a count for each lot, however far off its weights
-  are. The exceptions are an issue or a ruling that would book less than no metal, and a ruling that
-  adds a stone, or counts, charges or resumes a job that never began. The check on insurance refuses
-  nothing that's covered.
+  are. The exceptions are an issue, a ruling or a split that would book less than no metal, a split
+  that's too large, and a ruling that adds a stone, or counts, charges or resumes a job that never
+  began. The check on insurance refuses nothing that's covered.
 - An issue or a receipt is held exactly when it differs from the books by a stone, or by more than
   the tolerance, and a check-in exactly when the rule above stops it or it's lighter than its
   stones. A ruling books the owner's figures even if the packet never left.
+- A split is held exactly when the rule above stops it, and then books nothing. Otherwise, the metal
+  before it equals the parts' metal, the scrap and the recorded loss, and that loss or gain is
+  within the tolerance for each part. The parts have as many stones as the packet, of the same
+  value, and each has just its own route before the packet's.
 - Each total of a statement, and `owed_ug`, is the sum over just that artisan's entries in the
   period, or before it for the gold still out. Each line is one of their entries.
 - An invitation is accepted exactly when it's unused and in time, and is then gone.
@@ -156,9 +183,10 @@ The proofs take the store's word for how its tables work, and say nothing of a c
   package.stet lets only src/invitations.stet sign anyone up.
 - That a shut account can use no route, and is issued no packet.
 - That nobody is both staff and an artisan, which the two routes that appoint them check.
-- The reasons that a hold gives.
+- The reasons that a hold gives, and that a part's own route is on the day's terms.
 - Turning a statement's days into moments, and that its lines are all those of the period.
-- Races, crashes and disk faults. test/run.stet takes the largest packet through the built server.
+- Races, crashes and disk faults. test/run.stet takes the largest packet, and the largest split,
+  through the built server.
 
 To read the code, start with src/packet.stet for a packet's steps, and src/state.stet for the stored
 data and its rules.
