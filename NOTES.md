@@ -1,10 +1,11 @@
 # Notes
 
 ## Open questions for the owner
-- **Should the limits on a split add up over several splits?** As the ticket has it, each split is
-  judged by itself. So a clerk can scrap half a packet, then half of a part, and so on, and can lose
-  the tolerance once for every part each time, with no hold. All of it is in the books, under their
-  name.
+- **Should a held or a withdrawn packet take more work?** The ticket lets staff add work to any
+  packet that's lying in the workshop, which makes it `open`. That would lift a hold with no ruling
+  (rule 3), and let a clerk undo a withdrawal (rule 10), so those rules were kept. A held packet is
+  refused, even for the owner, who has to rule first. Only the owner may add work to a withdrawn
+  one, and that puts all that it had left back on its route too.
 
 ## What must always hold
 1. No claim takes an artisan above the value they are insured to hold.
@@ -25,6 +26,9 @@
 11. A packet's metal before a split equals its parts' metal, the scrap and the recorded loss, to the
     milligram. Each of its stones is in exactly one part.
 12. Splitting never skips an operation, or gets a packet past a hold or a withdrawal.
+13. Adding work drops no operation that a packet had left, and changes neither their order nor their
+    terms.
+14. Adding work changes no weight, stone or account, and no artisan's statement.
 
 ## Other rules
 - The side that gives a packet weighs first, and a weighing can't be changed. A mistyped one that's
@@ -38,8 +42,9 @@
   that's accepted is a negative loss, and earns no credit.
 - Solder is the artisan's own, and is credited on their word, up to the operation's limit. It's as
   fine as the piece, as a hallmark needs, and only components of one fineness can be joined.
-- An operation's terms are fixed for a packet when it's posted, and for a part's own route when it's
-  split off. The price and the tolerance are always the current ones.
+- An operation's terms are fixed for a packet when it's posted, for a part's own route when it's
+  split off, and for added work when it's added. The price and the tolerance are always the current
+  ones.
 - A packet's value to the insurer is its pure gold at the current price, plus its stones at the
   value declared when it was posted. Labor and alloy count for nothing.
 - A claim stands if gold rises or the insurance is cut, but the packet isn't issued while the
@@ -54,8 +59,9 @@
   euros.
 - A ruling is final, and can't add a stone. A replacement, or one that turns up, is posted in a
   packet with an empty route, and joined to the packet once that's finished or withdrawn.
-- A withdrawn packet can be joined or split by the owner, or put back on its route by a hold and a
-  ruling. Its parts are withdrawn too.
+- A withdrawn packet can be joined, split or given more work by the owner, or put back on its route
+  by a hold and a ruling. Its parts are withdrawn too.
+- Each split is judged by itself. Its limits on scrap and on loss take no account of earlier splits.
 - A split packet's event has every part's weighing. A part's first event has just its own, with a
   count for each of the lots that it kept. No split changes an artisan's statement.
 - A split is final. The packet still shows the stones and the operations that its parts took over,
@@ -78,6 +84,7 @@
   reopening it lets in whoever knows its password. The owner's own account can't be shut.
 - Nothing is issued to a shut artisan, even if they had claimed it: that gets 409 `artisan_shut`.
   Staff can still check in what they had returned, and the owner can rule on or resume their jobs.
-- A packet or a piece has at most 100 kg, 100 lots of stones and 50 operations, and a piece has 2 to
-  100 components. A split has 2 to 100 parts, which may total 100 kg, and 10,000 stones a lot.
+- A packet or a piece has at most 100 kg, 100 lots of stones and 50 operations still to do, and a
+  piece has 2 to 100 components. A split has 2 to 100 parts, which may total 100 kg, and 10,000
+  stones a lot.
 - An artisan may try 2,000 claims an hour, and there may be 100,000 accounts.
