@@ -104,6 +104,9 @@ part of over 50 operations, or totals too large for one weighing, get 422 `split
 any hold. A part that's lighter than its stones is refused only if nothing holds the packet. A
 split's body may be 8 MB, and any other 64 KiB.
 
+Each split is judged by itself, so several splits can together scrap more than half of a packet,
+with no hold. Each one's scrap and loss are in the books, under the name of whoever made it.
+
 Loose stones have to go out with their mount. The books can't have less than no metal, so if a
 packet is only stones, a scale that reads even 1 mg light has its issue refused, or its return held.
 

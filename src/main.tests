@@ -985,6 +985,16 @@ test "a split may scrap half the metal, and finished parts can be joined" with s
   })
 }
 
+test "each split is judged by itself, so several can scrap more than half" with scenarios {
+  with_server(() => {
+    (shop, _) = open_for_bands()
+    first = shop.splits(shop.post(band), [part(4_000), part(1_000)], 5_000)
+    second = shop.splits(parts_of(first)[0], [part(1_000), part(1_000)], 2_000)
+    expect outcome(first) == "split" and first.int_at("account.scrap_mg") == 5_000
+    expect outcome(second) == "split" and second.int_at("account.scrap_mg") == 2_000
+  })
+}
+
 test "a split that's refused leaves the packet and its history as they were" with scenarios {
   with_server(() => {
     (shop, _) = open_for_bands()
