@@ -169,3 +169,19 @@ test "the widest tolerance can be multiplied by the most parts" {
   parts = parts_weighing(List.filled(100, found(1, [])))
   expect bar.split("bar", parts, 0, 100_000_000).size == 100
 }
+
+test "added work comes first, and nothing changes but the route and the stage" {
+  (filing, lenient) =
+    (Operation { ..setting, name: "filing" }, Operation { ..setting, normal_loss_bp: 300 })
+  finished = ring_returned(found(10_349))
+  var ring = copy finished
+  ring.add_work([setting])
+  ring.add_work([filing, lenient])
+  expect ring == Packet { ..finished, to_do: [filing, lenient, setting], stage: :open }
+}
+
+test "added work gets no packet past a hold" {
+  var ring = ring_returned(found(10_389, [9, 1]))
+  expect ring.add_work([setting]) fails error.Error { status: 409, .. }
+  expect ring == ring_returned(found(10_389, [9, 1]))
+}
