@@ -2,9 +2,14 @@
 import json { Json }
 import ./ledger { Entry }
 import ./packet { Note, Progress, Ruling, StageName }
+import ./terms { Name }
 import ./weighing { Concern, Split, Weighing }
 
 pub data Remark is Json { note: Note }
+
+pub type AddedNames = List<Name> where 1 <= it.size <= packet.max_operations
+
+pub data AddedWork is Json { route: AddedNames, note: Note }
 
 pub type Action =
   | post
@@ -19,12 +24,14 @@ pub type Action =
   | join
   | resume(Remark)
   | split(Split)  // A part's first event has just its own weighing.
+  | add_work(AddedWork)
 
 pub Action is Json {
   tag = :member("type")
   claim_packet as "claim"
   hand_back as "return"
   check_in as "check-in"
+  add_work as "add-work"
 }
 
 pub data Event is Json {
@@ -44,6 +51,7 @@ pub fn Event.progress(self) -> Progress? {
     :receive(_) => if @stage is :at_bench { :received } else { :issued }
     :hand_back(_) | :check_in(_) => :returned
     :post | :claim_packet | :release | :hold(_) | :rule(_) | :join | :resume(_) | :split(_) => none
+    :add_work(_) => none
   }
 }
 

@@ -22,7 +22,8 @@ pub fn is_within_cover(state: State, id: Str) -> Bool {
 }
 
 // Whether the person who makes this change may bring a packet to its stage from the one before.
-pub fn is_in_turn(state: State, tx: Tx, was: Stage?, packet: Packet) -> Bool {
+pub fn is_in_turn(state: State, tx: Tx, before: Packet?, packet: Packet) -> Bool {
+  was = before?.stage
   by_staff = tx.role >= access.clerk_role
   match packet.stage {
     :claimed(id) => id == tx.user_id and was is some(:open) and has_its_craft(state, id, packet)
@@ -42,7 +43,8 @@ pub fn is_in_turn(state: State, tx: Tx, was: Stage?, packet: Packet) -> Bool {
     :open | :finished => match was {
       none | some(:open | :finished | :returning(_, _) | :held(_)) => by_staff
       some(:claimed(id)) => by_staff or id == tx.user_id
-      some(:issued(_) | :at_bench(_) | :withdrawn | :joined(_) | :split(_)) => false
+      some(:withdrawn) => by_staff and before is some(earlier) and gains_work(earlier, packet)
+      some(:issued(_) | :at_bench(_) | :joined(_) | :split(_)) => false
     }
     :withdrawn => was is some(:held(_)) or (was is none and packet.split_from is not none)
     :joined(_) => by_staff and was is some(:finished | :withdrawn)
@@ -115,7 +117,8 @@ pub fn keeps_contents(was: Packet, now: Packet, rates: Rates?) -> Bool {
   }
 }
 
-// Whether the packet has skipped no operation, and will repeat none unless the owner has ruled so.
+// Whether the packet has skipped no operation, and will repeat none unless the owner has ruled so
+// or it's added again.
 pub fn follows_route(was: Packet?, now: Packet) -> Bool {
   if now.stage is :finished and not now.to_do.is_empty() { return false }
   before = was else return true
@@ -123,8 +126,26 @@ pub fn follows_route(was: Packet?, now: Packet) -> Bool {
   is_same = now.to_do == before.to_do
   is_one_on = not before.to_do.is_empty() and now.to_do == before.to_do[1..]
   job_ends = before.stage.out_with() is not none and now.stage.out_with() is none
-  if not job_ends { return is_same }
+  if not job_ends { return is_same or gains_work(before, now) }
   is_one_on or (is_same and before.stage is :held(_))
+}
+
+// Whether a packet that nobody had is now on the board, with more to do ahead of all that it had.
+fn gains_work(was: Packet, now: Packet) -> Bool {
+  added = now.to_do.size - was.to_do.size
+  was.stage is :open | :finished | :withdrawn
+    and now.stage is :open
+    and added > 0
+    and now.to_do[added..] == was.to_do
+}
+
+// Whether the operations that this event added are just those that it names, on today's terms.
+pub fn adds_as_named(before: State, after: State, id: Str, event: Event) -> Bool {
+  :add_work(work) = event.action else return true
+  was = before.packets.get(id) else return false
+  now = after.packets.get(id) else return false
+  now.to_do.size == work.route.size + was.to_do.size
+    and every i in 0..work.route.size { before.operations.get(work.route[i]) == now.to_do[i] }
 }
 
 // Whether a change that joins packets leaves the workshop with as many stones, of the same value,
@@ -245,6 +266,7 @@ pub fn is_as_recorded(event: Event, was: Packet?, now: Packet, rates: Rates?) ->
       and adds_up(split, before, rates)
       and now.account.added_mg == before.account.added_mg
       and now.account.scrap_mg == before.account.scrap_mg + split.scrap_mg
+    :add_work(_) => gains_work(before, now)
   }
 }
 
@@ -290,7 +312,7 @@ pub fn is_held_as_recorded(action: Action, was: Stage, hold: Hold) -> Bool {
       and total.gross_mg == split.parts.sum(part => part.gross_mg)
       and total.scrap_mg == split.scrap_mg
       and total.solder_mg == 0
-    :post | :claim_packet | :release | :rule(_) | :join | :resume(_) => false
+    :post | :claim_packet | :release | :rule(_) | :join | :resume(_) | :add_work(_) => false
   }
 }
 

@@ -191,7 +191,7 @@ pub State is saved_state.Stored {
     proved require kept_released_by_owner
 
     in_turn = packets.all_changes(before.packets, (_, was, now) => {
-      if now is some(packet) { rules.is_in_turn(after, tx, was?.stage, packet) } else { true }
+      if now is some(packet) { rules.is_in_turn(after, tx, was, packet) } else { true }
     })
 
     kept_in_turn = tx.keeps_rule("each side takes its own steps of a handover, in turn", in_turn)
@@ -226,6 +226,13 @@ pub State is saved_state.Stored {
     kept_on_route =
       tx.keeps_rule("an operation is struck off when its job ends, one at a time", on_route)
     proved require kept_on_route
+
+    as_named = history.all_changes(before.history, ((id, _), _, event) => {
+      rules.adds_as_named(before, after, id, event else return true)
+    })
+
+    kept_as_named = tx.keeps_rule("added work is what its event names, on today's terms", as_named)
+    proved require kept_as_named
 
     // Whoever has a packet that changed, or had it, or is named in a new event.
     accounted_for = packets.all_changes(before.packets, (_, was, now) => {

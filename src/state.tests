@@ -1,9 +1,9 @@
 // These tests break each rule in `State.rules` on purpose. The routes never do, so nothing else
 // would notice if a rule were weakened or removed.
-import ./history { Remark }
+import ./history { AddedNames, AddedWork, Remark }
 import ./ledger
 import ./metal
-import ./packet { Hold, Part, Parts, Ruling, Stage, forged, weighings_of }
+import ./packet { Hold, Part, Parts, Route, Ruling, Stage, forged, weighings_of }
 import ./stones
 import ./terms { Milligrams }
 import ./weighing { Split, Weighing }
@@ -404,7 +404,7 @@ test "weighing a packet out changes its metal by no more than the scales' tolera
 }
 
 test "an operation is struck off when its job ends, one at a time" {
-  rule = "an operation is struck off when its job ends, one at a time"
+  rule = off_route
   (same, one_on) = (ring(:open), forged(ring(:open), to_do: [setting, setting]))
   two_on = forged(same, to_do: [setting])
   entry = settled(ledger.Settlement { metal: same.account, normal_loss_mg: 100 })
@@ -444,7 +444,7 @@ test "an artisan can't release, hold or post a packet that isn't theirs" {
   expect broken_rule(State {}, 0, after => save(edit after, "ring", ring(:open))) == out_of_turn
 }
 
-test "only a ruling withdraws a packet or brings it back, and a join or a split is final" {
+test "only a ruling withdraws a packet or reopens it as it was, and a join or a split is final" {
   (from, to): (Stage, Stage) = each(
     (:open, :withdrawn),
     (:withdrawn, :open),
@@ -880,4 +880,87 @@ test "a split that's held shows the owner its totals" {
     now = ring(:held(Hold { ..hold, by_workshop: total }))
     expect broken_by_cut(Cut { ..held, now }) == not_as_recorded
   }
+}
+
+const filing = Operation { ..setting, name: "filing" }
+
+// The ring on the board, with these operations ahead of its own.
+fn ring_after(route: Route) -> Packet { forged(ring(:open), to_do: route + ring(:open).to_do) }
+
+fn added(route: AddedNames) -> Action { :add_work(AddedWork { route, note: "Seen." }) }
+
+// Returns the rule that's broken if the ring goes from this stage to `now`, by this action.
+fn broken_by_adding(
+  from: Stage,
+  now: Packet,
+  action: Action = added(["filing"]),
+  role: Int = access.owner_role,
+) -> Text {
+  var state = workshop_with(ring(from))
+  for operation in [filing, setting] { state.operations.put(operation.name, operation) }
+  event = Event { ..event_for(ring(from), now), action }
+  broken_rule(state, role, after => save_with(edit after, "ring", now, event))
+}
+
+const off_route = "an operation is struck off when its job ends, one at a time"
+
+test "added work leaves all that a packet had to do, in order and on the same terms" {
+  lenient = Operation { ..setting, normal_loss_bp: 101 }
+  expect broken_by_adding(:open, ring_after([filing])) == ""
+  wrong: List<Route> = [
+    [filing],
+    [filing, setting, setting],
+    [setting, setting, setting, filing],
+    [filing, setting, setting, lenient],
+  ]
+  for to_do in wrong {
+    expect broken_by_adding(:open, forged(ring(:open), to_do: to_do)) == off_route
+  }
+}
+
+test "added work is what its event names, on today's terms" {
+  rule = "added work is what its event names, on today's terms"
+  both = added(["filing", "setting"])
+  expect broken_by_adding(:open, ring_after([filing, setting]), both) == ""
+  wrong: List<Route> = [
+    [filing],
+    [setting, filing],
+    [filing, setting, setting],
+    [filing, Operation { ..setting, max_scrap_bp: 10_000 }],
+  ]
+  for route in wrong {
+    expect broken_by_adding(:open, ring_after(route), both) == rule
+  }
+
+  others: List<Action> = [:post, :release, :join]
+  for action in others {
+    expect broken_by_adding(:open, ring_after([filing]), action) == not_as_recorded
+  }
+}
+
+test "added work changes no stone and no metal" {
+  for now in [
+    forged(ring_after([filing]), lots: [stones.Lot { ..diamonds, count: 9 }]),
+    forged(ring_after([filing]), account: metal.Balance(10_000, 9_999)),
+    forged(ring_after([filing]), account: metal.Balance(10_000, 10_000, scrap_mg: 1)),
+  ] {
+    expect broken_by_adding(:open, now)
+      == "only a ruling takes a stone, and only a weighing changes the metal"
+  }
+}
+
+test "added work gets no packet past a claim or a hold, and only the owner's past a withdrawal" {
+  (owner, clerk) = (access.owner_role, access.clerk_role)
+  (from, role, broken): (Stage, Int, Text) = each(
+    (:open, clerk, ""),
+    (:open, 0, out_of_turn),
+    (:claimed("ada"), owner, off_route),
+    (:at_bench("ada"), owner, out_of_turn),
+    (:held(in_doubt), owner, off_route),
+    (:withdrawn, owner, ""),
+    (:withdrawn, clerk, "only the owner moves a packet that's held or withdrawn"),
+    (:joined("piece"), owner, out_of_turn),
+    (:split(["a", "b"]), owner, out_of_turn),
+  )
+  expect broken_by_adding(from, ring_after([filing]), role: role) == broken
 }
