@@ -93,8 +93,9 @@ pub fn own_packet(state: State, tx: Tx, id: Str) -> Packet {
   packet
 }
 
-// A withdrawn packet is as the owner's ruling left it, so only the owner may join or split it.
-pub fn packet_to_use_up(state: State, tx: Tx, id: Str) -> Packet {
+// A withdrawn packet is as the owner's ruling left it, so only the owner may join it, split it or
+// add work to it.
+pub fn packet_to_rework(state: State, tx: Tx, id: Str) -> Packet {
   packet = error.found(state.packets.get(id))
   if packet.stage is :withdrawn { check_owner(tx) }
   packet

@@ -8,7 +8,7 @@ import server/two_worlds
 import ./model { Model, Step }
 import ./scene {
   artisan_json, invite, join, log_in, open_workshop, rates_json, outcome, part, parts_of, refusal,
-  ring, ruling, split_json, try_join, try_log_in, weighed,
+  ring, ruling, split_json, try_join, try_log_in, weighed, work_json,
 }
 
 fn with_server(scenario: fn()) {
@@ -1083,6 +1083,206 @@ test "a split is final and outlasts a restart, and a part can be split again" wi
   })
 }
 
+// Returns a workshop with its setter and its polisher, whose operations may each lose 1%.
+fn open_for_more_work() -> (scene.Workshop, scene.Person, scene.Person) {
+  (shop, polisher) = open_for_bands()
+  shop.insure(polisher, "polisher", 500_000)
+  (shop, shop.enroll("sara", "setter", 500_000), polisher)
+}
+
+fn finished_band(shop: scene.Workshop, polisher: scene.Person) -> Text {
+  packet = shop.post(band)
+  shop.send_out(packet, polisher)
+  expect outcome(shop.take_back(packet, polisher, weighed(9_950, []))) == "finished"
+  packet
+}
+
+fn with_history(shop: scene.Workshop, packet: Str) -> (Text, Text) {
+  (shop.clerk.get(packet).body, shop.clerk.get("{packet}/history").body)
+}
+
+test "a finished ring is polished again, on the same account" with scenarios {
+  with_server(() => {
+    (shop, _, ada) = open_for_more_work()
+    packet = finished_band(shop, ada)
+    added = shop.adds_work(packet, ["polish"])
+    expect added.status() == 200 and added.body == shop.clerk.get(packet).body
+    expect outcome(added) == "open" and added.int_at("gross_mg") == 9_950
+    expect ada.client.get("/board").text_at("items.0.id") == added.text_at("id")
+
+    shop.send_out(packet, ada)
+    expect ada.held_cents() == 74_625
+    again = shop.take_back(packet, ada, weighed(9_900, []))
+    expect outcome(again) == "finished"
+    expect again.json_at("account")
+      == `{"issued_mg":10000,"added_mg":0,"returned_mg":9900,"scrap_mg":0,"loss_mg":100}`
+    expect ada.statement().int_at("pure_gold.issued_ug") == 14_962_500
+    expect ada.statement().int_at("pure_gold.loss_ug") == 75_000
+  })
+}
+
+test "added work comes first, and it alone takes today's terms" with scenarios {
+  with_server(() => {
+    (shop, sara, ada) = open_for_more_work()
+    packet = shop.post(band)
+    _ = shop.owner.put("/operations/polish", `{"craft":"polisher","normal_loss_bp":300}`)
+    expect operations(shop.adds_work(packet, ["setting", "polish"]))
+      == ["setting 100", "polish 300", "polish 100"]
+    expect sara.client.get("/board").int_at("items.size") == 1
+    expect refusal(ada.claims(packet)) == "409 not_on_board"
+  })
+}
+
+const unset_ring = `{"description":"Ring","fineness":750,"gross_mg":10100,`
+  + `"route":["setting","polish"],`
+  + `"stones":[{"kind":"diamond","count":10,"each_mg":10,"each_cents":1000}]}`
+
+test "a setting that was struck off is added again, as no part of the setter's job" with scenarios {
+  with_server(() => {
+    (shop, sara, _) = open_for_more_work()
+    packet = shop.post(unset_ring)
+    shop.send_out(packet, sara)
+    back = shop.take_back(packet, sara, weighed(10_100, [10]))
+    (statement, own_history) = (sara.statement().body, sara.client.get("{packet}/history").body)
+
+    added = shop.clerk.post("{packet}/add-work", work_json(["setting"], "Not set"))
+    expect operations(added) == ["setting 100", "polish 100"]
+    for field in ["stones", "account"] { expect added.json_at(field) == back.json_at(field) }
+    expect sara.statement().body == statement
+    expect sara.client.get("{packet}/history").body == own_history
+
+    history = shop.clerk.get("{packet}/history")
+    expect history.int_at("items.size") == 7 and history.text_at("items.6.by") == log_in("clerk").id
+    expect history.json_at("items.6.action")
+      == `{"type":"add-work","route":["setting"],"note":"Not set"}`
+  })
+}
+
+test "added work may bring a packet to 50 operations, and no more" with scenarios {
+  with_server(() => {
+    (shop, _, _) = open_for_more_work()
+    packet = shop.post(band.replace(`"polish"`, `"polish",`.repeat(47) + `"polish"`))
+    before = with_history(shop, packet)
+    expect refusal(shop.adds_work(packet, List.filled(3, "setting"))) == "422 route_too_long"
+    expect refusal(shop.adds_work(packet, List.filled(3, "engraving"))) == "422 unknown_operation"
+    expect with_history(shop, packet) == before
+    expect shop.adds_work(packet, List.filled(2, "setting")).int_at("to_do.size") == 50
+  })
+}
+
+test "work that's refused leaves the packet and its history as they were" with scenarios {
+  with_server(() => {
+    (shop, _, ada) = open_for_more_work()
+    packet = finished_band(shop, ada)
+    before = with_history(shop, packet)
+    expect ada.client.post("{packet}/add-work", work_json(["polish"])).status() == 403
+    for body in [work_json([]), work_json(List.filled(51, "polish")), `{"route":["polish"]}`] {
+      expect shop.clerk.post("{packet}/add-work", body).status() == 400
+    }
+
+    expect refusal(shop.adds_work(packet, ["polish", "engraving"])) == "422 unknown_operation"
+    expect shop.adds_work("/packets/nothing", ["polish"]).status() == 404
+    expect with_history(shop, packet) == before
+  })
+}
+
+// Neither a clerk nor the owner can add work, and it makes no difference what it is.
+fn expect_no_work(shop: scene.Workshop, packet: Str, refused: Str) {
+  before = with_history(shop, packet)
+  for staff in [shop.clerk, shop.owner] {
+    for name in ["polish", "engraving"] {
+      expect refusal(staff.post("{packet}/add-work", work_json([name]))) == refused
+    }
+  }
+
+  expect with_history(shop, packet) == before
+}
+
+test "no work is added from a claim until its release or its check-in" with scenarios {
+  with_server(() => {
+    (shop, _, ada) = open_for_more_work()
+    (packet, found) = (shop.post(band), weighed(10_000, []))
+    _ = ada.claims(packet)
+    expect_no_work(shop, packet, "409 wrong_stage")
+    _ = ada.client.post("{packet}/release", "")
+    expect shop.adds_work(packet, ["polish"]).int_at("to_do.size") == 2
+
+    _ = ada.claims(packet)
+    expect outcome(shop.issues(packet, ada, found)) == "issued"
+    expect_no_work(shop, packet, "409 wrong_stage")
+    expect outcome(ada.receives(packet, found)) == "at_bench"
+    expect_no_work(shop, packet, "409 wrong_stage")
+    expect outcome(ada.returns(packet, found)) == "returning"
+    expect_no_work(shop, packet, "409 wrong_stage")
+    expect outcome(shop.clerk.post("{packet}/hold", `{"note":"Late."}`)) == `held ["held_by_staff"]`
+    expect_no_work(shop, packet, "409 wrong_stage")
+  })
+}
+
+test "a held packet takes no work until the owner has ruled" with scenarios {
+  with_server(() => {
+    (shop, sara, _) = open_for_more_work()
+    (checked_in, in_safe) = (shop.post(unset_ring), shop.post(unset_ring))
+    short = weighed(10_090, [9])
+    shop.send_out(checked_in, sara)
+    expect outcome(shop.take_back(checked_in, sara, short)) == `held ["missing_stone"]`
+    _ = shop.clerk.post("{in_safe}/hold", `{"note":"A diamond is gone."}`)
+    for packet in [checked_in, in_safe] {
+      expect_no_work(shop, packet, "409 held")
+      _ = shop.rules(packet, ruling(short, "same_operation"))
+      expect outcome(shop.adds_work(packet, ["polish"])) == "open"
+    }
+  })
+}
+
+test "only the owner adds work to a withdrawn packet" with scenarios {
+  with_server(() => {
+    (shop, sara, _) = open_for_more_work()
+    cracked = shop.post(band)
+    _ = shop.clerk.post("{cracked}/hold", `{"note":"It's cracked."}`)
+    _ = shop.rules(cracked, ruling(weighed(10_000, []), "withdraw"))
+    before = with_history(shop, cracked)
+    expect shop.adds_work(cracked, ["setting"]).status() == 403
+    expect with_history(shop, cracked) == before
+
+    mended = shop.owner.post("{cracked}/add-work", work_json(["setting"]))
+    expect outcome(mended) == "open" and operations(mended) == ["setting 100", "polish 100"]
+    expect outcome(sara.claims(cracked)) == "claimed"
+  })
+}
+
+test "work is added to a piece or a part, and not to what it came from" with scenarios {
+  with_server(() => {
+    (shop, _, _) = open_for_more_work()
+    components = List.filled_by(2, _ => shop.post(band.replace(`"polish"`, "")))
+    piece = "/packets/{shop.joins(components).text_at("id")}"
+    for component in components { expect_no_work(shop, component, "409 wrong_stage") }
+    expect outcome(shop.adds_work(piece, ["polish"])) == "open"
+
+    parts = parts_of(shop.splits(piece, [part(12_000), part(8_000)]))
+    expect parts.map(path => operations(shop.clerk.get(path))) == [["polish 100"], ["polish 100"]]
+    expect refusal(shop.adds_work(piece, ["setting"])) == "409 wrong_stage"
+    other = with_history(shop, parts[1])
+    expect operations(shop.adds_work(parts[0], ["setting"])) == ["setting 100", "polish 100"]
+    expect with_history(shop, parts[1]) == other
+  })
+}
+
+test "work that's sent twice under one key is added once, and outlasts a restart" with scenarios {
+  with_server(() => {
+    (shop, _, ada) = open_for_more_work()
+    packet = finished_band(shop, ada)
+    counter = scene.Workshop { ..shop, clerk: shop.clerk.with_header("idempotency-key", "k") }
+    for _ in 0..2 { expect counter.adds_work(packet, ["polish"]).status() == 200 }
+    kill()
+    start([])
+    shown = shop.clerk.get(packet)
+    expect outcome(shown) == "open" and operations(shown) == ["polish 100"]
+    expect shop.clerk.get("{packet}/history").body.count(`"add-work"`) == 1
+    expect refusal(shop.joins([packet, finished_band(shop, ada)])) == "409 wrong_stage"
+  })
+}
+
 // This runs many times, each with a different fault inside `simulate`: a crash, a power loss, a
 // full disk or a failed sync, at each write and sync in turn.
 test "whatever fails, a check-in that's retried is booked exactly once" with scenarios {
@@ -1269,6 +1469,7 @@ fn set_up_artisan(name: Str) -> Customer {
   _ = shop.clerk.post("{late}/hold", `{"note":"It's later still."}`)
 
   _ = shop.splits(shop.post(ring), [part(6_100, [10, 0]), part(4_200, [0, 1], ["casting"])])
+  _ = shop.adds_work(shop.post(ring), ["casting"])
 
   shop.send_out(packets[1], artisan)
   _ = artisan.claims(packets[3])
@@ -1297,6 +1498,7 @@ fn set_up_artisan(name: Str) -> Customer {
       "/packets/:id/rule",
       "/packets/:id/resume",
       "/packets/:id/split",
+      "/packets/:id/add-work",
     ],
   }
 }

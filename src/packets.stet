@@ -1,11 +1,11 @@
-// The routes that post packets, join them into pieces and show them.
+// The routes that post packets, add work to them, join them into pieces and show them.
 import error
 import json { Json }
 import server/http { Created, Reply, Request, Response, SignedIn, Staff }
 import server/saved_state { Tx }
 import server/verbs { Verbs }
 import ./access { Viewer }
-import ./history { Event }
+import ./history { AddedWork, Event }
 import ./metal { Fineness }
 import ./packet { Description, Packet, Route, StageName }
 import ./paging { Listing, PageSize, Paging }
@@ -18,6 +18,7 @@ import ./views { PacketView, packet_view }
 
 pub fn add_routes(edit router: http.Router<Text>) {
   router.write("POST /packets", post)
+  router.write("POST /packets/:id/add-work", add_work)
   router.write("POST /pieces", join)
   router.read("GET /packets", list)
   router.read("GET /packets/:id", show)
@@ -46,6 +47,16 @@ fn post(caller: Staff<Text>, request: Request, sent: NewPacket) -> Response {
     id = tx.new_id()
     state.record_new(edit tx, id, posted, :post)
     Created(packet_view(state, access.writer(tx), id, posted)).respond()
+  })
+}
+
+fn add_work(caller: Staff<Text>, request: Request, id: Str, sent: AddedWork) -> Response {
+  database.write(request, caller, (state, tx) => {
+    var reworked = access.packet_to_rework(state, tx, id)
+    reworked.check_takes_work()  // A wrong stage is refused before an unknown operation.
+    reworked.add_work(route_of(state, sent.route))
+    state.record(edit tx, id, reworked, :add_work(sent))
+    http.json_of(200, packet_view(state, access.writer(tx), id, reworked))
   })
 }
 
@@ -81,7 +92,7 @@ fn gather(edit state: State, edit tx: Tx, id: Str, sent: NewPiece) -> Packet {
     invariant only_records_joins(old state, state, tx.user_id, tx.now)
     invariant moves_into(old state, state, piece)
 
-    var component = access.packet_to_use_up(state, tx, component_id)
+    var component = access.packet_to_rework(state, tx, component_id)
     piece.absorb(id, edit component, component_id)
     state.record(edit tx, component_id, component, :join)
   }

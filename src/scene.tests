@@ -201,3 +201,11 @@ pub fn Workshop.splits(self, packet: Str, parts: List<Part>, scrap_mg: Int = 0) 
 pub fn parts_of(whole: Reply) -> List<Text> {
   List.filled_by(whole.int_at("parts.size"), i => "/packets/{whole.text_at("parts.{i}")}")
 }
+
+pub fn work_json(route: List<Text>, note: Str = "It's scratched.") -> Text {
+  json.object().put("route", route).put("note", note).finish()
+}
+
+pub fn Workshop.adds_work(self, packet: Str, route: List<Text>) -> Reply {
+  @clerk.post("{packet}/add-work", work_json(route))
+}

@@ -40,7 +40,7 @@ data NewSplit is Json { parts: NewParts, scrap_mg: Milligrams = 0 }
 
 fn split(caller: Staff<Text>, request: Request, id: Str, sent: NewSplit) -> Response {
   database.write(request, caller, (state, tx) => {
-    was = access.packet_to_use_up(state, tx, id)
+    was = access.packet_to_rework(state, tx, id)
     parts: Parts = sent.parts.map(part => part_from(state, tx.new_id(), part))
     whole = divide(edit state, edit tx, id, was, parts, sent.scrap_mg)
     http.json_of(200, views.packet_view(state, access.writer(tx), id, whole))
