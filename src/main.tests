@@ -1345,6 +1345,45 @@ test "whatever fails, a split that's retried makes all of its parts, once" with 
   })
 }
 
+test "work that's added as a packet is claimed never changes the job that was claimed"
+    with scenarios {
+  with_server(() => {
+    (shop, _, ada) = open_for_more_work()
+    packet = shop.post(band)
+    statuses = simulate(only: [], () => tasks.map_index(3, i => {
+      if i == 0 {
+        ada.claims(packet).status()
+      } else {
+        shop.adds_work(packet, ["setting"]).status()
+      }
+    }))
+
+    shown = shop.clerk.get(packet)
+    if statuses[0] == 200 {
+      expect statuses == [200, 409, 409] and operations(shown) == ["polish 100"]
+    } else {
+      expect statuses == [409, 200, 200]
+      expect operations(shown) == ["setting 100", "setting 100", "polish 100"]
+    }
+  })
+}
+
+test "whatever fails, work that's retried is added and recorded once" with scenarios {
+  with_server(() => {
+    (shop, _) = open_for_bands()
+    packet = shop.post(band)
+    counter = scene.Workshop { ..shop, clerk: shop.clerk.with_header("idempotency-key", "k") }
+    reply = simulate(() => counter.adds_work(packet, ["setting"]))
+
+    to_do = shop.clerk.get(packet).int_at("to_do.size")
+    if reply.end is :status(200) { expect to_do == 2 }
+    expect shop.clerk.get("{packet}/history").int_at("items.size") == to_do
+
+    expect operations(counter.adds_work(packet, ["setting"])) == ["setting 100", "polish 100"]
+    expect shop.clerk.get("{packet}/history").int_at("items.size") == 2
+  })
+}
+
 test "two rulings that race charge the artisan once" with scenarios {
   with_server(() => {
     shop = open_workshop()
@@ -1595,6 +1634,15 @@ test "an artisan can't tell that another's packet is waiting for the owner" with
   })
 }
 
+test "an artisan can't tell that a packet they had has been given work for another craft"
+    with scenarios {
+  set_time_limit(5m)
+  play_after_beas_job((edit worlds, Rivals { shop, ada, bea, packet }) => {
+    _ = shop.take_back(packet, ada, weighed(10_300))
+    _ = worlds.secretly(shop.clerk, [bea.client], () => shop.adds_work(packet, ["polishing"]))
+  })
+}
+
 test "an artisan who repeats another's idempotency key isn't sent their reply" with scenarios {
   with_server(() => {
     shop = open_workshop()
@@ -1662,5 +1710,22 @@ test "the model's packet is split in every way, at every stage" with scenarios {
     for _ in 0..turns { plain.take_step(:turn(turn)) }
     for _ in 0..2 { plain.take_step(:split(0, cut)) }
     plain.take_step(:whole_job(turn))
+  })
+}
+
+test "the model's packet takes more work at every stage, held or not" with scenarios {
+  (turns, extra, is_held) = (each(0, 1, 2, 3, 18), each(model.Extra.all), each(false, true))
+  with_server(() => {
+    var plain = Model()
+    turn = model.Turn { packet: 0, artisan: 0, work: :careful, scale: :exact, is_charged: false }
+    for _ in 0..turns { plain.take_step(:turn(turn)) }
+    if is_held { plain.take_step(:hold(0, :not_yet)) }
+    plain.take_step(:add_work(0, extra))
+    plain.take_step(:split(0, :half_scrap))
+    for _ in 0..3 {
+      plain.take_step(:turn(model.Turn { ..turn, work: :wasteful }))
+    }
+
+    plain.take_step(:add_work(0, :one))
   })
 }

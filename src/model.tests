@@ -63,6 +63,13 @@ pub table Cut  | off_mg: Int | off_stones: Int | scrap_percent: Int | plus_mg: I
   mostly_scrap | 0           | 0               | 50                 | 1            | 0
 }
 
+// How many jobs are added. A packet starts with six, and may have 50.
+pub table Extra | jobs: Int {
+  one           | 1
+  up_to_the_top | 44
+  one_too_many  | 45
+}
+
 pub type Step =
   | turn(Turn)
   | two_turns(Turn)
@@ -70,6 +77,7 @@ pub type Step =
   | hold(PacketNumber, Return)
   | resume(PacketNumber)
   | split(PacketNumber, Cut)
+  | add_work(PacketNumber, Extra)
   | reprice(Price)
   | crash
 
@@ -90,6 +98,7 @@ data Piece {
   stage: Text = "open",
   disputed: Found? = none,
   resumes_at: Text? = none,  // while it's held, and its artisan has yet to return it
+  is_held_at_check_in: Bool = false,
 }
 
 fn Piece.metal_mg(self) -> Int { @gross_mg - @stones * stone_mg }
@@ -134,6 +143,7 @@ pub fn Model.take_step(edit self, step: Step) {
     :hold(number, when) => @hold(number, when)
     :resume(number) => @resume(number)
     :split(number, cut) => @split(number, cut)
+    :add_work(number, extra) => @add_work(number, extra)
     :reprice(price) => {
       @price = price.cents_per_gram
       expect @shop.owner.put("/rates", scene.rates_json(@price)).status() == 200
@@ -264,6 +274,8 @@ fn Model.split(edit self, number: PacketNumber, cut: Cut) {
 
   if whole.stage != "open" and whole.stage != "finished" {
     expect refusal(reply) == if whole.stage == "held" { "409 held" } else { "409 wrong_stage" }
+  } else if jobs_left > 50 {
+    expect refusal(reply) == "422 split_too_large"
   } else if cut is :clean | :a_bit_light | :a_bit_heavy | :half_scrap {
     paths = parts_of(reply)
     stage = if jobs_left == 0 { "finished" } else { "open" }
@@ -274,6 +286,24 @@ fn Model.split(edit self, number: PacketNumber, cut: Cut) {
     // A ruling can't add a stone.
     disputed = Found { gross_mg, stones: min(stones, whole.stones), scrap_mg }
     @pieces[number] = Piece { ..whole, stage: "held", disputed }
+  }
+
+  @compare()
+}
+
+// Only the route and the stage change, so every weight and statement has to be as it was.
+fn Model.add_work(edit self, number: PacketNumber, extra: Extra) {
+  piece = copy @pieces[number]
+  reply = @shop.adds_work(piece.path, List.filled(extra.jobs, "setting"))
+  jobs_left = piece.jobs_left + extra.jobs
+  if piece.artisan is not none and not piece.is_held_at_check_in {
+    expect refusal(reply) == "409 wrong_stage"
+  } else if piece.stage == "held" {
+    expect refusal(reply) == "409 held"
+  } else if jobs_left > 50 {
+    expect refusal(reply) == "422 route_too_long"
+  } else {
+    @pieces[number] = Piece { ..piece, stage: "open", jobs_left }
   }
 
   @compare()
@@ -299,7 +329,7 @@ fn Model.bring_back(edit self, edit piece: Piece, turn: Turn) {
   if is_within_terms and turn.scale is not :too_light {
     @book(edit piece, found, false)
   } else {
-    piece = Piece { ..piece, stage: "held", disputed: found }
+    piece = Piece { ..piece, stage: "held", disputed: found, is_held_at_check_in: true }
   }
 }
 
@@ -316,6 +346,7 @@ fn Model.rule(edit self, edit piece: Piece, is_charged: Bool) {
   )
   _ = @shop.rules(piece.path, decision)
   piece.resumes_at = none
+  piece.is_held_at_check_in = false
   @book(edit piece, found, is_charged)
 }
 
