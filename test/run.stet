@@ -1,5 +1,5 @@
 // A check of the built server, for what a simulation can't show: real sockets and files, and the
-// largest packet, piece and split that it takes.
+// largest packet, piece, split and added work that it takes.
 //
 // It runs in an empty folder, with the program's path in PROGRAM, a free port in PORT, and its
 // address in URL.
@@ -11,7 +11,8 @@ import web
 data Member is Json { id: Text, token: Text }
 data Invitation is Json { code: Text }
 data Lot is Json { kind: Text, count: Int, each_mg: Int, each_cents: Int }
-data Packet is Json { id: Text, stage: Text, gross_mg: Int, parts: List<Text> }
+data Step is Json { name: Text }
+data Packet is Json { id: Text, stage: Text, gross_mg: Int, to_do: List<Step>, parts: List<Text> }
 data Part is Json { description: Text, gross_mg: Int, stones: List<Int>, route: List<Text> }
 data Totals is Json { loss_ug: Int, closing_ug: Int, missing_stones: Int }
 data Statement is Json { pure_gold: Totals, owed_ug: Int }
@@ -129,6 +130,11 @@ fn main() {
     panic("the piece's weight is wrong")
   }
 
+  // The most work goes to the largest packet, and is looked for after the next restart.
+  reworked = post_packet(owner, max_mg, List.filled(100, lot), [])
+  work = json.object().put("route", route).put("note", "n".repeat(2_000))
+  take_step(owner, reworked, "add-work", work, "open")
+
   // Every part has stones of every lot, and a whole route of its own.
   batch = post_packet(owner, max_mg, List.filled(100, lot), [])
   part = Part {
@@ -144,6 +150,10 @@ fn main() {
   parts = owner.get_json<Packet>("/packets/{batch}").parts
   if parts.sum(part_id => owner.get_json<Packet>("/packets/{part_id}").gross_mg) != max_mg {
     panic("the parts' weight is wrong")
+  }
+
+  if owner.get_json<Packet>("/packets/{reworked}").to_do.map(step => step.name) != route {
+    panic("the added work is wrong")
   }
 
   if exec.stop(server, :term, 10s) is not :exited(0) { panic("the server didn't stop cleanly") }
