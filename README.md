@@ -77,6 +77,7 @@ Each step is a `POST /packets/:id/STEP`, and returns the packet:
 | `check-in` | staff | `returning` | `open` for the next operation, `finished` or `held` |
 | `hold`, with a `note` | staff | any but `held`, `joined` and `split` | `held` |
 | `split` | staff, but only the owner if it's withdrawn | `open`, `finished` or `withdrawn` | `split` or `held` |
+| `add-work`, with a `route` and a `note` | staff, but only the owner if it's withdrawn | `open`, `finished` or `withdrawn` | `open` |
 | `rule`, with a `course` of `next_operation`, `same_operation` or `withdraw` | owner | `held` | `open`, `finished` or `withdrawn` |
 | `resume`, with a `note` | owner | `held`, if it's out and its artisan hasn't recorded its return | `at_bench` after a good receipt, or else `issued` |
 
@@ -107,6 +108,17 @@ split's body may be 8 MB, and any other 64 KiB.
 Each split is judged by itself, so several splits can together scrap more than half of a packet,
 with no hold. Each one's scrap and loss are in the books, under the name of whoever made it.
 
+`add-work` takes a `route` of 1 to 50 operations' names. They come first, in that order and on
+today's terms, and are followed by all that the packet had left, on the terms already fixed. Its
+event has the `route` and the `note`, and no artisan sees it.
+
+    {"route": ["setting"], "note": "It came back unset."}
+
+It gets 409 `wrong_stage` from a claim until its release or its check-in, and for a packet that's
+joined or split. A packet that was held at its check-in, or in the workshop, gets 409 `held` until
+the owner rules. After those come 422 `unknown_operation`, and 422 `route_too_long` if the packet
+would have over 50 operations to do.
+
 Loose stones have to go out with their mount. The books can't have less than no metal, so if a
 packet is only stones, a scale that reads even 1 mg light has its issue refused, or its return held.
 
@@ -125,7 +137,12 @@ done once. A repeated invitation gets 409 `already_done`, since its code isn't k
   its loss, gain, solder and scrap are within the limits. A held packet moves only by the owner's
   ruling, and just as that says. Until then, its hold has each side's weighing as they recorded it,
   and can gain nothing but one by its artisan.
-- Only the owner joins or splits a withdrawn packet. All that a clerk can do with one is hold it.
+- Only the owner joins, splits or adds work to a withdrawn packet. All that a clerk can do with one
+  is hold it.
+- Work is added only by staff, to a packet that's `open`, `finished` or `withdrawn`. It's then open,
+  with just the operations that its event names, on that day's terms, ahead of all that it had left,
+  in the same order and on the same terms. Its metal, its stones and its account are as they were,
+  and the event is in no artisan's job or account. Nothing else lengthens a packet's route.
 - A packet is split only by staff, from `open`, `finished` or `withdrawn`, and then never changes
   again. The weighings in its history have each of its stones once, agree with the books within the
   tolerance for each part, and scrap at most half its metal. A split's hold has their totals.
@@ -156,8 +173,9 @@ done once. A repeated invitation gets 409 `already_done`, since its code isn't k
   and loss.
 - Each step is accepted if it's in turn and has a count for each lot, however far off its weights
   are. The exceptions are an issue, a ruling or a split that would book less than no metal, a split
-  that's too large, and a ruling that adds a stone, or counts, charges or resumes a job that never
-  began. The check on insurance refuses nothing that's covered.
+  that's too large, added work that would leave over 50 operations to do, and a ruling that adds a
+  stone, or counts, charges or resumes a job that never began. The check on insurance refuses
+  nothing that's covered.
 - An issue or a receipt is held exactly when it differs from the books by a stone, or by more than
   the tolerance, and a check-in exactly when the rule above stops it or it's lighter than its
   stones. A ruling books the owner's figures even if the packet never left.
@@ -187,9 +205,10 @@ The proofs take the store's word for how its tables work, and say nothing of a c
 - That a shut account can use no route, and is issued no packet.
 - That nobody is both staff and an artisan, which the two routes that appoint them check.
 - The reasons that a hold gives, and that a part's own route is on the day's terms.
+- Which refusal added work gets, and that it's refused for no name that the owner has set.
 - Turning a statement's days into moments, and that its lines are all those of the period.
-- Races, crashes and disk faults. test/run.stet takes the largest packet, and the largest split,
-  through the built server.
+- Races, crashes and disk faults. test/run.stet takes the largest packet, the largest split and the
+  most added work through the built server.
 
 To read the code, start with src/packet.stet for a packet's steps, and src/state.stet for the stored
 data and its rules.
