@@ -1640,6 +1640,7 @@ test "an artisan can't tell that a packet they had has been given work for anoth
   play_after_beas_job((edit worlds, Rivals { shop, ada, bea, packet }) => {
     _ = shop.take_back(packet, ada, weighed(10_300))
     _ = worlds.secretly(shop.clerk, [bea.client], () => shop.adds_work(packet, ["polishing"]))
+    _ = bea.client.post("{packet}/split", split_json(batch_in_two))
   })
 }
 
