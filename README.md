@@ -205,7 +205,7 @@ The proofs take the store's word for how its tables work, and say nothing of a c
 - That a shut account can use no route, and is issued no packet.
 - That nobody is both staff and an artisan, which the two routes that appoint them check.
 - The reasons that a hold gives, and that a part's own route is on the day's terms.
-- Which refusal added work gets, and that it's refused for no name that the owner has set.
+- Which refusal a request to add work gets, and their order.
 - Turning a statement's days into moments, and that its lines are all those of the period.
 - Races, crashes and disk faults. test/run.stet takes the largest packet, the largest split and the
   most added work through the built server.
