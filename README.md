@@ -129,84 +129,105 @@ done once. A repeated invitation gets 409 `already_done`, since its code isn't k
 ## What's proved, and what's tested
 
 **Proved for every route,** and checked again on every write (src/state.stet and src/rules.stet):
+
+*Who may do what*
 - No claim or issue takes an artisan above their insured value. Each packet that's theirs counts at
-  its pure gold and its declared stones. That the store adds those amounts up is taken on trust, and
-  tested.
-- A packet is issued or received only if the weighing in its history has all its stones and agrees
-  with the books. A return goes on only if both sides find every stone and agree on the weights, and
-  its loss, gain, solder and scrap are within the limits. A held packet moves only by the owner's
-  ruling, and just as that says. Until then, its hold has each side's weighing as they recorded it,
-  and can gain nothing but one by its artisan.
-- Only the owner joins, splits or adds work to a withdrawn packet. All that a clerk can do with one
-  is hold it.
-- Work is added only by staff, to a packet that's `open`, `finished` or `withdrawn`. It's then open,
-  with just the operations that its event names, on that day's terms, ahead of all that it had left,
-  in the same order and on the same terms. Its metal, its stones and its account are as they were,
-  and the event is in no artisan's job or account. Nothing else lengthens a packet's route.
-- A packet is split only by staff, from `open`, `finished` or `withdrawn`, and then never changes
-  again. The weighings in its history have each of its stones once, agree with the books within the
-  tolerance for each part, and scrap at most half its metal. A split's hold has their totals.
-- Each of those weighings makes one new part, with just that weight and those stones, and the same
-  fineness. The packet books their metal as returned, and the scrap. A part's route ends with all
-  that the packet had left, on the same terms, and it's withdrawn exactly if the packet was. No
-  other packet says that it was split from that one.
-- A job that's resumed stays with its artisan, with the same books, stones and route, and no entry
-  in their account. It goes back to where its history says that it had got to, and never after a
-  return. Which events count as an issue, a good receipt or a return is only tested.
+  its pure gold and its declared stones.
+- A packet is claimed by, and issued to, only an artisan who has its craft at that moment. Apart
+  from claiming one, an artisan changes only their own packets.
+- Only staff record the workshop's weighings, and only a packet's artisan records its return or a
+  good receipt. A receipt that gets it held has the same check of its caller, but that isn't proved.
+- Only staff split a packet or add work to it, and only if it's `open`, `finished` or `withdrawn`.
+  Only the owner joins, splits or adds work to a withdrawn one, though a clerk may hold it.
+- Only the owner sets the rates, the operations and an artisan's terms, or makes an invitation. An
+  invitation lasts seven days at most, and is never extended.
+
+*Handovers and holds*
+- A packet is issued or received only if that weighing finds all its stones and agrees with the
+  books. A return goes on only if both sides find every stone and agree on the weights, and its
+  loss, gain, solder and scrap are within the limits.
+- A held packet moves only by the owner's ruling, and just as that says. Until then, the hold shows
+  each side's weighing as they recorded it. All that can be added is the artisan's, if it had none.
+- A resumed job stays with its artisan, with the same books, stones and route, and nothing is
+  entered in their account. It carries on from its issue or its good receipt, and can't be resumed
+  after a return. Which events count as those three is only tested.
+
+*Metal, stones and routes*
 - A packet's stones change only by a ruling, which can't add one. Its metal changes only at an
-  issue, a check-in, a ruling or a split. A piece starts with as much metal as its components, of
-  their fineness, and with as many stones, of the same value.
+  issue, a check-in, a ruling or a split.
+- A piece's account starts with as much metal as its components had, at their fineness. It has as
+  many stones, of the same value.
 - An operation is struck off only when its job ends, one at a time, and a packet is finished only
-  when none is left.
-- A packet is claimed by, and issued to, only an artisan who has its craft at that moment. They
-  change only their own packets. Only they record their side of a handover, and only staff record
-  the workshop's. Only the owner sets the terms.
-- Only the owner makes an invitation. It lasts seven days at most, and is never extended.
+  when none is left. But a piece is a new packet with its own route, so joining a withdrawn packet
+  drops whatever that had left to do.
+- Added work is just the operations that its event names, on that day's terms. The packet is then
+  open, and all that it had left follows, in the same order and on the same terms. Nothing else
+  lengthens a packet's route.
+- Adding work changes no metal, stone or account, and is in no artisan's job.
+
+*Splits*
+- A split goes through only if its parts have each stone once, and its scrap is at most half the
+  metal. The parts and the scrap together may differ from the books by the tolerance times the
+  number of parts. These limits are for one split, and nothing limits what several scrap or lose.
+- Each part has just the weight and the stones recorded for it, and the packet's fineness. Its route
+  ends with all that the packet had left, on the same terms, and it's withdrawn exactly if the
+  packet was.
+- The packet books the parts' metal and the scrap, and never changes again. Only its parts name it
+  as `split_from`. If it's held instead, the hold shows the parts' totals.
+
+*Records*
 - Every job is entered in its artisan's account as it goes out and as it's settled, with the figures
   in the packet's books. They're charged only if a ruling says so, and then for exactly the loss
   above the normal one and the missing stones' value.
 - Every change to a packet adds one event to its history, which says who made it and the stage that
-  it left, and is never edited. Nothing else adds one.
+  it led to. An event is never edited, and nothing else adds one.
 
 **Proved of the functions that the routes call:**
 - In each job, and in each packet's own account, metal issued and added equals metal returned, scrap
-  and loss.
-- Each step is accepted if it's in turn and has a count for each lot, however far off its weights
-  are. The exceptions are an issue, a ruling or a split that would book less than no metal, a split
-  that's too large, added work that would leave over 50 operations to do, and a ruling that adds a
-  stone, or counts, charges or resumes a job that never began. The check on insurance refuses
-  nothing that's covered.
+  and loss. A part or a piece starts a new account, which shows no earlier loss.
+- A handover's weighing is recorded however far off it is, if it's in turn and has a count for each
+  lot. The exceptions are an issue to someone who hasn't claimed the packet, and one that's within
+  the tolerance but lighter than its stones.
 - An issue or a receipt is held exactly when it differs from the books by a stone, or by more than
-  the tolerance, and a check-in exactly when the rule above stops it or it's lighter than its
-  stones. A ruling books the owner's figures even if the packet never left.
-- A split is held exactly when the rule above stops it, and then books nothing. Otherwise, the metal
-  before it equals the parts' metal, the scrap and the recorded loss, and that loss or gain is
-  within the tolerance for each part. The parts have as many stones as the packet, of the same
-  value, and each has just its own route before the packet's.
-- Each total of a statement, and `owed_ug`, is the sum over just that artisan's entries in the
-  period, or before it for the gold still out. Each line is one of their entries.
+  the tolerance. A check-in or a split is held exactly when it fails the conditions above, or for a
+  check-in, when it's lighter than its stones.
+- A packet accepts any other step that's in turn and has the counts it needs, except for:
+  - a claim by an artisan of another craft;
+  - a ruling or a split that would book less than no metal;
+  - a split that's too large, or added work that would leave over 50 operations to do;
+  - a ruling that adds a stone, or that counts, charges or resumes a job that never began.
+- The check on insurance refuses nothing that's covered. But a route may refuse a step for other
+  reasons, such as an unknown operation, or an artisan who is shut out or has lost the craft.
+- A ruling books the owner's figures, even if the packet never left.
+- A split that's held books nothing. Otherwise, the metal before it equals the parts' metal, the
+  scrap and the recorded loss. The parts have as many stones as the packet, of the same value, and
+  each has just its own route before the packet's.
+- Each total of a statement, and `owed_ug`, is the sum of just that artisan's entries in the period.
+  The gold still out counts their earlier entries too. Each line is one of their entries.
 - An invitation is accepted exactly when it's unused and in time, and is then gone.
-- For an artisan, a packet's page, its history, their statement, and whether a step is refused as
-  not theirs don't depend on the state of a packet that's hidden from them, or on another artisan's
-  terms (src/privacy.stet). A claim does show whether an id exists.
+- An artisan learns nothing of a hidden packet's present state, or of another artisan's terms, from
+  a packet's page, a history, their statement, or a step that's refused as not theirs
+  (src/privacy.stet). A claim does show whether an id exists.
 - A history shows an artisan only their own events, and is refused exactly when there are none. The
-  board and their list of packets show only packets that are free or their own.
+  board and their list of packets show only packets that are open or their own.
 
-The proofs take the store's word for how its tables work, and say nothing of a call that panics.
+The proofs take the store's word for how its tables work, including its total of what each artisan
+holds. They say nothing of a call that panics.
 
 **Only tested:**
-- That each handler passes on the real caller and the figures it was sent, and that a valid request
+- That each route passes on the real caller and the figures it was sent, and that a valid request
   gets through the whole server. Generated steps are compared with a plain model of the workshop.
+- That a posted packet, a piece or a part gets the operations asked for, on the day's terms.
+- That an artisan's board has just the packets of their crafts, and that no list leaves one out.
 - That a cursor, a page's length, the value held and the rest of a write's reply give away nothing
-  of another artisan's. These scenes are played twice, with the secret and without it. Nothing
-  checks how long a reply takes.
-- That each join goes through that check of its invitation, and that a refused one leaves it unused.
+  of another artisan's. Nothing checks how long a reply takes.
+- That every sign-up has its invitation checked, and that a refused one leaves it unused.
   package.stet lets only src/invitations.stet sign anyone up.
+- That only the owner appoints clerks and shuts accounts, and that nobody is both staff and an
+  artisan.
 - That a shut account can use no route, and is issued no packet.
-- That nobody is both staff and an artisan, which the two routes that appoint them check.
-- The reasons that a hold gives, and that a part's own route is on the day's terms.
-- Which refusal a request to add work gets, and their order.
-- Turning a statement's days into moments, and that its lines are all those of the period.
+- The reasons that a hold gives, and which refusal a request gets.
+- Where a statement's days begin and end, and that its lines are all those of the period.
 - Races, crashes and disk faults. test/run.stet takes the largest packet, the largest split and the
   most added work through the built server.
 
