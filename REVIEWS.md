@@ -37,3 +37,49 @@ counted as a bug. The tolerance is 5 mg, the normal loss 100 bp, and the finenes
    the ticket lists neither refusal. That's the open question in NOTES.md, and the safer choice.
 7. **Loose stones can't be issued if the scale reads 1 mg light.** 100 mg of stones weighed at 99 got
    422 `lighter_than_stones`, although that's within the tolerance.
+
+## 2027-01-09, of 9b9028d: no bug found
+
+This second review looked where the first didn't. The code is the same.
+
+**Tried on the built server:**
+- One data folder taken through the builds of 18c2b4a, af65449 and e159158 to this one, with 4,000
+  random steps tried on each and `kill -9` between. Everything read the same after each upgrade. Both
+  artisans' statements (829 lines) matched totals worked out afresh from the raw weighings, and each
+  saw just their own events. Going back a build is refused at the start, and harms nothing.
+- Memory full, a journal that can't grow, and a data folder that's a link, or is moved, removed or
+  replaced while in use. The link works. In the other cases writes get 507 or 503, and every saved
+  write was there after a restart, wherever the folder had been kept.
+- Twelve stops, by SIGTERM and `kill -9`, under eight callers who retried by key. Each of 23,192
+  packets was posted once. A dismissed clerk's repeat doesn't get the stored reply.
+- Misspelled, doubled and fractional fields, odd names of operations, dates from the year 0 to 9999,
+  and an artisan's name as `OWNER_NAME`, which gives her no rights.
+- Paging through 450 of the largest packets, 16 of the largest splits at once, and 7 MB of nested
+  JSON. No row was missed, and none of those took over 0.4 s.
+
+**Tried on a simulated clock:** an issue every hour across both of 2027's changes of summer time. The
+statements of those days had the right 23 and 25 lines, and the right totals.
+
+**For the owner to decide,** worst first, and besides the seven above. None is counted as a bug, since
+each follows from the notes, a ticket or the server library. The terms are as above.
+1. **A wrong charge stays on the statement for good.** A 10,000 mg ring came back at 9,800, and the
+   owner typed 980 in a ruling that charged the artisan. A hold and a second ruling put the packet's
+   `loss_mg` right, at 200. But the artisan's `owed_ug` stayed at 6,652,500, where 75,000 was meant,
+   and their `loss_ug` no longer agreed with the packet. Nor does any route lift the charge for a stone
+   that turns up. Rulings are final, but nothing warns of a figure that's far from both weighings.
+2. **A mistyped posting can only be corrected as a loss.** A 10,000 mg ring was posted as 100,000. After
+   a hold and a ruling, its account showed `loss_mg` 90,000, of gold that never existed. No route
+   cancels a posting, or corrects its fineness or its stones' value, which the insurance goes by.
+3. **Changing one of an operation's terms resets those that aren't sent.** `polish` had `max_scrap_bp`
+   100. A `PUT` with just its craft and a new normal loss put that back to 5,000, so later packets may
+   come back half scrap with no hold. Only the reply shows it.
+4. **The limit on scrap is for each job, as it is for each split.** At the default limit, four jobs took
+   a 10,000 mg ring to 625 mg and 9,375 of scrap. It was never held, and ended `finished`.
+5. **`/healthz` answers 200 while nothing can be saved,** whether the journal is full or the data folder
+   is gone. So a monitor that goes by it won't notice that every handover is being refused.
+6. **A join that's repeated under its idempotency key gets 403 `not_invited`,** though the account was
+   made. Someone whose first reply was lost isn't told that they can simply log in.
+7. **Setting the clock back** lets an expired invitation work again. It can also date a check-in before
+   its issue, and that day's statement then had `closing_ug` -7,500,000. The full one was right.
+8. **A misspelled query is ignored,** though a misspelled field in a body is refused. A statement with
+   `?form=2027-01-10` covered all time, and its reply doesn't say what period it's for.
