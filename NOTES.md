@@ -1,11 +1,7 @@
 # Notes
 
 ## Open questions for the owner
-- **Should a held or a withdrawn packet take more work?** The ticket lets staff add work to any
-  packet that's lying in the workshop, which makes it `open`. That would lift a hold with no ruling
-  (rule 3), and let a clerk undo a withdrawal (rule 10), so those rules were kept. A held packet is
-  refused, even for the owner, who has to rule first. Only the owner may add work to a withdrawn
-  one, and that puts all that it had left back on its route too.
+None.
 
 ## What must always hold
 1. No claim takes an artisan above the value they are insured to hold.
@@ -61,6 +57,8 @@
   packet with an empty route, and joined to the packet once that's finished or withdrawn.
 - A withdrawn packet can be joined, split or given more work by the owner, or put back on its route
   by a hold and a ruling. Its parts are withdrawn too.
+- A held packet takes no added work, even from the owner, who has to rule first. Only the owner adds
+  work to a withdrawn one, and that puts all that it had left back on its route too.
 - Each split is judged by itself. Its limits on scrap and on loss take no account of earlier splits.
 - A split packet's event has every part's weighing. A part's first event has just its own, with a
   count for each of the lots that it kept. No split changes an artisan's statement.
