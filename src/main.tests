@@ -8,7 +8,7 @@ import server/two_worlds
 import ./model { Model, Step }
 import ./scene {
   artisan_json, invite, join, log_in, open_workshop, rates_json, outcome, part, parts_of, refusal,
-  ring, ruling, split_json, try_join, try_log_in, weighed, work_json,
+  refund_json, ring, ruling, split_json, try_join, try_log_in, weighed, work_json,
 }
 
 fn with_server(scenario: fn()) {
@@ -1280,6 +1280,157 @@ test "work that's sent twice under one key is added once, and outlasts a restart
     expect outcome(shown) == "open" and operations(shown) == ["polish 100"]
     expect shop.clerk.get("{packet}/history").body.count(`"add-work"`) == 1
     expect refusal(shop.joins([packet, finished_band(shop, ada)])) == "409 wrong_stage"
+  })
+}
+
+// Returns a workshop with Ada and Bruno, who both set and polish.
+fn open_for_two() -> (scene.Workshop, scene.Person, scene.Person) {
+  (shop, ada) = open_for_bands()
+  bruno = join("bruno")
+  for artisan in [ada, bruno] {
+    terms = artisan_json(artisan.client.name, ["setter", "polisher"], 1_000_000)
+    expect shop.owner.put("/artisans/{artisan.id}", terms).status() == 200
+  }
+
+  (shop, ada, bruno)
+}
+
+// The band comes back at 9,800 mg, and the owner types 980 in a ruling that charges for 8,920.
+fn overcharged_band(shop: scene.Workshop, artisan: scene.Person) -> Text {
+  packet = shop.post(band)
+  shop.send_out(packet, artisan)
+  expect outcome(shop.take_back(packet, artisan, weighed(9_800, []))) == `held ["excessive_loss"]`
+  _ = shop.rules(packet, ruling(weighed(980, []), "next_operation", charge: true))
+  expect artisan.statement().int_at("owed_ug") == 6_690_000
+  packet
+}
+
+test "a mistyped charge is refunded, and no more than was charged" with scenarios {
+  with_server(() => {
+    (shop, ada, _) = open_for_two()
+    packet = overcharged_band(shop, ada)
+    _ = shop.clerk.post("{packet}/hold", `{"note":"A typo."}`)
+    ruled = shop.rules(packet, ruling(weighed(9_800, []), "same_operation"))
+    before = ada.statement()
+
+    refunded = shop.refunds(packet, ada, metal_mg: 8_820)
+    expect refunded.status() == 200 and refunded.body == ruled.body
+    expect outcome(refunded) == "finished" and refunded.int_at("account.loss_mg") == 200
+    statement = ada.statement()
+    expect statement.int_at("owed_ug") == 75_000
+    expect statement.int_at("pure_gold.loss_ug") == 6_765_000
+    expect statement.json_at("pure_gold")
+      == before.json_at("pure_gold").replace(`"charged_ug":6690000`, `"charged_ug":75000`)
+    expect statement.int_at("lines.items.size") == 3
+    for i in 0..2 {
+      expect statement.json_at("lines.items.{i}") == before.json_at("lines.items.{i}")
+    }
+
+    expect statement.json_at("lines.items.2.entry")
+      == `{"fineness":750,"movement":{"type":"refunded","metal_mg":8820,"stones_cents":0}}`
+
+    expect refusal(shop.refunds(packet, ada, metal_mg: 101)) == "422 more_than_charged"
+    expect shop.refunds(packet, ada, metal_mg: 100).status() == 200
+    expect ada.statement().int_at("owed_ug") == 0
+  })
+}
+
+// The ring loses a diamond in its setting, and the artisan is charged 10 euros.
+fn ring_short_of_a_stone(shop: scene.Workshop, artisan: scene.Person) -> Text {
+  (packet, short) = (shop.post(unset_ring), weighed(10_090, [9]))
+  shop.send_out(packet, artisan)
+  _ = shop.take_back(packet, artisan, short)
+  expect outcome(shop.rules(packet, ruling(short, "next_operation", charge: true))) == "open"
+  packet
+}
+
+test "a stone is refunded while another artisan has the packet, whose job carries on"
+    with scenarios {
+  with_server(() => {
+    (shop, ada, bruno) = open_for_two()
+    packet = ring_short_of_a_stone(shop, ada)
+    shop.send_out(packet, bruno)
+    _ = shop.clerk.post("{packet}/hold", `{"note":"It's late."}`)
+    brunos = (bruno.client.get("{packet}/history").body, bruno.statement().body)
+
+    refunded = shop.refunds(packet, ada, stones_cents: 1_000)
+    expect refunded.status() == 200 and outcome(refunded) == `held ["held_by_staff"]`
+    expect ada.statement().int_at("pure_gold.charged_stones_cents") == 0
+    expect ada.statement().int_at("pure_gold.missing_stones") == 1
+    expect (bruno.client.get("{packet}/history").body, bruno.statement().body) == brunos
+    expect refusal(shop.refunds(packet, bruno, stones_cents: 1)) == "422 more_than_charged"
+
+    // That the packet is held is Bruno's business, and none of Ada's.
+    own = ada.client.get("{packet}/history").json_at("items.6")
+    expect own.contains(`"type":"refund"`) and own.contains("My mistake.")
+    expect not own.contains("held") and not own.contains(bruno.id)
+    history = shop.clerk.get("{packet}/history")
+    expect history.text_at("items.11.action.type") == "refund"
+      and history.text_at("items.11.stage") == "held"
+
+    resumed = shop.resumes(packet)
+    expect outcome(resumed) == "at_bench" and resumed.text_at("artisan") == bruno.id
+  })
+}
+
+test "of two refunds that race on a split packet, one lowers that day's statement" with scenarios {
+  with_server(() => {
+    (shop, ada, _) = open_for_two()
+    packet = overcharged_band(shop, ada)
+    _ = shop.splits(packet, [part(490), part(490)])
+    wait(24h)
+    statuses = simulate(
+      only: [],
+      () => tasks.map_index(2, _ => shop.refunds(packet, ada, metal_mg: 5_000).status()),
+    )
+    expect statuses.sorted() == [200, 422]
+
+    kill()
+    start([])
+    expect outcome(shop.clerk.get(packet)) == "split"
+    expect ada.statement("to=2027-03-01").int_at("owed_ug") == 6_690_000
+    expect ada.statement("from=2027-03-02").int_at("owed_ug") == -3_750_000
+    expect ada.statement().int_at("owed_ug") == 2_940_000
+    expect refusal(shop.refunds(packet, ada, metal_mg: 3_921)) == "422 more_than_charged"
+  })
+}
+
+test "only the owner refunds, on the packet that was charged for, even once it's joined"
+    with scenarios {
+  with_server(() => {
+    (shop, ada, bruno) = open_for_two()
+    (packet, other) = (overcharged_band(shop, ada), shop.post(band.replace(`"polish"`, "")))
+    piece = "/packets/{shop.joins([packet, other]).text_at("id")}"
+    before = (with_history(shop, packet), ada.statement().body)
+    for client in [shop.clerk, ada.client] {
+      expect client.post("{packet}/refund", refund_json(ada, 1)).status() == 403
+    }
+
+    for body in [
+      refund_json(ada),
+      refund_json(ada, 1).replace(`"metal_mg":1`, `"metal_mg":0,"stones_cents":0`),
+      refund_json(ada, 1, -1),
+      refund_json(ada, -1, 1),
+      refund_json(ada, 1).replace("My mistake.", ""),
+    ] {
+      expect shop.owner.post("{packet}/refund", body).status() == 400
+    }
+
+    expect shop.refunds("/packets/nothing", ada, 1).status() == 404
+    for reply in [
+      shop.refunds(packet, ada, 1, 1),
+      shop.refunds(packet, ada, Int.max_value(), Int.max_value()),
+      shop.refunds(packet, bruno, 1),
+      shop.refunds(packet, scene.Person { ..ada, id: "nobody".repeat(10_000) }, 1),
+      shop.refunds(other, ada, 1),
+      shop.refunds(piece, ada, 1),
+    ] {
+      expect refusal(reply) == "422 more_than_charged"
+    }
+
+    expect (with_history(shop, packet), ada.statement().body) == before
+    expect outcome(shop.refunds(packet, ada, 8_920)) == "joined"
+    expect ada.statement().int_at("owed_ug") == 0
   })
 }
 

@@ -209,3 +209,20 @@ pub fn work_json(route: List<Text>, note: Str = "It's scratched.") -> Text {
 pub fn Workshop.adds_work(self, packet: Str, route: List<Text>) -> Reply {
   @clerk.post("{packet}/add-work", work_json(route))
 }
+
+pub fn refund_json(artisan: Person, metal_mg: Int = 0, stones_cents: Int = 0) -> Text {
+  var body = json.object().put("artisan", artisan.id).put("note", "My mistake.")
+  if metal_mg != 0 { body = body.put("metal_mg", metal_mg) }
+  if stones_cents != 0 { body = body.put("stones_cents", stones_cents) }
+  body.finish()
+}
+
+pub fn Workshop.refunds(
+  self,
+  packet: Str,
+  artisan: Person,
+  metal_mg: Int = 0,
+  stones_cents: Int = 0,
+) -> Reply {
+  @owner.post("{packet}/refund", refund_json(artisan, metal_mg, stones_cents))
+}
