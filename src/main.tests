@@ -1881,3 +1881,30 @@ test "the model's packet takes more work at every stage, held or not" with scena
     plain.take_step(:add_work(0, :one))
   })
 }
+
+// Ada is charged in three jobs on the packet, and Bea in one. Then Bea starts another, or it's
+// split.
+test "the model's charges are refunded in every way, at every stage, held or not" with scenarios {
+  (turns, is_held) = (each(0..=3), each(false, true))
+  with_server(() => {
+    var plain = Model()
+    turn = model.Turn { packet: 1, artisan: 0, work: :wasteful, scale: :exact, is_charged: true }
+    for work in [model.Work.wasteful, :loses_stone, :wasteful] {
+      plain.take_step(:whole_job(model.Turn { ..turn, work }))
+    }
+
+    beas = model.Turn { ..turn, artisan: 1, work: :loses_stone }
+    plain.take_step(:whole_job(beas))
+    for _ in 0..turns { plain.take_step(:turn(beas)) }
+    plain.take_step(if is_held { :hold(1, :not_yet) } else { :split(1, :clean) })
+    for refund in [model.Refund.a_mg_over, :half, :a_cent_over, :just_metal, :a_mg_over] {
+      plain.take_step(:refund(0, refund))
+    }
+
+    plain.take_step(:resume(1))
+    plain.take_step(:crash)
+    for refund in [model.Refund.just_stones, :a_cent_over, :everything] {
+      for artisan in 0..=1 { plain.take_step(:refund(artisan, refund)) }
+    }
+  })
+}

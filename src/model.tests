@@ -70,6 +70,16 @@ pub table Extra | jobs: Int {
   one_too_many  | 45
 }
 
+// How much is refunded: a share of what's left of the charges, plus a little.
+pub table Refund | metal_percent: Int | plus_mg: Int | stones_percent: Int | plus_cents: Int {
+  everything     | 100                | 0            | 100                 | 0
+  half           | 50                 | 0            | 50                  | 0
+  just_metal     | 100                | 0            | 0                   | 0
+  just_stones    | 0                  | 0            | 100                 | 0
+  a_mg_over      | 100                | 1            | 50                  | 0
+  a_cent_over    | 50                 | 0            | 100                 | 1
+}
+
 pub type Step =
   | turn(Turn)
   | two_turns(Turn)
@@ -78,6 +88,7 @@ pub type Step =
   | resume(PacketNumber)
   | split(PacketNumber, Cut)
   | add_work(PacketNumber, Extra)
+  | refund(ArtisanNumber, Refund)
   | reprice(Price)
   | crash
 
@@ -105,12 +116,15 @@ fn Piece.metal_mg(self) -> Int { @gross_mg - @stones * stone_mg }
 
 fn Piece.as_booked(self) -> Found { Found { gross_mg: @gross_mg, stones: @stones } }
 
+data Charge { metal_mg: Int = 0, stones_cents: Int = 0 }
+
 pub type Model {
   shop: Workshop,
   artisans: List<Person>,
   pieces: List<Piece>,
   price: Int = 10_000,
-  totals: Map<(Int, Text), Int> = Map(),  // by artisan, and by the statement's field
+  totals: Map<(Int, Text), Int> = Map(),      // by artisan, and by the statement's field
+  charges: Map<(Int, Text), Charge> = Map(),  // by artisan and packet, less any refunds
 }
 
 pub fn Model.new() -> Model {
@@ -144,6 +158,7 @@ pub fn Model.take_step(edit self, step: Step) {
     :resume(number) => @resume(number)
     :split(number, cut) => @split(number, cut)
     :add_work(number, extra) => @add_work(number, extra)
+    :refund(artisan, refund) => @refund(artisan, refund)
     :reprice(price) => {
       @price = price.cents_per_gram
       expect @shop.owner.put("/rates", scene.rates_json(@price)).status() == 200
@@ -309,6 +324,35 @@ fn Model.add_work(edit self, number: PacketNumber, extra: Extra) {
   @compare()
 }
 
+// Tries it on every packet there has been. Nothing may change but this artisan's charges.
+fn Model.refund(edit self, artisan: ArtisanNumber, refund: Refund) {
+  for piece in copy @pieces {
+    left = @charges.get((artisan, piece.path)) else Charge {}
+    metal_mg = left.metal_mg * refund.metal_percent / 100 + refund.plus_mg
+    stones_cents = left.stones_cents * refund.stones_percent / 100 + refund.plus_cents
+    before = @shop.owner.get(piece.path).body
+    reply = @shop.refunds(piece.path, @artisans[artisan], metal_mg, stones_cents)
+    if metal_mg == 0 and stones_cents == 0 {
+      expect reply.status() == 400
+    } else if refund is :a_mg_over | :a_cent_over {
+      expect refusal(reply) == "422 more_than_charged"
+    } else {
+      expect reply.status() == 200 and reply.body == before
+      @charge(artisan, piece, -metal_mg, -stones_cents)
+    }
+  }
+
+  @compare()
+}
+
+fn Model.charge(edit self, artisan: Int, piece: Piece, metal_mg: Int, stones_cents: Int) {
+  @count(artisan, "charged_ug", metal_mg * piece.fineness)
+  @count(artisan, "charged_stones_cents", stones_cents)
+  edit charge = @charges.get_or_insert((artisan, piece.path), Charge {})
+  charge.metal_mg += metal_mg
+  charge.stones_cents += stones_cents
+}
+
 fn Model.bring_back(edit self, edit piece: Piece, turn: Turn) {
   (work, artisan) = (turn.work, piece.artisan else panic("it's out"))
   stones = piece.stones - work.lost_stones
@@ -362,8 +406,8 @@ fn Model.book(edit self, edit piece: Piece, found: Found, is_charged: Bool) {
     @count(artisan, "loss_ug", loss_mg * piece.fineness)
     @count(artisan, "missing_stones", before.stones - piece.stones)
     if is_charged {
-      @count(artisan, "charged_ug", max(loss_mg - before.metal_mg() / 100, 0) * piece.fineness)
-      @count(artisan, "charged_stones_cents", (before.stones - piece.stones) * stone_cents)
+      excess_mg = max(loss_mg - before.metal_mg() / 100, 0)
+      @charge(artisan, piece, excess_mg, (before.stones - piece.stones) * stone_cents)
     }
   }
 
