@@ -25,6 +25,8 @@ None.
 13. Adding work drops no operation that a packet had left, and changes neither their order nor their
     terms.
 14. Adding work changes no weight, stone or account, and no artisan's statement.
+15. Only the owner refunds, and never more than that artisan was charged on that packet. A refund
+    changes no packet, and nothing that's already recorded.
 
 ## Other rules
 - The side that gives a packet weighs first, and a weighing can't be changed. A mistyped one that's
@@ -55,6 +57,10 @@ None.
   euros.
 - A ruling is final, and can't add a stone. A replacement, or one that turns up, is posted in a
   packet with an empty route, and joined to the packet once that's finished or withdrawn.
+- A charge is refunded on the packet that it was made on, and not on its piece or its parts, at that
+  packet's fineness. A refund's line has no `operation`, since it may be for several jobs.
+- An artisan sees a refund's event without its `stage`, and with no `concerns`, since the packet may
+  be in another's hands by then.
 - A withdrawn packet can be joined, split or given more work by the owner, or put back on its route
   by a hold and a ruling. Its parts are withdrawn too.
 - A held packet takes no added work, even from the owner, who has to rule first. Only the owner adds

@@ -80,11 +80,22 @@ Each step is a `POST /packets/:id/STEP`, and returns the packet:
 | `add-work`, with a `route` and a `note` | staff, but only the owner if it's withdrawn | `open`, `finished` or `withdrawn` | `open` |
 | `rule`, with a `course` of `next_operation`, `same_operation` or `withdraw` | owner | `held` | `open`, `finished` or `withdrawn` |
 | `resume`, with a `note` | owner | `held`, if it's out and its artisan hasn't recorded its return | `at_bench` after a good receipt, or else `issued` |
+| `refund`, with an `artisan` and a `note` | owner | any | the same |
 
 `rule` ends the job and takes the packet off its artisan's insurance, so it's for a packet that's
 back, or lost. For one that's still with its artisan, as after a mistyped receipt, `resume` is the
 ruling that lets the job carry on. It books nothing, and works even if their cover or crafts have
 been cut. A packet that was held in the workshop gets `no_job`.
+
+`refund` takes back a charge. It has `metal_mg` and `stones_cents`, which are 0 unless they're given,
+and can't both be. Either may be at most what rulings on this packet charged that artisan, less
+earlier refunds, and more gets 422 `more_than_charged`.
+
+    {"artisan": "m06…", "metal_mg": 8820, "note": "I typed 980 for 9,800."}
+
+Only staff and that artisan see its event. Their statement gains a `refunded` line, dated now, which
+lowers that period's `charged_ug`, `owed_ug` and `charged_stones_cents`, even to below 0. The loss
+and the missing stones stay as they were ruled.
 
 An operation's `max_scrap_bp` is 5,000 unless it's given. A check-in is held for `excessive_scrap`
 if the workshop's scrap is above that share of the metal issued, rounded down. A ruling may book

@@ -106,6 +106,11 @@ pub fn may_see_event(viewer: Viewer, event: Event) -> Bool {
   viewer.is_staff or event.artisan == viewer.id
 }
 
+// A refund may come during another artisan's job, so the packet's stage then is only for staff.
+pub fn may_see_stage(viewer: Viewer, event: Event) -> Bool {
+  viewer.is_staff or event.action is not :refund(_)
+}
+
 // Fails with 404 unless the viewer may see some of this packet's history.
 pub fn check_history(state: State, viewer: Viewer, id: Str) {
   claim if not viewer.is_staff { succeeds == has_own_event(state, viewer, id) }

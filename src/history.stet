@@ -11,6 +11,16 @@ pub type AddedNames = List<Name> where 1 <= it.size <= packet.max_operations
 
 pub data AddedWork is Json { route: AddedNames, note: Note }
 
+// Too much is refused as `more_than_charged`, so this has no limit.
+pub type Amount = Int where it >= 0
+
+pub data Refund is Json {
+  artisan: Text,
+  note: Note,
+  metal_mg: Amount = 0,
+  stones_cents: Amount = 0,
+} where metal_mg > 0 or stones_cents > 0, "give `metal_mg` or `stones_cents`"
+
 pub type Action =
   | post
   | claim_packet
@@ -25,6 +35,7 @@ pub type Action =
   | resume(Remark)
   | split(Split)  // A part's first event has just its own weighing.
   | add_work(AddedWork)
+  | refund(Refund)
 
 pub Action is Json {
   tag = :member("type")
@@ -38,7 +49,7 @@ pub data Event is Json {
   at: Moment,
   by: Text,  // a member's id
   action: Action,
-  artisan: Text?,    // whose job this was part of
+  artisan: Text?,    // whose job this was part of, or whom it refunded
   stage: StageName,  // where it left the packet
   concerns: List<Concern>,
   entry: Entry?,  // what it added to the artisan's account
@@ -51,7 +62,7 @@ pub fn Event.progress(self) -> Progress? {
     :receive(_) => if @stage is :at_bench { :received } else { :issued }
     :hand_back(_) | :check_in(_) => :returned
     :post | :claim_packet | :release | :hold(_) | :rule(_) | :join | :resume(_) | :split(_) => none
-    :add_work(_) => none
+    :add_work(_) | :refund(_) => none
   }
 }
 

@@ -16,6 +16,7 @@ import ./handovers
 import ./invitations
 import ./packets
 import ./privacy
+import ./refunds
 import ./splits
 import ./state { database }
 import ./statements
@@ -29,6 +30,7 @@ fn add_routes(edit router: http.Router<Text>) {
   packets.add_routes(edit router)
   handovers.add_routes(edit router)
   splits.add_routes(edit router)
+  refunds.add_routes(edit router)
   statements.add_routes(edit router)
   router.health("/healthz", () => true)
 }

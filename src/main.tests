@@ -1535,6 +1535,19 @@ test "whatever fails, work that's retried is added and recorded once" with scena
   })
 }
 
+test "whatever fails, a refund that's retried is entered once" with scenarios {
+  with_server(() => {
+    (shop, ada, _) = open_for_two()
+    packet = overcharged_band(shop, ada)
+    office = scene.Workshop { ..shop, owner: shop.owner.with_header("idempotency-key", "k") }
+    reply = simulate(() => office.refunds(packet, ada, 1_000))
+    if reply.end is :status(200) { expect ada.statement().int_at("owed_ug") == 7_920 * 750 }
+
+    expect office.refunds(packet, ada, 1_000).status() == 200
+    expect ada.statement().int_at("owed_ug") == 7_920 * 750
+  })
+}
+
 test "two rulings that race charge the artisan once" with scenarios {
   with_server(() => {
     shop = open_workshop()
@@ -1647,6 +1660,7 @@ fn set_up_artisan(name: Str) -> Customer {
   shop.send_out(packets[0], artisan)
   _ = shop.take_back(packets[0], artisan, weighed(10_000, [9, 1]))
   _ = shop.rules(packets[0], ruling(weighed(10_000, [9, 1]), "withdraw", charge: true))
+  _ = shop.refunds(packets[0], artisan, 10, 100)
   _ = shop.owner_joins(
     [packets[0], shop.post(shank.replace(`"casting"`, ""))],
     ["setting", "polishing"],
@@ -1689,6 +1703,7 @@ fn set_up_artisan(name: Str) -> Customer {
       "/packets/:id/resume",
       "/packets/:id/split",
       "/packets/:id/add-work",
+      "/packets/:id/refund",
     ],
   }
 }
@@ -1792,6 +1807,33 @@ test "an artisan can't tell that a packet they had has been given work for anoth
     _ = shop.take_back(packet, ada, weighed(10_300))
     _ = worlds.secretly(shop.clerk, [bea.client], () => shop.adds_work(packet, ["polishing"]))
     _ = bea.client.post("{packet}/split", split_json(batch_in_two))
+  })
+}
+
+test "an artisan can't tell that another was refunded on the packet that they have" with scenarios {
+  set_time_limit(5m)
+  two_worlds.run(with_server, worlds => {
+    (shop, ada, bruno) = open_for_two()
+    packet = ring_short_of_a_stone(shop, ada)
+    shop.send_out(packet, bruno)
+    _ = worlds.secretly(shop.owner, [bruno.client], () => shop.refunds(packet, ada, 0, 1_000))
+    bruno.tries_every_step(packet)
+  })
+}
+
+test "an artisan's refund doesn't tell them that another's return was held" with scenarios {
+  set_time_limit(5m)
+  two_worlds.run(with_server, worlds => {
+    (shop, ada, bruno) = open_for_two()
+    packet = ring_short_of_a_stone(shop, ada)
+    shop.send_out(packet, bruno)
+    _ = worlds.secretly(
+      bruno.client,
+      [ada.client],
+      () => shop.take_back(packet, bruno, weighed(9_000, [8])),
+    )
+    expect shop.refunds(packet, ada, 0, 1_000).status() == 200
+    ada.tries_every_step(packet)
   })
 }
 

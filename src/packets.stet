@@ -5,7 +5,7 @@ import server/http { Created, Reply, Request, Response, SignedIn, Staff }
 import server/saved_state { Tx }
 import server/verbs { Verbs }
 import ./access { Viewer }
-import ./history { AddedWork, Event }
+import ./history { AddedWork }
 import ./metal { Fineness }
 import ./packet { Description, Packet, Route, StageName }
 import ./paging { Listing, PageSize, Paging }
@@ -14,7 +14,7 @@ import ./rules
 import ./state { database, State }
 import ./stones { Lots }
 import ./terms { Milligrams, Name }
-import ./views { PacketView, packet_view }
+import ./views { EventView, PacketView, packet_view }
 
 pub fn add_routes(edit router: http.Router<Text>) {
   router.write("POST /packets", post)
@@ -206,20 +206,20 @@ fn show_history(
   request: Request,
   id: Str,
   wanted: Paging,
-) -> Listing<Event> {
+) -> Listing<EventView> {
   database.read(request, state => history_for(state, access.reader(caller), id, wanted))
 }
 
-pub fn history_for(state: State, viewer: Viewer, id: Str, wanted: Paging) -> Listing<Event> {
+pub fn history_for(state: State, viewer: Viewer, id: Str, wanted: Paging) -> Listing<EventView> {
   // Another artisan's events are neither shown, nor make a difference to whether it's refused.
   claim if not viewer.is_staff { succeeds == access.has_own_event(state, viewer, id) }
-  claim if succeeds and not viewer.is_staff {
-    every event in result.items { event.artisan == viewer.id }
+  claim if succeeds {
+    every view in result.items { views.tells_only_their_own(view, viewer) }
   }
 
   access.check_history(state, viewer, id)
   rows = state.history.all().under(id)
-  paging.listing(rows.page<Event>(wanted.cursor, wanted.limit, (_, event) => {
-    if access.may_see_event(viewer, event) { event } else { none }
+  paging.listing(rows.page<EventView>(wanted.cursor, wanted.limit, (_, event) => {
+    views.event_view(viewer, event)
   }))
 }

@@ -13,7 +13,7 @@ import ./paging { Listing, Paging }
 import ./state { State }
 import ./statements { Scope, Statement }
 import ./terms { Artisan }
-import ./views { PacketView }
+import ./views { EventView, PacketView }
 
 // What someone who isn't staff can ask for. Add a case for each new route that they may use.
 pub type Ask =
@@ -30,7 +30,7 @@ pub type Ask =
 type Outcome =
   | packet(PacketView)
   | packets(Listing<PacketView>)
-  | events(Listing<Event>)
+  | events(Listing<EventView>)
   | artisan(ArtisanView)
   | statement(Statement)
   | works_on(Packet)  // A write is followed only as far as getting the packet that it changes.

@@ -1,7 +1,7 @@
 // The tests that `State.rules` makes of every change. They work from the stored fields, and not by
 // the functions that the routes decide with, so that one slip can't change both a route and its
-// rule. They do ask a stage for its artisan, and the state how far a job has got, so those methods
-// have claims of their own.
+// rule. They do ask a stage for its artisan, and the state how far a job has got and what's been
+// charged, so those methods have claims of their own.
 import server/saved_state { Tx }
 import ./access
 import ./history { Action, Event }
@@ -179,6 +179,8 @@ pub fn own_stones_cents(packet: Packet) -> Int {
 // Whether a packet that this event split has a new part for each weighing, and has booked just
 // their metal as returned.
 pub fn passes_all_to_parts(before: State, after: State, id: Str, event: Event) -> Bool {
+  if event.action is :refund(_) { return true }
+
   now = after.packets.get(id) else return true
   :split(ids) = now.stage else return true
   was = before.packets.get(id) else return false
@@ -231,9 +233,10 @@ pub fn keeps_origin(before: State, after: State, id: Str, was: Packet?, now: Pac
 
 // An event's artisan is the one who may read it, and whose statement has its entry.
 pub fn is_signed(event: Event, tx: Tx, was: Packet?, now: Packet) -> Bool {
-  event.by == tx.user_id
-    and event.at == tx.now
-    and event.artisan == (was?.stage.artisan() else now.stage.artisan())
+  event.by == tx.user_id and event.at == tx.now and match event.action {
+    :refund(refund) => event.artisan == refund.artisan
+    else => event.artisan == (was?.stage.artisan() else now.stage.artisan())
+  }
 }
 
 // Whether the packet has moved as this event says. Every change to a packet has an event, so
@@ -242,7 +245,9 @@ pub fn is_as_recorded(event: Event, was: Packet?, now: Packet, rates: Rates?) ->
   Event { action, stage, .. } = event
   if stage != now.stage.label() { return false }
   before = was else return starts_as_recorded(action, now)
-  if now.stage is :held(hold) { return is_held_as_recorded(action, before.stage, hold) }
+  if now.stage is :held(hold) and action is not :refund(_) {
+    return is_held_as_recorded(action, before.stage, hold)
+  }
 
   match action {
     :post | :hold(_) => false
@@ -267,6 +272,7 @@ pub fn is_as_recorded(event: Event, was: Packet?, now: Packet, rates: Rates?) ->
       and now.account.added_mg == before.account.added_mg
       and now.account.scrap_mg == before.account.scrap_mg + split.scrap_mg
     :add_work(_) => gains_work(before, now)
+    :refund(_) => now == before
   }
 }
 
@@ -313,6 +319,7 @@ pub fn is_held_as_recorded(action: Action, was: Stage, hold: Hold) -> Bool {
       and total.scrap_mg == split.scrap_mg
       and total.solder_mg == 0
     :post | :claim_packet | :release | :rule(_) | :join | :resume(_) | :add_work(_) => false
+    :refund(_) => false
   }
 }
 
@@ -327,8 +334,17 @@ fn agrees_with(found: Weighing, packet: Packet, rates: Rates?) -> Bool {
   has_the_stones(packet, found) and (found.gross_mg - gross_mg(packet)).abs() <= tolerance_mg
 }
 
-// Whether a job that began or ended has an entry, which agrees with the packet's own books.
+// Whether a job that began or ended has an entry, which agrees with the packet's own books, and a
+// refund has one with its figures.
 pub fn is_entered(event: Event, was: Packet?, now: Packet) -> Bool {
+  if event.action is :refund(refund) {
+    return event.entry is some(entry)
+      and entry.fineness == now.fineness
+      and entry.movement is :refunded(refunded)
+      and refunded.metal_mg == refund.metal_mg
+      and refunded.stones_cents == refund.stones_cents
+  }
+
   before = was else return event.entry is none
   (was_out, is_out) = (before.stage.out_with() is not none, now.stage.out_with() is not none)
   entry = event.entry else return was_out == is_out
@@ -341,6 +357,7 @@ pub fn is_entered(event: Event, was: Packet?, now: Packet) -> Bool {
       is_charged = event.action is :rule(ruling) and ruling.charge_artisan
       was_out and not is_out and is_settled(settled, before, now, operation, is_charged)
     }
+    :refunded(_) => false
   }
 }
 
@@ -362,6 +379,13 @@ fn is_settled(
     and settled.missing_stones == stone_count(was) - stone_count(now)
     and settled.charged_mg == (if is_charged { excess_mg } else { 0 })
     and settled.charged_stones_cents == (if is_charged { missing_cents } else { 0 })
+}
+
+// Whether this event gives back no more than its artisan still stood charged on this packet.
+pub fn is_within_charges(before: State, id: Str, event: Event) -> Bool {
+  some(:refunded(refunded)) = event.entry?.movement else return true
+  charges = before.charges(id, event.artisan else return false)
+  refunded.metal_mg <= charges.metal_mg and refunded.stones_cents <= charges.stones_cents
 }
 
 fn stone_count(packet: Packet) -> Int { packet.stones.sum(lot => lot.count) }

@@ -1,11 +1,13 @@
 // The stored data, and the rules that it follows. Rows are kept in memory, and each change is
 // synced to a log on disk before its response is sent.
+part proofs/state
+
 import server/saved_state { Tx }
 import server/store
 import ./access
 import ./history { Action, Event }
 import ./insurance { Holding }
-import ./ledger { Entry }
+import ./ledger { Charges, Entry }
 import ./packet { Packet, Progress }
 import ./refusal { refuse }
 import ./rules
@@ -92,7 +94,11 @@ pub fn State.record(
   action: Action,
   entry: Entry? = none,
 ) {
-  artisan = packet.stage.artisan() else @packets.get(id)?.stage.artisan()
+  artisan: Text? = match action {
+    :refund(refund) => refund.artisan
+    else => packet.stage.artisan() else @packets.get(id)?.stage.artisan()
+  }
+
   (stage, concerns) = (packet.stage.label(), packet.stage.hold()?.concerns else [])
   event = Event { at: tx.now, by: tx.user_id, action, artisan, stage, concerns, entry }
   @history.insert((id, tx.new_id()), event)
@@ -125,6 +131,35 @@ spec fn is_last_handover(history: History, key: (Text, Text)) -> Bool {
   every later: (Text, Text) {
     if later.0 == key.0 and later.1 > key.1 { history.row(later)?.progress() is none }
   }
+}
+
+// What rulings on this packet have charged this artisan, less the refunds so far.
+pub fn State.charges(self, id: Str, artisan: Str) -> Charges {
+  claim every kind: Kind {
+    of_kind(result, kind) == charged_in(@history, id, artisan, kind)
+  }
+
+  var total = Charges {}
+  rows = @history.all_with_key(it => it.artisan, artisan)
+  spec var left = rows.rows_left()
+  proof others_charge_nothing(@history, left, id, artisan)
+  for row in rows {
+    invariant left == _rest.rows_left()
+    invariant every kind: Kind {
+      of_kind(total, kind) + charged_in_rows(@history, left, id, artisan, kind)
+        == charged_in(@history, id, artisan, kind)
+    }
+
+    if row.key().0 == id and row.value().entry?.charges() is some(charges) {
+      total.metal_mg += charges.metal_mg
+      total.stones_cents += charges.stones_cents
+    }
+
+    proof one_row_less(@history, left, _rest.rows_left(), row.key(), row.value(), id, artisan)
+    spec left = _rest.rows_left()
+  }
+
+  total
 }
 
 pub fn State.tolerance_mg(self) -> Milligrams {
@@ -279,6 +314,20 @@ pub State is saved_state.Stored {
     kept_charged_by_owner = tx.keeps_rule("only the owner charges an artisan", charged_by_owner)
     proved require kept_charged_by_owner
 
+    refunded_by_owner = history.all_changes(before.history, (_, _, event) => {
+      by_owner or event?.action is not some(:refund(_))
+    })
+
+    kept_refunded_by_owner = tx.keeps_rule("only the owner refunds", refunded_by_owner)
+    proved require kept_refunded_by_owner
+
+    within_charges = history.all_changes(before.history, ((id, _), _, event) => {
+      rules.is_within_charges(before, id, event else return true)
+    })
+
+    kept_within_charges = tx.keeps_rule("a refund is no more than was charged", within_charges)
+    proved require kept_within_charges
+
     recorded = packets.all_changes(before.packets, (id, _, now) => {
       now is not none and history.count_under(id) > before.history.count_under(id)
     })
@@ -328,8 +377,9 @@ pub State is saved_state.Stored {
       tx.keeps_rule("an entry has its job's figures, and charges what was ruled", entered)
     proved require kept_entered
 
-    once = history.all_changes(before.history, ((id, _), _, _) => {
-      packets.get(id) != before.packets.get(id)
+    // A refund is the one event that leaves its packet as it was.
+    once = history.all_changes(before.history, ((id, _), _, event) => {
+      (packets.get(id) == before.packets.get(id)) == (event?.action is some(:refund(_)))
         and history.count_under(id) == before.history.count_under(id) + 1
     })
 

@@ -1,6 +1,6 @@
 // These tests break each rule in `State.rules` on purpose. The routes never do, so nothing else
 // would notice if a rule were weakened or removed.
-import ./history { AddedNames, AddedWork, Remark }
+import ./history { AddedNames, AddedWork, Refund, Remark }
 import ./ledger
 import ./metal
 import ./packet { Hold, Part, Parts, Route, Ruling, Stage, forged, weighings_of }
@@ -963,4 +963,99 @@ test "added work gets no packet past a claim or a hold, and only the owner's pas
     (:split(["a", "b"]), owner, out_of_turn),
   )
   expect broken_by_adding(from, ring_after([filing]), role: role) == broken
+}
+
+// Ada has been charged 160 mg and 10 euros on the ring, and has had 60 mg back. Bea now has it.
+fn charged_workshop() -> State {
+  was = ring(:held(Hold { ..in_doubt, artisan: "ada" }))
+  var state = workshop_with(was), now = copy was
+  entry = now.rule(Ruling {
+    found: found(9_830, count: 9),
+    course: :same_operation,
+    charge_artisan: true,
+    note: "Seen.",
+  })
+
+  save(edit state, "ring", now, entry)
+  save_with(edit state, "ring", now, refund_of(now, 60, 0))
+  save(edit state, "ring", forged(now, :held(Hold { ..in_doubt, artisan: "bea" })))
+  state.packets.put("other", packet_in(state, "ring"))
+  state
+}
+
+fn refund_of(packet: Packet, metal_mg: Size, stones_cents: Size, artisan: Str = "ada") -> Event {
+  movement: ledger.Movement = :refunded(ledger.Refunded { metal_mg, stones_cents })
+  Event {
+    ..event_for(none, packet, Entry { operation: none, fineness: 750, movement }),
+    action: :refund(Refund { artisan, note: "Seen.", metal_mg, stones_cents }),
+    artisan,
+  }
+}
+
+test "only the owner refunds, and no more than is left of that artisan's charges on that packet" {
+  (owner, too_much) = (access.owner_role, "a refund is no more than was charged")
+  state = charged_workshop()
+  packet = packet_in(state, "ring")
+  for (id, event, role, broken) in [
+    ("ring", refund_of(packet, 100, 1_000), owner, ""),
+    ("ring", refund_of(packet, 100, 1_000), access.clerk_role, "only the owner refunds"),
+    ("ring", refund_of(packet, 101, 0), owner, too_much),
+    ("ring", refund_of(packet, 0, 1_001), owner, too_much),
+    ("ring", refund_of(packet, 1, 0, "bea"), owner, too_much),
+    ("other", refund_of(packet, 1, 0), owner, too_much),
+  ] {
+    expect broken_rule(state, role, after => save_with(edit after, id, packet, event)) == broken
+  }
+
+  // Each of these is within the charges by itself.
+  expect broken_rule(state, owner, after => {
+    for _ in 0..2 {
+      save_with(edit after, "ring", packet, refund_of(packet, 100, 0))
+    }
+  }) == "each event is the one record of a change to its packet"
+}
+
+test "a refund leaves its packet alone, and enters just its figures in its artisan's account" {
+  state = charged_workshop()
+  packet = packet_in(state, "ring")
+  right = refund_of(packet, 50, 500)
+  entry = right.entry else panic("a refund has one")
+  for (event, broken) in [
+    (right, ""),
+    (Event { ..right, entry: none }, wrongly_entered),
+    (Event { ..right, entry: refund_of(packet, 51, 500).entry }, wrongly_entered),
+    (Event { ..right, entry: refund_of(packet, 50, 0).entry }, wrongly_entered),
+    (Event { ..right, entry: Entry { ..entry, fineness: 585 } }, wrongly_entered),
+    (
+      Event { ..right, action: refund_of(packet, 50, 500, "bea").action },
+      "an event says who acted, when, and on whose job",
+    ),
+  ] {
+    expect broken_rule(
+      state,
+      access.owner_role,
+      after => save_with(edit after, "ring", packet, event),
+    ) == broken
+  }
+
+  var in_safe = copy state
+  (was, now) = (forged(packet, :open), forged(packet, :held(in_doubt)))
+  in_safe.packets.put("ring", was)
+  expect broken_rule(in_safe, access.owner_role, after => {
+    save_with(edit after, "ring", now, refund_of(now, 50, 500))
+  }) == not_as_recorded
+}
+
+// Its artisan is the packet's, so nothing but the entry is at fault.
+test "no step but a refund enters one" {
+  var state = charged_workshop()
+  was = forged(packet_in(state, "ring"), :claimed("ada"))
+  state.packets.put("ring", was)
+  entry = Entry {
+    ..refund_of(was, 1, 0).entry else panic("a refund has one"),
+    operation: "setting",
+  }
+
+  expect broken_rule(state, 0, after => save(edit after, "ring", forged(was, :open), entry))
+    == wrongly_entered
 }

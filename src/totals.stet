@@ -12,7 +12,7 @@ pub type Totals {
   pub readonly scrap_ug: Int = 0,
   pub readonly loss_ug: Int = 0,
   pub readonly closing_ug: Int = 0,
-  pub readonly charged_ug: Int = 0,  // the part of the loss that the artisan bears
+  pub readonly charged_ug: Int = 0,  // the loss that the artisan bears, less any refunds
   pub readonly missing_stones: Int = 0,
   pub readonly charged_stones_cents: Int = 0,
 }
@@ -50,6 +50,10 @@ pub fn Totals.add(edit self, entry: Entry) {
       @charged_ug += settled.charged_mg * fineness
       @missing_stones += settled.missing_stones
       @charged_stones_cents += settled.charged_stones_cents
+    }
+    :refunded(refunded) => {
+      @charged_ug -= refunded.metal_mg * fineness
+      @charged_stones_cents -= refunded.stones_cents
     }
   }
 }
@@ -108,6 +112,11 @@ pub spec fn share_within(entry: Entry, column: Column) -> Int {
       :missing_stones => job.missing_stones
       :charged_stones => job.charged_stones_cents
       :owed => (job.charged_mg - job.metal.added_mg) * fineness
+    }
+    :refunded(refunded) => match column {
+      :charged | :owed => -refunded.metal_mg * fineness
+      :charged_stones => -refunded.stones_cents
+      else => 0
     }
   }
 }

@@ -1,12 +1,15 @@
-// What clients are shown of a packet.
+// What clients are shown of a packet and its history.
 import json { Json }
 import ./access { Viewer }
+import ./history { Action, Event }
 import ./insurance { Holding }
+import ./ledger { Entry }
 import ./metal { Balance }
 import ./packet { Hold, Packet, StageName }
 import ./state { State }
 import ./stones { Lot }
 import ./terms { Operation }
+import ./weighing { Concern }
 
 pub data PacketView is Json {
   id: Text,
@@ -65,4 +68,34 @@ pub spec fn is_fit_for(view: PacketView, viewer: Viewer) -> Bool {
 // Returns none until the owner has set the price of gold.
 pub fn value_today(state: State, holding: Holding) -> Int? {
   Int(holding.value_cents((try state.rates).gold_cents_per_gram))
+}
+
+pub data EventView is Json {
+  at: Moment,
+  by: Text,
+  action: Action,
+  artisan: Text?,
+  stage: StageName?,
+  concerns: List<Concern>,
+  entry: Entry?,
+}
+
+// Returns none if the viewer may not see the event.
+pub fn event_view(viewer: Viewer, event: Event) -> EventView? {
+  claim if result is some(view) { tells_only_their_own(view, viewer) }
+
+  if not access.may_see_event(viewer, event) { return none }
+  Event { at, by, action, artisan, stage, concerns, entry } = event
+  view = EventView { at, by, action, artisan, stage, concerns, entry }
+  if access.may_see_stage(viewer, event) {
+    view
+  } else {
+    EventView { ..view, stage: none, concerns: [] }
+  }
+}
+
+// An artisan is shown only their own events, and nothing of where a refund found the packet.
+pub spec fn tells_only_their_own(view: EventView, viewer: Viewer) -> Bool {
+  is_silent = view.stage is none and view.concerns.is_empty()
+  viewer.is_staff or (view.artisan == viewer.id and (view.action is not :refund(_) or is_silent))
 }
