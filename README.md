@@ -190,8 +190,11 @@ done once. A repeated invitation gets 409 `already_done`, since its code isn't k
 - Every job is entered in its artisan's account as it goes out and as it's settled, with the figures
   in the packet's books. They're charged only if a ruling says so, and then for exactly the loss
   above the normal one and the missing stones' value.
-- Every change to a packet adds one event to its history, which says who made it and the stage that
-  it led to. An event is never edited, and nothing else adds one.
+- Only the owner refunds, and never more than rulings on that packet charged that artisan, less
+  earlier refunds. A refund leaves the packet as it was, and enters just its own figures in that
+  artisan's account, at the packet's fineness. No other step enters one.
+- Every change to a packet, and every refund, adds one event to its history, which says who made it
+  and the stage that it left the packet at. An event is never edited, and nothing else adds one.
 
 **Proved of the functions that the routes call:**
 - In each job, and in each packet's own account, metal issued and added equals metal returned, scrap
@@ -213,14 +216,17 @@ done once. A repeated invitation gets 409 `already_done`, since its code isn't k
 - A split that's held books nothing. Otherwise, the metal before it equals the parts' metal, the
   scrap and the recorded loss. The parts have as many stones as the packet, of the same value, and
   each has just its own route before the packet's.
+- A refund's figures are refused exactly when one is more than is left of the charges.
 - Each total of a statement, and `owed_ug`, is the sum of just that artisan's entries in the period.
-  The gold still out counts their earlier entries too. Each line is one of their entries.
+  The gold still out counts their earlier entries too, and a refund counts only against the charges
+  and `owed_ug`. Each line is one of their entries.
 - An invitation is accepted exactly when it's unused and in time, and is then gone.
 - An artisan learns nothing of a hidden packet's present state, or of another artisan's terms, from
   a packet's page, a history, their statement, or a step that's refused as not theirs
   (src/privacy.stet). A claim does show whether an id exists.
-- A history shows an artisan only their own events, and is refused exactly when there are none. The
-  board and their list of packets show only packets that are open or their own.
+- A history shows an artisan only their own events, and is refused exactly when there are none. It
+  doesn't show them the stage or the hold that a refund found the packet in. The board and their
+  list of packets show only packets that are open or their own.
 
 The proofs take the store's word for how its tables work, including its total of what each artisan
 holds. They say nothing of a call that panics.
@@ -239,8 +245,8 @@ holds. They say nothing of a call that panics.
 - That a shut account can use no route, and is issued no packet.
 - The reasons that a hold gives, and which refusal a request gets.
 - Where a statement's days begin and end, and that its lines are all those of the period.
-- Races, crashes and disk faults. test/run.stet takes the largest packet, the largest split and the
-  most added work through the built server.
+- Races, crashes and disk faults. test/run.stet takes the largest packet, split and refund, and the
+  most added work, through the built server.
 
 To read the code, start with src/packet.stet for a packet's steps, and src/state.stet for the stored
 data and its rules.

@@ -1818,6 +1818,7 @@ test "an artisan can't tell that another was refunded on the packet that they ha
     shop.send_out(packet, bruno)
     _ = worlds.secretly(shop.owner, [bruno.client], () => shop.refunds(packet, ada, 0, 1_000))
     bruno.tries_every_step(packet)
+    _ = bruno.client.post("{packet}/split", split_json(batch_in_two))
   })
 }
 

@@ -1,5 +1,5 @@
 // A check of the built server, for what a simulation can't show: real sockets and files, and the
-// largest packet, piece, split and added work that it takes.
+// largest packet, piece, split, added work and refund that it takes.
 //
 // It runs in an empty folder, with the program's path in PROGRAM, a free port in PORT, and its
 // address in URL.
@@ -14,7 +14,14 @@ data Lot is Json { kind: Text, count: Int, each_mg: Int, each_cents: Int }
 data Step is Json { name: Text }
 data Packet is Json { id: Text, stage: Text, gross_mg: Int, to_do: List<Step>, parts: List<Text> }
 data Part is Json { description: Text, gross_mg: Int, stones: List<Int>, route: List<Text> }
-data Totals is Json { loss_ug: Int, closing_ug: Int, missing_stones: Int }
+
+data Totals is Json {
+  loss_ug: Int,
+  closing_ug: Int,
+  missing_stones: Int,
+  charged_stones_cents: Int,
+}
+
 data Statement is Json { pure_gold: Totals, owed_ug: Int }
 
 const max_mg = 100_000_000
@@ -118,11 +125,25 @@ fn main() {
     .put("charge_artisan", true)
     .put("note", "n".repeat(2_000))
   take_step(owner, id, "rule", ruling, "withdrawn")
-  pure_gold = Totals { loss_ug: 99_000_000_000, closing_ug: 0, missing_stones: 1_000_000 }
+  pure_gold = Totals {
+    loss_ug: 99_000_000_000,
+    closing_ug: 0,
+    missing_stones: 1_000_000,
+    charged_stones_cents: 10_000_000_000,
+  }
+
   if ada.get_json<Statement>("/artisans/{ada_id}/statement")
       != Statement { pure_gold, owed_ug: 98_010_000_000 } {
     panic("the statement is wrong")
   }
+
+  // All of it is refunded, and is looked for after the next restart.
+  refund = json.object()
+    .put("artisan", ada_id)
+    .put("metal_mg", 98_010_000)
+    .put("stones_cents", 10_000_000_000)
+    .put("note", "n".repeat(2_000))
+  take_step(owner, id, "refund", refund, "withdrawn")
 
   components = List.filled_by(100, _ => post_packet(owner, max_mg / 100, [lot], []))
   piece = json.object().put("description", "d").put("components", components).put("route", route)
@@ -154,6 +175,11 @@ fn main() {
 
   if owner.get_json<Packet>("/packets/{reworked}").to_do.map(step => step.name) != route {
     panic("the added work is wrong")
+  }
+
+  if ada.get_json<Statement>("/artisans/{ada_id}/statement")
+      != Statement { pure_gold: Totals { ..pure_gold, charged_stones_cents: 0 }, owed_ug: 0 } {
+    panic("the refund is wrong")
   }
 
   if exec.stop(server, :term, 10s) is not :exited(0) { panic("the server didn't stop cleanly") }
