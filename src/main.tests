@@ -948,6 +948,29 @@ test "a split within the tolerance for each part is the workshop's loss or gain"
   })
 }
 
+test "however many parts a split has, it may be off by only a five-hundredth, or twice the tolerance"
+    with scenarios {
+  with_server(() => {
+    (shop, _) = open_for_bands()
+    (held, fifths): (Text, List<Int>) = (`held ["weights_differ"]`, List.filled(4, 2_000))
+    splits: List<(Int, List<Int>, Text, Int)> = [
+      (10_000, [9_401] + List.filled(99, 1), held, 0),
+      (10_000, fifths + [1_980], "split", 20),
+      (10_000, fifths + [1_979], held, 0),
+      (10_000, fifths + [2_020], "split", -20),
+      (10_000, fifths + [2_021], held, 0),
+      (1_000, [330, 330, 330], "split", 10),
+      (1_000, [330, 330, 329], held, 0),
+      (100_000, [40_000, 40_000, 19_984], held, 0),
+    ]
+    for (gross_mg, weights, stage, loss_mg) in splits {
+      packet = shop.post(band.replace("10000", "{gross_mg}"))
+      whole = shop.splits(packet, weights.map(part_mg => part(part_mg)))
+      expect outcome(whole) == stage and whole.int_at("account.loss_mg") == loss_mg
+    }
+  })
+}
+
 test "a split that misses a stone makes no part until the owner has ruled" with scenarios {
   with_server(() => {
     (shop, _) = open_for_bands()

@@ -154,6 +154,18 @@ test "a split may be off by the tolerance once for each part" {
   }
 }
 
+// A five-hundredth of the metal is 20.198 mg, and would be 18.198 without the scrap.
+test "the ceiling on a split's difference is a share of all the metal, rounded down" {
+  others: List<Weighing> = List.filled(9, found(100, [0, 0]))
+  for off_mg in [-20, 20] {
+    expect split_concerns(others + [found(8_499 + off_mg)], 1_000) == []
+  }
+
+  for off_mg in [-21, 21] {
+    expect split_concerns(others + [found(8_499 + off_mg)], 1_000) == [:weights_differ]
+  }
+}
+
 test "a split's scrap may be half of just the metal, rounded down" {
   expect split_concerns([found(5_000), found(350, [0, 0])], 5_049) == []
   expect split_concerns([found(5_000), found(349, [0, 0])], 5_050) == [:excessive_scrap]
