@@ -49,8 +49,8 @@ pub data Turn {
 // When the artisan records the return of a packet that staff hold, if they can.
 pub type Return = not_yet | before_the_hold | after_the_hold
 
-// How a split in two goes. The scrap is a share of the metal plus a little, and the larger part may
-// have jobs of its own.
+// How a split goes. The scrap is a share of the metal plus a little, and the largest part may have
+// jobs of its own. It's in two parts, or in ten if it's crumbled.
 pub table Cut  | off_mg: Int | off_stones: Int | scrap_percent: Int | plus_mg: Int | jobs: Int {
   clean        | 0           | 0               | 0                  | 0            | 0
   a_bit_light  | -10         | 0               | 5                  | 0            | 1
@@ -61,6 +61,7 @@ pub table Cut  | off_mg: Int | off_stones: Int | scrap_percent: Int | plus_mg: I
   finds_stone  | 0           | 1               | 0                  | 0            | 0
   half_scrap   | 0           | 0               | 50                 | 0            | 2
   mostly_scrap | 0           | 0               | 50                 | 1            | 0
+  crumbled     | -20         | 0               | 0                  | 0            | 0
 }
 
 // How many jobs are added. A packet starts with six, and may have 50.
@@ -282,16 +283,20 @@ fn Model.split(edit self, number: PacketNumber, cut: Cut) {
   (gross_mg, stones) = (whole.gross_mg - scrap_mg + cut.off_mg, whole.stones + cut.off_stones)
   offcut = Piece { ..whole, gross_mg: 500 + stone_mg, stones: 1 }
   jobs_left = whole.jobs_left + cut.jobs
-  rest = Piece { ..whole, gross_mg: gross_mg - offcut.gross_mg, stones: stones - 1, jobs_left }
+  crumbs = if cut is :crumbled { 8 } else { 0 }  // of 1 mg each
+  rest_mg = gross_mg - offcut.gross_mg - crumbs
+  rest = Piece { ..whole, gross_mg: rest_mg, stones: stones - 1, jobs_left }
   route: List<Text> = List.filled(cut.jobs, "setting")
   parts: List<scene.Part> = [part(rest.gross_mg, [rest.stones], route), part(offcut.gross_mg, [1])]
-  reply = @shop.splits(whole.path, parts, scrap_mg)
+  reply = @shop.splits(whole.path, parts + List.filled(crumbs, part(1, [0])), scrap_mg)
+  is_sound = cut is :clean | :a_bit_light | :a_bit_heavy | :half_scrap
+    or (cut is :crumbled and whole.metal_mg() / 500 >= 20)
 
   if whole.stage != "open" and whole.stage != "finished" {
     expect refusal(reply) == if whole.stage == "held" { "409 held" } else { "409 wrong_stage" }
   } else if jobs_left > 50 {
     expect refusal(reply) == "422 split_too_large"
-  } else if cut is :clean | :a_bit_light | :a_bit_heavy | :half_scrap {
+  } else if is_sound {
     paths = parts_of(reply)
     stage = if jobs_left == 0 { "finished" } else { "open" }
     @pieces[number] = Piece { ..rest, path: paths[0], stage }

@@ -544,6 +544,12 @@ pub fn Packet.split(
       and (@account.loss_mg - old @account.loss_mg).abs() <= tolerance_mg * parts.size
   }
 
+  // Nor can whoever splits it buy more leeway with more parts.
+  claim if succeeds {
+    off_mg = (@account.loss_mg - old @account.loss_mg).abs()
+    off_mg <= 2 * tolerance_mg or off_mg * 500 <= (old self).metal_mg()
+  }
+
   if @stage is not :open | :finished | :withdrawn { fail @stage.out_of_turn() }
   for part in parts { @check_lots(part.found) }
   if parts.any(part => part.route.size + @to_do.size > max_operations) {
@@ -678,6 +684,7 @@ spec fn adds_up(packet: Packet, found: Split, tolerance_mg: Int) -> Bool {
     weighing.stones_found(found, lot) == packet.stones[lot].count
   })
     and -tolerance_mg * found.parts.size <= off_mg <= tolerance_mg * found.parts.size
+    and off_mg.abs() <= max(2 * tolerance_mg, packet.account.returned_mg / 500)
     and found.scrap_mg * 2 <= packet.account.returned_mg
 }
 

@@ -289,9 +289,10 @@ fn starts_as_recorded(action: Action, packet: Packet) -> Bool {
 // half of its metal as scrap.
 pub fn adds_up(split: Split, packet: Packet, rates: Rates?) -> Bool {
   tolerance_mg = rates?.scale_tolerance_mg else return false
-  found_mg = split.parts.sum(part => part.gross_mg) + split.scrap_mg
+  off_mg = (split.parts.sum(part => part.gross_mg) + split.scrap_mg - gross_mg(packet)).abs()
   counts_add_up_to(split, packet.stones.map(lot => lot.count))
-    and (found_mg - gross_mg(packet)).abs() <= tolerance_mg * split.parts.size
+    and off_mg <= tolerance_mg * split.parts.size
+    and (off_mg <= 2 * tolerance_mg or off_mg * 500 <= packet.account.returned_mg)
     and split.scrap_mg * 2 <= packet.account.returned_mg
 }
 

@@ -843,6 +843,21 @@ test "a packet is split only if the weighings in its history add up" {
   }
 }
 
+test "more parts don't let a split be off by more than its ceiling" {
+  (last_mg, broken) = each((80, ""), (79, not_as_recorded), (120, ""), (121, not_as_recorded))
+  weighings: List<Weighing> = [found(9_200)] + List.filled(8, found(100, 0)) + [found(last_mg, 0)]
+  parts: Parts =
+    List.filled_by(10, i => Part { id: "{i}", description: "Link", found: weighings[i], route: [] })
+  var now = ring(:open)
+  made = now.split("ring", parts, 0, 10_000)
+  expect broken_by_cut(Cut {
+    was: ring(:open),
+    now,
+    split: weighings_of(parts, 0),
+    parts: List.filled_by(10, i => (parts[i].id, made[i])),
+  }) == broken
+}
+
 test "a split books no more than half of the metal as scrap" {
   (scrap_mg, broken) = each((5_000, ""), (5_001, not_as_recorded))
   parts = ["a", "b"].map(id => {
