@@ -110,9 +110,12 @@ then shows their ids as `parts`, and each shows `split_from`.
       {"description": "Head", "gross_mg": 3600, "stones": [10], "route": ["setting"]}]}
 
 The packet is held instead, and no part is made, if a lot's counts don't add up, if the parts and
-the scrap differ from the books by more than the tolerance times the number of parts, or if the
-scrap is above half the metal, rounded down. A smaller difference is the workshop's loss or gain. A
-part of over 50 operations, or totals too large for one weighing, get 422 `split_too_large` before
+the scrap differ too much from the books, or if the scrap is above half the metal, rounded down.
+They may differ either way by the tolerance times the number of parts, up to a ceiling. That's the
+larger of twice the tolerance and a five-hundredth of the metal, rounded down. A difference that's
+allowed is the workshop's loss or gain.
+
+A part of over 50 operations, or totals too large for one weighing, get 422 `split_too_large` before
 any hold. A part that's lighter than its stones is refused only if nothing holds the packet. A
 split's body may be 8 MB, and any other 64 KiB.
 
@@ -179,7 +182,8 @@ done once. A repeated invitation gets 409 `already_done`, since its code isn't k
 *Splits*
 - A split goes through only if its parts have each stone once, and its scrap is at most half the
   metal. The parts and the scrap together may differ from the books by the tolerance times the
-  number of parts. These limits are for one split, and nothing limits what several scrap or lose.
+  number of parts, and never by more than the ceiling. These limits are for one split, and nothing
+  limits what several scrap or lose.
 - Each part has just the weight and the stones recorded for it, and the packet's fineness. Its route
   ends with all that the packet had left, on the same terms, and it's withdrawn exactly if the
   packet was.

@@ -95,7 +95,7 @@ pub fn concerns_going_out(
 }
 
 // A split should find what the books say too. Each part is weighed by itself, so each may be off by
-// the tolerance.
+// the tolerance. But whoever splits it chooses how many parts there are, so that has a ceiling.
 pub fn concerns_splitting(
   total: Weighing,
   part_count: Size,
@@ -108,7 +108,9 @@ pub fn concerns_splitting(
   if total.has_an_extra_stone(lots) { concerns.push(:extra_stone) }
 
   gross_mg = metal_mg + stones.weight_mg(lots)
-  if differ(total.gross_mg + total.scrap_mg, gross_mg, tolerance_mg * part_count) {
+  ceiling_mg = max(2 * tolerance_mg, metal_mg / 500)
+  allowed_mg = min(tolerance_mg * part_count, ceiling_mg)
+  if differ(total.gross_mg + total.scrap_mg, gross_mg, allowed_mg) {
     concerns.push(:weights_differ)
   }
 
