@@ -1457,6 +1457,60 @@ test "only the owner refunds, on the packet that was charged for, even once it's
   })
 }
 
+// A finished packet of diamonds, which has metal only if it weighs more than they do.
+fn diamonds(count: Int, gross_mg: Int, fineness: Int = 750) -> Text {
+  unset_ring
+    .replace(`"setting","polish"`, "")
+    .replace("750", "{fineness}")
+    .replace(`"gross_mg":10100`, "\"gross_mg\":{gross_mg}")
+    .replace(`"count":10`, "\"count\":{count}")
+}
+
+test "a ring that's joined to a new stone keeps its work, unless the owner drops that"
+    with scenarios {
+  (route, drop_work, stage, to_do): (List<Text>, Bool, Text, List<Text>) = each(
+    ([], false, "open", ["setting 100", "polish 100"]),
+    (["polish"], false, "open", ["polish 300", "setting 100", "polish 100"]),
+    ([], true, "finished", []),
+  )
+  with_server(() => {
+    (shop, _) = open_for_bands()
+    packet = shop.post(unset_ring)
+    shop.withdraw(packet, weighed(10_090, [9]))
+    _ = shop.owner.put("/operations/polish", `{"craft":"polisher","normal_loss_bp":300}`)
+    piece = shop.owner_joins([packet, shop.post(diamonds(1, 10))], route, drop_work)
+    expect outcome(piece) == stage and piece.int_at("gross_mg") == 10_100
+    expect operations(piece) == to_do
+  })
+}
+
+test "a piece has its components' work in their order, up to 50 operations" with scenarios {
+  with_server(() => {
+    (shop, _) = open_for_bands()
+    both = [shop.post(band), shop.post(unset_ring)]
+    shop.withdraw(both[0], weighed(10_000, []))
+    shop.withdraw(both[1], weighed(10_100, [10]))
+    before = both.map(packet => with_history(shop, packet))
+    for size in [48, 51] {
+      refused = shop.owner_joins(both, List.filled(size, "polish"))
+      expect refused.status() == 422 and refused.text_at("error") == "piece_too_large"
+    }
+
+    for drop_work in [false, true] { expect shop.joins(both, [], drop_work).status() == 403 }
+    expect both.map(packet => with_history(shop, packet)) == before
+
+    piece = shop.owner_joins(both)
+    expect operations(piece) == ["polish 100", "setting 100", "polish 100"]
+    again = ["/packets/{piece.text_at("id")}", shop.post(diamonds(1, 10))]
+    shop.withdraw(again[0], weighed(20_100, [10]))
+    expect shop.owner_joins(again, List.filled(47, "polish")).int_at("to_do.size") == 50
+
+    // A finished packet has no work left, so a clerk drops nothing by asking.
+    finished = List.filled_by(2, _ => shop.post(diamonds(1, 10)))
+    expect operations(shop.joins(finished, ["setting"], drop_work: true)) == ["setting 100"]
+  })
+}
+
 // This runs many times, each with a different fault inside `simulate`: a crash, a power loss, a
 // full disk or a failed sync, at each write and sync in turn.
 test "whatever fails, a check-in that's retried is booked exactly once" with scenarios {

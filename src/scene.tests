@@ -166,20 +166,35 @@ pub fn Person.statement(self, query: Str = "") -> Reply {
   @client.get("/artisans/{@id}/statement?{query}")
 }
 
-pub fn Workshop.joins(self, packets: [Text], route: List<Text> = []) -> Reply {
-  join_as(@clerk, packets, route)
+pub fn Workshop.joins(
+  self,
+  packets: [Text],
+  route: List<Text> = [],
+  drop_work: Bool = false,
+) -> Reply {
+  join_as(@clerk, packets, route, drop_work)
 }
 
-pub fn Workshop.owner_joins(self, packets: [Text], route: List<Text> = []) -> Reply {
-  join_as(@owner, packets, route)
+pub fn Workshop.owner_joins(
+  self,
+  packets: [Text],
+  route: List<Text> = [],
+  drop_work: Bool = false,
+) -> Reply {
+  join_as(@owner, packets, route, drop_work)
 }
 
-fn join_as(staff: TestClient, packets: [Text], route: List<Text>) -> Reply {
+fn join_as(staff: TestClient, packets: [Text], route: List<Text>, drop_work: Bool) -> Reply {
   ids = packets.map(path => "{path.trim_prefix("/packets/")}")
-  staff.post(
-    "/pieces",
-    json.object().put("description", "Piece").put("components", ids).put("route", route).finish(),
-  )
+  var body = json.object().put("description", "Piece").put("components", ids).put("route", route)
+  if drop_work { body = body.put("drop_work", true) }
+  staff.post("/pieces", body.finish())
+}
+
+// Withdraws a packet that's in the workshop.
+pub fn Workshop.withdraw(self, packet: Str, found: json.Writer) {
+  _ = @clerk.post("{packet}/hold", `{"note":"It's damaged."}`)
+  expect outcome(@rules(packet, ruling(found, "withdraw"))) == "withdrawn"
 }
 
 pub data Part { description: Text = "Part", gross_mg: Int, stones: List<Int>, route: List<Text> }
