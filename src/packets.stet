@@ -13,7 +13,7 @@ import ./refusal { refuse }
 import ./rules
 import ./state { database, State }
 import ./stones { Lots }
-import ./terms { Milligrams, Name }
+import ./terms { Milligrams, Name, Operation }
 import ./views { EventView, PacketView, packet_view }
 
 pub fn add_routes(edit router: http.Router<Text>) {
@@ -62,8 +62,12 @@ fn add_work(caller: Staff<Text>, request: Request, id: Str, sent: AddedWork) -> 
 
 type ComponentIds = List<Text> where 2 <= it.size <= 100
 
-// With an empty route, the piece is finished.
-data NewPiece is Json { description: Description, components: ComponentIds, route: OperationNames }
+data NewPiece is Json {
+  description: Description,
+  components: ComponentIds,
+  route: OperationNames,
+  drop_work: Bool = false,
+}
 
 fn join(caller: Staff<Text>, request: Request, sent: NewPiece) -> Response {
   database.write(request, caller, (state, tx) => {
@@ -82,6 +86,13 @@ fn gather(edit state: State, edit tx: Tx, id: Str, sent: NewPiece) -> Packet {
   claim if succeeds { only_joins(old state, state, id, result.fineness, tx.role) }
   claim if succeeds { only_records_joins(old state, state, tx.user_id, tx.now) }
   claim if succeeds { moves_into(old state, state, result) }
+
+  // The piece has its own route on today's terms, and then all that its components had left, unless
+  // the owner has asked to drop that.
+  claim if succeeds {
+    is_dropped = sent.drop_work and tx.role >= access.owner_role
+    has_route(old state, result, sent.route, if is_dropped { [] } else { sent.components })
+  }
 
   fineness = error.found(state.packets.get(sent.components[0])).fineness
   var piece = Packet.piece(sent.description, fineness, route_of(state, sent.route))
@@ -102,6 +113,17 @@ fn gather(edit state: State, edit tx: Tx, id: Str, sent: NewPiece) -> Packet {
 
 spec fn is_unclaimed(piece: Packet) -> Bool {
   piece.stage is :open or (piece.stage is :finished and piece.to_do.is_empty())
+}
+
+spec fn has_route(before: State, piece: Packet, own: [Name], components: [Text]) -> Bool {
+  piece.to_do.size >= own.size
+    and (every i in 0..own.size { before.operations.row(own[i]) == piece.to_do[i] })
+    and piece.to_do[own.size..] == work_left(before, components)
+}
+
+spec fn work_left(state: State, ids: [Text]) -> [Operation] {
+  last = ids.last() else return []
+  work_left(state, ids[..ids.size - 1]) + (state.packets.row(last)?.to_do else [])
 }
 
 // The only packets that changed were in the safe, and are now recorded as joined.
