@@ -1,7 +1,9 @@
 # Notes
 
 ## Open questions for the owner
-None.
+- **Should `piece_too_large` have one status?** A piece of over 50 operations gets 422, as the ticket
+  says. One of over 100 kg or 100 lots has always had 409 with the same code, and still does, since
+  the ticket doesn't name it.
 
 ## What must always hold
 1. No claim takes an artisan above the value they are insured to hold.
@@ -27,6 +29,7 @@ None.
 14. Adding work changes no weight, stone or account, and no artisan's statement.
 15. Only the owner refunds, and never more than that artisan was charged on that packet. A refund
     changes no packet, and nothing that's already recorded.
+16. A join drops no operation unless the owner asks for that.
 
 ## Other rules
 - The side that gives a packet weighs first, and a weighing can't be changed. A mistyped one that's
@@ -40,8 +43,8 @@ None.
   that's accepted is a negative loss, and earns no credit.
 - Solder is the artisan's own, and is credited on their word, up to the operation's limit. It's as
   fine as the piece, as a hallmark needs, and only components of one fineness can be joined.
-- An operation's terms are fixed for a packet when it's posted, for a part's own route when it's
-  split off, and for added work when it's added. The price and the tolerance are always the current
+- An operation's terms are fixed for a packet when it's posted, for a part's or a piece's own route
+  when it's made, and for added work when it's added. The price and the tolerance are always the current
   ones.
 - A packet's value to the insurer is its pure gold at the current price, plus its stones at the
   value declared when it was posted. Labor and alloy count for nothing.
@@ -63,6 +66,8 @@ None.
   be in another's hands by then.
 - A withdrawn packet can be joined, split or given more work by the owner, or put back on its route
   by a hold and a ruling. Its parts are withdrawn too.
+- A piece does each component's work in turn, so an operation that two of them had left is done
+  twice. A clerk may send `drop_work`, which changes nothing, since they join only finished packets.
 - A held packet takes no added work, even from the owner, who has to rule first. Only the owner adds
   work to a withdrawn one, and that puts all that it had left back on its route too.
 - Each split is judged by itself. Its limits on scrap and on loss take no account of earlier splits.

@@ -61,7 +61,7 @@ lots. Staff are the owner and the clerks.
 | `GET /artisans`, `/operations`, `/packets?stage=` | staff | Lists them. `stage=held` is the owner's queue |
 | `GET /artisans/:id`, and its `/packets` and `/statement?from=&to=` | staff, that artisan | Shows the value held, the packets held, or the statement between two dates |
 | `POST /packets` | staff | Posts a packet with its route of operations |
-| `POST /pieces` | staff | Joins `components` (packet ids) into a packet with a new `description` and `route`. With an empty route it's finished. Only the owner may join a withdrawn packet |
+| `POST /pieces` | staff | Joins `components` (packet ids) into a packet with a new `description`, and a `route` that comes before the work they had left. Only the owner may join a withdrawn packet |
 | `GET /packets/:id`, and its `/history` | staff, its artisan | Shows the packet, or every step and weighing |
 
 Each step is a `POST /packets/:id/STEP`, and returns the packet:
@@ -133,6 +133,10 @@ joined or split. A packet that was held at its check-in, or in the workshop, get
 the owner rules. After those come 422 `unknown_operation`, and 422 `route_too_long` if the packet
 would have over 50 operations to do.
 
+A piece's operations are its own `route`, on today's terms, and then all that each component had
+left, in the components' order and on the terms already fixed. Over 50 get 422 `piece_too_large`.
+With `drop_work: true` it has just its own route. A piece with nothing to do is finished.
+
 Loose stones have to go out with their mount. The books can't have less than no metal, so if a
 packet is only stones, a scale that reads even 1 mg light has its issue refused, or its return held.
 
@@ -172,8 +176,7 @@ done once. A repeated invitation gets 409 `already_done`, since its code isn't k
 - A piece's account starts with as much metal as its components had, at their fineness. It has as
   many stones, of the same value.
 - An operation is struck off only when its job ends, one at a time, and a packet is finished only
-  when none is left. But a piece is a new packet with its own route, so joining a withdrawn packet
-  drops whatever that had left to do.
+  when none is left.
 - Added work is just the operations that its event names, on that day's terms. The packet is then
   open, and all that it had left follows, in the same order and on the same terms. Nothing else
   lengthens a packet's route.
@@ -212,10 +215,14 @@ done once. A repeated invitation gets 409 `already_done`, since its code isn't k
 - A packet accepts any other step that's in turn and has the counts it needs, except for:
   - a claim by an artisan of another craft;
   - a ruling or a split that would book less than no metal;
-  - a split that's too large, or added work that would leave over 50 operations to do;
+  - a join of mixed fineness;
+  - a piece or a split that's too large, or added work that would leave over 50 operations to do;
   - a ruling that adds a stone, or that counts, charges or resumes a job that never began.
 - The check on insurance refuses nothing that's covered. But a route may refuse a step for other
   reasons, such as an unknown operation, or an artisan who is shut out or has lost the craft.
+- A piece has just the operations that its join names, on that day's terms, and then all that each
+  component had left, in order and on the same terms. It goes without the components' work only if
+  the owner made the join with `drop_work`.
 - A ruling books the owner's figures, even if the packet never left.
 - A split that's held books nothing. Otherwise, the metal before it equals the parts' metal, the
   scrap and the recorded loss. The parts have as many stones as the packet, of the same value, and
@@ -238,7 +245,7 @@ holds. They say nothing of a call that panics.
 **Only tested:**
 - That each route passes on the real caller and the figures it was sent, and that a valid request
   gets through the whole server. Generated steps are compared with a plain model of the workshop.
-- That a posted packet, a piece or a part gets the operations asked for, on the day's terms.
+- That a posted packet or a part gets the operations asked for, on the day's terms.
 - That an artisan's board has just the packets of their crafts, and that no list leaves one out.
 - That a cursor, a page's length, the value held and the rest of a write's reply give away nothing
   of another artisan's. Nothing checks how long a reply takes.

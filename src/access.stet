@@ -101,6 +101,9 @@ pub fn packet_to_rework(state: State, tx: Tx, id: Str) -> Packet {
   packet
 }
 
+// Anyone else joins only finished packets, which have no work left, so they needn't be refused.
+pub fn may_drop_work(tx: Tx) -> Bool { tx.role >= owner_role }
+
 // An artisan can always read back the part of a packet's history that was their own job.
 pub fn may_see_event(viewer: Viewer, event: Event) -> Bool {
   viewer.is_staff or event.artisan == viewer.id

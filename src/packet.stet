@@ -449,20 +449,37 @@ pub fn Packet.piece(
   Packet(description, fineness, 0, [], route)
 }
 
-// Moves a component's metal and stones into this piece. Any soldering is an operation on the
-// piece's own route, and is weighed like any other.
-pub fn Packet.absorb(edit self, own_id: Str, edit component: Packet, component_id: Str) {
-  claim succeeds == can_be_joined(old self, old component)
+// Moves a component's metal and stones into this piece, and puts the work that it had left at the
+// end of the route. Any soldering is an operation on the piece's own route, and is weighed like any
+// other.
+pub fn Packet.absorb(
+  edit self,
+  own_id: Str,
+  edit component: Packet,
+  component_id: Str,
+  drop_work: Bool = false,
+) {
+  claim succeeds == can_be_joined(old self, old component, drop_work)
   claim if succeeds {
     component.fineness == @fineness
       and @metal_mg() == (old self).metal_mg() + component.metal_mg()
       and @stones == old @stones + component.stones
   }
 
+  claim if succeeds {
+    @to_do == if drop_work { old @to_do } else { old @to_do + component.to_do }
+  }
+
   if component.stage is not :finished | :withdrawn { fail component.stage.out_of_turn() }
   if component.fineness != @fineness { fail refuse(:mixed_fineness) }
   lots = Lots.of(@stones + component.stones) else fail refuse(:piece_too_large)
   if Milligrams.of(@gross_mg() + component.gross_mg()) is none { fail refuse(:piece_too_large) }
+
+  if not drop_work {
+    if @to_do.size + component.to_do.size > max_operations { fail refuse(:too_much_work) }
+    @to_do.extend(component.to_do)
+    @stage = stage_before(@to_do)
+  }
 
   metal_mg = @metal_mg() + component.metal_mg()
   @account = Balance(issued_mg: metal_mg, returned_mg: metal_mg)
@@ -663,11 +680,12 @@ spec fn can_be_booked(packet: Packet, found: Weighing) -> Bool {
       >= stones.recounted(packet.stones, found.stones).sum(lot => lot.count * lot.each_mg)
 }
 
-spec fn can_be_joined(piece: Packet, component: Packet) -> Bool {
+spec fn can_be_joined(piece: Packet, component: Packet, drop_work: Bool) -> Bool {
   component.stage is :finished | :withdrawn
     and component.fineness == piece.fineness
     and piece.stones.size + component.stones.size <= 100
     and booked_gross_mg(piece) + booked_gross_mg(component) <= 100_000_000
+    and (drop_work or piece.to_do.size + component.to_do.size <= 50)
 }
 
 spec fn can_be_split(packet: Packet, parts: Parts, found: Split) -> Bool {

@@ -62,10 +62,11 @@ fn add_work(caller: Staff<Text>, request: Request, id: Str, sent: AddedWork) -> 
 
 type ComponentIds = List<Text> where 2 <= it.size <= 100
 
+// A route that's too long is refused as `piece_too_large`, so its type has no limit.
 data NewPiece is Json {
   description: Description,
   components: ComponentIds,
-  route: OperationNames,
+  route: List<Name>,
   drop_work: Bool = false,
 }
 
@@ -94,6 +95,9 @@ fn gather(edit state: State, edit tx: Tx, id: Str, sent: NewPiece) -> Packet {
     has_route(old state, result, sent.route, if is_dropped { [] } else { sent.components })
   }
 
+  if sent.route.size > packet.max_operations { fail refuse(:too_much_work) }
+
+  drop_work = sent.drop_work and access.may_drop_work(tx)
   fineness = error.found(state.packets.get(sent.components[0])).fineness
   var piece = Packet.piece(sent.description, fineness, route_of(state, sent.route))
   for done, component_id in sent.components {
@@ -102,9 +106,15 @@ fn gather(edit state: State, edit tx: Tx, id: Str, sent: NewPiece) -> Packet {
     invariant only_joins(old state, state, id, fineness, tx.role)
     invariant only_records_joins(old state, state, tx.user_id, tx.now)
     invariant moves_into(old state, state, piece)
+    invariant has_route(
+      old state,
+      piece,
+      sent.route,
+      if drop_work { [] } else { sent.components[..done] },
+    )
 
     var component = access.packet_to_rework(state, tx, component_id)
-    piece.absorb(id, edit component, component_id)
+    piece.absorb(id, edit component, component_id, drop_work)
     state.record(edit tx, component_id, component, :join)
   }
 

@@ -18,6 +18,7 @@ pub table Refusal     | status: u16 | message: Literal {
   more_than_charged   | 422         | "That's more than is left of the artisan's charges on this packet."
   mixed_fineness      | 409         | "A piece's components must all have the same fineness."
   piece_too_large     | 409         | "A piece may weigh 100 kg, and have 100 lots of stones."
+  too_much_work       | 422         | "A piece may have 50 operations to do, counting its components'."
   split_too_large     | 422         | "A part may have 50 operations, and the parts may total 100 kg and 10,000 stones a lot."
   route_too_long      | 422         | "A packet may have 50 operations to do."
   not_invited         | 403         | "Joining takes an unused invitation from the last seven days."
@@ -25,5 +26,7 @@ pub table Refusal     | status: u16 | message: Literal {
 }
 
 pub fn refuse(refusal: Refusal) -> error.Error {
-  error.new(refusal.status, "{refusal.message}", code: "{refusal}")
+  // These two share a code, though not a status.
+  code: Refusal = if refusal is :too_much_work { :piece_too_large } else { refusal }
+  error.new(refusal.status, "{refusal.message}", code: "{code}")
 }
