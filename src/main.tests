@@ -697,6 +697,32 @@ test "only the owner shuts or reopens an account, and never their own" with scen
   })
 }
 
+test "a new owner's account shuts a stolen one, which can't shut it" with scenarios {
+  with_server(() => {
+    (shop, _) = open_for_bands()
+    (first, packet, clerk) = (log_in("owner"), shop.post(band), join("carla"))
+    _ = shop.clerk.post("{packet}/hold", `{"note":"It's cracked."}`)
+    scene.restart_with_owner("second")
+    second = log_in("second")
+    for owner in [first, second] {
+      expect refusal(owner.client.put("/members/{second.id}/shut", "")) == "409 own_account"
+    }
+
+    expect second.client.put("/members/{first.id}/shut", "").status() == 204
+    for _ in 0..2 {
+      expect first.client.get("/members").status() == 401
+      expect refusal(try_log_in("owner")) == "403 shut_out"
+      scene.restart_with_owner("owner")
+    }
+
+    ruled = second.client.post("{packet}/rule", ruling(weighed(10_000, []), "withdraw"))
+    expect outcome(ruled) == "withdrawn"
+    expect second.client.put("/clerks/{clerk.id}", "").status() == 204
+    expect second.client.delete("/members/{first.id}/shut").status() == 204
+    expect log_in("owner").client.get("/members").status() == 200
+  })
+}
+
 test "staff can release, hold and check in a shut artisan's packets, but not issue one"
     with scenarios {
   with_server(() => {

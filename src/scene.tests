@@ -1,6 +1,6 @@
 // The people and steps that the scenes in main.tests share.
 import json
-import server/scenarios { Reply, TestClient, anonymous, as_user }
+import server/scenarios { Reply, TestClient, anonymous, as_user, start }
 
 pub const owner_settings: List<Text> = ["OWNER_NAME=owner", "OWNER_PASSWORD=owner password"]
 
@@ -26,6 +26,10 @@ pub fn try_log_in(name: Str) -> Reply {
 }
 
 pub fn log_in(name: Str) -> Person { signed_in(name, try_log_in(name)) }
+
+pub fn restart_with_owner(name: Str) {
+  start(["OWNER_NAME={name}", "OWNER_PASSWORD={name} password"])
+}
 
 pub fn artisan_json(name: Str, crafts: List<Text>, insured_cents: Int) -> Text {
   json.object().put("name", name).put("crafts", crafts).put("insured_cents", insured_cents).finish()
