@@ -19,7 +19,8 @@
    route only when its job ends, one at a time.
 8. A job that's resumed counts against its artisan's insurance throughout, and their statement is
    as if it had never been held.
-9. Nobody joins without an unused invitation, and a shut account can do nothing.
+9. Nobody joins without an unused invitation, and a shut account can do nothing. Only a restart makes
+   an owner's account.
 10. Only the owner can undo a withdrawal.
 11. A packet's metal before a split equals its parts' metal, the scrap and the recorded loss, to the
     milligram. Each of its stones is in exactly one part.
@@ -30,6 +31,7 @@
 15. Only the owner refunds, and never more than that artisan was charged on that packet. A refund
     changes no packet, and nothing that's already recorded.
 16. A join drops no operation unless the owner asks for that.
+17. The newest owner's account can never be shut.
 
 ## Other rules
 - The side that gives a packet weighs first, and a weighing can't be changed. A mistyped one that's
@@ -90,7 +92,10 @@
 - Accounts can't be deleted, and a forgotten password can't be reset. A shut one keeps its name, its
   role and its packets, and a login to it gets 403 `shut_out`.
 - Someone whose account was stolen joins under a new name, and the old account stays shut, since
-  reopening it lets in whoever knows its password. The owner's own account can't be shut.
+  reopening it lets in whoever knows its password.
+- Every owner's account has all the owner's rights until it's shut, and none can be made a clerk's.
+- Owners' accounts are in the order that they were made, whatever the clock said. Those made before
+  the service kept that order come first, and go by the clock among themselves.
 - Nothing is issued to a shut artisan, even if they had claimed it: that gets 409 `artisan_shut`.
   Staff can still check in what they had returned, and the owner can rule on or resume their jobs.
 - A packet or a piece has at most 100 kg, 100 lots of stones and 50 operations still to do, and a

@@ -40,6 +40,20 @@ call $owner POST $ring/rule '{"gross_mg": 9900, "stones": [9], "scrap_mg": 150, 
 call $ada GET /artisans/$ada_id/statement
 ```
 
+### If the owner's account is stolen, or its password is forgotten
+
+1. Restart the service with a new `OWNER_NAME` and `OWNER_PASSWORD`. That makes another owner's
+   account, as long as no account has that name. If you can't log in to it, try another name.
+2. Log in to it, and find every earlier owner's account in `GET /members`. They have `role` 2.
+3. Shut each with `PUT /members/:id/shut`. Then see that the list has them all as `shut`, since one
+   that's still open can reopen an earlier one. A restart with an old `OWNER_NAME` reopens nothing.
+4. After a theft, check the clerks, the artisans, the rates and the operations, and shut any account
+   that you don't know. What the thief did stays done, and their invitations last up to seven days.
+
+An owner can shut and reopen any owner's account that was made before theirs. Trying that on their
+own, or on a later owner's, gets 409 `own_account`, so the newest can never be shut. Reopening an
+account lets in whoever knows its password.
+
 ## Routes
 
 Weights are in milligrams (`_mg`), pure gold in micrograms (`_ug`), money in euro cents, fineness in
@@ -253,6 +267,7 @@ holds. They say nothing of a call that panics.
   package.stet lets only src/invitations.stet sign anyone up.
 - That only the owner appoints clerks and shuts accounts, and that nobody is both staff and an
   artisan.
+- That an owner shuts and reopens just the earlier owners' accounts, so the newest is never shut.
 - That a shut account can use no route, and is issued no packet.
 - The reasons that a hold gives, and which refusal a request gets.
 - Where a statement's days begin and end, and that its lines are all those of the period.

@@ -10,7 +10,10 @@ limits src/main.stet
   // A change that skipped the proof would no longer be covered by what README.md calls proved.
   nobody may use saved_state.Tx.skip_proof
 
-  // Apart from the owner's, an account is made only in the change that uses up its invitation.
+  // Apart from an owner's, an account is made only in the change that uses up its invitation.
   only src/invitations may use members.sign_up_and_log_in
   nobody may use members.sign_up, members.sign_up_by_name, members.sign_up_with_identity
   nobody may use members.sign_up_as_guest, members.add_account
+
+  // This is the only permission that reaches an owner's account.
+  only src/access may use members.allowed_by_app

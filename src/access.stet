@@ -2,6 +2,7 @@
 // test of the caller is here.
 import error
 import server/http { SignedIn }
+import server/members
 import server/saved_state { Tx }
 import server/verbs
 import ./history { Event }
@@ -43,10 +44,19 @@ pub fn check_owner(tx: Tx) {
   if tx.role < owner_role { fail error.forbidden() }
 }
 
-// The owner may shut or reopen any account but their own, which nobody could reopen.
-pub fn check_may_shut(tx: Tx, id: Str) {
+// An owner may shut or reopen any account but their own and a later owner's. So the newest, which
+// only a restart can make, is never shut.
+pub fn permission_to_shut(
+  caller: http.Staff<Text>,
+  state: State,
+  tx: Tx,
+  id: Str,
+) -> members.Permission {
   check_owner(tx)
-  if error.found(tx.members.get(id)).role >= owner_role { fail refuse(:own_account) }
+  if error.found(tx.members.get(id)).role < owner_role { return members.as_staff(caller) }
+
+  if not state.is_earlier_owner(id, than: tx.user_id) { fail refuse(:own_account) }
+  members.allowed_by_app()  // The library lets nobody shut someone of their own role.
 }
 
 pub fn on_both_sides() -> error.Error {

@@ -5,6 +5,7 @@ import json
 import server/account
 import server/http { Anyone, NoLimit, Request, Response, SignedIn }
 import server/members
+import server/saved_state
 import server/verbs { Verbs }
 import ./access { Owner }
 import ./paging { Listing, Paging }
@@ -23,6 +24,20 @@ pub fn add_routes(edit router: http.Router<Text>) {
     group.write("POST /login", log_in)
     group.write("POST /password", change_password)
   })
+}
+
+// Makes an owner's account, unless there's already an account with that name.
+pub fn add_owner_from_env() {
+  members.add_admin_from_env_with(
+    "OWNER_NAME",
+    "OWNER_PASSWORD",
+    database,
+    role: access.owner_role,
+    (saved_state.Draft { state, tx }, owner) => {
+      tx.allow_when_full()  // A thief may have filled the store.
+      state.add_owner(owner.id)
+    },
+  )
 }
 
 // server/members limits the rate of logins itself.
@@ -48,17 +63,17 @@ fn list_members(_: Owner, wanted: Paging) -> Listing<members.Member> {
 
 // The rest take `Staff` because the library's permission does.
 fn shut(caller: http.Staff<Text>, request: Request, id: Str) -> Response {
-  database.write(request, caller, (_, tx) => {
-    access.check_may_shut(tx, id)
-    members.disable(edit tx, id, members.as_staff(caller), database)
+  database.write(request, caller, (state, tx) => {
+    permission = access.permission_to_shut(caller, state, tx, id)
+    members.disable(edit tx, id, permission, database)
     http.empty(204)
   })
 }
 
 fn reopen(caller: http.Staff<Text>, request: Request, id: Str) -> Response {
-  database.write(request, caller, (_, tx) => {
-    access.check_may_shut(tx, id)
-    members.enable(edit tx, id, members.as_staff(caller), database)
+  database.write(request, caller, (state, tx) => {
+    permission = access.permission_to_shut(caller, state, tx, id)
+    members.enable(edit tx, id, permission, database)
     http.empty(204)
   })
 }

@@ -53,7 +53,7 @@ fn main() {
   http_config.validate(host)
   options = saved_state.Options { members: members.Options { max_members: 100_000 } }
   with saved_state.Store = database.open(options) {
-    members.add_admin_from_env("OWNER_NAME", "OWNER_PASSWORD", database, role: access.owner_role)
+    accounts.add_owner_from_env()
     cores.each(config.core_count(port), _ => {
       http.serve(
         host,

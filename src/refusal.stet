@@ -22,7 +22,7 @@ pub table Refusal     | status: u16 | message: Literal {
   split_too_large     | 422         | "A part may have 50 operations, and the parts may total 100 kg and 10,000 stones a lot."
   route_too_long      | 422         | "A packet may have 50 operations to do."
   not_invited         | 403         | "Joining takes an unused invitation from the last seven days."
-  own_account         | 409         | "The owner's account can't be shut."
+  own_account         | 409         | "An owner can't shut or reopen their own account, or a later owner's."
 }
 
 pub fn refuse(refusal: Refusal) -> error.Error {

@@ -79,6 +79,9 @@ pub type State {
   pub packets: store.Table<Text, Packet, store.InMemory, PacketIndexes> = store.Table(),
   pub history: History = store.Table(),
   pub invitations: store.Table<CodeHash, Moment> = store.Table(),  // when each unused one expires
+
+  // By member id, and numbered from 1 as they're made. The ids go by the clock, which may be wrong.
+  pub owners: store.Table<Text, Int> = store.Table(),
 }
 
 pub State is store.Tables
@@ -162,6 +165,13 @@ pub fn State.charges(self, id: Str, artisan: Str) -> Charges {
   total
 }
 
+pub fn State.add_owner(edit self, id: Str) { @owners.insert(id, @owners.size() + 1) }
+
+// An owner's account that an older build made has no number. Those come first, in their ids' order.
+pub fn State.is_earlier_owner(self, id: Str, than: Str) -> Bool {
+  (@owners.get(id) else 0, id) < (@owners.get(than) else 0, than)
+}
+
 pub fn State.tolerance_mg(self) -> Milligrams {
   @rates?.scale_tolerance_mg else fail refuse(:no_rates)
 }
@@ -189,7 +199,7 @@ pub State is saved_state.Stored {
   // This runs after every change, whichever route made it. If a rule is broken, nothing is saved.
   fn rules(before: State, after: State, edit tx: Tx) {
     // A new table won't compile until it's listed here.
-    State { artisans, operations, rates, packets, history, invitations } = after
+    State { artisans, operations, rates, packets, history, invitations, owners } = after
     by_owner = tx.role >= access.owner_role
 
     same_terms = artisans.all_changes(before.artisans, (_, _, _) => false)
@@ -205,6 +215,14 @@ pub State is saved_state.Stored {
 
     kept_invited = tx.keeps_rule("only the owner invites, and for seven days at most", invited)
     proved require kept_invited
+
+    in_order = owners.all_changes(before.owners, (_, was, now) => {
+      was is none and now == before.owners.size() + 1
+    })
+
+    kept_in_order =
+      tx.keeps_rule("a new owner's account comes after the others, for good", in_order)
+    proved require kept_in_order
 
     insured = packets.all_changes(before.packets, (_, was, now) => match now?.stage {
       // A job that's resumed gives its artisan nothing that they didn't have.

@@ -53,6 +53,24 @@ test "only the owner invites, and for seven days at most" {
     == rule
 }
 
+test "a new owner's account comes after the others, for good" {
+  (owner, rule) = (access.owner_role, "a new owner's account comes after the others, for good")
+  var state = State {}
+  for id in ["d", "c"] { state.add_owner(id) }
+  expect broken_rule(state, owner, after => after.add_owner("a")) == ""
+  expect broken_rule(state, owner, after => after.owners.put("a", 2)) == rule
+  expect broken_rule(state, owner, after => after.owners.put("d", 3)) == rule
+  expect broken_rule(state, owner, after => after.owners.remove("c")) == rule
+}
+
+test "owners' accounts that an older build made come before the numbered ones" {
+  var state = State {}
+  for id in ["d", "a"] { state.add_owner(id) }
+  in_order = ["b", "c", "d", "a"]
+  (i, j) = (each(0..4), each(0..4))
+  expect state.is_earlier_owner(in_order[i], than: in_order[j]) == (i < j)
+}
+
 // Ada is insured for 1,000 euros, and packets "a" and "b" are each worth 750.
 fn workshop() -> State {
   var state = State { rates: Rates { gold_cents_per_gram: 10_000, scale_tolerance_mg: 0 } }
