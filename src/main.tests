@@ -1649,6 +1649,28 @@ test "a piece has its components' work in their order, up to 50 operations" with
   })
 }
 
+test "loose stones have no say in a piece's fineness" with scenarios {
+  stones_first = each(false, true)
+  with_server(() => {
+    shop = open_workshop()
+    mount = shop.post(band.replace(`"polish"`, "").replace("750", "585"))
+    var with_metal = [mount, shop.post(diamonds(10, 101))]
+    var loose = [mount, shop.post(diamonds(10, 100))]
+    if stones_first {
+      with_metal.reverse()
+      loose.reverse()
+    }
+
+    expect refusal(shop.joins(with_metal)) == "409 mixed_fineness"
+    piece = shop.joins(loose)
+    expect piece.status() == 201 and piece.int_at("fineness") == 585
+    expect piece.int_at("gross_mg") == 10_100 and piece.int_at("value_cents") == 68_500
+
+    just_stones = [750, 585].map(fineness => shop.post(diamonds(10, 100, fineness)))
+    expect shop.joins(just_stones).int_at("fineness") == 750
+  })
+}
+
 // This runs many times, each with a different fault inside `simulate`: a crash, a power loss, a
 // full disk or a failed sync, at each write and sync in turn.
 test "whatever fails, a check-in that's retried is booked exactly once" with scenarios {
