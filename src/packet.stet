@@ -461,9 +461,14 @@ pub fn Packet.absorb(
 ) {
   claim succeeds == can_be_joined(old self, old component, drop_work)
   claim if succeeds {
-    component.fineness == @fineness
-      and @metal_mg() == (old self).metal_mg() + component.metal_mg()
+    @metal_mg() == (old self).metal_mg() + component.metal_mg()
       and @stones == old @stones + component.stones
+  }
+
+  // All the metal stays as fine as it was, so no gold is made or lost on paper.
+  claim if succeeds and component.metal_mg() > 0 { @fineness == component.fineness }
+  claim if succeeds and ((old self).metal_mg() > 0 or component.metal_mg() == 0) {
+    @fineness == old @fineness
   }
 
   claim if succeeds {
@@ -682,7 +687,9 @@ spec fn can_be_booked(packet: Packet, found: Weighing) -> Bool {
 
 spec fn can_be_joined(piece: Packet, component: Packet, drop_work: Bool) -> Bool {
   component.stage is :finished | :withdrawn
-    and component.fineness == piece.fineness
+    and (component.fineness == piece.fineness
+      or component.account.returned_mg == 0
+      or piece.account.returned_mg == 0)
     and piece.stones.size + component.stones.size <= 100
     and booked_gross_mg(piece) + booked_gross_mg(component) <= 100_000_000
     and (drop_work or piece.to_do.size + component.to_do.size <= 50)
