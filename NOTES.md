@@ -44,7 +44,7 @@
   operation allows, or weighing less than its stones, which counts as an excessive loss. A gain
   that's accepted is a negative loss, and earns no credit.
 - Solder is the artisan's own, and is credited on their word, up to the operation's limit. It's as
-  fine as the piece, as a hallmark needs, and only components of one fineness can be joined.
+  fine as the piece, as a hallmark needs, and only metal of one fineness can be joined.
 - An operation's terms are fixed for a packet when it's posted, for a part's or a piece's own route
   when it's made, and for added work when it's added. The price and the tolerance are always the current
   ones.

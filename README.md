@@ -151,6 +151,9 @@ A piece's operations are its own `route`, on today's terms, and then all that ea
 left, in the components' order and on the terms already fixed. Over 50 get 422 `piece_too_large`.
 With `drop_work: true` it has just its own route. A piece with nothing to do is finished.
 
+All the metal in a piece must have one fineness, or the join gets 409 `mixed_fineness`. A component
+with no metal has no say in that, and if none has any, the piece takes the first one's.
+
 Loose stones have to go out with their mount. The books can't have less than no metal, so if a
 packet is only stones, a scale that reads even 1 mg light has its issue refused, or its return held.
 
@@ -187,8 +190,8 @@ done once. A repeated invitation gets 409 `already_done`, since its code isn't k
 *Metal, stones and routes*
 - A packet's stones change only by a ruling, which can't add one. Its metal changes only at an
   issue, a check-in, a ruling or a split.
-- A piece's account starts with as much metal as its components had, at their fineness. It has as
-  many stones, of the same value.
+- A piece's account starts with as much metal as its components had, at the fineness of each that
+  had any. It has as many stones, of the same value.
 - An operation is struck off only when its job ends, one at a time, and a packet is finished only
   when none is left.
 - Added work is just the operations that its event names, on that day's terms. The packet is then
@@ -229,14 +232,14 @@ done once. A repeated invitation gets 409 `already_done`, since its code isn't k
 - A packet accepts any other step that's in turn and has the counts it needs, except for:
   - a claim by an artisan of another craft;
   - a ruling or a split that would book less than no metal;
-  - a join of mixed fineness;
+  - a join of metal to metal of another fineness;
   - a piece or a split that's too large, or added work that would leave over 50 operations to do;
   - a ruling that adds a stone, or that counts, charges or resumes a job that never began.
 - The check on insurance refuses nothing that's covered. But a route may refuse a step for other
   reasons, such as an unknown operation, or an artisan who is shut out or has lost the craft.
 - A piece has just the operations that its join names, on that day's terms, and then all that each
   component had left, in order and on the same terms. It goes without the components' work only if
-  the owner made the join with `drop_work`.
+  the owner made the join with `drop_work`. If it has no metal, it has the first one's fineness.
 - A ruling books the owner's figures, even if the packet never left.
 - A split that's held books nothing. Otherwise, the metal before it equals the parts' metal, the
   scrap and the recorded loss. The parts have as many stones as the packet, of the same value, and

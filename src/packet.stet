@@ -440,7 +440,8 @@ pub fn Packet.outstanding_ug(self, artisan: Str) -> Int {
   if @stage.out_with() == artisan { @metal_mg() * @fineness } else { 0 }
 }
 
-// Starts a piece that has nothing in it, for its components to be added to.
+// Starts a piece that has nothing in it, for its components to be added to. It keeps this fineness
+// only if none of them has any metal.
 pub fn Packet.piece(
   take description: Description,
   fineness: Fineness,
@@ -476,7 +477,11 @@ pub fn Packet.absorb(
   }
 
   if component.stage is not :finished | :withdrawn { fail component.stage.out_of_turn() }
-  if component.fineness != @fineness { fail refuse(:mixed_fineness) }
+  if component.metal_mg() > 0 and component.fineness != @fineness {
+    if @metal_mg() > 0 { fail refuse(:mixed_fineness) }
+    @fineness = component.fineness
+  }
+
   lots = Lots.of(@stones + component.stones) else fail refuse(:piece_too_large)
   if Milligrams.of(@gross_mg() + component.gross_mg()) is none { fail refuse(:piece_too_large) }
 

@@ -84,9 +84,12 @@ fn join(caller: Staff<Text>, request: Request, sent: NewPiece) -> Response {
 fn gather(edit state: State, edit tx: Tx, id: Str, sent: NewPiece) -> Packet {
   claim if succeeds { is_unclaimed(result) and not result.components.is_empty() }
   claim if succeeds { result.split_from is none }
-  claim if succeeds { only_joins(old state, state, id, result.fineness, tx.role) }
+  claim if succeeds { only_joins(old state, state, id, result, tx.role) }
   claim if succeeds { only_records_joins(old state, state, tx.user_id, tx.now) }
   claim if succeeds { moves_into(old state, state, result) }
+  claim if succeeds and result.metal_mg() == 0 {
+    old state.packets.row(sent.components[0])?.fineness == result.fineness
+  }
 
   // The piece has its own route on today's terms, and then all that its components had left, unless
   // the owner has asked to drop that.
@@ -101,9 +104,10 @@ fn gather(edit state: State, edit tx: Tx, id: Str, sent: NewPiece) -> Packet {
   fineness = error.found(state.packets.get(sent.components[0])).fineness
   var piece = Packet.piece(sent.description, fineness, route_of(state, sent.route))
   for done, component_id in sent.components {
-    invariant is_unclaimed(piece) and piece.components.size == done and piece.fineness == fineness
+    invariant is_unclaimed(piece) and piece.components.size == done
+    invariant piece.metal_mg() > 0 or piece.fineness == fineness
     invariant piece.split_from is none
-    invariant only_joins(old state, state, id, fineness, tx.role)
+    invariant only_joins(old state, state, id, piece, tx.role)
     invariant only_records_joins(old state, state, tx.user_id, tx.now)
     invariant moves_into(old state, state, piece)
     invariant has_route(
@@ -137,7 +141,7 @@ spec fn work_left(state: State, ids: [Text]) -> [Operation] {
 }
 
 // The only packets that changed were in the safe, and are now recorded as joined.
-spec fn only_joins(before: State, after: State, piece_id: Str, fineness: Int, role: Int) -> Bool {
+spec fn only_joins(before: State, after: State, piece_id: Str, piece: Packet, role: Int) -> Bool {
   every id: Text {
     if after.packets.row(id) != before.packets.row(id) {
       before.packets.row(id) is some(was)
@@ -145,8 +149,8 @@ spec fn only_joins(before: State, after: State, piece_id: Str, fineness: Int, ro
         and (was.stage is :finished or (was.stage is :withdrawn and role >= access.owner_role))
         and now.stage is :joined(into)
         and into == piece_id
-        and was.fineness == fineness
-        and now.fineness == fineness
+        and (was.metal_mg() == 0 or (piece.metal_mg() > 0 and was.fineness == piece.fineness))
+        and now.fineness == was.fineness
         and now.account == was.account
         and now.stones == was.stones
         and now.to_do == was.to_do

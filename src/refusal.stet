@@ -16,7 +16,7 @@ pub table Refusal     | status: u16 | message: Literal {
   extra_stone         | 422         | "A ruling can't add a stone. Post it in a packet of its own."
   no_job              | 409         | "No artisan had the packet when it was held."
   more_than_charged   | 422         | "That's more than is left of the artisan's charges on this packet."
-  mixed_fineness      | 409         | "A piece's components must all have the same fineness."
+  mixed_fineness      | 409         | "All the metal in a piece must have the same fineness."
   piece_too_large     | 409         | "A piece may weigh 100 kg, and have 100 lots of stones."
   too_much_work       | 422         | "A piece may have 50 operations to do, counting its components'."
   split_too_large     | 422         | "A part may have 50 operations, and the parts may total 100 kg and 10,000 stones a lot."

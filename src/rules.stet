@@ -149,7 +149,7 @@ pub fn adds_as_named(before: State, after: State, id: Str, event: Event) -> Bool
 }
 
 // Whether a change that joins packets leaves the workshop with as many stones, of the same value,
-// and puts each component in a piece that's as fine.
+// and puts each component in a piece, which is as fine if the component has any metal.
 pub fn joins_keep_stones(before: State, after: State) -> Bool {
   joins_nothing = after.packets.all_changes(before.packets, (_, was, now) => {
     packet = now else return true
@@ -163,7 +163,8 @@ pub fn joins_keep_stones(before: State, after: State) -> Bool {
     and after.packets.all_changes(before.packets, (_, _, now) => {
       packet = now else return true
       :joined(id) = packet.stage else return true
-      after.packets.get(id)?.fineness == packet.fineness
+      piece = after.packets.get(id) else return false
+      packet.account.returned_mg == 0 or piece.fineness == packet.fineness
     })
 }
 

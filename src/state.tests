@@ -499,6 +499,19 @@ test "a piece has the stones and the fineness of its components" {
   }
 }
 
+test "only a component with no metal may be joined into a piece of another fineness" {
+  (gross_mg, broken) =
+    each((100, ""), (101, "a piece has the stones and the fineness of its components"))
+  var loose = Packet("Stones", 750, gross_mg, [diamonds], []), piece = Packet.piece("Ring", 750, [])
+  var state = State {}
+  state.packets.put("loose", loose)
+  piece.absorb("piece", edit loose, "loose")
+  expect broken_rule(state, access.clerk_role, after => {
+    save(edit after, "loose", loose)
+    save(edit after, "piece", forged(piece, fineness: 585))
+  }) == broken
+}
+
 fn broken_by_event(was: Packet, now: Packet, event: Event) -> Text {
   broken_rule(
     workshop_with(was),
