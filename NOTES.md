@@ -1,9 +1,9 @@
 # Notes
 
 ## Open questions for the owner
-- **Should `piece_too_large` have one status?** A piece of over 50 operations gets 422, as the ticket
-  says. One of over 100 kg or 100 lots has always had 409 with the same code, and still does, since
-  the ticket doesn't name it.
+- **Should `piece_too_large` have one status?** A piece of over 50 operations gets 422, as the
+  ticket says. One of over 100 kg or 100 lots has always had 409 with the same code, and still does,
+  since the ticket doesn't name it.
 
 ## What must always hold
 1. No claim takes an artisan above the value they are insured to hold.
@@ -19,8 +19,8 @@
    route only when its job ends, one at a time.
 8. A job that's resumed counts against its artisan's insurance throughout, and their statement is
    as if it had never been held.
-9. Nobody joins without an unused invitation, and a shut account can do nothing. Only a restart makes
-   an owner's account.
+9. Nobody joins without an unused invitation, and a shut account can do nothing. Only a restart
+   makes an owner's account.
 10. Only the owner can undo a withdrawal.
 11. A packet's metal before a split equals its parts' metal, the scrap and the recorded loss, to the
     milligram. Each of its stones is in exactly one part.
@@ -46,8 +46,8 @@
 - Solder is the artisan's own, and is credited on their word, up to the operation's limit. It's as
   fine as the piece, as a hallmark needs, and only metal of one fineness can be joined.
 - An operation's terms are fixed for a packet when it's posted, for a part's or a piece's own route
-  when it's made, and for added work when it's added. The price and the tolerance are always the current
-  ones.
+  when it's made, and for added work when it's added. The price and the tolerance are always the
+  current ones.
 - A packet's value to the insurer is its pure gold at the current price, plus its stones at the
   value declared when it was posted. Labor and alloy count for nothing.
 - A claim stands if gold rises or the insurance is cut, but the packet isn't issued while the
@@ -60,8 +60,9 @@
 - Every ruling but `resume` ends the job, so a packet that's to be redone goes back on the board. If
   it charges the artisan, that's the loss above the normal one, in gold, and the missing stones, in
   euros.
-- A ruling is final, and can't add a stone. A replacement, or one that turns up, is posted in a
-  packet with an empty route, and joined to the packet once that's finished or withdrawn.
+- A ruling is final, though its charge can be refunded. It can't add a stone. A replacement, or one
+  that turns up, is posted in a packet with an empty route, and joined to the packet once that's
+  finished or withdrawn.
 - A charge is refunded on the packet that it was made on, and not on its piece or its parts, at that
   packet's fineness. A refund's line has no `operation`, since it may be for several jobs.
 - An artisan sees a refund's event without its `stage`, and with no `concerns`, since the packet may

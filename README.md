@@ -101,9 +101,9 @@ back, or lost. For one that's still with its artisan, as after a mistyped receip
 ruling that lets the job carry on. It books nothing, and works even if their cover or crafts have
 been cut. A packet that was held in the workshop gets `no_job`.
 
-`refund` takes back a charge. It has `metal_mg` and `stones_cents`, which are 0 unless they're given,
-and can't both be. Either may be at most what rulings on this packet charged that artisan, less
-earlier refunds, and more gets 422 `more_than_charged`.
+`refund` takes back a charge. It has `metal_mg` and `stones_cents`, which are 0 unless they're
+given. If both are 0, that's 400. Either may be at most what rulings on this packet charged that
+artisan, less earlier refunds, and more gets 422 `more_than_charged`.
 
     {"artisan": "m06…", "metal_mg": 8820, "note": "I typed 980 for 9,800."}
 
