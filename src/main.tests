@@ -1785,6 +1785,17 @@ test "whatever fails, a refund that's retried is entered once" with scenarios {
   })
 }
 
+// This has no day to wait through, so it's tried in more orders than the race on a split packet.
+test "refunds that race never add up to more than was charged" with scenarios {
+  with_server(() => {
+    (shop, ada) = open_for_bands()
+    packet = overcharged_band(shop, ada)
+    statuses =
+      simulate(only: [], () => tasks.map_index(3, _ => shop.refunds(packet, ada, 4_000).status()))
+    expect statuses.sorted() == [200, 200, 422] and ada.statement().int_at("owed_ug") == 920 * 750
+  })
+}
+
 test "two rulings that race charge the artisan once" with scenarios {
   with_server(() => {
     shop = open_workshop()
