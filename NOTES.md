@@ -1,37 +1,30 @@
 # Notes
 
-## Open questions for the owner
-- **Should `piece_too_large` have one status?** A piece of over 50 operations gets 422, as the
-  ticket says. One of over 100 kg or 100 lots has always had 409 with the same code, and still does,
-  since the ticket doesn't name it.
+There are no open questions for the owner.
 
 ## What must always hold
-1. No claim takes an artisan above the value they are insured to hold.
-2. Metal issued and added equals metal returned, scrap and recorded loss, to the milligram.
-3. A packet with a missing stone, excessive loss or too much scrap goes no further until the owner
-   rules.
-4. A packet is with one artisan at a time, whose craft suited it when it was issued, and both sides
-   weigh it at every handover. Nobody records for the other side.
-5. A statement accounts for all the gold that its artisan was given, and nobody is charged for a
-   loss unless the owner has ruled so.
-6. What has been recorded is never changed or erased, and no artisan sees another's records.
-7. A packet's stones change only by a ruling, a join or a split, and an operation is struck off its
-   route only when its job ends, one at a time.
-8. A job that's resumed counts against its artisan's insurance throughout, and their statement is
-   as if it had never been held.
-9. Nobody joins without an unused invitation, and a shut account can do nothing. Only a restart
-   makes an owner's account.
-10. Only the owner can undo a withdrawal.
-11. A packet's metal before a split equals its parts' metal, the scrap and the recorded loss, to the
-    milligram. Each of its stones is in exactly one part.
-12. Splitting never skips an operation, or gets a packet past a hold or a withdrawal.
-13. Adding work drops no operation that a packet had left, and changes neither their order nor their
-    terms.
-14. Adding work changes no weight, stone or account, and no artisan's statement.
-15. Only the owner refunds, and never more than that artisan was charged on that packet. A refund
-    changes no packet, and nothing that's already recorded.
-16. A join drops no operation unless the owner asks for that.
-17. The newest owner's account can never be shut.
+1. **Accounts.** Nobody joins without an unused invitation, and a shut account can do nothing. Only
+   a restart makes an owner's account, and the newest can never be shut.
+2. **Insurance.** No claim takes an artisan above the value they are insured to hold. A job that's
+   resumed counts against their insurance throughout.
+3. **Handovers.** A packet is with one artisan at a time, whose craft suited it when it was issued,
+   and both sides weigh it at every handover. Nobody records for the other side.
+4. **Holds.** A packet with a missing stone, excessive loss or too much scrap goes no further until
+   the owner rules, and only the owner can undo a withdrawal. Splitting gets no packet past either.
+5. **Metal and stones.** Metal issued and added equals metal returned, scrap and recorded loss, to
+   the milligram. In a split, the metal returned is the parts', and each stone is in exactly one
+   part. A packet's stones change only by a ruling, a join or a split. Adding work changes no
+   weight, stone or account.
+6. **Routes.** An operation is struck off only when its job ends, one at a time. Splitting and
+   adding work keep all that a packet had left, in the same order and on the same terms. A join
+   drops no operation unless the owner asks for that.
+7. **Statements.** A statement accounts for all the gold that its artisan was given, and nobody is
+   charged for a loss unless the owner has ruled so. A job that's resumed shows as if it had never
+   been held, and no statement changes when a packet is split or given more work.
+8. **Refunds.** Only the owner refunds, and never more than that artisan was charged on that packet.
+   A refund changes no packet.
+9. **Records.** What has been recorded is never changed or erased, and no artisan sees another's
+   records.
 
 ## Other rules
 - The side that gives a packet weighs first, and a weighing can't be changed. A mistyped one that's
@@ -75,7 +68,7 @@
   work to a withdrawn one, and that puts all that it had left back on its route too.
 - Each split is judged by itself. Its limits on scrap and on loss take no account of earlier splits.
 - A split packet's event has every part's weighing. A part's first event has just its own, with a
-  count for each of the lots that it kept. No split changes an artisan's statement.
+  count for each of the lots that it kept.
 - A split is final. The packet still shows the stones and the operations that its parts took over,
   as a joined one does. An artisan who can see a part sees the id that it was split from.
 - A statement's days are those of Italy. `owed_ug` is the gold charged less the solder added, and a

@@ -3,7 +3,7 @@
 A job board for a jeweler's outside casters, setters and polishers, as an HTTP service with JSON.
 It follows each packet of metal and stones through every handover, limits what an artisan holds to
 their insured value, holds suspicious returns for the owner, and gives each artisan a statement in
-pure gold. NOTES.md has the open questions and the finer rules.
+pure gold. NOTES.md has the rules that must always hold, and the finer ones.
 
 ## Running it
 
@@ -148,8 +148,11 @@ the owner rules. After those come 422 `unknown_operation`, and 422 `route_too_lo
 would have over 50 operations to do.
 
 A piece's operations are its own `route`, on today's terms, and then all that each component had
-left, in the components' order and on the terms already fixed. Over 50 get 422 `piece_too_large`.
-With `drop_work: true` it has just its own route. A piece with nothing to do is finished.
+left, in the components' order and on the terms already fixed. With `drop_work: true` it has
+just its own route. A piece with nothing to do is finished.
+
+The code `piece_too_large` has two statuses. It's 422 for a piece of over 50 operations, and 409 for
+one of over 100 kg or 100 lots.
 
 All the metal in a piece must have one fineness, or the join gets 409 `mixed_fineness`. A component
 with no metal has no say in that, and if none has any, the piece takes the first one's.
