@@ -7,8 +7,8 @@ import server/scenarios { Reply, anonymous, as_user, kill, move_clock, power_los
 import server/two_worlds
 import ./model { Model, Step }
 import ./scene {
-  artisan_json, invite, join, log_in, open_workshop, rates_json, outcome, part, parts_of, refusal,
-  refund_json, ring, ruling, split_json, try_join, try_log_in, weighed, work_json,
+  note_json, artisan_json, invite, join, log_in, open_workshop, rates_json, outcome, part, parts_of,
+  refusal, refund_json, ring, ruling, split_json, try_join, try_log_in, weighed, work_json,
 }
 
 fn with_server(scenario: fn()) {
@@ -392,10 +392,9 @@ test "staff can hold a packet for the owner, which ends a claim on it" with scen
     shop = open_workshop()
     (ada, packet) = (shop.enroll("ada", "setter"), shop.post(ring))
     _ = ada.claims(packet)
-    doubt = `{"note":"The seal is broken."}`
-    expect ada.client.post("{packet}/hold", doubt).status() == 403
-    expect outcome(shop.clerk.post("{packet}/hold", doubt)) == `held ["held_by_staff"]`
-    expect refusal(shop.clerk.post("{packet}/hold", doubt)) == "409 held"
+    expect ada.client.post("{packet}/hold", note_json).status() == 403
+    expect outcome(shop.holds(packet)) == `held ["held_by_staff"]`
+    expect refusal(shop.holds(packet)) == "409 held"
     expect ada.held_cents() == 0
   })
 }
@@ -409,7 +408,7 @@ test "an artisan can weigh a packet back after staff have held it, and it stays 
     packet = shop.post(ring)
     _ = (ada.claims(packet), shop.issues(packet, ada, weighed(10_300)))
     if was_received { _ = ada.receives(packet, weighed(10_300)) }
-    _ = shop.clerk.post("{packet}/hold", `{"note":"It's overdue."}`)
+    _ = shop.holds(packet)
     expect shop.owner.post("{packet}/return", weighed(1).finish()).status() == 403
     expect bea.returns(packet, weighed(1)).status() == 404
 
@@ -525,7 +524,7 @@ test "the owner can correct a figure, have the work redone, or write a packet of
     expect ruled.text_at("to_do.0.name") == "setting" and ruled.int_at("account.loss_mg") == 10
 
     shop.send_out(packet, ada)
-    _ = shop.clerk.post("{packet}/hold", `{"note":"Stolen from the bench."}`)
+    _ = shop.holds(packet)
     lost = shop.rules(packet, ruling(weighed(0, [0, 0]), "withdraw"))
     expect outcome(lost) == "withdrawn" and lost.int_at("account.loss_mg") == 9_010
     expect refusal(ada.claims(packet)) == "409 not_on_board"
@@ -537,7 +536,7 @@ test "a ruling can't count an operation as done, or charge anyone, if the packet
   with_server(() => {
     shop = open_workshop()
     packet = shop.post(ring)
-    _ = shop.clerk.post("{packet}/hold", `{"note":"Its weight was mistyped."}`)
+    _ = shop.holds(packet)
     expect refusal(shop.rules(packet, ruling(weighed(10_030), "next_operation"))) == "409 no_job"
     expect refusal(shop.rules(packet, ruling(weighed(10_030), "withdraw", charge: true)))
       == "409 no_job"
@@ -565,7 +564,7 @@ test "a job that's resumed after a mistyped receipt stays on its artisan's insur
     _ = (ada.claims(packet), shop.issues(packet, ada, weighed(10_000, [])))
     expect outcome(ada.receives(packet, weighed(1_000, []))) == `held ["weights_differ"]`
     for other in [shop.clerk, ada.client] {
-      expect other.post("{packet}/resume", `{"note":"A typo."}`).status() == 403
+      expect other.post("{packet}/resume", note_json).status() == 403
     }
 
     expect outcome(shop.resumes(packet)) == "issued" and ada.held_cents() == 75_000
@@ -592,15 +591,15 @@ test "a job is resumed whatever its artisan's terms now are, until they've recor
   (was_received, stage) = each((true, "at_bench"), (false, "issued"))
   with_server(() => {
     (shop, ada) = open_for_bands()
-    (packet, late) = (shop.post(band), `{"note":"It's late."}`)
+    packet = shop.post(band)
     _ = (ada.claims(packet), shop.issues(packet, ada, weighed(10_000, [])))
     if was_received { _ = ada.receives(packet, weighed(10_000, [])) }
-    _ = shop.clerk.post("{packet}/hold", late)
+    _ = shop.holds(packet)
     expect shop.owner.put("/artisans/{ada.id}", artisan_json("Ada", [], 0)).status() == 200
     expect outcome(shop.resumes(packet)) == stage and ada.held_cents() == 75_000
     expect refusal(shop.resumes(packet)) == "409 wrong_stage"
 
-    _ = shop.clerk.post("{packet}/hold", late)
+    _ = shop.holds(packet)
     expect ada.returns(packet, weighed(9_950, [])).status() == 200
     expect refusal(shop.resumes(packet)) == "409 wrong_stage"
     expect outcome(shop.clerk.get(packet)) == `held ["held_by_staff"]`
@@ -701,7 +700,7 @@ test "a new owner's account shuts a stolen one, which can't shut it" with scenar
   with_server(() => {
     (shop, _) = open_for_bands()
     (first, packet, clerk) = (log_in("owner"), shop.post(band), join("carla"))
-    _ = shop.clerk.post("{packet}/hold", `{"note":"It's cracked."}`)
+    _ = shop.holds(packet)
     scene.restart_with_owner("second")
     second = log_in("second")
     for owner in [first, second] {
@@ -848,7 +847,7 @@ test "staff can release, hold and check in a shut artisan's packets, but not iss
 
     expect refusal(shop.issues(claimed, ada, weighed(10_300))) == "409 artisan_shut"
     expect outcome(shop.clerk.post("{claimed}/release", "")) == "open"
-    expect outcome(shop.clerk.post("{out}/hold", `{"note":"Shut."}`)) == `held ["held_by_staff"]`
+    expect outcome(shop.holds(out)) == `held ["held_by_staff"]`
     expect outcome(shop.checks_in(back, weighed(10_300))) == "open"
   })
 }
@@ -862,7 +861,7 @@ test "a withdrawn packet can be put back on its route, or joined to a new stone"
       ("same_operation", "open"),
       ("withdraw", "withdrawn"),
     ] {
-      _ = shop.clerk.post("{packet}/hold", `{"note":"The ruby is gone."}`)
+      _ = shop.holds(packet)
       expect outcome(shop.rules(packet, ruling(without_ruby, course))) == stage
     }
 
@@ -949,7 +948,7 @@ test "components are joined into a piece, which goes on along a route of its own
     expect joined.int_at("gross_mg") == 13_300 and joined.int_at("components.size") == 2
     expect shop.clerk.get(parts[0]).text_at("joined_into") == joined.text_at("id")
     expect refusal(shop.joins(parts)) == "409 wrong_stage"
-    expect refusal(shop.clerk.post("{parts[0]}/hold", `{"note":"Too late."}`)) == "409 wrong_stage"
+    expect refusal(shop.holds(parts[0])) == "409 wrong_stage"
 
     piece = "/packets/{joined.text_at("id")}"
     shop.send_out(piece, ada)
@@ -962,8 +961,7 @@ test "only the owner joins a packet that's withdrawn" with scenarios {
     (shop, _) = open_for_bands()
     cracked = shop.post(band)
     part = shop.post(`{"description":"Head","fineness":750,"gross_mg":3000,"route":[]}`)
-    _ = shop.clerk.post("{cracked}/hold", `{"note":"It's cracked."}`)
-    expect outcome(shop.rules(cracked, ruling(weighed(10_000, []), "withdraw"))) == "withdrawn"
+    shop.withdraw(cracked, weighed(10_000, []))
 
     before = shop.owner.get("/packets").body
     expect shop.joins([cracked, part]).status() == 403
@@ -978,7 +976,7 @@ test "a join that's refused leaves its components as they were" with scenarios {
     shop = open_workshop()
     ready = shank.replace(`"casting"`, "")
     (part, held) = (shop.post(ready), shop.post(ready))
-    _ = shop.clerk.post("{held}/hold", `{"note":"Porous."}`)
+    _ = shop.holds(held)
     expect refusal(shop.joins([part, held])) == "409 held"
     expect refusal(shop.joins([part, part])) == "409 wrong_stage"
     expect refusal(shop.joins([part, shop.post(ready.replace("750", "585"))]))
@@ -1208,8 +1206,7 @@ test "only the owner splits a withdrawn packet, and its parts are withdrawn too"
   with_server(() => {
     (shop, ada) = open_for_bands()
     cracked = shop.post(band)
-    _ = shop.clerk.post("{cracked}/hold", `{"note":"It's cracked."}`)
-    _ = shop.rules(cracked, ruling(weighed(10_000, []), "withdraw"))
+    shop.withdraw(cracked, weighed(10_000, []))
     halves: List<scene.Part> = [part(6_000), part(4_000)]
     expect shop.splits(cracked, halves).status() == 403
     expect shop.splits(cracked, halves, scrap_mg: 9_000).status() == 403
@@ -1220,7 +1217,7 @@ test "only the owner splits a withdrawn packet, and its parts are withdrawn too"
     expect shop.joins(parts).status() == 403
     expect shop.splits(parts[0], [part(3_000), part(3_000)]).status() == 403
 
-    _ = shop.clerk.post("{parts[1]}/hold", `{"note":"This half is sound."}`)
+    _ = shop.holds(parts[1])
     mended = shop.rules(parts[1], ruling(weighed(4_000, []), "same_operation"))
     expect outcome(mended) == "open" and operations(mended) == ["polish 100"]
   })
@@ -1236,7 +1233,7 @@ test "a split is final and outlasts a restart, and a part can be split again" wi
     expect parts.size == 2 and parts_of(shop.clerk.get(packet)) == parts
     expect parts.all(path => "/packets/{shop.clerk.get(path).text_at("split_from")}" == packet)
 
-    expect refusal(shop.clerk.post("{packet}/hold", `{"note":"Too late."}`)) == "409 wrong_stage"
+    expect refusal(shop.holds(packet)) == "409 wrong_stage"
     expect refusal(shop.splits(packet, batch_in_two)) == "409 wrong_stage"
     expect refusal(shop.joins([packet, shop.post(band.replace(`"polish"`, ""))]))
       == "409 wrong_stage"
@@ -1375,7 +1372,7 @@ test "no work is added from a claim until its release or its check-in" with scen
     expect_no_work(shop, packet, "409 wrong_stage")
     expect outcome(ada.returns(packet, found)) == "returning"
     expect_no_work(shop, packet, "409 wrong_stage")
-    expect outcome(shop.clerk.post("{packet}/hold", `{"note":"Late."}`)) == `held ["held_by_staff"]`
+    expect outcome(shop.holds(packet)) == `held ["held_by_staff"]`
     expect_no_work(shop, packet, "409 wrong_stage")
   })
 }
@@ -1387,7 +1384,7 @@ test "a held packet takes no work until the owner has ruled" with scenarios {
     short = weighed(10_090, [9])
     shop.send_out(checked_in, sara)
     expect outcome(shop.take_back(checked_in, sara, short)) == `held ["missing_stone"]`
-    _ = shop.clerk.post("{in_safe}/hold", `{"note":"A diamond is gone."}`)
+    _ = shop.holds(in_safe)
     for packet in [checked_in, in_safe] {
       expect_no_work(shop, packet, "409 held")
       _ = shop.rules(packet, ruling(short, "same_operation"))
@@ -1400,8 +1397,7 @@ test "only the owner adds work to a withdrawn packet" with scenarios {
   with_server(() => {
     (shop, sara, _) = open_for_more_work()
     cracked = shop.post(band)
-    _ = shop.clerk.post("{cracked}/hold", `{"note":"It's cracked."}`)
-    _ = shop.rules(cracked, ruling(weighed(10_000, []), "withdraw"))
+    shop.withdraw(cracked, weighed(10_000, []))
     before = with_history(shop, cracked)
     expect shop.adds_work(cracked, ["setting"]).status() == 403
     expect with_history(shop, cracked) == before
@@ -1470,7 +1466,7 @@ test "a mistyped charge is refunded, and no more than was charged" with scenario
   with_server(() => {
     (shop, ada, _) = open_for_two()
     packet = overcharged_band(shop, ada)
-    _ = shop.clerk.post("{packet}/hold", `{"note":"A typo."}`)
+    _ = shop.holds(packet)
     ruled = shop.rules(packet, ruling(weighed(9_800, []), "same_operation"))
     before = ada.statement()
 
@@ -1511,7 +1507,7 @@ test "a stone is refunded while another artisan has the packet, whose job carrie
     (shop, ada, bruno) = open_for_two()
     packet = ring_short_of_a_stone(shop, ada)
     shop.send_out(packet, bruno)
-    _ = shop.clerk.post("{packet}/hold", `{"note":"It's late."}`)
+    _ = shop.holds(packet)
     brunos = (bruno.client.get("{packet}/history").body, bruno.statement().body)
 
     refunded = shop.refunds(packet, ada, stones_cents: 1_000)
@@ -1819,9 +1815,7 @@ test "a hold that races a check-in leaves the job either booked or open, and nev
     shop.send_out(packet, ada)
     _ = ada.returns(packet, weighed(10_250))
     statuses = simulate(only: [], () => tasks.map_index(2, i => {
-      if i == 0 {
-        return shop.clerk.post("{packet}/hold", `{"note":"Scratched."}`).status()
-      }
+      if i == 0 { return shop.holds(packet).status() }
 
       shop.checks_in(packet, weighed(10_250)).status()
     }))
@@ -1843,7 +1837,7 @@ test "a job that's resumed as its artisan returns it never loses that return" wi
     (shop, ada) = open_for_bands()
     packet = shop.post(band)
     shop.send_out(packet, ada)
-    _ = shop.clerk.post("{packet}/hold", `{"note":"It's late."}`)
+    _ = shop.holds(packet)
     statuses = simulate(only: [], () => tasks.map_index(2, i => {
       if i == 0 { return shop.resumes(packet).status() }
       ada.returns(packet, weighed(9_950, [])).status()
@@ -1916,9 +1910,9 @@ fn set_up_artisan(name: Str) -> Customer {
 
   late = shop.post(ring.replace("Ring", "Ring for {name}"))
   shop.send_out(late, artisan)
-  _ = shop.clerk.post("{late}/hold", `{"note":"It's late."}`)
+  _ = shop.holds(late)
   _ = shop.resumes(late)
-  _ = shop.clerk.post("{late}/hold", `{"note":"It's later still."}`)
+  _ = shop.holds(late)
 
   _ = shop.splits(shop.post(ring), [part(6_100, [10, 0]), part(4_200, [0, 1], ["casting"])])
   _ = shop.adds_work(shop.post(ring), ["casting"])

@@ -245,7 +245,7 @@ fn Model.hold(edit self, number: PacketNumber, when: Return) {
   returns_before = when is :before_the_hold and piece.stage == "at_bench"
   returns_after = when is :after_the_hold and is_out
   if returns_before { @record_return(piece) }
-  _ = @shop.clerk.post("{piece.path}/hold", `{"note":"Where is it?"}`)
+  _ = @shop.holds(piece.path)
   if returns_after { @record_return(piece) }
 
   if not is_out { piece.artisan = none }

@@ -142,6 +142,10 @@ pub fn Workshop.take_back(
   @checks_in(packet, found)
 }
 
+pub const note_json = `{"note":"Something is amiss."}`
+
+pub fn Workshop.holds(self, packet: Str) -> Reply { @clerk.post("{packet}/hold", note_json) }
+
 pub fn ruling(
   take found: json.Writer,
   course: Str,
@@ -197,7 +201,7 @@ fn join_as(staff: TestClient, packets: [Text], route: List<Text>, drop_work: Boo
 
 // Withdraws a packet that's in the workshop.
 pub fn Workshop.withdraw(self, packet: Str, found: json.Writer) {
-  _ = @clerk.post("{packet}/hold", `{"note":"It's damaged."}`)
+  _ = @holds(packet)
   expect outcome(@rules(packet, ruling(found, "withdraw"))) == "withdrawn"
 }
 
