@@ -6,9 +6,13 @@ import server/request_search
 import server/scenarios { Reply, anonymous, as_user, kill, move_clock, power_loss, start, wait }
 import server/two_worlds
 import ./model { Model, Step }
+import ./samples {
+  Posting, batch, diamond_ring, diamonds, finished, loose, pendant, plain_ring, ruby, ruby_ring,
+  shank,
+}
 import ./scene {
   note_json, artisan_json, invite, join, log_in, open_workshop, rates_json, outcome, part, parts_of,
-  refusal, refund_json, ring, ruling, split_json, try_join, try_log_in, weighed, work_json,
+  refusal, refund_json, path_of, ruling, split_json, try_join, try_log_in, weighed, work_json,
 }
 
 fn with_server(scenario: fn()) {
@@ -204,8 +208,8 @@ test "a new password ends the old session" with scenarios {
 test "a packet is posted with its metal, its stones and the day's terms" with scenarios {
   with_server(() => {
     shop = open_workshop()
-    packet = shop.post(ring)
-    _ = shop.post(ring.replace(`"setting","polishing"`, ""))
+    packet = shop.post(ruby_ring)
+    _ = shop.post(finished(ruby_ring))
     _ = shop.owner.put("/operations/setting", `{"craft":"setter","normal_loss_bp":1}`)
 
     shown = shop.clerk.get(packet)
@@ -223,13 +227,14 @@ test "a packet is posted with its metal, its stones and the day's terms" with sc
 
 test "a packet that makes no sense is refused" with scenarios {
   with_server(() => {
-    clerk = open_workshop().clerk
-    expect refusal(clerk.post("/packets", ring.replace("10300", "299")))
+    shop = open_workshop()
+    expect refusal(shop.try_post(Posting { ..ruby_ring, gross_mg: 299 }))
       == "422 lighter_than_stones"
-    expect refusal(clerk.post("/packets", ring.replace("setting", "x"))) == "422 unknown_operation"
-    expect clerk.post("/packets", ring.replace("750", "1001")).status() == 400
-    expect join("stranger").client.post("/packets", ring).status() == 403
-    expect clerk.get("/packets").int_at("items.size") == 0
+    expect refusal(shop.try_post(Posting { ..ruby_ring, route: ["x", "polishing"] }))
+      == "422 unknown_operation"
+    expect shop.try_post(Posting { ..ruby_ring, fineness: 1_001 }).status() == 400
+    expect join("stranger").client.post("/packets", json.encode(ruby_ring)).status() == 403
+    expect shop.clerk.get("/packets").int_at("items.size") == 0
   })
 }
 
@@ -238,7 +243,7 @@ test "an artisan sees and claims only the packets that suit their craft" with sc
     shop = open_workshop()
     (ada, bea) = (shop.enroll("ada", "setter"), shop.enroll("bea", "setter"))
     (pia, stranger) = (shop.enroll("pia", "polisher"), join("stranger"))
-    packet = shop.post(ring)
+    packet = shop.post(ruby_ring)
     expect ada.client.get("/board").int_at("items.0.value_cents") == 100_000
     expect not ada.client.get(packet).contains("account")
     expect pia.client.get("/board").int_at("items.size") == 0
@@ -265,7 +270,7 @@ test "a claim may reach the insured value at today's price, and not pass it" wit
   with_server(() => {
     shop = open_workshop()
     ada = shop.enroll("ada", "setter", 199_999)
-    (first, second) = (shop.post(ring), shop.post(ring))
+    (first, second) = (shop.post(ruby_ring), shop.post(ruby_ring))
     expect ada.claims(first).status() == 200
     expect refusal(ada.claims(second)) == "409 over_insured_value"
     expect ada.held_cents() == 100_000 and shop.clerk.get(second).text_at("stage") == "open"
@@ -284,7 +289,7 @@ test "claims that race share out neither a packet nor an artisan's cover" with s
   with_server(() => {
     shop = open_workshop()
     setters = [shop.enroll("ada", "setter", 150_000), shop.enroll("bea", "setter", 150_000)]
-    rings = [shop.post(ring), shop.post(ring)]
+    rings = [shop.post(ruby_ring), shop.post(ruby_ring)]
     statuses = simulate(
       only: [],
       () => tasks.map_index(4, i => setters[i / 2].claims(rings[i % 2]).status()),
@@ -298,7 +303,7 @@ test "staff see a packet's whole history, and an artisan sees their own part" wi
   with_server(() => {
     shop = open_workshop()
     (ada, bea) = (shop.enroll("ada", "setter"), shop.enroll("bea", "setter"))
-    packet = shop.post(ring)
+    packet = shop.post(ruby_ring)
     _ = ada.claims(packet)
     _ = shop.clerk.post("{packet}/release", "")
     expect bea.client.get("{packet}/history").status() == 404
@@ -317,7 +322,7 @@ test "both sides weigh a packet on its way out, and neither for the other" with 
   with_server(() => {
     shop = open_workshop()
     (ada, bea) = (shop.enroll("ada", "setter"), shop.enroll("bea", "setter"))
-    packet = shop.post(ring)
+    packet = shop.post(ruby_ring)
     _ = ada.claims(packet)
     expect refusal(ada.receives(packet, weighed(10_300))) == "409 wrong_stage"
     expect ada.client.post("{packet}/issue", weighed(10_300).put("artisan", ada.id).finish())
@@ -344,7 +349,7 @@ test "both sides weigh a packet on its way out, and neither for the other" with 
 test "a packet isn't issued to an artisan whose cover has run out since the claim" with scenarios {
   with_server(() => {
     shop = open_workshop()
-    (ada, packet) = (shop.enroll("ada", "setter", 100_000), shop.post(ring))
+    (ada, packet) = (shop.enroll("ada", "setter", 100_000), shop.post(ruby_ring))
     _ = ada.claims(packet)
     expect refusal(shop.issues(packet, ada, weighed(10_301))) == "409 over_insured_value"
     _ = shop.owner.put("/rates", rates_json(10_001))
@@ -357,7 +362,7 @@ test "a packet isn't issued to an artisan who has lost its craft since the claim
   crafts: List<Text> = each([], ["caster", "polisher"])
   with_server(() => {
     shop = open_workshop()
-    (ada, packet) = (shop.enroll("ada", "setter"), shop.post(ring))
+    (ada, packet) = (shop.enroll("ada", "setter"), shop.post(ruby_ring))
     _ = ada.claims(packet)
     _ = shop.owner.put("/artisans/{ada.id}", artisan_json("Ada", crafts, 1_000_000))
     refused = shop.issues(packet, ada, weighed(10_300))
@@ -373,7 +378,7 @@ test "a packet that isn't as the books say is held on its way out" with scenario
   with_server(() => {
     shop = open_workshop()
     ada = shop.enroll("ada", "setter")
-    (in_safe, in_transit) = (shop.post(ring), shop.post(ring))
+    (in_safe, in_transit) = (shop.post(ruby_ring), shop.post(ruby_ring))
     for packet in [in_safe, in_transit] { _ = ada.claims(packet) }
     expect outcome(shop.issues(in_safe, ada, weighed(10_300, [9, 1]))) == `held ["missing_stone"]`
     _ = shop.issues(in_transit, ada, weighed(10_300))
@@ -390,7 +395,7 @@ test "a packet that isn't as the books say is held on its way out" with scenario
 test "staff can hold a packet for the owner, which ends a claim on it" with scenarios {
   with_server(() => {
     shop = open_workshop()
-    (ada, packet) = (shop.enroll("ada", "setter"), shop.post(ring))
+    (ada, packet) = (shop.enroll("ada", "setter"), shop.post(ruby_ring))
     _ = ada.claims(packet)
     expect ada.client.post("{packet}/hold", note_json).status() == 403
     expect outcome(shop.holds(packet)) == `held ["held_by_staff"]`
@@ -405,7 +410,7 @@ test "an artisan can weigh a packet back after staff have held it, and it stays 
   with_server(() => {
     shop = open_workshop()
     (ada, bea) = (shop.enroll("ada", "setter"), shop.enroll("bea", "setter"))
-    packet = shop.post(ring)
+    packet = shop.post(ruby_ring)
     _ = (ada.claims(packet), shop.issues(packet, ada, weighed(10_300)))
     if was_received { _ = ada.receives(packet, weighed(10_300)) }
     _ = shop.holds(packet)
@@ -429,7 +434,7 @@ test "a ring is set and polished, with solder, scrap and normal loss" with scena
   with_server(() => {
     shop = open_workshop()
     (ada, pia) = (shop.enroll("ada", "setter"), shop.enroll("pia", "polisher"))
-    packet = shop.post(ring)
+    packet = shop.post(ruby_ring)
     shop.send_out(packet, ada)
     expect refusal(shop.checks_in(packet, weighed(10_300))) == "409 wrong_stage"
     expect shop.clerk.post("{packet}/return", weighed(10_300).finish()).status() == 403
@@ -453,7 +458,7 @@ test "a packet with a missing stone goes no further until the owner rules" with 
   with_server(() => {
     shop = open_workshop()
     (ada, pia) = (shop.enroll("ada", "setter"), shop.enroll("pia", "polisher"))
-    (packet, found) = (shop.post(ring), weighed(10_090, [10, 0]))
+    (packet, found) = (shop.post(ruby_ring), weighed(10_090, [10, 0]))
     shop.send_out(packet, ada)
     expect refusal(shop.rules(packet, ruling(found, "next_operation"))) == "409 wrong_stage"
     expect outcome(shop.take_back(packet, ada, found)) == `held ["missing_stone"]`
@@ -473,10 +478,6 @@ test "a packet with a missing stone goes no further until the owner rules" with 
     expect ada.held_cents() == 0 and outcome(pia.claims(packet)) == "claimed"
   })
 }
-
-// 2 g of gold, with two sapphires that weigh 10 g. With glass in their place it weighs 8,250 mg.
-const pendant = `{"description":"Pendant","fineness":750,"gross_mg":12000,"route":["setting"],`
-  + `"stones":[{"kind":"sapphire","count":2,"each_mg":5000,"each_cents":100000}]}`
 
 test "a return that's lighter than its own stones is recorded and held" with scenarios {
   declared_mg = each(12_000, 8_250)
@@ -517,7 +518,7 @@ test "a packet that's lighter than its own stones is held on its way out" with s
 test "the owner can correct a figure, have the work redone, or write a packet off" with scenarios {
   with_server(() => {
     shop = open_workshop()
-    (ada, packet) = (shop.enroll("ada", "setter"), shop.post(ring))
+    (ada, packet) = (shop.enroll("ada", "setter"), shop.post(ruby_ring))
     shop.send_out(packet, ada)
     expect outcome(shop.take_back(packet, ada, weighed(9_300))) == `held ["excessive_loss"]`
     ruled = shop.rules(packet, ruling(weighed(9_300), "same_operation", scrap_mg: 990))
@@ -535,7 +536,7 @@ test "a ruling can't count an operation as done, or charge anyone, if the packet
     with scenarios {
   with_server(() => {
     shop = open_workshop()
-    packet = shop.post(ring)
+    packet = shop.post(ruby_ring)
     _ = shop.holds(packet)
     expect refusal(shop.rules(packet, ruling(weighed(10_030), "next_operation"))) == "409 no_job"
     expect refusal(shop.rules(packet, ruling(weighed(10_030), "withdraw", charge: true)))
@@ -544,9 +545,6 @@ test "a ruling can't count an operation as done, or charge anyone, if the packet
     expect outcome(ruled) == "open" and ruled.int_at("gross_mg") == 10_030
   })
 }
-
-// 10 g of 18-carat gold with no stones, which is worth 750 euros.
-const band = `{"description":"Ring","fineness":750,"gross_mg":10000,"route":["polish"]}`
 
 // Returns a workshop where polishing a band may lose 1%, and a polisher who's insured for just one.
 fn open_for_bands() -> (scene.Workshop, scene.Person) {
@@ -560,7 +558,7 @@ test "a job that's resumed after a mistyped receipt stays on its artisan's insur
     with scenarios {
   with_server(() => {
     (shop, ada) = open_for_bands()
-    (bruno, packet) = (shop.enroll("bruno", "polisher"), shop.post(band))
+    (bruno, packet) = (shop.enroll("bruno", "polisher"), shop.post(plain_ring))
     _ = (ada.claims(packet), shop.issues(packet, ada, weighed(10_000, [])))
     expect outcome(ada.receives(packet, weighed(1_000, []))) == `held ["weights_differ"]`
     for other in [shop.clerk, ada.client] {
@@ -568,7 +566,7 @@ test "a job that's resumed after a mistyped receipt stays on its artisan's insur
     }
 
     expect outcome(shop.resumes(packet)) == "issued" and ada.held_cents() == 75_000
-    expect refusal(ada.claims(shop.post(band))) == "409 over_insured_value"
+    expect refusal(ada.claims(shop.post(plain_ring))) == "409 over_insured_value"
     expect refusal(bruno.claims(packet)) == "409 not_on_board"
 
     expect outcome(ada.receives(packet, weighed(10_000, []))) == "at_bench"
@@ -591,7 +589,7 @@ test "a job is resumed whatever its artisan's terms now are, until they've recor
   (was_received, stage) = each((true, "at_bench"), (false, "issued"))
   with_server(() => {
     (shop, ada) = open_for_bands()
-    packet = shop.post(band)
+    packet = shop.post(plain_ring)
     _ = (ada.claims(packet), shop.issues(packet, ada, weighed(10_000, [])))
     if was_received { _ = ada.receives(packet, weighed(10_000, [])) }
     _ = shop.holds(packet)
@@ -609,7 +607,7 @@ test "a job is resumed whatever its artisan's terms now are, until they've recor
 test "a packet that never left the workshop has no job to resume" with scenarios {
   with_server(() => {
     (shop, ada) = open_for_bands()
-    packet = shop.post(band)
+    packet = shop.post(plain_ring)
     _ = ada.claims(packet)
     expect refusal(shop.resumes(packet)) == "409 wrong_stage"
     expect outcome(shop.issues(packet, ada, weighed(9_000, []))) == `held ["weights_differ"]`
@@ -623,7 +621,7 @@ test "a return that's more than half scrap is held, and a ruling may book it" wi
     each((4_900, 5_000, false), (4_900, 5_001, true), (0, 9_900, true))
   with_server(() => {
     (shop, ada) = open_for_bands()
-    packet = shop.post(band)
+    packet = shop.post(plain_ring)
     shop.send_out(packet, ada)
     back = shop.take_back(packet, ada, weighed(gross_mg, []).put("scrap_mg", scrap_mg))
     expect outcome(back) == if is_held { `held ["excessive_scrap"]` } else { "finished" }
@@ -638,13 +636,13 @@ test "a return that's more than half scrap is held, and a ruling may book it" wi
 test "an operation's limit on scrap is fixed for a packet when it's posted" with scenarios {
   with_server(() => {
     (shop, ada) = open_for_bands()
-    first = shop.post(band)
+    first = shop.post(plain_ring)
     terms = `{"craft":"polisher","normal_loss_bp":100,"max_scrap_bp":200}`
     expect shop.owner.put("/operations/polish", terms.replace("200", "10001")).status() == 400
     expect shop.owner.put("/operations/polish", terms).int_at("max_scrap_bp") == 200
     for (packet, max_scrap_bp, expected) in [
       (first, 5_000, "finished"),
-      (shop.post(band), 200, `held ["excessive_scrap"]`),
+      (shop.post(plain_ring), 200, `held ["excessive_scrap"]`),
     ] {
       expect shop.clerk.get(packet).int_at("to_do.0.max_scrap_bp") == max_scrap_bp
       shop.send_out(packet, ada)
@@ -658,7 +656,7 @@ test "a shut account is signed out and can't log in, and its work waits until it
     with scenarios {
   with_server(() => {
     (shop, ada) = open_for_bands()
-    (packet, shut) = (shop.post(band), "/members/{ada.id}/shut")
+    (packet, shut) = (shop.post(plain_ring), "/members/{ada.id}/shut")
     shop.send_out(packet, ada)
     statement = ada.statement().body
     for _ in 0..2 { expect shop.owner.put(shut, "").status() == 204 }
@@ -699,7 +697,7 @@ test "only the owner shuts or reopens an account, and never their own" with scen
 test "a new owner's account shuts a stolen one, which can't shut it" with scenarios {
   with_server(() => {
     (shop, _) = open_for_bands()
-    (first, packet, clerk) = (log_in("owner"), shop.post(band), join("carla"))
+    (first, packet, clerk) = (log_in("owner"), shop.post(plain_ring), join("carla"))
     _ = shop.holds(packet)
     scene.restart_with_owner("second")
     second = log_in("second")
@@ -839,7 +837,7 @@ test "staff can release, hold and check in a shut artisan's packets, but not iss
   with_server(() => {
     shop = open_workshop()
     ada = shop.enroll("ada", "setter")
-    (claimed, out, back) = (shop.post(ring), shop.post(ring), shop.post(ring))
+    (claimed, out, back) = (shop.post(ruby_ring), shop.post(ruby_ring), shop.post(ruby_ring))
     _ = ada.claims(claimed)
     for packet in [out, back] { shop.send_out(packet, ada) }
     _ = ada.returns(back, weighed(10_300))
@@ -855,7 +853,7 @@ test "staff can release, hold and check in a shut artisan's packets, but not iss
 test "a withdrawn packet can be put back on its route, or joined to a new stone" with scenarios {
   with_server(() => {
     shop = open_workshop()
-    (packet, without_ruby) = (shop.post(ring), weighed(10_100, [10, 0]))
+    (packet, without_ruby) = (shop.post(ruby_ring), weighed(10_100, [10, 0]))
     for (course, stage) in [
       ("withdraw", "withdrawn"),
       ("same_operation", "open"),
@@ -865,11 +863,7 @@ test "a withdrawn packet can be put back on its route, or joined to a new stone"
       expect outcome(shop.rules(packet, ruling(without_ruby, course))) == stage
     }
 
-    ruby = shop.post(
-      `{"description":"Ruby","fineness":750,"gross_mg":200,"route":[],`
-        + `"stones":[{"kind":"ruby","count":1,"each_mg":200,"each_cents":15000}]}`
-    )
-    mended = shop.owner_joins([packet, ruby], ["setting"])
+    mended = shop.owner_joins([packet, shop.post(loose(ruby))], ["setting"])
     expect outcome(mended) == "open" and mended.int_at("value_cents") == 100_000
   })
 }
@@ -878,7 +872,11 @@ test "a statement adds up jobs of different fineness in pure gold" with scenario
   with_server(() => {
     shop = open_workshop()
     (ada, bea) = (shop.enroll("ada", "setter"), shop.enroll("bea", "setter"))
-    (good, bad, out) = (shop.post(ring), shop.post(ring.replace("750", "585")), shop.post(ring))
+    (good, bad, out) = (
+      shop.post(ruby_ring),
+      shop.post(Posting { ..ruby_ring, fineness: 585 }),
+      shop.post(ruby_ring),
+    )
     for packet in [good, bad, out] { shop.send_out(packet, ada) }
     _ = shop.take_back(good, ada, weighed(10_100).put("scrap_mg", 250), solder_mg: 150)
     _ = shop.take_back(bad, ada, weighed(9_790, [9, 1]))
@@ -916,7 +914,7 @@ test "a statement adds up jobs of different fineness in pure gold" with scenario
 test "a statement's days are Valenza's, and it opens where the last one closed" with scenarios {
   with_server(() => {
     shop = open_workshop()
-    (ada, packet) = (shop.enroll("ada", "setter"), shop.post(ring))
+    (ada, packet) = (shop.enroll("ada", "setter"), shop.post(ruby_ring))
     shop.send_out(packet, ada)
     wait(14h + 30m)  // It's still 1 March in UTC, and half past midnight in Italy.
     _ = shop.take_back(packet, ada, weighed(10_300))
@@ -933,13 +931,11 @@ test "a statement's days are Valenza's, and it opens where the last one closed" 
   })
 }
 
-const shank = `{"description":"Shank","fineness":750,"gross_mg":8000,"route":["casting"]}`
-
 test "components are joined into a piece, which goes on along a route of its own" with scenarios {
   with_server(() => {
     shop = open_workshop()
     (carlo, ada) = (shop.enroll("carlo", "caster"), shop.enroll("ada", "setter"))
-    parts = [shop.post(shank), shop.post(ring.replace(`"setting","polishing"`, ""))]
+    parts = [shop.post(shank), shop.post(finished(ruby_ring))]
     expect refusal(shop.joins(parts)) == "409 wrong_stage"
     shop.send_out(parts[0], carlo)
     _ = shop.take_back(parts[0], carlo, weighed(3_000, []).put("scrap_mg", 4_900))
@@ -950,7 +946,7 @@ test "components are joined into a piece, which goes on along a route of its own
     expect refusal(shop.joins(parts)) == "409 wrong_stage"
     expect refusal(shop.holds(parts[0])) == "409 wrong_stage"
 
-    piece = "/packets/{joined.text_at("id")}"
+    piece = path_of(joined)
     shop.send_out(piece, ada)
     expect outcome(shop.take_back(piece, ada, weighed(13_350), solder_mg: 80)) == "finished"
   })
@@ -959,8 +955,8 @@ test "components are joined into a piece, which goes on along a route of its own
 test "only the owner joins a packet that's withdrawn" with scenarios {
   with_server(() => {
     (shop, _) = open_for_bands()
-    cracked = shop.post(band)
-    part = shop.post(`{"description":"Head","fineness":750,"gross_mg":3000,"route":[]}`)
+    cracked = shop.post(plain_ring)
+    part = shop.post(Posting { description: "Head", gross_mg: 3_000, route: [] })
     shop.withdraw(cracked, weighed(10_000, []))
 
     before = shop.owner.get("/packets").body
@@ -974,25 +970,19 @@ test "only the owner joins a packet that's withdrawn" with scenarios {
 test "a join that's refused leaves its components as they were" with scenarios {
   with_server(() => {
     shop = open_workshop()
-    ready = shank.replace(`"casting"`, "")
+    ready = finished(shank)
     (part, held) = (shop.post(ready), shop.post(ready))
     _ = shop.holds(held)
     expect refusal(shop.joins([part, held])) == "409 held"
     expect refusal(shop.joins([part, part])) == "409 wrong_stage"
-    expect refusal(shop.joins([part, shop.post(ready.replace("750", "585"))]))
+    expect refusal(shop.joins([part, shop.post(Posting { ..ready, fineness: 585 })]))
       == "409 mixed_fineness"
-    expect refusal(shop.joins([part, shop.post(ready.replace("8000", "99992001"))]))
+    expect refusal(shop.joins([part, shop.post(Posting { ..ready, gross_mg: 99_992_001 })]))
       == "409 piece_too_large"
     expect shop.joins([part, "nothing"]).status() == 404 and shop.joins([part]).status() == 400
     expect outcome(shop.joins([part, shop.post(ready)])) == "finished"
   })
 }
-
-// 20 g of 18-carat gold, with 100 mg of diamonds and 200 mg of rubies.
-const batch = `{"description":"Batch","fineness":750,"gross_mg":20300,`
-  + `"route":["setting","polish"],"stones":[`
-  + `{"kind":"diamond","count":10,"each_mg":10,"each_cents":1000},`
-  + `{"kind":"ruby","count":2,"each_mg":100,"each_cents":20000}]}`
 
 const batch_in_two: List<scene.Part> = [part(14_100, [10, 0]), part(6_200, [0, 2])]
 
@@ -1007,7 +997,7 @@ test "a cast tree is split into rings, which are claimed and insured singly" wit
     (shop, _) = open_for_bands()
     (carlo, sara) =
       (shop.enroll("carlo", "caster", 2_000_000), shop.enroll("sara", "setter", 300_000))
-    tree = shop.post(shank.replace("8000", "200000"))
+    tree = shop.post(Posting { ..shank, gross_mg: 200_000 })
     shop.send_out(tree, carlo)
     cast = shop.take_back(tree, carlo, weighed(120_000, []).put("scrap_mg", 77_000))
     expect outcome(cast) == "finished"
@@ -1100,7 +1090,7 @@ test "however many parts a split has, it may be off by only a five-hundredth, or
       (100_000, [40_000, 40_000, 19_984], held, 0),
     ]
     for (gross_mg, weights, stage, loss_mg) in splits {
-      packet = shop.post(band.replace("10000", "{gross_mg}"))
+      packet = shop.post(Posting { ..plain_ring, gross_mg })
       whole = shop.splits(packet, weights.map(part_mg => part(part_mg)))
       expect outcome(whole) == stage and whole.int_at("account.loss_mg") == loss_mg
     }
@@ -1132,12 +1122,12 @@ test "a split that misses a stone makes no part until the owner has ruled" with 
 test "a split may scrap half the metal, and finished parts can be joined" with scenarios {
   with_server(() => {
     (shop, _) = open_for_bands()
-    bar = band.replace(`"polish"`, "")
+    bar = finished(plain_ring)
     parts = parts_of(shop.splits(shop.post(bar), [part(2_500), part(2_500)], 5_000))
     expect parts.map(path => outcome(shop.clerk.get(path))) == ["finished", "finished"]
     piece = shop.joins(parts)
     expect piece.int_at("gross_mg") == 5_000
-    expect outcome(shop.splits("/packets/{piece.text_at("id")}", [part(4_999), part(1)])) == "split"
+    expect outcome(shop.splits(path_of(piece), [part(4_999), part(1)])) == "split"
 
     expect outcome(shop.splits(shop.post(bar), [part(2_500), part(2_499)], 5_001))
       == `held ["excessive_scrap"]`
@@ -1147,7 +1137,7 @@ test "a split may scrap half the metal, and finished parts can be joined" with s
 test "each split is judged by itself, so several can scrap more than half" with scenarios {
   with_server(() => {
     (shop, _) = open_for_bands()
-    first = shop.splits(shop.post(band), [part(4_000), part(1_000)], 5_000)
+    first = shop.splits(shop.post(plain_ring), [part(4_000), part(1_000)], 5_000)
     second = shop.splits(parts_of(first)[0], [part(1_000), part(1_000)], 2_000)
     expect outcome(first) == "split" and first.int_at("account.scrap_mg") == 5_000
     expect outcome(second) == "split" and second.int_at("account.scrap_mg") == 2_000
@@ -1197,7 +1187,7 @@ test "nothing is split until the owner has set the tolerance" with scenarios {
   with_server(() => {
     owner = log_in("owner").client
     shop = scene.Workshop { owner, clerk: owner }
-    bar = shop.post(band.replace(`"polish"`, ""))
+    bar = shop.post(finished(plain_ring))
     expect refusal(shop.splits(bar, [part(6_000), part(1)])) == "409 no_rates"
   })
 }
@@ -1205,7 +1195,7 @@ test "nothing is split until the owner has set the tolerance" with scenarios {
 test "only the owner splits a withdrawn packet, and its parts are withdrawn too" with scenarios {
   with_server(() => {
     (shop, ada) = open_for_bands()
-    cracked = shop.post(band)
+    cracked = shop.post(plain_ring)
     shop.withdraw(cracked, weighed(10_000, []))
     halves: List<scene.Part> = [part(6_000), part(4_000)]
     expect shop.splits(cracked, halves).status() == 403
@@ -1235,8 +1225,7 @@ test "a split is final and outlasts a restart, and a part can be split again" wi
 
     expect refusal(shop.holds(packet)) == "409 wrong_stage"
     expect refusal(shop.splits(packet, batch_in_two)) == "409 wrong_stage"
-    expect refusal(shop.joins([packet, shop.post(band.replace(`"polish"`, ""))]))
-      == "409 wrong_stage"
+    expect refusal(shop.joins([packet, shop.post(finished(plain_ring))])) == "409 wrong_stage"
     expect outcome(shop.splits(parts[1], [part(3_100, [1]), part(3_100, [1])])) == "split"
   })
 }
@@ -1248,8 +1237,8 @@ fn open_for_more_work() -> (scene.Workshop, scene.Person, scene.Person) {
   (shop, shop.enroll("sara", "setter", 500_000), polisher)
 }
 
-fn finished_band(shop: scene.Workshop, polisher: scene.Person) -> Text {
-  packet = shop.post(band)
+fn polished_ring(shop: scene.Workshop, polisher: scene.Person) -> Text {
+  packet = shop.post(plain_ring)
   shop.send_out(packet, polisher)
   expect outcome(shop.take_back(packet, polisher, weighed(9_950, []))) == "finished"
   packet
@@ -1262,7 +1251,7 @@ fn with_history(shop: scene.Workshop, packet: Str) -> (Text, Text) {
 test "a finished ring is polished again, on the same account" with scenarios {
   with_server(() => {
     (shop, _, ada) = open_for_more_work()
-    packet = finished_band(shop, ada)
+    packet = polished_ring(shop, ada)
     added = shop.adds_work(packet, ["polish"])
     expect added.status() == 200 and added.body == shop.clerk.get(packet).body
     expect outcome(added) == "open" and added.int_at("gross_mg") == 9_950
@@ -1282,7 +1271,7 @@ test "a finished ring is polished again, on the same account" with scenarios {
 test "added work comes first, and it alone takes today's terms" with scenarios {
   with_server(() => {
     (shop, sara, ada) = open_for_more_work()
-    packet = shop.post(band)
+    packet = shop.post(plain_ring)
     _ = shop.owner.put("/operations/polish", `{"craft":"polisher","normal_loss_bp":300}`)
     expect operations(shop.adds_work(packet, ["setting", "polish"]))
       == ["setting 100", "polish 300", "polish 100"]
@@ -1291,14 +1280,10 @@ test "added work comes first, and it alone takes today's terms" with scenarios {
   })
 }
 
-const unset_ring = `{"description":"Ring","fineness":750,"gross_mg":10100,`
-  + `"route":["setting","polish"],`
-  + `"stones":[{"kind":"diamond","count":10,"each_mg":10,"each_cents":1000}]}`
-
 test "a setting that was struck off is added again, as no part of the setter's job" with scenarios {
   with_server(() => {
     (shop, sara, _) = open_for_more_work()
-    packet = shop.post(unset_ring)
+    packet = shop.post(diamond_ring)
     shop.send_out(packet, sara)
     back = shop.take_back(packet, sara, weighed(10_100, [10]))
     (statement, own_history) = (sara.statement().body, sara.client.get("{packet}/history").body)
@@ -1319,7 +1304,7 @@ test "a setting that was struck off is added again, as no part of the setter's j
 test "added work may bring a packet to 50 operations, and no more" with scenarios {
   with_server(() => {
     (shop, _, _) = open_for_more_work()
-    packet = shop.post(band.replace(`"polish"`, `"polish",`.repeat(47) + `"polish"`))
+    packet = shop.post(Posting { ..plain_ring, route: List.filled(48, "polish") })
     before = with_history(shop, packet)
     expect refusal(shop.adds_work(packet, List.filled(3, "setting"))) == "422 route_too_long"
     expect refusal(shop.adds_work(packet, List.filled(3, "engraving"))) == "422 unknown_operation"
@@ -1331,7 +1316,7 @@ test "added work may bring a packet to 50 operations, and no more" with scenario
 test "work that's refused leaves the packet and its history as they were" with scenarios {
   with_server(() => {
     (shop, _, ada) = open_for_more_work()
-    packet = finished_band(shop, ada)
+    packet = polished_ring(shop, ada)
     before = with_history(shop, packet)
     expect ada.client.post("{packet}/add-work", work_json(["polish"])).status() == 403
     for body in [work_json([]), work_json(List.filled(51, "polish")), `{"route":["polish"]}`] {
@@ -1359,7 +1344,7 @@ fn expect_no_work(shop: scene.Workshop, packet: Str, refused: Str) {
 test "no work is added from a claim until its release or its check-in" with scenarios {
   with_server(() => {
     (shop, _, ada) = open_for_more_work()
-    (packet, found) = (shop.post(band), weighed(10_000, []))
+    (packet, found) = (shop.post(plain_ring), weighed(10_000, []))
     _ = ada.claims(packet)
     expect_no_work(shop, packet, "409 wrong_stage")
     _ = ada.client.post("{packet}/release", "")
@@ -1380,7 +1365,7 @@ test "no work is added from a claim until its release or its check-in" with scen
 test "a held packet takes no work until the owner has ruled" with scenarios {
   with_server(() => {
     (shop, sara, _) = open_for_more_work()
-    (checked_in, in_safe) = (shop.post(unset_ring), shop.post(unset_ring))
+    (checked_in, in_safe) = (shop.post(diamond_ring), shop.post(diamond_ring))
     short = weighed(10_090, [9])
     shop.send_out(checked_in, sara)
     expect outcome(shop.take_back(checked_in, sara, short)) == `held ["missing_stone"]`
@@ -1396,7 +1381,7 @@ test "a held packet takes no work until the owner has ruled" with scenarios {
 test "only the owner adds work to a withdrawn packet" with scenarios {
   with_server(() => {
     (shop, sara, _) = open_for_more_work()
-    cracked = shop.post(band)
+    cracked = shop.post(plain_ring)
     shop.withdraw(cracked, weighed(10_000, []))
     before = with_history(shop, cracked)
     expect shop.adds_work(cracked, ["setting"]).status() == 403
@@ -1411,8 +1396,8 @@ test "only the owner adds work to a withdrawn packet" with scenarios {
 test "work is added to a piece or a part, and not to what it came from" with scenarios {
   with_server(() => {
     (shop, _, _) = open_for_more_work()
-    components = List.filled_by(2, _ => shop.post(band.replace(`"polish"`, "")))
-    piece = "/packets/{shop.joins(components).text_at("id")}"
+    components = List.filled_by(2, _ => shop.post(finished(plain_ring)))
+    piece = path_of(shop.joins(components))
     for component in components { expect_no_work(shop, component, "409 wrong_stage") }
     expect outcome(shop.adds_work(piece, ["polish"])) == "open"
 
@@ -1428,7 +1413,7 @@ test "work is added to a piece or a part, and not to what it came from" with sce
 test "work that's sent twice under one key is added once, and outlasts a restart" with scenarios {
   with_server(() => {
     (shop, _, ada) = open_for_more_work()
-    packet = finished_band(shop, ada)
+    packet = polished_ring(shop, ada)
     counter = scene.Workshop { ..shop, clerk: shop.clerk.with_header("idempotency-key", "k") }
     for _ in 0..2 { expect counter.adds_work(packet, ["polish"]).status() == 200 }
     kill()
@@ -1436,7 +1421,7 @@ test "work that's sent twice under one key is added once, and outlasts a restart
     shown = shop.clerk.get(packet)
     expect outcome(shown) == "open" and operations(shown) == ["polish 100"]
     expect shop.clerk.get("{packet}/history").body.count(`"add-work"`) == 1
-    expect refusal(shop.joins([packet, finished_band(shop, ada)])) == "409 wrong_stage"
+    expect refusal(shop.joins([packet, polished_ring(shop, ada)])) == "409 wrong_stage"
   })
 }
 
@@ -1452,9 +1437,9 @@ fn open_for_two() -> (scene.Workshop, scene.Person, scene.Person) {
   (shop, ada, bruno)
 }
 
-// The band comes back at 9,800 mg, and the owner types 980 in a ruling that charges for 8,920.
-fn overcharged_band(shop: scene.Workshop, artisan: scene.Person) -> Text {
-  packet = shop.post(band)
+// The ring comes back at 9,800 mg, and the owner types 980 in a ruling that charges for 8,920.
+fn overcharged_ring(shop: scene.Workshop, artisan: scene.Person) -> Text {
+  packet = shop.post(plain_ring)
   shop.send_out(packet, artisan)
   expect outcome(shop.take_back(packet, artisan, weighed(9_800, []))) == `held ["excessive_loss"]`
   _ = shop.rules(packet, ruling(weighed(980, []), "next_operation", charge: true))
@@ -1465,7 +1450,7 @@ fn overcharged_band(shop: scene.Workshop, artisan: scene.Person) -> Text {
 test "a mistyped charge is refunded, and no more than was charged" with scenarios {
   with_server(() => {
     (shop, ada, _) = open_for_two()
-    packet = overcharged_band(shop, ada)
+    packet = overcharged_ring(shop, ada)
     _ = shop.holds(packet)
     ruled = shop.rules(packet, ruling(weighed(9_800, []), "same_operation"))
     before = ada.statement()
@@ -1494,7 +1479,7 @@ test "a mistyped charge is refunded, and no more than was charged" with scenario
 
 // The ring loses a diamond in its setting, and the artisan is charged 10 euros.
 fn ring_short_of_a_stone(shop: scene.Workshop, artisan: scene.Person) -> Text {
-  (packet, short) = (shop.post(unset_ring), weighed(10_090, [9]))
+  (packet, short) = (shop.post(diamond_ring), weighed(10_090, [9]))
   shop.send_out(packet, artisan)
   _ = shop.take_back(packet, artisan, short)
   expect outcome(shop.rules(packet, ruling(short, "next_operation", charge: true))) == "open"
@@ -1533,7 +1518,7 @@ test "a stone is refunded while another artisan has the packet, whose job carrie
 test "of two refunds that race on a split packet, one lowers that day's statement" with scenarios {
   with_server(() => {
     (shop, ada, _) = open_for_two()
-    packet = overcharged_band(shop, ada)
+    packet = overcharged_ring(shop, ada)
     _ = shop.splits(packet, [part(490), part(490)])
     wait(24h)
     statuses = simulate(
@@ -1556,8 +1541,8 @@ test "only the owner refunds, on the packet that was charged for, even once it's
     with scenarios {
   with_server(() => {
     (shop, ada, bruno) = open_for_two()
-    (packet, other) = (overcharged_band(shop, ada), shop.post(band.replace(`"polish"`, "")))
-    piece = "/packets/{shop.joins([packet, other]).text_at("id")}"
+    (packet, other) = (overcharged_ring(shop, ada), shop.post(finished(plain_ring)))
+    piece = path_of(shop.joins([packet, other]))
     before = (with_history(shop, packet), ada.statement().body)
     for client in [shop.clerk, ada.client] {
       expect client.post("{packet}/refund", refund_json(ada, 1)).status() == 403
@@ -1591,15 +1576,6 @@ test "only the owner refunds, on the packet that was charged for, even once it's
   })
 }
 
-// A finished packet of diamonds, which has metal only if it weighs more than they do.
-fn diamonds(count: Int, gross_mg: Int, fineness: Int = 750) -> Text {
-  unset_ring
-    .replace(`"setting","polish"`, "")
-    .replace("750", "{fineness}")
-    .replace(`"gross_mg":10100`, "\"gross_mg\":{gross_mg}")
-    .replace(`"count":10`, "\"count\":{count}")
-}
-
 test "a ring that's joined to a new stone keeps its work, unless the owner drops that"
     with scenarios {
   (route, drop_work, stage, to_do): (List<Text>, Bool, Text, List<Text>) = each(
@@ -1609,10 +1585,10 @@ test "a ring that's joined to a new stone keeps its work, unless the owner drops
   )
   with_server(() => {
     (shop, _) = open_for_bands()
-    packet = shop.post(unset_ring)
+    packet = shop.post(diamond_ring)
     shop.withdraw(packet, weighed(10_090, [9]))
     _ = shop.owner.put("/operations/polish", `{"craft":"polisher","normal_loss_bp":300}`)
-    piece = shop.owner_joins([packet, shop.post(diamonds(1, 10))], route, drop_work)
+    piece = shop.owner_joins([packet, shop.post(loose(diamonds(1)))], route, drop_work)
     expect outcome(piece) == stage and piece.int_at("gross_mg") == 10_100
     expect operations(piece) == to_do
   })
@@ -1621,7 +1597,7 @@ test "a ring that's joined to a new stone keeps its work, unless the owner drops
 test "a piece has its components' work in their order, up to 50 operations" with scenarios {
   with_server(() => {
     (shop, _) = open_for_bands()
-    both = [shop.post(band), shop.post(unset_ring)]
+    both = [shop.post(plain_ring), shop.post(diamond_ring)]
     shop.withdraw(both[0], weighed(10_000, []))
     shop.withdraw(both[1], weighed(10_100, [10]))
     before = both.map(packet => with_history(shop, packet))
@@ -1635,13 +1611,13 @@ test "a piece has its components' work in their order, up to 50 operations" with
 
     piece = shop.owner_joins(both)
     expect operations(piece) == ["polish 100", "setting 100", "polish 100"]
-    again = ["/packets/{piece.text_at("id")}", shop.post(diamonds(1, 10))]
+    again = [path_of(piece), shop.post(loose(diamonds(1)))]
     shop.withdraw(again[0], weighed(20_100, [10]))
     expect shop.owner_joins(again, List.filled(47, "polish")).int_at("to_do.size") == 50
 
     // A finished packet has no work left, so a clerk drops nothing by asking.
-    finished = List.filled_by(2, _ => shop.post(diamonds(1, 10)))
-    expect operations(shop.joins(finished, ["setting"], drop_work: true)) == ["setting 100"]
+    stones = List.filled_by(2, _ => shop.post(loose(diamonds(1))))
+    expect operations(shop.joins(stones, ["setting"], drop_work: true)) == ["setting 100"]
   })
 }
 
@@ -1649,20 +1625,21 @@ test "loose stones have no say in a piece's fineness" with scenarios {
   stones_first = each(false, true)
   with_server(() => {
     shop = open_workshop()
-    mount = shop.post(band.replace(`"polish"`, "").replace("750", "585"))
-    var with_metal = [mount, shop.post(diamonds(10, 101))]
-    var loose = [mount, shop.post(diamonds(10, 100))]
+    mount = shop.post(Posting { ..finished(plain_ring), fineness: 585 })
+    just_diamonds = loose(diamonds(10))
+    var with_metal = [mount, shop.post(Posting { ..just_diamonds, gross_mg: 101 })]
+    var without_metal = [mount, shop.post(just_diamonds)]
     if stones_first {
       with_metal.reverse()
-      loose.reverse()
+      without_metal.reverse()
     }
 
     expect refusal(shop.joins(with_metal)) == "409 mixed_fineness"
-    piece = shop.joins(loose)
+    piece = shop.joins(without_metal)
     expect piece.status() == 201 and piece.int_at("fineness") == 585
     expect piece.int_at("gross_mg") == 10_100 and piece.int_at("value_cents") == 68_500
 
-    just_stones = [750, 585].map(fineness => shop.post(diamonds(10, 100, fineness)))
+    just_stones = [750, 585].map(fineness => shop.post(Posting { ..just_diamonds, fineness }))
     expect shop.joins(just_stones).int_at("fineness") == 750
   })
 }
@@ -1672,7 +1649,7 @@ test "loose stones have no say in a piece's fineness" with scenarios {
 test "whatever fails, a check-in that's retried is booked exactly once" with scenarios {
   with_server(() => {
     shop = open_workshop()
-    (ada, packet) = (shop.enroll("ada", "setter"), shop.post(ring))
+    (ada, packet) = (shop.enroll("ada", "setter"), shop.post(ruby_ring))
     shop.send_out(packet, ada)
     _ = ada.returns(packet, weighed(10_250))
     counter = scene.Workshop { ..shop, clerk: shop.clerk.with_header("idempotency-key", "k") }
@@ -1691,7 +1668,7 @@ test "whatever fails, a check-in that's retried is booked exactly once" with sce
 test "two joins that race can't both use one component" with scenarios {
   with_server(() => {
     shop = open_workshop()
-    parts = List.filled_by(3, _ => shop.post(shank.replace(`"casting"`, "")))
+    parts = List.filled_by(3, _ => shop.post(finished(shank)))
     statuses =
       simulate(only: [], () => tasks.map_index(2, i => shop.joins(parts[i..i + 2]).status()))
     expect statuses.sorted() == [201, 409]
@@ -1733,7 +1710,7 @@ test "work that's added as a packet is claimed never changes the job that was cl
     with scenarios {
   with_server(() => {
     (shop, _, ada) = open_for_more_work()
-    packet = shop.post(band)
+    packet = shop.post(plain_ring)
     statuses = simulate(only: [], () => tasks.map_index(3, i => {
       if i == 0 {
         ada.claims(packet).status()
@@ -1755,7 +1732,7 @@ test "work that's added as a packet is claimed never changes the job that was cl
 test "whatever fails, work that's retried is added and recorded once" with scenarios {
   with_server(() => {
     (shop, _) = open_for_bands()
-    packet = shop.post(band)
+    packet = shop.post(plain_ring)
     counter = scene.Workshop { ..shop, clerk: shop.clerk.with_header("idempotency-key", "k") }
     reply = simulate(() => counter.adds_work(packet, ["setting"]))
 
@@ -1771,7 +1748,7 @@ test "whatever fails, work that's retried is added and recorded once" with scena
 test "whatever fails, a refund that's retried is entered once" with scenarios {
   with_server(() => {
     (shop, ada, _) = open_for_two()
-    packet = overcharged_band(shop, ada)
+    packet = overcharged_ring(shop, ada)
     office = scene.Workshop { ..shop, owner: shop.owner.with_header("idempotency-key", "k") }
     reply = simulate(() => office.refunds(packet, ada, 1_000))
     if reply.end is :status(200) { expect ada.statement().int_at("owed_ug") == 7_920 * 750 }
@@ -1785,7 +1762,7 @@ test "whatever fails, a refund that's retried is entered once" with scenarios {
 test "refunds that race never add up to more than was charged" with scenarios {
   with_server(() => {
     (shop, ada) = open_for_bands()
-    packet = overcharged_band(shop, ada)
+    packet = overcharged_ring(shop, ada)
     statuses =
       simulate(only: [], () => tasks.map_index(3, _ => shop.refunds(packet, ada, 4_000).status()))
     expect statuses.sorted() == [200, 200, 422] and ada.statement().int_at("owed_ug") == 920 * 750
@@ -1795,7 +1772,8 @@ test "refunds that race never add up to more than was charged" with scenarios {
 test "two rulings that race charge the artisan once" with scenarios {
   with_server(() => {
     shop = open_workshop()
-    (ada, packet, short) = (shop.enroll("ada", "setter"), shop.post(ring), weighed(9_790, [9, 1]))
+    (ada, packet, short) =
+      (shop.enroll("ada", "setter"), shop.post(ruby_ring), weighed(9_790, [9, 1]))
     shop.send_out(packet, ada)
     _ = shop.take_back(packet, ada, short)
     decision = ruling(short, "next_operation", charge: true)
@@ -1811,7 +1789,7 @@ test "a hold that races a check-in leaves the job either booked or open, and nev
     with scenarios {
   with_server(() => {
     shop = open_workshop()
-    (ada, packet) = (shop.enroll("ada", "setter"), shop.post(ring))
+    (ada, packet) = (shop.enroll("ada", "setter"), shop.post(ruby_ring))
     shop.send_out(packet, ada)
     _ = ada.returns(packet, weighed(10_250))
     statuses = simulate(only: [], () => tasks.map_index(2, i => {
@@ -1835,7 +1813,7 @@ test "a hold that races a check-in leaves the job either booked or open, and nev
 test "a job that's resumed as its artisan returns it never loses that return" with scenarios {
   with_server(() => {
     (shop, ada) = open_for_bands()
-    packet = shop.post(band)
+    packet = shop.post(plain_ring)
     shop.send_out(packet, ada)
     _ = shop.holds(packet)
     statuses = simulate(only: [], () => tasks.map_index(2, i => {
@@ -1898,24 +1876,22 @@ fn set_up_artisan(name: Str) -> Customer {
   _ = join(name).client.post("/password", same_password.finish())
   artisan = log_in(name)
   shop.insure(artisan, "setter", 500_000)
-  packets = List.filled_by(4, _ => shop.post(ring.replace("Ring", "Ring for {name}")))
+  own_ring = Posting { ..ruby_ring, description: "Ring for {name}" }
+  packets = List.filled_by(4, _ => shop.post(own_ring))
   shop.send_out(packets[0], artisan)
   _ = shop.take_back(packets[0], artisan, weighed(10_000, [9, 1]))
   _ = shop.rules(packets[0], ruling(weighed(10_000, [9, 1]), "withdraw", charge: true))
   _ = shop.refunds(packets[0], artisan, 10, 100)
-  _ = shop.owner_joins(
-    [packets[0], shop.post(shank.replace(`"casting"`, ""))],
-    ["setting", "polishing"],
-  )
+  _ = shop.owner_joins([packets[0], shop.post(finished(shank))], ["setting", "polishing"])
 
-  late = shop.post(ring.replace("Ring", "Ring for {name}"))
+  late = shop.post(own_ring)
   shop.send_out(late, artisan)
   _ = shop.holds(late)
   _ = shop.resumes(late)
   _ = shop.holds(late)
 
-  _ = shop.splits(shop.post(ring), [part(6_100, [10, 0]), part(4_200, [0, 1], ["casting"])])
-  _ = shop.adds_work(shop.post(ring), ["casting"])
+  _ = shop.splits(shop.post(ruby_ring), [part(6_100, [10, 0]), part(4_200, [0, 1], ["casting"])])
+  _ = shop.adds_work(shop.post(ruby_ring), ["casting"])
 
   shop.send_out(packets[1], artisan)
   _ = artisan.claims(packets[3])
@@ -1971,7 +1947,7 @@ test "an artisan of another craft can't tell that a packet has been claimed" wit
   two_worlds.run(with_server, worlds => {
     shop = open_workshop()
     (ada, pia) = (shop.enroll("ada", "setter"), shop.enroll("pia", "polisher"))
-    (stranger, packet) = (join("stranger"), shop.post(ring))
+    (stranger, packet) = (join("stranger"), shop.post(ruby_ring))
     _ = worlds.secretly(ada.client, [pia.client, stranger.client], () => ada.claims(packet))
     for outsider in [pia, stranger] { outsider.tries_every_step(packet) }
   })
@@ -1982,7 +1958,7 @@ fn play_after_beas_job(scene_for_ada: fn(edit two_worlds.Worlds, Rivals)) {
   two_worlds.run(with_server, worlds => {
     shop = open_workshop()
     (ada, bea) = (shop.enroll("ada", "setter"), shop.enroll("bea", "setter"))
-    packet = shop.post(ring.replace("polishing", "setting"))
+    packet = shop.post(Posting { ..ruby_ring, route: ["setting", "setting"] })
     shop.send_out(packet, bea)
     _ = shop.take_back(packet, bea, weighed(10_300))
     shop.send_out(packet, ada)
@@ -1990,8 +1966,8 @@ fn play_after_beas_job(scene_for_ada: fn(edit two_worlds.Worlds, Rivals)) {
 
     bea.tries_every_step(packet)
     for _ in 0..2 {
-      shop.send_out(shop.post(ring), bea)
-      _ = shop.post(ring)
+      shop.send_out(shop.post(ruby_ring), bea)
+      _ = shop.post(ruby_ring)
     }
 
     for list in [
@@ -2084,7 +2060,7 @@ test "an artisan who repeats another's idempotency key isn't sent their reply" w
   with_server(() => {
     shop = open_workshop()
     (ada, bea, packet) =
-      (shop.enroll("ada", "setter"), shop.enroll("bea", "setter"), shop.post(ring))
+      (shop.enroll("ada", "setter"), shop.enroll("bea", "setter"), shop.post(ruby_ring))
     expect ada.client.with_header("idempotency-key", "k").post("{packet}/claim", "").status() == 200
     repeated = bea.client.with_header("idempotency-key", "k").post("{packet}/claim", "")
     expect refusal(repeated) == "409 not_on_board"

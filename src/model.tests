@@ -1,7 +1,7 @@
 // A plain model of the workshop, written from SPEC.md and NOTES.md. It calls none of the server's
 // code. Each step is taken in both, and main.tests generates the steps.
-import json
 import server/scenarios { kill, start }
+import ./samples { Lot, Posting }
 import ./scene { Person, Workshop, outcome, part, parts_of, refusal, ruling, weighed }
 
 pub type PacketNumber = Int where 0 <= it <= 2
@@ -132,19 +132,15 @@ pub fn Model.new() -> Model {
   shop = scene.open_workshop()
   artisans = ["ada", "bea"].map(name => shop.enroll(name, "setter", insured_cents))
   pieces = [750, 585, 916].map(fineness => {
-    lot = json.object()
-      .put("kind", "diamond")
-      .put("count", 10)
-      .put("each_mg", stone_mg)
-      .put("each_cents", stone_cents)
-    route: List<Text> = List.filled(6, "setting")
-    posted = json.object()
-      .put("description", "Ring")
-      .put("fineness", fineness)
-      .put("gross_mg", 10_500)
-      .put("route", route)
-      .put("stones", [json.parse(lot.finish()).tree()])
-    Piece { path: shop.post(posted.finish()), fineness }
+    ring = Posting {
+      description: "Ring",
+      fineness,
+      gross_mg: 10_500,
+      stones: [Lot { kind: "diamond", count: 10, each_mg: stone_mg, each_cents: stone_cents }],
+      route: List.filled(6, "setting"),
+    }
+
+    Piece { path: shop.post(ring), fineness }
   })
 
   Model { shop, artisans, pieces }

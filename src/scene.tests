@@ -1,6 +1,7 @@
 // The people and steps that the scenes in main.tests share.
 import json
 import server/scenarios { Reply, TestClient, anonymous, as_user, start }
+import ./samples { Posting }
 
 pub const owner_settings: List<Text> = ["OWNER_NAME=owner", "OWNER_PASSWORD=owner password"]
 
@@ -45,12 +46,6 @@ pub fn rates_json(gold_cents_per_gram: Int) -> Text {
     .finish()
 }
 
-// 10 g of 18-carat gold, which is worth 750 euros, with 250 euros of stones that weigh 300 mg.
-pub const ring = `{"description":"Ring","fineness":750,"gross_mg":10300,`
-  + `"route":["setting","polishing"],"stones":[`
-  + `{"kind":"diamond","count":10,"each_mg":10,"each_cents":1000},`
-  + `{"kind":"ruby","count":1,"each_mg":200,"each_cents":15000}]}`
-
 // Gold is 100 euros a gram, and scales may differ by 5 mg.
 pub data Workshop { owner: TestClient, clerk: TestClient }
 
@@ -69,10 +64,14 @@ pub fn open_workshop() -> Workshop {
   Workshop { owner, clerk: clerk.client }
 }
 
-// Returns the new packet's path.
-pub fn Workshop.post(self, packet: Str) -> Text {
-  "/packets/{@clerk.post("/packets", packet).text_at("id")}"
+pub fn path_of(packet: Reply) -> Text { "/packets/{packet.text_at("id")}" }
+
+pub fn Workshop.try_post(self, packet: Posting) -> Reply {
+  @clerk.post("/packets", json.encode(packet))
 }
+
+// Returns the new packet's path.
+pub fn Workshop.post(self, packet: Posting) -> Text { path_of(@try_post(packet)) }
 
 pub fn Workshop.insure(self, artisan: Person, craft: Str, insured_cents: Int) {
   terms = artisan_json(artisan.client.name, [craft], insured_cents)
