@@ -100,7 +100,7 @@ test "only the owner invites" with scenarios {
   with_server(() => {
     shop = open_workshop()
     expect anonymous().post("/invitations", "").status() == 401
-    for other in [shop.clerk, shop.enroll("ada", "setter").client] {
+    for other in [shop.clerk, shop.enroll("ada", ["setter"]).client] {
       expect other.post("/invitations", "").status() == 403
     }
   })
@@ -230,7 +230,7 @@ test "a packet that makes no sense is refused" with scenarios {
     shop = open_workshop()
     expect refusal(shop.try_post(Posting { ..ruby_ring, gross_mg: 299 }))
       == "422 lighter_than_stones"
-    expect refusal(shop.try_post(Posting { ..ruby_ring, route: ["x", "polishing"] }))
+    expect refusal(shop.try_post(Posting { ..ruby_ring, route: ["x", "polish"] }))
       == "422 unknown_operation"
     expect shop.try_post(Posting { ..ruby_ring, fineness: 1_001 }).status() == 400
     expect join("stranger").client.post("/packets", json.encode(ruby_ring)).status() == 403
@@ -241,8 +241,8 @@ test "a packet that makes no sense is refused" with scenarios {
 test "an artisan sees and claims only the packets that suit their craft" with scenarios {
   with_server(() => {
     shop = open_workshop()
-    (ada, bea) = (shop.enroll("ada", "setter"), shop.enroll("bea", "setter"))
-    (pia, stranger) = (shop.enroll("pia", "polisher"), join("stranger"))
+    (ada, bea) = (shop.enroll("ada", ["setter"]), shop.enroll("bea", ["setter"]))
+    (pia, stranger) = (shop.enroll("pia", ["polisher"]), join("stranger"))
     packet = shop.post(ruby_ring)
     expect ada.client.get("/board").int_at("items.0.value_cents") == 100_000
     expect not ada.client.get(packet).contains("account")
@@ -269,16 +269,16 @@ test "an artisan sees and claims only the packets that suit their craft" with sc
 test "a claim may reach the insured value at today's price, and not pass it" with scenarios {
   with_server(() => {
     shop = open_workshop()
-    ada = shop.enroll("ada", "setter", 199_999)
+    ada = shop.enroll("ada", ["setter"], 199_999)
     (first, second) = (shop.post(ruby_ring), shop.post(ruby_ring))
     expect ada.claims(first).status() == 200
     expect refusal(ada.claims(second)) == "409 over_insured_value"
     expect ada.held_cents() == 100_000 and shop.clerk.get(second).text_at("stage") == "open"
 
-    shop.insure(ada, "setter", 200_007)
+    shop.insure(ada, ["setter"], 200_007)
     _ = shop.owner.put("/rates", rates_json(10_001))
     expect refusal(ada.claims(second)) == "409 over_insured_value"
-    shop.insure(ada, "setter", 200_015)
+    shop.insure(ada, ["setter"], 200_015)
     expect ada.claims(second).status() == 200
     expect shop.clerk.get("/artisans").int_at("items.0.held_cents") == 200_015
   })
@@ -288,7 +288,7 @@ test "a claim may reach the insured value at today's price, and not pass it" wit
 test "claims that race share out neither a packet nor an artisan's cover" with scenarios {
   with_server(() => {
     shop = open_workshop()
-    setters = [shop.enroll("ada", "setter", 150_000), shop.enroll("bea", "setter", 150_000)]
+    setters = [shop.enroll("ada", ["setter"], 150_000), shop.enroll("bea", ["setter"], 150_000)]
     rings = [shop.post(ruby_ring), shop.post(ruby_ring)]
     statuses = simulate(
       only: [],
@@ -302,7 +302,7 @@ test "claims that race share out neither a packet nor an artisan's cover" with s
 test "staff see a packet's whole history, and an artisan sees their own part" with scenarios {
   with_server(() => {
     shop = open_workshop()
-    (ada, bea) = (shop.enroll("ada", "setter"), shop.enroll("bea", "setter"))
+    (ada, bea) = (shop.enroll("ada", ["setter"]), shop.enroll("bea", ["setter"]))
     packet = shop.post(ruby_ring)
     _ = ada.claims(packet)
     _ = shop.clerk.post("{packet}/release", "")
@@ -321,7 +321,7 @@ test "staff see a packet's whole history, and an artisan sees their own part" wi
 test "both sides weigh a packet on its way out, and neither for the other" with scenarios {
   with_server(() => {
     shop = open_workshop()
-    (ada, bea) = (shop.enroll("ada", "setter"), shop.enroll("bea", "setter"))
+    (ada, bea) = (shop.enroll("ada", ["setter"]), shop.enroll("bea", ["setter"]))
     packet = shop.post(ruby_ring)
     _ = ada.claims(packet)
     expect refusal(ada.receives(packet, weighed(10_300))) == "409 wrong_stage"
@@ -349,7 +349,7 @@ test "both sides weigh a packet on its way out, and neither for the other" with 
 test "a packet isn't issued to an artisan whose cover has run out since the claim" with scenarios {
   with_server(() => {
     shop = open_workshop()
-    (ada, packet) = (shop.enroll("ada", "setter", 100_000), shop.post(ruby_ring))
+    (ada, packet) = (shop.enroll("ada", ["setter"], 100_000), shop.post(ruby_ring))
     _ = ada.claims(packet)
     expect refusal(shop.issues(packet, ada, weighed(10_301))) == "409 over_insured_value"
     _ = shop.owner.put("/rates", rates_json(10_001))
@@ -362,14 +362,14 @@ test "a packet isn't issued to an artisan who has lost its craft since the claim
   crafts: List<Text> = each([], ["caster", "polisher"])
   with_server(() => {
     shop = open_workshop()
-    (ada, packet) = (shop.enroll("ada", "setter"), shop.post(ruby_ring))
+    (ada, packet) = (shop.enroll("ada", ["setter"]), shop.post(ruby_ring))
     _ = ada.claims(packet)
     _ = shop.owner.put("/artisans/{ada.id}", artisan_json("Ada", crafts, 1_000_000))
     refused = shop.issues(packet, ada, weighed(10_300))
     expect refused.status() == 409 and refused.text_at("error") == "wrong_craft"
     expect outcome(shop.clerk.get(packet)) == "claimed"
 
-    shop.insure(ada, "setter", 1_000_000)
+    shop.insure(ada, ["setter"], 1_000_000)
     expect outcome(shop.issues(packet, ada, weighed(10_300))) == "issued"
   })
 }
@@ -377,7 +377,7 @@ test "a packet isn't issued to an artisan who has lost its craft since the claim
 test "a packet that isn't as the books say is held on its way out" with scenarios {
   with_server(() => {
     shop = open_workshop()
-    ada = shop.enroll("ada", "setter")
+    ada = shop.enroll("ada", ["setter"])
     (in_safe, in_transit) = (shop.post(ruby_ring), shop.post(ruby_ring))
     for packet in [in_safe, in_transit] { _ = ada.claims(packet) }
     expect outcome(shop.issues(in_safe, ada, weighed(10_300, [9, 1]))) == `held ["missing_stone"]`
@@ -395,7 +395,7 @@ test "a packet that isn't as the books say is held on its way out" with scenario
 test "staff can hold a packet for the owner, which ends a claim on it" with scenarios {
   with_server(() => {
     shop = open_workshop()
-    (ada, packet) = (shop.enroll("ada", "setter"), shop.post(ruby_ring))
+    (ada, packet) = (shop.enroll("ada", ["setter"]), shop.post(ruby_ring))
     _ = ada.claims(packet)
     expect ada.client.post("{packet}/hold", note_json).status() == 403
     expect outcome(shop.holds(packet)) == `held ["held_by_staff"]`
@@ -409,7 +409,7 @@ test "an artisan can weigh a packet back after staff have held it, and it stays 
   was_received = each(true, false)
   with_server(() => {
     shop = open_workshop()
-    (ada, bea) = (shop.enroll("ada", "setter"), shop.enroll("bea", "setter"))
+    (ada, bea) = (shop.enroll("ada", ["setter"]), shop.enroll("bea", ["setter"]))
     packet = shop.post(ruby_ring)
     _ = (ada.claims(packet), shop.issues(packet, ada, weighed(10_300)))
     if was_received { _ = ada.receives(packet, weighed(10_300)) }
@@ -433,7 +433,8 @@ test "an artisan can weigh a packet back after staff have held it, and it stays 
 test "a ring is set and polished, with solder, scrap and normal loss" with scenarios {
   with_server(() => {
     shop = open_workshop()
-    (ada, pia) = (shop.enroll("ada", "setter"), shop.enroll("pia", "polisher"))
+    shop.set_polish_loss(300)
+    (ada, pia) = (shop.enroll("ada", ["setter"]), shop.enroll("pia", ["polisher"]))
     packet = shop.post(ruby_ring)
     shop.send_out(packet, ada)
     expect refusal(shop.checks_in(packet, weighed(10_300))) == "409 wrong_stage"
@@ -457,7 +458,7 @@ test "a ring is set and polished, with solder, scrap and normal loss" with scena
 test "a packet with a missing stone goes no further until the owner rules" with scenarios {
   with_server(() => {
     shop = open_workshop()
-    (ada, pia) = (shop.enroll("ada", "setter"), shop.enroll("pia", "polisher"))
+    (ada, pia) = (shop.enroll("ada", ["setter"]), shop.enroll("pia", ["polisher"]))
     (packet, found) = (shop.post(ruby_ring), weighed(10_090, [10, 0]))
     shop.send_out(packet, ada)
     expect refusal(shop.rules(packet, ruling(found, "next_operation"))) == "409 wrong_stage"
@@ -483,7 +484,7 @@ test "a return that's lighter than its own stones is recorded and held" with sce
   declared_mg = each(12_000, 8_250)
   with_server(() => {
     shop = open_workshop()
-    (ada, packet) = (shop.enroll("ada", "setter"), shop.post(pendant))
+    (ada, packet) = (shop.enroll("ada", ["setter"]), shop.post(pendant))
     shop.send_out(packet, ada)
     expect ada.returns(packet, weighed(declared_mg, [2])).status() == 200
     held = shop.checks_in(packet, weighed(8_250, [2]))
@@ -502,7 +503,7 @@ test "a return that's lighter than its own stones is recorded and held" with sce
 test "a packet that's lighter than its own stones is held on its way out" with scenarios {
   with_server(() => {
     shop = open_workshop()
-    ada = shop.enroll("ada", "setter")
+    ada = shop.enroll("ada", ["setter"])
     (in_safe, in_transit) = (shop.post(pendant), shop.post(pendant))
     for packet in [in_safe, in_transit] { _ = ada.claims(packet) }
     _ = shop.issues(in_transit, ada, weighed(12_000, [2]))
@@ -518,7 +519,7 @@ test "a packet that's lighter than its own stones is held on its way out" with s
 test "the owner can correct a figure, have the work redone, or write a packet off" with scenarios {
   with_server(() => {
     shop = open_workshop()
-    (ada, packet) = (shop.enroll("ada", "setter"), shop.post(ruby_ring))
+    (ada, packet) = (shop.enroll("ada", ["setter"]), shop.post(ruby_ring))
     shop.send_out(packet, ada)
     expect outcome(shop.take_back(packet, ada, weighed(9_300))) == `held ["excessive_loss"]`
     ruled = shop.rules(packet, ruling(weighed(9_300), "same_operation", scrap_mg: 990))
@@ -546,19 +547,12 @@ test "a ruling can't count an operation as done, or charge anyone, if the packet
   })
 }
 
-// Returns a workshop where polishing a band may lose 1%, and a polisher who's insured for just one.
-fn open_for_bands() -> (scene.Workshop, scene.Person) {
-  shop = open_workshop()
-  terms = `{"craft":"polisher","normal_loss_bp":100}`
-  expect shop.owner.put("/operations/polish", terms).status() == 200
-  (shop, shop.enroll("ada", "polisher", 80_000))
-}
-
 test "a job that's resumed after a mistyped receipt stays on its artisan's insurance"
     with scenarios {
   with_server(() => {
-    (shop, ada) = open_for_bands()
-    (bruno, packet) = (shop.enroll("bruno", "polisher"), shop.post(plain_ring))
+    shop = open_workshop()
+    ada = shop.enroll("ada", ["polisher"], 80_000)  // That covers just one ring.
+    (bruno, packet) = (shop.enroll("bruno", ["polisher"]), shop.post(plain_ring))
     _ = (ada.claims(packet), shop.issues(packet, ada, weighed(10_000, [])))
     expect outcome(ada.receives(packet, weighed(1_000, []))) == `held ["weights_differ"]`
     for other in [shop.clerk, ada.client] {
@@ -588,7 +582,8 @@ test "a job is resumed whatever its artisan's terms now are, until they've recor
     with scenarios {
   (was_received, stage) = each((true, "at_bench"), (false, "issued"))
   with_server(() => {
-    (shop, ada) = open_for_bands()
+    shop = open_workshop()
+    ada = shop.enroll("ada", ["polisher"])
     packet = shop.post(plain_ring)
     _ = (ada.claims(packet), shop.issues(packet, ada, weighed(10_000, [])))
     if was_received { _ = ada.receives(packet, weighed(10_000, [])) }
@@ -606,7 +601,8 @@ test "a job is resumed whatever its artisan's terms now are, until they've recor
 
 test "a packet that never left the workshop has no job to resume" with scenarios {
   with_server(() => {
-    (shop, ada) = open_for_bands()
+    shop = open_workshop()
+    ada = shop.enroll("ada", ["polisher"])
     packet = shop.post(plain_ring)
     _ = ada.claims(packet)
     expect refusal(shop.resumes(packet)) == "409 wrong_stage"
@@ -620,7 +616,8 @@ test "a return that's more than half scrap is held, and a ruling may book it" wi
   (gross_mg, scrap_mg, is_held) =
     each((4_900, 5_000, false), (4_900, 5_001, true), (0, 9_900, true))
   with_server(() => {
-    (shop, ada) = open_for_bands()
+    shop = open_workshop()
+    ada = shop.enroll("ada", ["polisher"])
     packet = shop.post(plain_ring)
     shop.send_out(packet, ada)
     back = shop.take_back(packet, ada, weighed(gross_mg, []).put("scrap_mg", scrap_mg))
@@ -635,7 +632,8 @@ test "a return that's more than half scrap is held, and a ruling may book it" wi
 
 test "an operation's limit on scrap is fixed for a packet when it's posted" with scenarios {
   with_server(() => {
-    (shop, ada) = open_for_bands()
+    shop = open_workshop()
+    ada = shop.enroll("ada", ["polisher"], 80_000)
     first = shop.post(plain_ring)
     terms = `{"craft":"polisher","normal_loss_bp":100,"max_scrap_bp":200}`
     expect shop.owner.put("/operations/polish", terms.replace("200", "10001")).status() == 400
@@ -655,7 +653,8 @@ test "an operation's limit on scrap is fixed for a packet when it's posted" with
 test "a shut account is signed out and can't log in, and its work waits until it's reopened"
     with scenarios {
   with_server(() => {
-    (shop, ada) = open_for_bands()
+    shop = open_workshop()
+    ada = shop.enroll("ada", ["polisher"])
     (packet, shut) = (shop.post(plain_ring), "/members/{ada.id}/shut")
     shop.send_out(packet, ada)
     statement = ada.statement().body
@@ -675,7 +674,8 @@ test "a shut account is signed out and can't log in, and its work waits until it
 
 test "only the owner shuts or reopens an account, and never their own" with scenarios {
   with_server(() => {
-    (shop, ada) = open_for_bands()
+    shop = open_workshop()
+    ada = shop.enroll("ada", ["polisher"])
     owner_id = log_in("owner").id
     for (client, id, status) in [
       (anonymous(), ada.id, 401),
@@ -696,7 +696,7 @@ test "only the owner shuts or reopens an account, and never their own" with scen
 
 test "a new owner's account shuts a stolen one, which can't shut it" with scenarios {
   with_server(() => {
-    (shop, _) = open_for_bands()
+    shop = open_workshop()
     (first, packet, clerk) = (log_in("owner"), shop.post(plain_ring), join("carla"))
     _ = shop.holds(packet)
     scene.restart_with_owner("second")
@@ -836,7 +836,7 @@ test "staff can release, hold and check in a shut artisan's packets, but not iss
     with scenarios {
   with_server(() => {
     shop = open_workshop()
-    ada = shop.enroll("ada", "setter")
+    ada = shop.enroll("ada", ["setter"])
     (claimed, out, back) = (shop.post(ruby_ring), shop.post(ruby_ring), shop.post(ruby_ring))
     _ = ada.claims(claimed)
     for packet in [out, back] { shop.send_out(packet, ada) }
@@ -871,7 +871,7 @@ test "a withdrawn packet can be put back on its route, or joined to a new stone"
 test "a statement adds up jobs of different fineness in pure gold" with scenarios {
   with_server(() => {
     shop = open_workshop()
-    (ada, bea) = (shop.enroll("ada", "setter"), shop.enroll("bea", "setter"))
+    (ada, bea) = (shop.enroll("ada", ["setter"]), shop.enroll("bea", ["setter"]))
     (good, bad, out) = (
       shop.post(ruby_ring),
       shop.post(Posting { ..ruby_ring, fineness: 585 }),
@@ -914,7 +914,7 @@ test "a statement adds up jobs of different fineness in pure gold" with scenario
 test "a statement's days are Valenza's, and it opens where the last one closed" with scenarios {
   with_server(() => {
     shop = open_workshop()
-    (ada, packet) = (shop.enroll("ada", "setter"), shop.post(ruby_ring))
+    (ada, packet) = (shop.enroll("ada", ["setter"]), shop.post(ruby_ring))
     shop.send_out(packet, ada)
     wait(14h + 30m)  // It's still 1 March in UTC, and half past midnight in Italy.
     _ = shop.take_back(packet, ada, weighed(10_300))
@@ -934,7 +934,7 @@ test "a statement's days are Valenza's, and it opens where the last one closed" 
 test "components are joined into a piece, which goes on along a route of its own" with scenarios {
   with_server(() => {
     shop = open_workshop()
-    (carlo, ada) = (shop.enroll("carlo", "caster"), shop.enroll("ada", "setter"))
+    (carlo, ada) = (shop.enroll("carlo", ["caster"]), shop.enroll("ada", ["setter"]))
     parts = [shop.post(shank), shop.post(finished(ruby_ring))]
     expect refusal(shop.joins(parts)) == "409 wrong_stage"
     shop.send_out(parts[0], carlo)
@@ -954,7 +954,7 @@ test "components are joined into a piece, which goes on along a route of its own
 
 test "only the owner joins a packet that's withdrawn" with scenarios {
   with_server(() => {
-    (shop, _) = open_for_bands()
+    shop = open_workshop()
     cracked = shop.post(plain_ring)
     part = shop.post(Posting { description: "Head", gross_mg: 3_000, route: [] })
     shop.withdraw(cracked, weighed(10_000, []))
@@ -994,9 +994,9 @@ fn operations(shown: Reply) -> List<Text> {
 
 test "a cast tree is split into rings, which are claimed and insured singly" with scenarios {
   with_server(() => {
-    (shop, _) = open_for_bands()
+    shop = open_workshop()
     (carlo, sara) =
-      (shop.enroll("carlo", "caster", 2_000_000), shop.enroll("sara", "setter", 300_000))
+      (shop.enroll("carlo", ["caster"], 2_000_000), shop.enroll("sara", ["setter"], 300_000))
     tree = shop.post(Posting { ..shank, gross_mg: 200_000 })
     shop.send_out(tree, carlo)
     cast = shop.take_back(tree, carlo, weighed(120_000, []).put("scrap_mg", 77_000))
@@ -1023,9 +1023,9 @@ test "a cast tree is split into rings, which are claimed and insured singly" wit
 
 test "a part keeps its own lots, and takes today's terms for just its own route" with scenarios {
   with_server(() => {
-    (shop, _) = open_for_bands()
+    shop = open_workshop()
     packet = shop.post(batch)
-    _ = shop.owner.put("/operations/polish", `{"craft":"polisher","normal_loss_bp":300}`)
+    shop.set_polish_loss(300)
     whole = shop.clerk.post(
       "{packet}/split",
       `{"parts":[{"description":"Band","gross_mg":14100,"stones":[10,0]},`
@@ -1061,7 +1061,7 @@ test "a part keeps its own lots, and takes today's terms for just its own route"
 
 test "a split within the tolerance for each part is the workshop's loss or gain" with scenarios {
   with_server(() => {
-    (shop, _) = open_for_bands()
+    shop = open_workshop()
     for (gross_mg, stage, loss_mg) in [
       (14_090, "split", 10),
       (14_110, "split", -10),
@@ -1077,7 +1077,7 @@ test "a split within the tolerance for each part is the workshop's loss or gain"
 test "however many parts a split has, it may be off by only a five-hundredth, or twice the tolerance"
     with scenarios {
   with_server(() => {
-    (shop, _) = open_for_bands()
+    shop = open_workshop()
     (held, fifths): (Text, List<Int>) = (`held ["weights_differ"]`, List.filled(4, 2_000))
     splits: List<(Int, List<Int>, Text, Int)> = [
       (10_000, [9_401] + List.filled(99, 1), held, 0),
@@ -1099,7 +1099,7 @@ test "however many parts a split has, it may be off by only a five-hundredth, or
 
 test "a split that misses a stone makes no part until the owner has ruled" with scenarios {
   with_server(() => {
-    (shop, _) = open_for_bands()
+    shop = open_workshop()
     packet = shop.post(batch)
     parts: List<scene.Part> = [part(14_090, [9, 0]), part(6_200, [0, 2])]
     held = shop.splits(packet, parts)
@@ -1121,7 +1121,7 @@ test "a split that misses a stone makes no part until the owner has ruled" with 
 
 test "a split may scrap half the metal, and finished parts can be joined" with scenarios {
   with_server(() => {
-    (shop, _) = open_for_bands()
+    shop = open_workshop()
     bar = finished(plain_ring)
     parts = parts_of(shop.splits(shop.post(bar), [part(2_500), part(2_500)], 5_000))
     expect parts.map(path => outcome(shop.clerk.get(path))) == ["finished", "finished"]
@@ -1136,7 +1136,7 @@ test "a split may scrap half the metal, and finished parts can be joined" with s
 
 test "each split is judged by itself, so several can scrap more than half" with scenarios {
   with_server(() => {
-    (shop, _) = open_for_bands()
+    shop = open_workshop()
     first = shop.splits(shop.post(plain_ring), [part(4_000), part(1_000)], 5_000)
     second = shop.splits(parts_of(first)[0], [part(1_000), part(1_000)], 2_000)
     expect outcome(first) == "split" and first.int_at("account.scrap_mg") == 5_000
@@ -1146,8 +1146,8 @@ test "each split is judged by itself, so several can scrap more than half" with 
 
 test "a split that's refused leaves the packet and its history as they were" with scenarios {
   with_server(() => {
-    (shop, _) = open_for_bands()
-    (sara, packet) = (shop.enroll("sara", "setter"), shop.post(batch))
+    shop = open_workshop()
+    (sara, packet) = (shop.enroll("sara", ["setter"]), shop.post(batch))
     before = (shop.clerk.get("/packets").body, shop.clerk.get("{packet}/history").body)
     expect sara.client.post("{packet}/split", split_json(batch_in_two)).status() == 403
     expect shop.splits("/packets/nothing", batch_in_two).status() == 404
@@ -1194,7 +1194,8 @@ test "nothing is split until the owner has set the tolerance" with scenarios {
 
 test "only the owner splits a withdrawn packet, and its parts are withdrawn too" with scenarios {
   with_server(() => {
-    (shop, ada) = open_for_bands()
+    shop = open_workshop()
+    ada = shop.enroll("ada", ["polisher"])
     cracked = shop.post(plain_ring)
     shop.withdraw(cracked, weighed(10_000, []))
     halves: List<scene.Part> = [part(6_000), part(4_000)]
@@ -1215,7 +1216,7 @@ test "only the owner splits a withdrawn packet, and its parts are withdrawn too"
 
 test "a split is final and outlasts a restart, and a part can be split again" with scenarios {
   with_server(() => {
-    (shop, _) = open_for_bands()
+    shop = open_workshop()
     packet = shop.post(batch)
     parts = parts_of(shop.splits(packet, batch_in_two))
     kill()
@@ -1228,13 +1229,6 @@ test "a split is final and outlasts a restart, and a part can be split again" wi
     expect refusal(shop.joins([packet, shop.post(finished(plain_ring))])) == "409 wrong_stage"
     expect outcome(shop.splits(parts[1], [part(3_100, [1]), part(3_100, [1])])) == "split"
   })
-}
-
-// Returns a workshop with its setter and its polisher, whose operations may each lose 1%.
-fn open_for_more_work() -> (scene.Workshop, scene.Person, scene.Person) {
-  (shop, polisher) = open_for_bands()
-  shop.insure(polisher, "polisher", 500_000)
-  (shop, shop.enroll("sara", "setter", 500_000), polisher)
 }
 
 fn polished_ring(shop: scene.Workshop, polisher: scene.Person) -> Text {
@@ -1250,7 +1244,8 @@ fn with_history(shop: scene.Workshop, packet: Str) -> (Text, Text) {
 
 test "a finished ring is polished again, on the same account" with scenarios {
   with_server(() => {
-    (shop, _, ada) = open_for_more_work()
+    shop = open_workshop()
+    ada = shop.enroll("ada", ["polisher"])
     packet = polished_ring(shop, ada)
     added = shop.adds_work(packet, ["polish"])
     expect added.status() == 200 and added.body == shop.clerk.get(packet).body
@@ -1270,9 +1265,10 @@ test "a finished ring is polished again, on the same account" with scenarios {
 
 test "added work comes first, and it alone takes today's terms" with scenarios {
   with_server(() => {
-    (shop, sara, ada) = open_for_more_work()
+    shop = open_workshop()
+    (sara, ada) = (shop.enroll("sara", ["setter"]), shop.enroll("ada", ["polisher"]))
     packet = shop.post(plain_ring)
-    _ = shop.owner.put("/operations/polish", `{"craft":"polisher","normal_loss_bp":300}`)
+    shop.set_polish_loss(300)
     expect operations(shop.adds_work(packet, ["setting", "polish"]))
       == ["setting 100", "polish 300", "polish 100"]
     expect sara.client.get("/board").int_at("items.size") == 1
@@ -1282,7 +1278,8 @@ test "added work comes first, and it alone takes today's terms" with scenarios {
 
 test "a setting that was struck off is added again, as no part of the setter's job" with scenarios {
   with_server(() => {
-    (shop, sara, _) = open_for_more_work()
+    shop = open_workshop()
+    sara = shop.enroll("sara", ["setter"])
     packet = shop.post(diamond_ring)
     shop.send_out(packet, sara)
     back = shop.take_back(packet, sara, weighed(10_100, [10]))
@@ -1303,7 +1300,7 @@ test "a setting that was struck off is added again, as no part of the setter's j
 
 test "added work may bring a packet to 50 operations, and no more" with scenarios {
   with_server(() => {
-    (shop, _, _) = open_for_more_work()
+    shop = open_workshop()
     packet = shop.post(Posting { ..plain_ring, route: List.filled(48, "polish") })
     before = with_history(shop, packet)
     expect refusal(shop.adds_work(packet, List.filled(3, "setting"))) == "422 route_too_long"
@@ -1315,7 +1312,8 @@ test "added work may bring a packet to 50 operations, and no more" with scenario
 
 test "work that's refused leaves the packet and its history as they were" with scenarios {
   with_server(() => {
-    (shop, _, ada) = open_for_more_work()
+    shop = open_workshop()
+    ada = shop.enroll("ada", ["polisher"])
     packet = polished_ring(shop, ada)
     before = with_history(shop, packet)
     expect ada.client.post("{packet}/add-work", work_json(["polish"])).status() == 403
@@ -1343,7 +1341,8 @@ fn expect_no_work(shop: scene.Workshop, packet: Str, refused: Str) {
 
 test "no work is added from a claim until its release or its check-in" with scenarios {
   with_server(() => {
-    (shop, _, ada) = open_for_more_work()
+    shop = open_workshop()
+    ada = shop.enroll("ada", ["polisher"])
     (packet, found) = (shop.post(plain_ring), weighed(10_000, []))
     _ = ada.claims(packet)
     expect_no_work(shop, packet, "409 wrong_stage")
@@ -1364,7 +1363,8 @@ test "no work is added from a claim until its release or its check-in" with scen
 
 test "a held packet takes no work until the owner has ruled" with scenarios {
   with_server(() => {
-    (shop, sara, _) = open_for_more_work()
+    shop = open_workshop()
+    sara = shop.enroll("sara", ["setter"])
     (checked_in, in_safe) = (shop.post(diamond_ring), shop.post(diamond_ring))
     short = weighed(10_090, [9])
     shop.send_out(checked_in, sara)
@@ -1380,7 +1380,8 @@ test "a held packet takes no work until the owner has ruled" with scenarios {
 
 test "only the owner adds work to a withdrawn packet" with scenarios {
   with_server(() => {
-    (shop, sara, _) = open_for_more_work()
+    shop = open_workshop()
+    sara = shop.enroll("sara", ["setter"])
     cracked = shop.post(plain_ring)
     shop.withdraw(cracked, weighed(10_000, []))
     before = with_history(shop, cracked)
@@ -1395,7 +1396,7 @@ test "only the owner adds work to a withdrawn packet" with scenarios {
 
 test "work is added to a piece or a part, and not to what it came from" with scenarios {
   with_server(() => {
-    (shop, _, _) = open_for_more_work()
+    shop = open_workshop()
     components = List.filled_by(2, _ => shop.post(finished(plain_ring)))
     piece = path_of(shop.joins(components))
     for component in components { expect_no_work(shop, component, "409 wrong_stage") }
@@ -1412,7 +1413,8 @@ test "work is added to a piece or a part, and not to what it came from" with sce
 
 test "work that's sent twice under one key is added once, and outlasts a restart" with scenarios {
   with_server(() => {
-    (shop, _, ada) = open_for_more_work()
+    shop = open_workshop()
+    ada = shop.enroll("ada", ["polisher"])
     packet = polished_ring(shop, ada)
     counter = scene.Workshop { ..shop, clerk: shop.clerk.with_header("idempotency-key", "k") }
     for _ in 0..2 { expect counter.adds_work(packet, ["polish"]).status() == 200 }
@@ -1423,18 +1425,6 @@ test "work that's sent twice under one key is added once, and outlasts a restart
     expect shop.clerk.get("{packet}/history").body.count(`"add-work"`) == 1
     expect refusal(shop.joins([packet, polished_ring(shop, ada)])) == "409 wrong_stage"
   })
-}
-
-// Returns a workshop with Ada and Bruno, who both set and polish.
-fn open_for_two() -> (scene.Workshop, scene.Person, scene.Person) {
-  (shop, ada) = open_for_bands()
-  bruno = join("bruno")
-  for artisan in [ada, bruno] {
-    terms = artisan_json(artisan.client.name, ["setter", "polisher"], 1_000_000)
-    expect shop.owner.put("/artisans/{artisan.id}", terms).status() == 200
-  }
-
-  (shop, ada, bruno)
 }
 
 // The ring comes back at 9,800 mg, and the owner types 980 in a ruling that charges for 8,920.
@@ -1449,7 +1439,8 @@ fn overcharged_ring(shop: scene.Workshop, artisan: scene.Person) -> Text {
 
 test "a mistyped charge is refunded, and no more than was charged" with scenarios {
   with_server(() => {
-    (shop, ada, _) = open_for_two()
+    shop = open_workshop()
+    ada = shop.enroll("ada", ["setter", "polisher"])
     packet = overcharged_ring(shop, ada)
     _ = shop.holds(packet)
     ruled = shop.rules(packet, ruling(weighed(9_800, []), "same_operation"))
@@ -1489,7 +1480,9 @@ fn ring_short_of_a_stone(shop: scene.Workshop, artisan: scene.Person) -> Text {
 test "a stone is refunded while another artisan has the packet, whose job carries on"
     with scenarios {
   with_server(() => {
-    (shop, ada, bruno) = open_for_two()
+    shop = open_workshop()
+    ada = shop.enroll("ada", ["setter", "polisher"])
+    bruno = shop.enroll("bruno", ["setter", "polisher"])
     packet = ring_short_of_a_stone(shop, ada)
     shop.send_out(packet, bruno)
     _ = shop.holds(packet)
@@ -1517,7 +1510,8 @@ test "a stone is refunded while another artisan has the packet, whose job carrie
 
 test "of two refunds that race on a split packet, one lowers that day's statement" with scenarios {
   with_server(() => {
-    (shop, ada, _) = open_for_two()
+    shop = open_workshop()
+    ada = shop.enroll("ada", ["setter", "polisher"])
     packet = overcharged_ring(shop, ada)
     _ = shop.splits(packet, [part(490), part(490)])
     wait(24h)
@@ -1540,7 +1534,9 @@ test "of two refunds that race on a split packet, one lowers that day's statemen
 test "only the owner refunds, on the packet that was charged for, even once it's joined"
     with scenarios {
   with_server(() => {
-    (shop, ada, bruno) = open_for_two()
+    shop = open_workshop()
+    ada = shop.enroll("ada", ["setter", "polisher"])
+    bruno = shop.enroll("bruno", ["setter", "polisher"])
     (packet, other) = (overcharged_ring(shop, ada), shop.post(finished(plain_ring)))
     piece = path_of(shop.joins([packet, other]))
     before = (with_history(shop, packet), ada.statement().body)
@@ -1584,10 +1580,10 @@ test "a ring that's joined to a new stone keeps its work, unless the owner drops
     ([], true, "finished", []),
   )
   with_server(() => {
-    (shop, _) = open_for_bands()
+    shop = open_workshop()
     packet = shop.post(diamond_ring)
     shop.withdraw(packet, weighed(10_090, [9]))
-    _ = shop.owner.put("/operations/polish", `{"craft":"polisher","normal_loss_bp":300}`)
+    shop.set_polish_loss(300)
     piece = shop.owner_joins([packet, shop.post(loose(diamonds(1)))], route, drop_work)
     expect outcome(piece) == stage and piece.int_at("gross_mg") == 10_100
     expect operations(piece) == to_do
@@ -1596,7 +1592,7 @@ test "a ring that's joined to a new stone keeps its work, unless the owner drops
 
 test "a piece has its components' work in their order, up to 50 operations" with scenarios {
   with_server(() => {
-    (shop, _) = open_for_bands()
+    shop = open_workshop()
     both = [shop.post(plain_ring), shop.post(diamond_ring)]
     shop.withdraw(both[0], weighed(10_000, []))
     shop.withdraw(both[1], weighed(10_100, [10]))
@@ -1649,7 +1645,7 @@ test "loose stones have no say in a piece's fineness" with scenarios {
 test "whatever fails, a check-in that's retried is booked exactly once" with scenarios {
   with_server(() => {
     shop = open_workshop()
-    (ada, packet) = (shop.enroll("ada", "setter"), shop.post(ruby_ring))
+    (ada, packet) = (shop.enroll("ada", ["setter"]), shop.post(ruby_ring))
     shop.send_out(packet, ada)
     _ = ada.returns(packet, weighed(10_250))
     counter = scene.Workshop { ..shop, clerk: shop.clerk.with_header("idempotency-key", "k") }
@@ -1678,8 +1674,8 @@ test "two joins that race can't both use one component" with scenarios {
 
 test "of two splits and a claim that race, just one has the packet" with scenarios {
   with_server(() => {
-    (shop, _) = open_for_bands()
-    (sara, packet) = (shop.enroll("sara", "setter"), shop.post(batch))
+    shop = open_workshop()
+    (sara, packet) = (shop.enroll("sara", ["setter"]), shop.post(batch))
     statuses = simulate(only: [], () => tasks.map_index(3, i => {
       if i == 0 { sara.claims(packet).status() } else { shop.splits(packet, batch_in_two).status() }
     }))
@@ -1692,7 +1688,7 @@ test "of two splits and a claim that race, just one has the packet" with scenari
 
 test "whatever fails, a split that's retried makes all of its parts, once" with scenarios {
   with_server(() => {
-    (shop, _) = open_for_bands()
+    shop = open_workshop()
     packet = shop.post(batch)
     counter = scene.Workshop { ..shop, clerk: shop.clerk.with_header("idempotency-key", "k") }
     reply = simulate(() => counter.splits(packet, batch_in_two))
@@ -1709,7 +1705,8 @@ test "whatever fails, a split that's retried makes all of its parts, once" with 
 test "work that's added as a packet is claimed never changes the job that was claimed"
     with scenarios {
   with_server(() => {
-    (shop, _, ada) = open_for_more_work()
+    shop = open_workshop()
+    ada = shop.enroll("ada", ["polisher"])
     packet = shop.post(plain_ring)
     statuses = simulate(only: [], () => tasks.map_index(3, i => {
       if i == 0 {
@@ -1731,7 +1728,7 @@ test "work that's added as a packet is claimed never changes the job that was cl
 
 test "whatever fails, work that's retried is added and recorded once" with scenarios {
   with_server(() => {
-    (shop, _) = open_for_bands()
+    shop = open_workshop()
     packet = shop.post(plain_ring)
     counter = scene.Workshop { ..shop, clerk: shop.clerk.with_header("idempotency-key", "k") }
     reply = simulate(() => counter.adds_work(packet, ["setting"]))
@@ -1747,7 +1744,8 @@ test "whatever fails, work that's retried is added and recorded once" with scena
 
 test "whatever fails, a refund that's retried is entered once" with scenarios {
   with_server(() => {
-    (shop, ada, _) = open_for_two()
+    shop = open_workshop()
+    ada = shop.enroll("ada", ["setter", "polisher"])
     packet = overcharged_ring(shop, ada)
     office = scene.Workshop { ..shop, owner: shop.owner.with_header("idempotency-key", "k") }
     reply = simulate(() => office.refunds(packet, ada, 1_000))
@@ -1761,7 +1759,8 @@ test "whatever fails, a refund that's retried is entered once" with scenarios {
 // This has no day to wait through, so it's tried in more orders than the race on a split packet.
 test "refunds that race never add up to more than was charged" with scenarios {
   with_server(() => {
-    (shop, ada) = open_for_bands()
+    shop = open_workshop()
+    ada = shop.enroll("ada", ["polisher"])
     packet = overcharged_ring(shop, ada)
     statuses =
       simulate(only: [], () => tasks.map_index(3, _ => shop.refunds(packet, ada, 4_000).status()))
@@ -1773,7 +1772,7 @@ test "two rulings that race charge the artisan once" with scenarios {
   with_server(() => {
     shop = open_workshop()
     (ada, packet, short) =
-      (shop.enroll("ada", "setter"), shop.post(ruby_ring), weighed(9_790, [9, 1]))
+      (shop.enroll("ada", ["setter"]), shop.post(ruby_ring), weighed(9_790, [9, 1]))
     shop.send_out(packet, ada)
     _ = shop.take_back(packet, ada, short)
     decision = ruling(short, "next_operation", charge: true)
@@ -1789,7 +1788,7 @@ test "a hold that races a check-in leaves the job either booked or open, and nev
     with scenarios {
   with_server(() => {
     shop = open_workshop()
-    (ada, packet) = (shop.enroll("ada", "setter"), shop.post(ruby_ring))
+    (ada, packet) = (shop.enroll("ada", ["setter"]), shop.post(ruby_ring))
     shop.send_out(packet, ada)
     _ = ada.returns(packet, weighed(10_250))
     statuses = simulate(only: [], () => tasks.map_index(2, i => {
@@ -1812,7 +1811,8 @@ test "a hold that races a check-in leaves the job either booked or open, and nev
 
 test "a job that's resumed as its artisan returns it never loses that return" with scenarios {
   with_server(() => {
-    (shop, ada) = open_for_bands()
+    shop = open_workshop()
+    ada = shop.enroll("ada", ["polisher"])
     packet = shop.post(plain_ring)
     shop.send_out(packet, ada)
     _ = shop.holds(packet)
@@ -1875,14 +1875,14 @@ fn set_up_artisan(name: Str) -> Customer {
     json.object().put("old_password", "{name} password").put("password", "{name} password")
   _ = join(name).client.post("/password", same_password.finish())
   artisan = log_in(name)
-  shop.insure(artisan, "setter", 500_000)
+  shop.insure(artisan, ["setter"], 500_000)
   own_ring = Posting { ..ruby_ring, description: "Ring for {name}" }
   packets = List.filled_by(4, _ => shop.post(own_ring))
   shop.send_out(packets[0], artisan)
   _ = shop.take_back(packets[0], artisan, weighed(10_000, [9, 1]))
   _ = shop.rules(packets[0], ruling(weighed(10_000, [9, 1]), "withdraw", charge: true))
   _ = shop.refunds(packets[0], artisan, 10, 100)
-  _ = shop.owner_joins([packets[0], shop.post(finished(shank))], ["setting", "polishing"])
+  _ = shop.owner_joins([packets[0], shop.post(finished(shank))], ["setting", "polish"])
 
   late = shop.post(own_ring)
   shop.send_out(late, artisan)
@@ -1946,7 +1946,7 @@ test "an artisan of another craft can't tell that a packet has been claimed" wit
   set_time_limit(5m)
   two_worlds.run(with_server, worlds => {
     shop = open_workshop()
-    (ada, pia) = (shop.enroll("ada", "setter"), shop.enroll("pia", "polisher"))
+    (ada, pia) = (shop.enroll("ada", ["setter"]), shop.enroll("pia", ["polisher"]))
     (stranger, packet) = (join("stranger"), shop.post(ruby_ring))
     _ = worlds.secretly(ada.client, [pia.client, stranger.client], () => ada.claims(packet))
     for outsider in [pia, stranger] { outsider.tries_every_step(packet) }
@@ -1957,7 +1957,7 @@ test "an artisan of another craft can't tell that a packet has been claimed" wit
 fn play_after_beas_job(scene_for_ada: fn(edit two_worlds.Worlds, Rivals)) {
   two_worlds.run(with_server, worlds => {
     shop = open_workshop()
-    (ada, bea) = (shop.enroll("ada", "setter"), shop.enroll("bea", "setter"))
+    (ada, bea) = (shop.enroll("ada", ["setter"]), shop.enroll("bea", ["setter"]))
     packet = shop.post(Posting { ..ruby_ring, route: ["setting", "setting"] })
     shop.send_out(packet, bea)
     _ = shop.take_back(packet, bea, weighed(10_300))
@@ -2005,7 +2005,7 @@ test "an artisan can't tell what another holds, or is insured for" with scenario
   set_time_limit(5m)
   play_after_beas_job((edit worlds, Rivals { shop, ada, bea, packet }) => {
     _ = worlds.secretly(ada.client, [bea.client], () => {
-      shop.insure(ada, "caster", 1)
+      shop.insure(ada, ["caster"], 1)
       shop.take_back(packet, ada, weighed(10_300))
     })
   })
@@ -2023,7 +2023,7 @@ test "an artisan can't tell that a packet they had has been given work for anoth
   set_time_limit(5m)
   play_after_beas_job((edit worlds, Rivals { shop, ada, bea, packet }) => {
     _ = shop.take_back(packet, ada, weighed(10_300))
-    _ = worlds.secretly(shop.clerk, [bea.client], () => shop.adds_work(packet, ["polishing"]))
+    _ = worlds.secretly(shop.clerk, [bea.client], () => shop.adds_work(packet, ["polish"]))
     _ = bea.client.post("{packet}/split", split_json(batch_in_two))
   })
 }
@@ -2031,7 +2031,9 @@ test "an artisan can't tell that a packet they had has been given work for anoth
 test "an artisan can't tell that another was refunded on the packet that they have" with scenarios {
   set_time_limit(5m)
   two_worlds.run(with_server, worlds => {
-    (shop, ada, bruno) = open_for_two()
+    shop = open_workshop()
+    ada = shop.enroll("ada", ["setter", "polisher"])
+    bruno = shop.enroll("bruno", ["setter", "polisher"])
     packet = ring_short_of_a_stone(shop, ada)
     shop.send_out(packet, bruno)
     _ = worlds.secretly(shop.owner, [bruno.client], () => shop.refunds(packet, ada, 0, 1_000))
@@ -2043,7 +2045,9 @@ test "an artisan can't tell that another was refunded on the packet that they ha
 test "an artisan's refund doesn't tell them that another's return was held" with scenarios {
   set_time_limit(5m)
   two_worlds.run(with_server, worlds => {
-    (shop, ada, bruno) = open_for_two()
+    shop = open_workshop()
+    ada = shop.enroll("ada", ["setter", "polisher"])
+    bruno = shop.enroll("bruno", ["setter", "polisher"])
     packet = ring_short_of_a_stone(shop, ada)
     shop.send_out(packet, bruno)
     _ = worlds.secretly(
@@ -2060,7 +2064,7 @@ test "an artisan who repeats another's idempotency key isn't sent their reply" w
   with_server(() => {
     shop = open_workshop()
     (ada, bea, packet) =
-      (shop.enroll("ada", "setter"), shop.enroll("bea", "setter"), shop.post(ruby_ring))
+      (shop.enroll("ada", ["setter"]), shop.enroll("bea", ["setter"]), shop.post(ruby_ring))
     expect ada.client.with_header("idempotency-key", "k").post("{packet}/claim", "").status() == 200
     repeated = bea.client.with_header("idempotency-key", "k").post("{packet}/claim", "")
     expect refusal(repeated) == "409 not_on_board"

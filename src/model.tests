@@ -130,7 +130,7 @@ pub type Model {
 
 pub fn Model.new() -> Model {
   shop = scene.open_workshop()
-  artisans = ["ada", "bea"].map(name => shop.enroll(name, "setter", insured_cents))
+  artisans = ["ada", "bea"].map(name => shop.enroll(name, ["setter"], insured_cents))
   pieces = [750, 585, 916].map(fineness => {
     ring = Posting {
       description: "Ring",

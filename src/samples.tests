@@ -34,7 +34,7 @@ pub const ruby_ring = Posting {
   description: "Ring",
   gross_mg: 10_300,
   stones: [diamonds(10), ruby],
-  route: ["setting", "polishing"],
+  route: ["setting", "polish"],
 }
 
 pub const shank = Posting { description: "Shank", gross_mg: 8_000, route: ["casting"] }

@@ -46,9 +46,10 @@ pub fn rates_json(gold_cents_per_gram: Int) -> Text {
     .finish()
 }
 
-// Gold is 100 euros a gram, and scales may differ by 5 mg.
 pub data Workshop { owner: TestClient, clerk: TestClient }
 
+// Gold is 100 euros a gram, and scales may differ by 5 mg. There are no artisans yet, so that each
+// scene enrolls those it needs.
 pub fn open_workshop() -> Workshop {
   (owner, clerk) = (log_in("owner").client, join("clerk"))
   expect owner.put("/clerks/{clerk.id}", "").status() == 204
@@ -56,12 +57,17 @@ pub fn open_workshop() -> Workshop {
   for (name, terms) in [
     ("casting", `{"craft":"caster","normal_loss_bp":200,"max_scrap_bp":7000}`),
     ("setting", `{"craft":"setter","normal_loss_bp":100,"max_solder_mg":200,"max_scrap_bp":1500}`),
-    ("polishing", `{"craft":"polisher","normal_loss_bp":300}`),
+    ("polish", `{"craft":"polisher","normal_loss_bp":100}`),
   ] {
     expect owner.put("/operations/{name}", terms).status() == 200
   }
 
   Workshop { owner, clerk: clerk.client }
+}
+
+pub fn Workshop.set_polish_loss(self, normal_loss_bp: Int) {
+  terms = json.object().put("craft", "polisher").put("normal_loss_bp", normal_loss_bp)
+  expect @owner.put("/operations/polish", terms.finish()).status() == 200
 }
 
 pub fn path_of(packet: Reply) -> Text { "/packets/{packet.text_at("id")}" }
@@ -73,14 +79,19 @@ pub fn Workshop.try_post(self, packet: Posting) -> Reply {
 // Returns the new packet's path.
 pub fn Workshop.post(self, packet: Posting) -> Text { path_of(@try_post(packet)) }
 
-pub fn Workshop.insure(self, artisan: Person, craft: Str, insured_cents: Int) {
-  terms = artisan_json(artisan.client.name, [craft], insured_cents)
+pub fn Workshop.insure(self, artisan: Person, crafts: List<Text>, insured_cents: Int) {
+  terms = artisan_json(artisan.client.name, crafts, insured_cents)
   expect @owner.put("/artisans/{artisan.id}", terms).status() == 200
 }
 
-pub fn Workshop.enroll(self, name: Str, craft: Str, insured_cents: Int = 1_000_000) -> Person {
+pub fn Workshop.enroll(
+  self,
+  name: Str,
+  crafts: List<Text>,
+  insured_cents: Int = 1_000_000,
+) -> Person {
   artisan = join(name)
-  @insure(artisan, craft, insured_cents)
+  @insure(artisan, crafts, insured_cents)
   artisan
 }
 
