@@ -3,7 +3,7 @@ import json
 import tasks
 import server/access_test { Customer }
 import server/request_search
-import server/scenarios { Reply, anonymous, as_user, kill, move_clock, power_loss, start, wait }
+import server/scenarios { anonymous, as_user, kill, move_clock, power_loss, start, wait }
 import server/two_worlds
 import ./model { Model, Step }
 import ./samples {
@@ -11,11 +11,12 @@ import ./samples {
   shank,
 }
 import ./scene {
-  note_json, artisan_json, invite, join, log_in, open_workshop, rates_json, outcome, part, parts_of,
-  refusal, refund_json, path_of, ruling, split_json, try_join, try_log_in, weighed, work_json,
+  Part, Person, Workshop, artisan_json, batch_in_two, invite, join, log_in, note_json,
+  open_workshop, operations, outcome, part, parts_of, path_of, rates_json, refund_json, refusal,
+  restart_with_owner, ruling, split_json, try_join, try_log_in, weighed, work_json,
 }
 
-fn with_server(scenario: fn()) {
+pub fn with_server(scenario: fn()) {
   scenarios.run(main, settings: scene.owner_settings, scenario)
 }
 
@@ -699,7 +700,7 @@ test "a new owner's account shuts a stolen one, which can't shut it" with scenar
     shop = open_workshop()
     (first, packet, clerk) = (log_in("owner"), shop.post(plain_ring), join("carla"))
     _ = shop.holds(packet)
-    scene.restart_with_owner("second")
+    restart_with_owner("second")
     second = log_in("second")
     for owner in [first, second] {
       expect refusal(owner.client.put("/members/{second.id}/shut", "")) == "409 own_account"
@@ -709,7 +710,7 @@ test "a new owner's account shuts a stolen one, which can't shut it" with scenar
     for _ in 0..2 {
       expect first.client.get("/members").status() == 401
       expect refusal(try_log_in("owner")) == "403 shut_out"
-      scene.restart_with_owner("owner")
+      restart_with_owner("owner")
     }
 
     ruled = second.client.post("{packet}/rule", ruling(weighed(10_000, []), "withdraw"))
@@ -735,7 +736,7 @@ type Succession =
 type Successions = List<Succession> where it.size <= 12
 
 // The owners' accounts, in the order that they were made.
-data Owners { people: List<scene.Person>, shut: Set<Text> = Set() }
+data Owners { people: List<Person>, shut: Set<Text> = Set() }
 
 fn Owners.take_step(edit self, step: Succession) {
   match step {
@@ -772,7 +773,7 @@ fn Owners.try_every_pair(edit self) {
 }
 
 fn Owners.restart(edit self, name: Str) {
-  scene.restart_with_owner(name)
+  restart_with_owner(name)
   if not @people.any(owner => owner.client.name == name) { @people.push(log_in(name)) }
 }
 
@@ -984,14 +985,6 @@ test "a join that's refused leaves its components as they were" with scenarios {
   })
 }
 
-const batch_in_two: List<scene.Part> = [part(14_100, [10, 0]), part(6_200, [0, 2])]
-
-fn operations(shown: Reply) -> List<Text> {
-  List.filled_by(shown.int_at("to_do.size"), i => {
-    "{shown.text_at("to_do.{i}.name")} {shown.int_at("to_do.{i}.normal_loss_bp")}"
-  })
-}
-
 test "a cast tree is split into rings, which are claimed and insured singly" with scenarios {
   with_server(() => {
     shop = open_workshop()
@@ -1101,7 +1094,7 @@ test "a split that misses a stone makes no part until the owner has ruled" with 
   with_server(() => {
     shop = open_workshop()
     packet = shop.post(batch)
-    parts: List<scene.Part> = [part(14_090, [9, 0]), part(6_200, [0, 2])]
+    parts: List<Part> = [part(14_090, [9, 0]), part(6_200, [0, 2])]
     held = shop.splits(packet, parts)
     expect held.status() == 200
       and held.json_at("hold")
@@ -1151,7 +1144,7 @@ test "a split that's refused leaves the packet and its history as they were" wit
     before = (shop.clerk.get("/packets").body, shop.clerk.get("{packet}/history").body)
     expect sara.client.post("{packet}/split", split_json(batch_in_two)).status() == 403
     expect shop.splits("/packets/nothing", batch_in_two).status() == 404
-    malformed: List<List<scene.Part>> = [
+    malformed: List<List<Part>> = [
       [part(20_300, [10, 2])],
       [part(20_300, [10, 2]), part(0, [0, 0])],
       List.filled(101, part(201, [0, 0])),
@@ -1186,7 +1179,7 @@ test "a split that's refused leaves the packet and its history as they were" wit
 test "nothing is split until the owner has set the tolerance" with scenarios {
   with_server(() => {
     owner = log_in("owner").client
-    shop = scene.Workshop { owner, clerk: owner }
+    shop = Workshop { owner, clerk: owner }
     bar = shop.post(finished(plain_ring))
     expect refusal(shop.splits(bar, [part(6_000), part(1)])) == "409 no_rates"
   })
@@ -1198,7 +1191,7 @@ test "only the owner splits a withdrawn packet, and its parts are withdrawn too"
     ada = shop.enroll("ada", ["polisher"])
     cracked = shop.post(plain_ring)
     shop.withdraw(cracked, weighed(10_000, []))
-    halves: List<scene.Part> = [part(6_000), part(4_000)]
+    halves: List<Part> = [part(6_000), part(4_000)]
     expect shop.splits(cracked, halves).status() == 403
     expect shop.splits(cracked, halves, scrap_mg: 9_000).status() == 403
 
@@ -1231,15 +1224,11 @@ test "a split is final and outlasts a restart, and a part can be split again" wi
   })
 }
 
-fn polished_ring(shop: scene.Workshop, polisher: scene.Person) -> Text {
+fn polished_ring(shop: Workshop, polisher: Person) -> Text {
   packet = shop.post(plain_ring)
   shop.send_out(packet, polisher)
   expect outcome(shop.take_back(packet, polisher, weighed(9_950, []))) == "finished"
   packet
-}
-
-fn with_history(shop: scene.Workshop, packet: Str) -> (Text, Text) {
-  (shop.clerk.get(packet).body, shop.clerk.get("{packet}/history").body)
 }
 
 test "a finished ring is polished again, on the same account" with scenarios {
@@ -1302,10 +1291,10 @@ test "added work may bring a packet to 50 operations, and no more" with scenario
   with_server(() => {
     shop = open_workshop()
     packet = shop.post(Posting { ..plain_ring, route: List.filled(48, "polish") })
-    before = with_history(shop, packet)
+    before = shop.with_history(packet)
     expect refusal(shop.adds_work(packet, List.filled(3, "setting"))) == "422 route_too_long"
     expect refusal(shop.adds_work(packet, List.filled(3, "engraving"))) == "422 unknown_operation"
-    expect with_history(shop, packet) == before
+    expect shop.with_history(packet) == before
     expect shop.adds_work(packet, List.filled(2, "setting")).int_at("to_do.size") == 50
   })
 }
@@ -1315,7 +1304,7 @@ test "work that's refused leaves the packet and its history as they were" with s
     shop = open_workshop()
     ada = shop.enroll("ada", ["polisher"])
     packet = polished_ring(shop, ada)
-    before = with_history(shop, packet)
+    before = shop.with_history(packet)
     expect ada.client.post("{packet}/add-work", work_json(["polish"])).status() == 403
     for body in [work_json([]), work_json(List.filled(51, "polish")), `{"route":["polish"]}`] {
       expect shop.clerk.post("{packet}/add-work", body).status() == 400
@@ -1323,20 +1312,20 @@ test "work that's refused leaves the packet and its history as they were" with s
 
     expect refusal(shop.adds_work(packet, ["polish", "engraving"])) == "422 unknown_operation"
     expect shop.adds_work("/packets/nothing", ["polish"]).status() == 404
-    expect with_history(shop, packet) == before
+    expect shop.with_history(packet) == before
   })
 }
 
 // Neither a clerk nor the owner can add work, and it makes no difference what it is.
-fn expect_no_work(shop: scene.Workshop, packet: Str, refused: Str) {
-  before = with_history(shop, packet)
+fn expect_no_work(shop: Workshop, packet: Str, refused: Str) {
+  before = shop.with_history(packet)
   for staff in [shop.clerk, shop.owner] {
     for name in ["polish", "engraving"] {
       expect refusal(staff.post("{packet}/add-work", work_json([name]))) == refused
     }
   }
 
-  expect with_history(shop, packet) == before
+  expect shop.with_history(packet) == before
 }
 
 test "no work is added from a claim until its release or its check-in" with scenarios {
@@ -1384,9 +1373,9 @@ test "only the owner adds work to a withdrawn packet" with scenarios {
     sara = shop.enroll("sara", ["setter"])
     cracked = shop.post(plain_ring)
     shop.withdraw(cracked, weighed(10_000, []))
-    before = with_history(shop, cracked)
+    before = shop.with_history(cracked)
     expect shop.adds_work(cracked, ["setting"]).status() == 403
-    expect with_history(shop, cracked) == before
+    expect shop.with_history(cracked) == before
 
     mended = shop.owner.post("{cracked}/add-work", work_json(["setting"]))
     expect outcome(mended) == "open" and operations(mended) == ["setting 100", "polish 100"]
@@ -1405,9 +1394,9 @@ test "work is added to a piece or a part, and not to what it came from" with sce
     parts = parts_of(shop.splits(piece, [part(12_000), part(8_000)]))
     expect parts.map(path => operations(shop.clerk.get(path))) == [["polish 100"], ["polish 100"]]
     expect refusal(shop.adds_work(piece, ["setting"])) == "409 wrong_stage"
-    other = with_history(shop, parts[1])
+    other = shop.with_history(parts[1])
     expect operations(shop.adds_work(parts[0], ["setting"])) == ["setting 100", "polish 100"]
-    expect with_history(shop, parts[1]) == other
+    expect shop.with_history(parts[1]) == other
   })
 }
 
@@ -1416,7 +1405,7 @@ test "work that's sent twice under one key is added once, and outlasts a restart
     shop = open_workshop()
     ada = shop.enroll("ada", ["polisher"])
     packet = polished_ring(shop, ada)
-    counter = scene.Workshop { ..shop, clerk: shop.clerk.with_header("idempotency-key", "k") }
+    counter = Workshop { ..shop, clerk: shop.clerk.with_header("idempotency-key", "k") }
     for _ in 0..2 { expect counter.adds_work(packet, ["polish"]).status() == 200 }
     kill()
     start([])
@@ -1428,7 +1417,7 @@ test "work that's sent twice under one key is added once, and outlasts a restart
 }
 
 // The ring comes back at 9,800 mg, and the owner types 980 in a ruling that charges for 8,920.
-fn overcharged_ring(shop: scene.Workshop, artisan: scene.Person) -> Text {
+fn overcharged_ring(shop: Workshop, artisan: Person) -> Text {
   packet = shop.post(plain_ring)
   shop.send_out(packet, artisan)
   expect outcome(shop.take_back(packet, artisan, weighed(9_800, []))) == `held ["excessive_loss"]`
@@ -1468,22 +1457,13 @@ test "a mistyped charge is refunded, and no more than was charged" with scenario
   })
 }
 
-// The ring loses a diamond in its setting, and the artisan is charged 10 euros.
-fn ring_short_of_a_stone(shop: scene.Workshop, artisan: scene.Person) -> Text {
-  (packet, short) = (shop.post(diamond_ring), weighed(10_090, [9]))
-  shop.send_out(packet, artisan)
-  _ = shop.take_back(packet, artisan, short)
-  expect outcome(shop.rules(packet, ruling(short, "next_operation", charge: true))) == "open"
-  packet
-}
-
 test "a stone is refunded while another artisan has the packet, whose job carries on"
     with scenarios {
   with_server(() => {
     shop = open_workshop()
     ada = shop.enroll("ada", ["setter", "polisher"])
     bruno = shop.enroll("bruno", ["setter", "polisher"])
-    packet = ring_short_of_a_stone(shop, ada)
+    packet = shop.ring_short_of_a_stone(ada)
     shop.send_out(packet, bruno)
     _ = shop.holds(packet)
     brunos = (bruno.client.get("{packet}/history").body, bruno.statement().body)
@@ -1539,7 +1519,7 @@ test "only the owner refunds, on the packet that was charged for, even once it's
     bruno = shop.enroll("bruno", ["setter", "polisher"])
     (packet, other) = (overcharged_ring(shop, ada), shop.post(finished(plain_ring)))
     piece = path_of(shop.joins([packet, other]))
-    before = (with_history(shop, packet), ada.statement().body)
+    before = (shop.with_history(packet), ada.statement().body)
     for client in [shop.clerk, ada.client] {
       expect client.post("{packet}/refund", refund_json(ada, 1)).status() == 403
     }
@@ -1559,14 +1539,14 @@ test "only the owner refunds, on the packet that was charged for, even once it's
       shop.refunds(packet, ada, 1, 1),
       shop.refunds(packet, ada, Int.max_value(), Int.max_value()),
       shop.refunds(packet, bruno, 1),
-      shop.refunds(packet, scene.Person { ..ada, id: "nobody".repeat(10_000) }, 1),
+      shop.refunds(packet, Person { ..ada, id: "nobody".repeat(10_000) }, 1),
       shop.refunds(other, ada, 1),
       shop.refunds(piece, ada, 1),
     ] {
       expect refusal(reply) == "422 more_than_charged"
     }
 
-    expect (with_history(shop, packet), ada.statement().body) == before
+    expect (shop.with_history(packet), ada.statement().body) == before
     expect outcome(shop.refunds(packet, ada, 8_920)) == "joined"
     expect ada.statement().int_at("owed_ug") == 0
   })
@@ -1596,14 +1576,14 @@ test "a piece has its components' work in their order, up to 50 operations" with
     both = [shop.post(plain_ring), shop.post(diamond_ring)]
     shop.withdraw(both[0], weighed(10_000, []))
     shop.withdraw(both[1], weighed(10_100, [10]))
-    before = both.map(packet => with_history(shop, packet))
+    before = both.map(packet => shop.with_history(packet))
     for size in [48, 51] {
       refused = shop.owner_joins(both, List.filled(size, "polish"))
       expect refused.status() == 422 and refused.text_at("error") == "piece_too_large"
     }
 
     for drop_work in [false, true] { expect shop.joins(both, [], drop_work).status() == 403 }
-    expect both.map(packet => with_history(shop, packet)) == before
+    expect both.map(packet => shop.with_history(packet)) == before
 
     piece = shop.owner_joins(both)
     expect operations(piece) == ["polish 100", "setting 100", "polish 100"]
@@ -1648,7 +1628,7 @@ test "whatever fails, a check-in that's retried is booked exactly once" with sce
     (ada, packet) = (shop.enroll("ada", ["setter"]), shop.post(ruby_ring))
     shop.send_out(packet, ada)
     _ = ada.returns(packet, weighed(10_250))
-    counter = scene.Workshop { ..shop, clerk: shop.clerk.with_header("idempotency-key", "k") }
+    counter = Workshop { ..shop, clerk: shop.clerk.with_header("idempotency-key", "k") }
     reply = simulate(() => counter.checks_in(packet, weighed(10_250)))
 
     is_back = outcome(shop.clerk.get(packet)) == "open"
@@ -1690,7 +1670,7 @@ test "whatever fails, a split that's retried makes all of its parts, once" with 
   with_server(() => {
     shop = open_workshop()
     packet = shop.post(batch)
-    counter = scene.Workshop { ..shop, clerk: shop.clerk.with_header("idempotency-key", "k") }
+    counter = Workshop { ..shop, clerk: shop.clerk.with_header("idempotency-key", "k") }
     reply = simulate(() => counter.splits(packet, batch_in_two))
 
     is_split = outcome(shop.clerk.get(packet)) == "split"
@@ -1730,7 +1710,7 @@ test "whatever fails, work that's retried is added and recorded once" with scena
   with_server(() => {
     shop = open_workshop()
     packet = shop.post(plain_ring)
-    counter = scene.Workshop { ..shop, clerk: shop.clerk.with_header("idempotency-key", "k") }
+    counter = Workshop { ..shop, clerk: shop.clerk.with_header("idempotency-key", "k") }
     reply = simulate(() => counter.adds_work(packet, ["setting"]))
 
     to_do = shop.clerk.get(packet).int_at("to_do.size")
@@ -1747,7 +1727,7 @@ test "whatever fails, a refund that's retried is entered once" with scenarios {
     shop = open_workshop()
     ada = shop.enroll("ada", ["setter", "polisher"])
     packet = overcharged_ring(shop, ada)
-    office = scene.Workshop { ..shop, owner: shop.owner.with_header("idempotency-key", "k") }
+    office = Workshop { ..shop, owner: shop.owner.with_header("idempotency-key", "k") }
     reply = simulate(() => office.refunds(packet, ada, 1_000))
     if reply.end is :status(200) { expect ada.statement().int_at("owed_ug") == 7_920 * 750 }
 
@@ -1867,7 +1847,7 @@ fn with_workshop(scenario: fn()) {
 
 // One artisan, who has been through a whole job, and has a packet at each stage of another.
 fn set_up_artisan(name: Str) -> Customer {
-  shop = scene.Workshop { owner: log_in("owner").client, clerk: log_in("clerk").client }
+  shop = Workshop { owner: log_in("owner").client, clerk: log_in("clerk").client }
   spare_clerk = join("clerk-{name}")
   _ = shop.owner.put("/clerks/{spare_clerk.id}", "")
   _ = shop.owner.delete("/members/{spare_clerk.id}/shut")
@@ -1983,7 +1963,7 @@ fn play_after_beas_job(scene_for_ada: fn(edit two_worlds.Worlds, Rivals)) {
   })
 }
 
-data Rivals { shop: scene.Workshop, ada: scene.Person, bea: scene.Person, packet: Text }
+data Rivals { shop: Workshop, ada: Person, bea: Person, packet: Text }
 
 test "an artisan can't tell whether another's return was held and charged for" with scenarios {
   set_time_limit(5m)
@@ -2034,7 +2014,7 @@ test "an artisan can't tell that another was refunded on the packet that they ha
     shop = open_workshop()
     ada = shop.enroll("ada", ["setter", "polisher"])
     bruno = shop.enroll("bruno", ["setter", "polisher"])
-    packet = ring_short_of_a_stone(shop, ada)
+    packet = shop.ring_short_of_a_stone(ada)
     shop.send_out(packet, bruno)
     _ = worlds.secretly(shop.owner, [bruno.client], () => shop.refunds(packet, ada, 0, 1_000))
     bruno.tries_every_step(packet)
@@ -2048,7 +2028,7 @@ test "an artisan's refund doesn't tell them that another's return was held" with
     shop = open_workshop()
     ada = shop.enroll("ada", ["setter", "polisher"])
     bruno = shop.enroll("bruno", ["setter", "polisher"])
-    packet = ring_short_of_a_stone(shop, ada)
+    packet = shop.ring_short_of_a_stone(ada)
     shop.send_out(packet, bruno)
     _ = worlds.secretly(
       bruno.client,

@@ -1,7 +1,7 @@
-// The people and steps that the scenes in main.tests share.
+// The people and steps that the scenes in src/scenes/ share.
 import json
 import server/scenarios { Reply, TestClient, anonymous, as_user, start }
-import ./samples { Posting }
+import ./samples { Posting, diamond_ring }
 
 pub const owner_settings: List<Text> = ["OWNER_NAME=owner", "OWNER_PASSWORD=owner password"]
 
@@ -117,6 +117,18 @@ pub fn outcome(reply: Reply) -> Text {
   if stage == "held" { "held {reply.json_at("hold.concerns")}" } else { stage }
 }
 
+// Returns what a packet has to do, each with its normal loss, as in "polish 100".
+pub fn operations(shown: Reply) -> List<Text> {
+  List.filled_by(shown.int_at("to_do.size"), i => {
+    "{shown.text_at("to_do.{i}.name")} {shown.int_at("to_do.{i}.normal_loss_bp")}"
+  })
+}
+
+// Returns a packet's page and its history, to show that something has changed neither.
+pub fn Workshop.with_history(self, packet: Str) -> (Text, Text) {
+  (@clerk.get(packet).body, @clerk.get("{packet}/history").body)
+}
+
 // Takes a packet from the board to the artisan's bench, with both sides finding what the books say.
 pub fn Workshop.send_out(self, packet: Str, to: Person) {
   claimed = to.claims(packet)
@@ -222,6 +234,8 @@ pub fn part(gross_mg: Int, stones: List<Int> = [], route: List<Text> = []) -> Pa
   Part { gross_mg, stones, route }
 }
 
+pub const batch_in_two: List<Part> = [part(14_100, [10, 0]), part(6_200, [0, 2])]
+
 pub fn split_json(parts: List<Part>, scrap_mg: Int = 0) -> Text {
   json.object().put("parts", parts).put("scrap_mg", scrap_mg).finish()
 }
@@ -241,6 +255,15 @@ pub fn work_json(route: List<Text>, note: Str = "It's scratched.") -> Text {
 
 pub fn Workshop.adds_work(self, packet: Str, route: List<Text>) -> Reply {
   @clerk.post("{packet}/add-work", work_json(route))
+}
+
+// The ring loses a diamond in its setting, and the artisan is charged 10 euros.
+pub fn Workshop.ring_short_of_a_stone(self, artisan: Person) -> Text {
+  (packet, short) = (@post(diamond_ring), weighed(10_090, [9]))
+  @send_out(packet, artisan)
+  _ = @take_back(packet, artisan, short)
+  expect outcome(@rules(packet, ruling(short, "next_operation", charge: true))) == "open"
+  packet
 }
 
 pub fn refund_json(artisan: Person, metal_mg: Int = 0, stones_cents: Int = 0) -> Text {
