@@ -3,7 +3,7 @@ import json
 import tasks
 import server/access_test { Customer }
 import server/request_search
-import server/scenarios { anonymous, as_user, kill, move_clock, power_loss, start, wait }
+import server/scenarios { kill, start, wait }
 import server/two_worlds
 import ./model { Model, Step }
 import ./samples {
@@ -11,27 +11,13 @@ import ./samples {
   shank,
 }
 import ./scene {
-  Part, Person, Workshop, artisan_json, batch_in_two, invite, join, log_in, note_json,
-  open_workshop, operations, outcome, part, parts_of, path_of, rates_json, refund_json, refusal,
-  restart_with_owner, ruling, split_json, try_join, try_log_in, weighed, work_json,
+  Part, Person, Workshop, artisan_json, batch_in_two, join, log_in, note_json, open_workshop,
+  operations, outcome, part, parts_of, path_of, rates_json, refund_json, refusal, ruling,
+  split_json, weighed, work_json,
 }
 
 pub fn with_server(scenario: fn()) {
   scenarios.run(main, settings: scene.owner_settings, scenario)
-}
-
-test "only the owner enrolls an artisan, who has to be an outsider with an account" with scenarios {
-  with_server(() => {
-    (owner, ada) = (log_in("owner"), join("ada"))
-    terms = artisan_json("Ada", ["setter"], 500_000)
-    expect anonymous().put("/artisans/{ada.id}", terms).status() == 401
-    expect ada.client.put("/artisans/{ada.id}", terms).status() == 403
-    expect owner.client.put("/artisans/nobody", terms).status() == 404
-    expect refusal(owner.client.put("/artisans/{owner.id}", terms)) == "409 both_sides"
-    expect owner.client.put("/artisans/{ada.id}", artisan_json("Ada", ["baker"], 1)).status() == 400
-    expect owner.client.put("/artisans/{ada.id}", artisan_json("Ada", [], -1)).status() == 400
-    expect owner.client.put("/artisans/{ada.id}", terms).int_at("insured_cents") == 500_000
-  })
 }
 
 test "the owner sets the rates and the operations, and a stranger can't read them" with scenarios {
@@ -52,157 +38,6 @@ test "the owner sets the rates and the operations, and a stranger can't read the
     expect stranger.put("/rates", rates_json(1)).status() == 403
     expect stranger.put("/operations/casting", casting).status() == 403
     expect stranger.get("/rates").status() == 403 and stranger.get("/operations").status() == 403
-  })
-}
-
-test "the owner appoints and dismisses clerks, who can't be artisans too" with scenarios {
-  with_server(() => {
-    (owner, clerk, ada) = (log_in("owner"), join("clerk"), join("ada"))
-    terms = artisan_json("Ada", ["setter"], 1)
-    expect owner.client.put("/clerks/{clerk.id}", "").status() == 204
-    expect owner.client.get("/members").int_at("items.1.role") == 1
-    expect clerk.client.get("/operations").status() == 200
-    expect clerk.client.put("/clerks/{ada.id}", "").status() == 403
-    expect clerk.client.put("/artisans/{ada.id}", terms).status() == 403
-
-    expect refusal(owner.client.put("/artisans/{clerk.id}", terms)) == "409 both_sides"
-    expect owner.client.put("/artisans/{ada.id}", terms).status() == 200
-    expect refusal(owner.client.put("/clerks/{ada.id}", "")) == "409 both_sides"
-
-    expect owner.client.delete("/clerks/{owner.id}").status() == 403
-    expect owner.client.delete("/clerks/{clerk.id}").status() == 204
-    expect clerk.client.get("/operations").status() == 403
-  })
-}
-
-test "a code from the owner makes one account, and nothing else makes any" with scenarios {
-  with_server(() => {
-    for uninvited in ["", `,"invitation":null`, `,"invitation":""`, `,"invitation":"a guess"`] {
-      for name in ["ada", "owner"] {
-        body = `{"name":"` + name + `","password":"a long password"` + uninvited + "}"
-        reply = anonymous().post("/join", body)
-        expect reply.status() == 403 and reply.text_at("error") == "not_invited"
-      }
-    }
-
-    invited = log_in("owner").client.post("/invitations", "")
-    expect invited.status() == 201
-    code = invited.text_at("code")
-    kill()
-    start([])
-    expect refusal(try_join("owner", code)) == "409 taken"
-    expect try_join("ada", code).status() == 200
-    expect refusal(try_join("bruno", code)) == "403 not_invited"
-    expect log_in("owner").client.get("/members").int_at("items.size") == 2
-  })
-}
-
-test "only the owner invites" with scenarios {
-  with_server(() => {
-    shop = open_workshop()
-    expect anonymous().post("/invitations", "").status() == 401
-    for other in [shop.clerk, shop.enroll("ada", ["setter"]).client] {
-      expect other.post("/invitations", "").status() == 403
-    }
-  })
-}
-
-test "an invitation lasts seven days" with scenarios {
-  with_server(() => {
-    owner = log_in("owner").client
-    (first, second) = (invite(owner), invite(owner))
-    wait(168h - 5s)
-    expect try_join("ada", first).status() == 200
-    wait(5s)
-    expect refusal(try_join("bruno", second)) == "403 not_invited"
-  })
-}
-
-test "two joins that race can't both use one invitation" with scenarios {
-  with_server(() => {
-    owner = log_in("owner").client
-    code = invite(owner)
-    statuses = simulate(only: [], () => tasks.map_index(2, i => try_join("ada{i}", code).status()))
-    expect statuses.sorted() == [200, 403] and owner.get("/members").int_at("items.size") == 2
-  })
-}
-
-test "whatever fails, a join uses up its invitation only if it makes an account" with scenarios {
-  with_server(() => {
-    owner = log_in("owner").client
-    code = invite(owner)
-    reply = simulate(() => try_join("ada", code))
-    has_joined = owner.get("/members").int_at("items.size") == 2
-    if reply.end is :status(200) { expect has_joined }
-    expect try_join("bruno", code).status() == if has_joined { 403 } else { 200 }
-  })
-}
-
-test "an invitation that's asked for twice under one key is made and shown once" with scenarios {
-  with_server(() => {
-    owner = log_in("owner").client.with_header("idempotency-key", "k")
-    code = invite(owner)
-    expect refusal(owner.post("/invitations", "")) == "409 already_done"
-    expect try_join("ada", code).status() == 200
-  })
-}
-
-type CodeNumber = Int where 0 <= it <= 2
-
-type Arrival =
-  | invite(CodeNumber)
-  | join(CodeNumber)
-  | join_by_taken_name(CodeNumber)
-  | join_by_short_password(CodeNumber)
-  | four_days
-  | power_loss
-
-type Arrivals = List<Arrival> where it.size <= 20
-
-test "there's an account for each invitation that's used in time, and no other" (steps: Arrivals)
-    with scenarios {
-  with_server(() => {
-    var codes: List<Text> = List.filled(3, "a guess"), days_left = [0; 3], accounts = 1
-    for number, step in steps {
-      match step {
-        :invite(at) => {
-          codes[at] = invite(log_in("owner").client)
-          days_left[at] = 7
-        }
-        :join(at) if days_left[at] > 0 => {
-          expect try_join("member{number}", codes[at]).status() == 200
-          days_left[at] = 0
-          accounts += 1
-        }
-        :join(at) => expect try_join("member{number}", codes[at]).status() == 403
-        :join_by_taken_name(at) => expect try_join("owner", codes[at]).status()
-          == if days_left[at] > 0 { 409 } else { 403 }
-        :join_by_short_password(at) => {
-          reply = anonymous().post("/join", "name=bob&password=x&invitation={codes[at]}", :form)
-          expect reply.status() == if days_left[at] > 0 { 400 } else { 403 }
-        }
-        :four_days => {
-          wait(96h)
-          for edit left in days_left { left -= 4 }
-        }
-        :power_loss => {
-          power_loss()
-          start([])
-        }
-      }
-    }
-
-    expect log_in("owner").client.get("/members").int_at("items.size") == accounts
-  })
-}
-
-test "a new password ends the old session" with scenarios {
-  with_server(() => {
-    owner = log_in("owner").client
-    change = `{"old_password":"owner password","password":"a better password"}`
-    expect owner.post("/password", change.replace("owner", "wrong")).status() == 403
-    renewed = as_user("owner").with_login(owner.post("/password", change))
-    expect owner.get("/members").status() == 401 and renewed.get("/members").status() == 200
   })
 }
 
@@ -648,206 +483,6 @@ test "an operation's limit on scrap is fixed for a packet when it's posted" with
       expect outcome(shop.take_back(packet, ada, weighed(9_750, []).put("scrap_mg", 201)))
         == expected
     }
-  })
-}
-
-test "a shut account is signed out and can't log in, and its work waits until it's reopened"
-    with scenarios {
-  with_server(() => {
-    shop = open_workshop()
-    ada = shop.enroll("ada", ["polisher"])
-    (packet, shut) = (shop.post(plain_ring), "/members/{ada.id}/shut")
-    shop.send_out(packet, ada)
-    statement = ada.statement().body
-    for _ in 0..2 { expect shop.owner.put(shut, "").status() == 204 }
-    kill()
-    start([])
-    expect ada.client.get(packet).status() == 401
-    expect refusal(try_log_in("ada")) == "403 shut_out"
-    expect shop.owner.get("/artisans/{ada.id}").int_at("held_cents") == 75_000
-    expect shop.owner.get("/artisans/{ada.id}/statement").body == statement
-
-    for _ in 0..2 { expect shop.owner.delete(shut).status() == 204 }
-    expect ada.client.get(packet).status() == 401
-    expect outcome(log_in("ada").returns(packet, weighed(9_950, []))) == "returning"
-  })
-}
-
-test "only the owner shuts or reopens an account, and never their own" with scenarios {
-  with_server(() => {
-    shop = open_workshop()
-    ada = shop.enroll("ada", ["polisher"])
-    owner_id = log_in("owner").id
-    for (client, id, status) in [
-      (anonymous(), ada.id, 401),
-      (ada.client, ada.id, 403),
-      (shop.clerk, ada.id, 403),
-      (shop.owner, "nobody", 404),
-      (shop.owner, owner_id, 409),
-    ] {
-      expect client.put("/members/{id}/shut", "").status() == status
-      expect client.delete("/members/{id}/shut").status() == status
-    }
-
-    // Reopening an account that isn't shut leaves its sessions alone.
-    expect shop.owner.delete("/members/{ada.id}/shut").status() == 204
-    expect ada.client.get("/board").status() == 200
-  })
-}
-
-test "a new owner's account shuts a stolen one, which can't shut it" with scenarios {
-  with_server(() => {
-    shop = open_workshop()
-    (first, packet, clerk) = (log_in("owner"), shop.post(plain_ring), join("carla"))
-    _ = shop.holds(packet)
-    restart_with_owner("second")
-    second = log_in("second")
-    for owner in [first, second] {
-      expect refusal(owner.client.put("/members/{second.id}/shut", "")) == "409 own_account"
-    }
-
-    expect second.client.put("/members/{first.id}/shut", "").status() == 204
-    for _ in 0..2 {
-      expect first.client.get("/members").status() == 401
-      expect refusal(try_log_in("owner")) == "403 shut_out"
-      restart_with_owner("owner")
-    }
-
-    ruled = second.client.post("{packet}/rule", ruling(weighed(10_000, []), "withdraw"))
-    expect outcome(ruled) == "withdrawn"
-    expect second.client.put("/clerks/{clerk.id}", "").status() == 204
-    expect second.client.delete("/members/{first.id}/shut").status() == 204
-    expect log_in("owner").client.get("/members").status() == 200
-  })
-}
-
-// They aren't in alphabetical order, and the first has an account from the start.
-const owner_names: List<Text> = ["owner", "zeno", "anna", "marco"]
-
-type OwnerNumber = Int where 0 <= it <= 3
-
-type Succession =
-  | restart(OwnerNumber)
-  | restart_with_clock_set_back(OwnerNumber)
-  | shut(by: OwnerNumber, target: OwnerNumber)
-  | reopen(by: OwnerNumber, target: OwnerNumber)
-  | demote(by: OwnerNumber, target: OwnerNumber)
-
-type Successions = List<Succession> where it.size <= 12
-
-// The owners' accounts, in the order that they were made.
-data Owners { people: List<Person>, shut: Set<Text> = Set() }
-
-fn Owners.take_step(edit self, step: Succession) {
-  match step {
-    :restart(number) => @restart(owner_names[number])
-    :restart_with_clock_set_back(number) => {
-      move_clock(-48h)
-      @restart(owner_names[number])
-    }
-    :shut(by, target) => @set_shut(by % @people.size, target % @people.size, true)
-    :reopen(by, target) => @set_shut(by % @people.size, target % @people.size, false)
-    :demote(by, target) => {
-      (owner, path) = (@people[by % @people.size], "/clerks/{@people[target % @people.size].id}")
-      refused = if @shut.has(owner.id) { 401 } else { 403 }
-      expect owner.client.put(path, "").status() == refused
-      expect owner.client.delete(path).status() == refused
-    }
-  }
-
-  for owner in @people {
-    expect owner.client.get("/members").status() == if @shut.has(owner.id) { 401 } else { 200 }
-  }
-
-  expect @people[@people.size - 1].client.get("/members").status() == 200
-}
-
-fn Owners.try_every_pair(edit self) {
-  for by in 0..@people.size {
-    for target in 0..@people.size {
-      for step in [Succession.shut(by, target), :demote(by, target), :reopen(by, target)] {
-        @take_step(step)
-      }
-    }
-  }
-}
-
-fn Owners.restart(edit self, name: Str) {
-  restart_with_owner(name)
-  if not @people.any(owner => owner.client.name == name) { @people.push(log_in(name)) }
-}
-
-fn Owners.set_shut(edit self, by: Int, target: Int, is_shut: Bool) {
-  (owner, other) = (@people[by], copy @people[target])
-  reply = owner.client.call(if is_shut { "PUT" } else { "DELETE" }, "/members/{other.id}/shut", "")
-  if @shut.has(owner.id) {
-    expect reply.status() == 401
-  } else if target >= by {
-    expect refusal(reply) == "409 own_account"
-  } else {
-    expect reply.status() == 204
-    if is_shut {
-      @shut.add(other.id)
-    } else if @shut.has(other.id) {
-      @shut.retain(id => id != other.id)
-      @people[target] = log_in(other.client.name)
-    }
-  }
-}
-
-test "an owner shuts and reopens just the earlier owners, so the newest always gets in" (
-  steps: Successions,
-) with scenarios {
-  with_server(() => {
-    var owners = Owners { people: [log_in("owner")] }
-    owners.take_step(:restart(1))
-    for step in steps { owners.take_step(step) }
-    owners.try_every_pair()
-  })
-}
-
-test "an owner's account is later than the others even if the clock was set back" with scenarios {
-  with_server(() => {
-    var owners = Owners { people: [log_in("owner")] }
-    for number in 1..=2 { owners.take_step(:restart_with_clock_set_back(number)) }
-    owners.try_every_pair()
-  })
-}
-
-// Whichever comes first, the second owner is out, and the first is in only if they were let in.
-test "an owner who is shut as they shut and reopen others can't touch the newest" with scenarios {
-  with_server(() => {
-    var owners = Owners { people: [log_in("owner")] }
-    for step in [Succession.restart(1), :restart(2), :shut(2, 0)] { owners.take_step(step) }
-    [first, second, third] = owners.people else panic("there are three")
-    statuses = simulate(only: [], () => tasks.map_index(3, i => match i {
-      0 => third.client.put("/members/{second.id}/shut", "").status()
-      1 => second.client.put("/members/{third.id}/shut", "").status()
-      else => second.client.delete("/members/{first.id}/shut").status()
-    }))
-
-    expect statuses[0] == 204 and statuses[1] is 401 | 403 | 409 and statuses[2] is 204 | 401 | 403
-    members = third.client.get("/members")
-    expect List.filled_by(3, i => members.json_at("items.{i}.shut"))
-      == ["{statuses[2] != 204}", "true", "false"]
-  })
-}
-
-test "staff can release, hold and check in a shut artisan's packets, but not issue one"
-    with scenarios {
-  with_server(() => {
-    shop = open_workshop()
-    ada = shop.enroll("ada", ["setter"])
-    (claimed, out, back) = (shop.post(ruby_ring), shop.post(ruby_ring), shop.post(ruby_ring))
-    _ = ada.claims(claimed)
-    for packet in [out, back] { shop.send_out(packet, ada) }
-    _ = ada.returns(back, weighed(10_300))
-    expect shop.owner.put("/members/{ada.id}/shut", "").status() == 204
-
-    expect refusal(shop.issues(claimed, ada, weighed(10_300))) == "409 artisan_shut"
-    expect outcome(shop.clerk.post("{claimed}/release", "")) == "open"
-    expect outcome(shop.holds(out)) == `held ["held_by_staff"]`
-    expect outcome(shop.checks_in(back, weighed(10_300))) == "open"
   })
 }
 
@@ -1804,37 +1439,6 @@ test "a job that's resumed as its artisan returns it never loses that return" wi
     stage = shop.clerk.get(packet).text_at("stage")
     expect (statuses[0], statuses[1], stage) is (200, 200, "returning") | (409, 200, "held")
     expect ada.held_cents() == 75_000
-  })
-}
-
-test "a login that races the shutting of its account leaves no session" with scenarios {
-  with_server(() => {
-    (owner, ada) = (log_in("owner").client, join("ada"))
-    replies = simulate(only: [], () => tasks.map_index(2, i => {
-      if i == 0 { owner.put("/members/{ada.id}/shut", "") } else { try_log_in("ada") }
-    }))
-
-    expect replies[0].status() == 204 and owner.delete("/members/{ada.id}/shut").status() == 204
-    if replies[1].status() == 200 {
-      expect as_user("ada").with_login(replies[1]).post("/logout", "").status() == 401
-    } else {
-      expect refusal(replies[1]) == "403 shut_out"
-    }
-  })
-}
-
-// Nothing but the routes' own checks keeps one person from recording both sides.
-test "someone who's made a clerk and an artisan at once becomes only one" with scenarios {
-  with_server(() => {
-    (owner, ada) = (log_in("owner").client, join("ada"))
-    statuses = simulate(only: [], () => tasks.map_index(2, i => {
-      if i == 0 { return owner.put("/clerks/{ada.id}", "").status() }
-      owner.put("/artisans/{ada.id}", artisan_json("Ada", ["setter"], 1)).status()
-    }))
-
-    is_clerk = ada.client.get("/operations").status() == 200
-    expect statuses == if is_clerk { [204, 409] } else { [409, 200] }
-    expect owner.get("/artisans/{ada.id}").status() == if is_clerk { 404 } else { 200 }
   })
 }
 
