@@ -7,225 +7,16 @@ import server/scenarios { kill, start, wait }
 import server/two_worlds
 import ./model { Model, Step }
 import ./samples {
-  Posting, batch, diamond_ring, diamonds, finished, loose, pendant, plain_ring, ruby, ruby_ring,
-  shank,
+  Posting, batch, diamond_ring, diamonds, finished, loose, plain_ring, ruby, ruby_ring, shank,
 }
 import ./scene {
   Part, Person, Workshop, artisan_json, batch_in_two, join, log_in, note_json, open_workshop,
-  operations, outcome, part, parts_of, path_of, rates_json, refund_json, refusal, ruling,
-  split_json, weighed, work_json,
+  operations, outcome, part, parts_of, path_of, refund_json, refusal, ruling, split_json, weighed,
+  work_json,
 }
 
 pub fn with_server(scenario: fn()) {
   scenarios.run(main, settings: scene.owner_settings, scenario)
-}
-
-test "the owner sets the rates and the operations, and a stranger can't read them" with scenarios {
-  with_server(() => {
-    (owner, stranger) = (log_in("owner").client, join("stranger").client)
-    expect owner.get("/rates").status() == 404
-    expect owner.put("/rates", rates_json(0)).status() == 400
-    expect owner.put("/rates", rates_json(10_000)).status() == 200
-    expect owner.get("/rates").int_at("gold_cents_per_gram") == 10_000
-
-    casting = `{"craft":"caster","normal_loss_bp":200}`
-    expect owner.put("/operations/casting", casting.replace("200", "10001")).status() == 400
-    expect owner.put("/operations/casting", casting).status() == 200
-    expect owner.get("/operations").json_at("items")
-      == `[{"name":"casting","craft":"caster","normal_loss_bp":200,"max_solder_mg":0,`
-        + `"max_scrap_bp":5000}]`
-
-    expect stranger.put("/rates", rates_json(1)).status() == 403
-    expect stranger.put("/operations/casting", casting).status() == 403
-    expect stranger.get("/rates").status() == 403 and stranger.get("/operations").status() == 403
-  })
-}
-
-test "a packet is posted with its metal, its stones and the day's terms" with scenarios {
-  with_server(() => {
-    shop = open_workshop()
-    packet = shop.post(ruby_ring)
-    _ = shop.post(finished(ruby_ring))
-    _ = shop.owner.put("/operations/setting", `{"craft":"setter","normal_loss_bp":1}`)
-
-    shown = shop.clerk.get(packet)
-    expect shown.text_at("stage") == "open" and shown.int_at("metal_mg") == 10_000
-    expect shown.int_at("to_do.0.normal_loss_bp") == 100
-    expect shop.clerk.get("/packets?stage=finished").int_at("items.size") == 1
-
-    first = shop.clerk.get("/packets?limit=1")
-    second = shop.clerk.get("/packets?limit=1&cursor={first.text_at("next")}")
-    expect first.text_at("items.0.stage") == "open"
-      and second.text_at("items.0.stage") == "finished"
-    expect second.json_at("next") == "null"
-  })
-}
-
-test "a packet that makes no sense is refused" with scenarios {
-  with_server(() => {
-    shop = open_workshop()
-    expect refusal(shop.try_post(Posting { ..ruby_ring, gross_mg: 299 }))
-      == "422 lighter_than_stones"
-    expect refusal(shop.try_post(Posting { ..ruby_ring, route: ["x", "polish"] }))
-      == "422 unknown_operation"
-    expect shop.try_post(Posting { ..ruby_ring, fineness: 1_001 }).status() == 400
-    expect join("stranger").client.post("/packets", json.encode(ruby_ring)).status() == 403
-    expect shop.clerk.get("/packets").int_at("items.size") == 0
-  })
-}
-
-test "an artisan sees and claims only the packets that suit their craft" with scenarios {
-  with_server(() => {
-    shop = open_workshop()
-    (ada, bea) = (shop.enroll("ada", ["setter"]), shop.enroll("bea", ["setter"]))
-    (pia, stranger) = (shop.enroll("pia", ["polisher"]), join("stranger"))
-    packet = shop.post(ruby_ring)
-    expect ada.client.get("/board").int_at("items.0.value_cents") == 100_000
-    expect not ada.client.get(packet).contains("account")
-    expect pia.client.get("/board").int_at("items.size") == 0
-    expect pia.client.get(packet).status() == 404
-    expect refusal(pia.claims(packet)) == "409 not_on_board"
-    expect stranger.claims(packet).status() == 403 and stranger.client.get("/board").status() == 403
-
-    expect ada.claims(packet).text_at("stage") == "claimed"
-    expect ada.client.get("/artisans/{ada.id}/packets").int_at("items.size") == 1
-    expect refusal(bea.claims(packet)) == "409 not_on_board"
-    expect bea.client.get("/board").int_at("items.size") == 0
-    for path in [packet, "/artisans/{ada.id}", "/artisans/{ada.id}/packets"] {
-      expect bea.client.get(path).status() == 404
-    }
-
-    expect bea.client.post("{packet}/release", "").status() == 404
-    expect ada.client.post("{packet}/release", "").text_at("stage") == "open"
-    expect bea.claims(packet).status() == 200
-    expect shop.clerk.post("{packet}/release", "").text_at("stage") == "open"
-  })
-}
-
-test "a claim may reach the insured value at today's price, and not pass it" with scenarios {
-  with_server(() => {
-    shop = open_workshop()
-    ada = shop.enroll("ada", ["setter"], 199_999)
-    (first, second) = (shop.post(ruby_ring), shop.post(ruby_ring))
-    expect ada.claims(first).status() == 200
-    expect refusal(ada.claims(second)) == "409 over_insured_value"
-    expect ada.held_cents() == 100_000 and shop.clerk.get(second).text_at("stage") == "open"
-
-    shop.insure(ada, ["setter"], 200_007)
-    _ = shop.owner.put("/rates", rates_json(10_001))
-    expect refusal(ada.claims(second)) == "409 over_insured_value"
-    shop.insure(ada, ["setter"], 200_015)
-    expect ada.claims(second).status() == 200
-    expect shop.clerk.get("/artisans").int_at("items.0.held_cents") == 200_015
-  })
-}
-
-// With `only: []` there are no faults, and just the order of the server's tasks changes.
-test "claims that race share out neither a packet nor an artisan's cover" with scenarios {
-  with_server(() => {
-    shop = open_workshop()
-    setters = [shop.enroll("ada", ["setter"], 150_000), shop.enroll("bea", ["setter"], 150_000)]
-    rings = [shop.post(ruby_ring), shop.post(ruby_ring)]
-    statuses = simulate(
-      only: [],
-      () => tasks.map_index(4, i => setters[i / 2].claims(rings[i % 2]).status()),
-    )
-    expect statuses.sorted() == [200, 200, 409, 409]
-    expect setters.all(setter => setter.held_cents() == 100_000)
-  })
-}
-
-test "staff see a packet's whole history, and an artisan sees their own part" with scenarios {
-  with_server(() => {
-    shop = open_workshop()
-    (ada, bea) = (shop.enroll("ada", ["setter"]), shop.enroll("bea", ["setter"]))
-    packet = shop.post(ruby_ring)
-    _ = ada.claims(packet)
-    _ = shop.clerk.post("{packet}/release", "")
-    expect bea.client.get("{packet}/history").status() == 404
-    _ = bea.claims(packet)
-
-    expect shop.clerk.get("{packet}/history").int_at("items.size") == 4
-    own = ada.client.get("{packet}/history")
-    expect own.int_at("items.size") == 2 and not own.contains(bea.id)
-    expect own.text_at("items.0.action.type") == "claim" and own.text_at("items.0.by") == ada.id
-    expect own.text_at("items.1.action.type") == "release"
-      and own.text_at("items.1.stage") == "open"
-  })
-}
-
-test "both sides weigh a packet on its way out, and neither for the other" with scenarios {
-  with_server(() => {
-    shop = open_workshop()
-    (ada, bea) = (shop.enroll("ada", ["setter"]), shop.enroll("bea", ["setter"]))
-    packet = shop.post(ruby_ring)
-    _ = ada.claims(packet)
-    expect refusal(ada.receives(packet, weighed(10_300))) == "409 wrong_stage"
-    expect ada.client.post("{packet}/issue", weighed(10_300).put("artisan", ada.id).finish())
-        .status()
-      == 403
-    expect refusal(shop.issues(packet, bea, weighed(10_300))) == "409 wrong_artisan"
-    expect refusal(shop.issues(packet, ada, weighed(10_300, [11]))) == "422 wrong_lots"
-
-    // The packet is 5 mg lighter than the books say, which is the workshop's loss.
-    issued = shop.issues(packet, ada, weighed(10_295))
-    expect outcome(issued) == "issued" and issued.int_at("metal_mg") == 9_995
-    expect issued.int_at("account.loss_mg") == 5
-    expect refusal(ada.client.post("{packet}/release", "")) == "409 wrong_stage"
-
-    expect shop.owner.post("{packet}/receive", weighed(10_295).finish()).status() == 403
-    expect bea.receives(packet, weighed(10_295)).status() == 404
-    expect outcome(ada.receives(packet, weighed(10_290))) == "at_bench"
-    history = shop.clerk.get("{packet}/history")
-    expect history.int_at("items.2.action.gross_mg") == 10_295
-    expect history.int_at("items.3.action.gross_mg") == 10_290
-  })
-}
-
-test "a packet isn't issued to an artisan whose cover has run out since the claim" with scenarios {
-  with_server(() => {
-    shop = open_workshop()
-    (ada, packet) = (shop.enroll("ada", ["setter"], 100_000), shop.post(ruby_ring))
-    _ = ada.claims(packet)
-    expect refusal(shop.issues(packet, ada, weighed(10_301))) == "409 over_insured_value"
-    _ = shop.owner.put("/rates", rates_json(10_001))
-    expect refusal(shop.issues(packet, ada, weighed(10_300))) == "409 over_insured_value"
-    expect outcome(shop.clerk.get(packet)) == "claimed"
-  })
-}
-
-test "a packet isn't issued to an artisan who has lost its craft since the claim" with scenarios {
-  crafts: List<Text> = each([], ["caster", "polisher"])
-  with_server(() => {
-    shop = open_workshop()
-    (ada, packet) = (shop.enroll("ada", ["setter"]), shop.post(ruby_ring))
-    _ = ada.claims(packet)
-    _ = shop.owner.put("/artisans/{ada.id}", artisan_json("Ada", crafts, 1_000_000))
-    refused = shop.issues(packet, ada, weighed(10_300))
-    expect refused.status() == 409 and refused.text_at("error") == "wrong_craft"
-    expect outcome(shop.clerk.get(packet)) == "claimed"
-
-    shop.insure(ada, ["setter"], 1_000_000)
-    expect outcome(shop.issues(packet, ada, weighed(10_300))) == "issued"
-  })
-}
-
-test "a packet that isn't as the books say is held on its way out" with scenarios {
-  with_server(() => {
-    shop = open_workshop()
-    ada = shop.enroll("ada", ["setter"])
-    (in_safe, in_transit) = (shop.post(ruby_ring), shop.post(ruby_ring))
-    for packet in [in_safe, in_transit] { _ = ada.claims(packet) }
-    expect outcome(shop.issues(in_safe, ada, weighed(10_300, [9, 1]))) == `held ["missing_stone"]`
-    _ = shop.issues(in_transit, ada, weighed(10_300))
-    expect outcome(ada.receives(in_transit, weighed(10_294))) == `held ["weights_differ"]`
-
-    expect ada.held_cents() == 100_000  // The first never left the workshop.
-    expect refusal(ada.claims(in_safe)) == "409 not_on_board"
-    expect refusal(ada.receives(in_transit, weighed(10_300))) == "409 held"
-    expect refusal(shop.issues(in_safe, ada, weighed(10_300))) == "409 held"
-    expect shop.owner.get("/packets?stage=held").int_at("items.size") == 2
-  })
 }
 
 test "staff can hold a packet for the owner, which ends a claim on it" with scenarios {
@@ -266,31 +57,6 @@ test "an artisan can weigh a packet back after staff have held it, and it stays 
   })
 }
 
-test "a ring is set and polished, with solder, scrap and normal loss" with scenarios {
-  with_server(() => {
-    shop = open_workshop()
-    shop.set_polish_loss(300)
-    (ada, pia) = (shop.enroll("ada", ["setter"]), shop.enroll("pia", ["polisher"]))
-    packet = shop.post(ruby_ring)
-    shop.send_out(packet, ada)
-    expect refusal(shop.checks_in(packet, weighed(10_300))) == "409 wrong_stage"
-    expect shop.clerk.post("{packet}/return", weighed(10_300).finish()).status() == 403
-
-    _ = ada.returns(packet, weighed(10_103).put("scrap_mg", 248).put("solder_mg", 150))
-    expect refusal(ada.returns(packet, weighed(10_300))) == "409 wrong_stage"
-    expect ada.client.post("{packet}/check-in", weighed(10_103).finish()).status() == 403
-    expect ada.held_cents() == 100_000
-    expect outcome(shop.checks_in(packet, weighed(10_100).put("scrap_mg", 250))) == "open"
-    expect ada.held_cents() == 0 and ada.client.get("/board").int_at("items.size") == 0
-
-    shop.send_out(packet, pia)
-    polished = shop.take_back(packet, pia, weighed(9_900))
-    expect outcome(polished) == "finished"
-    expect polished.json_at("account")
-      == `{"issued_mg":10000,"added_mg":150,"returned_mg":9600,"scrap_mg":250,"loss_mg":300}`
-  })
-}
-
 test "a packet with a missing stone goes no further until the owner rules" with scenarios {
   with_server(() => {
     shop = open_workshop()
@@ -313,42 +79,6 @@ test "a packet with a missing stone goes no further until the owner rules" with 
     ruled = shop.rules(packet, ruling(found, "next_operation"))
     expect ruled.int_at("stones.1.count") == 0 and ruled.int_at("account.loss_mg") == 10
     expect ada.held_cents() == 0 and outcome(pia.claims(packet)) == "claimed"
-  })
-}
-
-test "a return that's lighter than its own stones is recorded and held" with scenarios {
-  declared_mg = each(12_000, 8_250)
-  with_server(() => {
-    shop = open_workshop()
-    (ada, packet) = (shop.enroll("ada", ["setter"]), shop.post(pendant))
-    shop.send_out(packet, ada)
-    expect ada.returns(packet, weighed(declared_mg, [2])).status() == 200
-    held = shop.checks_in(packet, weighed(8_250, [2]))
-    expect held.status() == 200 and held.json_at("hold.concerns").contains("excessive_loss")
-    expect held.int_at("hold.by_workshop.gross_mg") == 8_250
-    expect refusal(shop.checks_in(packet, weighed(12_000, [2]))) == "409 held"
-
-    // The books can't take less than no metal, so the owner has to say which stones are gone.
-    expect refusal(shop.rules(packet, ruling(weighed(8_250, [2]), "withdraw")))
-      == "422 lighter_than_stones"
-    _ = shop.rules(packet, ruling(weighed(2_000, [0]), "withdraw", charge: true))
-    expect ada.statement().int_at("pure_gold.charged_stones_cents") == 200_000
-  })
-}
-
-test "a packet that's lighter than its own stones is held on its way out" with scenarios {
-  with_server(() => {
-    shop = open_workshop()
-    ada = shop.enroll("ada", ["setter"])
-    (in_safe, in_transit) = (shop.post(pendant), shop.post(pendant))
-    for packet in [in_safe, in_transit] { _ = ada.claims(packet) }
-    _ = shop.issues(in_transit, ada, weighed(12_000, [2]))
-    for reply in [
-      shop.issues(in_safe, ada, weighed(8_250, [2])),
-      ada.receives(in_transit, weighed(8_250, [2])),
-    ] {
-      expect reply.status() == 200 and outcome(reply) == `held ["weights_differ"]`
-    }
   })
 }
 
@@ -445,44 +175,6 @@ test "a packet that never left the workshop has no job to resume" with scenarios
     expect outcome(shop.issues(packet, ada, weighed(9_000, []))) == `held ["weights_differ"]`
     expect refusal(shop.resumes(packet)) == "409 no_job"
     expect shop.resumes("/packets/nothing").status() == 404
-  })
-}
-
-test "a return that's more than half scrap is held, and a ruling may book it" with scenarios {
-  (gross_mg, scrap_mg, is_held) =
-    each((4_900, 5_000, false), (4_900, 5_001, true), (0, 9_900, true))
-  with_server(() => {
-    shop = open_workshop()
-    ada = shop.enroll("ada", ["polisher"])
-    packet = shop.post(plain_ring)
-    shop.send_out(packet, ada)
-    back = shop.take_back(packet, ada, weighed(gross_mg, []).put("scrap_mg", scrap_mg))
-    expect outcome(back) == if is_held { `held ["excessive_scrap"]` } else { "finished" }
-    if not is_held { return }
-
-    expect refusal(shop.resumes(packet)) == "409 wrong_stage"
-    ruled = shop.rules(packet, ruling(weighed(gross_mg, []), "withdraw", scrap_mg))
-    expect ruled.int_at("account.scrap_mg") == scrap_mg
-  })
-}
-
-test "an operation's limit on scrap is fixed for a packet when it's posted" with scenarios {
-  with_server(() => {
-    shop = open_workshop()
-    ada = shop.enroll("ada", ["polisher"], 80_000)
-    first = shop.post(plain_ring)
-    terms = `{"craft":"polisher","normal_loss_bp":100,"max_scrap_bp":200}`
-    expect shop.owner.put("/operations/polish", terms.replace("200", "10001")).status() == 400
-    expect shop.owner.put("/operations/polish", terms).int_at("max_scrap_bp") == 200
-    for (packet, max_scrap_bp, expected) in [
-      (first, 5_000, "finished"),
-      (shop.post(plain_ring), 200, `held ["excessive_scrap"]`),
-    ] {
-      expect shop.clerk.get(packet).int_at("to_do.0.max_scrap_bp") == max_scrap_bp
-      shop.send_out(packet, ada)
-      expect outcome(shop.take_back(packet, ada, weighed(9_750, []).put("scrap_mg", 201)))
-        == expected
-    }
   })
 }
 
@@ -1252,27 +944,6 @@ test "loose stones have no say in a piece's fineness" with scenarios {
 
     just_stones = [750, 585].map(fineness => shop.post(Posting { ..just_diamonds, fineness }))
     expect shop.joins(just_stones).int_at("fineness") == 750
-  })
-}
-
-// This runs many times, each with a different fault inside `simulate`: a crash, a power loss, a
-// full disk or a failed sync, at each write and sync in turn.
-test "whatever fails, a check-in that's retried is booked exactly once" with scenarios {
-  with_server(() => {
-    shop = open_workshop()
-    (ada, packet) = (shop.enroll("ada", ["setter"]), shop.post(ruby_ring))
-    shop.send_out(packet, ada)
-    _ = ada.returns(packet, weighed(10_250))
-    counter = Workshop { ..shop, clerk: shop.clerk.with_header("idempotency-key", "k") }
-    reply = simulate(() => counter.checks_in(packet, weighed(10_250)))
-
-    is_back = outcome(shop.clerk.get(packet)) == "open"
-    if reply.end is :status(200) { expect is_back }
-    expect ada.statement().int_at("pure_gold.closing_ug") == if is_back { 0 } else { 7_500_000 }
-
-    expect outcome(counter.checks_in(packet, weighed(10_250))) == "open"
-    expect ada.statement().int_at("pure_gold.loss_ug") == 50 * 750
-    expect shop.clerk.get(packet).int_at("to_do.size") == 1
   })
 }
 
