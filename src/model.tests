@@ -1,5 +1,5 @@
 // A plain model of the workshop, written from SPEC.md and NOTES.md. It calls none of the server's
-// code. Each step is taken in both, and main.tests generates the steps.
+// code. Each step is taken in both, and src/scenes/against_model.tests chooses the steps.
 import server/scenarios { kill, start }
 import ./samples { Lot, Posting }
 import ./scene { Person, Workshop, outcome, part, parts_of, refusal, ruling, weighed }
