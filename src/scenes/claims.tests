@@ -1,9 +1,11 @@
 // Claiming packets from the board, within an artisan's craft and insurance.
 import tasks
-import server/scenarios
+import server/scenarios { anonymous }
 import ../main { with_server }
-import ../samples { ruby_ring }
-import ../scene { artisan_json, join, open_workshop, outcome, rates_json, refusal, weighed }
+import ../samples { plain_ring, ruby_ring }
+import ../scene {
+  Workshop, artisan_json, join, log_in, open_workshop, outcome, rates_json, refusal, weighed,
+}
 
 with scenarios
 
@@ -50,6 +52,24 @@ test "a claim may reach the insured value at today's price, and not pass it" {
     shop.insure(ada, ["setter"], 200_015)
     expect ada.claims(second).status() == 200
     expect shop.clerk.get("/artisans").int_at("items.0.held_cents") == 200_015
+  })
+}
+
+test "a packet has no value, and can't be claimed, until the owner has set the rates" {
+  with_server(() => {
+    owner = log_in("owner").client
+    shop = Workshop { owner, clerk: owner }
+    shop.set_polish_loss(100)
+    (ada, packet) = (shop.enroll("ada", ["polisher"]), shop.post(plain_ring))
+    expect not owner.get(packet).contains("value_cents")
+    expect refusal(ada.claims(packet)) == "409 no_rates"
+    expect outcome(owner.get(packet)) == "open"
+    expect owner.get("{packet}/history").int_at("items.size") == 1
+    expect anonymous().get("/healthz").status() == 200
+
+    expect owner.put("/rates", rates_json(10_000)).status() == 200
+    claimed = ada.claims(packet)
+    expect outcome(claimed) == "claimed" and claimed.int_at("value_cents") == 75_000
   })
 }
 

@@ -1,7 +1,7 @@
 // Weighing a packet out and back, and what gets it held on the way.
 import server/scenarios
 import ../main { with_server }
-import ../samples { pendant, plain_ring, ruby_ring }
+import ../samples { Posting, diamonds, loose, pendant, plain_ring, ruby_ring }
 import ../scene { Workshop, open_workshop, outcome, refusal, ruling, weighed }
 
 with scenarios
@@ -110,6 +110,21 @@ test "a return that's lighter than its own stones is recorded and held" {
       == "422 lighter_than_stones"
     _ = shop.rules(packet, ruling(weighed(2_000, [0]), "withdraw", charge: true))
     expect ada.statement().int_at("pure_gold.charged_stones_cents") == 200_000
+  })
+}
+
+test "loose stones that weigh a milligram light aren't issued, and their return is held" {
+  with_server(() => {
+    shop = open_workshop()
+    ada = shop.enroll("ada", ["setter"])
+    packet = shop.post(Posting { ..loose(diamonds(10)), route: ["setting"] })
+    _ = ada.claims(packet)
+    expect refusal(shop.issues(packet, ada, weighed(99, [10]))) == "422 lighter_than_stones"
+    expect outcome(shop.clerk.get(packet)) == "claimed"
+
+    expect outcome(shop.issues(packet, ada, weighed(100, [10]))) == "issued"
+    expect outcome(ada.receives(packet, weighed(100, [10]))) == "at_bench"
+    expect outcome(shop.take_back(packet, ada, weighed(99, [10]))) == `held ["excessive_loss"]`
   })
 }
 

@@ -3,9 +3,17 @@ import tasks
 import server/scenarios
 import ../main { with_server }
 import ../samples { Posting, diamond_ring, diamonds, finished, loose, plain_ring, ruby_ring, shank }
-import ../scene { open_workshop, operations, outcome, path_of, refusal, weighed }
+import ../scene {
+  open_workshop, operations, outcome, part, parts_of, path_of, refusal, split_json, weighed,
+}
 
 with scenarios
+
+// A finished packet with 1 g of metal, and this many lots of one diamond each.
+fn link(lot_count: Size) -> Posting {
+  stones = List.filled(lot_count, diamonds(1))
+  Posting { description: "Link", gross_mg: 1_000 + lot_count * 10, stones, route: [] }
+}
 
 test "components are joined into a piece, which goes on along a route of its own" {
   with_server(() => {
@@ -101,6 +109,31 @@ test "a piece has its components' work in their order, up to 50 operations" {
     // A finished packet has no work left, so a clerk drops nothing by asking.
     stones = List.filled_by(2, _ => shop.post(loose(diamonds(1))))
     expect operations(shop.joins(stones, ["setting"], drop_work: true)) == ["setting 100"]
+  })
+}
+
+test "a piece is too large with 409 for its lots, and with 422 for its operations" {
+  with_server(() => {
+    shop = open_workshop()
+    (most, two, one) = (shop.post(link(99)), shop.post(link(2)), shop.post(link(1)))
+    expect refusal(shop.joins([most, two])) == "409 piece_too_large"
+    expect refusal(shop.joins([most, one], List.filled(51, "polish"))) == "422 piece_too_large"
+    piece = shop.joins([most, one])
+    expect piece.int_at("stones.size") == 100 and piece.int_at("gross_mg") == 3_000
+  })
+}
+
+test "a withdrawn ring's parts each bring its work to their piece, unless the owner drops that" {
+  (route, drop_work, to_do): (List<Text>, Bool, List<Text>) =
+    each(([], false, ["polish 100", "polish 100"]), (["polish"], true, ["polish 100"]))
+  with_server(() => {
+    shop = open_workshop()
+    ring = shop.post(plain_ring)
+    shop.withdraw(ring, weighed(10_000, []))
+    parts = parts_of(shop.owner.post("{ring}/split", split_json([part(6_000), part(4_000)])))
+    piece = shop.owner_joins(parts, route, drop_work)
+    expect outcome(piece) == "open" and piece.int_at("gross_mg") == 10_000
+    expect operations(piece) == to_do
   })
 }
 

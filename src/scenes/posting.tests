@@ -80,3 +80,21 @@ test "an operation's limit on scrap is fixed for a packet when it's posted" {
     }
   })
 }
+
+test "setting an operation resets the terms that are left out, for later packets alone" {
+  with_server(() => {
+    shop = open_workshop()
+    strict = `{"craft":"polisher","normal_loss_bp":100,"max_solder_mg":50,"max_scrap_bp":100}`
+    expect shop.owner.put("/operations/polish", strict).status() == 200
+    first = shop.post(plain_ring)
+
+    reset = shop.owner.put("/operations/polish", `{"craft":"polisher","normal_loss_bp":150}`)
+    expect reset.int_at("max_solder_mg") == 0 and reset.int_at("max_scrap_bp") == 5_000
+    for (packet, terms) in [(shop.post(plain_ring), [150, 0, 5_000]), (first, [100, 50, 100])] {
+      shown = shop.clerk.get(packet)
+      for i, field in ["normal_loss_bp", "max_solder_mg", "max_scrap_bp"] {
+        expect shown.int_at("to_do.0.{field}") == terms[i]
+      }
+    }
+  })
+}

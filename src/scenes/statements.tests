@@ -1,8 +1,8 @@
 // An artisan's statement in pure gold.
 import server/scenarios { wait }
 import ../main { with_server }
-import ../samples { Posting, ruby_ring }
-import ../scene { open_workshop, ruling, weighed }
+import ../samples { Posting, plain_ring, ruby_ring }
+import ../scene { open_workshop, outcome, refusal, ruling, weighed }
 
 with scenarios
 
@@ -66,5 +66,22 @@ test "a statement's days are Valenza's, and it opens where the last one closed" 
     expect ada.statement("from=2027-03-03").int_at("lines.items.size") == 0
     expect ada.statement("from=0000-01-01&to=9999-12-31").body == ada.statement().body
     expect ada.statement("from=2027-03-02&to=2027-03-01").status() == 400
+  })
+}
+
+test "a misspelled query is ignored, and a misspelled field of a body is refused" {
+  with_server(() => {
+    shop = open_workshop()
+    (ada, packet) = (shop.enroll("ada", ["polisher"]), shop.post(plain_ring))
+    shop.send_out(packet, ada)
+    expect ada.statement("form=2099-01-01").body == ada.statement().body
+
+    later = ada.statement("from=2099-01-01")
+    expect later.int_at("lines.items.size") == 0
+    expect later.int_at("pure_gold.opening_ug") == 7_500_000
+    expect later.int_at("pure_gold.closing_ug") == 7_500_000
+
+    expect refusal(ada.returns(packet, weighed(9_900, []).put("scrap", 100))) == "400 unknown_name"
+    expect outcome(shop.clerk.get(packet)) == "at_bench"
   })
 }
