@@ -1,5 +1,6 @@
 // These tests break each rule in `State.rules` on purpose. The routes never do, so nothing else
 // would notice if a rule were weakened or removed.
+import error
 import ./history { AddedNames, AddedWork, Refund, Remark }
 import ./ledger
 import ./metal
@@ -8,7 +9,32 @@ import ./stones
 import ./terms { Milligrams }
 import ./weighing { Split, Weighing }
 
-import error
+// Every rule's name. A change that breaks several is reported under the first that is checked.
+const terms_not_by_owner = "only the owner sets the terms"
+const wrongly_invited = "only the owner invites, and for seven days at most"
+const owners_out_of_order = "a new owner's account comes after the others, for good"
+const over_cover = "nobody takes more than they're insured to hold"
+const out_of_turn = "each side takes its own steps of a handover, in turn"
+const moved_without_owner = "only the owner moves a packet that's held or withdrawn"
+const out_of_place = "a job is resumed just where it had got to"
+const unsound_return = "a suspicious return goes nowhere but to the owner"
+const contents_changed = "only a ruling takes a stone, and only a weighing changes the metal"
+const wrong_metal_in_piece = "a piece starts with just the metal of its components"
+const unlike_components = "a piece has the stones and the fineness of its components"
+const not_passed_on = "a packet's parts have its metal, its stones and its operations"
+const wrong_origin = "a part comes from the split that lists it"
+const off_route = "an operation is struck off when its job ends, one at a time"
+const not_as_named = "added work is what its event names, on today's terms"
+const unaccounted_for = "an artisan's account follows the gold that they're given"
+const charge_not_by_owner = "only the owner charges an artisan"
+const wrongly_entered = "an entry has its job's figures, and charges what was ruled"
+const refund_not_by_owner = "only the owner refunds"
+const over_charges = "a refund is no more than was charged"
+const unrecorded = "a packet is never removed, and its history has every change"
+const record_changed = "what has been recorded never changes"
+const wrongly_signed = "an event says who acted, when, and on whose job"
+const not_as_recorded = "a packet moves by the step and the weighing in its history"
+const not_once = "each event is the one record of a change to its packet"
 
 // Returns the name of the rule that this edit breaks, or "" if it's allowed.
 fn broken_rule(
@@ -24,43 +50,44 @@ fn broken_rule(
 }
 
 test "only the owner sets the terms" {
-  rule = "only the owner sets the terms"
   ada = Artisan { name: "Ada", crafts: [:setter], insured_cents: 1 }
   expect broken_rule(State {}, access.owner_role, state => state.artisans.put("ada", ada)) == ""
-  expect broken_rule(State {}, access.clerk_role, state => state.artisans.put("ada", ada)) == rule
+  expect broken_rule(State {}, access.clerk_role, state => state.artisans.put("ada", ada))
+    == terms_not_by_owner
 
   rates = Rates { gold_cents_per_gram: 1, scale_tolerance_mg: 0 }
-  expect broken_rule(State {}, access.clerk_role, state => { state.rates = rates }) == rule
+  expect broken_rule(State {}, access.clerk_role, state => { state.rates = rates })
+    == terms_not_by_owner
 
   casting = Operation { name: "casting", craft: :caster, normal_loss_bp: 1, max_solder_mg: 0 }
-  expect broken_rule(State {}, 0, state => state.operations.put("casting", casting)) == rule
+  expect broken_rule(State {}, 0, state => state.operations.put("casting", casting))
+    == terms_not_by_owner
 }
 
 test "only the owner invites, and for seven days at most" {
-  rule = "only the owner invites, and for seven days at most"
   (hash, in_a_week): (CodeHash, Moment) = ([0; 32], Moment.epoch() + 168h)
   var state = State {}
   for (role, expires_at, broken) in [
     (access.owner_role, in_a_week, ""),
-    (access.owner_role, in_a_week + 1ms, rule),
-    (access.clerk_role, in_a_week, rule),
+    (access.owner_role, in_a_week + 1ms, wrongly_invited),
+    (access.clerk_role, in_a_week, wrongly_invited),
   ] {
     expect broken_rule(state, role, after => after.invitations.put(hash, expires_at)) == broken
   }
 
   state.invitations.put(hash, Moment.epoch())
   expect broken_rule(state, access.owner_role, after => after.invitations.put(hash, in_a_week))
-    == rule
+    == wrongly_invited
 }
 
 test "a new owner's account comes after the others, for good" {
-  (owner, rule) = (access.owner_role, "a new owner's account comes after the others, for good")
+  owner = access.owner_role
   var state = State {}
   for id in ["d", "c"] { state.add_owner(id) }
   expect broken_rule(state, owner, after => after.add_owner("a")) == ""
-  expect broken_rule(state, owner, after => after.owners.put("a", 2)) == rule
-  expect broken_rule(state, owner, after => after.owners.put("d", 3)) == rule
-  expect broken_rule(state, owner, after => after.owners.remove("c")) == rule
+  expect broken_rule(state, owner, after => after.owners.put("a", 2)) == owners_out_of_order
+  expect broken_rule(state, owner, after => after.owners.put("d", 3)) == owners_out_of_order
+  expect broken_rule(state, owner, after => after.owners.remove("c")) == owners_out_of_order
 }
 
 test "owners' accounts that an older build made come before the numbered ones" {
@@ -148,8 +175,7 @@ test "nobody takes more than they're insured to hold" {
   var state = workshop()
   expect broken_rule(state, 0, after => claim_as_ada(edit after, "a")) == ""
   claim_as_ada(edit state, "a")
-  expect broken_rule(state, 0, after => claim_as_ada(edit after, "b"))
-    == "nobody takes more than they're insured to hold"
+  expect broken_rule(state, 0, after => claim_as_ada(edit after, "b")) == over_cover
 }
 
 test "the rule on insurance counts stones as well as gold, to a fraction of a cent" {
@@ -161,25 +187,24 @@ test "the rule on insurance counts stones as well as gold, to a fraction of a ce
   ruby = stones.Lot { kind: "ruby", count: 2, each_mg: 0, each_cents: 500 }
   state.packets.put("a", Packet("Ring", 750, 10_000, [ruby], packet_in(state, "a").to_do))
   expect broken_rule(state, 0, after => claim_as_ada(edit after, "a"))
-    == if is_covered { "" } else { "nobody takes more than they're insured to hold" }
+    == if is_covered { "" } else { over_cover }
 }
 
 test "every change to a packet is recorded for good" {
-  rule = "a packet is never removed, and its history has every change"
   var state = workshop()
   expect broken_rule(state, access.owner_role, after => {
     claim_as_ada(edit after, "a")
     after.packets.remove("a")
-  }) == rule
+  }) == unrecorded
 
   expect broken_rule(state, access.owner_role, after => {
     claim_as_ada(edit after, "a")
     after.history.remove(("a", "0"))
-  }) == rule
+  }) == unrecorded
 
   claim_as_ada(edit state, "a")
   expect broken_rule(state, access.owner_role, after => after.history.remove(("a", "0")))
-    == "what has been recorded never changes"
+    == record_changed
 }
 
 // A fresh copy of the packet stands for any route that would put it back on the board.
@@ -189,31 +214,30 @@ test "only the owner moves a packet that's held or withdrawn" {
   fresh = packet_in(workshop(), "a")
   expect broken_rule(state, access.owner_role, after => save(edit after, "a", fresh)) == ""
   expect broken_rule(state, access.clerk_role, after => save(edit after, "a", fresh))
-    == "only the owner moves a packet that's held or withdrawn"
+    == moved_without_owner
 }
 
 test "a clerk can hold a withdrawn packet, but can't join it" {
   (withdrawn, clerk) = (Stage.withdrawn, access.clerk_role)
   expect broken_by_moving(withdrawn, :held(in_doubt), "ada", clerk) == ""
-  expect broken_by_moving(withdrawn, :joined("piece"), "ada", clerk)
-    == "only the owner moves a packet that's held or withdrawn"
+  expect broken_by_moving(withdrawn, :joined("piece"), "ada", clerk) == moved_without_owner
 }
 
 const as_booked = Weighing { gross_mg: 10_000, stones: [] }
 
 test "an artisan's account follows the gold that they're given" {
-  rule = "an artisan's account follows the gold that they're given"
   var state = workshop()
   claim_as_ada(edit state, "a")
   var issued = packet_in(state, "a")
   entry = issued.issue("ada", as_booked, 0)
   expect broken_rule(state, access.clerk_role, after => save(edit after, "a", issued, entry)) == ""
-  expect broken_rule(state, access.clerk_role, after => save(edit after, "a", issued)) == rule
+  expect broken_rule(state, access.clerk_role, after => save(edit after, "a", issued))
+    == unaccounted_for
 
   other = packet_in(state, "b")
   stray = Event { ..event_for(other, other, entry), artisan: "ada" }
   expect broken_rule(state, access.clerk_role, after => save_with(edit after, "b", other, stray))
-    == rule
+    == unaccounted_for
 }
 
 test "only the owner charges an artisan" {
@@ -238,18 +262,19 @@ test "only the owner charges an artisan" {
   packet = packet_in(state, "a")
   event = Event { ..event_for(packet, packet, settled(settlement)), artisan: "ada" }
   expect broken_rule(state, access.clerk_role, after => save_with(edit after, "a", packet, event))
-    == "only the owner charges an artisan"
+    == charge_not_by_owner
 }
 
 test "a piece starts with just the metal of its components" {
-  rule = "a piece starts with just the metal of its components"
   var state = State {}
   var shank = Packet("Shank", 750, 3_000, [], [])
   var piece = Packet.piece("Ring", 750, [])
   save(edit state, "shank", shank)
   piece.absorb("ring", edit shank, "shank")
-  expect broken_rule(state, access.clerk_role, after => save(edit after, "ring", piece)) == rule
-  expect broken_rule(state, access.clerk_role, after => save(edit after, "shank", shank)) == rule
+  expect broken_rule(state, access.clerk_role, after => save(edit after, "ring", piece))
+    == wrong_metal_in_piece
+  expect broken_rule(state, access.clerk_role, after => save(edit after, "shank", shank))
+    == wrong_metal_in_piece
   expect broken_rule(state, access.clerk_role, after => {
     save(edit after, "ring", piece)
     save(edit after, "shank", shank)
@@ -257,14 +282,13 @@ test "a piece starts with just the metal of its components" {
 }
 
 test "each side takes its own steps of a handover, in turn" {
-  rule = out_of_turn
   var state = workshop()
-  expect broken_rule(state, 0, after => claim_as_ada(edit after, "a"), user: "bea") == rule
+  expect broken_rule(state, 0, after => claim_as_ada(edit after, "a"), user: "bea") == out_of_turn
 
   claim_as_ada(edit state, "a")
   var packet = packet_in(state, "a")
   entry = packet.issue("ada", as_booked, 0)
-  expect broken_rule(state, 0, after => save(edit after, "a", packet, entry)) == rule
+  expect broken_rule(state, 0, after => save(edit after, "a", packet, entry)) == out_of_turn
 
   save(edit state, "a", packet, entry)
   packet.receive(as_booked, 0)
@@ -274,15 +298,15 @@ test "each side takes its own steps of a handover, in turn" {
     access.owner_role,
     after => save(edit after, "a", packet),
     user: "owner",
-  ) == rule
+  ) == out_of_turn
 
   packet.hand_back(as_booked)
-  expect broken_rule(state, 0, after => save(edit after, "a", packet)) == rule
+  expect broken_rule(state, 0, after => save(edit after, "a", packet)) == out_of_turn
   expect broken_rule(
     state,
     access.owner_role,
     after => save(edit after, "a", packet_in(workshop(), "a")),
-  ) == rule
+  ) == out_of_turn
 }
 
 test "a packet is claimed by, and issued to, only someone who has its craft at the time" {
@@ -351,7 +375,6 @@ fn settled(settlement: ledger.Settlement) -> Entry {
 }
 
 test "a suspicious return goes nowhere but to the owner" {
-  rule = "a suspicious return goes nowhere but to the owner"
   for (sound, suspicious) in [
     (found(10_000), found(9_999)),
     (found(10_090), found(10_090, count: 9)),
@@ -360,18 +383,17 @@ test "a suspicious return goes nowhere but to the owner" {
     (found(5_100, scrap_mg: 5_000), found(5_099, scrap_mg: 5_001)),
     (found(10_300, solder_mg: 200), found(10_300, solder_mg: 201)),
   ] {
-    expect broken_by_passing(sound) == "" and broken_by_passing(suspicious) == rule
+    expect broken_by_passing(sound) == "" and broken_by_passing(suspicious) == unsound_return
   }
 }
 
 test "a return can't be made to look sound by booking other figures than its artisan's" {
-  rule = "a suspicious return goes nowhere but to the owner"
   expect broken_by_passing(found(9_995), booked: found(10_000)) == ""
-  expect broken_by_passing(found(9_994), booked: found(10_000)) == rule
-  expect broken_by_passing(found(9_994), booked: found(9_994, scrap_mg: 6)) == rule
-  expect broken_by_passing(found(10_090, count: 9), booked: found(10_090)) == rule
-  expect broken_by_passing(found(10_090), booked: found(10_090, count: 9)) == rule
-  expect broken_by_passing(found(10_090, solder_mg: 50), booked: found(10_090)) == rule
+  expect broken_by_passing(found(9_994), booked: found(10_000)) == unsound_return
+  expect broken_by_passing(found(9_994), booked: found(9_994, scrap_mg: 6)) == unsound_return
+  expect broken_by_passing(found(10_090, count: 9), booked: found(10_090)) == unsound_return
+  expect broken_by_passing(found(10_090), booked: found(10_090, count: 9)) == unsound_return
+  expect broken_by_passing(found(10_090, solder_mg: 50), booked: found(10_090)) == unsound_return
 }
 
 // Returns the rule that's broken if the owner makes this change to the ring.
@@ -382,15 +404,14 @@ fn broken_by_owner(was: Packet, now: Packet, entry: Entry? = none) -> Text {
 const in_doubt = Hold { concerns: [:held_by_staff] }
 
 test "only a ruling takes a stone, and only a weighing changes the metal" {
-  rule = "only a ruling takes a stone, and only a weighing changes the metal"
   (open, held) = (ring(:open), ring(:held(in_doubt)))
   one_less: stones.Lots = [stones.Lot { ..diamonds, count: 9 }]
   lighter = metal.Balance(10_000, 9_999)
   expect broken_by_owner(open, held) == ""
-  expect broken_by_owner(open, forged(held, lots: one_less)) == rule
-  expect broken_by_owner(open, forged(held, account: lighter)) == rule
-  expect broken_by_owner(ring(:claimed("ada")), forged(open, lots: one_less)) == rule
-  expect broken_by_owner(ring(:claimed("ada")), forged(open, account: lighter)) == rule
+  expect broken_by_owner(open, forged(held, lots: one_less)) == contents_changed
+  expect broken_by_owner(open, forged(held, account: lighter)) == contents_changed
+  expect broken_by_owner(ring(:claimed("ada")), forged(open, lots: one_less)) == contents_changed
+  expect broken_by_owner(ring(:claimed("ada")), forged(open, account: lighter)) == contents_changed
 
   expect broken_by_owner(held, forged(open, account: lighter, lots: one_less)) == ""
   for other in [
@@ -400,7 +421,7 @@ test "only a ruling takes a stone, and only a weighing changes the metal" {
     forged(open, fineness: 585),
     forged(open, account: metal.Balance(9_999, 9_999)),
   ] {
-    expect broken_by_owner(held, other) == rule
+    expect broken_by_owner(held, other) == contents_changed
   }
 }
 
@@ -414,15 +435,10 @@ test "weighing a packet out changes its metal by no more than the scales' tolera
   }
 
   expect broken_by_owner(ring(:claimed("ada")), issued, entry)
-    == if is_allowed {
-      ""
-    } else {
-      "only a ruling takes a stone, and only a weighing changes the metal"
-    }
+    == if is_allowed { "" } else { contents_changed }
 }
 
 test "an operation is struck off when its job ends, one at a time" {
-  rule = off_route
   (same, one_on) = (ring(:open), forged(ring(:open), to_do: [setting, setting]))
   two_on = forged(same, to_do: [setting])
   entry = settled(ledger.Settlement { metal: same.account, normal_loss_mg: 100 })
@@ -430,22 +446,21 @@ test "an operation is struck off when its job ends, one at a time" {
   returning = ring(:returning("ada", found(10_100)))
   expect broken_by_owner(returning, one_on, entry) == ""
   for now in [same, two_on, forged(one_on, :finished)] {
-    expect broken_by_owner(returning, now, entry) == rule
+    expect broken_by_owner(returning, now, entry) == off_route
   }
 
   disputed = ring(:held(Hold { ..in_doubt, artisan: "ada" }))
   for now in [same, one_on] { expect broken_by_owner(disputed, now, entry) == "" }
-  expect broken_by_owner(disputed, two_on, entry) == rule
+  expect broken_by_owner(disputed, two_on, entry) == off_route
 
   for never_left in [ring(:held(in_doubt)), ring(:claimed("ada"))] {
-    expect broken_by_owner(never_left, same) == "" and broken_by_owner(never_left, one_on) == rule
+    expect broken_by_owner(never_left, same) == ""
+      and broken_by_owner(never_left, one_on) == off_route
   }
 
   lenient = Operation { ..setting, normal_loss_bp: 10_000 }
-  expect broken_by_owner(returning, forged(same, to_do: [lenient, setting]), entry) == rule
+  expect broken_by_owner(returning, forged(same, to_do: [lenient, setting]), entry) == off_route
 }
-
-const out_of_turn = "each side takes its own steps of a handover, in turn"
 
 fn broken_by_moving(from: Stage, to: Stage, user: Str, role: Int = 0) -> Text {
   broken_rule(workshop_with(ring(from)), role, after => save(edit after, "ring", ring(to)), user)
@@ -479,18 +494,20 @@ test "only a ruling withdraws a packet or reopens it as it was, and a join or a 
 }
 
 test "a piece has the stones and the fineness of its components" {
-  rule = "a piece has the stones and the fineness of its components"
   var head = Packet("Head", 750, 3_000, [diamonds], []), piece = Packet.piece("Ring", 750, [])
   var state = State {}
   state.packets.put("head", head)
   piece.absorb("piece", edit head, "head")
   for (made, broken) in [
     (piece, ""),
-    (forged(piece, lots: [stones.Lot { ..diamonds, count: 9 }]), rule),
-    (forged(piece, lots: [stones.Lot { ..diamonds, count: 5, each_cents: 2_000 }]), rule),
-    (forged(piece, lots: [stones.Lot { ..diamonds, each_cents: 999 }]), rule),
-    (forged(piece, lots: [diamonds, diamonds]), rule),
-    (forged(piece, fineness: 585), rule),
+    (forged(piece, lots: [stones.Lot { ..diamonds, count: 9 }]), unlike_components),
+    (
+      forged(piece, lots: [stones.Lot { ..diamonds, count: 5, each_cents: 2_000 }]),
+      unlike_components,
+    ),
+    (forged(piece, lots: [stones.Lot { ..diamonds, each_cents: 999 }]), unlike_components),
+    (forged(piece, lots: [diamonds, diamonds]), unlike_components),
+    (forged(piece, fineness: 585), unlike_components),
   ] {
     expect broken_rule(state, access.clerk_role, after => {
       save(edit after, "head", head)
@@ -500,8 +517,7 @@ test "a piece has the stones and the fineness of its components" {
 }
 
 test "only a component with no metal may be joined into a piece of another fineness" {
-  (gross_mg, broken) =
-    each((100, ""), (101, "a piece has the stones and the fineness of its components"))
+  (gross_mg, broken) = each((100, ""), (101, unlike_components))
   var loose = Packet("Stones", 750, gross_mg, [diamonds], []), piece = Packet.piece("Ring", 750, [])
   var state = State {}
   state.packets.put("loose", loose)
@@ -530,11 +546,9 @@ test "an event says who acted, when, and on whose job" {
     Event { ..event, artisan: "bea" },
     Event { ..event, artisan: none },
   ] {
-    expect broken_by_event(was, now, wrong) == "an event says who acted, when, and on whose job"
+    expect broken_by_event(was, now, wrong) == wrongly_signed
   }
 }
-
-const not_as_recorded = "a packet moves by the step and the weighing in its history"
 
 // Returns the rule that's broken if the ring takes this step, and its history has that action.
 fn broken_by_recording(
@@ -594,8 +608,6 @@ test "a held packet goes on only by a ruling, and just as that says" {
   }
 }
 
-const out_of_place = "a job is resumed just where it had got to"
-
 // Returns the rule that's broken if Ada's ring goes through these stages, is held, and then becomes
 // `now`. By then she has lost her cover and her craft.
 fn broken_by_resuming(stages: List<Stage>, now: Packet, role: Int = access.owner_role) -> Text {
@@ -620,8 +632,7 @@ test "a job is resumed just where it had got to" {
 
 test "only the owner resumes a job, for the same artisan and with nothing booked" {
   (stages, issued): (List<Stage>, Packet) = ([:issued("ada")], ring(:issued("ada")))
-  expect broken_by_resuming(stages, issued, access.clerk_role)
-    == "only the owner moves a packet that's held or withdrawn"
+  expect broken_by_resuming(stages, issued, access.clerk_role) == moved_without_owner
   expect broken_by_resuming(stages, ring(:at_bench("bea"))) == out_of_turn
   expect broken_by_resuming(stages, forged(issued, account: metal.Balance(10_000, 9_999)))
     == out_of_place
@@ -682,8 +693,6 @@ test "a hold shows the owner each side's own weighing" {
   }
 }
 
-const wrongly_entered = "an entry has its job's figures, and charges what was ruled"
-
 test "an entry has its job's figures, and charges what was ruled" {
   charge_artisan = each(true, false)
   was = ring(:held(Hold { ..in_doubt, artisan: "ada" }))
@@ -726,7 +735,6 @@ test "a job needs its entry even if the packet is only stones" {
 
 // A packet of only stones has no gold, so no other rule would see its job settled twice.
 test "a change is recorded once, and nothing else is recorded" {
-  rule = "each event is the one record of a change to its packet"
   loose = Packet("Stones", 750, 100, [diamonds], [setting])
   was = forged(loose, :held(Hold { ..in_doubt, artisan: "ada" }))
   var now = copy was
@@ -741,11 +749,11 @@ test "a change is recorded once, and nothing else is recorded" {
   expect broken_by_event(was, now, event) == ""
   expect broken_rule(workshop_with(was), access.owner_role, after => {
     for _ in 0..2 { save_with(edit after, "ring", now, event) }
-  }) == rule
+  }) == not_once
 
   returning = ring(:returning("ada", found(10_100)))
   repeated = Event { ..event_for(returning, returning), action: :hand_back(found(10_100)) }
-  expect broken_by_event(returning, returning, repeated) == rule
+  expect broken_by_event(returning, returning, repeated) == not_once
 }
 
 // All that a split of the ring saves.
@@ -780,8 +788,6 @@ fn broken_by_cut(made: Cut, role: Int = access.clerk_role) -> Text {
     for (id, part) in parts { save_part(edit after, id, part) }
   })
 }
-
-const not_passed_on = "a packet's parts have its metal, its stones and its operations"
 
 test "a packet's parts have its metal, its stones and its operations" {
   right = cut()
@@ -832,19 +838,19 @@ test "one packet can't stand for two parts that are alike" {
 }
 
 test "a part comes from the split that lists it" {
-  rule = "a part comes from the split that lists it"
   right = cut()
   part = right.parts[0].1
-  expect broken_by_cut(Cut { ..right, parts: right.parts + [("c", part)] }) == rule
+  expect broken_by_cut(Cut { ..right, parts: right.parts + [("c", part)] }) == wrong_origin
   for whole in [right.was, right.now] {
     expect broken_rule(
       workshop_with(whole),
       access.owner_role,
       after => save_part(edit after, "a", part),
-    ) == rule
+    ) == wrong_origin
   }
 
-  expect broken_by_owner(ring(:open), forged(ring(:held(in_doubt)), split_from: "a")) == rule
+  expect broken_by_owner(ring(:open), forged(ring(:held(in_doubt)), split_from: "a"))
+    == wrong_origin
 }
 
 test "a packet is split only if the weighings in its history add up" {
@@ -909,7 +915,7 @@ test "a split gets no packet past a claim, a hold or a withdrawal" {
 
   withdrawn = cut(:withdrawn)
   expect broken_by_cut(withdrawn, access.owner_role) == ""
-  expect broken_by_cut(withdrawn) == "only the owner moves a packet that's held or withdrawn"
+  expect broken_by_cut(withdrawn) == moved_without_owner
   expect broken_by_cut(Cut { ..withdrawn, parts: cut().parts }, access.owner_role) == not_passed_on
 }
 
@@ -948,8 +954,6 @@ fn broken_by_adding(
   broken_rule(state, role, after => save_with(edit after, "ring", now, event))
 }
 
-const off_route = "an operation is struck off when its job ends, one at a time"
-
 test "added work leaves all that a packet had to do, in order and on the same terms" {
   lenient = Operation { ..setting, normal_loss_bp: 101 }
   expect broken_by_adding(:open, ring_after([filing])) == ""
@@ -965,7 +969,6 @@ test "added work leaves all that a packet had to do, in order and on the same te
 }
 
 test "added work is what its event names, on today's terms" {
-  rule = "added work is what its event names, on today's terms"
   both = added(["filing", "setting"])
   expect broken_by_adding(:open, ring_after([filing, setting]), both) == ""
   wrong: List<Route> = [
@@ -975,7 +978,7 @@ test "added work is what its event names, on today's terms" {
     [filing, Operation { ..setting, max_scrap_bp: 10_000 }],
   ]
   for route in wrong {
-    expect broken_by_adding(:open, ring_after(route), both) == rule
+    expect broken_by_adding(:open, ring_after(route), both) == not_as_named
   }
 
   others: List<Action> = [:post, :release, :join]
@@ -990,8 +993,7 @@ test "added work changes no stone and no metal" {
     forged(ring_after([filing]), account: metal.Balance(10_000, 9_999)),
     forged(ring_after([filing]), account: metal.Balance(10_000, 10_000, scrap_mg: 1)),
   ] {
-    expect broken_by_adding(:open, now)
-      == "only a ruling takes a stone, and only a weighing changes the metal"
+    expect broken_by_adding(:open, now) == contents_changed
   }
 }
 
@@ -1004,7 +1006,7 @@ test "added work gets no packet past a claim or a hold, and only the owner's pas
     (:at_bench("ada"), owner, out_of_turn),
     (:held(in_doubt), owner, off_route),
     (:withdrawn, owner, ""),
-    (:withdrawn, clerk, "only the owner moves a packet that's held or withdrawn"),
+    (:withdrawn, clerk, moved_without_owner),
     (:joined("piece"), owner, out_of_turn),
     (:split(["a", "b"]), owner, out_of_turn),
   )
@@ -1039,16 +1041,16 @@ fn refund_of(packet: Packet, metal_mg: Size, stones_cents: Size, artisan: Str = 
 }
 
 test "only the owner refunds, and no more than is left of that artisan's charges on that packet" {
-  (owner, too_much) = (access.owner_role, "a refund is no more than was charged")
+  owner = access.owner_role
   state = charged_workshop()
   packet = packet_in(state, "ring")
   for (id, event, role, broken) in [
     ("ring", refund_of(packet, 100, 1_000), owner, ""),
-    ("ring", refund_of(packet, 100, 1_000), access.clerk_role, "only the owner refunds"),
-    ("ring", refund_of(packet, 101, 0), owner, too_much),
-    ("ring", refund_of(packet, 0, 1_001), owner, too_much),
-    ("ring", refund_of(packet, 1, 0, "bea"), owner, too_much),
-    ("other", refund_of(packet, 1, 0), owner, too_much),
+    ("ring", refund_of(packet, 100, 1_000), access.clerk_role, refund_not_by_owner),
+    ("ring", refund_of(packet, 101, 0), owner, over_charges),
+    ("ring", refund_of(packet, 0, 1_001), owner, over_charges),
+    ("ring", refund_of(packet, 1, 0, "bea"), owner, over_charges),
+    ("other", refund_of(packet, 1, 0), owner, over_charges),
   ] {
     expect broken_rule(state, role, after => save_with(edit after, id, packet, event)) == broken
   }
@@ -1058,7 +1060,7 @@ test "only the owner refunds, and no more than is left of that artisan's charges
     for _ in 0..2 {
       save_with(edit after, "ring", packet, refund_of(packet, 100, 0))
     }
-  }) == "each event is the one record of a change to its packet"
+  }) == not_once
 }
 
 test "a refund leaves its packet alone, and enters just its figures in its artisan's account" {
@@ -1072,10 +1074,7 @@ test "a refund leaves its packet alone, and enters just its figures in its artis
     (Event { ..right, entry: refund_of(packet, 51, 500).entry }, wrongly_entered),
     (Event { ..right, entry: refund_of(packet, 50, 0).entry }, wrongly_entered),
     (Event { ..right, entry: Entry { ..entry, fineness: 585 } }, wrongly_entered),
-    (
-      Event { ..right, action: refund_of(packet, 50, 500, "bea").action },
-      "an event says who acted, when, and on whose job",
-    ),
+    (Event { ..right, action: refund_of(packet, 50, 500, "bea").action }, wrongly_signed),
   ] {
     expect broken_rule(
       state,
