@@ -18,13 +18,13 @@ There are no open questions for the owner.
 6. **Routes.** An operation is struck off only when its job ends, one at a time. Splitting and
    adding work keep all that a packet had left, in the same order and on the same terms. A join
    drops no operation unless the owner asks for that.
-7. **Statements.** A statement accounts for all the gold that its artisan was given, and nobody is
+7. **Records.** What has been recorded is never changed or erased, and no artisan sees another's
+   records.
+8. **Statements.** A statement accounts for all the gold that its artisan was given, and nobody is
    charged for a loss unless the owner has ruled so. A job that's resumed shows as if it had never
    been held, and no statement changes when a packet is split or given more work.
-8. **Refunds.** Only the owner refunds, and never more than that artisan was charged on that packet.
+9. **Refunds.** Only the owner refunds, and never more than that artisan was charged on that packet.
    A refund changes no packet.
-9. **Records.** What has been recorded is never changed or erased, and no artisan sees another's
-   records.
 
 ## Other rules
 - The side that gives a packet weighs first, and a weighing can't be changed. A mistyped one that's

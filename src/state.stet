@@ -199,209 +199,255 @@ pub State is saved_state.Stored {
   // This runs after every change, whichever route made it. If a rule is broken, nothing is saved.
   fn rules(before: State, after: State, edit tx: Tx) {
     // A new table won't compile until it's listed here.
-    State { artisans, operations, rates, packets, history, invitations, owners } = after
-    by_owner = tx.role >= access.owner_role
+    State { artisans, operations, rates, packets: _, history: _, invitations: _, owners: _ } = after
 
+    // Insurance and the limits on a return both go by the terms. Keep a rule in this function: its
+    // `proved require` is what has the ones in the functions below proved for each route.
     same_terms = artisans.all_changes(before.artisans, (_, _, _) => false)
       and operations.all_changes(before.operations, (_, _, _) => false)
       and rates == before.rates
-    kept = tx.keeps_rule("only the owner sets the terms", by_owner or same_terms)
+    kept = tx.keeps_rule("only the owner sets the terms", is_by_owner(tx) or same_terms)
     proved require kept
 
-    invited = invitations.all_changes(before.invitations, (_, was, now) => match (was, now) {
-      (none, some(expires_at)) => by_owner and expires_at <= tx.now + 168h
-      _ => now is none
-    })
-
-    kept_invited = tx.keeps_rule("only the owner invites, and for seven days at most", invited)
-    proved require kept_invited
-
-    in_order = owners.all_changes(before.owners, (_, was, now) => {
-      was is none and now == before.owners.size() + 1
-    })
-
-    kept_in_order =
-      tx.keeps_rule("a new owner's account comes after the others, for good", in_order)
-    proved require kept_in_order
-
-    insured = packets.all_changes(before.packets, (_, was, now) => match now?.stage {
-      // A job that's resumed gives its artisan nothing that they didn't have.
-      some(:claimed(artisan)) | some(:issued(artisan)) =>
-        was?.stage.out_with() == artisan or rules.is_within_cover(after, artisan)
-      else => true
-    })
-
-    kept_insured = tx.keeps_rule("nobody takes more than they're insured to hold", insured)
-    proved require kept_insured
-
-    // Staff may hold a withdrawn packet, since that only puts it before the owner again.
-    released_by_owner = packets.all_changes(before.packets, (_, was, now) => {
-      by_owner or was?.stage is not some(:held(_) | :withdrawn) or now?.stage is some(:held(_))
-    })
-
-    kept_released_by_owner =
-      tx.keeps_rule("only the owner moves a packet that's held or withdrawn", released_by_owner)
-    proved require kept_released_by_owner
-
-    in_turn = packets.all_changes(before.packets, (_, was, now) => {
-      if now is some(packet) { rules.is_in_turn(after, tx, was, packet) } else { true }
-    })
-
-    kept_in_turn = tx.keeps_rule("each side takes its own steps of a handover, in turn", in_turn)
-    proved require kept_in_turn
-
-    resumed = packets.all_changes(before.packets, (id, was, now) => {
-      rules.resumes_in_place(before, id, was else return true, now else return true)
-    })
-
-    kept_resumed = tx.keeps_rule("a job is resumed just where it had got to", resumed)
-    proved require kept_resumed
-
-    sound = packets.all_changes(before.packets, (_, was, now) => {
-      rules.is_sound_or_held(was else return true, now else return true, before.rates)
-    })
-
-    kept_sound = tx.keeps_rule("a suspicious return goes nowhere but to the owner", sound)
-    proved require kept_sound
-
-    intact = packets.all_changes(before.packets, (_, was, now) => {
-      rules.keeps_contents(was else return true, now else return true, before.rates)
-    })
-
-    kept_intact =
-      tx.keeps_rule("only a ruling takes a stone, and only a weighing changes the metal", intact)
-    proved require kept_intact
-
-    on_route = packets.all_changes(before.packets, (_, was, now) => {
-      rules.follows_route(was, now else return true)
-    })
-
-    kept_on_route =
-      tx.keeps_rule("an operation is struck off when its job ends, one at a time", on_route)
-    proved require kept_on_route
-
-    as_named = history.all_changes(before.history, ((id, _), _, event) => {
-      rules.adds_as_named(before, after, id, event else return true)
-    })
-
-    kept_as_named = tx.keeps_rule("added work is what its event names, on today's terms", as_named)
-    proved require kept_as_named
-
-    // Whoever has a packet that changed, or had it, or is named in a new event.
-    accounted_for = packets.all_changes(before.packets, (_, was, now) => {
-      rules.accounts_follow(before, after, was?.stage.out_with())
-        and rules.accounts_follow(before, after, now?.stage.out_with())
-    })
-      and history.all_changes(
-        before.history,
-        (_, _, event) => rules.accounts_follow(before, after, event?.artisan),
-      )
-    kept_accounted_for =
-      tx.keeps_rule("an artisan's account follows the gold that they're given", accounted_for)
-    proved require kept_accounted_for
-
-    joins_add_up = packets.total_change(before.packets, packet => packet.joined_mg()) == 0
-    kept_joins_add_up =
-      tx.keeps_rule("a piece starts with just the metal of its components", joins_add_up)
-    proved require kept_joins_add_up
-
-    joins_keep_stones = rules.joins_keep_stones(before, after)
-    kept_joins_keep_stones =
-      tx.keeps_rule("a piece has the stones and the fineness of its components", joins_keep_stones)
-    proved require kept_joins_keep_stones
-
-    passed_on = history.all_changes(before.history, ((id, _), _, event) => {
-      rules.passes_all_to_parts(before, after, id, event else return true)
-    })
-
-    kept_passed_on =
-      tx.keeps_rule("a packet's parts have its metal, its stones and its operations", passed_on)
-    proved require kept_passed_on
-
-    traced = packets.all_changes(before.packets, (id, was, now) => {
-      rules.keeps_origin(before, after, id, was, now else return true)
-    })
-
-    kept_traced = tx.keeps_rule("a part comes from the split that lists it", traced)
-    proved require kept_traced
-
-    charged_by_owner = history.all_changes(before.history, (_, _, event) => {
-      by_owner or not (event?.entry is some(entry) and entry.charges_something())
-    })
-
-    kept_charged_by_owner = tx.keeps_rule("only the owner charges an artisan", charged_by_owner)
-    proved require kept_charged_by_owner
-
-    refunded_by_owner = history.all_changes(before.history, (_, _, event) => {
-      by_owner or event?.action is not some(:refund(_))
-    })
-
-    kept_refunded_by_owner = tx.keeps_rule("only the owner refunds", refunded_by_owner)
-    proved require kept_refunded_by_owner
-
-    within_charges = history.all_changes(before.history, ((id, _), _, event) => {
-      rules.is_within_charges(before, id, event else return true)
-    })
-
-    kept_within_charges = tx.keeps_rule("a refund is no more than was charged", within_charges)
-    proved require kept_within_charges
-
-    recorded = packets.all_changes(before.packets, (id, _, now) => {
-      now is not none and history.count_under(id) > before.history.count_under(id)
-    })
-
-    kept_recorded =
-      tx.keeps_rule("a packet is never removed, and its history has every change", recorded)
-    proved require kept_recorded
-
-    unchanged = history.all_old_rows(before.history, _ => false)
-    kept_unchanged = tx.keeps_rule("what has been recorded never changes", unchanged)
-    proved require kept_unchanged
-
-    signed = history.all_changes(before.history, ((id, _), _, event) => {
-      rules.is_signed(
-        event else return true,
-        tx,
-        before.packets.get(id),
-        packets.get(id) else return false,
-      )
-    })
-
-    kept_signed = tx.keeps_rule("an event says who acted, when, and on whose job", signed)
-    proved require kept_signed
-
-    as_recorded = history.all_changes(before.history, ((id, _), _, event) => {
-      rules.is_as_recorded(
-        event else return true,
-        before.packets.get(id),
-        packets.get(id) else return false,
-        before.rates,
-      )
-    })
-
-    kept_as_recorded =
-      tx.keeps_rule("a packet moves by the step and the weighing in its history", as_recorded)
-    proved require kept_as_recorded
-
-    entered = history.all_changes(before.history, ((id, _), _, event) => {
-      rules.is_entered(
-        event else return true,
-        before.packets.get(id),
-        packets.get(id) else return false,
-      )
-    })
-
-    kept_entered =
-      tx.keeps_rule("an entry has its job's figures, and charges what was ruled", entered)
-    proved require kept_entered
-
-    // A refund is the one event that leaves its packet as it was.
-    once = history.all_changes(before.history, ((id, _), _, event) => {
-      (packets.get(id) == before.packets.get(id)) == (event?.action is some(:refund(_)))
-        and history.count_under(id) == before.history.count_under(id) + 1
-    })
-
-    kept_once = tx.keeps_rule("each event is the one record of a change to its packet", once)
-    proved require kept_once
+    // These follow the rules in NOTES.md. The log names the first one that a change breaks.
+    keep_accounts(before, after, edit tx)
+    keep_insurance(before, after, edit tx)
+    keep_handovers(before, after, edit tx)
+    keep_holds(before, after, edit tx)
+    keep_metal_and_stones(before, after, edit tx)
+    keep_routes(before, after, edit tx)
+    keep_records(before, after, edit tx)
+    keep_statements(before, after, edit tx)
+    keep_refunds(before, after, edit tx)
+    keep_events_true(before, after, edit tx)
   }
+}
+
+fn is_by_owner(tx: Tx) -> Bool { tx.role >= access.owner_role }
+
+// Rule 1, accounts. The rest of it is kept by src/invitations.stet and src/access.stet.
+fn keep_accounts(before: State, after: State, edit tx: Tx) {
+  invited = after.invitations.all_changes(before.invitations, (_, was, now) => match (was, now) {
+    (none, some(expires_at)) => is_by_owner(tx) and expires_at <= tx.now + 168h
+    _ => now is none
+  })
+
+  kept_invited = tx.keeps_rule("only the owner invites, and for seven days at most", invited)
+  proved require kept_invited
+
+  in_order = after.owners.all_changes(before.owners, (_, was, now) => {
+    was is none and now == before.owners.size() + 1
+  })
+
+  kept_in_order = tx.keeps_rule("a new owner's account comes after the others, for good", in_order)
+  proved require kept_in_order
+}
+
+// Rule 2, insurance.
+fn keep_insurance(before: State, after: State, edit tx: Tx) {
+  insured = after.packets.all_changes(before.packets, (_, was, now) => match now?.stage {
+    // A job that's resumed gives its artisan nothing that they didn't have.
+    some(:claimed(artisan)) | some(:issued(artisan)) =>
+      was?.stage.out_with() == artisan or rules.is_within_cover(after, artisan)
+    else => true
+  })
+
+  kept_insured = tx.keeps_rule("nobody takes more than they're insured to hold", insured)
+  proved require kept_insured
+}
+
+// Rule 3, handovers.
+fn keep_handovers(before: State, after: State, edit tx: Tx) {
+  in_turn = after.packets.all_changes(before.packets, (_, was, now) => {
+    if now is some(packet) { rules.is_in_turn(after, tx, was, packet) } else { true }
+  })
+
+  kept_in_turn = tx.keeps_rule("each side takes its own steps of a handover, in turn", in_turn)
+  proved require kept_in_turn
+}
+
+// Rule 4, holds.
+fn keep_holds(before: State, after: State, edit tx: Tx) {
+  // Staff may hold a withdrawn packet, since that only puts it before the owner again.
+  released_by_owner = after.packets.all_changes(before.packets, (_, was, now) => {
+    is_by_owner(tx) or was?.stage is not some(:held(_) | :withdrawn) or now?.stage is some(:held(_))
+  })
+
+  kept_released_by_owner =
+    tx.keeps_rule("only the owner moves a packet that's held or withdrawn", released_by_owner)
+  proved require kept_released_by_owner
+
+  resumed = after.packets.all_changes(before.packets, (id, was, now) => {
+    rules.resumes_in_place(before, id, was else return true, now else return true)
+  })
+
+  kept_resumed = tx.keeps_rule("a job is resumed just where it had got to", resumed)
+  proved require kept_resumed
+
+  sound = after.packets.all_changes(before.packets, (_, was, now) => {
+    rules.is_sound_or_held(was else return true, now else return true, before.rates)
+  })
+
+  kept_sound = tx.keeps_rule("a suspicious return goes nowhere but to the owner", sound)
+  proved require kept_sound
+}
+
+// Rule 5, metal and stones. That an account adds up is a claim on `Balance`.
+fn keep_metal_and_stones(before: State, after: State, edit tx: Tx) {
+  intact = after.packets.all_changes(before.packets, (_, was, now) => {
+    rules.keeps_contents(was else return true, now else return true, before.rates)
+  })
+
+  kept_intact =
+    tx.keeps_rule("only a ruling takes a stone, and only a weighing changes the metal", intact)
+  proved require kept_intact
+
+  joins_add_up = after.packets.total_change(before.packets, packet => packet.joined_mg()) == 0
+  kept_joins_add_up =
+    tx.keeps_rule("a piece starts with just the metal of its components", joins_add_up)
+  proved require kept_joins_add_up
+
+  joins_keep_stones = rules.joins_keep_stones(before, after)
+  kept_joins_keep_stones =
+    tx.keeps_rule("a piece has the stones and the fineness of its components", joins_keep_stones)
+  proved require kept_joins_keep_stones
+
+  passed_on = after.history.all_changes(before.history, ((id, _), _, event) => {
+    rules.passes_all_to_parts(before, after, id, event else return true)
+  })
+
+  kept_passed_on =
+    tx.keeps_rule("a packet's parts have its metal, its stones and its operations", passed_on)
+  proved require kept_passed_on
+
+  traced = after.packets.all_changes(before.packets, (id, was, now) => {
+    rules.keeps_origin(before, after, id, was, now else return true)
+  })
+
+  kept_traced = tx.keeps_rule("a part comes from the split that lists it", traced)
+  proved require kept_traced
+}
+
+// Rule 6, routes. A part's route is checked with its metal above, and a piece's is claimed by
+// `gather`.
+fn keep_routes(before: State, after: State, edit tx: Tx) {
+  on_route = after.packets.all_changes(before.packets, (_, was, now) => {
+    rules.follows_route(was, now else return true)
+  })
+
+  kept_on_route =
+    tx.keeps_rule("an operation is struck off when its job ends, one at a time", on_route)
+  proved require kept_on_route
+
+  as_named = after.history.all_changes(before.history, ((id, _), _, event) => {
+    rules.adds_as_named(before, after, id, event else return true)
+  })
+
+  kept_as_named = tx.keeps_rule("added work is what its event names, on today's terms", as_named)
+  proved require kept_as_named
+}
+
+// Rule 7, records. Who sees them is decided in src/access.stet.
+fn keep_records(before: State, after: State, edit tx: Tx) {
+  recorded = after.packets.all_changes(before.packets, (id, _, now) => {
+    now is not none and after.history.count_under(id) > before.history.count_under(id)
+  })
+
+  kept_recorded =
+    tx.keeps_rule("a packet is never removed, and its history has every change", recorded)
+  proved require kept_recorded
+
+  unchanged = after.history.all_old_rows(before.history, _ => false)
+  kept_unchanged = tx.keeps_rule("what has been recorded never changes", unchanged)
+  proved require kept_unchanged
+}
+
+// Rule 8, statements.
+fn keep_statements(before: State, after: State, edit tx: Tx) {
+  // Whoever has a packet that changed, or had it, or is named in a new event.
+  accounted_for = after.packets.all_changes(before.packets, (_, was, now) => {
+    rules.accounts_follow(before, after, was?.stage.out_with())
+      and rules.accounts_follow(before, after, now?.stage.out_with())
+  })
+    and after.history.all_changes(
+      before.history,
+      (_, _, event) => rules.accounts_follow(before, after, event?.artisan),
+    )
+  kept_accounted_for =
+    tx.keeps_rule("an artisan's account follows the gold that they're given", accounted_for)
+  proved require kept_accounted_for
+
+  charged_by_owner = after.history.all_changes(before.history, (_, _, event) => {
+    is_by_owner(tx) or not (event?.entry is some(entry) and entry.charges_something())
+  })
+
+  kept_charged_by_owner = tx.keeps_rule("only the owner charges an artisan", charged_by_owner)
+  proved require kept_charged_by_owner
+
+  entered = after.history.all_changes(before.history, ((id, _), _, event) => {
+    rules.is_entered(
+      event else return true,
+      before.packets.get(id),
+      after.packets.get(id) else return false,
+    )
+  })
+
+  kept_entered =
+    tx.keeps_rule("an entry has its job's figures, and charges what was ruled", entered)
+  proved require kept_entered
+}
+
+// Rule 9, refunds.
+fn keep_refunds(before: State, after: State, edit tx: Tx) {
+  refunded_by_owner = after.history.all_changes(before.history, (_, _, event) => {
+    is_by_owner(tx) or event?.action is not some(:refund(_))
+  })
+
+  kept_refunded_by_owner = tx.keeps_rule("only the owner refunds", refunded_by_owner)
+  proved require kept_refunded_by_owner
+
+  within_charges = after.history.all_changes(before.history, ((id, _), _, event) => {
+    rules.is_within_charges(before, id, event else return true)
+  })
+
+  kept_within_charges = tx.keeps_rule("a refund is no more than was charged", within_charges)
+  proved require kept_within_charges
+}
+
+// These tie each change to the event that records it, and so to the weighing or the ruling that
+// allowed it. Rules 3, 4 and 7 all rest on that.
+fn keep_events_true(before: State, after: State, edit tx: Tx) {
+  signed = after.history.all_changes(before.history, ((id, _), _, event) => {
+    rules.is_signed(
+      event else return true,
+      tx,
+      before.packets.get(id),
+      after.packets.get(id) else return false,
+    )
+  })
+
+  kept_signed = tx.keeps_rule("an event says who acted, when, and on whose job", signed)
+  proved require kept_signed
+
+  as_recorded = after.history.all_changes(before.history, ((id, _), _, event) => {
+    rules.is_as_recorded(
+      event else return true,
+      before.packets.get(id),
+      after.packets.get(id) else return false,
+      before.rates,
+    )
+  })
+
+  kept_as_recorded =
+    tx.keeps_rule("a packet moves by the step and the weighing in its history", as_recorded)
+  proved require kept_as_recorded
+
+  // A refund is the one event that leaves its packet as it was.
+  once = after.history.all_changes(before.history, ((id, _), _, event) => {
+    (after.packets.get(id) == before.packets.get(id)) == (event?.action is some(:refund(_)))
+      and after.history.count_under(id) == before.history.count_under(id) + 1
+  })
+
+  kept_once = tx.keeps_rule("each event is the one record of a change to its packet", once)
+  proved require kept_once
 }

@@ -25,13 +25,13 @@ const not_passed_on = "a packet's parts have its metal, its stones and its opera
 const wrong_origin = "a part comes from the split that lists it"
 const off_route = "an operation is struck off when its job ends, one at a time"
 const not_as_named = "added work is what its event names, on today's terms"
+const unrecorded = "a packet is never removed, and its history has every change"
+const record_changed = "what has been recorded never changes"
 const unaccounted_for = "an artisan's account follows the gold that they're given"
 const charge_not_by_owner = "only the owner charges an artisan"
 const wrongly_entered = "an entry has its job's figures, and charges what was ruled"
 const refund_not_by_owner = "only the owner refunds"
 const over_charges = "a refund is no more than was charged"
-const unrecorded = "a packet is never removed, and its history has every change"
-const record_changed = "what has been recorded never changes"
 const wrongly_signed = "an event says who acted, when, and on whose job"
 const not_as_recorded = "a packet moves by the step and the weighing in its history"
 const not_once = "each event is the one record of a change to its packet"
