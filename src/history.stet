@@ -21,6 +21,7 @@ pub data Refund is Json {
   stones_cents: Amount = 0,
 } where metal_mg > 0 or stones_cents > 0, "give `metal_mg` or `stones_cents`"
 
+// Each of these but a refund is a step, which changes its packet.
 pub type Action =
   | post
   | claim_packet

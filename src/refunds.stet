@@ -20,7 +20,7 @@ fn refund(owner: Owner, request: Request, id: Str, sent: Refund) -> Response {
     access.check_owner(tx)
     packet = error.found(state.packets.get(id))
     entry = entry_for(state, id, packet.fineness, sent)
-    state.record(edit tx, id, packet, :refund(sent), entry)
+    state.record_refund(edit tx, id, packet, sent, entry)
     http.json_of(200, views.packet_view(state, access.writer(tx), id, packet))
   })
 }

@@ -180,8 +180,6 @@ pub fn own_stones_cents(packet: Packet) -> Int {
 // Whether a packet that this event split has a new part for each weighing, and has booked just
 // their metal as returned.
 pub fn passes_all_to_parts(before: State, after: State, id: Str, event: Event) -> Bool {
-  if event.action is :refund(_) { return true }
-
   now = after.packets.get(id) else return true
   :split(ids) = now.stage else return true
   was = before.packets.get(id) else return false
@@ -234,10 +232,9 @@ pub fn keeps_origin(before: State, after: State, id: Str, was: Packet?, now: Pac
 
 // An event's artisan is the one who may read it, and whose statement has its entry.
 pub fn is_signed(event: Event, tx: Tx, was: Packet?, now: Packet) -> Bool {
-  event.by == tx.user_id and event.at == tx.now and match event.action {
-    :refund(refund) => event.artisan == refund.artisan
-    else => event.artisan == (was?.stage.artisan() else now.stage.artisan())
-  }
+  event.by == tx.user_id
+    and event.at == tx.now
+    and event.artisan == (was?.stage.artisan() else now.stage.artisan())
 }
 
 // Whether the packet has moved as this event says. Every change to a packet has an event, so
@@ -246,12 +243,10 @@ pub fn is_as_recorded(event: Event, was: Packet?, now: Packet, rates: Rates?) ->
   Event { action, stage, .. } = event
   if stage != now.stage.label() { return false }
   before = was else return starts_as_recorded(action, now)
-  if now.stage is :held(hold) and action is not :refund(_) {
-    return is_held_as_recorded(action, before.stage, hold)
-  }
+  if now.stage is :held(hold) { return is_held_as_recorded(action, before.stage, hold) }
 
   match action {
-    :post | :hold(_) => false
+    :post | :hold(_) | :refund(_) => false
     :claim_packet => now.stage is :claimed(_)
     :release => before.stage is :claimed(_) and now.stage is :open
     :issue(found) =>
@@ -273,7 +268,6 @@ pub fn is_as_recorded(event: Event, was: Packet?, now: Packet, rates: Rates?) ->
       and now.account.added_mg == before.account.added_mg
       and now.account.scrap_mg == before.account.scrap_mg + split.scrap_mg
     :add_work(_) => gains_work(before, now)
-    :refund(_) => now == before
   }
 }
 
@@ -336,17 +330,8 @@ fn agrees_with(found: Weighing, packet: Packet, rates: Rates?) -> Bool {
   has_the_stones(packet, found) and (found.gross_mg - gross_mg(packet)).abs() <= tolerance_mg
 }
 
-// Whether a job that began or ended has an entry, which agrees with the packet's own books, and a
-// refund has one with its figures.
+// Whether a job that began or ended has an entry, which agrees with the packet's own books.
 pub fn is_entered(event: Event, was: Packet?, now: Packet) -> Bool {
-  if event.action is :refund(refund) {
-    return event.entry is some(entry)
-      and entry.fineness == now.fineness
-      and entry.movement is :refunded(refunded)
-      and refunded.metal_mg == refund.metal_mg
-      and refunded.stones_cents == refund.stones_cents
-  }
-
   before = was else return event.entry is none
   (was_out, is_out) = (before.stage.out_with() is not none, now.stage.out_with() is not none)
   entry = event.entry else return was_out == is_out
@@ -381,6 +366,23 @@ fn is_settled(
     and settled.missing_stones == stone_count(was) - stone_count(now)
     and settled.charged_mg == (if is_charged { excess_mg } else { 0 })
     and settled.charged_stones_cents == (if is_charged { missing_cents } else { 0 })
+}
+
+// Whether a refund has left its packet as it was, and its event says who made it, when and for
+// whom, with an entry of just its figures.
+pub fn records_just_the_refund(before: State, after: State, tx: Tx, id: Str, event: Event) -> Bool {
+  :refund(refund) = event.action else return true
+  packet = after.packets.get(id) else return false
+  before.packets.get(id) == packet
+    and event.by == tx.user_id
+    and event.at == tx.now
+    and event.artisan == refund.artisan
+    and event.stage == packet.stage.label()
+    and event.entry is some(entry)
+    and entry.fineness == packet.fineness
+    and entry.movement is :refunded(refunded)
+    and refunded.metal_mg == refund.metal_mg
+    and refunded.stones_cents == refund.stones_cents
 }
 
 // Whether this event gives back no more than its artisan still stood charged on this packet.

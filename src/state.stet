@@ -5,7 +5,7 @@ part proofs/state
 import server/saved_state { Tx }
 import server/store
 import ./access
-import ./history { Action, Event }
+import ./history { Action, Event, Refund }
 import ./insurance { Holding }
 import ./ledger { Charges, Entry }
 import ./packet { Packet, Progress }
@@ -88,7 +88,7 @@ pub State is store.Tables
 
 pub const database = saved_state.Database<State>.new()
 
-// Saves a packet, along with what was done to it.
+// Saves a packet, along with the step that changed it.
 pub fn State.record(
   edit self,
   edit tx: Tx,
@@ -97,13 +97,8 @@ pub fn State.record(
   action: Action,
   entry: Entry? = none,
 ) {
-  artisan: Text? = match action {
-    :refund(refund) => refund.artisan
-    else => packet.stage.artisan() else @packets.get(id)?.stage.artisan()
-  }
-
-  (stage, concerns) = (packet.stage.label(), packet.stage.hold()?.concerns else [])
-  event = Event { at: tx.now, by: tx.user_id, action, artisan, stage, concerns, entry }
+  artisan = packet.stage.artisan() else @packets.get(id)?.stage.artisan()
+  event = new_event(tx, packet, action, artisan, entry)
   @history.insert((id, tx.new_id()), event)
   @packets.put(id, packet)
 }
@@ -111,6 +106,30 @@ pub fn State.record(
 pub fn State.record_new(edit self, edit tx: Tx, id: Str, packet: Packet, action: Action) {
   if @packets.has(id) { panic("a new packet's id is in use") }
   @record(edit tx, id, packet, action)
+}
+
+// A refund is no step: its packet stays as it is, and may be in another artisan's hands.
+pub fn State.record_refund(
+  edit self,
+  edit tx: Tx,
+  id: Str,
+  packet: Packet,
+  refund: Refund,
+  entry: Entry,
+) {
+  event = new_event(tx, packet, :refund(refund), refund.artisan, entry)
+  @history.insert((id, tx.new_id()), event)
+}
+
+fn new_event(
+  tx: Tx,
+  packet: Packet,
+  take action: Action,
+  take artisan: Text?,
+  take entry: Entry?,
+) -> Event {
+  (stage, concerns) = (packet.stage.label(), packet.stage.hold()?.concerns else [])
+  Event { at: tx.now, by: tx.user_id, action, artisan, stage, concerns, entry }
 }
 
 // How far the packet's latest job has got. A hold doesn't say, so this reads the history.
@@ -225,6 +244,15 @@ pub State is saved_state.Stored {
 
 fn is_by_owner(tx: Tx) -> Bool { tx.role >= access.owner_role }
 
+// Whether each step that this change records passes a test, which is given its packet's id. A step
+// is any event but a refund, which changes no packet and so is left to `keep_refunds`.
+fn all_steps(before: State, after: State, passes: fn(Str, Event) -> Bool) -> Bool {
+  after.history.all_changes(before.history, ((id, _), _, recorded) => {
+    event = recorded else return true
+    event.action is :refund(_) or passes(id, event)
+  })
+}
+
 // Rule 1, accounts. The rest of it is kept by src/invitations.stet and src/access.stet.
 fn keep_accounts(before: State, after: State, edit tx: Tx) {
   invited = after.invitations.all_changes(before.invitations, (_, was, now) => match (was, now) {
@@ -312,10 +340,8 @@ fn keep_metal_and_stones(before: State, after: State, edit tx: Tx) {
     tx.keeps_rule("a piece has the stones and the fineness of its components", joins_keep_stones)
   proved require kept_joins_keep_stones
 
-  passed_on = after.history.all_changes(before.history, ((id, _), _, event) => {
-    rules.passes_all_to_parts(before, after, id, event else return true)
-  })
-
+  passed_on =
+    all_steps(before, after, (id, step) => rules.passes_all_to_parts(before, after, id, step))
   kept_passed_on =
     tx.keeps_rule("a packet's parts have its metal, its stones and its operations", passed_on)
   proved require kept_passed_on
@@ -339,10 +365,7 @@ fn keep_routes(before: State, after: State, edit tx: Tx) {
     tx.keeps_rule("an operation is struck off when its job ends, one at a time", on_route)
   proved require kept_on_route
 
-  as_named = after.history.all_changes(before.history, ((id, _), _, event) => {
-    rules.adds_as_named(before, after, id, event else return true)
-  })
-
+  as_named = all_steps(before, after, (id, step) => rules.adds_as_named(before, after, id, step))
   kept_as_named = tx.keeps_rule("added work is what its event names, on today's terms", as_named)
   proved require kept_as_named
 }
@@ -384,12 +407,8 @@ fn keep_statements(before: State, after: State, edit tx: Tx) {
   kept_charged_by_owner = tx.keeps_rule("only the owner charges an artisan", charged_by_owner)
   proved require kept_charged_by_owner
 
-  entered = after.history.all_changes(before.history, ((id, _), _, event) => {
-    rules.is_entered(
-      event else return true,
-      before.packets.get(id),
-      after.packets.get(id) else return false,
-    )
+  entered = all_steps(before, after, (id, step) => {
+    rules.is_entered(step, before.packets.get(id), after.packets.get(id) else return false)
   })
 
   kept_entered =
@@ -412,42 +431,41 @@ fn keep_refunds(before: State, after: State, edit tx: Tx) {
 
   kept_within_charges = tx.keeps_rule("a refund is no more than was charged", within_charges)
   proved require kept_within_charges
+
+  as_made = after.history.all_changes(before.history, ((id, _), _, event) => {
+    rules.records_just_the_refund(before, after, tx, id, event else return true)
+  })
+
+  kept_as_made =
+    tx.keeps_rule("a refund is recorded as it was made, and leaves its packet alone", as_made)
+  proved require kept_as_made
 }
 
 // These tie each change to the event that records it, and so to the weighing or the ruling that
 // allowed it. Rules 3, 4 and 7 all rest on that.
 fn keep_events_true(before: State, after: State, edit tx: Tx) {
-  signed = after.history.all_changes(before.history, ((id, _), _, event) => {
-    rules.is_signed(
-      event else return true,
-      tx,
-      before.packets.get(id),
-      after.packets.get(id) else return false,
-    )
+  signed = all_steps(before, after, (id, step) => {
+    rules.is_signed(step, tx, before.packets.get(id), after.packets.get(id) else return false)
   })
 
   kept_signed = tx.keeps_rule("an event says who acted, when, and on whose job", signed)
   proved require kept_signed
 
-  as_recorded = after.history.all_changes(before.history, ((id, _), _, event) => {
-    rules.is_as_recorded(
-      event else return true,
-      before.packets.get(id),
-      after.packets.get(id) else return false,
-      before.rates,
-    )
+  as_recorded = all_steps(before, after, (id, step) => {
+    now = after.packets.get(id) else return false
+    rules.is_as_recorded(step, before.packets.get(id), now, before.rates)
   })
 
   kept_as_recorded =
     tx.keeps_rule("a packet moves by the step and the weighing in its history", as_recorded)
   proved require kept_as_recorded
 
-  // A refund is the one event that leaves its packet as it was.
-  once = after.history.all_changes(before.history, ((id, _), _, event) => {
-    (after.packets.get(id) == before.packets.get(id)) == (event?.action is some(:refund(_)))
-      and after.history.count_under(id) == before.history.count_under(id) + 1
+  changed = all_steps(before, after, (id, _) => after.packets.get(id) != before.packets.get(id))
+  once = after.history.all_changes(before.history, ((id, _), _, _) => {
+    after.history.count_under(id) == before.history.count_under(id) + 1
   })
 
-  kept_once = tx.keeps_rule("each event is the one record of a change to its packet", once)
+  kept_once =
+    tx.keeps_rule("a packet gains one event at a time, and each step changes it", once and changed)
   proved require kept_once
 }

@@ -32,9 +32,10 @@ const charge_not_by_owner = "only the owner charges an artisan"
 const wrongly_entered = "an entry has its job's figures, and charges what was ruled"
 const refund_not_by_owner = "only the owner refunds"
 const over_charges = "a refund is no more than was charged"
+const wrongly_refunded = "a refund is recorded as it was made, and leaves its packet alone"
 const wrongly_signed = "an event says who acted, when, and on whose job"
 const not_as_recorded = "a packet moves by the step and the weighing in its history"
-const not_once = "each event is the one record of a change to its packet"
+const not_once = "a packet gains one event at a time, and each step changes it"
 
 // Returns the name of the rule that this edit breaks, or "" if it's allowed.
 fn broken_rule(
@@ -1068,19 +1069,22 @@ test "a refund leaves its packet alone, and enters just its figures in its artis
   packet = packet_in(state, "ring")
   right = refund_of(packet, 50, 500)
   entry = right.entry else panic("a refund has one")
-  for (event, broken) in [
-    (right, ""),
-    (Event { ..right, entry: none }, wrongly_entered),
-    (Event { ..right, entry: refund_of(packet, 51, 500).entry }, wrongly_entered),
-    (Event { ..right, entry: refund_of(packet, 50, 0).entry }, wrongly_entered),
-    (Event { ..right, entry: Entry { ..entry, fineness: 585 } }, wrongly_entered),
-    (Event { ..right, action: refund_of(packet, 50, 500, "bea").action }, wrongly_signed),
+  for event in [
+    right,
+    Event { ..right, entry: none },
+    Event { ..right, entry: refund_of(packet, 51, 500).entry },
+    Event { ..right, entry: refund_of(packet, 50, 0).entry },
+    Event { ..right, entry: Entry { ..entry, fineness: 585 } },
+    Event { ..right, action: refund_of(packet, 50, 500, "bea").action },
+    Event { ..right, by: "bea" },
+    Event { ..right, at: right.at - 1ms },
+    Event { ..right, stage: :open },
   ] {
     expect broken_rule(
       state,
       access.owner_role,
       after => save_with(edit after, "ring", packet, event),
-    ) == broken
+    ) == if event == right { "" } else { wrongly_refunded }
   }
 
   var in_safe = copy state
@@ -1088,7 +1092,7 @@ test "a refund leaves its packet alone, and enters just its figures in its artis
   in_safe.packets.put("ring", was)
   expect broken_rule(in_safe, access.owner_role, after => {
     save_with(edit after, "ring", now, refund_of(now, 50, 500))
-  }) == not_as_recorded
+  }) == wrongly_refunded
 }
 
 // Its artisan is the packet's, so nothing but the entry is at fault.
