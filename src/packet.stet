@@ -1,5 +1,6 @@
 // A packet of metal and stones, and the steps that take it along its route. Nothing here knows of
 // HTTP or of storage.
+part packet/stages, packet/handovers, packet/holds
 part proofs/packet
 
 import error
@@ -21,85 +22,6 @@ pub const max_operations = 50
 
 // Each operation's terms are copied as it's put on the route, so they can't change under a job.
 pub type Route = List<Operation> where it.size <= max_operations
-
-// Why a packet waits for the owner, with the weighings that raised the doubt.
-pub data Hold is json.Json {
-  concerns: List<Concern>,
-  artisan: Text? = none,  // none if it hadn't left the workshop
-  by_workshop: Weighing? = none,
-  by_artisan: Weighing? = none,
-}
-
-// At each handover, the side that gives weighs first. A case's Text is the artisan's id.
-pub type Stage =
-  | open                       // on the board, waiting for its next operation
-  | claimed(Text)              // still in the workshop
-  | issued(Text)               // weighed out by the workshop
-  | at_bench(Text)             // weighed in by the artisan
-  | returning(Text, Weighing)  // weighed out by the artisan
-  | held(Hold)
-  | finished
-  | withdrawn          // taken off its route by the owner
-  | joined(Text)       // into the piece with this id, which now has its metal and stones
-  | split(List<Text>)  // into the parts with these ids, which now have its metal and stones
-
-pub type StageName =
-  | open
-  | claimed
-  | issued
-  | at_bench
-  | returning
-  | held
-  | finished
-  | withdrawn
-  | joined
-  | split
-
-pub StageName is json.Json
-
-pub fn Stage.label(self) -> StageName {
-  match self {
-    :open => :open
-    :claimed(_) => :claimed
-    :issued(_) => :issued
-    :at_bench(_) => :at_bench
-    :returning(_, _) => :returning
-    :held(_) => :held
-    :finished => :finished
-    :withdrawn => :withdrawn
-    :joined(_) => :joined
-    :split(_) => :split
-  }
-}
-
-// The artisan against whose insurance the packet counts.
-pub fn Stage.artisan(self) -> Text? {
-  claim every id: Text {
-    (result == id) == (self == :claimed(id) or is_out_with(self, id))
-  }
-
-  match self {
-    :claimed(artisan) | :issued(artisan) | :at_bench(artisan) | :returning(artisan, _) => artisan
-    :held(hold) => hold.artisan
-    :open | :finished | :withdrawn | :joined(_) | :split(_) => none
-  }
-}
-
-// The artisan who has been given the packet, and has yet to account for it.
-pub fn Stage.out_with(self) -> Text? {
-  claim every id: Text { (result == id) == is_out_with(self, id) }
-
-  if self is :claimed(_) { none } else { @artisan() }
-}
-
-pub fn Stage.hold(self) -> Hold? {
-  if self is :held(hold) { hold } else { none }
-}
-
-// The failure for a step that can't be taken from this stage.
-fn Stage.out_of_turn(self) -> error.Error {
-  refuse(if self is :held(_) { :held } else { :wrong_stage })
-}
 
 pub type Packet {
   pub readonly description: Description,
@@ -151,26 +73,6 @@ pub fn Packet.holding(self) -> Holding {
   Holding { pure_gold_ug: @metal_mg() * @fineness, stones_cents: stones.value_cents(@stones) }
 }
 
-pub fn Packet.suits(self, crafts: [Craft]) -> Bool {
-  @to_do.first() is some(operation) and crafts.has(operation.craft)
-}
-
-pub fn Packet.claim_for(edit self, artisan: Str, crafts: [Craft]) {
-  claim succeeds
-    == (old @stage is :open and (old @to_do).first() is some(next) and crafts.has(next.craft))
-
-  // With a refusal for each reason, someone of another craft could tell when it's claimed.
-  if @stage is not :open or not @suits(crafts) { fail refuse(:not_on_board) }
-  @stage = :claimed(artisan)
-}
-
-pub fn Packet.release(edit self) {
-  claim succeeds == (old @stage is :claimed(_))
-
-  if @stage is not :claimed(_) { fail @stage.out_of_turn() }
-  @stage = :open
-}
-
 fn Packet.check_lots(self, found: Weighing) {
   if found.stones.size != @stones.size { fail refuse(:wrong_lots) }
 }
@@ -181,144 +83,6 @@ fn Packet.metal_found(self, found: Weighing) -> Milligrams {
   metal_in(found.gross_mg, stones.recounted(@stones, found.stones))
 }
 
-// The workshop weighs the packet out. The artisan answers for what the scale shows, so a small
-// difference from the books is the workshop's own loss.
-pub fn Packet.issue(edit self, to: Str, found: Weighing, tolerance_mg: Milligrams) -> Entry? {
-  // Only a weighing that's to be booked has to leave room for the stones.
-  claim succeeds
-    == (old @stage is :claimed(artisan)
-      and artisan == to
-      and counts_each_lot(old self, found)
-      and (can_be_booked(old self, found) or not is_as_booked(old self, found, tolerance_mg)))
-  claim if succeeds {
-    (@stage is not :held(_)) == is_as_booked(old self, found, tolerance_mg)
-  }
-
-  claim if succeeds and @stage is not :held(_) { @gross_mg() == found.gross_mg }
-
-  :claimed(artisan) = @stage else fail @stage.out_of_turn()
-  if artisan != to { fail refuse(:wrong_artisan) }
-  @check_lots(found)
-  concerns = weighing.concerns_going_out(found, @gross_mg(), @stones, tolerance_mg)
-  if not concerns.is_empty() {
-    @stage = :held(Hold { concerns, by_workshop: found })
-    return none
-  }
-
-  metal_mg = @metal_found(found)
-  @account = @account.followed_by(Balance(issued_mg: @metal_mg(), returned_mg: metal_mg))
-  @stage = :issued(to)
-  @entry(:issued(Issued { metal_mg }))
-}
-
-// The artisan weighs what they were given.
-pub fn Packet.receive(edit self, found: Weighing, tolerance_mg: Milligrams) {
-  claim succeeds == (old @stage is :issued(_) and counts_each_lot(old self, found))
-  claim if succeeds {
-    (@stage is not :held(_)) == is_as_booked(old self, found, tolerance_mg)
-  }
-
-  :issued(artisan) = @stage else fail @stage.out_of_turn()
-  @check_lots(found)
-  concerns = weighing.concerns_going_out(found, @gross_mg(), @stones, tolerance_mg)
-  @stage = if concerns.is_empty() {
-    :at_bench(artisan)
-  } else {
-    :held(Hold { concerns, artisan, by_artisan: found })
-  }
-}
-
-// The artisan weighs the finished work and its scrap, and declares any solder. That's final, and is
-// judged along with the workshop's weighing. If the packet was held before they had weighed it, the
-// hold takes their weighing to the owner.
-pub fn Packet.hand_back(edit self, found: Weighing) {
-  // Whoever has a packet gets their say, once, and that never lifts a hold.
-  claim succeeds == (awaits_its_artisan(old @stage) and counts_each_lot(old self, found))
-  claim if succeeds { artisans_word(@stage) == found }
-  claim (@stage is :held(_)) == (old @stage is :held(_))
-
-  weighed: Stage = match @stage {
-    :at_bench(artisan) => :returning(artisan, found)
-    :held(hold) if hold.artisan is not none and hold.by_artisan is none =>
-      :held(Hold { ..hold, by_artisan: found })
-    else => fail @stage.out_of_turn()
-  }
-
-  @check_lots(found)
-  @stage = weighed
-}
-
-// The workshop weighs the packet in, and its scale is the one that the books go by. A suspicious
-// return isn't booked at all until the owner rules.
-pub fn Packet.check_in(edit self, found: Weighing, tolerance_mg: Milligrams) -> Entry? {
-  claim succeeds == (old @stage is :returning(_, _) and counts_each_lot(old self, found))
-  claim if succeeds {
-    old @stage is :returning(_, declared)
-      and (@stage is not :held(_)) == is_sound_return(old self, declared, found, tolerance_mg)
-  }
-
-  // However the terms are applied, what goes on has all its stones, and is short of no more metal
-  // than the operation's share.
-  claim if succeeds and @stage is not :held(_) {
-    found.stones == (old @stones).map(lot => lot.count)
-      and (@metal_mg() + found.scrap_mg) * 10_000
-        >= (old self).metal_mg() * (10_000 - (old @to_do)[0].normal_loss_bp)
-  }
-
-  // Nor has it been melted or filed away: the piece itself keeps all but the operation's shares.
-  claim if succeeds and @stage is not :held(_) {
-    Operation { normal_loss_bp, max_scrap_bp, .. } = (old @to_do)[0]
-    @metal_mg() * 10_000 >= (old self).metal_mg() * (10_000 - normal_loss_bp - max_scrap_bp)
-  }
-
-  claim if succeeds and old @stage is :returning(_, declared) {
-    if @stage is :held(_) {
-      result is none and self == Packet { ..old self, stage: @stage }
-    } else {
-      result?.movement is some(:settled(settled))
-        and is_booked(
-          old self,
-          self,
-          settled.metal,
-          found.gross_mg,
-          found.scrap_mg,
-          declared.solder_mg,
-        )
-    }
-  }
-
-  :returning(artisan, by_artisan) = copy @stage else fail @stage.out_of_turn()
-  @check_lots(found)
-  by_workshop = Weighing { ..found, solder_mg: by_artisan.solder_mg }
-  concerns = weighing.concerns_coming_back(
-    by_artisan,
-    by_workshop,
-    @stones,
-    @metal_mg(),
-    @to_do[0],
-    tolerance_mg,
-  )
-  prove if concerns.is_empty() { has_the_stones(self, by_artisan) }
-  prove if concerns.is_empty() { has_the_stones(self, by_workshop) }
-  if not concerns.is_empty() {
-    @stage = :held(Hold { concerns, artisan, by_workshop, by_artisan })
-    return none
-  }
-
-  job = @balance_to(by_workshop)
-  normal_loss_mg = @to_do[0].normal_loss_mg(job.issued_mg)
-  entry = @entry(:settled(Settlement { metal: job, normal_loss_mg }))
-  @account = @account.followed_by(job)
-  @to_do.remove(0)
-  @stage = stage_before(@to_do)
-  entry
-}
-
-// An entry for the job at hand, in its artisan's account.
-fn Packet.entry(self, take movement: Movement) -> Entry {
-  Entry { operation: @to_do[0].name, fineness: @fineness, movement }
-}
-
 // Accounts for the metal from what the books last said to this weighing.
 fn Packet.balance_to(self, found: Weighing) -> Balance {
   Balance(
@@ -327,117 +91,6 @@ fn Packet.balance_to(self, found: Weighing) -> Balance {
     added_mg: found.solder_mg,
     scrap_mg: found.scrap_mg,
   )
-}
-
-// Holds the packet for something that no weighing shows, such as poor work or an artisan's silence.
-pub fn Packet.hold(edit self) {
-  claim succeeds == (old @stage is not :held(_) | :joined(_) | :split(_))
-
-  if @stage is :held(_) | :joined(_) | :split(_) { fail @stage.out_of_turn() }
-  by_artisan: Weighing? = if @stage is :returning(_, found) { found } else { none }
-  @stage = :held(Hold { concerns: [:held_by_staff], artisan: @stage.out_with(), by_artisan })
-}
-
-// How far a job has got. A receipt that held the packet doesn't count.
-pub type Progress = issued | received | returned
-
-// Lifts a hold, and lets the job carry on from where it had got to.
-pub fn Packet.resume(edit self, progress: Progress?) {
-  claim succeeds
-    == (old @stage is :held(hold)
-      and hold.artisan is not none
-      and progress is some(:issued | :received))
-
-  // The packet stays with its artisan, and nothing is booked or struck off.
-  claim @stage.out_with() == (old @stage).out_with()
-  claim self == Packet { ..old self, stage: @stage }
-
-  :held(hold) = @stage else fail refuse(:wrong_stage)
-  artisan = hold.artisan else fail refuse(:no_job)
-  @stage = match progress else panic("a packet that's out has been issued") {
-    :issued => :issued(artisan)
-    :received => :at_bench(artisan)
-    :returned => fail refuse(:wrong_stage)
-  }
-}
-
-// Where a packet goes once the owner has ruled.
-pub type Course = next_operation | same_operation | withdraw
-pub Course is json.Json
-
-// `found` is what the owner decides is really there.
-pub data Ruling is json.Json { found: Weighing, course: Course, charge_artisan: Bool, note: Note }
-
-// Books the owner's figures, and ends the job if the packet was out on one.
-pub fn Packet.rule(edit self, ruling: Ruling) -> Entry? {
-  claim succeeds == can_be_ruled(old self, ruling)
-
-  // The packet's books take the owner's figures, whether or not it had left the workshop.
-  claim if succeeds { is_as_ruled(old self, self, ruling.found) }
-
-  // Only a packet that was out is entered in an artisan's account.
-  claim if succeeds {
-    (result is not none) == ((old @stage).out_with() is not none)
-  }
-
-  claim if succeeds and result is some(entry) {
-    Weighing { gross_mg, scrap_mg, solder_mg, .. } = ruling.found
-    entry.movement is :settled(settled)
-      and is_booked(old self, self, settled.metal, gross_mg, scrap_mg, solder_mg)
-  }
-
-  claim if succeeds and result?.movement is some(:settled(settled)) {
-    is_charged_as_ruled(old self, self, settled, ruling.charge_artisan)
-  }
-
-  // Nobody is charged unless the ruling says so, or for more than is really gone.
-  claim if succeeds and result?.movement is some(:settled(settled)) {
-    settled.charged_mg <= max(settled.metal.loss_mg, 0)
-      and settled.charged_stones_cents
-        <= stones.value_cents(old @stones) - stones.value_cents(@stones)
-      and (ruling.charge_artisan or settled.charged_mg + settled.charged_stones_cents == 0)
-  }
-
-  :held(hold) = @stage else fail refuse(:wrong_stage)
-  was_out = hold.artisan is not none
-  @check_lots(ruling.found)
-  job = @balance_to(ruling.found)
-  if ruling.found.has_an_extra_stone(@stones) { fail refuse(:extra_stone) }
-  if not was_out and (ruling.course is :next_operation or ruling.charge_artisan) {
-    fail refuse(:no_job)
-  }
-
-  left = stones.recounted(@stones, ruling.found.stones)
-  entry: Entry? = if was_out {
-    @entry(:settled(@settlement(job, left, ruling.charge_artisan)))
-  } else {
-    none
-  }
-
-  @account = @account.followed_by(job)
-  @stones = left
-  if ruling.course is :next_operation { @to_do.remove(0) }
-  @stage = if ruling.course is :withdraw { :withdrawn } else { stage_before(@to_do) }
-  entry
-}
-
-// An artisan who is charged pays for the missing stones, and for the loss above the normal one.
-fn Packet.settlement(self, job: Balance, left: Lots, is_charged: Bool) -> Settlement {
-  normal_loss_mg = @to_do[0].normal_loss_mg(job.issued_mg)
-  missing_stones = stones.count(@stones) - stones.count(left)
-  waived = Settlement { metal: job, normal_loss_mg, missing_stones }
-  if not is_charged { return waived }
-
-  Settlement {
-    ..waived,
-    charged_mg: max(job.loss_mg - normal_loss_mg, 0),
-    charged_stones_cents: stones.value_cents(@stones) - stones.value_cents(left),
-  }
-}
-
-// The pure gold that this artisan has been given in this packet, and has yet to account for.
-pub fn Packet.outstanding_ug(self, artisan: Str) -> Int {
-  if @stage.out_with() == artisan { @metal_mg() * @fineness } else { 0 }
 }
 
 // Starts a piece that has nothing in it, for its components to be added to. It keeps this fineness
@@ -650,24 +303,6 @@ pub fn Packet.add_work(edit self, route: AddedRoute) {
 
 // What the claims above mean, in terms of what the scale and the eye can see.
 
-// A packet is an artisan's from when it's weighed out to them until it's weighed in or ruled on.
-spec fn is_out_with(stage: Stage, id: Text) -> Bool {
-  stage == :issued(id)
-    or stage == :at_bench(id)
-    or (stage is :returning(artisan, _) and artisan == id)
-    or (stage is :held(hold) and hold.artisan == id)
-}
-
-// The artisan's weighing that the workshop or the owner will judge the job by.
-spec fn artisans_word(stage: Stage) -> Weighing? {
-  if stage is :returning(_, found) { found } else { stage.hold()?.by_artisan }
-}
-
-// An artisan has the packet, has yet to give their word on it, and has no receipt to record first.
-spec fn awaits_its_artisan(stage: Stage) -> Bool {
-  stage.out_with() is not none and artisans_word(stage) is none and stage is not :issued(_)
-}
-
 spec fn has_the_stones(packet: Packet, found: Weighing) -> Bool {
   found.stones.size == packet.stones.size
     and every i in 0..packet.stones.size { found.stones[i] == packet.stones[i].count }
@@ -743,92 +378,4 @@ spec fn have_the_stones_of(parts: [Packet], whole: Packet) -> Bool {
   parts.sum(part => part.stones.sum(lot => lot.count)) == whole.stones.sum(lot => lot.count)
     and parts.sum(part => part.stones.sum(lot => lot.count * lot.each_cents))
       == whole.stones.sum(lot => lot.count * lot.each_cents)
-}
-
-spec fn is_as_booked(packet: Packet, found: Weighing, tolerance_mg: Int) -> Bool {
-  has_the_stones(packet, found)
-    and -tolerance_mg <= found.gross_mg - booked_gross_mg(packet) <= tolerance_mg
-}
-
-spec fn is_sound_return(
-  packet: Packet,
-  by_artisan: Weighing,
-  by_workshop: Weighing,
-  tolerance_mg: Int,
-) -> Bool {
-  operation = packet.to_do.first() else return false
-  loss_mg =
-    booked_gross_mg(packet) + by_artisan.solder_mg - by_workshop.gross_mg - by_workshop.scrap_mg
-  has_the_stones(packet, by_artisan)
-    and has_the_stones(packet, by_workshop)
-    and can_be_booked(packet, by_workshop)
-    and -tolerance_mg <= by_artisan.gross_mg - by_workshop.gross_mg <= tolerance_mg
-    and -tolerance_mg <= by_artisan.scrap_mg - by_workshop.scrap_mg <= tolerance_mg
-    and loss_mg * 10_000 <= packet.account.returned_mg * operation.normal_loss_bp
-    and loss_mg >= -tolerance_mg
-    and by_artisan.solder_mg <= operation.max_solder_mg
-    and by_workshop.scrap_mg * 10_000 <= packet.account.returned_mg * operation.max_scrap_bp
-}
-
-// The job starts from the metal that went out and ends with these figures, and the packet's own
-// account has moved by the same.
-spec fn is_booked(
-  before: Packet,
-  after: Packet,
-  job: Balance,
-  gross_mg: Int,
-  scrap_mg: Int,
-  solder_mg: Int,
-) -> Bool {
-  job.issued_mg == before.account.returned_mg
-    and job.returned_mg == after.account.returned_mg
-    and booked_gross_mg(after) == gross_mg
-    and job.scrap_mg == scrap_mg
-    and job.added_mg == solder_mg
-    and after.account.added_mg == before.account.added_mg + solder_mg
-    and after.account.scrap_mg == before.account.scrap_mg + scrap_mg
-    and after.account.loss_mg == before.account.loss_mg + job.loss_mg
-}
-
-// The owner can rule on any held packet, with any figures that can be booked. A job can be counted
-// as done, or charged for, only if there was one.
-spec fn can_be_ruled(packet: Packet, ruling: Ruling) -> Bool {
-  :held(hold) = packet.stage else return false
-  can_be_booked(packet, ruling.found)
-    and (every i in 0..packet.stones.size { ruling.found.stones[i] <= packet.stones[i].count })
-    and (hold.artisan is not none
-      or not (ruling.charge_artisan or ruling.course is :next_operation))
-}
-
-// The packet has the stones and the weight that the owner found, and its account has their scrap
-// and solder. What's left over is the loss, since an account always balances.
-spec fn is_as_ruled(before: Packet, after: Packet, found: Weighing) -> Bool {
-  has_the_stones(after, found)
-    and booked_gross_mg(after) == found.gross_mg
-    and after.account.issued_mg == before.account.issued_mg
-    and after.account.added_mg == before.account.added_mg + found.solder_mg
-    and after.account.scrap_mg == before.account.scrap_mg + found.scrap_mg
-}
-
-// A charge is for every missing stone at its declared value, and for just the loss that's above the
-// operation's share, rounded down. Missing stones are counted whether they're charged for or not.
-spec fn is_charged_as_ruled(
-  before: Packet,
-  after: Packet,
-  settled: Settlement,
-  is_charged: Bool,
-) -> Bool {
-  operation = before.to_do.first() else return false
-  normal_loss_mg = before.account.returned_mg * operation.normal_loss_bp / 10_000
-  missing_cents = before.stones.sum(lot => lot.count * lot.each_cents)
-    - after.stones.sum(lot => lot.count * lot.each_cents)
-  settled.normal_loss_mg == normal_loss_mg
-    and settled.missing_stones
-      == before.stones.sum(lot => lot.count) - after.stones.sum(lot => lot.count)
-    and if is_charged {
-      settled.charged_mg == max(settled.metal.loss_mg - normal_loss_mg, 0)
-        and settled.charged_stones_cents == missing_cents
-    } else {
-      settled.charged_mg == 0 and settled.charged_stones_cents == 0
-    }
 }
