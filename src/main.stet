@@ -11,9 +11,11 @@ import server/members
 import server/saved_state
 import ./access
 import ./accounts
+import ./added_work
 import ./artisans
 import ./handovers
 import ./invitations
+import ./joins
 import ./packets
 import ./privacy
 import ./refunds
@@ -29,7 +31,9 @@ fn add_routes(edit router: http.Router<Text>) {
   tariff.add_routes(edit router)
   packets.add_routes(edit router)
   handovers.add_routes(edit router)
+  joins.add_routes(edit router)
   splits.add_routes(edit router)
+  added_work.add_routes(edit router)
   refunds.add_routes(edit router)
   statements.add_routes(edit router)
   router.health("/healthz", () => true)

@@ -5,7 +5,8 @@ import server/two_worlds
 import ../main { with_server }
 import ../samples { Posting, ruby_ring }
 import ../scene {
-  Person, Workshop, batch_in_two, join, open_workshop, refusal, ruling, split_json, weighed,
+  Person, Workshop, batch_in_two, join, note_json, open_workshop, refusal, ruling, split_json,
+  weighed, work_json,
 }
 
 with scenarios
@@ -107,6 +108,8 @@ test "an artisan can't tell that another was refunded on the packet that they ha
     _ = worlds.secretly(shop.owner, [bruno.client], () => shop.refunds(packet, ada, 0, 1_000))
     bruno.tries_every_step(packet)
     _ = bruno.client.post("{packet}/split", split_json(batch_in_two))
+    _ = bruno.client.post("{packet}/resume", note_json)
+    _ = bruno.client.post("{packet}/add-work", work_json(["polish"]))
   })
 }
 
