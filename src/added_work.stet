@@ -3,7 +3,6 @@ import server/http { Request, Response, Staff }
 import server/verbs { Verbs }
 import ./access
 import ./history { AddedWork }
-import ./packets
 import ./state { database }
 import ./views { packet_view }
 
@@ -15,7 +14,7 @@ fn add_work(caller: Staff<Text>, request: Request, id: Str, sent: AddedWork) -> 
   database.write(request, caller, (state, tx) => {
     var reworked = access.packet_to_rework(state, tx, id)
     reworked.check_takes_work()  // A wrong stage is refused before an unknown operation.
-    reworked.add_work(packets.route_of(state, sent.route))
+    reworked.add_work(state.route_of(sent.route))
     state.record(edit tx, id, reworked, :add_work(sent))
     http.json_of(200, packet_view(state, access.writer(tx), id, reworked))
   })

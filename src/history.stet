@@ -2,12 +2,10 @@
 import json { Json }
 import ./ledger { Entry }
 import ./packet { Note, Progress, Ruling, StageName }
-import ./terms { Name }
+import ./route { AddedNames }
 import ./weighing { Concern, Split, Weighing }
 
 pub data Remark is Json { note: Note }
-
-pub type AddedNames = List<Name> where 1 <= it.size <= packet.max_operations
 
 pub data AddedWork is Json { route: AddedNames, note: Note }
 

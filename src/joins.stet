@@ -8,8 +8,7 @@ import server/saved_state { Tx }
 import server/verbs { Verbs }
 import ./access
 import ./packet { Description, Packet }
-import ./packets
-import ./refusal { refuse }
+import ./route { check_length }
 import ./rules
 import ./state { database, State }
 import ./terms { Name, Operation }
@@ -55,11 +54,10 @@ fn gather(edit state: State, edit tx: Tx, id: Str, sent: NewPiece) -> Packet {
     has_route(old state, result, sent.route, if is_dropped { [] } else { sent.components })
   }
 
-  if sent.route.size > packet.max_operations { fail refuse(:too_much_work) }
-
+  check_length(sent.route.size, :piece_route_too_long)
   drop_work = sent.drop_work and access.may_drop_work(tx)
   fineness = error.found(state.packets.get(sent.components[0])).fineness
-  var piece = Packet.piece(sent.description, fineness, packets.route_of(state, sent.route))
+  var piece = Packet.piece(sent.description, fineness, state.route_of(sent.route))
   for done, component_id in sent.components {
     invariant is_unclaimed(piece) and piece.components.size == done
     invariant piece.metal_mg() > 0 or piece.fineness == fineness

@@ -13,6 +13,7 @@ import ./insurance { Holding }
 import ./ledger { Entry, Issued, Movement, Settlement }
 import ./metal { Balance, Fineness }
 import ./refusal { refuse }
+import ./route { Route, check_length, max_operations }
 import ./stones { Lots }
 import ./terms { Craft, Milligrams, Operation }
 import ./weighing { Concern, Split, Weighing }
@@ -20,11 +21,6 @@ import ./weighing { Concern, Split, Weighing }
 pub type Description = Text where 1 <= it.size <= 2_000
 
 pub type Note = Text where 1 <= it.size <= 2_000
-
-pub const max_operations = 50
-
-// Each operation's terms are copied as it's put on the route, so they can't change under a job.
-pub type Route = List<Operation> where it.size <= max_operations
 
 pub type Packet {
   pub readonly description: Description,

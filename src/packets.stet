@@ -4,12 +4,12 @@ import server/http { Created, Reply, Request, Response, SignedIn, Staff }
 import server/verbs { Verbs }
 import ./access { Viewer }
 import ./metal { Fineness }
-import ./packet { Description, Packet, Route, StageName }
+import ./packet { Description, Packet, StageName }
 import ./paging { Listing, PageSize, Paging }
-import ./refusal { refuse }
+import ./route { RouteNames }
 import ./state { database, State }
 import ./stones { Lots }
-import ./terms { Milligrams, Name }
+import ./terms { Milligrams }
 import ./views { EventView, PacketView, packet_view }
 
 pub fn add_routes(edit router: http.Router<Text>) {
@@ -20,23 +20,17 @@ pub fn add_routes(edit router: http.Router<Text>) {
   router.read("GET /board", board)
 }
 
-pub type OperationNames = List<Name> where it.size <= packet.max_operations
-
-pub fn route_of(state: State, names: OperationNames) -> Route {
-  names.map(name => state.operations.get(name) else fail refuse(:unknown_operation))
-}
-
 data NewPacket is Json {
   description: Description,
   fineness: Fineness,
   gross_mg: Milligrams,
   stones: Lots = [],
-  route: OperationNames,
+  route: RouteNames,
 }
 
 fn post(caller: Staff<Text>, request: Request, sent: NewPacket) -> Response {
   database.write(request, caller, (state, tx) => {
-    route = route_of(state, sent.route)
+    route = state.route_of(sent.route)
     posted = Packet(sent.description, sent.fineness, sent.gross_mg, sent.stones, route)
     id = tx.new_id()
     state.record_new(edit tx, id, posted, :post)

@@ -7,8 +7,7 @@ import server/saved_state { Tx }
 import server/verbs { Verbs }
 import ./access
 import ./packet { Description, Packet, Part, Parts }
-import ./packets
-import ./refusal { refuse }
+import ./route { check_length }
 import ./rules
 import ./state { database, State }
 import ./stones { Counts }
@@ -118,9 +117,9 @@ fn divide(
 }
 
 fn part_from(state: State, take id: Text, sent: NewPart) -> Part {
-  if sent.route.size > packet.max_operations { fail refuse(:split_too_large) }
+  check_length(sent.route.size, :split_too_large)
   found = Weighing { gross_mg: sent.gross_mg, stones: sent.stones }
-  Part { id, description: sent.description, found, route: packets.route_of(state, sent.route) }
+  Part { id, description: sent.description, found, route: state.route_of(sent.route) }
 }
 
 fn record_parts(edit state: State, edit tx: Tx, parts: Parts, made: [Packet]) {

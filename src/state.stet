@@ -10,6 +10,7 @@ import ./insurance { Holding }
 import ./ledger { Charges, Entry }
 import ./packet { Packet, Progress }
 import ./refusal { refuse }
+import ./route { Route, RouteNames }
 import ./rules
 import ./terms { Artisan, Milligrams, Operation, Rates }
 
@@ -189,6 +190,11 @@ pub fn State.add_owner(edit self, id: Str) { @owners.insert(id, @owners.size() +
 // An owner's account that an older build made has no number. Those come first, in their ids' order.
 pub fn State.is_earlier_owner(self, id: Str, than: Str) -> Bool {
   (@owners.get(id) else 0, id) < (@owners.get(than) else 0, than)
+}
+
+// Returns these operations on today's terms.
+pub fn State.route_of(self, names: RouteNames) -> Route {
+  names.map(name => @operations.get(name) else fail refuse(:unknown_operation))
 }
 
 pub fn State.tolerance_mg(self) -> Milligrams {

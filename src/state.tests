@@ -1,10 +1,11 @@
 // These tests break each rule in `State.rules` on purpose. The routes never do, so nothing else
 // would notice if a rule were weakened or removed.
 import error
-import ./history { AddedNames, AddedWork, Refund, Remark }
+import ./history { AddedWork, Refund, Remark }
 import ./ledger
 import ./metal
-import ./packet { Hold, Part, Parts, Route, Ruling, Stage, forged, weighings_of }
+import ./packet { Hold, Part, Parts, Ruling, Stage, forged, weighings_of }
+import ./route { AddedNames }
 import ./stones
 import ./terms { Milligrams }
 import ./weighing { Split, Weighing }

@@ -25,7 +25,7 @@ pub fn Packet.add_work(edit self, route: AddedRoute) {
   claim if (old @stage).artisan() is not none or old @stage is :held(_) { self == old self }
 
   @check_takes_work()
-  if route.size + @to_do.size > max_operations { fail refuse(:route_too_long) }
+  check_length(route.size + @to_do.size, :route_too_long)
   @to_do = route + @to_do
   @stage = :open
 }

@@ -47,7 +47,7 @@ pub fn Packet.absorb(
   if Milligrams.of(@gross_mg() + component.gross_mg()) is none { fail refuse(:piece_too_large) }
 
   if not drop_work {
-    if @to_do.size + component.to_do.size > max_operations { fail refuse(:too_much_work) }
+    check_length(@to_do.size + component.to_do.size, :piece_route_too_long)
     @to_do.extend(component.to_do)
     @stage = stage_before(@to_do)
   }

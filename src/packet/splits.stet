@@ -76,8 +76,8 @@ pub fn Packet.split(
 
   if @stage is not :open | :finished | :withdrawn { fail @stage.out_of_turn() }
   for part in parts { @check_lots(part.found) }
-  if parts.any(part => part.route.size + @to_do.size > max_operations) {
-    fail refuse(:split_too_large)
+  for part in parts {
+    check_length(part.route.size + @to_do.size, :split_too_large)
   }
 
   total = weighings_of(parts, scrap_mg).total(@stones) else fail refuse(:split_too_large)
