@@ -192,9 +192,20 @@ pub fn State.is_earlier_owner(self, id: Str, than: Str) -> Bool {
   (@owners.get(id) else 0, id) < (@owners.get(than) else 0, than)
 }
 
-// Returns these operations on today's terms.
+// Returns these operations on today's terms, or none if the owner hasn't set one of them.
+pub fn State.find_route(self, names: RouteNames) -> Route? {
+  claim (result is not none) == (every name in names { @operations.row(name) is not none })
+  claim if result is some(found) {
+    found.size == names.size and every i in 0..names.size { @operations.row(names[i]) == found[i] }
+  }
+
+  var route: Route = []
+  for name in names { route.push(try @operations.get(name)) }
+  route
+}
+
 pub fn State.route_of(self, names: RouteNames) -> Route {
-  names.map(name => @operations.get(name) else fail refuse(:unknown_operation))
+  @find_route(names) else fail refuse(:unknown_operation)
 }
 
 pub fn State.tolerance_mg(self) -> Milligrams {
