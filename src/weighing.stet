@@ -66,7 +66,7 @@ pub type Concern =
 pub Concern is Json
 
 // Each lot is counted by itself, so a cheap stone can't stand in for a dear one.
-pub fn Weighing.lacks_a_stone(self, lots: Lots) -> Bool {
+fn Weighing.lacks_a_stone(self, lots: Lots) -> Bool {
   require @stones.size == lots.size
 
   any i in 0..lots.size { @stones[i] < lots[i].count }
@@ -80,22 +80,29 @@ pub fn Weighing.has_an_extra_stone(self, lots: Lots) -> Bool {
 
 fn differ(a_mg: Int, b_mg: Int, tolerance_mg: Size) -> Bool { (a_mg - b_mg).abs() > tolerance_mg }
 
-// On the way out, each side should find what the books say.
-pub fn concerns_going_out(
-  found: Weighing,
-  gross_mg: Int,
-  lots: Lots,
-  tolerance_mg: Milligrams,
-) -> List<Concern> {
+// One wrong count is enough, whichever side made it.
+fn concerns_about_stones(weighings: [read Weighing], lots: Lots) -> List<Concern> {
   var concerns = List<Concern>()
-  if found.lacks_a_stone(lots) { concerns.push(:missing_stone) }
-  if found.has_an_extra_stone(lots) { concerns.push(:extra_stone) }
-  if differ(found.gross_mg, gross_mg, tolerance_mg) { concerns.push(:weights_differ) }
+  if weighings.any(found => found.lacks_a_stone(lots)) { concerns.push(:missing_stone) }
+  if weighings.any(found => found.has_an_extra_stone(lots)) { concerns.push(:extra_stone) }
   concerns
 }
 
-// A split should find what the books say too. Each part is weighed by itself, so each may be off by
-// the tolerance. But whoever splits it chooses how many parts there are, so that has a ceiling.
+// A weighing should find what the books say, as each side's does on the way out.
+pub fn concerns_against_books(
+  found: Weighing,
+  gross_mg: Int,
+  lots: Lots,
+  allowed_mg: Size,
+) -> List<Concern> {
+  var concerns = concerns_about_stones([found], lots)
+  if differ(found.gross_mg, gross_mg, allowed_mg) { concerns.push(:weights_differ) }
+  concerns
+}
+
+// A split should find what the books say, less its scrap. Each part is weighed by itself, so each
+// may be off by the tolerance. But whoever splits it chooses how many parts there are, so that has
+// a ceiling.
 pub fn concerns_splitting(
   total: Weighing,
   part_count: Size,
@@ -103,17 +110,10 @@ pub fn concerns_splitting(
   lots: Lots,
   tolerance_mg: Milligrams,
 ) -> List<Concern> {
-  var concerns = List<Concern>()
-  if total.lacks_a_stone(lots) { concerns.push(:missing_stone) }
-  if total.has_an_extra_stone(lots) { concerns.push(:extra_stone) }
-
-  gross_mg = metal_mg + stones.weight_mg(lots)
+  expected_mg = metal_mg + stones.weight_mg(lots) - total.scrap_mg
   ceiling_mg = max(2 * tolerance_mg, metal_mg / 500)
   allowed_mg = min(tolerance_mg * part_count, ceiling_mg)
-  if differ(total.gross_mg + total.scrap_mg, gross_mg, allowed_mg) {
-    concerns.push(:weights_differ)
-  }
-
+  var concerns = concerns_against_books(total, expected_mg, lots, allowed_mg)
   if total.scrap_mg > metal_mg / 2 { concerns.push(:excessive_scrap) }
   concerns
 }
@@ -134,15 +134,7 @@ pub fn concerns_coming_back(
     }
   }
 
-  var concerns = List<Concern>()
-  if by_artisan.lacks_a_stone(lots) or by_workshop.lacks_a_stone(lots) {
-    concerns.push(:missing_stone)
-  }
-
-  if by_artisan.has_an_extra_stone(lots) or by_workshop.has_an_extra_stone(lots) {
-    concerns.push(:extra_stone)
-  }
-
+  var concerns = concerns_about_stones([by_artisan, by_workshop], lots)
   if differ(by_artisan.gross_mg, by_workshop.gross_mg, tolerance_mg)
       or differ(by_artisan.scrap_mg, by_workshop.scrap_mg, tolerance_mg) {
     concerns.push(:weights_differ)

@@ -39,7 +39,7 @@ pub fn Packet.issue(edit self, to: Str, found: Weighing, tolerance_mg: Milligram
   :claimed(artisan) = @stage else fail @stage.out_of_turn()
   if artisan != to { fail refuse(:wrong_artisan) }
   @check_lots(found)
-  concerns = weighing.concerns_going_out(found, @gross_mg(), @stones, tolerance_mg)
+  concerns = weighing.concerns_against_books(found, @gross_mg(), @stones, tolerance_mg)
   if not concerns.is_empty() {
     @stage = :held(Hold { concerns, by_workshop: found })
     return none
@@ -60,7 +60,7 @@ pub fn Packet.receive(edit self, found: Weighing, tolerance_mg: Milligrams) {
 
   :issued(artisan) = @stage else fail @stage.out_of_turn()
   @check_lots(found)
-  concerns = weighing.concerns_going_out(found, @gross_mg(), @stones, tolerance_mg)
+  concerns = weighing.concerns_against_books(found, @gross_mg(), @stones, tolerance_mg)
   @stage = if concerns.is_empty() {
     :at_bench(artisan)
   } else {
