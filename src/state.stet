@@ -9,6 +9,7 @@ import ./history { Action, Event, Refund }
 import ./insurance { Holding }
 import ./ledger { Charges, Entry }
 import ./packet { Packet, Progress }
+import ./proofs/walks { one_row_less, others_add_nothing, sum_of_rows }
 import ./refusal { refuse }
 import ./route { Route, RouteNames }
 import ./rules
@@ -165,7 +166,11 @@ pub fn State.charges(self, id: Str, artisan: Str) -> Charges {
   var total = Charges {}
   rows = @history.all_with_key(it => it.artisan, artisan)
   spec var left = rows.rows_left()
-  proof others_charge_nothing(@history, left, id, artisan)
+  proof others_add_nothing<Kind>(
+    @history,
+    left,
+    (key, event, kind) => share(key.0, event, id, artisan, kind),
+  )
   for row in rows {
     invariant left == _rest.rows_left()
     invariant every kind: Kind {
@@ -178,7 +183,13 @@ pub fn State.charges(self, id: Str, artisan: Str) -> Charges {
       total.stones_cents += charges.stones_cents
     }
 
-    proof one_row_less(@history, left, _rest.rows_left(), row.key(), row.value(), id, artisan)
+    proof one_row_less<Kind>(
+      @history,
+      left,
+      _rest.rows_left(),
+      row.key(),
+      (key, event, kind) => share(key.0, event, id, artisan, kind),
+    )
     spec left = _rest.rows_left()
   }
 

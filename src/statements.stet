@@ -1,6 +1,4 @@
 // The route for an artisan's statement in pure gold.
-part proofs/statements
-
 import error
 import json { Json }
 import time { Date }
@@ -11,6 +9,7 @@ import ./access { Viewer }
 import ./history { Event }
 import ./ledger { Entry }
 import ./paging { Listing, PageSize }
+import ./proofs/walks { one_row_less, others_add_nothing, sum_of_rows }
 import ./state { database, History, State }
 import ./totals { Column, Totals }
 
@@ -111,7 +110,7 @@ fn totals_in(history: History, scope: Scope) -> Totals {
   var totals = Totals()
   rows = history.all_with_key(it => it.artisan, scope.artisan)
   spec var left = rows.rows_left()
-  proof others_add_nothing(history, left, scope)
+  proof others_add_nothing<Column>(history, left, (_, event, column) => share(event, scope, column))
   for row in rows {
     invariant left == _rest.rows_left()
     invariant every column: Column {
@@ -120,7 +119,13 @@ fn totals_in(history: History, scope: Scope) -> Totals {
     }
 
     count_in(edit totals, row.value(), scope)
-    proof one_row_less(history, left, _rest.rows_left(), row.key(), row.value(), scope)
+    proof one_row_less<Column>(
+      history,
+      left,
+      _rest.rows_left(),
+      row.key(),
+      (_, event, column) => share(event, scope, column),
+    )
     spec left = _rest.rows_left()
   }
 
@@ -154,6 +159,15 @@ spec fn is_line_of(history: History, artisan: Str, line: Line) -> Bool {
 // What a figure should be, from a reading of the workshop's whole history.
 spec fn in_history(history: History, scope: Scope, column: Column) -> Int {
   history.entries().sum(((_, event)) => share(event, scope, column))
+}
+
+spec fn in_rows(
+  history: History,
+  rows: SpecMap<(Text, Text), Event>,
+  scope: Scope,
+  column: Column,
+) -> Int {
+  sum_of_rows(history, rows, (_, event) => share(event, scope, column))
 }
 
 spec fn share(event: Event, scope: Scope, column: Column) -> Int {
