@@ -100,7 +100,7 @@ const stone_cents = 2_000
 
 data Found { gross_mg: Int, stones: Int, scrap_mg: Int = 0, solder_mg: Int = 0 }
 
-data Piece {
+data Packet {
   path: Text,
   fineness: Int,
   gross_mg: Int = 10_500,
@@ -113,16 +113,16 @@ data Piece {
   is_held_at_check_in: Bool = false,
 }
 
-fn Piece.metal_mg(self) -> Int { @gross_mg - @stones * stone_mg }
+fn Packet.metal_mg(self) -> Int { @gross_mg - @stones * stone_mg }
 
-fn Piece.as_booked(self) -> Found { Found { gross_mg: @gross_mg, stones: @stones } }
+fn Packet.as_booked(self) -> Found { Found { gross_mg: @gross_mg, stones: @stones } }
 
 data Charge { metal_mg: Int = 0, stones_cents: Int = 0 }
 
 pub type Model {
   shop: Workshop,
   artisans: List<Person>,
-  pieces: List<Piece>,
+  packets: List<Packet>,
   price: Int = 10_000,
   totals: Map<(Int, Text), Int> = Map(),      // by artisan, and by the statement's field
   charges: Map<(Int, Text), Charge> = Map(),  // by artisan and packet, less any refunds
@@ -131,7 +131,7 @@ pub type Model {
 pub fn Model.new() -> Model {
   shop = scene.open_workshop()
   artisans = ["ada", "bea"].map(name => shop.enroll(name, ["setter"], insured_cents))
-  pieces = [750, 585, 916].map(fineness => {
+  packets = [750, 585, 916].map(fineness => {
     ring = Posting {
       description: "Ring",
       fineness,
@@ -140,10 +140,10 @@ pub fn Model.new() -> Model {
       route: List.filled(6, "setting"),
     }
 
-    Piece { path: shop.post(ring), fineness }
+    Packet { path: shop.post(ring), fineness }
   })
 
-  Model { shop, artisans, pieces }
+  Model { shop, artisans, packets }
 }
 
 pub fn Model.take_step(edit self, step: Step) {
@@ -168,100 +168,105 @@ pub fn Model.take_step(edit self, step: Step) {
 }
 
 fn Model.advance(edit self, turn: Turn) {
-  var piece = copy @pieces[turn.packet]
-  match piece.stage {
-    "open" => @try_claim(edit piece, turn.artisan)
-    "claimed" => @try_issue(edit piece, turn)
-    "issued" => @receive(edit piece, turn.receipt)
-    "at_bench" => @bring_back(edit piece, turn)
-    "held" => @rule(edit piece, turn.is_charged)
-    else => expect refusal(@artisans[turn.artisan].claims(piece.path)) == "409 not_on_board"
+  var packet = copy @packets[turn.packet]
+  match packet.stage {
+    "open" => @try_claim(edit packet, turn.artisan)
+    "claimed" => @try_issue(edit packet, turn)
+    "issued" => @receive(edit packet, turn.receipt)
+    "at_bench" => @bring_back(edit packet, turn)
+    "held" => @rule(edit packet, turn.is_charged)
+    else => expect refusal(@artisans[turn.artisan].claims(packet.path)) == "409 not_on_board"
   }
 
-  @pieces[turn.packet] = piece
+  @packets[turn.packet] = packet
   @compare()
 }
 
-// Whether this artisan could hold this piece along with their others.
-fn Model.is_covered(self, artisan: Int, piece: Piece) -> Bool {
-  held = @pieces.filter(other => other.artisan == artisan and other.path != piece.path) + [piece]
+// Whether this artisan could hold this packet along with their others.
+fn Model.is_covered(self, artisan: Int, packet: Packet) -> Bool {
+  held = @packets.filter(other => other.artisan == artisan and other.path != packet.path) + [packet]
   @worth_in_millionths(held) <= insured_cents * 1_000_000
 }
 
-fn Model.worth_in_millionths(self, pieces: [Piece]) -> Int {
-  pieces.sum(it => it.metal_mg() * it.fineness * @price + it.stones * stone_cents * 1_000_000)
+fn Model.worth_in_millionths(self, packets: [Packet]) -> Int {
+  packets.sum(it => it.metal_mg() * it.fineness * @price + it.stones * stone_cents * 1_000_000)
 }
 
-fn Model.try_claim(self, edit piece: Piece, artisan: Int) {
-  reply = @artisans[artisan].claims(piece.path)
-  if @is_covered(artisan, piece) {
-    piece = Piece { ..piece, stage: "claimed", artisan }
+fn Model.try_claim(self, edit packet: Packet, artisan: Int) {
+  reply = @artisans[artisan].claims(packet.path)
+  if @is_covered(artisan, packet) {
+    packet = Packet { ..packet, stage: "claimed", artisan }
   } else {
     expect refusal(reply) == "409 over_insured_value"
   }
 }
 
-fn Model.try_issue(edit self, edit piece: Piece, turn: Turn) {
-  (scale, artisan) = (turn.scale, piece.artisan else panic("it's claimed"))
-  out = Piece { ..piece, stage: "issued", gross_mg: piece.gross_mg + scale.off_mg }
+fn Model.try_issue(edit self, edit packet: Packet, turn: Turn) {
+  (scale, artisan) = (turn.scale, packet.artisan else panic("it's claimed"))
+  out = Packet { ..packet, stage: "issued", gross_mg: packet.gross_mg + scale.off_mg }
   found = weighed(out.gross_mg, [out.stones])
-  reply = @shop.issues(piece.path, @artisans[artisan], found)
+  reply = @shop.issues(packet.path, @artisans[artisan], found)
   if scale.off_mg.abs() > 5 {
     disputed = Found { gross_mg: out.gross_mg, stones: out.stones }
-    piece = Piece { ..piece, stage: "held", artisan: none, disputed }
+    packet = Packet { ..packet, stage: "held", artisan: none, disputed }
   } else if @is_covered(artisan, out) {
     @count(artisan, "issued_ug", out.metal_mg() * out.fineness)
-    piece = out
-    @receive(edit piece, turn.receipt)
+    packet = out
+    @receive(edit packet, turn.receipt)
   } else {
     expect refusal(reply) == "409 over_insured_value"
   }
 }
 
-fn Model.receive(self, edit piece: Piece, receipt: Receipt) {
-  artisan = @artisans[piece.artisan else panic("it's out")]
+fn Model.receive(self, edit packet: Packet, receipt: Receipt) {
+  artisan = @artisans[packet.artisan else panic("it's out")]
   match receipt {
     :good => {
-      _ = artisan.receives(piece.path, weighed(piece.gross_mg, [piece.stones]))
-      piece.stage = "at_bench"
+      _ = artisan.receives(packet.path, weighed(packet.gross_mg, [packet.stones]))
+      packet.stage = "at_bench"
     }
     :mistyped => {
-      _ = artisan.receives(piece.path, weighed(piece.gross_mg / 10, [piece.stones]))
-      piece = Piece { ..piece, stage: "held", disputed: piece.as_booked(), resumes_at: "issued" }
+      _ = artisan.receives(packet.path, weighed(packet.gross_mg / 10, [packet.stones]))
+      packet = Packet {
+        ..packet,
+        stage: "held",
+        disputed: packet.as_booked(),
+        resumes_at: "issued",
+      }
     }
     :put_off => {}
   }
 }
 
 fn Model.hold(edit self, number: PacketNumber, when: Return) {
-  var piece = copy @pieces[number]
-  if piece.stage == "held" { return }
+  var packet = copy @packets[number]
+  if packet.stage == "held" { return }
 
-  is_out = piece.stage == "issued" or piece.stage == "at_bench"
-  returns_before = when is :before_the_hold and piece.stage == "at_bench"
+  is_out = packet.stage == "issued" or packet.stage == "at_bench"
+  returns_before = when is :before_the_hold and packet.stage == "at_bench"
   returns_after = when is :after_the_hold and is_out
-  if returns_before { @record_return(piece) }
-  _ = @shop.holds(piece.path)
-  if returns_after { @record_return(piece) }
+  if returns_before { @record_return(packet) }
+  _ = @shop.holds(packet.path)
+  if returns_after { @record_return(packet) }
 
-  if not is_out { piece.artisan = none }
-  if is_out and not returns_before and not returns_after { piece.resumes_at = piece.stage }
-  @pieces[number] = Piece { ..piece, stage: "held", disputed: piece.as_booked() }
+  if not is_out { packet.artisan = none }
+  if is_out and not returns_before and not returns_after { packet.resumes_at = packet.stage }
+  @packets[number] = Packet { ..packet, stage: "held", disputed: packet.as_booked() }
   @compare()
 }
 
-fn Model.record_return(self, piece: Piece) {
-  artisan = @artisans[piece.artisan else panic("it's out")]
-  expect artisan.returns(piece.path, weighed(piece.gross_mg, [piece.stones])).status() == 200
+fn Model.record_return(self, packet: Packet) {
+  artisan = @artisans[packet.artisan else panic("it's out")]
+  expect artisan.returns(packet.path, weighed(packet.gross_mg, [packet.stones])).status() == 200
 }
 
 // Only the stage changes, so the artisan's insurance and statement have to be as they were.
 fn Model.resume(edit self, number: PacketNumber) {
-  piece = copy @pieces[number]
-  reply = @shop.resumes(piece.path)
-  if piece.resumes_at is some(stage) {
-    @pieces[number] = Piece { ..piece, stage, resumes_at: none }
-  } else if piece.stage == "held" and piece.artisan is none {
+  packet = copy @packets[number]
+  reply = @shop.resumes(packet.path)
+  if packet.resumes_at is some(stage) {
+    @packets[number] = Packet { ..packet, stage, resumes_at: none }
+  } else if packet.stage == "held" and packet.artisan is none {
     expect refusal(reply) == "409 no_job"
   } else {
     expect refusal(reply) == "409 wrong_stage"
@@ -272,16 +277,16 @@ fn Model.resume(edit self, number: PacketNumber) {
 
 // Cuts off 500 mg of metal with one stone. The rest takes the packet's place in later steps.
 fn Model.split(edit self, number: PacketNumber, cut: Cut) {
-  whole = copy @pieces[number]
+  whole = copy @packets[number]
   if whole.stones < 2 or whole.metal_mg() < 3_000 { return }  // There's too little to cut.
 
   scrap_mg = whole.metal_mg() * cut.scrap_percent / 100 + cut.plus_mg
   (gross_mg, stones) = (whole.gross_mg - scrap_mg + cut.off_mg, whole.stones + cut.off_stones)
-  offcut = Piece { ..whole, gross_mg: 500 + stone_mg, stones: 1 }
+  offcut = Packet { ..whole, gross_mg: 500 + stone_mg, stones: 1 }
   jobs_left = whole.jobs_left + cut.jobs
   crumbs = if cut is :crumbled { 8 } else { 0 }  // of 1 mg each
   rest_mg = gross_mg - offcut.gross_mg - crumbs
-  rest = Piece { ..whole, gross_mg: rest_mg, stones: stones - 1, jobs_left }
+  rest = Packet { ..whole, gross_mg: rest_mg, stones: stones - 1, jobs_left }
   route: List<Text> = List.filled(cut.jobs, "setting")
   parts: List<scene.Part> = [part(rest.gross_mg, [rest.stones], route), part(offcut.gross_mg, [1])]
   reply = @shop.splits(whole.path, parts + List.filled(crumbs, part(1, [0])), scrap_mg)
@@ -295,13 +300,13 @@ fn Model.split(edit self, number: PacketNumber, cut: Cut) {
   } else if is_sound {
     paths = parts_of(reply)
     stage = if jobs_left == 0 { "finished" } else { "open" }
-    @pieces[number] = Piece { ..rest, path: paths[0], stage }
-    @pieces.push(Piece { ..offcut, path: paths[1] })
-    @pieces.push(Piece { ..whole, gross_mg, stage: "split" })
+    @packets[number] = Packet { ..rest, path: paths[0], stage }
+    @packets.push(Packet { ..offcut, path: paths[1] })
+    @packets.push(Packet { ..whole, gross_mg, stage: "split" })
   } else {
     // A ruling can't add a stone.
     disputed = Found { gross_mg, stones: min(stones, whole.stones), scrap_mg }
-    @pieces[number] = Piece { ..whole, stage: "held", disputed }
+    @packets[number] = Packet { ..whole, stage: "held", disputed }
   }
 
   @compare()
@@ -309,17 +314,17 @@ fn Model.split(edit self, number: PacketNumber, cut: Cut) {
 
 // Only the route and the stage change, so every weight and statement has to be as it was.
 fn Model.add_work(edit self, number: PacketNumber, extra: Extra) {
-  piece = copy @pieces[number]
-  reply = @shop.adds_work(piece.path, List.filled(extra.jobs, "setting"))
-  jobs_left = piece.jobs_left + extra.jobs
-  if piece.artisan is not none and not piece.is_held_at_check_in {
+  packet = copy @packets[number]
+  reply = @shop.adds_work(packet.path, List.filled(extra.jobs, "setting"))
+  jobs_left = packet.jobs_left + extra.jobs
+  if packet.artisan is not none and not packet.is_held_at_check_in {
     expect refusal(reply) == "409 wrong_stage"
-  } else if piece.stage == "held" {
+  } else if packet.stage == "held" {
     expect refusal(reply) == "409 held"
   } else if jobs_left > 50 {
     expect refusal(reply) == "422 route_too_long"
   } else {
-    @pieces[number] = Piece { ..piece, stage: "open", jobs_left }
+    @packets[number] = Packet { ..packet, stage: "open", jobs_left }
   }
 
   @compare()
@@ -327,60 +332,60 @@ fn Model.add_work(edit self, number: PacketNumber, extra: Extra) {
 
 // Tries it on every packet there has been. Nothing may change but this artisan's charges.
 fn Model.refund(edit self, artisan: ArtisanNumber, refund: Refund) {
-  for piece in copy @pieces {
-    left = @charges.get((artisan, piece.path)) else Charge {}
+  for packet in copy @packets {
+    left = @charges.get((artisan, packet.path)) else Charge {}
     metal_mg = left.metal_mg * refund.metal_percent / 100 + refund.plus_mg
     stones_cents = left.stones_cents * refund.stones_percent / 100 + refund.plus_cents
-    before = @shop.owner.get(piece.path).body
-    reply = @shop.refunds(piece.path, @artisans[artisan], metal_mg, stones_cents)
+    before = @shop.owner.get(packet.path).body
+    reply = @shop.refunds(packet.path, @artisans[artisan], metal_mg, stones_cents)
     if metal_mg == 0 and stones_cents == 0 {
       expect reply.status() == 400
     } else if refund is :a_mg_over | :a_cent_over {
       expect refusal(reply) == "422 more_than_charged"
     } else {
       expect reply.status() == 200 and reply.body == before
-      @charge(artisan, piece, -metal_mg, -stones_cents)
+      @charge(artisan, packet, -metal_mg, -stones_cents)
     }
   }
 
   @compare()
 }
 
-fn Model.charge(edit self, artisan: Int, piece: Piece, metal_mg: Int, stones_cents: Int) {
-  @count(artisan, "charged_ug", metal_mg * piece.fineness)
+fn Model.charge(edit self, artisan: Int, packet: Packet, metal_mg: Int, stones_cents: Int) {
+  @count(artisan, "charged_ug", metal_mg * packet.fineness)
   @count(artisan, "charged_stones_cents", stones_cents)
-  edit charge = @charges.get_or_insert((artisan, piece.path), Charge {})
+  edit charge = @charges.get_or_insert((artisan, packet.path), Charge {})
   charge.metal_mg += metal_mg
   charge.stones_cents += stones_cents
 }
 
-fn Model.bring_back(edit self, edit piece: Piece, turn: Turn) {
-  (work, artisan) = (turn.work, piece.artisan else panic("it's out"))
-  stones = piece.stones - work.lost_stones
-  loss_mg = piece.metal_mg() / 100 + work.over_normal_mg
-  gross_mg = piece.metal_mg() + work.solder_mg - work.scrap_mg - loss_mg + stones * stone_mg
+fn Model.bring_back(edit self, edit packet: Packet, turn: Turn) {
+  (work, artisan) = (turn.work, packet.artisan else panic("it's out"))
+  stones = packet.stones - work.lost_stones
+  loss_mg = packet.metal_mg() / 100 + work.over_normal_mg
+  gross_mg = packet.metal_mg() + work.solder_mg - work.scrap_mg - loss_mg + stones * stone_mg
 
   // A part may be too small for this kind of work.
   if stones < 0 or gross_mg - stones * stone_mg < 500 { return }
 
   by_artisan = weighed(gross_mg - turn.scale.off_mg, [stones]).put("scrap_mg", work.scrap_mg)
-  _ = @artisans[artisan].returns(piece.path, by_artisan.put("solder_mg", work.solder_mg))
-  _ = @shop.checks_in(piece.path, weighed(gross_mg, [stones]).put("scrap_mg", work.scrap_mg))
+  _ = @artisans[artisan].returns(packet.path, by_artisan.put("solder_mg", work.solder_mg))
+  _ = @shop.checks_in(packet.path, weighed(gross_mg, [stones]).put("scrap_mg", work.scrap_mg))
 
   found = Found { gross_mg, stones, scrap_mg: work.scrap_mg, solder_mg: work.solder_mg }
   is_within_terms = work is :careful | :at_the_limit | :files_deep | :melts
-    and work.scrap_mg <= piece.metal_mg() * max_scrap_percent / 100
+    and work.scrap_mg <= packet.metal_mg() * max_scrap_percent / 100
     and loss_mg >= -5
   if is_within_terms and turn.scale is not :too_light {
-    @book(edit piece, found, false)
+    @book(edit packet, found, false)
   } else {
-    piece = Piece { ..piece, stage: "held", disputed: found, is_held_at_check_in: true }
+    packet = Packet { ..packet, stage: "held", disputed: found, is_held_at_check_in: true }
   }
 }
 
-fn Model.rule(edit self, edit piece: Piece, is_charged: Bool) {
-  found = copy piece.disputed else panic("it's held")
-  was_out = piece.artisan is not none
+fn Model.rule(edit self, edit packet: Packet, is_charged: Bool) {
+  found = copy packet.disputed else panic("it's held")
+  was_out = packet.artisan is not none
   course = if was_out { "next_operation" } else { "same_operation" }
   decision = ruling(
     weighed(found.gross_mg, [found.stones]),
@@ -389,30 +394,30 @@ fn Model.rule(edit self, edit piece: Piece, is_charged: Bool) {
     was_out and is_charged,
     found.solder_mg,
   )
-  _ = @shop.rules(piece.path, decision)
-  piece.resumes_at = none
-  piece.is_held_at_check_in = false
-  @book(edit piece, found, is_charged)
+  _ = @shop.rules(packet.path, decision)
+  packet.resumes_at = none
+  packet.is_held_at_check_in = false
+  @book(edit packet, found, is_charged)
 }
 
-fn Model.book(edit self, edit piece: Piece, found: Found, is_charged: Bool) {
-  before = copy piece
-  piece = Piece { ..piece, gross_mg: found.gross_mg, stones: found.stones, artisan: none }
+fn Model.book(edit self, edit packet: Packet, found: Found, is_charged: Bool) {
+  before = copy packet
+  packet = Packet { ..packet, gross_mg: found.gross_mg, stones: found.stones, artisan: none }
   if before.artisan is some(artisan) {
-    piece.jobs_left -= 1
-    loss_mg = before.metal_mg() + found.solder_mg - piece.metal_mg() - found.scrap_mg
-    @count(artisan, "added_ug", found.solder_mg * piece.fineness)
-    @count(artisan, "returned_ug", piece.metal_mg() * piece.fineness)
-    @count(artisan, "scrap_ug", found.scrap_mg * piece.fineness)
-    @count(artisan, "loss_ug", loss_mg * piece.fineness)
-    @count(artisan, "missing_stones", before.stones - piece.stones)
+    packet.jobs_left -= 1
+    loss_mg = before.metal_mg() + found.solder_mg - packet.metal_mg() - found.scrap_mg
+    @count(artisan, "added_ug", found.solder_mg * packet.fineness)
+    @count(artisan, "returned_ug", packet.metal_mg() * packet.fineness)
+    @count(artisan, "scrap_ug", found.scrap_mg * packet.fineness)
+    @count(artisan, "loss_ug", loss_mg * packet.fineness)
+    @count(artisan, "missing_stones", before.stones - packet.stones)
     if is_charged {
       excess_mg = max(loss_mg - before.metal_mg() / 100, 0)
-      @charge(artisan, piece, excess_mg, (before.stones - piece.stones) * stone_cents)
+      @charge(artisan, packet, excess_mg, (before.stones - packet.stones) * stone_cents)
     }
   }
 
-  piece.stage = if piece.jobs_left == 0 { "finished" } else { "open" }
+  packet.stage = if packet.jobs_left == 0 { "finished" } else { "open" }
 }
 
 fn Model.count(edit self, artisan: Int, field: Str, amount: Int) {
@@ -425,11 +430,11 @@ const summed_fields: List<Text> = [
 ]
 
 fn Model.compare(self) {
-  for piece in @pieces {
-    shown = @shop.clerk.get(piece.path)
-    expect shown.text_at("stage") == piece.stage and shown.int_at("gross_mg") == piece.gross_mg
-    expect shown.int_at("stones.0.count") == piece.stones
-    expect shown.int_at("to_do.size") == piece.jobs_left
+  for packet in @packets {
+    shown = @shop.clerk.get(packet.path)
+    expect shown.text_at("stage") == packet.stage and shown.int_at("gross_mg") == packet.gross_mg
+    expect shown.int_at("stones.0.count") == packet.stones
+    expect shown.int_at("to_do.size") == packet.jobs_left
   }
 
   for number, artisan in @artisans {
@@ -438,10 +443,10 @@ fn Model.compare(self) {
       expect statement.int_at("pure_gold.{field}") == (@totals.get((number, field)) else 0)
     }
 
-    held = @pieces.filter(piece => piece.artisan == number)
+    held = @packets.filter(packet => packet.artisan == number)
     expect artisan.held_cents() == @worth_in_millionths(held).ceil_div(1_000_000)
 
-    out = @pieces.filter(piece => piece.artisan == number and piece.stage != "claimed")
+    out = @packets.filter(packet => packet.artisan == number and packet.stage != "claimed")
     expect statement.int_at("pure_gold.closing_ug") == out.sum(it => it.metal_mg() * it.fineness)
   }
 }

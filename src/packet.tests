@@ -143,7 +143,7 @@ test "a part has its own stones and metal, and its own route before the packet's
   expect ring.account == Balance(10_099, 9_090, scrap_mg: 1_000) and ring.account.loss_mg == 9
 }
 
-test "a split may be off by the tolerance once for each part" {
+test "below its ceiling, a split may be off by the tolerance once for each part" {
   others = [found(1_000, [0, 1]), found(1_000, [0, 0])]
   for off_mg in [-15, 15] {
     expect split_concerns(others + [found(8_399 + off_mg, [10, 0])]) == []

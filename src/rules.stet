@@ -150,7 +150,7 @@ pub fn adds_as_named(before: State, after: State, id: Str, event: Event) -> Bool
 
 // Whether a change that joins packets leaves the workshop with as many stones, of the same value,
 // and puts each component in a piece, which is as fine if the component has any metal.
-pub fn joins_keep_stones(before: State, after: State) -> Bool {
+pub fn joins_keep_stones_and_fineness(before: State, after: State) -> Bool {
   joins_nothing = after.packets.all_changes(before.packets, (_, was, now) => {
     packet = now else return true
     packet.stage is not :joined(_) and (was is not none or packet.components.is_empty())
@@ -249,15 +249,17 @@ pub fn is_as_recorded(event: Event, was: Packet?, now: Packet, rates: Rates?) ->
     :post | :hold(_) | :refund(_) => false
     :claim_packet => now.stage is :claimed(_)
     :release => before.stage is :claimed(_) and now.stage is :open
-    :issue(found) =>
-      before.stage is :claimed(_) and now.stage is :issued(_) and is_booked(found, before, now)
+    :issue(found) => before.stage is :claimed(_)
+      and now.stage is :issued(_)
+      and is_booked_as_weighed(found, before, now)
     :receive(found) =>
       before.stage is :issued(_) and now.stage is :at_bench(_) and agrees_with(found, now, rates)
     :hand_back(found) => now.stage is :returning(_, declared) and declared == found
-    :check_in(found) => before.stage is :returning(_, _) and is_booked(found, before, now)
+    :check_in(found) =>
+      before.stage is :returning(_, _) and is_booked_as_weighed(found, before, now)
     :rule(ruling) => before.stage is :held(_)
       and now.stage.out_with() is none
-      and is_booked(ruling.found, before, now)
+      and is_booked_as_weighed(ruling.found, before, now)
       and now.account.added_mg == before.account.added_mg + ruling.found.solder_mg
       and (now.stage is :withdrawn) == (ruling.course is :withdraw)
       and (now.to_do.size < before.to_do.size) == (ruling.course is :next_operation)
@@ -319,7 +321,7 @@ pub fn is_held_as_recorded(action: Action, was: Stage, hold: Hold) -> Bool {
   }
 }
 
-fn is_booked(found: Weighing, was: Packet, now: Packet) -> Bool {
+fn is_booked_as_weighed(found: Weighing, was: Packet, now: Packet) -> Bool {
   has_the_stones(now, found)
     and gross_mg(now) == found.gross_mg
     and now.account.scrap_mg == was.account.scrap_mg + found.scrap_mg

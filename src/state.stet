@@ -159,21 +159,21 @@ spec fn is_last_handover(history: History, key: (Text, Text)) -> Bool {
 
 // What rulings on this packet have charged this artisan, less the refunds so far.
 pub fn State.charges(self, id: Str, artisan: Str) -> Charges {
-  claim every kind: Kind {
+  claim every kind: ChargeKind {
     of_kind(result, kind) == charged_in(@history, id, artisan, kind)
   }
 
   var total = Charges {}
   rows = @history.all_with_key(it => it.artisan, artisan)
   spec var left = rows.rows_left()
-  proof others_add_nothing<Kind>(
+  proof others_add_nothing<ChargeKind>(
     @history,
     left,
     (key, event, kind) => share(key.0, event, id, artisan, kind),
   )
   for row in rows {
     invariant left == _rest.rows_left()
-    invariant every kind: Kind {
+    invariant every kind: ChargeKind {
       of_kind(total, kind) + charged_in_rows(@history, left, id, artisan, kind)
         == charged_in(@history, id, artisan, kind)
     }
@@ -183,7 +183,7 @@ pub fn State.charges(self, id: Str, artisan: Str) -> Charges {
       total.stones_cents += charges.stones_cents
     }
 
-    proof one_row_less<Kind>(
+    proof one_row_less<ChargeKind>(
       @history,
       left,
       _rest.rows_left(),
@@ -363,10 +363,9 @@ fn keep_metal_and_stones(before: State, after: State, edit tx: Tx) {
     tx.keeps_rule("a piece starts with just the metal of its components", joins_add_up)
   proved require kept_joins_add_up
 
-  joins_keep_stones = rules.joins_keep_stones(before, after)
-  kept_joins_keep_stones =
-    tx.keeps_rule("a piece has the stones and the fineness of its components", joins_keep_stones)
-  proved require kept_joins_keep_stones
+  alike = rules.joins_keep_stones_and_fineness(before, after)
+  kept_alike = tx.keeps_rule("a piece has the stones and the fineness of its components", alike)
+  proved require kept_alike
 
   passed_on =
     all_steps(before, after, (id, step) => rules.passes_all_to_parts(before, after, id, step))

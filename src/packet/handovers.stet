@@ -131,7 +131,7 @@ pub fn Packet.check_in(edit self, found: Weighing, tolerance_mg: Milligrams) -> 
       result is none and self == Packet { ..old self, stage: @stage }
     } else {
       result?.movement is some(:settled(settled))
-        and is_booked(
+        and books_the_job(
           old self,
           self,
           settled.metal,
@@ -191,7 +191,7 @@ spec fn is_sound_return(
 
 // The job starts from the metal that went out and ends with these figures, and the packet's own
 // account has moved by the same.
-spec fn is_booked(
+spec fn books_the_job(
   before: Packet,
   after: Packet,
   job: Balance,

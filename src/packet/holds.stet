@@ -55,7 +55,7 @@ pub fn Packet.rule(edit self, ruling: Ruling) -> Entry? {
   claim if succeeds and result is some(entry) {
     Weighing { gross_mg, scrap_mg, solder_mg, .. } = ruling.found
     entry.movement is :settled(settled)
-      and is_booked(old self, self, settled.metal, gross_mg, scrap_mg, solder_mg)
+      and books_the_job(old self, self, settled.metal, gross_mg, scrap_mg, solder_mg)
   }
 
   claim if succeeds and result?.movement is some(:settled(settled)) {

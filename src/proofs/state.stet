@@ -1,17 +1,17 @@
 // What an artisan stands charged on a packet, from a reading of the workshop's whole history.
 part of state
 
-pub type Kind = metal | stones
+pub type ChargeKind = metal | stones
 
-spec fn of_kind(charges: Charges, kind: Kind) -> Int {
+spec fn of_kind(charges: Charges, kind: ChargeKind) -> Int {
   if kind is :metal { charges.metal_mg } else { charges.stones_cents }
 }
 
-pub spec fn charged_in(history: History, id: Str, artisan: Str, kind: Kind) -> Int {
+pub spec fn charged_in(history: History, id: Str, artisan: Str, kind: ChargeKind) -> Int {
   history.entries().sum(((key, event)) => share(key.0, event, id, artisan, kind))
 }
 
-spec fn share(packet: Str, event: Event, id: Str, artisan: Str, kind: Kind) -> Int {
+spec fn share(packet: Str, event: Event, id: Str, artisan: Str, kind: ChargeKind) -> Int {
   opaque
   if packet != id or event.artisan != artisan { return 0 }
   match (event.entry?.movement, kind) {
@@ -28,7 +28,7 @@ spec fn charged_in_rows(
   rows: SpecMap<(Text, Text), Event>,
   id: Str,
   artisan: Str,
-  kind: Kind,
+  kind: ChargeKind,
 ) -> Int {
   sum_of_rows(history, rows, (key, event) => share(key.0, event, id, artisan, kind))
 }

@@ -19,16 +19,16 @@ test "components are joined into a piece, which goes on along a route of its own
   with_server(() => {
     shop = open_workshop()
     (carlo, ada) = (shop.enroll("carlo", ["caster"]), shop.enroll("ada", ["setter"]))
-    parts = [shop.post(shank), shop.post(finished(ruby_ring))]
-    expect refusal(shop.joins(parts)) == "409 wrong_stage"
-    shop.send_out(parts[0], carlo)
-    _ = shop.take_back(parts[0], carlo, weighed(3_000, []).put("scrap_mg", 4_900))
+    components = [shop.post(shank), shop.post(finished(ruby_ring))]
+    expect refusal(shop.joins(components)) == "409 wrong_stage"
+    shop.send_out(components[0], carlo)
+    _ = shop.take_back(components[0], carlo, weighed(3_000, []).put("scrap_mg", 4_900))
 
-    joined = shop.joins(parts, ["setting"])
+    joined = shop.joins(components, ["setting"])
     expect joined.int_at("gross_mg") == 13_300 and joined.int_at("components.size") == 2
-    expect shop.clerk.get(parts[0]).text_at("joined_into") == joined.text_at("id")
-    expect refusal(shop.joins(parts)) == "409 wrong_stage"
-    expect refusal(shop.holds(parts[0])) == "409 wrong_stage"
+    expect shop.clerk.get(components[0]).text_at("joined_into") == joined.text_at("id")
+    expect refusal(shop.joins(components)) == "409 wrong_stage"
+    expect refusal(shop.holds(components[0])) == "409 wrong_stage"
 
     piece = path_of(joined)
     shop.send_out(piece, ada)
@@ -40,14 +40,14 @@ test "only the owner joins a packet that's withdrawn" {
   with_server(() => {
     shop = open_workshop()
     cracked = shop.post(plain_ring)
-    part = shop.post(Posting { description: "Head", gross_mg: 3_000, route: [] })
+    head = shop.post(Posting { description: "Head", gross_mg: 3_000, route: [] })
     shop.withdraw(cracked, weighed(10_000, []))
 
     before = shop.owner.get("/packets").body
-    expect shop.joins([cracked, part]).status() == 403
-    expect shop.joins([part, cracked]).status() == 403
+    expect shop.joins([cracked, head]).status() == 403
+    expect shop.joins([head, cracked]).status() == 403
     expect shop.owner.get("/packets").body == before
-    expect shop.owner_joins([cracked, part]).int_at("gross_mg") == 13_000
+    expect shop.owner_joins([cracked, head]).int_at("gross_mg") == 13_000
   })
 }
 
@@ -55,16 +55,17 @@ test "a join that's refused leaves its components as they were" {
   with_server(() => {
     shop = open_workshop()
     ready = finished(shank)
-    (part, held) = (shop.post(ready), shop.post(ready))
+    (component, held) = (shop.post(ready), shop.post(ready))
     _ = shop.holds(held)
-    expect refusal(shop.joins([part, held])) == "409 held"
-    expect refusal(shop.joins([part, part])) == "409 wrong_stage"
-    expect refusal(shop.joins([part, shop.post(Posting { ..ready, fineness: 585 })]))
+    expect refusal(shop.joins([component, held])) == "409 held"
+    expect refusal(shop.joins([component, component])) == "409 wrong_stage"
+    expect refusal(shop.joins([component, shop.post(Posting { ..ready, fineness: 585 })]))
       == "409 mixed_fineness"
-    expect refusal(shop.joins([part, shop.post(Posting { ..ready, gross_mg: 99_992_001 })]))
+    expect refusal(shop.joins([component, shop.post(Posting { ..ready, gross_mg: 99_992_001 })]))
       == "409 piece_too_large"
-    expect shop.joins([part, "nothing"]).status() == 404 and shop.joins([part]).status() == 400
-    expect outcome(shop.joins([part, shop.post(ready)])) == "finished"
+    expect shop.joins([component, "nothing"]).status() == 404
+      and shop.joins([component]).status() == 400
+    expect outcome(shop.joins([component, shop.post(ready)])) == "finished"
   })
 }
 
@@ -163,9 +164,9 @@ test "loose stones have no say in a piece's fineness" {
 test "two joins that race can't both use one component" {
   with_server(() => {
     shop = open_workshop()
-    parts = List.filled_by(3, _ => shop.post(finished(shank)))
+    components = List.filled_by(3, _ => shop.post(finished(shank)))
     statuses =
-      simulate(only: [], () => tasks.map_index(2, i => shop.joins(parts[i..i + 2]).status()))
+      simulate(only: [], () => tasks.map_index(2, i => shop.joins(components[i..i + 2]).status()))
     expect statuses.sorted() == [201, 409]
     expect shop.clerk.get("/packets?stage=joined").int_at("items.size") == 2
   })

@@ -77,7 +77,7 @@ test "a part keeps its own lots, and takes today's terms for just its own route"
   })
 }
 
-test "a split within the tolerance for each part is the workshop's loss or gain" {
+test "a split in two may be off by twice the tolerance, which is the workshop's loss or gain" {
   with_server(() => {
     shop = open_workshop()
     for (gross_mg, stage, loss_mg) in [
