@@ -1,17 +1,52 @@
 # Gold Out, Gold Back
 
-A job board for a jeweler's outside casters, setters and polishers, as an HTTP service with JSON.
-It follows each packet of metal and stones through every handover, limits what an artisan holds to
-their insured value, holds suspicious returns for the owner, and gives each artisan a statement in
-pure gold. NOTES.md has the rules that must always hold, and the finer ones.
+This is a job board for a jeweler's workshop that sends work out to independent casters, setters and
+polishers. It follows the metal and the stones through every handover, and limits what each artisan
+holds to the value they're insured for. It holds a suspicious return until the owner has ruled on
+it, and gives each artisan a statement in pure gold. It's an HTTP service that speaks JSON.
+
+## The words it uses
+
+- A **packet** is some metal and stones that travel and are weighed together, such as a ring and the
+  diamonds to be set in it. Its metal is its gross weight less its stones' declared weights.
+- A **lot** is a number of like stones in a packet, each with the same weight and value.
+- An **operation** is a kind of work, such as `setting`. Its **terms** say which craft it needs, and
+  how much loss, solder and scrap it allows.
+- A packet's **route** is the list of operations that it has left to do, in order.
+- A **job** is one artisan doing the next operation on one packet. The artisan claims the packet
+  from the **board**, and both sides weigh it as it goes out and as it comes back.
+- A **hold** stops a packet that's in doubt. The owner's **ruling** then says what's really there,
+  and may charge the artisan, or **withdraw** the packet from its route.
+- A **piece** is a packet that's made by joining others, which are its **components**.
+- A **part** is a packet that's made by splitting another.
+
+There are three kinds of account:
+- A **member's account** is what a person logs in to.
+- A **packet's account** says what has become of its metal: how much was issued, added, returned,
+  scrapped and lost. What a packet is recorded to contain is also called its **books**.
+- An **artisan's account** has an entry as each of their jobs goes out, another as it's settled, and
+  one for each refund. Their **statement** adds up those entries.
+
+A new member can do no work until they have one of three roles:
+- The **owner** sets the terms, lets people in, rules on holds, and may do all that a clerk does.
+- A **clerk** posts, joins and splits packets, and records the workshop's weighings. The owner and
+  the clerks are the **staff**.
+- An **artisan** claims packets, and records their own weighings. Nobody is both staff and an
+  artisan.
 
 ## Running it
+
+Build the service and start it:
 
     stet build
     OWNER_NAME=owner OWNER_PASSWORD='a long password' tmp/main
 
 It listens on `HOST` and `PORT` (127.0.0.1:8080), and keeps its data in the folder `DATA` (data/).
-The owner's account is made at the first start. This takes a ring out to a setter and back:
+The owner's account is made at the first start.
+
+Then run this in another terminal, with curl and Python 3, while the data is still new. The owner
+invites a setter, Ada, sets the terms and posts a ring. Ada takes it out, and brings it back with a
+diamond missing, so it's held until the owner rules.
 
 ```sh
 call() { curl -s -X "$2" "127.0.0.1:8080$3" ${1:+-H "Authorization: Bearer $1"} ${4:+--json "$4"}; echo; }
@@ -40,6 +75,10 @@ call $owner POST $ring/rule '{"gross_mg": 9900, "stones": [9], "scrap_mg": 150, 
 call $ada GET /artisans/$ada_id/statement
 ```
 
+Each call prints its reply, and the last is Ada's statement. Its `charged_stones_cents` is 1,000,
+for the diamond. Its `owed_ug` is -30,000, since the workshop owes her for the solder that she
+added.
+
 ### If the owner's account is stolen, or its password is forgotten
 
 1. Restart the service with a new `OWNER_NAME` and `OWNER_PASSWORD`. That makes another owner's
@@ -54,14 +93,14 @@ An owner can shut and reopen any owner's account that was made before theirs. Tr
 own, or on a later owner's, gets 409 `own_account`, so the newest can never be shut. Reopening an
 account lets in whoever knows its password.
 
-## Routes
+## Endpoints
 
 Weights are in milligrams (`_mg`), pure gold in micrograms (`_ug`), money in euro cents, fineness in
 thousandths, and shares of the metal issued in hundredths of a percent (`_bp`). `gross_mg` is metal
 and stones together, without scrap, and a weighing's `stones` has one count for each of the packet's
-lots. Staff are the owner and the clerks.
+lots. The tolerance is how far two weighings of the same thing may differ.
 
-| Route | Who | What it does |
+| Endpoint | Who | What it does |
 |-|-|-|
 | `POST /invitations` | owner | Returns a `code`, which is shown just once, and makes one account within seven days |
 | `POST /join`, `/login` | anyone | Takes `name` and `password`, and returns an `id` and a bearer `token`. To join, send a code as `invitation` too |
@@ -78,7 +117,8 @@ lots. Staff are the owner and the clerks.
 | `POST /pieces` | staff | Joins `components` (packet ids) into a packet with a new `description`, and a `route` that comes before the work they had left. Only the owner may join a withdrawn packet |
 | `GET /packets/:id`, and its `/history` | staff, its artisan | Shows the packet, or every step and weighing |
 
-Each step is a `POST /packets/:id/STEP`, and returns the packet:
+Each step is a `POST /packets/:id/STEP`. It takes the packet from one stage to another, and returns
+the packet:
 
 | Step | Who | From | To |
 |-|-|-|-|
@@ -96,10 +136,34 @@ Each step is a `POST /packets/:id/STEP`, and returns the packet:
 | `resume`, with a `note` | owner | `held`, if it's out and its artisan hasn't recorded its return | `at_bench` after a good receipt, or else `issued` |
 | `refund`, with an `artisan` and a `note` | owner | any | the same |
 
+### Requests and replies
+
+A list takes `limit` and `cursor`, and returns `items` and the `next` cursor. A refusal has an
+`error` code and a `message`. A split's body may be 8 MB, and any other 64 KiB.
+
+A write that's repeated within a day with the same `idempotency-key` header is done once. A repeated
+invitation gets 409 `already_done`, since its code isn't kept.
+
+### Terms
+
+An operation has a `craft` and a `normal_loss_bp`. Its `max_solder_mg` is 0 unless it's given, and
+its `max_scrap_bp` is 5,000. Its terms are fixed for a packet when it's put on that packet's route.
+The price of gold and the tolerance are always the current ones, and nothing can be claimed until
+they're set.
+
+A check-in is held for `excessive_scrap` if the workshop's scrap is above the operation's share of
+the metal issued, rounded down. A ruling may book any amount of scrap.
+
+### Rulings
+
 `rule` ends the job and takes the packet off its artisan's insurance, so it's for a packet that's
-back, or lost. For one that's still with its artisan, as after a mistyped receipt, `resume` is the
-ruling that lets the job carry on. It books nothing, and works even if their cover or crafts have
-been cut. A packet that was held in the workshop gets `no_job`.
+back, or lost. One that's to be redone goes back on the board.
+
+For a packet that's still with its artisan, as after a mistyped receipt, `resume` is the ruling that
+lets the job carry on. It books nothing, and works even if their cover or crafts have been cut.
+Resuming a packet that was held in the workshop gets 409 `no_job`.
+
+### Refunds
 
 `refund` takes back a charge. It has `metal_mg` and `stones_cents`, which are 0 unless they're
 given. If both are 0, that's 400. Either may be at most what rulings on this packet charged that
@@ -107,13 +171,25 @@ artisan, less earlier refunds, and more gets 422 `more_than_charged`.
 
     {"artisan": "m06…", "metal_mg": 8820, "note": "I typed 980 for 9,800."}
 
-Only staff and that artisan see its event. Their statement gains a `refunded` line, dated now, which
-lowers that period's `charged_ug`, `owed_ug` and `charged_stones_cents`, even to below 0. The loss
-and the missing stones stay as they were ruled.
+Only staff and that artisan see its event. The artisan sees it with no `stage` and no `concerns`,
+since the packet may be in another's hands by then. Their statement gains a `refunded` line, dated
+now, which lowers that period's `charged_ug`, `owed_ug` and `charged_stones_cents`, even to below 0.
+The loss and the missing stones stay as they were ruled.
 
-An operation's `max_scrap_bp` is 5,000 unless it's given. A check-in is held for `excessive_scrap`
-if the workshop's scrap is above that share of the metal issued, rounded down. A ruling may book
-any.
+### Joins
+
+A piece's operations are its own `route`, on today's terms, and then all that each component had
+left, in the components' order and on the terms already fixed. So an operation that two components
+had left is done twice. If the owner sends `drop_work: true`, the piece has just its own route. A
+piece with nothing to do is finished.
+
+The code `piece_too_large` has two statuses. It's 422 for a piece of over 50 operations, and 409 for
+one of over 100 kg or 100 lots.
+
+All the metal in a piece must have one fineness, or the join gets 409 `mixed_fineness`. A component
+with no metal has no say in that, and if none has any, the piece takes the first one's.
+
+### Splits
 
 A split takes 2 to 100 `parts`, and any `scrap_mg`. Each part has a `description`, a `gross_mg`, its
 `stones` by the packet's lots, and may have a `route`, which comes before all that the packet had
@@ -130,11 +206,9 @@ larger of twice the tolerance and a five-hundredth of the metal, rounded down. A
 allowed is the workshop's loss or gain.
 
 A part of over 50 operations, or totals too large for one weighing, get 422 `split_too_large` before
-any hold. A part that's lighter than its stones is refused only if nothing holds the packet. A
-split's body may be 8 MB, and any other 64 KiB.
+any hold. A part that's lighter than its stones is refused only if nothing holds the packet.
 
-Each split is judged by itself, so several splits can together scrap more than half of a packet,
-with no hold. Each one's scrap and loss are in the books, under the name of whoever made it.
+### Adding work
 
 `add-work` takes a `route` of 1 to 50 operations' names. They come first, in that order and on
 today's terms, and are followed by all that the packet had left, on the terms already fixed. Its
@@ -147,26 +221,38 @@ joined or split. A packet that was held at its check-in, or in the workshop, get
 the owner rules. After those come 422 `unknown_operation`, and 422 `route_too_long` if the packet
 would have over 50 operations to do.
 
-A piece's operations are its own `route`, on today's terms, and then all that each component had
-left, in the components' order and on the terms already fixed. With `drop_work: true` it has
-just its own route. A piece with nothing to do is finished.
+## Limits to know of
 
-The code `piece_too_large` has two statuses. It's 422 for a piece of over 50 operations, and 409 for
-one of over 100 kg or 100 lots.
-
-All the metal in a piece must have one fineness, or the join gets 409 `mixed_fineness`. A component
-with no metal has no say in that, and if none has any, the piece takes the first one's.
-
-Loose stones have to go out with their mount. The books can't have less than no metal, so if a
-packet is only stones, a scale that reads even 1 mg light has its issue refused, or its return held.
-
-A list takes `limit` and `cursor`, and returns `items` and the `next` cursor. A refusal has an `error`
-code and a `message`. A write that's repeated within a day with the same `idempotency-key` header is
-done once. A repeated invitation gets 409 `already_done`, since its code isn't kept.
+- A `PUT` of an operation replaces all of its terms, so any that it leaves out go back to their
+  defaults. Packets that were already posted keep theirs.
+- A misspelled query is ignored, though a misspelled field in a body gets 400. So a statement with
+  `?form=` in place of `?from=` covers all time, and its reply doesn't say so.
+- `GET /healthz` needs no token, and shows only that the service is running. It answers 200 even
+  while writes can't be saved, and are getting 503 or 507.
+- Each job and each split is judged by itself, so several can together scrap or lose most of a
+  packet with no hold. Each one's scrap and loss are in the books, under the name of whoever
+  recorded them, but no endpoint totals those of splits.
+- A posting can't be canceled, and its fineness and its stones' value can't be corrected. A mistyped
+  weight can be put right only by a hold and a ruling, which books the difference as a loss or gain.
+- Nothing warns of a ruling's figure that's far from both weighings.
+- The normal loss is never charged, even for a packet that's wholly lost. Such a packet goes back on
+  the board, empty, if it has work left and the ruling doesn't withdraw it.
+- Loose stones have to go out with their mount. The books can't have less than no metal, so if a
+  packet is only stones, a scale that reads even 1 mg light has its issue refused, or its return
+  held.
+- Repeating a `POST /join` that succeeded gets 403 `not_invited`, even under the same idempotency
+  key. The account was made, so its member can log in.
+- Setting the clock back lets an expired invitation work again. It can also date a check-in before
+  its issue, which upsets those days' statements, though not the whole one.
 
 ## What's proved, and what's tested
 
-**Proved for every route,** and checked again on every write (src/state.stet and src/rules.stet):
+What's proved holds for every input, and `stet prove` checks it. What's only tested has been tried
+on chosen and generated cases, which `stet test --scripts` runs.
+
+### Proved for every endpoint
+
+These are also checked again on every write.
 
 *Who may do what*
 - No claim or issue takes an artisan above their insured value. Each packet that's theirs counts at
@@ -223,7 +309,8 @@ done once. A repeated invitation gets 409 `already_done`, since its code isn't k
 - Every change to a packet, and every refund, adds one event to its history, which says who made it
   and the stage that it left the packet at. An event is never edited, and nothing else adds one.
 
-**Proved of the functions that the routes call:**
+### Proved of the functions that the endpoints call
+
 - In each job, and in each packet's own account, metal issued and added equals metal returned, scrap
   and loss. A part or a piece starts a new account, which shows no earlier loss.
 - A handover's weighing is recorded however far off it is, if it's in turn and has a count for each
@@ -236,9 +323,10 @@ done once. A repeated invitation gets 409 `already_done`, since its code isn't k
   - a claim by an artisan of another craft;
   - a ruling or a split that would book less than no metal;
   - a join of metal to metal of another fineness;
-  - a piece or a split that's too large, or added work that would leave over 50 operations to do;
+  - a piece or a split that's too large;
+  - added work that names an unknown operation, or would leave over 50 to do;
   - a ruling that adds a stone, or that counts, charges or resumes a job that never began.
-- The check on insurance refuses nothing that's covered. But a route may refuse a step for other
+- The check on insurance refuses nothing that's covered. But an endpoint may refuse a step for other
   reasons, such as an unknown operation, or an artisan who is shut out or has lost the craft.
 - A piece has just the operations that its join names, on that day's terms, and then all that each
   component had left, in order and on the same terms. It goes without the components' work only if
@@ -262,8 +350,10 @@ done once. A repeated invitation gets 409 `already_done`, since its code isn't k
 The proofs take the store's word for how its tables work, including its total of what each artisan
 holds. They say nothing of a call that panics.
 
-**Only tested:**
-- That each route passes on the real caller and the figures it was sent, and that a valid request
+### Only tested
+
+Tests check the following, and no proof does:
+- That each endpoint passes on the real caller and the figures it was sent, and that a valid request
   gets through the whole server. Generated steps are compared with a plain model of the workshop.
 - That a posted packet or a part gets the operations asked for, on the day's terms.
 - That an artisan's board has just the packets of their crafts, and that no list leaves one out.
@@ -274,11 +364,14 @@ holds. They say nothing of a call that panics.
 - That only the owner appoints clerks and shuts accounts, and that nobody is both staff and an
   artisan.
 - That an owner shuts and reopens just the earlier owners' accounts, so the newest is never shut.
-- That a shut account can use no route, and is issued no packet.
+- That a shut account can use no endpoint, and is issued no packet.
 - The reasons that a hold gives, and which refusal a request gets.
 - Where a statement's days begin and end, and that its lines are all those of the period.
 - Races, crashes and disk faults. test/run.stet takes the largest packet, split and refund, and the
   most added work, through the built server.
 
-To read the code, start with src/packet.stet for a packet's steps, and src/state.stet for the stored
-data and its rules.
+## Reading the code
+
+Start with src/packet.stet and src/packet/, which have a packet and its steps. src/state.stet has
+the stored data and its rules, and src/scenes/ has the tests of the whole service, by subject.
+NOTES.md lists what must always hold, and the finer rules that aren't here.
