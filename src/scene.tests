@@ -99,6 +99,7 @@ pub fn Person.claims(self, packet: Str) -> Reply { @client.post("{packet}/claim"
 
 pub fn Person.held_cents(self) -> Int { @client.get("/artisans/{@id}").int_at("held_cents") }
 
+// Unless `stones` is given, these are the counts of `ruby_ring`.
 pub fn weighed(gross_mg: Int, stones: List<Int> = [10, 1]) -> json.Writer {
   json.object().put("gross_mg", gross_mg).put("stones", stones)
 }
